@@ -1,0 +1,3 @@
+module startuporder
+
+go 1.23

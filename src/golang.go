@@ -1,0 +1,56 @@
+// The Go side of golang.stet. It only converts values, for the packages in golang/.
+package main
+
+import (
+	"go/token"
+
+	"startuporder/golang/check"
+	"startuporder/golang/lower"
+)
+
+func Select(files []SourceFile, origin Origin, tags []string) (Selection, error) {
+	// The standard library has the same declarations without cgo, and is easier to check that way.
+	names, imports, err := check.Select(each(files, toFile), tags, origin != OriginStandard)
+	return Selection{Names: names, Imports: imports}, err
+}
+
+func Analyze(sources []Source) (Program, error) {
+	fset := token.NewFileSet()
+	packages, err := check.All(fset, each(sources, toSource))
+	if err != nil {
+		return Program{}, err
+	}
+	program := lower.Packages(fset, packages)
+	return Program{Files: program.Files, Packages: each(program.Packages, fromPackage)}, nil
+}
+
+func each[From, To any](items []From, convert func(From) To) []To {
+	converted := make([]To, len(items))
+	for i, item := range items {
+		converted[i] = convert(item)
+	}
+	return converted
+}
+
+func toFile(file SourceFile) check.File { return check.File(file) }
+
+func toSource(source Source) check.Source {
+	return check.Source{
+		Path:    source.Path,
+		IsOwn:   source.Origin == OriginOwn,
+		Files:   each(source.Files, toFile),
+		Imports: source.Imports,
+	}
+}
+
+func fromPackage(pkg lower.Package) Package {
+	return Package{
+		Path:          pkg.Path,
+		Initializers:  each(pkg.Initializers, fromRoutine),
+		InitFunctions: each(pkg.InitFunctions, fromRoutine),
+	}
+}
+
+func fromRoutine(routine lower.Routine) Routine {
+	return Routine{Name: routine.Name, Site: Site(routine.Site)}
+}

@@ -1,0 +1,50 @@
+// startup-order [--tags TAGS] MODULE [PACKAGE]
+import cli
+import glue
+import io
+import settings
+import system
+import ./golang { Golang }
+import ./report
+import ./sources
+import ./timeline
+
+// Explains the order in which a Go program starts. MODULE is the folder that has go.mod, and
+// PACKAGE is the program's folder below it, such as cmd/server.
+data Options {
+  module: cli.File,
+  package: Text = ".",
+  tags: Text = "",  // build tags, with commas between them
+}
+
+Options is cli.Cli {
+  module as "MODULE", package as "PACKAGE", tags as "--tags TAGS"
+}
+
+fn run(options: Options) -> u8 {
+  folders = sources.Folders {
+    module: options.module.path(),
+    standard: settings.path("GOROOT/src") else "/usr/local/go/src",
+  }
+
+  tags: List<Text> = options.tags.split(',').map(tag => "{tag}")
+  program = Golang.analyze(timeline.package_order(sources.load(folders, options.package, tags)))
+  steps = timeline.steps(program.packages)
+  io.write_stdout(report.text(program, steps))
+  0
+}
+
+fn main() -> u8 {
+  options = cli.read<Options>("startup-order") catch e { return cli.report(e) }
+  run(options) catch e {
+    message: Text = match e {
+      sources.Unloadable(failure) => failure.message
+      timeline.ImportCycle(cycle) => "an import cycle keeps {cycle.path} from starting"
+      glue.LibraryError(failure) => failure.message
+      io.Error(failure) => "{failure}"
+      settings.Invalid(failure) => "{failure}"
+    }
+
+    io.report(2, "startup-order: {system.unquoted_line(message)}")
+  }
+}

@@ -1,0 +1,21 @@
+// What Go's type checker found in a program. It's plain data, which golang.go fills in.
+
+// A position in `Program.files`.
+pub type FileId = Size
+
+pub data Site { file: FileId, line: Int }
+
+// Code that runs at startup. An initializer's name is its variables, as in "a, b".
+pub data Routine { name: Text, site: Site }
+
+pub data Package {
+  path: Text,
+  initializers: List<Routine>,    // in the type checker's order
+  init_functions: List<Routine>,  // by file, and then by line
+}
+
+// This has only the module's own packages, in the order in which they start.
+pub data Program {
+  files: List<Text>,  // paths below the module's folder, each package's in the compiler's order
+  packages: List<Package>,
+}

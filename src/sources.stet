@@ -1,0 +1,96 @@
+// Finds and reads a program's packages.
+import io
+import ./golang { Golang, Origin, Source, SourceFile }
+import ./gomod { GoMod }
+
+pub data Folders { module: Path, standard: Path }
+pub data Unloadable { message: Text }
+
+// A package, and its folder below that of its origin.
+data Location { path: Text, origin: Origin, folder: Text }
+
+// Returns the package in the folder `entry` of the module, and all that it imports, in no order.
+pub fn load(folders: Folders, entry: Str, tags: [Text]) -> List<Source> {
+  go_mod = gomod.parse(io.read_text("{folders.module}/go.mod"))
+    else fail Unloadable { message: "go.mod has no module line" }
+
+  var sources = List<Source>(), seen = Set<Text>()
+  var waiting: List<Location> = [entry_location(go_mod, entry)]
+  while waiting.pop() is some(location) {
+    if seen.has(location.path) { continue }
+    seen.add(location.path)
+    var files = read_go_files(folders, location)
+    selection = Golang.select(files, location.origin, tags)
+    files.retain(file => selection.names.has(file.name))
+    if files.is_empty() {
+      fail Unloadable { message: "package {location.path} has no Go files to build" }
+    }
+
+    var imports = Map<Text, Text>()
+    for written in selection.imports {
+      imported = locate(go_mod, written, location.origin)
+      imports[written] = imported.path
+      waiting.push(imported)
+    }
+
+    sources.push(Source { path: location.path, origin: location.origin, files, imports })
+  }
+
+  sources
+}
+
+fn entry_location(go_mod: GoMod, entry: Str) -> Location {
+  folder = entry.split('/').filter(name => name != "" and name != ".").join("/")
+  path = if folder.is_empty() { go_mod.module } else { "{go_mod.module}/{folder}" }
+  Location { path, origin: :own, folder }
+}
+
+fn locate(go_mod: GoMod, path: Str, importer: Origin) -> Location {
+  if importer == :standard {
+    // The standard library has its own copies of the modules that it uses.
+    folder = if is_standard(path) { "{path}" } else { "vendor/{path}" }
+    return Location { path: folder, origin: :standard, folder }
+  }
+
+  if gomod.folder_in(go_mod.module, path) is some(folder) {
+    return Location { path, origin: :own, folder }
+  }
+
+  if is_standard(path) { return Location { path, origin: :standard, folder: path } }
+  fail Unloadable { message: "package {path} isn't in this module" }
+}
+
+fn is_standard(path: Str) -> Bool { not path.cut('/').0.has('.') }
+
+// Returns the files sorted by name, as the go command passes them to the compiler.
+fn read_go_files(folders: Folders, location: Location) -> List<SourceFile> {
+  top = match location.origin {
+    :own => folders.module
+    :standard => folders.standard
+  }
+
+  folder = if location.folder.is_empty() {
+    top
+  } else {
+    top.inside(location.folder)
+      else fail Unloadable { message: "{location.path} isn't a valid path" }
+  }
+
+  names = io.list_names(folder) catch io.Error { reason: :missing, .. } {
+    fail Unloadable { message: "can't find package {location.path} in {folder.display()}" }
+  }
+
+  var files = List<SourceFile>()
+  for name in names.filter(name => is_go_file(name)) {
+    contents = io.read("{folder}/{name}") catch io.Error { reason: :is_folder, .. } { continue }
+    shown = if location.folder.is_empty() { name } else { "{location.folder}/{name}" }
+    files.push(SourceFile { name: shown, contents })
+  }
+
+  files
+}
+
+fn is_go_file(name: Str) -> Bool {
+  name.ends_with(".go")
+    and not (name.ends_with("_test.go") or name.starts_with(".") or name.starts_with("_"))
+}

@@ -1,0 +1,81 @@
+// The order in which a program starts, as Go's specification gives it.
+import ./golang { Source }
+import ./program { Package, Routine }
+
+pub type Kind = initializer | init_function
+
+// `package` is a position in `Program.packages`.
+pub data Step { package: Size, kind: Kind, routine: Routine }
+
+pub data ImportCycle { path: Text }
+
+// Again and again, this takes the first package by import path whose imports have all started.
+pub fn package_order(take sources: List<Source>) -> List<Source> {
+  sources.sort_by(source => source.path[..])
+  var ordered = List<Source>(), started = Set<Text>()
+  while not sources.is_empty() {
+    ready = sources.find_where(source => source.imports.all((_, path) => started.has(path)))
+      else fail ImportCycle { path: sources[0].path }
+
+    started.add(sources[ready].path)
+    ordered.push(sources.remove(ready))
+  }
+
+  ordered
+}
+
+pub fn steps(packages: [Package]) -> List<Step> {
+  // Each package's variables are the type checker's, in its order, and so are its init functions.
+  claim every at, package in packages { routines(result, at, :initializer) == package.initializers }
+  claim every at, package in packages {
+    routines(result, at, :init_function) == package.init_functions
+  }
+
+  // Packages don't overlap, and no variable comes after one of its package's init functions.
+  claim is_in_order(result)
+
+  var steps = List<Step>()
+  for next, package in packages {
+    invariant every step in steps { step.package < next }
+    invariant is_in_order(steps)
+    invariant every at in 0..next {
+      routines(steps, at, :initializer) == packages[at].initializers
+    }
+
+    invariant every at in 0..next {
+      routines(steps, at, :init_function) == packages[at].init_functions
+    }
+
+    add_steps(edit steps, next, :initializer, package.initializers)
+    add_steps(edit steps, next, :init_function, package.init_functions)
+  }
+
+  steps
+}
+
+fn add_steps(edit steps: List<Step>, package: Size, kind: Kind, added: [Routine]) {
+  claim steps == old steps + added.map(routine => Step { package, kind, routine })
+  claim routines(steps, package, kind) == routines(old steps, package, kind) + added
+  claim every at: Int, other: Kind {
+    if at != package or other != kind {
+      routines(steps, at, other) == routines(old steps, at, other)
+    }
+  }
+
+  for routine in added { steps.push(Step { package, kind, routine }) }
+}
+
+spec fn is_in_order(steps: [Step]) -> Bool {
+  every j in 0..steps.size {
+    every i in 0..j { may_precede(steps[i], steps[j]) }
+  }
+}
+
+spec fn routines(steps: [Step], package: Int, kind: Kind) -> [Routine] {
+  steps.filter(step => step.package == package and step.kind == kind).map(step => step.routine)
+}
+
+spec fn may_precede(a: Step, b: Step) -> Bool {
+  a.package < b.package
+    or (a.package == b.package and (a.kind == :initializer or b.kind == :init_function))
+}

@@ -1,0 +1,24 @@
+#!/bin/sh
+# Runs the built program, $PROGRAM, on real files and against Go's real standard library.
+set -eu
+GOROOT=$(go env GOROOT)
+export GOROOT
+
+mkdir app
+echo 'module example.com/app' > app/go.mod
+cat > app/main.go <<'END'
+package main
+
+import "net/http"
+
+var client = http.Client{}
+
+func main() {}
+END
+"$PROGRAM" app > out
+grep -F '1. var client (main.go:5)' out
+
+code=0
+"$PROGRAM" missing 2> err || code=$?
+test "$code" = 2
+grep -F 'no such file or folder' err
