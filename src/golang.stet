@@ -8,7 +8,7 @@ pub data SourceFile { name: Text, contents: List<u8> }
 // The files of a folder that Go would build, and the import paths that they have.
 pub data Selection { names: List<Text>, imports: List<Text> }
 
-pub type Origin = own | standard
+pub type Origin = own | standard | dependency
 
 pub data Source {
   path: Text,

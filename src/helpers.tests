@@ -2,19 +2,22 @@
 import server/scenarios { CommandResult, run_command }
 import ./main
 
-// Each file is a path below the module "app", and its text.
+// Each file is a path below the module "app", and its text. A path with a leading slash is outside
+// it.
 pub fn explain(files: [(Str, Str)], arguments: Str = "app") -> CommandResult {
-  var disk: List<(Text, Text)> = [("app/go.mod", "module example.com/app\n")]
+  var disk = Map<Text, Text>()
+  disk["app/go.mod"] = "module example.com/app\n"
   for (name, text) in files {
-    disk.push((if name.starts_with("/") { name[1..] } else { "app/{name}" }, text))
+    disk[if name.starts_with("/") { name[1..] } else { "app/{name}" }] = text
   }
 
+  entries = disk.entry_list()
   var outcome = CommandResult {}
   scenarios.run(
     main.main,
     autostart: false,
-    settings: ["GOROOT=goroot"],
-    files: disk.map(file => (file.0[..], file.1.bytes)),
+    settings: ["GOROOT=goroot", "GOMODCACHE=cache"],
+    files: entries.map(file => (file.key[..], file.value.bytes)),
     () => outcome = run_command(arguments),
   )
 

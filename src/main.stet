@@ -25,6 +25,9 @@ fn run(options: Options) -> u8 {
   folders = sources.Folders {
     module: options.module.path(),
     standard: settings.path("GOROOT/src") else "/usr/local/go/src",
+    cache: settings.path("GOMODCACHE")
+      else settings.path("GOPATH/pkg/mod")
+      else settings.path("HOME/go/pkg/mod"),
   }
 
   tags: List<Text> = options.tags.split(',').map(tag => "{tag}")

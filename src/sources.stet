@@ -3,17 +3,19 @@ import io
 import ./golang { Golang, Origin, Source, SourceFile }
 import ./gomod { GoMod }
 
-pub data Folders { module: Path, standard: Path }
+pub data Folders { module: Path, standard: Path, cache: Path? }
 pub data Unloadable { message: Text }
 
-// A package, and its folder below that of its origin.
-data Location { path: Text, origin: Origin, folder: Text }
+// `folder` is below the module cache if `is_cached`, and otherwise below the standard library or
+// the module.
+data Location { path: Text, origin: Origin, folder: Text, is_cached: Bool = false }
 
 // Returns the package in the folder `entry` of the module, and all that it imports, in no order.
 pub fn load(folders: Folders, entry: Str, tags: [Text]) -> List<Source> {
   go_mod = gomod.parse(io.read_text("{folders.module}/go.mod"))
     else fail Unloadable { message: "go.mod has no module line" }
 
+  is_vendored = io.exists("{folders.module}/vendor/modules.txt")
   var sources = List<Source>(), seen = Set<Text>()
   var waiting: List<Location> = [entry_location(go_mod, entry)]
   while waiting.pop() is some(location) {
@@ -28,7 +30,7 @@ pub fn load(folders: Folders, entry: Str, tags: [Text]) -> List<Source> {
 
     var imports = Map<Text, Text>()
     for written in selection.imports {
-      imported = locate(go_mod, written, location.origin)
+      imported = locate(go_mod, is_vendored, written, location.origin)
       imports[written] = imported.path
       waiting.push(imported)
     }
@@ -40,24 +42,50 @@ pub fn load(folders: Folders, entry: Str, tags: [Text]) -> List<Source> {
 }
 
 fn entry_location(go_mod: GoMod, entry: Str) -> Location {
-  folder = entry.split('/').filter(name => name != "" and name != ".").join("/")
+  folder = tidy(entry)
   path = if folder.is_empty() { go_mod.module } else { "{go_mod.module}/{folder}" }
   Location { path, origin: :own, folder }
 }
 
-fn locate(go_mod: GoMod, path: Str, importer: Origin) -> Location {
+fn locate(go_mod: GoMod, is_vendored: Bool, path: Str, importer: Origin) -> Location {
   if importer == :standard {
     // The standard library has its own copies of the modules that it uses.
     folder = if is_standard(path) { "{path}" } else { "vendor/{path}" }
     return Location { path: folder, origin: :standard, folder }
   }
 
-  if gomod.folder_in(go_mod.module, path) is some(folder) {
+  // Where one module's path starts with another's, the longer one has the package.
+  provider = go_mod.provider(path)
+  if gomod.folder_in(go_mod.module, path) is some(folder)
+      and not (provider is some((longer, _)) and longer.module.size > go_mod.module.size) {
     return Location { path, origin: :own, folder }
   }
 
-  if is_standard(path) { return Location { path, origin: :standard, folder: path } }
-  fail Unloadable { message: "package {path} isn't in this module" }
+  (release, below) = provider else {
+    if is_standard(path) { return Location { path, origin: :standard, folder: path } }
+    fail Unloadable { message: "package {path} isn't in any module that go.mod requires" }
+  }
+
+  if is_vendored {
+    return Location { path, origin: :dependency, folder: "vendor/{path}" }
+  }
+
+  match go_mod.home(release) {
+    :cached(cached) => Location {
+      path,
+      origin: :dependency,
+      folder: tidy("{cached.cache_folder()}/{below}"),
+      is_cached: true,
+    }
+    :folder(folder) if folder.starts_with("/") or folder.starts_with("..") => {
+      fail Unloadable { message: "package {path} is outside the module, so run `go mod vendor`" }
+    }
+    :folder(folder) => Location { path, origin: :dependency, folder: tidy("{folder}/{below}") }
+  }
+}
+
+fn tidy(folder: Str) -> Text {
+  folder.split('/').filter(name => name != "" and name != ".").join("/")
 }
 
 fn is_standard(path: Str) -> Bool { not path.cut('/').0.has('.') }
@@ -65,7 +93,9 @@ fn is_standard(path: Str) -> Bool { not path.cut('/').0.has('.') }
 // Returns the files sorted by name, as the go command passes them to the compiler.
 fn read_go_files(folders: Folders, location: Location) -> List<SourceFile> {
   top = match location.origin {
-    :own => folders.module
+    :dependency if location.is_cached => folders.cache
+      else fail Unloadable { message: "GOMODCACHE isn't set" }
+    :own | :dependency => folders.module
     :standard => folders.standard
   }
 

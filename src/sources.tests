@@ -43,3 +43,51 @@ test "code that can't be loaded is refused" with scenarios {
 test "a folder with no Go files is refused" with scenarios {
   expect explain([]).stderr == "startup-order: package example.com/app has no Go files to build\n"
 }
+
+const go_mod = """
+  module example.com/app // the service
+
+  require x.example/Lib v1.0.0
+  require (
+    x.example/Lib/v2 v2.1.0 // indirect
+    x.example/old v1.0.0
+    example.com/app/tools v0.0.0
+    x.example/far v1.0.0
+  )
+  replace x.example/old => x.example/wrong v9.0.0
+  replace (
+    x.example/old v1.0.0 => x.example/new v1.2.0
+    example.com/app/tools => ./third/tools
+    x.example/far => ../far
+  )
+  """
+
+fn importing(path: Str) -> Text { "package app\nimport lib \"{path}\"\nvar a = lib.Value\n" }
+
+const library = "package lib\nvar Value = 1\n"
+
+table Dependency | path: Str                   | file: Str {
+  cached         | "x.example/Lib/sub"         | "/cache/x.example/!lib@v1.0.0/sub/lib.go"
+  major          | "x.example/Lib/v2"          | "/cache/x.example/!lib/v2@v2.1.0/lib.go"
+  replaced       | "x.example/old"             | "/cache/x.example/new@v1.2.0/lib.go"
+  nested         | "example.com/app/tools/sub" | "third/tools/sub/lib.go"
+}
+
+test "a dependency is found where go.mod says, and stays out of the timeline" with scenarios {
+  dependency = each(Dependency.all)
+  outcome =
+    explain([("go.mod", go_mod), ("a.go", importing(dependency.path)), (dependency.file, library)])
+  expect outcome.stderr == "" and variables(outcome.stdout) == ["a"]
+}
+
+test "a replacement outside the module has to be vendored" with scenarios {
+  code = importing("x.example/far")
+  expect explain([("go.mod", go_mod), ("a.go", code)]).stderr.contains("go mod vendor")
+  vendored = explain([
+    ("go.mod", go_mod),
+    ("a.go", code),
+    ("vendor/modules.txt", ""),
+    ("vendor/x.example/far/lib.go", library),
+  ])
+  expect variables(vendored.stdout) == ["a"]
+}
