@@ -1,9 +1,5 @@
 // What Go's type checker found in a program. It's plain data, which golang.go fills in.
-
-// A position in `Program.files`.
-pub type FileId = Size
-
-pub data Site { file: FileId, line: Int }
+import ./code { Site }
 
 // Code that runs at startup. An initializer's name is its variables, as in "a, b".
 pub data Routine { name: Text, site: Site }

@@ -1,6 +1,7 @@
 // Puts the results into words.
 import printf
-import ./program { Program, Site }
+import ./code { Site }
+import ./program { Program }
 import ./timeline { Step }
 
 pub type Report { program: read Program, steps: [Step], lines: List<Text> = [] }

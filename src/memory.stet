@@ -1,0 +1,95 @@
+// What may point at what. An object is a tree of cells, with one for each part that's been used.
+import ./code { Code, PartId, TableId, VariableId }
+
+pub type CellId = Size
+
+// Go's types keep the trees finite. In the rare case that values of different types get mixed up,
+// this does, by making a cell at this depth stand for its own parts.
+const max_depth = 16
+
+// How a package variable leads to an object.
+pub data Owner { variable: VariableId, name: Text }
+
+pub type Cell {
+  pub readonly object: CellId,
+  pub readonly path: List<PartId>,
+  pub readonly methods: TableId? = none,
+  pub readonly parts: Map<PartId, CellId> = Map(),
+  pub readonly targets: Set<CellId> = Set(),
+}
+
+// The first cells are the package variables, so a VariableId is also a CellId.
+pub type Memory {
+  pub readonly cells: List<Cell> = [],
+  pub readonly owners: Map<CellId, Owner> = Map(),  // the objects that later steps can reach
+  changed: Set<CellId> = Set(),  // cells of those objects that got a target in this step
+}
+
+pub fn Memory.new(code: Code) -> Memory {
+  var memory = Memory {}
+  for variable, name in code.variables {
+    object = memory.allocate(none)
+    memory.owners[object] = Owner { variable, name }
+  }
+
+  memory
+}
+
+pub fn Memory.allocate(edit self, methods: TableId?) -> CellId {
+  @cells.push(Cell { object: @cells.size, path: [], methods })
+  @cells.size - 1
+}
+
+// Returns a part of a cell, and whether it's new.
+pub fn Memory.part(edit self, whole: CellId, id: PartId) -> (CellId, Bool) {
+  if @cells[whole].parts.get(id) is some(known) { return (known, false) }
+  if @cells[whole].path.size == max_depth { return (whole, false) }
+  part = @allocate(none)
+  @cells[part].object = @cells[whole].object
+  @cells[part].path = @cells[whole].path + [id]
+  @cells[whole].parts[id] = part
+  (part, true)
+}
+
+// Returns whether the target is new.
+pub fn Memory.point(edit self, cell: CellId, target: CellId) -> Bool {
+  if @cells[cell].targets.has(target) { return false }
+  @cells[cell].targets.add(target)
+  if @owners.has(@cells[cell].object) { @changed.add(cell) }
+  true
+}
+
+// Gives an owner to each object that has become reachable from a package variable.
+pub fn Memory.share(edit self, code: Code) {
+  var holders = Deque<CellId>()
+  for cell in replace(edit @changed, Set()) { holders.push_back(cell) }
+  while holders.pop_front() is some(holder) {
+    for target in @cells[holder].targets {
+      object = @cells[target].object
+      if @owners.has(object) { continue }
+      variable = @owner(holder).variable
+      @owners[object] = Owner { variable, name: @route(code, holder) }
+      @add_tree(object, edit holders)
+    }
+  }
+}
+
+fn Memory.add_tree(self, cell: CellId, edit cells: Deque<CellId>) {
+  cells.push_back(cell)
+  for _, part in @cells[cell].parts { @add_tree(part, edit cells) }
+}
+
+pub fn Memory.owner(self, cell: CellId) -> read Owner {
+  @owners.get(@cells[cell].object) else panic("only a shared cell is asked about")
+}
+
+fn Memory.route(self, code: Code, cell: CellId) -> Text {
+  @owner(cell).name + @cells[cell].path.map(part => code.parts[part]).join("")
+}
+
+// Names a shared cell as Go would, such as "config.Defaults.Theme" or "*config.Current".
+pub fn Memory.name(self, code: Code, cell: CellId) -> Text {
+  route = @route(code, cell)
+  is_variable = @cells[cell].object < code.variables.size
+  if route == @owner(cell).name and not is_variable { "*{route}" } else { route }
+}

@@ -1,0 +1,183 @@
+// Follows pointers and calls through one step of the startup, until nothing new turns up.
+//
+// This is Andersen's points-to analysis. It starts from what the earlier steps left in memory, so
+// an interface call only leads to the types that can be in that interface by then.
+import ./code { Call, Code, FunctionId, PartId, Register, Site, call_method }
+import ./memory { CellId, Memory }
+
+pub type FrameId = Size
+
+// A function has one frame for each line that calls it, so that its callers' values stay apart.
+pub data Frame {
+  function: FunctionId,
+  site: Site,
+  caller: FrameId?,  // the first that was found
+  is_interface_call: Bool,
+  registers: List<CellId>,
+}
+
+// What to do with each target of a register.
+type Use =
+  | part(to: CellId, id: PartId)
+  | load(to: CellId)
+  | store(from: CellId)
+  | dispatch(frame: FrameId, instruction: Size)
+
+type Task =
+  | point(cell: CellId, target: CellId)
+  | flow(from: CellId, to: CellId)
+  | flow_to_part(from: CellId, whole: CellId, id: PartId)
+  | apply(use: Use, target: CellId)
+  | call(frame: FrameId, instruction: Size, function: FunctionId)
+
+type Solver {
+  code: read Code,
+  memory: Memory,
+  frames: List<Frame> = [],
+  frame_ids: Map<(FunctionId, Site), FrameId> = Map(),
+  flows: Map<CellId, Set<CellId>> = Map(),  // where each cell is copied to, with its parts
+  uses: Map<CellId, List<Use>> = Map(),
+  tasks: Deque<Task> = Deque(),
+}
+
+// Returns the memory after a call of `function`, and the frames that the call may reach.
+pub fn run(
+  code: Code,
+  take memory: Memory,
+  function: FunctionId,
+  site: Site,
+) -> (Memory, List<Frame>) {
+  var solver = Solver { code, memory }
+  _ = solver.enter(function, site, none, false)
+  while solver.tasks.pop_front() is some(task) { solver.perform(task) }
+  solver.memory.share(code)
+  (take solver.memory, take solver.frames)
+}
+
+fn Solver.enter(
+  edit self,
+  function: FunctionId,
+  site: Site,
+  caller: FrameId?,
+  is_interface_call: Bool,
+) -> FrameId {
+  if @frame_ids.get((function, site)) is some(known) { return known }
+  frame = @frames.size
+  @frame_ids[(function, site)] = frame
+  code = @code
+  registers = List.filled_by(code.functions[function].register_count, _ => @memory.allocate(none))
+
+  // The registers are still empty, so a new use has no targets to catch up on.
+  for at, instruction in code.functions[function].instructions {
+    match instruction {
+      :allocate(to, methods) => @tasks.push_back(:point(registers[to], @memory.allocate(methods)))
+      :variable(to, id) => @tasks.push_back(:point(registers[to], id))
+      :part(to, address, id) => @watch(registers[address], :part(registers[to], id))
+      :assign(to, from) => @tasks.push_back(:flow(registers[from], registers[to]))
+      :load(to, address) => @watch(registers[address], :load(registers[to]))
+      :store(address, from) => @watch(registers[address], :store(registers[from]))
+      :touch(_, _, _) => {}
+      :call(call) => match call.callee {
+        :function(callee) => @tasks.push_back(:call(frame, at, callee))
+        :method(_) => @watch(registers[call.arguments[0]], :dispatch(frame, at))
+      }
+    }
+  }
+
+  @frames.push(Frame { function, site, caller, is_interface_call, registers })
+  frame
+}
+
+fn Solver.watch(edit self, register: CellId, use: Use) {
+  @uses.get_or_insert(register, []).push(use)
+}
+
+fn Solver.perform(edit self, task: Task) {
+  match task {
+    :point(cell, target) => @point(cell, target)
+    :flow(from, to) => @flow(from, to)
+    :flow_to_part(from, whole, id) => @flow(from, @part(whole, id))
+    :apply(:part(to, id), target) => @point(to, @part(target, id))
+    :apply(:load(to), target) => @flow(target, to)
+    :apply(:store(from), target) => @flow(from, target)
+    :apply(:dispatch(frame, instruction), target) => @dispatch(frame, instruction, target)
+    :call(frame, instruction, function) => @call(frame, instruction, function, none)
+  }
+}
+
+fn Solver.point(edit self, cell: CellId, target: CellId) {
+  if not @memory.point(cell, target) { return }
+  if @flows.get(cell) is some(copies) {
+    for to in copies { @tasks.push_back(:point(to, target)) }
+  }
+
+  if @uses.get(cell) is some(uses) {
+    for use in uses { @tasks.push_back(:apply(use, target)) }
+  }
+}
+
+fn Solver.flow(edit self, from: CellId, to: CellId) {
+  edit copies = @flows.get_or_insert(from, Set())
+  if copies.has(to) { return }
+  copies.add(to)
+  for target in @memory.cells[from].targets { @tasks.push_back(:point(to, target)) }
+  for id, part in @memory.cells[from].parts { @tasks.push_back(:flow_to_part(part, to, id)) }
+}
+
+fn Solver.part(edit self, whole: CellId, id: PartId) -> CellId {
+  (part, is_new) = @memory.part(whole, id)
+  if is_new and @flows.get(whole) is some(copies) {
+    for to in copies { @tasks.push_back(:flow_to_part(part, to, id)) }
+  }
+
+  part
+}
+
+fn call_at(code: Code, function: FunctionId, instruction: Size) -> read Call {
+  :call(call) = code.functions[function].instructions[instruction] else panic("not a call")
+  call
+}
+
+// A type assertion lets every value through, so a receiver may lack the method, or have another of
+// that name.
+fn Solver.dispatch(edit self, frame: FrameId, instruction: Size, receiver: CellId) {
+  code = @code
+  call = call_at(code, @frames[frame].function, instruction)
+  :method(name) = call.callee else panic("only a method is dispatched")
+  methods = @memory.cells[receiver].methods else return
+  function = code.tables[methods].get(name) else return
+  callee = code.functions[function]
+  if callee.parameters.size == call.arguments.size and callee.results.size == call.results.size {
+    @call(frame, instruction, function, receiver)
+  }
+}
+
+// A method gets only the `receiver` that it was chosen for, and not all that the caller may have.
+fn Solver.call(
+  edit self,
+  caller: FrameId,
+  instruction: Size,
+  function: FunctionId,
+  receiver: CellId?,
+) {
+  code = @code
+  call = call_at(code, @frames[caller].function, instruction)
+  is_interface_call = call.callee is :method(name) and name != call_method
+  callee = @enter(function, call.site else @frames[caller].site, caller, is_interface_call)
+  for at, parameter in code.functions[function].parameters {
+    to = @cell(callee, parameter)
+    if at == 0 and receiver is some(target) {
+      @point(to, target)
+    } else {
+      @flow(@cell(caller, call.arguments[at]), to)
+    }
+  }
+
+  for at, returned in code.functions[function].results {
+    @flow(@cell(callee, returned), @cell(caller, call.results[at]))
+  }
+}
+
+fn Solver.cell(self, frame: FrameId, register: Register) -> CellId {
+  @frames[frame].registers[register]
+}
