@@ -21,7 +21,15 @@ func Analyze(sources []Source) (Program, error) {
 		return Program{}, err
 	}
 	program := lower.Packages(fset, packages)
-	return Program{Files: program.Files, Packages: each(program.Packages, fromPackage)}, nil
+	return Program{
+		Files:    program.Files,
+		Packages: each(program.Packages, fromPackage),
+		Code: Code{
+			Functions: each(program.Functions, fromFunction),
+			Variables: program.Variables,
+			Parts:     program.Parts,
+		},
+	}, nil
 }
 
 func each[From, To any](items []From, convert func(From) To) []To {
@@ -52,5 +60,43 @@ func fromPackage(pkg lower.Package) Package {
 }
 
 func fromRoutine(routine lower.Routine) Routine {
-	return Routine{Name: routine.Name, Site: Site(routine.Site)}
+	return Routine{
+		Name:      routine.Name,
+		Site:      Site(routine.Site),
+		Function:  routine.Function,
+		Variables: routine.Variables,
+	}
+}
+
+func fromFunction(function *lower.Function) Function {
+	return Function{
+		Name:          function.Name,
+		RegisterCount: function.RegisterCount,
+		Parameters:    function.Parameters,
+		Results:       function.Results,
+		Instructions:  each(function.Instructions, fromInstruction),
+	}
+}
+
+func fromInstruction(instruction lower.Instruction) Instruction {
+	switch i := instruction.(type) {
+	case lower.Allocate:
+		return InstructionAllocate(i)
+	case lower.Variable:
+		return InstructionVariable(i)
+	case lower.Part:
+		return InstructionPart(i)
+	case lower.Assign:
+		return InstructionAssign(i)
+	case lower.Load:
+		return InstructionLoad(i)
+	case lower.Store:
+		return InstructionStore(i)
+	case lower.Touch:
+		return InstructionTouch{Address: i.Address, Mode: Mode(i.Mode), Site: (*Site)(i.Site)}
+	case lower.Call:
+		var callee Callee = CalleeFunction{i.Function}
+		return InstructionCall{Call{Callee: callee, Arguments: i.Arguments, Results: i.Results, Site: (*Site)(i.Site)}}
+	}
+	panic("unknown instruction")
 }

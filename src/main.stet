@@ -4,6 +4,7 @@ import glue
 import io
 import settings
 import system
+import ./effects
 import ./golang { Golang }
 import ./report
 import ./sources
@@ -33,7 +34,7 @@ fn run(options: Options) -> u8 {
   tags: List<Text> = options.tags.split(',').map(tag => "{tag}")
   program = Golang.analyze(timeline.package_order(sources.load(folders, options.package, tags)))
   steps = timeline.steps(program.packages)
-  io.write_stdout(report.text(program, steps))
+  io.write_stdout(report.text(program, steps, effects.trace(program.code, steps)))
   0
 }
 

@@ -1,8 +1,8 @@
 // What Go's type checker found in a program. It's plain data, which golang.go fills in.
-import ./code { Site }
+import ./code { Code, FunctionId, Site, VariableId }
 
 // Code that runs at startup. An initializer's name is its variables, as in "a, b".
-pub data Routine { name: Text, site: Site }
+pub data Routine { name: Text, site: Site, function: FunctionId, variables: List<VariableId> }
 
 pub data Package {
   path: Text,
@@ -14,4 +14,5 @@ pub data Package {
 pub data Program {
   files: List<Text>,  // paths below the module's folder, each package's in the compiler's order
   packages: List<Package>,
+  code: Code,
 }

@@ -1,13 +1,14 @@
 // Puts the results into words.
 import printf
 import ./code { Site }
+import ./effects { Access, Act, Effects }
 import ./program { Program }
 import ./timeline { Step }
 
-pub type Report { program: read Program, steps: [Step], lines: List<Text> = [] }
+pub type Report { program: read Program, steps: [Step], effects: [Effects], lines: List<Text> = [] }
 
-pub fn text(program: Program, steps: [Step]) -> Text {
-  var report = Report { program, steps }
+pub fn text(program: Program, steps: [Step], effects: [Effects]) -> Text {
+  var report = Report { program, steps, effects }
   report.add_timeline()
 
   // Names come from other people's files, and mustn't be able to control the terminal.
@@ -23,7 +24,32 @@ fn Report.add_timeline(edit self) {
     }
 
     @lines.push("    {at + 1}. {@title(step)}")
+    for use in Use.all {
+      names = @variables_used(at, use)
+      if not names.is_empty() { @lines.push("         {use.label} {names.join(", ")}") }
+    }
   }
+}
+
+table Use | label: Str {
+  read    | "reads"
+  write   | "writes"
+}
+
+fn use_of(act: Act, _access: Access) -> Use {
+  if act.mode == :read { :read } else { :write }
+}
+
+// It goes without saying that an initializer writes its own variables.
+fn Report.variables_used(self, step: Size, use: Use) -> List<Text> {
+  var names = Set<Text>()
+  for act, access in @effects[step].accesses {
+    if use_of(act, access) == use and not @steps[step].routine.variables.has(access.variable) {
+      names.add(@program.code.variables[access.variable])
+    }
+  }
+
+  names.keys().sorted()
 }
 
 fn Report.title(self, step: Step) -> Text {

@@ -14,6 +14,7 @@ test "variables wait for what they mention, and init functions go by file name" 
         1. var _ (a.go:3)
         2. var base, unit (b.go:3)
         3. var total (a.go:2)
+             reads main.base
         4. func init (a.go:4)
         5. func init (a.go:5)
         6. func init (b.go:2)

@@ -116,7 +116,12 @@ func one(fset *token.FileSet, source Source, imports importer) (pkg *Package, er
 	withCgo := slices.DeleteFunc(slices.Clone(pkg.Files), func(f *ast.File) bool { return !UsesCgo(f) })
 	pkg.Files = append(slices.DeleteFunc(pkg.Files, UsesCgo), withCgo...)
 	if source.IsOwn {
-		pkg.Info = &types.Info{}
+		pkg.Info = &types.Info{
+			Types:      map[ast.Expr]types.TypeAndValue{},
+			Defs:       map[*ast.Ident]types.Object{},
+			Uses:       map[*ast.Ident]types.Object{},
+			Selections: map[*ast.SelectorExpr]*types.Selection{},
+		}
 	}
 	config := types.Config{
 		Importer:         imports,

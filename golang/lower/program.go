@@ -4,16 +4,17 @@ package lower
 import (
 	"go/ast"
 	"go/token"
+	"go/types"
 	"strings"
 
 	"startuporder/golang/check"
 )
 
-type Site struct{ File, Line int }
-
 type Routine struct {
-	Name string
-	Site Site
+	Name      string
+	Site      Site
+	Function  int
+	Variables []int
 }
 
 type Package struct {
@@ -22,15 +23,32 @@ type Package struct {
 }
 
 type Program struct {
-	Files    []string
-	Packages []Package
+	Files     []string
+	Packages  []Package
+	Functions []*Function
+	Variables []string
+	Parts     []string
 
-	fset    *token.FileSet
-	fileIDs map[*token.File]int
+	fset        *token.FileSet
+	fileIDs     map[*token.File]int
+	variableIDs map[*types.Var]int
+	partIDs     map[any]int
 }
 
+// The parts that every program has: all the elements of a container, and all the keys of a map.
+const (
+	elementPart = iota
+	keyPart
+)
+
 func Packages(fset *token.FileSet, packages []*check.Package) *Program {
-	p := &Program{fset: fset, fileIDs: map[*token.File]int{}}
+	p := &Program{
+		Parts:       []string{elementPart: "[…]", keyPart: ""},
+		fset:        fset,
+		fileIDs:     map[*token.File]int{},
+		variableIDs: map[*types.Var]int{},
+		partIDs:     map[any]int{},
+	}
 	for _, pkg := range packages {
 		p.declare(pkg)
 	}
@@ -55,10 +73,18 @@ func (p *Program) declare(pkg *check.Package) {
 func (p *Program) initializers(pkg *check.Package) (routines []Routine) {
 	for _, initializer := range pkg.Info.InitOrder {
 		var names []string
+		var variables []int
 		for _, variable := range initializer.Lhs {
 			names = append(names, variable.Name())
+			variables = append(variables, p.variableID(variable))
 		}
-		routines = append(routines, Routine{strings.Join(names, ", "), p.site(initializer.Lhs[0].Pos())})
+		name := strings.Join(names, ", ")
+		id, b := p.newFunction(&name, pkg.Info)
+		values := b.values(initializer.Rhs)
+		for i, variable := range initializer.Lhs {
+			b.write(b.variable(variable), nth(values, i), variable.Pos())
+		}
+		routines = append(routines, Routine{name, p.site(initializer.Lhs[0].Pos()), id, variables})
 	}
 	return routines
 }
@@ -67,7 +93,8 @@ func (p *Program) initFunctions(pkg *check.Package) (routines []Routine) {
 	for _, tree := range pkg.Files {
 		for _, declaration := range tree.Decls {
 			if f, ok := declaration.(*ast.FuncDecl); ok && f.Recv == nil && f.Name.Name == "init" {
-				routines = append(routines, Routine{"init", p.site(f.Pos())})
+				id, _ := p.newFunction(&f.Name.Name, pkg.Info)
+				routines = append(routines, Routine{"init", p.site(f.Pos()), id, nil})
 			}
 		}
 	}
@@ -78,4 +105,30 @@ func (p *Program) initFunctions(pkg *check.Package) (routines []Routine) {
 func (p *Program) site(pos token.Pos) Site {
 	file := p.fset.File(pos)
 	return Site{p.fileIDs[file], file.PositionFor(pos, false).Line}
+}
+
+func (p *Program) newFunction(name *string, info *types.Info) (int, *builder) {
+	function := &Function{Name: name, RegisterCount: empty + 1}
+	p.Functions = append(p.Functions, function)
+	return len(p.Functions) - 1, &builder{Program: p, function: function, info: info, locals: map[*types.Var]Register{}}
+}
+
+func (p *Program) variableID(variable *types.Var) int {
+	return intern(p.variableIDs, variable, &p.Variables, variable.Pkg().Name()+"."+variable.Name())
+}
+
+// fieldPart goes by name, so that it's the same after a conversion between struct types.
+func (p *Program) fieldPart(field *types.Var) int {
+	return p.partID(field.Name(), "."+field.Name())
+}
+
+func (p *Program) partID(key any, label string) int { return intern(p.partIDs, key, &p.Parts, label) }
+
+// intern returns the position of a key's item in a list, and adds the item if the key is new.
+func intern[K comparable, T any](ids map[K]int, key K, list *[]T, item T) int {
+	if _, ok := ids[key]; !ok {
+		ids[key] = len(*list)
+		*list = append(*list, item)
+	}
+	return ids[key]
 }

@@ -1,0 +1,171 @@
+package lower
+
+import (
+	"go/token"
+	"go/types"
+)
+
+// These types mirror those in src/code.stet, which says what they mean.
+type (
+	Register    = int
+	Site        struct{ File, Line int }
+	Mode        string
+	Instruction any
+
+	Allocate struct {
+		To      Register
+		Methods *int
+	}
+	Variable struct{ To, ID int }
+	Part     struct{ To, Address, ID int }
+	Assign   struct{ To, From Register }
+	Load     struct{ To, Address Register }
+	Store    struct{ Address, From Register }
+	Touch    struct {
+		Address Register
+		Mode    Mode
+		Site    *Site
+	}
+	Call struct {
+		Function           int
+		Arguments, Results []Register
+		Site               *Site
+	}
+
+	Function struct {
+		Name                *string
+		RegisterCount       int
+		Parameters, Results []Register
+		Instructions        []Instruction
+	}
+)
+
+const (
+	Read   Mode = "read"
+	Write  Mode = "write"
+	Update Mode = "update"
+)
+
+// empty is the register of every value that has no pointers. Nothing is ever put in it.
+const empty Register = 0
+
+// A builder writes the instructions of one function.
+type builder struct {
+	*Program
+	function *Function
+	info     *types.Info
+	locals   map[*types.Var]Register // their addresses
+	results  *types.Tuple
+}
+
+// An operand is a value, or the address of one, along with the value's type.
+type operand struct {
+	register Register
+	typ      types.Type
+}
+
+func (b *builder) emit(instruction Instruction) {
+	b.function.Instructions = append(b.function.Instructions, instruction)
+}
+
+func (b *builder) register() Register {
+	b.function.RegisterCount++
+	return b.function.RegisterCount - 1
+}
+
+func (b *builder) registers(count int) (registers []Register) {
+	for range count {
+		registers = append(registers, b.register())
+	}
+	return registers
+}
+
+func (b *builder) allocate() Register {
+	to := b.register()
+	b.emit(Allocate{To: to})
+	return to
+}
+
+func (b *builder) part(address Register, id int) Register {
+	if address == empty {
+		return empty
+	}
+	to := b.register()
+	b.emit(Part{to, address, id})
+	return to
+}
+
+func (b *builder) assign(to, from Register) {
+	if from != empty {
+		b.emit(Assign{to, from})
+	}
+}
+
+func (b *builder) load(place operand) operand {
+	if place.register == empty || !hasPointers(place.typ) {
+		return operand{empty, place.typ}
+	}
+	to := b.register()
+	b.emit(Load{to, place.register})
+	return operand{to, place.typ}
+}
+
+func (b *builder) store(address, from Register) {
+	if address != empty && from != empty {
+		b.emit(Store{address, from})
+	}
+}
+
+func (b *builder) storePart(address Register, id int, from Register) {
+	if from != empty {
+		b.store(b.part(address, id), from)
+	}
+}
+
+// spill puts a value in a new object, and returns its address.
+func (b *builder) spill(value operand) operand {
+	address := b.allocate()
+	b.store(address, value.register)
+	return operand{address, value.typ}
+}
+
+func (b *builder) touch(address Register, mode Mode, pos token.Pos) {
+	if address != empty {
+		b.emit(Touch{address, mode, b.optionalSite(pos)})
+	}
+}
+
+func (b *builder) read(place operand, pos token.Pos) operand {
+	b.touch(place.register, Read, pos)
+	return b.load(place)
+}
+
+func (b *builder) write(place, value operand, pos token.Pos) {
+	b.touch(place.register, Write, pos)
+	b.store(place.register, b.convert(value, place.typ, pos).register)
+}
+
+func (b *builder) optionalSite(pos token.Pos) *Site {
+	if !pos.IsValid() {
+		return nil
+	}
+	site := b.site(pos)
+	return &site
+}
+
+func hasPointers(t types.Type) bool {
+	switch t := t.Underlying().(type) {
+	case *types.Basic:
+		return false
+	case *types.Array:
+		return hasPointers(t.Elem())
+	case *types.Struct:
+		for i := range t.NumFields() {
+			if hasPointers(t.Field(i).Type()) {
+				return true
+			}
+		}
+		return false
+	}
+	return true
+}

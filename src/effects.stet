@@ -1,0 +1,82 @@
+// What each step of the timeline may read and write.
+import ./code { Code, FunctionId, Mode, PartId, Site, VariableId }
+import ./memory { CellId, Memory }
+import ./solver { Frame, FrameId }
+import ./timeline { Step }
+
+// A package variable or an object that one leads to, or else a part of either.
+pub data Place { object: CellId, path: List<PartId> }
+
+// A place includes its parts, but not what it points at.
+pub fn Place.overlaps(self, other: Place) -> Bool {
+  claim result
+    == (@object == other.object
+      and every at in 0..min(@path.size, other.path.size) { @path[at] == other.path[at] })
+
+  common = min(@path.size, other.path.size)
+  @object == other.object and @path[..common] == other.path[..common]
+}
+
+pub data Act { place: Place, mode: Mode, site: Site }
+
+pub data Access {
+  name: Text,               // of the place
+  variable: VariableId,     // the one that leads to the place
+  calls: List<FunctionId>,  // how the step gets there, outermost first
+  interface_call: Site?,    // the first of those calls that's through an interface
+}
+
+pub data Effects { accesses: Map<Act, Access> }
+
+// Returns the effects of each step.
+pub fn trace(code: Code, steps: [Step]) -> List<Effects> {
+  var memory = Memory.new(code), all = List<Effects>()
+  for step in steps {
+    (after, frames) = solver.run(code, take memory, step.routine.function, step.routine.site)
+    all.push(collect(code, after, frames))
+    memory = after
+  }
+
+  all
+}
+
+// Leaves out the objects that no other step can reach.
+fn collect(code: Code, memory: Memory, frames: [Frame]) -> Effects {
+  var accesses = Map<Act, Access>()
+  for id, frame in frames {
+    for instruction in code.functions[frame.function].instructions {
+      :touch(address, mode, site) = instruction else continue
+      for target in memory.cells[frame.registers[address]].targets {
+        cell = memory.cells[target]
+        if not memory.owners.has(cell.object) { continue }
+        act = Act {
+          place: Place { object: cell.object, path: cell.path },
+          mode,
+          site: site else frame.site,
+        }
+
+        if accesses.has(act) { continue }
+        (calls, interface_call) = route(code, frames, id)
+        accesses[act] = Access {
+          name: memory.name(code, target),
+          variable: memory.owner(target).variable,
+          calls,
+          interface_call,
+        }
+      }
+    }
+  }
+
+  Effects { accesses }
+}
+
+fn route(code: Code, frames: [Frame], last: FrameId) -> (List<FunctionId>, Site?) {
+  var calls = List<FunctionId>(), interface_call: Site? = none, id = last
+  while frames[id].caller is some(caller) {
+    if code.functions[frames[id].function].name is not none { calls.push(frames[id].function) }
+    if frames[id].is_interface_call { interface_call = frames[id].site }
+    id = caller
+  }
+
+  (calls.reversed(), interface_call)
+}
