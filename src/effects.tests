@@ -42,3 +42,52 @@ test "a place overlaps its parts, but not their neighbors or another object" {
   expect not field.overlaps(Place { object: 1, path: [5, 4] })
   expect not field.overlaps(Place { object: 2, path: [4] })
 }
+
+// Returns what an init function with this body does.
+fn in_init(declarations: Str, body: Str) -> Text {
+  last_step("{declarations}; func init() \{ {body} }")
+}
+
+test "every kind of statement is looked at" {
+  ints = "var a, b, c int"
+  expect in_init(ints, `a = b; c++`) == "read b, update c, write a"
+  expect in_init(ints, `a += b`) == "read b, update a"
+  expect in_init(ints, `L: for a < 1 { switch x := b; x { case c: break L } }`)
+    == "read a, read b, read c"
+  expect in_init(ints, `var a, d = 1, b; a = d; _ = a`) == "read b"
+  expect in_init(
+    `var c = make(chan *int); var a int`,
+    `select { case c <- &a: case q := <-c: *q = 1 }`,
+  ) == "read c, update c[…], write a"
+  expect in_init(`var a, b int; var m = map[*int]*int{&a: &b}`, `for k, v := range m { *k = *v }`)
+    == "read b, read m, read m[…], write a"
+}
+
+test "built-in functions read and write elements" {
+  lists = `var s, t = []int{1}, make([]int, 1); var m = map[int]int{}`
+  expect in_init(lists, `s = append(s, 1)`) == "update s"
+  expect in_init(lists, `s = append(t, 1)`) == "read t, read t[…], write s"
+  expect in_init(lists, `copy(s, t)`) == "read s, read t, read t[…], write s[…]"
+  expect in_init(lists, `delete(m, len(s))`) == "read m, read s, write m[…]"
+  expect in_init(lists, `_ = len(m)`) == "read m, read m[…]"
+}
+
+test "pointers go into calls and come out of them" {
+  functions = `var a, b int; func set(qs ...*int) { *qs[0] = 1 }; func two() (x, y *int) { y = &b; return &a, y }`
+  expect in_init(functions, `set(&b)`) == "write b"
+  expect in_init(functions, `_, y := two(); defer set(y)`) == "write b"
+  expect in_init(functions, `go set(two())`) == "write a, write b"
+}
+
+test "a method gets its receiver, through embedded fields too" {
+  types = `type In struct{ X, Y int }; func (i *In) Set() { i.X = 1 }; func (i In) Get() int { return i.X }; type Out struct{ *In }; var a In; var b = Out{&a}`
+  expect in_init(types, `a.Set()`) == "write a.X"
+  expect in_init(types, `b.Set()`) == "read b.In, write a.X"
+  expect in_init(types, `b.Get()`) == "read a, read b.In"
+}
+
+test "two calls of one constructor make two objects" {
+  expect last_step(
+    "func fresh() *int \{ return new(int) }; var a, b *int\nfunc init() \{ a = fresh()\nb = fresh() }; func init() \{ *b = 1 }"
+  ) == "read b, write *b"
+}

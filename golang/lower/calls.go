@@ -1,11 +1,125 @@
 package lower
 
-import "go/ast"
+import (
+	"go/ast"
+	"go/token"
+	"go/types"
+)
+
+// A callee is a function, and the value that goes in its receiver's parameter.
+type callee struct {
+	function *types.Func
+	receiver operand
+}
 
 func (b *builder) call(e *ast.CallExpr) []operand {
 	if b.info.Types[e.Fun].IsType() {
 		return []operand{b.convert(b.value(e.Args[0]), b.typeOf(e.Fun), e.Pos())}
 	}
-	b.values(e.Args...)
+	if b.builtinName(e) != "" {
+		return []operand{b.builtin(e)}
+	}
+	target, values := b.callee(e.Fun), b.values(e.Args...)
+	signature, ok := b.typeOf(e.Fun).Underlying().(*types.Signature)
+	if !ok {
+		return nil // It's a function in C.
+	}
+	var arguments []operand
+	for i := range signature.Params().Len() {
+		t := signature.Params().At(i).Type()
+		if signature.Variadic() && i == signature.Params().Len()-1 && !e.Ellipsis.IsValid() {
+			arguments = append(arguments, b.slice(t, values[min(i, len(values)):], e.Pos()))
+		} else {
+			arguments = append(arguments, b.convert(nth(values, i), t, e.Pos()))
+		}
+	}
+	return b.invoke(target, arguments, signature.Results(), e.Lparen)
+}
+
+func (b *builder) slice(t types.Type, items []operand, pos token.Pos) operand {
+	list := operand{b.allocate(), t}
+	elements := b.elements(list)
+	for _, item := range items {
+		b.store(elements.register, b.convert(item, elements.typ, pos).register)
+	}
+	return list
+}
+
+// nameIn returns the f of f, pkg.f or x.f, and nil for any other expression.
+func nameIn(e ast.Expr) *ast.Ident {
+	switch e := ast.Unparen(e).(type) {
+	case *ast.Ident:
+		return e
+	case *ast.SelectorExpr:
+		return e.Sel
+	}
 	return nil
+}
+
+func (b *builder) callee(e ast.Expr) callee {
+	function, isNamed := b.info.Uses[nameIn(e)].(*types.Func)
+	if isNamed && function.Signature().Recv() == nil {
+		return callee{function, operand{empty, invalid}}
+	}
+	if selector, ok := ast.Unparen(e).(*ast.SelectorExpr); ok && isNamed && !b.info.Types[selector.X].IsType() {
+		return b.method(b.address(selector.X), function, selector.Pos())
+	}
+	return callee{nil, b.value(e)}
+}
+
+// method finds the method with that name for the value in a place, which may be an embedded field's.
+func (b *builder) method(place operand, name *types.Func, pos token.Pos) callee {
+	found, path, _ := types.LookupFieldOrMethod(place.typ, true, name.Pkg(), name.Name())
+	method := found.(*types.Func)
+	place = b.fields(place, path[:len(path)-1], pos)
+	_, wantsPointer := method.Signature().Recv().Type().Underlying().(*types.Pointer)
+	pointer, hasPointer := place.typ.Underlying().(*types.Pointer)
+	if wantsPointer && !hasPointer {
+		return callee{method, operand{place.register, types.NewPointer(place.typ)}}
+	}
+	if hasPointer && !wantsPointer {
+		place = operand{b.read(place, pos).register, pointer.Elem()}
+	}
+	return callee{method, b.read(place, pos)}
+}
+
+func (b *builder) invoke(target callee, arguments []operand, resultTypes *types.Tuple, pos token.Pos) (results []operand) {
+	call := Call{Arguments: []Register{target.receiver.register}, Site: b.optionalSite(pos)}
+	for _, argument := range arguments {
+		call.Arguments = append(call.Arguments, argument.register)
+	}
+	call.Results = b.registers(resultTypes.Len())
+	for i, register := range call.Results {
+		results = append(results, operand{register, resultTypes.At(i).Type()})
+	}
+	if _, ok := b.declarations[target.function]; ok {
+		call.Function = b.functionID(target.function)
+		b.emit(call)
+	}
+	return results
+}
+
+// functionID lowers a function of the module when it's first needed.
+func (p *Program) functionID(function *types.Func) int {
+	if id, ok := p.functionIDs[function]; ok {
+		return id
+	}
+	declaration, name := p.declarations[function], functionName(function)
+	id, b := p.newFunction(&name, declaration.info)
+	p.functionIDs[function] = id
+	b.body(function.Signature(), declaration.body)
+	return id
+}
+
+// functionName returns a name such as "config.Load" or "config.Store.Get".
+func functionName(function *types.Func) string {
+	name := function.Name()
+	if receiver := function.Signature().Recv(); receiver != nil {
+		t := types.Unalias(receiver.Type())
+		if pointer, ok := t.(*types.Pointer); ok {
+			t = types.Unalias(pointer.Elem())
+		}
+		name = t.(*types.Named).Obj().Name() + "." + name
+	}
+	return function.Pkg().Name() + "." + name
 }

@@ -55,7 +55,7 @@ type builder struct {
 	function *Function
 	info     *types.Info
 	locals   map[*types.Var]Register // their addresses
-	results  *types.Tuple
+	results  []operand               // their addresses
 }
 
 // An operand is a value, or the address of one, along with the value's type.

@@ -29,10 +29,17 @@ type Program struct {
 	Variables []string
 	Parts     []string
 
-	fset        *token.FileSet
-	fileIDs     map[*token.File]int
-	variableIDs map[*types.Var]int
-	partIDs     map[any]int
+	fset         *token.FileSet
+	fileIDs      map[*token.File]int
+	variableIDs  map[*types.Var]int
+	partIDs      map[any]int
+	functionIDs  map[*types.Func]int
+	declarations map[*types.Func]declaration
+}
+
+type declaration struct {
+	body *ast.BlockStmt
+	info *types.Info
 }
 
 // The parts that every program has: all the elements of a container, and all the keys of a map.
@@ -43,11 +50,13 @@ const (
 
 func Packages(fset *token.FileSet, packages []*check.Package) *Program {
 	p := &Program{
-		Parts:       []string{elementPart: "[…]", keyPart: ""},
-		fset:        fset,
-		fileIDs:     map[*token.File]int{},
-		variableIDs: map[*types.Var]int{},
-		partIDs:     map[any]int{},
+		Parts:        []string{elementPart: "[…]", keyPart: ""},
+		fset:         fset,
+		fileIDs:      map[*token.File]int{},
+		variableIDs:  map[*types.Var]int{},
+		partIDs:      map[any]int{},
+		functionIDs:  map[*types.Func]int{},
+		declarations: map[*types.Func]declaration{},
 	}
 	for _, pkg := range packages {
 		p.declare(pkg)
@@ -67,6 +76,11 @@ func (p *Program) declare(pkg *check.Package) {
 		file := p.fset.File(tree.Pos())
 		p.fileIDs[file] = len(p.Files)
 		p.Files = append(p.Files, file.Name())
+		for _, node := range tree.Decls {
+			if f, ok := node.(*ast.FuncDecl); ok && f.Body != nil {
+				p.declarations[pkg.Info.Defs[f.Name].(*types.Func)] = declaration{f.Body, pkg.Info}
+			}
+		}
 	}
 }
 
@@ -91,9 +105,9 @@ func (p *Program) initializers(pkg *check.Package) (routines []Routine) {
 
 func (p *Program) initFunctions(pkg *check.Package) (routines []Routine) {
 	for _, tree := range pkg.Files {
-		for _, declaration := range tree.Decls {
-			if f, ok := declaration.(*ast.FuncDecl); ok && f.Recv == nil && f.Name.Name == "init" {
-				id, _ := p.newFunction(&f.Name.Name, pkg.Info)
+		for _, node := range tree.Decls {
+			if f, ok := node.(*ast.FuncDecl); ok && f.Recv == nil && f.Name.Name == "init" {
+				id := p.functionID(pkg.Info.Defs[f.Name].(*types.Func))
 				routines = append(routines, Routine{"init", p.site(f.Pos()), id, nil})
 			}
 		}
