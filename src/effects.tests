@@ -91,3 +91,45 @@ test "two calls of one constructor make two objects" {
     "func fresh() *int \{ return new(int) }; var a, b *int\nfunc init() \{ a = fresh()\nb = fresh() }; func init() \{ *b = 1 }"
   ) == "read b, write *b"
 }
+
+const getters = """
+  var a, b int
+  type Getter interface\{ Get() int }
+  type A struct\{}
+  func (A) Get() int \{ return a }
+  type B struct\{ q *int }
+  func (x *B) Get() int \{ return *x.q }
+  type Wrapped struct\{ Getter }
+  var other Getter = A\{}
+  """
+
+test "an interface call leads to the type that's in the interface, and to no other" {
+  expect in_init(getters, `Getter(A{}).Get()`) == "read a"
+  expect in_init(getters, `Getter(&A{}).Get()`) == "read a"
+  expect in_init(getters, `var g Getter = &B{&b}; g.Get()`) == "read b"
+  expect in_init(getters, `Getter(Wrapped{&B{&b}}).Get()`) == "read b"
+  expect in_init(getters, `other.Get()`) == "read a, read other"
+}
+
+test "assertions and type switches keep what's in an interface" {
+  expect in_init(getters, `any(A{}).(Getter).Get()`) == "read a"
+  expect in_init(getters, `if x, ok := any(&B{&b}).(*B); ok { *x.q = 1 }`) == "write b"
+  expect in_init(getters, `switch x := any(&b).(type) { case *int: *x = 1; case *string: _ = *x }`)
+    == "write b"
+}
+
+test "a function value is followed where it's called, and not where it's made" {
+  expect in_init(getters, `_ = func() { a = 1 }; _ = A.Get`) == ""
+  expect in_init(getters, `f := (&B{&b}).Get; f()`) == "read b"
+  expect in_init(getters, `f := Getter(A{}).Get; f()`) == "read a"
+  expect in_init(getters, `(*B).Get(&B{&b}); Getter.Get(A{})`) == "read a, read b"
+  expect in_init(`var a int; func set() { a = 1 }; var fs = []func(){set}`, `fs[0]()`)
+    == "read fs, read fs[…], write a"
+  expect in_init(getters, `for q := range func(yield func(*int) bool) { yield(&a) } { *q = 1 }`)
+    == "write a"
+}
+
+test "a captured variable is shared like any other" {
+  counter = `var next = func() func() { n := 0; return func() { func() { n++ }() } }()`
+  expect in_init(counter, `next()`) == "read next, update *next\{n}"
+}

@@ -28,6 +28,7 @@ func Analyze(sources []Source) (Program, error) {
 			Functions: each(program.Functions, fromFunction),
 			Variables: program.Variables,
 			Parts:     program.Parts,
+			Tables:    program.Tables,
 		},
 	}, nil
 }
@@ -96,6 +97,9 @@ func fromInstruction(instruction lower.Instruction) Instruction {
 		return InstructionTouch{Address: i.Address, Mode: Mode(i.Mode), Site: (*Site)(i.Site)}
 	case lower.Call:
 		var callee Callee = CalleeFunction{i.Function}
+		if i.Method != "" {
+			callee = CalleeMethod{i.Method}
+		}
 		return InstructionCall{Call{Callee: callee, Arguments: i.Arguments, Results: i.Results, Site: (*Site)(i.Site)}}
 	}
 	panic("unknown instruction")

@@ -31,13 +31,15 @@ fn Report.add_timeline(edit self) {
   }
 }
 
-table Use | label: Str {
-  read    | "reads"
-  write   | "writes"
+table Use     | label: Str {
+  read        | "reads"
+  hidden_read | "reads, behind an interface call,"
+  write       | "writes"
 }
 
-fn use_of(act: Act, _access: Access) -> Use {
-  if act.mode == :read { :read } else { :write }
+fn use_of(act: Act, access: Access) -> Use {
+  if act.mode != :read { return :write }
+  if access.interface_call is none { :read } else { :hidden_read }
 }
 
 // It goes without saying that an initializer writes its own variables.

@@ -41,3 +41,20 @@ test "the first package by path whose imports have started goes next" {
 test "an import cycle is refused" {
   expect package_order([source("a", ["b"]), source("b", ["a"])]) fails ImportCycle { path: "a" }
 }
+
+test "a read behind an interface call is shown, though it doesn't change the order" with scenarios {
+  code = [
+    "package app",
+    `var x = I(T{}).get()`,
+    `var a = 1`,
+    `type I interface{ get() int }`,
+    `type T struct{}`,
+    `func (T) get() int { return a }`,
+  ]
+
+  expect explain([("a.go", code.join("\n"))]).stdout.contains("""
+        1. var x (a.go:2)
+             reads, behind an interface call, app.a
+        2. var a (a.go:3)
+    """)
+}

@@ -6,7 +6,7 @@ import (
 	"go/types"
 )
 
-// A callee is a function, and the value that goes in its receiver's parameter.
+// A callee is a function and its receiver. With no function, the receiver is a function value.
 type callee struct {
 	function *types.Func
 	receiver operand
@@ -61,7 +61,7 @@ func (b *builder) callee(e ast.Expr) callee {
 	if isNamed && function.Signature().Recv() == nil {
 		return callee{function, operand{empty, invalid}}
 	}
-	if selector, ok := ast.Unparen(e).(*ast.SelectorExpr); ok && isNamed && !b.info.Types[selector.X].IsType() {
+	if selector, ok := ast.Unparen(e).(*ast.SelectorExpr); ok && isNamed && !b.isMethodExpression(e) {
 		return b.method(b.address(selector.X), function, selector.Pos())
 	}
 	return callee{nil, b.value(e)}
@@ -92,10 +92,18 @@ func (b *builder) invoke(target callee, arguments []operand, resultTypes *types.
 	for i, register := range call.Results {
 		results = append(results, operand{register, resultTypes.At(i).Type()})
 	}
-	if _, ok := b.declarations[target.function]; ok {
+	_, isDeclared := b.declarations[target.function]
+	switch {
+	case target.function == nil:
+		call.Method = callMethod
+	case types.IsInterface(target.receiver.typ):
+		call.Method = target.function.Id()
+	case isDeclared:
 		call.Function = b.functionID(target.function)
-		b.emit(call)
+	default:
+		return results
 	}
+	b.emit(call)
 	return results
 }
 

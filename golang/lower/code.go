@@ -1,6 +1,7 @@
 package lower
 
 import (
+	"go/ast"
 	"go/token"
 	"go/types"
 )
@@ -27,7 +28,8 @@ type (
 		Site    *Site
 	}
 	Call struct {
-		Function           int
+		Function           int // unless there is a Method
+		Method             string
 		Arguments, Results []Register
 		Site               *Site
 	}
@@ -52,10 +54,12 @@ const empty Register = 0
 // A builder writes the instructions of one function.
 type builder struct {
 	*Program
-	function *Function
-	info     *types.Info
-	locals   map[*types.Var]Register // their addresses
-	results  []operand               // their addresses
+	function  *Function
+	info      *types.Info
+	locals    map[*types.Var]Register // their addresses
+	results   []operand               // their addresses
+	enclosing *ast.FuncLit            // the function, if it is a literal
+	captured  []*types.Var
 }
 
 // An operand is a value, or the address of one, along with the value's type.

@@ -47,9 +47,16 @@ func (b *builder) value(e ast.Expr) operand {
 	if known := b.info.Types[e]; known.Value != nil || known.IsType() {
 		return operand{empty, t}
 	}
+	if function, ok := b.info.Uses[nameIn(e)].(*types.Func); ok {
+		return operand{b.functionValue(e, function), t}
+	}
 	switch e := e.(type) {
 	case *ast.ParenExpr:
 		return b.value(e.X)
+	case *ast.FuncLit:
+		return operand{b.functionLiteral(e), t}
+	case *ast.TypeAssertExpr:
+		return b.assert(b.value(e.X), t)
 	case *ast.Ident, *ast.SelectorExpr, *ast.IndexExpr, *ast.StarExpr:
 		return b.read(b.address(e), e.Pos())
 	case *ast.CompositeLit:
@@ -116,6 +123,10 @@ func (b *builder) variable(variable *types.Var) operand {
 		if isPackageVariable(variable) {
 			b.locals[variable] = b.register()
 			b.emit(Variable{b.locals[variable], b.variableID(variable)})
+		} else if b.enclosing != nil && (variable.Pos() < b.enclosing.Pos() || variable.Pos() >= b.enclosing.End()) {
+			b.captured = append(b.captured, variable)
+			slot := b.part(b.function.Parameters[0], b.capturedPart(variable))
+			b.locals[variable] = b.load(operand{slot, types.NewPointer(t)}).register
 		} else {
 			b.locals[variable] = b.allocate()
 		}
@@ -211,6 +222,8 @@ func fieldNamed(t *types.Struct, name string) *types.Var {
 func (b *builder) convert(value operand, to types.Type, pos token.Pos) operand {
 	_, isFromSlice := value.typ.Underlying().(*types.Slice)
 	switch to.Underlying().(type) {
+	case *types.Interface:
+		return operand{b.box(value), to}
 	case *types.Basic: // This loses track of an unsafe.Pointer.
 		if isFromSlice {
 			b.read(b.elements(value), pos)

@@ -28,6 +28,7 @@ type Program struct {
 	Functions []*Function
 	Variables []string
 	Parts     []string
+	Tables    []map[string]int
 
 	fset         *token.FileSet
 	fileIDs      map[*token.File]int
@@ -35,6 +36,8 @@ type Program struct {
 	partIDs      map[any]int
 	functionIDs  map[*types.Func]int
 	declarations map[*types.Func]declaration
+	tableIDs     map[types.Type]int
+	types        map[string][]types.Type
 }
 
 type declaration struct {
@@ -57,6 +60,8 @@ func Packages(fset *token.FileSet, packages []*check.Package) *Program {
 		partIDs:      map[any]int{},
 		functionIDs:  map[*types.Func]int{},
 		declarations: map[*types.Func]declaration{},
+		tableIDs:     map[types.Type]int{},
+		types:        map[string][]types.Type{},
 	}
 	for _, pkg := range packages {
 		p.declare(pkg)

@@ -49,6 +49,8 @@ func (b *builder) statement(node ast.Node) bool {
 		for i, result := range b.results {
 			b.store(result.register, b.convert(nth(values, i), result.typ, s.Pos()).register)
 		}
+	case *ast.TypeSwitchStmt:
+		b.typeSwitch(s)
 	case *ast.RangeStmt:
 		items := b.rangeItems(s)
 		for i, target := range []ast.Expr{s.Key, s.Value} {
@@ -90,6 +92,8 @@ func (b *builder) rangeItems(s *ast.RangeStmt) []operand {
 	case *types.Map:
 		key := b.load(operand{b.part(container.register, keyPart), t.Key()})
 		return []operand{key, b.read(items, s.Pos())}
+	case *types.Signature:
+		return b.yielded(container, s.Pos())
 	case *types.Chan:
 		return []operand{b.read(items, s.Pos())}
 	}
