@@ -133,3 +133,21 @@ test "a captured variable is shared like any other" {
   counter = `var next = func() func() { n := 0; return func() { func() { n++ }() } }()`
   expect in_init(counter, `next()`) == "read next, update *next\{n}"
 }
+
+test "a generic function is followed for its type arguments" {
+  get = getters
+    + `; func get[G Getter](g G) int { return g.Get() }; func box[T any](x T) any { return x }`
+  expect in_init(get, `get(A{})`) == "read a"
+  expect in_init(get, `f := get[*B]; f(&B{&b})`) == "read b"
+  expect in_init(get, `var f func(Getter) int = get; f(A{})`) == "read a"
+  expect in_init(get, `box(&B{&b}).(Getter).Get()`) == "read b"
+
+  cell = `var a int; type Cell[T any] struct{ V T }; func (c *Cell[U]) Set(v U) { c.V = v }; var c Cell[*int]`
+  expect in_init(cell, `c.Set(&a); *c.V = 1`) == "read c.V, write a, write c.V"
+  expect in_init(`var s = []int{1}; func zero[S ~[]E, E any](s S) { var e E; s[0] = e }`, `zero(s)`)
+    == "read s, write s[…]"
+  expect in_init(
+    getters + `; func f[T Getter](x T) { type L struct{ v T }; L{x}.v.Get() }`,
+    `f(A{})`,
+  ) == "read a"
+}

@@ -121,6 +121,7 @@ func one(fset *token.FileSet, source Source, imports importer) (pkg *Package, er
 			Defs:       map[*ast.Ident]types.Object{},
 			Uses:       map[*ast.Ident]types.Object{},
 			Implicits:  map[ast.Node]types.Object{},
+			Instances:  map[*ast.Ident]types.Instance{},
 			Selections: map[*ast.SelectorExpr]*types.Selection{},
 		}
 	}

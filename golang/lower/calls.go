@@ -8,8 +8,9 @@ import (
 
 // A callee is a function and its receiver. With no function, the receiver is a function value.
 type callee struct {
-	function *types.Func
-	receiver operand
+	function      *types.Func
+	receiver      operand
+	typeArguments []types.Type
 }
 
 func (b *builder) call(e *ast.CallExpr) []operand {
@@ -45,9 +46,13 @@ func (b *builder) slice(t types.Type, items []operand, pos token.Pos) operand {
 	return list
 }
 
-// nameIn returns the f of f, pkg.f or x.f, and nil for any other expression.
+// nameIn returns the f of f, pkg.f or x.f, with any index after it, and otherwise nil.
 func nameIn(e ast.Expr) *ast.Ident {
 	switch e := ast.Unparen(e).(type) {
+	case *ast.IndexExpr:
+		return nameIn(e.X)
+	case *ast.IndexListExpr:
+		return nameIn(e.X)
 	case *ast.Ident:
 		return e
 	case *ast.SelectorExpr:
@@ -59,12 +64,12 @@ func nameIn(e ast.Expr) *ast.Ident {
 func (b *builder) callee(e ast.Expr) callee {
 	function, isNamed := b.info.Uses[nameIn(e)].(*types.Func)
 	if isNamed && function.Signature().Recv() == nil {
-		return callee{function, operand{empty, invalid}}
+		return callee{function, operand{empty, invalid}, b.bound.applyToAll(b.info.Instances[nameIn(e)].TypeArgs)}
 	}
 	if selector, ok := ast.Unparen(e).(*ast.SelectorExpr); ok && isNamed && !b.isMethodExpression(e) {
 		return b.method(b.address(selector.X), function, selector.Pos())
 	}
-	return callee{nil, b.value(e)}
+	return callee{receiver: b.value(e)}
 }
 
 // method finds the method with that name for the value in a place, which may be an embedded field's.
@@ -75,12 +80,12 @@ func (b *builder) method(place operand, name *types.Func, pos token.Pos) callee 
 	_, wantsPointer := method.Signature().Recv().Type().Underlying().(*types.Pointer)
 	pointer, hasPointer := place.typ.Underlying().(*types.Pointer)
 	if wantsPointer && !hasPointer {
-		return callee{method, operand{place.register, types.NewPointer(place.typ)}}
+		return callee{function: method, receiver: operand{place.register, types.NewPointer(place.typ)}}
 	}
 	if hasPointer && !wantsPointer {
 		place = operand{b.read(place, pos).register, pointer.Elem()}
 	}
-	return callee{method, b.read(place, pos)}
+	return callee{function: method, receiver: b.read(place, pos)}
 }
 
 func (b *builder) invoke(target callee, arguments []operand, resultTypes *types.Tuple, pos token.Pos) (results []operand) {
@@ -92,14 +97,13 @@ func (b *builder) invoke(target callee, arguments []operand, resultTypes *types.
 	for i, register := range call.Results {
 		results = append(results, operand{register, resultTypes.At(i).Type()})
 	}
-	_, isDeclared := b.declarations[target.function]
 	switch {
 	case target.function == nil:
 		call.Method = callMethod
 	case types.IsInterface(target.receiver.typ):
 		call.Method = target.function.Id()
-	case isDeclared:
-		call.Function = b.functionID(target.function)
+	case b.declarations[target.function.Origin()].body != nil:
+		call.Function = b.functionID(target)
 	default:
 		return results
 	}
@@ -108,14 +112,15 @@ func (b *builder) invoke(target callee, arguments []operand, resultTypes *types.
 }
 
 // functionID lowers a function of the module when it's first needed.
-func (p *Program) functionID(function *types.Func) int {
-	if id, ok := p.functionIDs[function]; ok {
+func (p *Program) functionID(target callee) int {
+	key, bound := p.instanceOf(target)
+	if id, ok := p.functionIDs[key]; ok {
 		return id
 	}
-	declaration, name := p.declarations[function], functionName(function)
+	declaration, name := p.declarations[key.function], functionName(key.function)
 	id, b := p.newFunction(&name, declaration.info)
-	p.functionIDs[function] = id
-	b.body(function.Signature(), declaration.body)
+	p.functionIDs[key], b.bound = id, bound
+	b.body(key.function.Signature(), declaration.body)
 	return id
 }
 
@@ -123,11 +128,7 @@ func (p *Program) functionID(function *types.Func) int {
 func functionName(function *types.Func) string {
 	name := function.Name()
 	if receiver := function.Signature().Recv(); receiver != nil {
-		t := types.Unalias(receiver.Type())
-		if pointer, ok := t.(*types.Pointer); ok {
-			t = types.Unalias(pointer.Elem())
-		}
-		name = t.(*types.Named).Obj().Name() + "." + name
+		name = namedIn(receiver.Type()).Obj().Name() + "." + name
 	}
 	return function.Pkg().Name() + "." + name
 }

@@ -56,6 +56,7 @@ type builder struct {
 	*Program
 	function  *Function
 	info      *types.Info
+	bound     bindings
 	locals    map[*types.Var]Register // their addresses
 	results   []operand               // their addresses
 	enclosing *ast.FuncLit            // the function, if it is a literal

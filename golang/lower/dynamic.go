@@ -37,6 +37,12 @@ func roughName(t types.Type) string {
 		return t.Obj().Name()
 	case interface{ Elem() types.Type }:
 		return "*" + roughName(t.Elem())
+	case *types.Tuple:
+		name := ""
+		for i := range t.Len() {
+			name += roughName(t.At(i).Type()) + ","
+		}
+		return name
 	default:
 		return fmt.Sprintf("%T", t)
 	}
@@ -157,7 +163,7 @@ func (b *builder) isMethodExpression(e ast.Expr) bool {
 func (b *builder) functionLiteral(e *ast.FuncLit) Register {
 	name := "func literal"
 	id, inner := b.newFunction(&name, b.info)
-	inner.enclosing = e
+	inner.enclosing, inner.bound = e, b.bound
 	inner.body(b.info.TypeOf(e).(*types.Signature), e.Body)
 	box := b.closure(id)
 	for _, variable := range inner.captured {
@@ -179,7 +185,7 @@ func (b *builder) yielded(iterator operand, pos token.Pos) (items []operand) {
 		}
 		return nil
 	}))
-	b.invoke(callee{nil, iterator}, []operand{{box, yield}}, nil, pos)
+	b.invoke(callee{receiver: iterator}, []operand{{box, yield}}, nil, pos)
 	for i := range yield.Params().Len() {
 		items = append(items, b.load(operand{b.part(box, b.partID(i, "")), yield.Params().At(i).Type()}))
 	}

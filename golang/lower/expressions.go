@@ -18,7 +18,7 @@ func (b *builder) typeOf(e ast.Expr) types.Type {
 	if t == nil {
 		return invalid
 	}
-	return t
+	return b.bound.apply(t)
 }
 
 // values evaluates a list of expressions, or a single one that has several values.
@@ -115,7 +115,7 @@ func (b *builder) address(e ast.Expr) operand {
 }
 
 func (b *builder) variable(variable *types.Var) operand {
-	t := variable.Type()
+	t := b.bound.apply(variable.Type())
 	if variable.Name() == "_" {
 		return operand{empty, t}
 	}
@@ -145,7 +145,7 @@ func (b *builder) fields(place operand, path []int, pos token.Pos) operand {
 			place = operand{b.read(place, pos).register, pointer.Elem()}
 		}
 		field := place.typ.Underlying().(*types.Struct).Field(index)
-		place = operand{b.part(place.register, b.fieldPart(field)), field.Type()}
+		place = operand{b.part(place.register, b.fieldPart(field)), b.bound.apply(field.Type())}
 	}
 	return place
 }
@@ -165,7 +165,7 @@ func (b *builder) elements(container operand) operand {
 		t = pointer.Elem().Underlying()
 	}
 	if t, ok := t.(interface{ Elem() types.Type }); ok {
-		return operand{b.part(container.register, elementPart), t.Elem()}
+		return operand{b.part(container.register, elementPart), b.bound.apply(t.Elem())}
 	}
 	return operand{empty, types.Typ[types.Byte]}
 }
@@ -185,7 +185,7 @@ func (b *builder) literal(e *ast.CompositeLit, t types.Type) operand {
 			key, item = pair.Key, pair.Value
 		}
 		put := func(id int, e ast.Expr, t types.Type) {
-			b.storePart(object.register, id, b.convert(b.value(e), t, e.Pos()).register)
+			b.storePart(object.register, id, b.convert(b.value(e), b.bound.apply(t), e.Pos()).register)
 		}
 		switch t := t.Underlying().(type) {
 		case *types.Struct:

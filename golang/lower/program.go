@@ -34,7 +34,7 @@ type Program struct {
 	fileIDs      map[*token.File]int
 	variableIDs  map[*types.Var]int
 	partIDs      map[any]int
-	functionIDs  map[*types.Func]int
+	functionIDs  map[instance]int
 	declarations map[*types.Func]declaration
 	tableIDs     map[types.Type]int
 	types        map[string][]types.Type
@@ -58,7 +58,7 @@ func Packages(fset *token.FileSet, packages []*check.Package) *Program {
 		fileIDs:      map[*token.File]int{},
 		variableIDs:  map[*types.Var]int{},
 		partIDs:      map[any]int{},
-		functionIDs:  map[*types.Func]int{},
+		functionIDs:  map[instance]int{},
 		declarations: map[*types.Func]declaration{},
 		tableIDs:     map[types.Type]int{},
 		types:        map[string][]types.Type{},
@@ -112,7 +112,7 @@ func (p *Program) initFunctions(pkg *check.Package) (routines []Routine) {
 	for _, tree := range pkg.Files {
 		for _, node := range tree.Decls {
 			if f, ok := node.(*ast.FuncDecl); ok && f.Recv == nil && f.Name.Name == "init" {
-				id := p.functionID(pkg.Info.Defs[f.Name].(*types.Func))
+				id := p.functionID(callee{function: pkg.Info.Defs[f.Name].(*types.Func)})
 				routines = append(routines, Routine{"init", p.site(f.Pos()), id, nil})
 			}
 		}

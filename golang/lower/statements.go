@@ -18,7 +18,7 @@ func (b *builder) body(signature *types.Signature, block *ast.BlockStmt) {
 	for i := range signature.Results().Len() {
 		result := signature.Results().At(i)
 		b.locals[result] = b.allocate()
-		b.results = append(b.results, operand{b.locals[result], result.Type()})
+		b.results = append(b.results, operand{b.locals[result], b.bound.apply(result.Type())})
 		b.function.Results = append(b.function.Results, b.load(b.results[i]).register)
 	}
 	ast.Inspect(block, b.statement)
