@@ -49,4 +49,5 @@ pub data Code {
   variables: List<Text>,  // such as "config.Defaults"
   parts: List<Text>,      // how each is shown after a name, such as ".Theme", or else ""
   tables: List<Map<Text, FunctionId>>,
+  library_startup: FunctionId,  // gives other modules' variables something to point at
 }

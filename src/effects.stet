@@ -30,7 +30,8 @@ pub data Effects { accesses: Map<Act, Access> }
 
 // Returns the effects of each step.
 pub fn trace(code: Code, steps: [Step]) -> List<Effects> {
-  var memory = Memory.new(code), all = List<Effects>()
+  var memory = solver.run(code, Memory.new(code), code.library_startup, Site { file: 0, line: 0 }).0
+  var all = List<Effects>()
   for step in steps {
     (after, frames) = solver.run(code, take memory, step.routine.function, step.routine.site)
     all.push(collect(code, after, frames))

@@ -20,15 +20,20 @@ func Analyze(sources []Source) (Program, error) {
 	if err != nil {
 		return Program{}, err
 	}
-	program := lower.Packages(fset, packages)
+	isStandard := map[string]bool{}
+	for _, source := range sources {
+		isStandard[source.Path] = source.Origin == OriginStandard
+	}
+	program := lower.Packages(fset, packages, isStandard)
 	return Program{
 		Files:    program.Files,
 		Packages: each(program.Packages, fromPackage),
 		Code: Code{
-			Functions: each(program.Functions, fromFunction),
-			Variables: program.Variables,
-			Parts:     program.Parts,
-			Tables:    program.Tables,
+			Functions:      each(program.Functions, fromFunction),
+			Variables:      program.Variables,
+			Parts:          program.Parts,
+			Tables:         program.Tables,
+			LibraryStartup: program.LibraryStartup,
 		},
 	}, nil
 }

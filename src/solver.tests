@@ -14,6 +14,7 @@ fn code_of(take functions: List<Function>) -> Code {
     variables: ["a", "b", "c"],
     parts: [".X", ".Y"],
     tables: [Map.of_pairs([("Get", 1)]), Map.of_pairs([("Get", 2)])],
+    library_startup: 0,
   }
 }
 

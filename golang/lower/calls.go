@@ -105,6 +105,7 @@ func (b *builder) invoke(target callee, arguments []operand, resultTypes *types.
 	case b.declarations[target.function.Origin()].body != nil:
 		call.Function = b.functionID(target)
 	default:
+		b.libraryCall(target, arguments, results, pos)
 		return results
 	}
 	b.emit(call)

@@ -69,6 +69,7 @@ func (b *builder) box(value operand) Register {
 	if !ok {
 		table = b.newTable(map[string]int{})
 		b.tableIDs[t] = table
+		b.addTreatments(b.Tables[table], t)
 		methods := types.NewMethodSet(t)
 		for i := range methods.Len() {
 			method := methods.At(i).Obj().(*types.Func)

@@ -23,14 +23,16 @@ type Package struct {
 }
 
 type Program struct {
-	Files     []string
-	Packages  []Package
-	Functions []*Function
-	Variables []string
-	Parts     []string
-	Tables    []map[string]int
+	Files          []string
+	Packages       []Package
+	Functions      []*Function
+	Variables      []string
+	Parts          []string
+	LibraryStartup int
+	Tables         []map[string]int
 
 	fset         *token.FileSet
+	libraries    *builder // writes LibraryStartup
 	fileIDs      map[*token.File]int
 	variableIDs  map[*types.Var]int
 	partIDs      map[any]int
@@ -38,6 +40,9 @@ type Program struct {
 	declarations map[*types.Func]declaration
 	tableIDs     map[types.Type]int
 	types        map[string][]types.Type
+	treaterIDs   map[treater]int
+	isOwn        map[*types.Package]bool
+	isStandard   map[string]bool
 }
 
 type declaration struct {
@@ -51,7 +56,7 @@ const (
 	keyPart
 )
 
-func Packages(fset *token.FileSet, packages []*check.Package) *Program {
+func Packages(fset *token.FileSet, packages []*check.Package, isStandard map[string]bool) *Program {
 	p := &Program{
 		Parts:        []string{elementPart: "[…]", keyPart: ""},
 		fset:         fset,
@@ -62,7 +67,11 @@ func Packages(fset *token.FileSet, packages []*check.Package) *Program {
 		declarations: map[*types.Func]declaration{},
 		tableIDs:     map[types.Type]int{},
 		types:        map[string][]types.Type{},
+		treaterIDs:   map[treater]int{},
+		isOwn:        map[*types.Package]bool{},
+		isStandard:   isStandard,
 	}
+	p.LibraryStartup, p.libraries = p.newFunction(nil, nil)
 	for _, pkg := range packages {
 		p.declare(pkg)
 	}
@@ -77,6 +86,7 @@ func Packages(fset *token.FileSet, packages []*check.Package) *Program {
 }
 
 func (p *Program) declare(pkg *check.Package) {
+	p.isOwn[pkg.Types] = true
 	for _, tree := range pkg.Files {
 		file := p.fset.File(tree.Pos())
 		p.fileIDs[file] = len(p.Files)
@@ -133,7 +143,12 @@ func (p *Program) newFunction(name *string, info *types.Info) (int, *builder) {
 }
 
 func (p *Program) variableID(variable *types.Var) int {
-	return intern(p.variableIDs, variable, &p.Variables, variable.Pkg().Name()+"."+variable.Name())
+	_, isKnown := p.variableIDs[variable]
+	id := intern(p.variableIDs, variable, &p.Variables, variable.Pkg().Name()+"."+variable.Name())
+	if !isKnown && !p.isOwn[variable.Pkg()] {
+		p.libraries.treat(p.libraries.variable(variable), creates, token.NoPos)
+	}
+	return id
 }
 
 // fieldPart goes by name, so that it's the same after a conversion between struct types.

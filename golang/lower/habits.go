@@ -1,0 +1,78 @@
+package lower
+
+// Code outside the module isn't read. What a call of it does is judged by the function's name.
+
+import (
+	"go/types"
+	"regexp"
+	"strings"
+)
+
+// A treatment is what a library does to all that a value points at.
+type treatment string
+
+const (
+	leaves   treatment = "leaves"   // It may keep the value, but doesn't look inside.
+	looks    treatment = "looks"    // It reads.
+	changes  treatment = "changes"  // It updates.
+	replaces treatment = "replaces" // It writes, and may add new objects, as a decoder does.
+	creates  treatment = "creates"  // It only adds new objects, as for a result.
+)
+
+// A habit has the treatment of a receiver, of the first argument, and of the other arguments.
+// Unless it leaves an argument, it calls that function, or that interface's methods.
+type habit struct{ receiver, first, rest treatment }
+
+func matching(patterns ...string) *regexp.Regexp {
+	return regexp.MustCompile("^(" + strings.Join(patterns, "|") + ")$")
+}
+
+// The first row that matches applies. A name is like "sort.Ints" or "sync/atomic.Value.Load".
+var standardHabits = []struct {
+	names *regexp.Regexp
+	habit habit
+}{
+	{matching(`sync\.Once\.Do`, `sync\.WaitGroup\.Go`), habit{leaves, looks, looks}},
+	{matching(`sync\.(Mutex|RWMutex|WaitGroup|Cond|Pool)\..*`, `sync\.Once\w+`, `reflect\.TypeOf`,
+		`net/http\.Handle(Func)?`, `(time|context)\.AfterFunc`, `runtime\..*`, `flag\.(Bool)?Func`,
+		`expvar\.Publish`, `(database/sql|encoding/gob|image|crypto)\.Register\w*`), habit{leaves, leaves, leaves}},
+	{matching(`net/http\.ServeMux\.Handle(Func)?`, `flag\.FlagSet\.(Bool)?Func`, `container/list\.List\.Push\w+`,
+		`sync(/atomic)?\.\w+\.(Store|Swap|CompareAndSwap|LoadOrStore)`), habit{changes, leaves, leaves}},
+	{matching(`sync(/atomic)?\.\w+\.Load`), habit{looks, leaves, leaves}},
+	{matching(`flag\.(FlagSet\.)?\w*Var`), habit{changes, replaces, looks}},
+	{matching(`sort\.(Slice|SliceStable|Strings|Ints|Float64s)`, `maps\.(Copy|Insert|DeleteFunc)`,
+		`slices\.(Sort|SortFunc|SortStableFunc|Reverse|Insert|Delete\w*|Compact\w*|Replace)`,
+		`sync/atomic\.(Add|Store|Swap|CompareAndSwap|And|Or)\w+`, `reflect\.ValueOf`), habit{looks, changes, looks}},
+	{matching(`.*\.Unmarshal`, `fmt\.[FS]scan\w*`, `encoding/binary\.Read`,
+		`errors\.As`, `io\.Read(Full|AtLeast)`), habit{changes, looks, replaces}},
+	{matching(`.*\.(Read|ReadAt|Decode|PutUint\d+|EncodeRune)`, `encoding/(hex|base\d+\.Encoding)\.Encode`), habit{changes, replaces, looks}},
+	{matching(`(regexp|reflect|time|log|log/slog|os|embed|encoding/base\d+)\.\w+\.\w+`), habit{looks, looks, looks}},
+}
+
+var (
+	getters  = matching(`(Get|Lookup|Has|Is|Execute)([A-Z]\w*)?`, `Len|String|Bytes|Range|Err|Error|Value|Cmp|Equal|Clone|Front|Back`)
+	encoders = matching(`(Marshal|Encode|Sprint|Print|Errorf|Wrap)\w*`)
+	decoders = matching(`(Unmarshal|Decode)\w*`)
+)
+
+func (p *Program) habitOf(function *types.Func) habit {
+	name, path := function.Name(), function.Pkg().Path()
+	if p.isStandard[path] {
+		fullName := path + strings.TrimPrefix(functionName(function), function.Pkg().Name())
+		for _, row := range standardHabits {
+			if row.names.MatchString(fullName) {
+				return row.habit
+			}
+		}
+	}
+	usual := habit{changes, changes, changes}
+	if p.isStandard[path] || encoders.MatchString(name) {
+		usual = habit{changes, looks, looks}
+	} else if decoders.MatchString(name) {
+		usual = habit{changes, replaces, replaces}
+	}
+	if getters.MatchString(name) {
+		usual.receiver = looks
+	}
+	return usual
+}

@@ -1,0 +1,185 @@
+package lower
+
+// Stand-ins for calls of code outside the module, which follow the habits in habits.go.
+
+import (
+	"go/token"
+	"go/types"
+)
+
+// The hidden part in which a library's object keeps what it's given.
+type keptPart struct{}
+
+func (b *builder) libraryCall(target callee, arguments, results []operand, pos token.Pos) {
+	habit := b.habitOf(target.function)
+
+	// What goes in may come out again, and from a later call too if it changes its receiver.
+	pool := b.allocate()
+	for _, argument := range arguments {
+		b.keep(pool, argument)
+	}
+	if _, isPointer := target.receiver.typ.Underlying().(*types.Pointer); isPointer {
+		kept := b.part(target.receiver.register, b.partID(keptPart{}, ""))
+		if habit.receiver == changes {
+			b.copyObject(kept, pool)
+		}
+		b.copyObject(pool, kept)
+		b.keep(pool, target.receiver)
+	}
+
+	b.treat(b.spill(target.receiver), habit.receiver, pos)
+	for i, argument := range arguments {
+		how := habit.rest
+		if i == 0 {
+			how = habit.first
+		}
+		if how == changes && isCollection(argument.typ) && !b.isStandard[target.function.Pkg().Path()] {
+			how = looks // A stranger's function seldom changes a slice or a map.
+		}
+		if how != leaves {
+			b.useArgument(argument, how, pool, pos)
+		}
+	}
+	for _, result := range results {
+		place := operand{b.allocate(), result.typ}
+		b.treat(place, creates, pos)
+		b.assign(result.register, b.load(place).register)
+		b.assign(result.register, b.draw(pool, result.typ).register)
+		if isCollection(result.typ) {
+			items := b.elements(result)
+			b.store(items.register, b.draw(pool, items.typ).register)
+		}
+	}
+}
+
+func (b *builder) copyObject(to, from Register) {
+	value := b.register()
+	b.emit(Load{value, from})
+	b.store(to, value)
+}
+
+func isCollection(t types.Type) bool {
+	switch t.Underlying().(type) {
+	case *types.Slice, *types.Map:
+		return true
+	}
+	return false
+}
+
+// keep puts a value in a pool by its type. Of a collection it keeps the items, so a clone is new.
+func (b *builder) keep(pool Register, value operand) {
+	if isCollection(value.typ) {
+		value = b.load(b.elements(value))
+	}
+	if value.register != empty {
+		b.store(b.contents(pool, value.typ).register, value.register)
+	}
+}
+
+func (b *builder) draw(pool Register, t types.Type) operand { return b.load(b.contents(pool, t)) }
+
+func (b *builder) useArgument(argument operand, how treatment, pool Register, pos token.Pos) {
+	callBack := func(target callee, signature *types.Signature) {
+		var arguments []operand
+		for i := range signature.Params().Len() {
+			arguments = append(arguments, b.draw(pool, signature.Params().At(i).Type()))
+		}
+		b.invoke(target, arguments, signature.Results(), pos)
+	}
+	if signature, ok := argument.typ.Underlying().(*types.Signature); ok {
+		callBack(callee{receiver: argument}, signature)
+	} else if methods, ok := argument.typ.Underlying().(*types.Interface); ok && methods.NumMethods() > 0 {
+		for i := range methods.NumMethods() {
+			callBack(callee{function: methods.Method(i), receiver: argument}, methods.Method(i).Signature())
+		}
+	} else {
+		b.treat(b.spill(argument), how, pos)
+	}
+}
+
+// treat applies a treatment to all that the value in a place points at.
+func (b *builder) treat(place operand, how treatment, pos token.Pos) {
+	if how == leaves || !hasPointers(place.typ) {
+		return
+	}
+	switch t := place.typ.Underlying().(type) {
+	case *types.Struct:
+		for i := range t.NumFields() {
+			if field := t.Field(i); field.Exported() || b.isOwn[field.Pkg()] {
+				b.treat(b.fields(place, []int{i}, pos), how, pos)
+			}
+		}
+	case *types.Array:
+		b.treat(b.elements(place), how, pos)
+	case *types.Interface:
+		if how != creates {
+			b.emit(Call{Method: how.method(), Arguments: []Register{b.load(place).register}, Site: b.optionalSite(pos)})
+		}
+	case *types.Pointer, *types.Slice, *types.Map:
+		if how == creates || how == replaces {
+			b.store(place.register, b.allocate())
+		}
+		target := b.elements(b.load(place))
+		if pointer, ok := t.(*types.Pointer); ok {
+			target = operand{b.load(place).register, pointer.Elem()}
+		}
+		if mode, ok := modes[how]; ok {
+			b.touch(target.register, mode, pos)
+		}
+		if hasPointers(target.typ) {
+			b.emit(Call{Function: b.treaterID(target.typ, how), Arguments: []Register{target.register}, Site: b.optionalSite(pos)})
+		}
+	}
+}
+
+var modes = map[treatment]Mode{looks: Read, changes: Update, replaces: Write}
+
+// A treater is a function that treats the value at an address, so that a type may contain itself.
+type treater struct {
+	typ types.Type
+	how treatment
+}
+
+var noArguments = types.NewSignatureType(nil, nil, nil, nil, nil, false)
+
+func (p *Program) treaterID(t types.Type, how treatment) int {
+	key := treater{p.canonical(t), how}
+	if _, ok := p.treaterIDs[key]; !ok {
+		p.treaterIDs[key] = len(p.Functions)
+		p.helper(noArguments, func(b *builder, address Register, _ []operand) []operand {
+			b.treat(operand{address, t}, how, token.NoPos)
+			return nil
+		})
+	}
+	return p.treaterIDs[key]
+}
+
+// method names a box's method that applies the treatment. No method in Go has a space in its name.
+func (how treatment) method() string { return "library " + string(how) }
+
+// The methods that fmt, encoding/json and the like look for in a value of any type.
+var soughtMethods = []struct {
+	how   treatment
+	names []string
+}{
+	{looks, []string{"String", "Error", "Format", "GoString", "LogValue", "MarshalJSON", "MarshalText"}},
+	{changes, nil},
+	{replaces, []string{"UnmarshalJSON", "UnmarshalText"}},
+}
+
+func (p *Program) addTreatments(table map[string]int, t types.Type) {
+	for _, sought := range soughtMethods {
+		table[sought.how.method()] = p.helper(noArguments, func(b *builder, box Register, _ []operand) []operand {
+			place := b.spill(b.load(b.contents(box, t)))
+			b.treat(place, sought.how, token.NoPos)
+			for _, name := range sought.names {
+				found, _, _ := types.LookupFieldOrMethod(t, false, nil, name)
+				if method, ok := found.(*types.Func); ok && b.isOwn[method.Pkg()] {
+					arguments := make([]operand, method.Signature().Params().Len())
+					b.invoke(b.method(place, method, token.NoPos), arguments, method.Signature().Results(), token.NoPos)
+				}
+			}
+			return nil
+		})
+	}
+}
