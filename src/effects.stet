@@ -1,5 +1,5 @@
 // What each step of the timeline may read and write.
-import ./code { Code, FunctionId, Mode, PartId, Site, VariableId }
+import ./code { Code, Mode, PartId, Site, VariableId }
 import ./memory { CellId, Memory }
 import ./solver { Frame, FrameId }
 import ./timeline { Step }
@@ -20,10 +20,10 @@ pub fn Place.overlaps(self, other: Place) -> Bool {
 pub data Act { place: Place, mode: Mode, site: Site }
 
 pub data Access {
-  name: Text,               // of the place
-  variable: VariableId,     // the one that leads to the place
-  calls: List<FunctionId>,  // how the step gets there, outermost first
-  interface_call: Site?,    // the first of those calls that's through an interface
+  name: Text,             // of the place
+  variable: VariableId,   // the one that leads to the place
+  calls: List<Text>,      // how the step gets there, outermost first
+  interface_call: Site?,  // the first of those calls that's through an interface
 }
 
 pub data Effects { accesses: Map<Act, Access> }
@@ -71,10 +71,10 @@ fn collect(code: Code, memory: Memory, frames: [Frame]) -> Effects {
   Effects { accesses }
 }
 
-fn route(code: Code, frames: [Frame], last: FrameId) -> (List<FunctionId>, Site?) {
-  var calls = List<FunctionId>(), interface_call: Site? = none, id = last
+fn route(code: Code, frames: [Frame], last: FrameId) -> (List<Text>, Site?) {
+  var calls = List<Text>(), interface_call: Site? = none, id = last
   while frames[id].caller is some(caller) {
-    if code.functions[frames[id].function].name is not none { calls.push(frames[id].function) }
+    if code.functions[frames[id].function].name is some(name) { calls.push(name) }
     if frames[id].is_interface_call { interface_call = frames[id].site }
     id = caller
   }

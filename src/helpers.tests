@@ -23,3 +23,9 @@ pub fn explain(files: [(Str, Str)], arguments: Str = "app") -> CommandResult {
 
   outcome
 }
+
+// Returns the lines below a heading of a report.
+pub fn section(report: Str, heading: Str) -> List<Text> {
+  rest = report.cut_text("{heading}\n").1 else panic("the report has no {heading}")
+  rest.cut_text("\n\n").0.lines().map(line => "{line}")
+}

@@ -4,6 +4,7 @@ import glue
 import io
 import settings
 import system
+import ./early
 import ./effects
 import ./golang { Golang }
 import ./report
@@ -34,8 +35,11 @@ fn run(options: Options) -> u8 {
   tags: List<Text> = options.tags.split(',').map(tag => "{tag}")
   program = Golang.analyze(timeline.package_order(sources.load(folders, options.package, tags)))
   steps = timeline.steps(program.packages)
-  io.write_stdout(report.text(program, steps, effects.trace(program.code, steps)))
-  0
+  traced = effects.trace(program.code, steps)
+  early_reads = early.early_reads(traced)
+  explanation = report.Explanation { program, steps, effects: traced, early_reads }
+  io.write_stdout(explanation.text())
+  if explanation.early_reads.is_empty() { 0 } else { 1 }
 }
 
 fn main() -> u8 {

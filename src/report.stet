@@ -1,34 +1,47 @@
 // Puts the results into words.
 import printf
 import ./code { Site }
+import ./early { EarlyRead }
 import ./effects { Access, Act, Effects }
+import ./events { Event }
 import ./program { Program }
 import ./timeline { Step }
 
-pub type Report { program: read Program, steps: [Step], effects: [Effects], lines: List<Text> = [] }
-
-pub fn text(program: Program, steps: [Step], effects: [Effects]) -> Text {
-  var report = Report { program, steps, effects }
-  report.add_timeline()
-
-  // Names come from other people's files, and mustn't be able to control the terminal.
-  report.lines.map(line => printf.replace_control_chars(line) + "\n").join("")
+pub data Explanation {
+  program: Program,
+  steps: List<Step>,
+  effects: List<Effects>,
+  early_reads: List<EarlyRead>,
 }
 
-fn Report.add_timeline(edit self) {
-  @lines.push("Timeline")
-  if @steps.is_empty() { @lines.push("  nothing runs at startup") }
+pub fn Explanation.text(self) -> Text {
+  lines = @timeline() + section("Early reads", @early_reads.flat_map(found => @early_read(found)))
+
+  // Names come from other people's files, and mustn't be able to control the terminal.
+  lines.map(line => printf.replace_control_chars(line) + "\n").join("")
+}
+
+fn section(heading: Str, take lines: List<Text>) -> List<Text> {
+  if lines.is_empty() { lines.push("  none") }
+  ["", "{heading}"] + lines
+}
+
+fn Explanation.timeline(self) -> List<Text> {
+  var lines: List<Text> = ["Timeline"]
+  if @steps.is_empty() { lines.push("  nothing runs at startup") }
   for at, step in @steps {
     if at == 0 or @steps[at - 1].package != step.package {
-      @lines.push("  package {@program.packages[step.package].path}")
+      lines.push("  package {@program.packages[step.package].path}")
     }
 
-    @lines.push("    {at + 1}. {@title(step)}")
+    lines.push("    {at + 1}. {@title(step)}")
     for use in Use.all {
       names = @variables_used(at, use)
-      if not names.is_empty() { @lines.push("         {use.label} {names.join(", ")}") }
+      if not names.is_empty() { lines.push("         {use.label} {names.join(", ")}") }
     }
   }
+
+  lines
 }
 
 table Use     | label: Str {
@@ -43,7 +56,7 @@ fn use_of(act: Act, access: Access) -> Use {
 }
 
 // It goes without saying that an initializer writes its own variables.
-fn Report.variables_used(self, step: Size, use: Use) -> List<Text> {
+fn Explanation.variables_used(self, step: Size, use: Use) -> List<Text> {
   var names = Set<Text>()
   for act, access in @effects[step].accesses {
     if use_of(act, access) == use and not @steps[step].routine.variables.has(access.variable) {
@@ -54,7 +67,27 @@ fn Report.variables_used(self, step: Size, use: Use) -> List<Text> {
   names.keys().sorted()
 }
 
-fn Report.title(self, step: Step) -> Text {
+fn Explanation.early_read(self, found: EarlyRead) -> List<Text> {
+  ["  {@access(found.read).name}", @event(found.read), @event(found.write)]
+}
+
+fn Explanation.access(self, event: Event) -> read Access {
+  @effects[event.step].accesses.get(event.act) else panic("a finding's events all happen")
+}
+
+fn Explanation.event(self, event: Event) -> Text {
+  access = @access(event)
+  var line = "    step {event.step + 1}, {@title(@steps[event.step])}, "
+  line.add("{event.act.mode.name}s {access.name} at {@position(event.act.site)}")
+  if not access.calls.is_empty() { line.add(", in {access.calls.join(" > ")}") }
+  if access.interface_call is some(site) {
+    line.add(", behind the interface call at {@position(site)}")
+  }
+
+  line
+}
+
+fn Explanation.title(self, step: Step) -> Text {
   keyword = match step.kind {
     :initializer => "var"
     :init_function => "func"
@@ -63,4 +96,4 @@ fn Report.title(self, step: Step) -> Text {
   "{keyword} {step.routine.name} ({@position(step.routine.site)})"
 }
 
-fn Report.position(self, site: Site) -> Text { "{@program.files[site.file]}:{site.line}" }
+fn Explanation.position(self, site: Site) -> Text { "{@program.files[site.file]}:{site.line}" }

@@ -98,5 +98,5 @@ Timeline
          reads http.DefaultClient
          writes http.DefaultClient
 END
-"$PROGRAM" app > out
+"$PROGRAM" app | sed '/^$/,$d' > out
 diff expected out
