@@ -56,6 +56,7 @@ func init() { current.Load().Limits = nil }
 func init() { limits = maps.Clone(config.Limits); limits["b"] = 2 }
 func init() { lib.Fill(&name, names) }
 func init() { http.DefaultClient.Timeout = 1 }
+func init() { sort.Slice([]*Config{&config}, nil) }
 func main() {}
 END
 
@@ -97,6 +98,7 @@ Timeline
     14. func init (main.go:48)
          reads http.DefaultClient
          writes http.DefaultClient
+    15. func init (main.go:49)
 END
 "$PROGRAM" app | sed '/^$/,$d' > out
 diff expected out

@@ -126,7 +126,8 @@ func (b *builder) treat(place operand, how treatment, pos token.Pos) {
 		if mode, ok := modes[how]; ok {
 			b.touch(target.register, mode, pos)
 		}
-		if hasPointers(target.typ) {
+		// To sort or grow a collection leaves what its items point at alone.
+		if hasPointers(target.typ) && !(how == changes && isCollection(t)) {
 			b.emit(Call{Function: b.treaterID(target.typ, how), Arguments: []Register{target.register}, Site: b.optionalSite(pos)})
 		}
 	}
