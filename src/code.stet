@@ -30,7 +30,14 @@ pub type Instruction =
 
 // The first argument is the receiver, and for a `method` it's the value that has the methods.
 pub type Callee = function(FunctionId) | method(name: Text)
-pub data Call { callee: Callee, arguments: List<Register>, results: List<Register>, site: Site? }
+
+pub data Call {
+  callee: Callee,
+  arguments: List<Register>,
+  results: List<Register>,
+  site: Site?,
+  guard: Register? = none,  // points at a sync.Once that lets only the first such call through
+}
 
 // The one method of a function value.
 pub const call_method = "()"

@@ -38,6 +38,7 @@ spec fn is_truthful(effects: [Effects], found: EarlyRead) -> Bool {
 fn misses(effects: [Effects], read: Event, write: Event) -> Bool {
   read.step < write.step
     and read.act.place.overlaps(write.act.place)
+    and not effects[read.step].also_triggers(write.act)
     and not take_turns(effects, read, write)
 }
 

@@ -1,9 +1,12 @@
 import server/scenarios
-import ./helpers { explain, section }
+import ./helpers { explain, section, stub_sync }
 
 // Each declaration is on its own line, starting at line 2.
 fn early_lines(declarations: [Str]) -> List<Text> {
-  section(explain([("a.go", "package p\n" + declarations.join("\n"))]).stdout, "Early reads")
+  section(
+    explain([("a.go", "package p\n" + declarations.join("\n")), stub_sync]).stdout,
+    "Early reads",
+  )
 }
 
 test "a copy names the write that it misses" with scenarios {
@@ -53,6 +56,22 @@ table Case        | code: List<Text>                                   | is_earl
 test "only a read that misses something is early" with scenarios {
   case = each(Case.all)
   expect (early_lines(case.code.map(line => line[..])) != ["  none"]) == case.is_early
+}
+
+test "a value that a sync.Once sets up is only early for those who don't ask for it"
+    with scenarios {
+  lazy = [
+    `import "sync"; var once sync.Once; var a int; func load() { a = 1 }`,
+    each(
+      `func get() int { once.Do(load); return a }; func other() int { once.Do(load); return a }`,
+      `var f = sync.OnceFunc(load); func get() int { f(); return a }; func other() int { f(); return a }`,
+    ),
+  ]
+
+  expect early_lines(lazy + [`var x, y = get(), other()`]) == ["  none"]
+  expect early_lines(lazy + [`var x, y = a, other()`])[0] == "  p.a"
+  expect early_lines(lazy + [`var x = get()`, `func init() { once.Do(load); load() }`])[0]
+    == "  p.a"
 }
 
 test "a library's copy misses what the main package sets" with scenarios {

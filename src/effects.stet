@@ -17,7 +17,8 @@ pub fn Place.overlaps(self, other: Place) -> Bool {
   @object == other.object and @path[..common] == other.path[..common]
 }
 
-pub data Act { place: Place, mode: Mode, site: Site }
+// An act with `guards` only happens under one of those sync.Onces.
+pub data Act { place: Place, mode: Mode, site: Site, guards: List<CellId> = [] }
 
 pub data Access {
   name: Text,             // of the place
@@ -26,7 +27,13 @@ pub data Access {
   interface_call: Site?,  // the first of those calls that's through an interface
 }
 
-pub data Effects { accesses: Map<Act, Access> }
+// `guards` has each sync.Once that the step goes through.
+pub data Effects { accesses: Map<Act, Access>, guards: Set<CellId> = Set() }
+
+// A value that's set up on first use is ready for each step that asks, whichever comes first.
+pub fn Effects.also_triggers(self, act: Act) -> Bool {
+  not act.guards.is_empty() and act.guards.all(guard => @guards.has(guard))
+}
 
 // Returns the effects of each step.
 pub fn trace(code: Code, steps: [Step]) -> List<Effects> {
@@ -43,8 +50,10 @@ pub fn trace(code: Code, steps: [Step]) -> List<Effects> {
 
 // Leaves out the objects that no other step can reach.
 fn collect(code: Code, memory: Memory, frames: [Frame]) -> Effects {
-  var accesses = Map<Act, Access>()
+  var accesses = Map<Act, Access>(), all_guards = Set<CellId>()
   for id, frame in frames {
+    guards = frame.guard.map(guard => memory.cells[guard].targets.keys().sorted()) else []
+    all_guards.extend(guards)
     for instruction in code.functions[frame.function].instructions {
       :touch(address, mode, site) = instruction else continue
       for target in memory.cells[frame.registers[address]].targets {
@@ -54,6 +63,7 @@ fn collect(code: Code, memory: Memory, frames: [Frame]) -> Effects {
           place: Place { object: cell.object, path: cell.path },
           mode,
           site: site else frame.site,
+          guards: copy guards,
         }
 
         if accesses.has(act) { continue }
@@ -68,7 +78,7 @@ fn collect(code: Code, memory: Memory, frames: [Frame]) -> Effects {
     }
   }
 
-  Effects { accesses }
+  Effects { accesses, guards: all_guards }
 }
 
 fn route(code: Code, frames: [Frame], last: FrameId) -> (List<Text>, Site?) {

@@ -105,7 +105,13 @@ func fromInstruction(instruction lower.Instruction) Instruction {
 		if i.Method != "" {
 			callee = CalleeMethod{i.Method}
 		}
-		return InstructionCall{Call{Callee: callee, Arguments: i.Arguments, Results: i.Results, Site: (*Site)(i.Site)}}
+		return InstructionCall{Call{
+			Callee:    callee,
+			Arguments: i.Arguments,
+			Results:   i.Results,
+			Site:      (*Site)(i.Site),
+			Guard:     i.Guard,
+		}}
 	}
 	panic("unknown instruction")
 }

@@ -14,6 +14,7 @@ pub data Frame {
   caller: FrameId?,  // the first that was found
   is_interface_call: Bool,
   registers: List<CellId>,
+  guard: CellId?,  // points at each sync.Once that the frame may run under
 }
 
 // What to do with each target of a register.
@@ -34,7 +35,7 @@ type Solver {
   code: read Code,
   memory: Memory,
   frames: List<Frame> = [],
-  frame_ids: Map<(FunctionId, Site), FrameId> = Map(),
+  frame_ids: Map<(FunctionId, Site, Bool), FrameId> = Map(),
   flows: Map<CellId, Set<CellId>> = Map(),  // where each cell is copied to, with its parts
   uses: Map<CellId, List<Use>> = Map(),
   tasks: Deque<Task> = Deque(),
@@ -48,7 +49,7 @@ pub fn run(
   site: Site,
 ) -> (Memory, List<Frame>) {
   var solver = Solver { code, memory }
-  _ = solver.enter(function, site, none, false)
+  _ = solver.enter(function, site, none, false, false)
   while solver.tasks.pop_front() is some(task) { solver.perform(task) }
   solver.memory.share(code)
   (take solver.memory, take solver.frames)
@@ -60,10 +61,11 @@ fn Solver.enter(
   site: Site,
   caller: FrameId?,
   is_interface_call: Bool,
+  is_guarded: Bool,
 ) -> FrameId {
-  if @frame_ids.get((function, site)) is some(known) { return known }
+  if @frame_ids.get((function, site, is_guarded)) is some(known) { return known }
   frame = @frames.size
-  @frame_ids[(function, site)] = frame
+  @frame_ids[(function, site, is_guarded)] = frame
   code = @code
   registers = List.filled_by(code.functions[function].register_count, _ => @memory.allocate(none))
 
@@ -84,7 +86,8 @@ fn Solver.enter(
     }
   }
 
-  @frames.push(Frame { function, site, caller, is_interface_call, registers })
+  guard = if is_guarded { some(@memory.allocate(none)) } else { none }
+  @frames.push(Frame { function, site, caller, is_interface_call, registers, guard })
   frame
 }
 
@@ -163,7 +166,10 @@ fn Solver.call(
   code = @code
   call = call_at(code, @frames[caller].function, instruction)
   is_interface_call = call.callee is :method(name) and name != call_method
-  callee = @enter(function, call.site else @frames[caller].site, caller, is_interface_call)
+  guard = call.guard.map(register => @cell(caller, register)) else @frames[caller].guard
+  site = call.site else @frames[caller].site
+  callee = @enter(function, site, caller, is_interface_call, guard is not none)
+  if guard is some(from) and @frames[callee].guard is some(to) { @flow(from, to) }
   for at, parameter in code.functions[function].parameters {
     to = @cell(callee, parameter)
     if at == 0 and receiver is some(target) {

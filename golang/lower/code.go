@@ -31,6 +31,7 @@ type (
 		Function           int // unless there is a Method
 		Method             string
 		Arguments, Results []Register
+		Guard              *Register
 		Site               *Site
 	}
 

@@ -32,8 +32,8 @@ var standardHabits = []struct {
 	names *regexp.Regexp
 	habit habit
 }{
-	{matching(`sync\.Once\.Do`, `sync\.WaitGroup\.Go`), habit{leaves, looks, looks}},
-	{matching(`sync\.(Mutex|RWMutex|WaitGroup|Cond|Pool)\..*`, `sync\.Once\w+`, `reflect\.TypeOf`,
+	{matching(`sync\.WaitGroup\.Go`), habit{leaves, looks, looks}},
+	{matching(`sync\.(Mutex|RWMutex|WaitGroup|Cond|Pool)\..*`, `reflect\.TypeOf`,
 		`net/http\.Handle(Func)?`, `(time|context)\.AfterFunc`, `runtime\..*`, `flag\.(Bool)?Func`,
 		`expvar\.Publish`, `(database/sql|encoding/gob|image|crypto)\.Register\w*`), habit{leaves, leaves, leaves}},
 	{matching(`net/http\.ServeMux\.Handle(Func)?`, `flag\.FlagSet\.(Bool)?Func`, `container/list\.List\.Push\w+`,

@@ -11,6 +11,14 @@ import (
 type keptPart struct{}
 
 func (b *builder) libraryCall(target callee, arguments, results []operand, pos token.Pos) {
+	switch target.function.Origin().FullName() {
+	case "(*sync.Once).Do":
+		b.callOnce(target.receiver.register, arguments[0], pos)
+		return
+	case "sync.OnceFunc", "sync.OnceValue", "sync.OnceValues":
+		b.assign(results[0].register, b.onceWrapper(arguments[0]))
+		return
+	}
 	habit := b.habitOf(target.function)
 
 	// What goes in may come out again, and from a later call too if it changes its receiver.
@@ -50,6 +58,27 @@ func (b *builder) libraryCall(target callee, arguments, results []operand, pos t
 			b.store(items.register, b.draw(pool, items.typ).register)
 		}
 	}
+}
+
+func (b *builder) callOnce(guard Register, function operand, pos token.Pos) (results []operand) {
+	signature := function.typ.Underlying().(*types.Signature)
+	call := Call{Method: callMethod, Arguments: []Register{function.register}, Guard: &guard, Site: b.optionalSite(pos)}
+	call.Results = b.registers(signature.Results().Len())
+	b.emit(call)
+	for i, register := range call.Results {
+		results = append(results, operand{register, signature.Results().At(i).Type()})
+	}
+	return results
+}
+
+// onceWrapper returns a function value that is its own guard.
+func (b *builder) onceWrapper(function operand) Register {
+	signature := function.typ.Underlying().(*types.Signature)
+	box := b.closure(b.helper(signature, func(b *builder, box Register, _ []operand) []operand {
+		return b.callOnce(box, b.draw(box, signature), token.NoPos)
+	}))
+	b.store(b.contents(box, signature).register, function.register)
+	return box
 }
 
 func (b *builder) copyObject(to, from Register) {
