@@ -28,8 +28,8 @@ import (
 type Config struct{ Limits map[string]int }
 type Label struct{}
 
-func (Label) String() string { return name }
-
+func (Label) String() string   { return name }
+func (Label) Set(string) error { name = ""; return nil }
 var (
 	config  Config
 	name    string
@@ -57,6 +57,7 @@ func init() { limits = maps.Clone(config.Limits); limits["b"] = 2 }
 func init() { lib.Fill(&name, names) }
 func init() { http.DefaultClient.Timeout = 1 }
 func init() { sort.Slice([]*Config{&config}, nil) }
+func init() { flag.Var(Label{}, *flag.CommandLine.String("a", "", ""), "") }
 func main() {}
 END
 
@@ -99,6 +100,9 @@ Timeline
          reads http.DefaultClient
          writes http.DefaultClient
     15. func init (main.go:49)
+    16. func init (main.go:50)
+         reads flag.CommandLine
+         writes flag.CommandLine
 END
 "$PROGRAM" app | sed '/^$/,$d' > out
 diff expected out

@@ -39,7 +39,8 @@ var standardHabits = []struct {
 	{matching(`net/http\.ServeMux\.Handle(Func)?`, `flag\.FlagSet\.(Bool)?Func`, `container/list\.List\.Push\w+`,
 		`sync(/atomic)?\.\w+\.(Store|Swap|CompareAndSwap|LoadOrStore)`), habit{changes, leaves, leaves}},
 	{matching(`sync(/atomic)?\.\w+\.Load`), habit{looks, leaves, leaves}},
-	{matching(`flag\.(FlagSet\.)?\w*Var`), habit{changes, replaces, looks}},
+	{matching(`flag\.(FlagSet\.)?(Var|String)`), habit{changes, leaves, leaves}},
+	{matching(`flag\.(FlagSet\.)?\w+Var`), habit{changes, replaces, looks}},
 	{matching(`sort\.(Slice|SliceStable|Strings|Ints|Float64s)`, `maps\.(Copy|Insert|DeleteFunc)`,
 		`slices\.(Sort|SortFunc|SortStableFunc|Reverse|Insert|Delete\w*|Compact\w*|Replace)`,
 		`sync/atomic\.(Add|Store|Swap|CompareAndSwap|And|Or)\w+`, `reflect\.ValueOf`), habit{looks, changes, looks}},
