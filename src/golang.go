@@ -26,7 +26,7 @@ func Analyze(sources []Source) (Program, error) {
 	}
 	program := lower.Packages(fset, packages, isStandard)
 	return Program{
-		Files:    program.Files,
+		Files:    each(program.Files, fromFile),
 		Packages: each(program.Packages, fromPackage),
 		Code: Code{
 			Functions:      each(program.Functions, fromFunction),
@@ -56,6 +56,8 @@ func toSource(source Source) check.Source {
 		Imports: source.Imports,
 	}
 }
+
+func fromFile(file lower.File) File { return File(file) }
 
 func fromPackage(pkg lower.Package) Package {
 	return Package{

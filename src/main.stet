@@ -4,8 +4,6 @@ import glue
 import io
 import settings
 import system
-import ./early
-import ./effects
 import ./golang { Golang }
 import ./report
 import ./sources
@@ -34,12 +32,9 @@ fn run(options: Options) -> u8 {
 
   tags: List<Text> = options.tags.split(',').map(tag => "{tag}")
   program = Golang.analyze(timeline.package_order(sources.load(folders, options.package, tags)))
-  steps = timeline.steps(program.packages)
-  traced = effects.trace(program.code, steps)
-  early_reads = early.early_reads(traced)
-  explanation = report.Explanation { program, steps, effects: traced, early_reads }
+  explanation = report.explain(program)
   io.write_stdout(explanation.text())
-  if explanation.early_reads.is_empty() { 0 } else { 1 }
+  if explanation.has_findings() { 1 } else { 0 }
 }
 
 fn main() -> u8 {

@@ -1,6 +1,9 @@
 // What Go's type checker found in a program. It's plain data, which golang.go fills in.
 import ./code { Code, FunctionId, Site, VariableId }
 
+// The name is the path below the module's folder.
+pub data File { name: Text, uses_cgo: Bool }
+
 // Code that runs at startup. An initializer's name is its variables, as in "a, b".
 pub data Routine { name: Text, site: Site, function: FunctionId, variables: List<VariableId> }
 
@@ -12,7 +15,7 @@ pub data Package {
 
 // This has only the module's own packages, in the order in which they start.
 pub data Program {
-  files: List<Text>,  // paths below the module's folder, each package's in the compiler's order
+  files: List<File>,  // each package's in the compiler's order
   packages: List<Package>,
   code: Code,
 }

@@ -1,10 +1,11 @@
-// Puts the results into words.
+// Gathers the results, and puts them into words.
 import printf
-import ./code { Site }
+import ./code { Site, VariableId }
 import ./early { EarlyRead }
 import ./effects { Access, Act, Effects }
 import ./events { Event }
 import ./program { Program }
+import ./renames { FilePair, Rename }
 import ./timeline { Step }
 
 pub data Explanation {
@@ -12,10 +13,25 @@ pub data Explanation {
   steps: List<Step>,
   effects: List<Effects>,
   early_reads: List<EarlyRead>,
+  file_pairs: List<FilePair>,
+}
+
+pub fn explain(take program: Program) -> Explanation {
+  steps = timeline.steps(program.packages)
+  traced = effects.trace(program.code, steps)
+  early_reads = early.early_reads(traced)
+  file_pairs = renames.file_pairs(program, steps, traced)
+  Explanation { program, steps, effects: traced, early_reads, file_pairs }
+}
+
+pub fn Explanation.has_findings(self) -> Bool {
+  not (@early_reads.is_empty() and @file_pairs.is_empty())
 }
 
 pub fn Explanation.text(self) -> Text {
-  lines = @timeline() + section("Early reads", @early_reads.flat_map(found => @early_read(found)))
+  lines = @timeline()
+    + section("Early reads", @early_reads.flat_map(found => @early_read(found)))
+    + section("Files whose names decide the outcome", @pairs())
 
   // Names come from other people's files, and mustn't be able to control the terminal.
   lines.map(line => printf.replace_control_chars(line) + "\n").join("")
@@ -71,6 +87,26 @@ fn Explanation.early_read(self, found: EarlyRead) -> List<Text> {
   ["  {@access(found.read).name}", @event(found.read), @event(found.write)]
 }
 
+// Each rename gets one conflict for each variable, however many steps use that variable.
+fn Explanation.pairs(self) -> List<Text> {
+  var lines = List<Text>(), shown = Set<(Rename, VariableId)>()
+  for pair in @file_pairs.sorted_by(pair => (pair.rename.file, pair.rename.past)) {
+    key = (pair.rename, @access(pair.conflict.earlier).variable)
+    if shown.has(key) { continue }
+    shown.add(key)
+    lines.append([@rename(pair.rename), @event(pair.conflict.earlier), @event(pair.conflict.later)])
+  }
+
+  lines
+}
+
+fn Explanation.rename(self, rename: Rename) -> Text {
+  file = @program.files[rename.file].name
+  past = @program.files[rename.past].name
+  side = if rename.file < rename.past { "after" } else { "before" }
+  "  {file} and {past}: renaming {file} to sort just {side} {past} would swap"
+}
+
 fn Explanation.access(self, event: Event) -> read Access {
   @effects[event.step].accesses.get(event.act) else panic("a finding's events all happen")
 }
@@ -96,4 +132,4 @@ fn Explanation.title(self, step: Step) -> Text {
   "{keyword} {step.routine.name} ({@position(step.routine.site)})"
 }
 
-fn Explanation.position(self, site: Site) -> Text { "{@program.files[site.file]}:{site.line}" }
+fn Explanation.position(self, site: Site) -> Text { "{@program.files[site.file].name}:{site.line}" }

@@ -10,6 +10,11 @@ import (
 	"startuporder/golang/check"
 )
 
+type File struct {
+	Name    string
+	UsesCgo bool
+}
+
 type Routine struct {
 	Name      string
 	Site      Site
@@ -23,7 +28,7 @@ type Package struct {
 }
 
 type Program struct {
-	Files          []string
+	Files          []File
 	Packages       []Package
 	Functions      []*Function
 	Variables      []string
@@ -90,7 +95,7 @@ func (p *Program) declare(pkg *check.Package) {
 	for _, tree := range pkg.Files {
 		file := p.fset.File(tree.Pos())
 		p.fileIDs[file] = len(p.Files)
-		p.Files = append(p.Files, file.Name())
+		p.Files = append(p.Files, File{file.Name(), check.UsesCgo(tree)})
 		for _, node := range tree.Decls {
 			if f, ok := node.(*ast.FuncDecl); ok && f.Body != nil {
 				p.declarations[pkg.Info.Defs[f.Name].(*types.Func)] = declaration{f.Body, pkg.Info}
