@@ -26,8 +26,9 @@ func Analyze(sources []Source) (Program, error) {
 	}
 	program := lower.Packages(fset, packages, isStandard)
 	return Program{
-		Files:    each(program.Files, fromFile),
-		Packages: each(program.Packages, fromPackage),
+		Files:        each(program.Files, fromFile),
+		Packages:     each(program.Packages, fromPackage),
+		Declarations: each(program.Declarations, fromDeclaration),
 		Code: Code{
 			Functions:      each(program.Functions, fromFunction),
 			Variables:      program.Variables,
@@ -58,6 +59,8 @@ func toSource(source Source) check.Source {
 }
 
 func fromFile(file lower.File) File { return File(file) }
+
+func fromDeclaration(declaration lower.Declaration) Declaration { return Declaration(declaration) }
 
 func fromPackage(pkg lower.Package) Package {
 	return Package{

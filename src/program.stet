@@ -1,8 +1,11 @@
 // What Go's type checker found in a program. It's plain data, which golang.go fills in.
-import ./code { Code, FunctionId, Site, VariableId }
+import ./code { Code, FileId, FunctionId, Site, VariableId }
 
 // The name is the path below the module's folder.
 pub data File { name: Text, uses_cgo: Bool }
+
+// A package variable, and those that the type checker makes it wait for.
+pub data Declaration { file: FileId, needs: List<VariableId> }
 
 // Code that runs at startup. An initializer's name is its variables, as in "a, b".
 pub data Routine { name: Text, site: Site, function: FunctionId, variables: List<VariableId> }
@@ -17,5 +20,6 @@ pub data Package {
 pub data Program {
   files: List<File>,  // each package's in the compiler's order
   packages: List<Package>,
+  declarations: List<Declaration>,  // by VariableId, which follows source order
   code: Code,
 }

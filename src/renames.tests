@@ -1,4 +1,5 @@
 import server/scenarios
+import ./golang
 import ./helpers { explain, section, stub_sync }
 
 // The files are a.go, b.go and so on. Each has its declarations on line 2.
@@ -43,4 +44,82 @@ test "file names don't order two packages" with scenarios {
   ])
 
   expect outcome.exit_code == 0
+}
+
+const hidden = `type I interface{ get() int }; type T struct{}; func (T) get() int { return a }`
+
+test "a hidden read makes two initializers' files matter, and a plain one doesn't" with scenarios {
+  expect pair_lines([`var a = 1`, "var x = I(T\{}).get(); {hidden}"])[0]
+    .starts_with("  a.go and b.go:")
+  expect pair_lines([`var a = 1`, "var x = T\{}.get(); {hidden}"]) == ["  none"]
+}
+
+test "another file's name can decide the order of two variables in one file" with scenarios {
+  lines = pair_lines(["var a = base; var x = I(T\{}).get(); {hidden}", `var base int`])
+  expect lines[0] == "  a.go and b.go: renaming a.go to sort just after b.go would swap"
+}
+
+type Few = Int where 0 <= it <= 3
+type Link = direct | by_function | by_method | by_generic_method | by_constant
+
+// A variable's needs count back from it, so that there's no cycle. It has `place` in its file.
+data Sketch { file: Few, place: Few, needs: List<Few>, link: Link, has_value: Bool }
+
+fn declaration(at: Int, sketch: Sketch) -> Text {
+  if not sketch.has_value { return "var v{at} [1]int" }
+  terms = sketch.needs.filter(back => back < at).map(back => " + len(v{at - back - 1})").join("")
+  "var v{at} = [1]int\{" + match sketch.link {
+    :direct => "0{terms}}"
+    :by_function => "f{at}()}; func f{at}() int \{ return 0{terms} }"
+    :by_method => "t{at}(0).m()}; type t{at} int; func (t{at}) m() int \{ return 0{terms} }"
+    :by_generic_method =>
+      "t{at}[int](0).m()}; type t{at}[T any] int; func (t{at}[T]) m() int \{ return 0{terms} }"
+    :by_constant => "c{at}}; const c{at} = 0{terms}"
+  }
+}
+
+// Has Go check the package, with its files in this order.
+fn checked(sketches: [Sketch], file_order: [Int]) -> Program {
+  by_place = List.filled_by(sketches.size, at => at).sorted_by(at => sketches[at].place)
+  files = file_order.map(file => {
+    lines =
+      by_place.filter(at => sketches[at].file == file).map(at => declaration(at, sketches[at]))
+    golang.SourceFile { name: "{file}.go", contents: copy "package p\n{lines.join("\n")}".bytes }
+  })
+
+  golang.Golang.analyze([golang.Source { path: "p", origin: :own, files, imports: Map() }])
+}
+
+fn order_after(sketches: [Sketch], rename: Rename) -> List<Text> {
+  var file_order: List<Int> = [0, 1, 2, 3]
+  file_order.insert(rename.past, file_order.remove(rename.file))
+  checked(sketches, file_order).packages[0].initializers.map(routine => routine.name)
+}
+
+test "a rename is found just when the type checker would swap two variables" (all: List<Sketch>) {
+  set_time_limit(120s)
+  sketches = all.first_items(7)
+  program = checked(sketches, [0, 1, 2, 3])
+  var orders = Map<Rename, List<Text>>()
+  for file in 0..4 {
+    for past in 0..4 {
+      orders[Rename { file, past }] = order_after(sketches, Rename { file, past })
+    }
+  }
+
+  steps = timeline.steps(program.packages)
+  for at, later in steps {
+    for earlier in steps[..at] {
+      names = [earlier.routine.name, later.routine.name]
+      swaps = orders.filter_map(
+        (rename, order) => if order.first_where(name => names.has(name)) == names[1] {
+          some(rename)
+        } else {
+          none
+        }
+      )
+      found = swap_by_rename(program, earlier, later)
+      expect if found is some(rename) { swaps.has(rename) } else { swaps.is_empty() }
+    }
+  }
 }

@@ -5,7 +5,8 @@ import ./early { EarlyRead }
 import ./effects { Access, Act, Effects }
 import ./events { Event }
 import ./program { Program }
-import ./renames { FilePair, Rename }
+import ./renames { FilePair }
+import ./replay { Rename }
 import ./timeline { Step }
 
 pub data Explanation {

@@ -30,6 +30,7 @@ type Package struct {
 type Program struct {
 	Files          []File
 	Packages       []Package
+	Declarations   []Declaration
 	Functions      []*Function
 	Variables      []string
 	Parts          []string
@@ -79,6 +80,7 @@ func Packages(fset *token.FileSet, packages []*check.Package, isStandard map[str
 	p.LibraryStartup, p.libraries = p.newFunction(nil, nil)
 	for _, pkg := range packages {
 		p.declare(pkg)
+		p.declareVariables(pkg)
 	}
 	for _, pkg := range packages {
 		p.Packages = append(p.Packages, Package{
