@@ -52,13 +52,16 @@ pub fn trace(code: Code, steps: [Step]) -> List<Effects> {
 fn collect(code: Code, memory: Memory, frames: [Frame]) -> Effects {
   var accesses = Map<Act, Access>(), all_guards = Set<CellId>()
   for id, frame in frames {
-    guards = frame.guard.map(guard => memory.cells[guard].targets.keys().sorted()) else []
-    all_guards.extend(guards)
+    onces = frame.guard.map(guard => memory.cells[guard].targets.keys().sorted()) else []
+    all_guards.extend(onces.filter(once => memory.is_shared(once)))
+
+    // A Once that's the step's own doesn't keep the act from happening again in another.
+    guards = if onces.all(once => memory.is_shared(once)) { onces } else { [] }
     for instruction in code.functions[frame.function].instructions {
       :touch(address, mode, site) = instruction else continue
       for target in memory.cells[frame.registers[address]].targets {
+        if not memory.is_shared(target) { continue }
         cell = memory.cells[target]
-        if not memory.owners.has(cell.object) { continue }
         act = Act {
           place: Place { object: cell.object, path: cell.path },
           mode,

@@ -21,8 +21,10 @@ pub type Cell {
 // The first cells are the package variables, so a VariableId is also a CellId.
 pub type Memory {
   pub readonly cells: List<Cell> = [],
-  pub readonly owners: Map<CellId, Owner> = Map(),  // the objects that later steps can reach
-  changed: Set<CellId> = Set(),  // cells of those objects that got a target in this step
+  owners: Map<CellId, Owner> = Map(),  // the objects that later steps can reach
+  changed: Set<CellId> = Set(),        // cells of those objects that got a target in this step
+  recent: List<CellId> = [],           // cells that were made in this step
+  free: List<CellId> = [],
 }
 
 pub fn Memory.new(code: Code) -> Memory {
@@ -36,9 +38,21 @@ pub fn Memory.new(code: Code) -> Memory {
 }
 
 pub fn Memory.allocate(edit self, methods: TableId?) -> CellId {
-  @cells.push(Cell { object: @cells.size, path: [], methods })
-  @cells.size - 1
+  object = @free.pop() else @cells.size
+  cell = Cell { object, path: [], methods }
+  if object == @cells.size { @cells.push(cell) } else { @cells[object] = cell }
+  @recent.push(object)
+  object
 }
+
+// Reuses the cells that no package variable leads to, which are most of those that a step makes.
+pub fn Memory.start_step(edit self) {
+  for cell in replace(edit @recent, []) {
+    if not @is_shared(cell) { @free.push(cell) }
+  }
+}
+
+pub fn Memory.is_shared(self, cell: CellId) -> Bool { @owners.has(@cells[cell].object) }
 
 // Returns a part of a cell, and whether it's new.
 pub fn Memory.part(edit self, whole: CellId, id: PartId) -> (CellId, Bool) {
@@ -55,7 +69,7 @@ pub fn Memory.part(edit self, whole: CellId, id: PartId) -> (CellId, Bool) {
 pub fn Memory.point(edit self, cell: CellId, target: CellId) -> Bool {
   if @cells[cell].targets.has(target) { return false }
   @cells[cell].targets.add(target)
-  if @owners.has(@cells[cell].object) { @changed.add(cell) }
+  if @is_shared(cell) { @changed.add(cell) }
   true
 }
 

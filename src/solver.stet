@@ -48,6 +48,7 @@ pub fn run(
   function: FunctionId,
   site: Site,
 ) -> (Memory, List<Frame>) {
+  memory.start_step()
   var solver = Solver { code, memory }
   _ = solver.enter(function, site, none, false, false)
   while solver.tasks.pop_front() is some(task) { solver.perform(task) }

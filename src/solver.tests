@@ -72,3 +72,10 @@ test "recursion ends, and so does a value that's put inside itself" {
   ])
   expect targets(code, 0, 0) == ["a"]
 }
+
+test "a step reuses the cells that the last one didn't share" {
+  code = code_of([function([:allocate(2, none), :part(3, 2, 0), :store(3, 2)])])
+  once = run(code, Memory.new(code), 0, site).0
+  size = once.cells.size
+  expect run(code, once, 0, site).0.cells.size == size
+}
