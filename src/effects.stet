@@ -1,5 +1,5 @@
 // What each step of the timeline may read and write.
-import ./code { Code, Mode, PartId, Site, VariableId }
+import ./code { Code, FunctionId, Mode, PartId, Site, VariableId }
 import ./memory { CellId, Memory }
 import ./solver { Frame, FrameId }
 import ./timeline { Step }
@@ -21,14 +21,31 @@ pub fn Place.overlaps(self, other: Place) -> Bool {
 pub data Act { place: Place, mode: Mode, site: Site, guards: List<CellId> = [] }
 
 pub data Access {
-  name: Text,             // of the place
-  variable: VariableId,   // the one that leads to the place
-  calls: List<Text>,      // how the step gets there, outermost first
-  interface_call: Site?,  // the first of those calls that's through an interface
+  name: Text,            // of the place
+  variable: VariableId,  // the one that leads to the place
+  frame: FrameId,        // the first one that does the act
 }
 
+// How a step gets to a frame. `interface_call` is the first call on the way that's through one.
+pub data Route { function: FunctionId, caller: FrameId?, interface_call: Site? }
+
 // `guards` has each sync.Once that the step goes through.
-pub data Effects { accesses: Map<Act, Access>, guards: Set<CellId> = Set() }
+pub data Effects { accesses: Map<Act, Access>, routes: List<Route>, guards: Set<CellId> = Set() }
+
+pub fn Effects.interface_call(self, access: Access) -> Site? {
+  @routes[access.frame].interface_call
+}
+
+// Returns the functions that the step calls to get to an access, outermost first.
+pub fn Effects.calls(self, access: Access) -> List<FunctionId> {
+  var calls = List<FunctionId>(), frame = access.frame
+  while @routes[frame].caller is some(caller) {
+    calls.push(@routes[frame].function)
+    frame = caller
+  }
+
+  calls.reversed()
+}
 
 // A value that's set up on first use is ready for each step that asks, whichever comes first.
 pub fn Effects.also_triggers(self, act: Act) -> Bool {
@@ -70,27 +87,28 @@ fn collect(code: Code, memory: Memory, frames: [Frame]) -> Effects {
         }
 
         if accesses.has(act) { continue }
-        (calls, interface_call) = route(code, frames, id)
         accesses[act] = Access {
           name: memory.name(code, target),
           variable: memory.owner(target).variable,
-          calls,
-          interface_call,
+          frame: id,
         }
       }
     }
   }
 
-  Effects { accesses, guards: all_guards }
+  Effects { accesses, routes: routes(frames), guards: all_guards }
 }
 
-fn route(code: Code, frames: [Frame], last: FrameId) -> (List<Text>, Site?) {
-  var calls = List<Text>(), interface_call: Site? = none, id = last
-  while frames[id].caller is some(caller) {
-    if code.functions[frames[id].function].name is some(name) { calls.push(name) }
-    if frames[id].is_interface_call { interface_call = frames[id].site }
-    id = caller
+fn routes(frames: [Frame]) -> List<Route> {
+  var routes = List<Route>()
+  for frame in frames {
+    var interface_call: Site? = if frame.is_interface_call { frame.site } else { none }
+    if frame.caller is some(caller) {
+      interface_call = routes[caller].interface_call else interface_call
+    }
+
+    routes.push(Route { function: frame.function, caller: frame.caller, interface_call })
   }
 
-  (calls.reversed(), interface_call)
+  routes
 }

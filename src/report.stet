@@ -67,16 +67,17 @@ table Use     | label: Str {
   write       | "writes"
 }
 
-fn use_of(act: Act, access: Access) -> Use {
+fn use_of(effects: Effects, act: Act, access: Access) -> Use {
   if act.mode != :read { return :write }
-  if access.interface_call is none { :read } else { :hidden_read }
+  if effects.interface_call(access) is none { :read } else { :hidden_read }
 }
 
 // It goes without saying that an initializer writes its own variables.
 fn Explanation.variables_used(self, step: Size, use: Use) -> List<Text> {
   var names = Set<Text>()
   for act, access in @effects[step].accesses {
-    if use_of(act, access) == use and not @steps[step].routine.variables.has(access.variable) {
+    if use_of(@effects[step], act, access) == use
+        and not @steps[step].routine.variables.has(access.variable) {
       names.add(@program.code.variables[access.variable])
     }
   }
@@ -116,8 +117,9 @@ fn Explanation.event(self, event: Event) -> Text {
   access = @access(event)
   var line = "    step {event.step + 1}, {@title(@steps[event.step])}, "
   line.add("{event.act.mode.name}s {access.name} at {@position(event.act.site)}")
-  if not access.calls.is_empty() { line.add(", in {access.calls.join(" > ")}") }
-  if access.interface_call is some(site) {
+  calls = @effects[event.step].calls(access).filter_map(id => @program.code.functions[id].name)
+  if not calls.is_empty() { line.add(", in {calls.join(" > ")}") }
+  if @effects[event.step].interface_call(access) is some(site) {
     line.add(", behind the interface call at {@position(site)}")
   }
 
