@@ -14,10 +14,16 @@ fn pair_lines(files: [Str]) -> List<Text> {
 test "init functions in two files are order-sensitive if one writes what the other reads"
     with scenarios {
   expect pair_lines([`var a, b int; func init() { a = 1 }`, `func init() { b = a }`]) == [
-    "  a.go and b.go: renaming a.go to sort just after b.go would swap",
+    "  a.go and b.go: if a.go sorted just after b.go, these order-sensitive steps would swap",
     "    step 1, func init (a.go:2), writes p.a at a.go:2",
     "    step 2, func init (b.go:2), reads p.a at b.go:2",
   ]
+}
+
+test "a pair of files is listed once, with two lines for each variable" with scenarios {
+  both = `func init() { a, b = 1, 2 }; func init() { a = 3 }`
+  lines = pair_lines(["var a, b int; {both}", both])
+  expect lines.size == 5 and lines[1].contains("writes p.a") and lines[3].contains("writes p.b")
 }
 
 table Case          | first: Str                                      | second: Str                         | is_listed: Bool {
@@ -56,7 +62,8 @@ test "a hidden read makes two initializers' files matter, and a plain one doesn'
 
 test "another file's name can decide the order of two variables in one file" with scenarios {
   lines = pair_lines(["var a = base; var x = I(T\{}).get(); {hidden}", `var base int`])
-  expect lines[0] == "  a.go and b.go: renaming a.go to sort just after b.go would swap"
+  expect lines[0]
+    == "  a.go and b.go: if a.go sorted just after b.go, these order-sensitive steps would swap"
 }
 
 type Few = Int where 0 <= it <= 3

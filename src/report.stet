@@ -91,12 +91,17 @@ fn Explanation.early_read(self, found: EarlyRead) -> List<Text> {
 
 // Each rename gets one conflict for each variable, however many steps use that variable.
 fn Explanation.pairs(self) -> List<Text> {
-  var lines = List<Text>(), shown = Set<(Rename, VariableId)>()
-  for pair in @file_pairs.sorted_by(pair => (pair.rename.file, pair.rename.past)) {
-    key = (pair.rename, @access(pair.conflict.earlier).variable)
-    if shown.has(key) { continue }
-    shown.add(key)
-    lines.append([@rename(pair.rename), @event(pair.conflict.earlier), @event(pair.conflict.later)])
+  var lines = List<Text>()
+  by_rename = @file_pairs.sorted_by(pair => (pair.rename.file, pair.rename.past))
+  for pairs in by_rename.chunks_by(pair => pair.rename) {
+    lines.push(@rename(pairs[0].rename))
+    var shown = Set<VariableId>()
+    for pair in pairs {
+      variable = @access(pair.conflict.earlier).variable
+      if shown.has(variable) { continue }
+      shown.add(variable)
+      lines.append([@event(pair.conflict.earlier), @event(pair.conflict.later)])
+    }
   }
 
   lines
@@ -106,7 +111,7 @@ fn Explanation.rename(self, rename: Rename) -> Text {
   file = @program.files[rename.file].name
   past = @program.files[rename.past].name
   side = if rename.file < rename.past { "after" } else { "before" }
-  "  {file} and {past}: renaming {file} to sort just {side} {past} would swap"
+  "  {file} and {past}: if {file} sorted just {side} {past}, these order-sensitive steps would swap"
 }
 
 fn Explanation.access(self, event: Event) -> read Access {
