@@ -11,9 +11,16 @@ pub data ImportCycle { path: Text }
 
 // Again and again, this takes the first package by import path whose imports have all started.
 pub fn package_order(take sources: List<Source>) -> List<Source> {
+  claim if succeeds {
+    result.size == old sources.size and imports_come_first(result)
+  }
+
   sources.sort_by(source => source.path[..])
   var ordered = List<Source>(), started = Set<Text>()
   while not sources.is_empty() {
+    invariant imports_come_first(ordered)
+    invariant every path in started { ordered.any(source => source.path == path) }
+
     ready = sources.find_where(source => source.imports.all((_, path) => started.has(path)))
       else fail ImportCycle { path: sources[0].path }
 
@@ -22,6 +29,14 @@ pub fn package_order(take sources: List<Source>) -> List<Source> {
   }
 
   ordered
+}
+
+spec fn imports_come_first(sources: [Source]) -> Bool {
+  every at, source in sources {
+    every _, path in source.imports {
+      any earlier in 0..at { sources[earlier].path == path }
+    }
+  }
 }
 
 pub fn steps(packages: [Package]) -> List<Step> {
