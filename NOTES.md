@@ -16,3 +16,17 @@
 5. A read isn't overlooked because it's behind an interface call, a function value or a pointer.
 6. Two files are listed only if renaming one of them really would swap two order-sensitive steps.
 7. Code that can't be loaded is refused, and never reported as fine.
+
+## Other rules
+- Only the module's own packages are in the timeline. A variable with no initializer isn't a step.
+- Test files are left out, and so is all that `main` does.
+- Files that use cgo come after a package's other files, as they do for the go command.
+- A goroutine or a deferred call counts as part of the step that starts it.
+- A read is early even if it got a value, so long as a later step writes another.
+- A step has one early read for each name, with the first write that it misses.
+- Steps that both only add to a value (`n++`, `append`, one shared Register function) aren't early
+  reads of each other, though they're order-sensitive. An addition that's later overwritten is one.
+- What a `sync.Once` writes isn't held against a step that goes through the same Once.
+- Only one file is renamed at a time. Two order-sensitive steps are listed under one rename that
+  would swap them, which may be of files that they only wait for.
+- Under one rename, each variable is shown once, however many steps use it.

@@ -1,5 +1,89 @@
 # Startup Order Explainer
 
-Prints the order in which a Go program's package variables and `init` functions run.
+Lays out the order in which a Go program's package variables and `init` functions run. It finds
+values that are read before they're filled in, and files whose names decide the outcome. It reads
+the code with Go's own parser and type checker, and never runs it.
 
-    startup-order [--tags TAGS] MODULE [PACKAGE]
+## Running it
+`stet build` writes tmp/main, which needs tmp/main.foreign beside it. Building takes Go 1.23 or
+later and a C compiler, and the result understands Go up to the version that built it.
+
+    tmp/main [--tags TAGS] MODULE [PACKAGE]
+
+MODULE is the folder with go.mod, and PACKAGE is the program's folder below it, such as cmd/server.
+The exit code is 0 if nothing was found, 1 if something was, and 2 if the code can't be loaded.
+
+It finds the standard library in GOROOT, or else where Go's installer puts it. Dependencies have to
+be in vendor/, in the module cache or in a replacement inside MODULE, and go.work is ignored. GOOS,
+GOARCH, CGO_ENABLED, GOMODCACHE and GOPATH work as usual, if they're set in the environment.
+
+`tmp/main example` explains a settings service with two bugs:
+
+```text
+Timeline
+  package example.com/settings
+    1. var device (main.go:10)
+    2. var banner (main.go:11)
+         reads main.device
+         reads, behind an interface call, main.model
+    3. var model (main.go:12)
+    4. func init (apply.go:6)
+         reads main.defaults
+         writes main.current
+    5. func init (defaults.go:7)
+         writes main.defaults
+
+Early reads
+  main.model
+    step 2, var banner (main.go:11), reads main.model at main.go:8, in main.laptop.Name, behind the interface call at main.go:11
+    step 3, var model (main.go:12), writes main.model at main.go:12
+  main.defaults
+    step 4, func init (apply.go:6), reads main.defaults at apply.go:6
+    step 5, func init (defaults.go:7), writes main.defaults.Brightness at defaults.go:7
+
+Files whose names decide the outcome
+  apply.go and defaults.go: if apply.go sorted just after defaults.go, these order-sensitive steps would swap
+    step 4, func init (apply.go:6), reads main.defaults at apply.go:6
+    step 5, func init (defaults.go:7), writes main.defaults.Brightness at defaults.go:7
+```
+
+## What it sees
+It follows the module's own code through calls, pointers, interfaces, function values and generics.
+It takes every branch, so a finding says what *may* happen. It tells a struct's fields apart, but
+not the entries of a map or a slice.
+
+Other modules and the standard library aren't read. A call of theirs is judged by its name
+(golang/lower/habits.go), so `json.Unmarshal` writes its target and `http.HandleFunc` doesn't call
+its handler. It can therefore miss:
+- state that a library keeps to itself, such as environment variables and files
+- a pointer or an interface that comes back through `unsafe`, `reflect`, C, or a library's own
+  structure, such as a `context.Context`, a `list.Element` or an iterator
+
+## What's proved, and what's tested
+Proved, given what the Go side reports and the reads and writes that were found:
+- The timeline has each package's variables in just the type checker's order, and then its `init`
+  functions. Each package comes after those that it imports.
+- Two steps are called order-sensitive only if one writes something that the other reads or writes.
+- Every early read comes with a write to the same memory, in a later step.
+
+Only tested:
+- Loading, the Go side, finding each step's reads and writes, and the report's text.
+- That early reads and pairs of files aren't left out, and that a listed rename swaps its steps.
+  Random programs are built and run with Go, under each rename, and compared with the report.
+  Renames of initializers are also compared with the type checker.
+
+Checked at run time: before renames are tried on two initializers, their order is worked out again,
+and the program panics if that disagrees with the type checker.
+
+Go's compiler (cmd/compile, with some 800 steps) takes about 5 seconds. The list of pairs grows
+quadratically, so 300 files that all add to one registry give 44,850 of them.
+
+## The code
+| Where | What it does |
+|-|-|
+| src/sources, gomod | Find and read the packages |
+| src/golang, golang/ | Check them in Go, and reduce them to the instructions of src/code |
+| src/timeline | Put the steps in order |
+| src/solver, memory, effects | Follow pointers, to find what each step reads and writes |
+| src/early, conflicts, renames, replay | Find early reads and pairs of files |
+| src/report | Print the results |

@@ -22,3 +22,10 @@ code=0
 "$PROGRAM" missing 2> err || code=$?
 test "$code" = 2
 grep -F 'no such file or folder' err
+
+# The README shows the example's whole report.
+project=$(dirname "$0")/..
+code=0
+"$PROGRAM" "$project/example" > out || code=$?
+test "$code" = 1
+awk '/^```/ { inside = !inside; next } inside' "$project/README.md" | diff - out
