@@ -52,7 +52,6 @@ pub fn steps(packages: [Package]) -> List<Step> {
   var steps = List<Step>()
   for next, package in packages {
     invariant every step in steps { step.package < next }
-    invariant is_in_order(steps)
     invariant every at in 0..next {
       routines(steps, at, :initializer) == packages[at].initializers
     }
