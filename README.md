@@ -75,7 +75,7 @@ Only tested:
 Checked at run time: before renames are tried on two initializers, their order is worked out again,
 and the program panics if that disagrees with the type checker.
 
-Go's compiler (cmd/compile, with some 800 steps) takes about 5 seconds. The list of pairs grows
+Go's compiler (cmd/compile, with 740 steps) takes about 5 seconds. The list of pairs grows
 quadratically, so 300 files that all add to one registry give 44,850 of them.
 
 ## The code
