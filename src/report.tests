@@ -1,0 +1,381 @@
+// Whole reports, for steps that call the same getters and setters.
+import server/scenarios { CommandResult }
+import ./helpers
+
+fn printed(exit_code: u8, report: Str) -> CommandResult {
+  CommandResult { exit_code, stdout: "{report}\n" }
+}
+
+const service = `
+  package main
+
+  import "example.com/app/display"
+  import _ "example.com/app/hardware"
+
+  func main() { println(display.Title) }
+  `
+
+test "a copy is early though both steps get and set a store" with scenarios {
+  store = `
+    package settings
+
+    var values = map[string]string{}
+
+    func Get(key string) string { return values[key] }
+    func Set(key, value string) { values[key] = value }
+    `
+
+  display = `
+    package display
+
+    import "example.com/app/settings"
+
+    var Title string
+
+    func init() {
+      Title = settings.Get("model")
+      settings.Set("brightness", "70")
+    }
+    `
+
+  hardware = `
+    package hardware
+
+    import "example.com/app/settings"
+
+    func init() {
+      if settings.Get("model") == "" {
+        settings.Set("model", "X1")
+      }
+    }
+    `
+
+  expected = `
+    Timeline
+      package example.com/app/settings
+        1. var values (settings/store.go:3)
+      package example.com/app/display
+        2. func init (display/display.go:7)
+             reads settings.values
+             writes display.Title, settings.values
+      package example.com/app/hardware
+        3. func init (hardware/hardware.go:5)
+             reads settings.values
+             writes settings.values
+
+    Early reads
+      settings.values[…]
+        step 2, func init (display/display.go:7), reads settings.values[…] at settings/store.go:5, in settings.Get
+        step 3, func init (hardware/hardware.go:5), writes settings.values[…] at settings/store.go:6, in settings.Set
+
+    Files whose names decide the outcome
+      none
+    `
+
+  outcome = helpers.explain([
+    ("settings/store.go", store),
+    ("display/display.go", display),
+    ("hardware/hardware.go", hardware),
+    ("main.go", service),
+  ])
+  expect outcome == printed(1, expected)
+}
+
+test "a copy is early though both steps get and set a plain variable" with scenarios {
+  first = `
+    package main
+
+    var saved int
+
+    func init() {
+      saved = level()
+      setLevel(1)
+    }
+    `
+
+  second = `
+    package main
+
+    func init() {
+      setLevel(5)
+      println(level())
+    }
+    `
+
+  level = `
+    package main
+
+    var current int
+
+    func level() int     { return current }
+    func setLevel(n int) { current = n }
+    func main()          { println(saved) }
+    `
+
+  expected = `
+    Timeline
+      package example.com/app
+        1. func init (a.go:5)
+             reads main.current
+             writes main.current, main.saved
+        2. func init (b.go:3)
+             reads main.current
+             writes main.current
+
+    Early reads
+      main.current
+        step 1, func init (a.go:5), reads main.current at main.go:5, in main.level
+        step 2, func init (b.go:3), writes main.current at main.go:6, in main.setLevel
+
+    Files whose names decide the outcome
+      a.go and b.go: if a.go sorted just after b.go, these order-sensitive steps would swap
+        step 1, func init (a.go:5), reads main.current at main.go:5, in main.level
+        step 2, func init (b.go:3), writes main.current at main.go:6, in main.setLevel
+    `
+
+  outcome = helpers.explain([("a.go", first), ("b.go", second), ("main.go", level)])
+  expect outcome == printed(1, expected)
+}
+
+test "a copy is early though both steps get and set behind an interface" with scenarios {
+  store = `
+    package settings
+
+    type Store interface {
+      Model() string
+      SetModel(string)
+    }
+
+    type memory struct{ model string }
+
+    func (m *memory) Model() string     { return m.model }
+    func (m *memory) SetModel(s string) { m.model = s }
+
+    var state memory
+    var Default Store = &state
+    `
+
+  display = `
+    package display
+
+    import "example.com/app/settings"
+
+    var Title string
+
+    func init() {
+      Title = settings.Default.Model()
+      settings.Default.SetModel("generic")
+    }
+    `
+
+  hardware = `
+    package hardware
+
+    import "example.com/app/settings"
+
+    func init() {
+      settings.Default.SetModel("X1")
+      println(settings.Default.Model())
+    }
+    `
+
+  expected = `
+    Timeline
+      package example.com/app/settings
+        1. var Default (settings/store.go:14)
+      package example.com/app/display
+        2. func init (display/display.go:7)
+             reads settings.Default
+             reads, behind an interface call, settings.state
+             writes display.Title, settings.state
+      package example.com/app/hardware
+        3. func init (hardware/hardware.go:5)
+             reads settings.Default
+             reads, behind an interface call, settings.state
+             writes settings.state
+
+    Early reads
+      settings.state.model
+        step 2, func init (display/display.go:7), reads settings.state.model at settings/store.go:10, in settings.memory.Model, behind the interface call at display/display.go:8
+        step 3, func init (hardware/hardware.go:5), writes settings.state.model at settings/store.go:11, in settings.memory.SetModel, behind the interface call at hardware/hardware.go:6
+
+    Files whose names decide the outcome
+      none
+    `
+
+  outcome = helpers.explain([
+    ("settings/store.go", store),
+    ("display/display.go", display),
+    ("hardware/hardware.go", hardware),
+    ("main.go", service),
+  ])
+  expect outcome == printed(1, expected)
+}
+
+const registry = `
+  package registry
+
+  var plugins = map[string]string{}
+
+  func Lookup(name string) string { return plugins[name] }
+  func add(name, title string)    { plugins[name] = title }
+
+  func Register(name, title string) {
+    if Lookup(name) != "" {
+      panic("registered twice")
+    }
+    add(name, title)
+  }
+  `
+
+const registers_model = `
+  package hardware
+
+  import "example.com/app/registry"
+
+  func init() { registry.Register("model", "X1") }
+  `
+
+test "a step that registers itself can still look up another too early" with scenarios {
+  display = `
+    package display
+
+    import "example.com/app/registry"
+
+    var Title string
+
+    func init() {
+      registry.Register("display", "LCD")
+      Title = registry.Lookup("model")
+    }
+    `
+
+  expected = `
+    Timeline
+      package example.com/app/registry
+        1. var plugins (registry/registry.go:3)
+      package example.com/app/display
+        2. func init (display/display.go:7)
+             reads registry.plugins
+             writes display.Title, registry.plugins
+      package example.com/app/hardware
+        3. func init (hardware/hardware.go:5)
+             reads registry.plugins
+             writes registry.plugins
+
+    Early reads
+      registry.plugins[…]
+        step 2, func init (display/display.go:7), reads registry.plugins[…] at registry/registry.go:5, in registry.Lookup
+        step 3, func init (hardware/hardware.go:5), writes registry.plugins[…] at registry/registry.go:6, in registry.Register > registry.add
+
+    Files whose names decide the outcome
+      none
+    `
+
+  outcome = helpers.explain([
+    ("registry/registry.go", registry),
+    ("hardware/hardware.go", registers_model),
+    ("main.go", service),
+    ("display/display.go", display),
+  ])
+  expect outcome == printed(1, expected)
+}
+
+test "registering with a check for duplicates isn't early" with scenarios {
+  display = `
+    package display
+
+    import "example.com/app/registry"
+
+    var Title string
+
+    func init() {
+      registry.Register("display", "LCD")
+    }
+    `
+
+  expected = `
+    Timeline
+      package example.com/app/registry
+        1. var plugins (registry/registry.go:3)
+      package example.com/app/display
+        2. func init (display/display.go:7)
+             reads registry.plugins
+             writes registry.plugins
+      package example.com/app/hardware
+        3. func init (hardware/hardware.go:5)
+             reads registry.plugins
+             writes registry.plugins
+
+    Early reads
+      none
+
+    Files whose names decide the outcome
+      none
+    `
+
+  outcome = helpers.explain([
+    ("registry/registry.go", registry),
+    ("hardware/hardware.go", registers_model),
+    ("main.go", service),
+    ("display/display.go", display),
+  ])
+  expect outcome == printed(0, expected)
+}
+
+test "a getter that fills in its value on first use isn't early" with scenarios {
+  store = `
+    package settings
+
+    var model string
+
+    func Model() string {
+      if model == "" {
+        model = "X1"
+      }
+      return model
+    }
+    `
+
+  display = `
+    package display
+
+    import "example.com/app/settings"
+
+    var Title = settings.Model()
+    `
+
+  hardware = `
+    package hardware
+
+    import "example.com/app/settings"
+
+    var Name = settings.Model()
+    `
+
+  expected = `
+    Timeline
+      package example.com/app/display
+        1. var Title (display/display.go:5)
+             reads settings.model
+             writes settings.model
+      package example.com/app/hardware
+        2. var Name (hardware/hardware.go:5)
+             reads settings.model
+             writes settings.model
+
+    Early reads
+      none
+
+    Files whose names decide the outcome
+      none
+    `
+
+  outcome = helpers.explain([
+    ("settings/store.go", store),
+    ("display/display.go", display),
+    ("hardware/hardware.go", hardware),
+    ("main.go", service),
+  ])
+  expect outcome == printed(0, expected)
+}
