@@ -1,3 +1,4 @@
+import random
 import server/scenarios
 import ./helpers { explain, section, stub_sync }
 
@@ -81,4 +82,188 @@ test "a library's copy misses what the main package sets" with scenarios {
   ])
 
   expect outcome.exit_code == 1 and section(outcome.stdout, "Early reads")[0] == "  lib.Level"
+}
+
+const store: List<Str> = [
+  `import "sync"; var m = map[int]int{}; var first, second sync.Once`,
+  `func get(k int) int { return m[k] }`,
+  `func set(k int) { m[k] = 1 }`,
+  `func add[K any](K) { if get(0) == 0 { set(0) } }`,
+  `func lazy() int { add(0); return get(0) }`,
+  `func mustAdd() { add(1) }`,
+  `type I interface{ add() }; type T struct{}; func (T) add() { add(3) }`,
+  `func locked(f func()) { f() }`,
+]
+
+table Registration | code: Str {
+  direct           | `add(4)`
+  wrapped          | `mustAdd()`
+  other_type       | `add("4")`
+  by_interface     | `I(T{}).add()`
+  by_value         | `locked(mustAdd)`
+  first_once       | `first.Do(mustAdd)`
+  second_once      | `second.Do(mustAdd)`
+}
+
+table Other | code: Str {
+  get       | `get(5)`
+  set       | `set(6)`
+  lazy      | `lazy()`
+  locked    | `locked(func() { set(7) })`
+}
+
+fn init(statements: [Str]) -> Text { "func init() \{\n{statements.join("\n")}\n}" }
+
+data Calls { registrations: List<Registration>, others: List<Other> }
+
+fn Calls.beside(self, statement: Str) -> Text {
+  init(@registrations.map(call => call.code) + [statement] + @others.map(call => call.code))
+}
+
+test "a copy is reported, whatever else the two steps call" (earlier: Calls, later: Calls)
+    with scenarios {
+  set_time_limit(120s)
+  steps = [earlier.beside(`_ = get(9)`), later.beside(`set(9)`)]
+  lines = early_lines(store + steps.map(step => step[..]))
+  expect lines.size == 3 and lines[1].ends_with("reads p.m[…] at a.go:3, in p.get")
+  expect lines[2].starts_with("    step 3,") and lines[2].contains("writes p.m[…] at a.go:4")
+}
+
+test "steps that only register aren't early reads of each other" (all: [List<Registration>; 3])
+    with scenarios {
+  set_time_limit(120s)
+  steps = all.map(calls => init(calls.map(call => call.code)))
+  expect early_lines(store + steps.map(step => step[..])) == ["  none"]
+}
+
+// A drawn program has four functions, which may call each other, and then three init functions.
+type Bodies = List<List<Statement>>
+type Way = direct | other_type_argument | by_value | by_interface
+type Statement = read(variable: Int) | write(variable: Int) | call(function: Int, Way)
+
+const function_count = 4
+
+// The functions mostly read and write, and the steps mostly call, so that they share a lot of code.
+fn draw(seed: u64) -> Bodies {
+  var rng = random.new(seed)
+  List.filled_by(function_count + 3, body => {
+    calls_in_five = if body < function_count { 1 } else { 4 }
+    List.filled_by(1 + rng.below(4), _ => {
+      if rng.below(5) < calls_in_five {
+        Statement.call(rng.below(function_count), Way.all[rng.below(Way.all.size)])
+      } else if rng.below(2) == 0 {
+        Statement.read(rng.below(2))
+      } else {
+        Statement.write(rng.below(2))
+      }
+    })
+  })
+}
+
+// Each body takes six lines.
+fn line_of(body: Int) -> Int { 3 + 6 * body }
+
+fn declarations(bodies: Bodies) -> List<Text> {
+  var lines: List<Text> = [`var v0, v1 int; type I interface{ f() }`]
+  for at, body in bodies {
+    lines.push(
+      if at < function_count {
+        "type t{at}[T any] int; func (t{at}[T]) f() \{"
+      } else {
+        "func init() \{"
+      }
+    )
+    for statement in body {
+      lines.push(match statement {
+        :read(variable) => "_ = v{variable}"
+        :write(variable) => "v{variable} = 1"
+        :call(callee, :direct) => "t{callee}[int](0).f()"
+        :call(callee, :other_type_argument) => "t{callee}[bool](0).f()"
+        :call(callee, :by_value) => "\{ f := t{callee}[int](0).f; f() }"
+        :call(callee, :by_interface) => "I(t{callee}[int](0)).f()"
+      })
+    }
+
+    lines.grow_by(4 - body.size, "")
+    lines.push("}")
+  }
+
+  lines
+}
+
+// One way to get to a statement. `interface_call` is the line of the first on the way.
+data Visit { statement: Statement, line: Int, calls: List<Int>, interface_call: Int? }
+
+// The slow model lists every way to each statement, short of calling a function inside itself.
+fn visits(bodies: Bodies, body: Int, calls: List<Int>, interface_call: Int? = none) -> List<Visit> {
+  var all = List<Visit>()
+  for at, statement in bodies[body] {
+    line = line_of(body) + 1 + at
+    all.push(Visit { statement, line, calls, interface_call })
+    if statement is :call(callee, way) and not calls.has(callee) {
+      here: Int? = if way == :by_interface { line } else { none }
+      all.append(visits(bodies, callee, calls + [callee], interface_call else here))
+    }
+  }
+
+  all
+}
+
+fn is_excused(bodies: Bodies, read: Visit, write: Visit, later: [Visit]) -> Bool {
+  read.calls.any(
+    function => later.any(visit => visit.calls.has(function))
+      and visits(bodies, function, []).any(visit => visit.line == write.line)
+  )
+}
+
+fn described(step: Int, act: Str, visit: Visit) -> Text {
+  var line = "    step {step - 3}, func init (a.go:{line_of(step)}), {act} at a.go:{visit.line}"
+  names = visit.calls.map(function => "p.t{function}.f")
+  if not names.is_empty() { line.add(", in {names.join(" > ")}") }
+  if visit.interface_call is some(at) { line.add(", behind the interface call at a.go:{at}") }
+  line
+}
+
+// Returns each read that a step could be reported for, with the start of a line about its write.
+fn right_answers(bodies: Bodies, step: Int, variable: Int) -> Set<(Text, Text)> {
+  var answers = Set<(Text, Text)>(), first_missed = Map<Int, Int>()
+  reads = visits(bodies, step, []).filter(visit => visit.statement == :read(variable))
+  for writer in step + 1..bodies.size {
+    later = visits(bodies, writer, [])
+    writes = later.filter(visit => visit.statement == :write(variable))
+    for line, write in Map.of(writes, visit => (visit.line, visit)) {
+      start = "    step {writer - 3}, func init (a.go:{line_of(writer)}), writes p.v{variable} at a.go:{line}"
+      for read in reads {
+        if is_excused(bodies, read, write, later) { continue }
+        if first_missed.get_or_insert(read.line, writer) == writer {
+          answers.add((described(step, "reads p.v{variable}", read), start))
+        }
+      }
+    }
+  }
+
+  answers
+}
+
+test "a read is excused just inside a shared call that may make the write" (seed: u64)
+    with scenarios {
+  set_time_limit(120s)
+  bodies = draw(seed)
+  source = declarations(bodies)
+  lines = early_lines(source.map(line => line[..])).filter(line => line != "  none")
+  found = List.filled_by(
+    lines.size / 3,
+    at => (lines[3 * at + 1], "{lines[3 * at + 2].cut_text(", in ").0}"),
+  )
+  var count = 0
+  for step in function_count..bodies.size {
+    for variable in 0..2 {
+      answers = right_answers(bodies, step, variable)
+      if answers.is_empty() { continue }
+      expect found.any(finding => answers.has(finding))
+      count += 1
+    }
+  }
+
+  expect found.size == count
 }
