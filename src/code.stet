@@ -13,6 +13,9 @@ pub type TableId = Size
 
 pub type Register = Size
 
+// Tells the functions in the source apart. All the instances of a generic one have the same.
+pub type BodyId = Int
+
 pub data Site { file: FileId, line: Int }
 
 // An update only adds to what's there, as `n++` and `xs = append(xs, x)` do.
@@ -42,9 +45,10 @@ pub data Call {
 // The one method of a function value.
 pub const call_method = "()"
 
-// A function that isn't in the source has no name and no sites, and counts as part of its caller.
+// A function that isn't in the source has no name, body or sites, and counts as part of its caller.
 pub data Function {
   name: Text?,
+  body: BodyId?,
   register_count: Size,
   parameters: List<Register>,
   results: List<Register>,

@@ -1,8 +1,10 @@
 // Finds values that are read before a later step writes them.
-import ./effects { Effects }
+import ./effects { Effects, Route }
 import ./events { Event, happens }
+import ./excuses { Judge }
 
-pub data EarlyRead { read: Event, write: Event }
+// `route` leads to the read, by calls that don't excuse it.
+pub data EarlyRead { read: Event, route: Route, write: Event }
 
 // Each step has at most one for each name that it reads, with the first write that the read misses.
 pub fn early_reads(effects: [Effects]) -> List<EarlyRead> {
@@ -11,14 +13,19 @@ pub fn early_reads(effects: [Effects]) -> List<EarlyRead> {
   writes_by_object = events.writes_by_object(effects)
   var found = List<EarlyRead>()
   for step, of_step in effects {
-    var reported = Set<Text>()
+    var reported = Set<Text>(), judge = Judge(of_step)
     for act, access in of_step.accesses {
       if act.mode == :write or reported.has(access.name) { continue }
       read = Event { step, act }
       writes = writes_by_object.get(act.place.object) else continue
-      write = writes.first_where(write => misses(effects, read, write)) else continue
-      reported.add(access.name)
-      found.push(EarlyRead { read, write })
+      readers = of_step.frames_doing(act) else panic("each act has a frame")
+      for write in writes {
+        if not misses(effects, read, write) { continue }
+        route = judge.unexcused_route(act, readers, effects[write.step], write.act) else continue
+        reported.add(access.name)
+        found.push(EarlyRead { read, route, write })
+        break
+      }
     }
   }
 
@@ -39,12 +46,10 @@ fn misses(effects: [Effects], read: Event, write: Event) -> Bool {
   read.step < write.step
     and read.act.place.overlaps(write.act.place)
     and not effects[read.step].also_triggers(write.act)
-    and not take_turns(effects, read, write)
+    and not both_add(read, write)
 }
 
-// Steps that both add to a value don't copy it too early. That's so if both only update it, or if
-// both run the same reading and writing code, such as a Register function that refuses duplicates.
-fn take_turns(effects: [Effects], read: Event, write: Event) -> Bool {
-  (read.act.mode == :update and write.act.mode == :update)
-    or (effects[read.step].accesses.has(write.act) and effects[write.step].accesses.has(read.act))
+// Steps that both only add to a value don't copy it too early.
+fn both_add(read: Event, write: Event) -> Bool {
+  read.act.mode == :update and write.act.mode == :update
 }

@@ -50,6 +50,7 @@ table Case        | code: List<Text>                                   | is_earl
   in_order        | [`var a int`, `func init() { a = 1 }`, `func init() { _ = a }`] | false
   appends         | [`var s []int`, `func init() { s = append(s, 1) }`, `func init() { s = append(s, 2) }`] | false
   lost_append     | [`var s []int`, `func init() { s = append(s, 1) }`, `func init() { s = nil }`] | true
+  both_reset      | [`var n int; func up() { n++ }; func reset() { n = 0 }`, `func init() { reset(); up() }`, `func init() { reset(); up() }`] | true
   registers       | [register, `func init() { add(1) }`, `func init() { add(2) }`] | false
   counts_registry | [register, `func init() { add(1); _ = len(m) }`, `func init() { add(2) }`] | true
 }
@@ -73,6 +74,7 @@ test "a value that a sync.Once sets up is only early for those who don't ask for
   expect early_lines(lazy + [`var x, y = a, other()`])[0] == "  p.a"
   expect early_lines(lazy + [`var x = get()`, `func init() { once.Do(load); load() }`])[0]
     == "  p.a"
+  expect early_lines(lazy + [`var x = get()`, `func init() { get(); load() }`])[0] == "  p.a"
 }
 
 test "a library's copy misses what the main package sets" with scenarios {
@@ -113,6 +115,22 @@ table Other | code: Str {
 }
 
 fn init(statements: [Str]) -> Text { "func init() \{\n{statements.join("\n")}\n}" }
+
+table Pair       | earlier: Str                            | later: Str                        | is_early: Bool {
+  locked_setter  | `_ = get(1); locked(func() { set(2) })` | `add(3); set(1)`                  | true
+  locked_copy    | `locked(func() { _ = get(1); set(2) })` | `locked(func() { set(1) })`       | true
+  two_literals   | `func() { _ = get(1); set(2) }()`       | `func() { _ = get(1); set(1) }()` | true
+  own_once       | `second.Do(mustAdd)`                    | `mustAdd()`                       | false
+  same_once      | `first.Do(mustAdd); add(1)`             | `first.Do(mustAdd); add(2)`       | false
+  set_after_lazy | `_ = lazy()`                            | `get(0); set(0)`                  | true
+  both_lazy      | `_ = lazy()`                            | `set(0); lazy()`                  | false  // README.md lists this miss.
+}
+
+test "an excuse takes one function that both steps call" with scenarios {
+  pair = each(Pair.all)
+  steps = [init([pair.earlier]), init([pair.later])]
+  expect (early_lines(store + steps.map(step => step[..])) != ["  none"]) == pair.is_early
+}
 
 data Calls { registrations: List<Registration>, others: List<Other> }
 
@@ -245,10 +263,7 @@ fn right_answers(bodies: Bodies, step: Int, variable: Int) -> Set<(Text, Text)> 
   answers
 }
 
-test "a read is excused just inside a shared call that may make the write" (seed: u64)
-    with scenarios {
-  set_time_limit(120s)
-  bodies = draw(seed)
+fn expect_right_answers(bodies: Bodies) {
   source = declarations(bodies)
   lines = early_lines(source.map(line => line[..])).filter(line => line != "  none")
   found = List.filled_by(
@@ -266,4 +281,15 @@ test "a read is excused just inside a shared call that may make the write" (seed
   }
 
   expect found.size == count
+}
+
+test "a read is excused just inside a shared call that may make the write" (seed: u64)
+    with scenarios {
+  set_time_limit(120s)
+  expect_right_answers(draw(seed))
+}
+
+test "the model agrees on a fixed set of programs too" with scenarios {
+  set_time_limit(120s)
+  expect_right_answers(draw(u64(each(0..100))))
 }

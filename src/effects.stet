@@ -1,5 +1,6 @@
 // What each step of the timeline may read and write.
-import ./code { Code, FunctionId, Mode, PartId, Site, VariableId }
+import graph { Graph }
+import ./code { BodyId, Code, FunctionId, Mode, PartId, Site, VariableId }
 import ./memory { CellId, Memory }
 import ./solver { Frame, FrameId }
 import ./timeline { Step }
@@ -20,31 +21,53 @@ pub fn Place.overlaps(self, other: Place) -> Bool {
 // An act with `guards` only happens under one of those sync.Onces.
 pub data Act { place: Place, mode: Mode, site: Site, guards: List<CellId> = [] }
 
+fn Act.unguarded(self) -> Act { Act { place: @place, mode: @mode, site: @site } }
+
 pub data Access {
   name: Text,            // of the place
   variable: VariableId,  // the one that leads to the place
   frame: FrameId,        // the first one that does the act
 }
 
-// How a step gets to a frame. `interface_call` is the first call on the way that's through one.
-pub data Route { function: FunctionId, caller: FrameId?, interface_call: Site? }
-
-// `guards` has each sync.Once that the step goes through.
-pub data Effects { accesses: Map<Act, Access>, routes: List<Route>, guards: Set<CellId> = Set() }
-
-pub fn Effects.interface_call(self, access: Access) -> Site? {
-  @routes[access.frame].interface_call
+// What's kept of a frame.
+pub data Call {
+  function: FunctionId,
+  body: BodyId?,
+  caller: FrameId?,       // the first that was found
+  interface_call: Site?,  // if it's through an interface
+  is_hidden: Bool,        // whether it is, or its `caller` is hidden
+  runs_once: Bool,        // whether a sync.Once that outlives the step makes it
 }
 
-// Returns the functions that the step calls to get to an access, outermost first.
-pub fn Effects.calls(self, access: Access) -> List<FunctionId> {
-  var calls = List<FunctionId>(), frame = access.frame
-  while @routes[frame].caller is some(caller) {
-    calls.push(@routes[frame].function)
+// The frames that lead to an act, outermost first, and without the step's own.
+pub type Route = List<FrameId>
+
+pub const own_frame = 0
+
+pub data Effects {
+  accesses: Map<Act, Access>,
+  frames_by_act: Map<Act, List<FrameId>>,  // whose keys have no guards
+  calls: List<Call>,                       // by FrameId
+  callees: Graph,                          // from each frame to all those that it may call
+  bodies: Set<BodyId>,                     // of the functions that the step runs
+  guards: Set<CellId> = Set(),             // each sync.Once that the step goes through
+}
+
+// Returns all the frames that do an act, under its guards or under any others.
+pub fn Effects.frames_doing(self, act: Act) -> read List<FrameId>? {
+  if act.guards.is_empty() { @frames_by_act.get(act) } else { @frames_by_act.get(act.unguarded()) }
+}
+
+// Returns the first route that was found to one of the step's acts.
+pub fn Effects.first_route(self, act: Act) -> Route {
+  access = @accesses.get(act) else panic("only the step's own acts are asked about")
+  var route = Route(), frame = access.frame
+  while @calls[frame].caller is some(caller) {
+    route.push(frame)
     frame = caller
   }
 
-  calls.reversed()
+  route.reversed()
 }
 
 // A value that's set up on first use is ready for each step that asks, whichever comes first.
@@ -68,12 +91,23 @@ pub fn trace(code: Code, steps: [Step]) -> List<Effects> {
 // Leaves out the objects that no other step can reach.
 fn collect(code: Code, memory: Memory, frames: [Frame]) -> Effects {
   var accesses = Map<Act, Access>(), all_guards = Set<CellId>()
+  var frames_by_act = Map<Act, List<FrameId>>(), calls = List<Call>()
   for id, frame in frames {
     onces = frame.guard.map(guard => memory.cells[guard].targets.keys().sorted()) else []
     all_guards.extend(onces.filter(once => memory.is_shared(once)))
 
     // A Once that's the step's own doesn't keep the act from happening again in another.
     guards = if onces.all(once => memory.is_shared(once)) { onces } else { [] }
+    calls.push(Call {
+      function: frame.function,
+      body: code.functions[frame.function].body,
+      caller: frame.caller,
+      interface_call: if frame.is_interface_call { frame.site } else { none },
+      is_hidden: frame.is_interface_call
+        or (frame.caller is some(caller) and calls[caller].is_hidden),
+      runs_once: frame.is_called_by_once and not guards.is_empty(),
+    })
+
     for instruction in code.functions[frame.function].instructions {
       :touch(address, mode, site) = instruction else continue
       for target in memory.cells[frame.registers[address]].targets {
@@ -86,6 +120,7 @@ fn collect(code: Code, memory: Memory, frames: [Frame]) -> Effects {
           guards: copy guards,
         }
 
+        frames_by_act.get_or_insert(act.unguarded(), []).push(id)
         if accesses.has(act) { continue }
         accesses[act] = Access {
           name: memory.name(code, target),
@@ -96,19 +131,7 @@ fn collect(code: Code, memory: Memory, frames: [Frame]) -> Effects {
     }
   }
 
-  Effects { accesses, routes: routes(frames), guards: all_guards }
-}
-
-fn routes(frames: [Frame]) -> List<Route> {
-  var routes = List<Route>()
-  for frame in frames {
-    var interface_call: Site? = if frame.is_interface_call { frame.site } else { none }
-    if frame.caller is some(caller) {
-      interface_call = routes[caller].interface_call else interface_call
-    }
-
-    routes.push(Route { function: frame.function, caller: frame.caller, interface_call })
-  }
-
-  routes
+  callees = Graph.of_lists(frames.map(frame => frame.callees.map(callee => Int(callee))))
+  bodies = Set.of(calls.filter_map(call => call.body))
+  Effects { accesses, frames_by_act, calls, callees, bodies, guards: all_guards }
 }

@@ -82,6 +82,7 @@ func fromRoutine(routine lower.Routine) Routine {
 func fromFunction(function *lower.Function) Function {
 	return Function{
 		Name:          function.Name,
+		Body:          function.Body,
 		RegisterCount: function.RegisterCount,
 		Parameters:    function.Parameters,
 		Results:       function.Results,

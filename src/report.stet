@@ -2,7 +2,7 @@
 import printf
 import ./code { Site, VariableId }
 import ./early { EarlyRead }
-import ./effects { Access, Act, Effects }
+import ./effects { Access, Act, Effects, Route }
 import ./events { Event }
 import ./program { Program }
 import ./renames { FilePair }
@@ -69,7 +69,7 @@ table Use     | label: Str {
 
 fn use_of(effects: Effects, act: Act, access: Access) -> Use {
   if act.mode != :read { return :write }
-  if effects.interface_call(access) is none { :read } else { :hidden_read }
+  if effects.calls[access.frame].is_hidden { :hidden_read } else { :read }
 }
 
 // It goes without saying that an initializer writes its own variables.
@@ -86,7 +86,7 @@ fn Explanation.variables_used(self, step: Size, use: Use) -> List<Text> {
 }
 
 fn Explanation.early_read(self, found: EarlyRead) -> List<Text> {
-  ["  {@access(found.read).name}", @event(found.read), @event(found.write)]
+  ["  {@access(found.read).name}", @event_by(found.read, found.route), @event(found.write)]
 }
 
 // Each rename gets one conflict for each variable, however many steps use that variable.
@@ -119,12 +119,17 @@ fn Explanation.access(self, event: Event) -> read Access {
 }
 
 fn Explanation.event(self, event: Event) -> Text {
+  @event_by(event, @effects[event.step].first_route(event.act))
+}
+
+fn Explanation.event_by(self, event: Event, route: Route) -> Text {
   access = @access(event)
   var line = "    step {event.step + 1}, {@title(@steps[event.step])}, "
   line.add("{event.act.mode.name}s {access.name} at {@position(event.act.site)}")
-  calls = @effects[event.step].calls(access).filter_map(id => @program.code.functions[id].name)
-  if not calls.is_empty() { line.add(", in {calls.join(" > ")}") }
-  if @effects[event.step].interface_call(access) is some(site) {
+  calls = route.map(frame => @effects[event.step].calls[frame])
+  names = calls.filter_map(call => @program.code.functions[call.function].name)
+  if not names.is_empty() { line.add(", in {names.join(" > ")}") }
+  if calls.filter_map(call => call.interface_call).first() is some(site) {
     line.add(", behind the interface call at {@position(site)}")
   }
 

@@ -12,7 +12,9 @@ pub data Frame {
   function: FunctionId,
   site: Site,
   caller: FrameId?,  // the first that was found
+  callees: Set<FrameId> = Set(),
   is_interface_call: Bool,
+  is_called_by_once: Bool = false,
   registers: List<CellId>,
   guard: CellId?,  // points at each sync.Once that the frame may run under
 }
@@ -170,6 +172,8 @@ fn Solver.call(
   guard = call.guard.map(register => @cell(caller, register)) else @frames[caller].guard
   site = call.site else @frames[caller].site
   callee = @enter(function, site, caller, is_interface_call, guard is not none)
+  @frames[caller].callees.add(callee)
+  if call.guard is not none { @frames[callee].is_called_by_once = true }
   if guard is some(from) and @frames[callee].guard is some(to) { @flow(from, to) }
   for at, parameter in code.functions[function].parameters {
     to = @cell(callee, parameter)

@@ -5,7 +5,7 @@ const site = Site { file: 0, line: 1 }
 
 // Register 0 is the receiver, and register 1 is the result.
 fn function(take instructions: List<Instruction>) -> Function {
-  Function { name: "f", register_count: 8, parameters: [0], results: [1], instructions }
+  Function { name: "f", body: 0, register_count: 8, parameters: [0], results: [1], instructions }
 }
 
 fn code_of(take functions: List<Function>) -> Code {

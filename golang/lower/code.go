@@ -37,6 +37,7 @@ type (
 
 	Function struct {
 		Name                *string
+		Body                *int
 		RegisterCount       int
 		Parameters, Results []Register
 		Instructions        []Instruction

@@ -8,6 +8,8 @@ import (
 
 // body lowers a function. Its first parameter is for the receiver, whether or not it has one.
 func (b *builder) body(signature *types.Signature, block *ast.BlockStmt) {
+	id := int(block.Pos())
+	b.function.Body = &id
 	b.function.Parameters = b.registers(1 + signature.Params().Len())
 	if receiver := signature.Recv(); receiver != nil {
 		b.store(b.variable(receiver).register, b.function.Parameters[0])
