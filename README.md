@@ -59,6 +59,22 @@ its handler. It can therefore miss:
 - a pointer or an interface that comes back through `unsafe`, `reflect`, C, or a library's own
   structure, such as a `context.Context`, a `list.Element` or an iterator
 
+## When two steps run the same code
+Running the same read and the same write excuses the read only when it happens inside a call of one
+function that both steps call, and that call may itself make the write. So a Register function that
+checks for duplicates stays quiet, and so does a getter that fills in its value on first use. A read
+anywhere else in the step is judged as usual, and is printed with the calls that lead to it.
+
+This rule can still miss a value that's copied too early:
+- **The shared function both copies and writes,** as when both steps call a `Setup` that keeps the
+  model and sets the brightness. Every branch and callback counts, so the same goes for one function
+  that gets or sets by a flag, and for a `withLock` whose callback does both.
+- **The later step also makes the write outside that function,** as when it calls both a getter that
+  fills in a default and the setter that the getter uses.
+- **A call only seems able to make the write.** Within a step, all the calls of a function from one
+  line count as one. So a getter seems to write if it and the setter pass their callbacks or
+  pointers to one helper, which passes them on to another, and the step calls both.
+
 ## What's proved, and what's tested
 Proved, given what the Go side reports and the reads and writes that were found:
 - The timeline has each package's variables in just the type checker's order, and then its `init`
@@ -71,6 +87,8 @@ Only tested:
 - That early reads and pairs of files aren't left out, and that a listed rename swaps its steps.
   Random programs are built and run with Go, under each rename, and compared with the report.
   Renames of initializers are also compared with the type checker.
+- Which reads are excused, and the calls that are printed for the rest. Random programs whose steps
+  share functions are compared with a slow model.
 
 Checked at run time: before renames are tried on two initializers, their order is worked out again,
 and the program panics if that disagrees with the type checker.
