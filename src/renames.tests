@@ -66,8 +66,29 @@ test "another file's name can decide the order of two variables in one file" wit
     == "  a.go and b.go: if a.go sorted just after b.go, these order-sensitive steps would swap"
 }
 
+test "a variable doesn't wait for what a function's signature mentions" with scenarios {
+  lines = pair_lines([
+    "var a = f(nil); func f(*[len(z)]int) int \{ return 1 }; {hidden}",
+    `var x = I(T{}).get()`,
+    `var z [1]int`,
+  ])
+
+  expect lines[0].starts_with("  a.go and b.go:") and lines.size == 3
+}
+
 type Few = Int where 0 <= it <= 3
-type Link = direct | by_function | by_method | by_generic_method | by_constant
+
+type Link =
+  | direct
+  | by_function
+  | by_method
+  | by_generic_method
+  | by_constant
+  | by_signature
+  | by_own_type
+  | by_named_type
+  | by_local_type
+  | as_second_value
 
 // A variable's needs count back from it, so that there's no cycle. It has `place` in its file.
 data Sketch { file: Few, place: Few, needs: List<Few>, link: Link, has_value: Bool }
@@ -75,14 +96,21 @@ data Sketch { file: Few, place: Few, needs: List<Few>, link: Link, has_value: Bo
 fn declaration(at: Int, sketch: Sketch) -> Text {
   if not sketch.has_value { return "var v{at} [1]int" }
   terms = sketch.needs.filter(back => back < at).map(back => " + len(v{at - back - 1})").join("")
-  "var v{at} = [1]int\{" + match sketch.link {
-    :direct => "0{terms}}"
-    :by_function => "f{at}()}; func f{at}() int \{ return 0{terms} }"
-    :by_method => "t{at}(0).m()}; type t{at} int; func (t{at}) m() int \{ return 0{terms} }"
+  template = match sketch.link {
+    :direct => `var v# = [1]int{SUM}`
+    :by_function => `var v# = [1]int{f#()}; func f#() int { return SUM }`
+    :by_method => `var v# = [1]int{t#(0).m()}; type t# int; func (t#) m() int { return SUM }`
     :by_generic_method =>
-      "t{at}[int](0).m()}; type t{at}[T any] int; func (t{at}[T]) m() int \{ return 0{terms} }"
-    :by_constant => "c{at}}; const c{at} = 0{terms}"
+      `var v# = [1]int{t#[int](0).m()}; type t#[T any] int; func (t#[T]) m() int { return SUM }`
+    :by_constant => `var v# = [1]int{c#}; const c# = SUM`
+    :by_signature => `var v# = [1]int{f#(nil)}; func f#(*[SUM]int) int { return 0 }`
+    :by_own_type => `var v# [SUM]int = [len(u#{})]int{}; type u# [SUM]int`
+    :by_named_type => `var v# = t#{}; type t# [SUM]int`
+    :by_local_type => `var v# = [1]int{f#()}; func f#() int { type t [SUM]int; return len(t{}) }`
+    :as_second_value => `var w#, v# = f#(); func f#() (int, [1]int) { return SUM, [1]int{} }`
   }
+
+  template.replace("#", "{at}").replace("SUM", "0{terms}")
 }
 
 // Has Go check the package, with its files in this order.

@@ -67,7 +67,9 @@ func references(pkg *check.Package) (variables []*types.Var, mentions map[types.
 			case *ast.GenDecl:
 				return node.Tok == token.VAR // Nothing waits for what a constant mentions.
 			case *ast.FuncDecl:
-				note(node.Name, node)
+				if node.Body != nil { // Nothing waits for what a signature mentions.
+					note(node.Name, node.Body)
+				}
 			case *ast.ValueSpec:
 				for i, name := range node.Names {
 					note(name, sourcesOf(node, i)...)
