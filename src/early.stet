@@ -1,5 +1,6 @@
 // Finds values that are read before a later step writes them.
-import ./effects { Effects, Route }
+import ./code { VariableId }
+import ./effects { Access, Effects, Route }
 import ./events { Event, happens }
 import ./excuses { Judge }
 
@@ -13,16 +14,16 @@ pub fn early_reads(effects: [Effects]) -> List<EarlyRead> {
   writes_by_object = events.writes_by_object(effects)
   var found = List<EarlyRead>()
   for step, of_step in effects {
-    var reported = Set<Text>(), judge = Judge(of_step)
+    var reported = Set<(VariableId, Text)>(), judge = Judge(of_step)
     for act, access in of_step.accesses {
-      if act.mode == :write or reported.has(access.name) { continue }
+      if act.mode == :write or reported.has(subject(access)) { continue }
       read = Event { step, act }
       writes = writes_by_object.get(act.place.object) else continue
       readers = of_step.frames_doing(act) else panic("each act has a frame")
       for write in writes {
         if not misses(effects, read, write) { continue }
         route = judge.unexcused_route(act, readers, effects[write.step], write.act) else continue
-        reported.add(access.name)
+        reported.add(subject(access))
         found.push(EarlyRead { read, route, write })
         break
       }
@@ -31,6 +32,9 @@ pub fn early_reads(effects: [Effects]) -> List<EarlyRead> {
 
   found
 }
+
+// A name alone won't do, since two packages can have the same one.
+fn subject(access: Access) -> (VariableId, Text) { (access.variable, access.name) }
 
 // The read is real, and so is the write, which is to the same memory and in a later step.
 spec fn is_truthful(effects: [Effects], found: EarlyRead) -> Bool {

@@ -86,6 +86,28 @@ test "a library's copy misses what the main package sets" with scenarios {
   expect outcome.exit_code == 1 and section(outcome.stdout, "Early reads")[0] == "  lib.Level"
 }
 
+test "variables of two packages with the same name are each reported" with scenarios {
+  outcome = explain([
+    ("a/config/c.go", "package config\nvar Level int\n"),
+    ("b/config/c.go", "package config\nvar Level int\n"),
+    (
+      "main.go",
+      `
+        package main
+        import (a "example.com/app/a/config"; b "example.com/app/b/config")
+        var sum = a.Level + b.Level
+        func init() { a.Level = 1 }
+        func init() { b.Level = 1 }
+        `,
+    ),
+  ])
+
+  expect section(outcome.stdout, "Early reads").filter(line => line.contains("writes")) == [
+    "    step 2, func init (main.go:4), writes config.Level at main.go:4",
+    "    step 3, func init (main.go:5), writes config.Level at main.go:5",
+  ]
+}
+
 const store: List<Str> = [
   `import "sync"; var m = map[int]int{}; var first, second sync.Once`,
   `func get(k int) int { return m[k] }`,
