@@ -24,6 +24,7 @@ pub type Mode = read | write | update
 pub type Instruction =
   | allocate(to: Register, methods: TableId?)  // An interface's or a function's value has methods.
   | variable(to: Register, id: VariableId)  // takes a package variable's address
+  | panicked(to: Register)  // takes the address of the value that the step panics with
   | part(to: Register, address: Register, id: PartId)  // takes a field's or an element's address
   | assign(to: Register, from: Register)
   | load(to: Register, address: Register)

@@ -72,6 +72,16 @@ test "built-in functions read and write elements" {
   expect in_init(lists, `_ = len(m)`) == "read m, read m[…]"
 }
 
+test "a value that's passed to panic comes out of recover" {
+  types = `var a int; type E struct{}; func (E) Get() int { return a }; func fail() { panic(E{}) }`
+  expect in_init(types, `defer func() { _ = *recover().(*int) }(); panic(&a)`) == "read a"
+  expect in_init(types, `defer func() { recover().(interface{ Get() int }).Get() }(); fail()`)
+    == "read a"
+
+  // One step's panic isn't another's.
+  expect in_init(types + `; func init() { panic(&a) }`, `_ = *recover().(*int)`) == ""
+}
+
 test "pointers go into calls and come out of them" {
   functions = `var a, b int; func set(qs ...*int) { *qs[0] = 1 }; func two() (x, y *int) { y = &b; return &a, y }`
   expect in_init(functions, `set(&b)`) == "write b"

@@ -96,6 +96,8 @@ func fromInstruction(instruction lower.Instruction) Instruction {
 		return InstructionAllocate(i)
 	case lower.Variable:
 		return InstructionVariable(i)
+	case lower.Panicked:
+		return InstructionPanicked(i)
 	case lower.Part:
 		return InstructionPart(i)
 	case lower.Assign:

@@ -36,6 +36,7 @@ type Task =
 type Solver {
   code: read Code,
   memory: Memory,
+  panicked: CellId,  // holds whatever the step passes to panic
   frames: List<Frame> = [],
   frame_ids: Map<(FunctionId, Site, Bool), FrameId> = Map(),
   flows: Map<CellId, Set<CellId>> = Map(),  // where each cell is copied to, with its parts
@@ -51,7 +52,8 @@ pub fn run(
   site: Site,
 ) -> (Memory, List<Frame>) {
   memory.start_step()
-  var solver = Solver { code, memory }
+  panicked = memory.allocate(none)
+  var solver = Solver { code, memory, panicked }
   _ = solver.enter(function, site, none, false, false)
   while solver.tasks.pop_front() is some(task) { solver.perform(task) }
   solver.memory.share(code)
@@ -77,6 +79,7 @@ fn Solver.enter(
     match instruction {
       :allocate(to, methods) => @tasks.push_back(:point(registers[to], @memory.allocate(methods)))
       :variable(to, id) => @tasks.push_back(:point(registers[to], id))
+      :panicked(to) => @tasks.push_back(:point(registers[to], @panicked))
       :part(to, address, id) => @watch(registers[address], :part(registers[to], id))
       :assign(to, from) => @tasks.push_back(:flow(registers[from], registers[to]))
       :load(to, address) => @watch(registers[address], :load(registers[to]))

@@ -30,6 +30,10 @@ func (b *builder) builtin(e *ast.CallExpr) operand {
 		b.touch(b.elements(first).register, Write, e.Pos())
 	case "copy":
 		b.write(b.elements(first), b.read(b.elements(arguments[1]), e.Pos()), e.Pos())
+	case "panic":
+		b.store(b.panicked(), b.box(first))
+	case "recover":
+		return b.load(operand{b.panicked(), t})
 	case "append":
 		b.read(b.elements(first), e.Pos())
 		list := b.appended(e, t, arguments[1:])
@@ -37,6 +41,12 @@ func (b *builder) builtin(e *ast.CallExpr) operand {
 		return list
 	}
 	return operand{empty, t}
+}
+
+func (b *builder) panicked() Register {
+	to := b.register()
+	b.emit(Panicked{to})
+	return to
 }
 
 // appended returns a new slice of just the items that a call of append adds. The whole result is

@@ -18,6 +18,7 @@ type (
 		Methods *int
 	}
 	Variable struct{ To, ID int }
+	Panicked struct{ To Register }
 	Part     struct{ To, Address, ID int }
 	Assign   struct{ To, From Register }
 	Load     struct{ To, Address Register }
