@@ -72,6 +72,19 @@ test "built-in functions read and write elements" {
   expect in_init(lists, `_ = len(m)`) == "read m, read m[…]"
 }
 
+test "appending to a shortened slice overwrites the longer one's elements" {
+  lists = `var a, b int; var s, t = []*int{&a}, []*int{&a}`
+  expect in_init(lists, `_ = append(s[:0], nil)`) == "read s, read s[…], write s[…]"
+  expect in_init(lists, `kept := s[:0]; kept = append(kept, &b); *s[0] = 1`)
+    == "read s, read s[…], write a, write b, write s[…]"
+
+  expect in_init(lists + `; func init() { t = s[:0] }`, `t = append(t, nil)`)
+    == "update t, write s[…]"
+
+  // These leave no room to append in.
+  expect in_init(lists, `_ = append(s[:0:0], nil); _ = append(s[1:], nil)`) == "read s, read s[…]"
+}
+
 test "a value that's passed to panic comes out of recover" {
   types = `var a int; type E struct{}; func (E) Get() int { return a }; func fail() { panic(E{}) }`
   expect in_init(types, `defer func() { _ = *recover().(*int) }(); panic(&a)`) == "read a"

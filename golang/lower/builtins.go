@@ -36,7 +36,7 @@ func (b *builder) builtin(e *ast.CallExpr) operand {
 		return b.load(operand{b.panicked(), t})
 	case "append":
 		b.read(b.elements(first), e.Pos())
-		list := b.appended(e, t, arguments[1:])
+		list := b.appended(e, operand{first.register, t}, arguments[1:])
 		b.assign(list.register, first.register)
 		return list
 	}
@@ -51,9 +51,12 @@ func (b *builder) panicked() Register {
 
 // appended returns a new slice of just the items that a call of append adds. The whole result is
 // that and the old slice, both at once.
-func (b *builder) appended(e *ast.CallExpr, t types.Type, items []operand) operand {
+func (b *builder) appended(e *ast.CallExpr, old operand, items []operand) operand {
 	if e.Ellipsis.IsValid() {
 		items = []operand{b.read(b.elements(items[0]), e.Pos())}
 	}
-	return b.slice(t, items, e.Pos())
+	added := b.slice(old.typ, items, e.Pos())
+	spare := b.load(operand{b.part(b.spill(old).register, sparePart), old.typ})
+	b.write(b.elements(spare), b.load(b.elements(added)), e.Pos())
+	return added
 }

@@ -81,9 +81,20 @@ func (b *builder) value(e ast.Expr) operand {
 				b.value(bound)
 			}
 		}
-		return operand{b.container(e.X).register, t}
+		return b.reslice(e, t)
 	}
 	return operand{empty, t}
+}
+
+// reslice notes when a slice may stop short of elements that a longer one still has.
+func (b *builder) reslice(e *ast.SliceExpr, t types.Type) operand {
+	list := operand{b.container(e.X).register, t}
+	if e.High == nil || e.Max != nil && types.ExprString(e.Max) == types.ExprString(e.High) {
+		return list
+	}
+	place := b.spill(list)
+	b.storePart(place.register, sparePart, list.register)
+	return b.load(place)
 }
 
 // address returns where an expression's value is, without reading it.

@@ -56,15 +56,16 @@ type declaration struct {
 	info *types.Info
 }
 
-// The parts that every program has: all the elements of a container, and all the keys of a map.
+// The parts that every program has.
 const (
-	elementPart = iota
-	keyPart
+	elementPart = iota // all the elements of a container
+	keyPart            // all the keys of a map
+	sparePart          // of a shortened slice, which points at the array that appending overwrites
 )
 
 func Packages(fset *token.FileSet, packages []*check.Package, isStandard map[string]bool) *Program {
 	p := &Program{
-		Parts:        []string{elementPart: "[…]", keyPart: ""},
+		Parts:        []string{elementPart: "[…]", keyPart: "", sparePart: ""},
 		fset:         fset,
 		fileIDs:      map[*token.File]int{},
 		variableIDs:  map[*types.Var]int{},

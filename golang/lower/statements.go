@@ -77,7 +77,7 @@ func (b *builder) assignment(s *ast.AssignStmt) {
 		b.builtinName(call) == "append" && types.ExprString(call.Args[0]) == types.ExprString(s.Lhs[0]) {
 		list := b.address(s.Lhs[0])
 		b.touch(list.register, Update, s.Pos())
-		b.store(list.register, b.appended(call, list.typ, b.values(call.Args[1:]...)).register)
+		b.store(list.register, b.appended(call, b.load(list), b.values(call.Args[1:]...)).register)
 		return
 	}
 	values := b.values(s.Rhs...)
