@@ -22,6 +22,11 @@ Options is cli.Cli {
 }
 
 fn run(options: Options) -> u8 {
+  // Each package is analyzed once, after those that it imports.
+  claim before Golang.analyze(packages) {
+    packages.all_distinct(source => source.path) and timeline.imports_come_first(packages)
+  }
+
   folders = sources.Folders {
     module: options.module.path(),
     standard: settings.path("GOROOT/src") else "/usr/local/go/src",

@@ -12,6 +12,8 @@ data Location { path: Text, origin: Origin, folder: Text, is_cached: Bool = fals
 
 // Returns the package in the folder `entry` of the module, and all that it imports, in no order.
 pub fn load(folders: Folders, entry: Str, tags: [Text]) -> List<Source> {
+  claim if succeeds { result.all_distinct(source => source.path) }
+
   go_mod = gomod.parse(io.read_text("{folders.module}/go.mod"))
     else fail Unloadable { message: "go.mod has no module line" }
 
@@ -19,6 +21,9 @@ pub fn load(folders: Folders, entry: Str, tags: [Text]) -> List<Source> {
   var sources = List<Source>(), seen = Set<Text>()
   var waiting: List<Location> = [entry_location(go_mod, entry)]
   while waiting.pop() is some(location) {
+    invariant every source in sources { seen.has(source.path) }
+    invariant sources.all_distinct(source => source.path)
+
     if seen.has(location.path) { continue }
     seen.add(location.path)
     var files = read_go_files(folders, location)

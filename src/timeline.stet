@@ -1,4 +1,6 @@
 // The order in which a program starts, as Go's specification gives it.
+part proofs/timeline
+
 import ./golang { Source }
 import ./program { Package, Routine }
 
@@ -11,19 +13,29 @@ pub data ImportCycle { path: Text }
 
 // Again and again, this takes the first package by import path whose imports have all started.
 pub fn package_order(take sources: List<Source>) -> List<Source> {
-  claim if succeeds {
-    result.size == old sources.size and imports_come_first(result)
-  }
+  // No package is lost or repeated.
+  claim if succeeds { is_permutation(result, old sources) }
+  claim if succeeds { imports_come_first(result) and goes_by_path(result) }
+
+  // It fails only if no order would do.
+  claim if fails { has_no_order(old sources) }
 
   sources.sort_by(source => source.path[..])
   var ordered = List<Source>(), started = Set<Text>()
   while not sources.is_empty() {
     invariant imports_come_first(ordered)
     invariant every path in started { ordered.any(source => source.path == path) }
+    invariant every source in ordered { started.has(source.path) }
+    invariant is_permutation(ordered + sources, old sources)
+    invariant is_by_path(sources)
+    invariant goes_by_path(ordered) and jumps_none(ordered, sources)
 
-    ready = sources.find_where(source => source.imports.all((_, path) => started.has(path)))
-      else fail ImportCycle { path: sources[0].path }
+    ready = sources.find_where(source => source.imports.all((_, path) => started.has(path))) else {
+      proof no_order_will_do(ordered, sources, old sources)
+      fail ImportCycle { path: sources[0].path }
+    }
 
+    proof next_goes_by_path(ordered, sources, ready)
     started.add(sources[ready].path)
     ordered.push(sources.remove(ready))
   }
@@ -31,11 +43,31 @@ pub fn package_order(take sources: List<Source>) -> List<Source> {
   ordered
 }
 
-spec fn imports_come_first(sources: [Source]) -> Bool {
-  every at, source in sources {
-    every _, path in source.imports {
-      any earlier in 0..at { sources[earlier].path == path }
-    }
+pub spec fn imports_come_first(order: [Source]) -> Bool {
+  every at, source in order { could_start(order, at, source) }
+}
+
+spec fn has_no_order(sources: [Source]) -> Bool {
+  opaque
+  every order: List<Source> {
+    not (is_permutation(order, sources) and imports_come_first(order))
+  }
+}
+
+spec fn goes_by_path(order: [Source]) -> Bool {
+  every later, other in order {
+    every at in 0..later { not jumps(order, at, other) }
+  }
+}
+
+// Whether the package at `at` goes ahead of another that's ready, and comes first by path.
+spec fn jumps(order: [Source], at: Int, other: Source) -> Bool {
+  0 <= at < order.size and could_start(order, at, other) and other.path < order[at].path
+}
+
+spec fn could_start(order: [Source], at: Int, source: Source) -> Bool {
+  every _, path in source.imports {
+    any earlier in 0..min(at, order.size) { order[earlier].path == path }
   }
 }
 
