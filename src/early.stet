@@ -1,49 +1,102 @@
 // Finds values that are read before a later step writes them.
 import ./code { VariableId }
 import ./effects { Access, Effects, Route }
-import ./events { Event, happens }
+import ./events { Event, happens, is_write }
 import ./excuses { Judge }
+import ./memory { CellId }
 
 // `route` leads to the read, by calls that don't excuse it.
 pub data EarlyRead { read: Event, route: Route, write: Event }
 
+// What an early read is of. A name alone won't do, since two packages can have the same one.
+type Subject = (VariableId, Text)
+
+fn subject(access: Access) -> Subject { (access.variable, access.name) }
+
 // Each step has at most one for each name that it reads, with the first write that the read misses.
 pub fn early_reads(effects: [Effects]) -> List<EarlyRead> {
-  claim every found in result { is_truthful(effects, found) }
+  claim are_right(effects, result)
 
   writes_by_object = events.writes_by_object(effects)
   var found = List<EarlyRead>()
-  for step, of_step in effects {
-    var reported = Set<(VariableId, Text)>(), judge = Judge(of_step)
-    for act, access in of_step.accesses {
-      if act.mode == :write or reported.has(subject(access)) { continue }
-      read = Event { step, act }
-      writes = writes_by_object.get(act.place.object) else continue
-      readers = of_step.frames_doing(act) else panic("each act has a frame")
-      for write in writes {
-        if not misses(effects, read, write) { continue }
-        route = judge.unexcused_route(act, readers, effects[write.step], write.act) else continue
-        reported.add(subject(access))
-        found.push(EarlyRead { read, route, write })
-        break
-      }
+  for step in 0..effects.size {
+    invariant every each in found { each.read.step < step }
+    invariant are_sound(effects, found)
+    invariant every read: Event {
+      if read.step < step { is_covered(effects, found, read) }
     }
+
+    found.append(of_step(effects, writes_by_object, step))
   }
 
   found
 }
 
-// A name alone won't do, since two packages can have the same one.
-fn subject(access: Access) -> (VariableId, Text) { (access.variable, access.name) }
+fn of_step(
+  effects: [Effects],
+  writes_by_object: Map<CellId, List<Event>>,
+  step: Size,
+) -> List<EarlyRead> {
+  require step < effects.size
+  proved require events.indexes_writes(effects, writes_by_object)
+  claim every each in result { each.read.step == step }
+  claim are_sound(effects, result)
+  claim every read: Event {
+    if read.step == step { is_covered(effects, result, read) }
+  }
 
-// The read is real, and so is the write, which is to the same memory and in a later step.
-spec fn is_truthful(effects: [Effects], found: EarlyRead) -> Bool {
-  happens(effects, found.read)
-    and happens(effects, found.write)
-    and found.read.act.mode != :write
-    and found.write.act.mode != :read
-    and found.read.step < found.write.step
-    and found.read.act.place.overlaps(found.write.act.place)
+  var found = List<EarlyRead>(), reported = Set<Subject>(), judge = Judge(effects[step])
+  accesses = effects[step].accesses
+  for act, access in accesses {
+    invariant identical(judge.earlier, effects[step])
+    invariant every each in found { each.read.step == step }
+    invariant are_sound(effects, found)
+    invariant every name in reported {
+      any each in found { subject_of(effects, each.read) == name }
+    }
+
+    invariant every each in found {
+      subject_of(effects, each.read) is some(name) and reported.has(name)
+    }
+
+    invariant every read: Event {
+      if read.step == step and not _rest.has(read.act) { is_covered(effects, found, read) }
+    }
+
+    if act.mode == :write or reported.has(subject(access)) { continue }
+    writes = writes_by_object.get(act.place.object) else continue
+    found.push(first_miss(effects, edit judge, Event { step, act }, writes) else continue)
+    reported.add(subject(access))
+  }
+
+  found
+}
+
+fn first_miss(effects: [Effects], edit judge: Judge, read: Event, writes: [Event]) -> EarlyRead? {
+  proved require happens(effects, read) and read.act.mode != :write
+  proved require identical(judge.earlier, effects[read.step])
+  proved require events.are_writes_in_order(effects, writes)
+  proved require every write: Event {
+    if is_before(effects, read, write) { writes.has(write) }
+  }
+
+  claim identical(judge.earlier, old judge.earlier)
+  claim if result is some(found) {
+    found.read == read and is_truthful(effects, found) and names_first(effects, found)
+  } else {
+    every write: Event { not is_missed(effects, read, write) }
+  }
+
+  for at, write in writes {
+    invariant identical(judge.earlier, effects[read.step])
+    invariant every done in 0..at { not is_missed(effects, read, writes[done]) }
+
+    if not misses(effects, read, write) { continue }
+    route = judge.unexcused_route(read.act, effects[write.step], write.act) else continue
+    return EarlyRead { read, route, write }
+  }
+
+  none
 }
 
 fn misses(effects: [Effects], read: Event, write: Event) -> Bool {
@@ -56,4 +109,61 @@ fn misses(effects: [Effects], read: Event, write: Event) -> Bool {
 // Steps that both only add to a value don't copy it too early.
 fn both_add(read: Event, write: Event) -> Bool {
   read.act.mode == :update and write.act.mode == :update
+}
+
+pub spec fn are_right(effects: [Effects], found: [EarlyRead]) -> Bool {
+  are_sound(effects, found) and every read: Event { is_covered(effects, found, read) }
+}
+
+spec fn are_sound(effects: [Effects], found: [EarlyRead]) -> Bool {
+  every at, each in found {
+    is_truthful(effects, each)
+      and names_first(effects, each)
+      and every before in 0..at { not are_alike(effects, found[before].read, each.read) }
+  }
+}
+
+// If the read misses a write, its step is reported for that name.
+spec fn is_covered(effects: [Effects], found: [EarlyRead], read: Event) -> Bool {
+  (every write: Event { not is_missed(effects, read, write) })
+    or any each in found { are_alike(effects, each.read, read) }
+}
+
+spec fn is_truthful(effects: [Effects], found: EarlyRead) -> Bool {
+  is_before(effects, found.read, found.write) and not is_harmless(effects, found.read, found.write)
+}
+
+spec fn names_first(effects: [Effects], found: EarlyRead) -> Bool {
+  every write: Event {
+    if is_missed(effects, found.read, write) { found.write.step <= write.step }
+  }
+}
+
+spec fn is_missed(effects: [Effects], read: Event, write: Event) -> Bool {
+  is_before(effects, read, write)
+    and not is_harmless(effects, read, write)
+    and not excuses.is_excused(effects[read.step], read.act, effects[write.step], write.act)
+}
+
+// The read is real, and so is the write, which is to the same memory and in a later step.
+spec fn is_before(effects: [Effects], read: Event, write: Event) -> Bool {
+  happens(effects, read)
+    and read.act.mode != :write
+    and is_write(effects, write)
+    and read.step < write.step
+    and read.act.place.overlaps(write.act.place)
+}
+
+spec fn is_harmless(effects: [Effects], read: Event, write: Event) -> Bool {
+  (read.act.mode == :update and write.act.mode == :update)
+    or events.shares_once(effects, read, write)
+}
+
+spec fn are_alike(effects: [Effects], a: Event, b: Event) -> Bool {
+  a.step == b.step and subject_of(effects, a) == subject_of(effects, b)
+}
+
+spec fn subject_of(effects: [Effects], event: Event) -> Subject? {
+  access = try (try effects.get(event.step)).accesses.get(event.act)
+  (access.variable, access.name)
 }
