@@ -1,0 +1,147 @@
+// Why counting each variable's waits gives Go's order.
+part of replay
+
+spec fn needs_of(declarations: [Declaration], variable: Int) -> [VariableId] {
+  if declarations.get(variable) is some(declaration) { declaration.needs } else { [] }
+}
+
+spec fn is_closed(declarations: [Declaration], members: [VariableId]) -> Bool {
+  every member in members {
+    member < declarations.size
+      and every need in needs_of(declarations, member) { members.has(need) }
+  }
+}
+
+// No list that has the variables, and all that its own items wait for, could leave this one out.
+pub spec fn is_needed(
+  declarations: [Declaration],
+  variables: [VariableId],
+  member: VariableId,
+) -> Bool {
+  every others: List<VariableId> {
+    if is_closed(declarations, others) and every variable in variables { others.has(variable) } {
+      others.has(member)
+    }
+  }
+}
+
+spec fn is_rising(members: [VariableId]) -> Bool {
+  every j in 0..members.size {
+    every i in 0..j { members[i] < members[j] }
+  }
+}
+
+spec fn are_linked(
+  declarations: [Declaration],
+  members: [VariableId],
+  needed_by: [List<Size>],
+) -> Bool {
+  needed_by.size == members.size
+    and (every users in needed_by {
+      every user in users { user < members.size }
+    })
+    and every of in 0..members.size {
+      every user in 0..members.size {
+        needed_by[of].count_of(user) == needs_of(declarations, members[user]).count_of(members[of])
+      }
+    }
+}
+
+spec fn unmet(needs: [VariableId], order: [VariableId]) -> Int {
+  needs.count(need => not order.has(need))
+}
+
+spec fn keeps_count(
+  declarations: [Declaration],
+  members: [VariableId],
+  waits: [Int],
+  is_taken: [Bool],
+  order: [VariableId],
+) -> Bool {
+  waits.size == members.size and is_taken.size == members.size and every at, member in members {
+    waits[at] == unmet(needs_of(declarations, member), order) and is_taken[at] == order.has(member)
+  }
+}
+
+spec fn is_first(ranks: [Int], waits: [Int], is_taken: [Bool], at: Int) -> Bool {
+  waits.size == ranks.size
+    and is_taken.size == ranks.size
+    and 0 <= at < ranks.size
+    and waits[at] == 0
+    and not is_taken[at]
+    and every other in 0..ranks.size {
+      if waits[other] == 0 and not is_taken[other] {
+        ranks[at] < ranks[other] or (ranks[at] == ranks[other] and at <= other)
+      }
+    }
+}
+
+proof fn ready_is_unheld(
+  declarations: [Declaration],
+  members: [VariableId],
+  waits: [Int],
+  is_taken: [Bool],
+  order: [VariableId],
+) {
+  require is_closed(declarations, members),
+    keeps_count(declarations, members, waits, is_taken, order)
+  claim every at, member in members {
+    is_ready(declarations, order, order.size, member) == (waits[at] == 0 and not is_taken[at])
+  }
+}
+
+proof fn next_follows_go(
+  declarations: [Declaration],
+  rename: Rename?,
+  members: [VariableId],
+  ranks: [Int],
+  waits: [Int],
+  is_taken: [Bool],
+  order: [VariableId],
+  next: Int,
+) {
+  require is_closed(declarations, members), is_rising(members)
+  require keeps_count(declarations, members, waits, is_taken, order)
+  require is_first(ranks, waits, is_taken, next), follows_go(declarations, rename, members, order)
+  require every at, member in members { ranks[at] == rank(rename, declarations[member].file) }
+  claim follows_go(declarations, rename, members, order + [members[next]])
+
+  ready_is_unheld(declarations, members, waits, is_taken, order)
+  prove every at, other in members {
+    if at != next and is_ready(declarations, order, order.size, other) {
+      is_declared_first(declarations, rename, members[next], other)
+    }
+  }
+
+  prove every count in 0..=order.size {
+    every member in members {
+      is_ready(declarations, order + [members[next]], count, member)
+        == is_ready(declarations, order, count, member)
+    }
+  }
+}
+
+proof fn counts_go_down(
+  declarations: [Declaration],
+  members: [VariableId],
+  needed_by: [List<Size>],
+  waits: [Int],
+  is_taken: [Bool],
+  order: [VariableId],
+  next: Int,
+) {
+  require is_rising(members), are_linked(declarations, members, needed_by)
+  require keeps_count(declarations, members, waits, is_taken, order)
+  require 0 <= next < members.size, not is_taken[next]
+  claim every at, member in members {
+    waits[at] - needed_by[next].count_of(at)
+      == unmet(needs_of(declarations, member), order + [members[next]])
+  } by {
+    one_is_met(needs_of(declarations, member), order, members[next])
+  }
+}
+
+proof fn one_is_met(needs: [VariableId], order: [VariableId], next: VariableId) {
+  require not order.has(next)
+  claim unmet(needs, order + [next]) == unmet(needs, order) - needs.count_of(next)
+}
