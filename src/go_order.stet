@@ -33,6 +33,19 @@ pub spec fn is_declared_first(
     }
 }
 
+pub spec fn sort_alike(
+  declarations: [Declaration],
+  variables: [VariableId],
+  one: Rename?,
+  other: Rename?,
+) -> Bool {
+  every a in variables {
+    every b in variables {
+      is_declared_first(declarations, one, a, b) == is_declared_first(declarations, other, a, b)
+    }
+  }
+}
+
 pub spec fn is_done(order: [VariableId], count: Int, variable: Int) -> Bool {
   any at in 0..min(count, order.size) { order[at] == variable }
 }
@@ -60,6 +73,23 @@ pub spec fn follows_go(
     variables.has(next) and is_ready(declarations, order, at, next) and every other in variables {
       if other != next and is_ready(declarations, order, at, other) {
         is_declared_first(declarations, rename, next, other)
+      }
+    }
+  }
+}
+
+// After the rename, Go puts `a` before `b`, whatever other variables it has to order.
+pub spec fn goes_first(
+  declarations: [Declaration],
+  rename: Rename?,
+  a: VariableId,
+  b: VariableId,
+) -> Bool {
+  opaque
+  every order: List<VariableId> {
+    if follows_go(declarations, rename, order, order) {
+      every i in 0..order.size {
+        every j in 0..i { not (order[i] == a and order[j] == b) }
       }
     }
   }

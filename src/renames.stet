@@ -2,6 +2,7 @@
 import ./code { VariableId }
 import ./conflicts { Conflict }
 import ./effects { Effects }
+import ./go_order { goes_first, sorts_before }
 import ./program { Program }
 import ./replay { Group, Rename }
 import ./timeline { Step }
@@ -10,7 +11,7 @@ import ./timeline { Step }
 pub data FilePair { rename: Rename, conflict: Conflict }
 
 pub fn file_pairs(program: Program, steps: [Step], effects: [Effects]) -> List<FilePair> {
-  claim every pair in result { conflicts.is_truthful(effects, pair.conflict) }
+  claim every pair in result { is_truthful(program, steps, effects, pair) }
 
   var pairs = List<FilePair>()
   for conflict in conflicts.among_peers(steps, effects) {
@@ -22,24 +23,66 @@ pub fn file_pairs(program: Program, steps: [Step], effects: [Effects]) -> List<F
   pairs
 }
 
+// The steps are order-sensitive, and the rename would swap them.
+spec fn is_truthful(program: Program, steps: [Step], effects: [Effects], pair: FilePair) -> Bool {
+  conflicts.is_truthful(effects, pair.conflict)
+    and conflicts.is_between_peers(steps, pair.conflict)
+    and swaps(
+      program,
+      pair.rename,
+      steps[pair.conflict.earlier.step],
+      steps[pair.conflict.later.step],
+    )
+}
+
+spec fn swaps(program: Program, rename: Rename, earlier: Step, later: Step) -> Bool {
+  program.files.get(rename.file) is some(file)
+    and program.files.get(rename.past) is some(past)
+    and file.uses_cgo == past.uses_cgo
+    and runs_first(program, none, earlier, later)
+    and runs_first(program, rename, later, earlier)
+}
+
+// Go runs init functions by file. Within one file, no rename changes their order.
+spec fn runs_first(program: Program, rename: Rename?, a: Step, b: Step) -> Bool {
+  if a.kind == :init_function {
+    return sorts_before(rename, a.routine.site.file, b.routine.site.file)
+  }
+
+  a.routine.variables.first() is some(first)
+    and b.routine.variables.first() is some(second)
+    and goes_first(program.declarations, rename, first, second)
+}
+
 // Returns a rename that would put the later of two steps first, if one is enough. They have to be
 // of the same kind and package.
 fn swap_by_rename(program: Program, earlier: Step, later: Step) -> Rename? {
+  proved require earlier.kind == later.kind
+  claim if result is some(rename) { swaps(program, rename, earlier, later) }
+
   if earlier.kind == :initializer {
     return swap_variables(program, earlier.routine.variables[0], later.routine.variables[0])
   }
 
   rename = Rename { file: earlier.routine.site.file, past: later.routine.site.file }
+  if rename.past < rename.file {
+    panic("the init functions aren't in the order of their files")
+  }
+
   if is_possible(program, rename) { rename } else { none }
 }
 
 // Tries the variables' own files first. But one may be held back by a variable in a third file.
 fn swap_variables(program: Program, earlier: VariableId, later: VariableId) -> Rename? {
+  claim if result is some(rename) {
+    is_possible(program, rename)
+      and goes_first(program.declarations, none, earlier, later)
+      and goes_first(program.declarations, rename, later, earlier)
+  }
+
   if is_always_before(program, earlier, later) { return none }
   group = Group.of(program.declarations, [earlier, later])
-  if is_swapped(group.order(none), earlier, later) {
-    panic("the replay disagrees with the type checker")
-  }
+  if group.puts_first(none, later, earlier) { panic("the replay disagrees with the type checker") }
 
   files = group.files()
   own = [program.declarations[earlier].file, program.declarations[later].file]
@@ -47,9 +90,7 @@ fn swap_variables(program: Program, earlier: VariableId, later: VariableId) -> R
     // Going outward, the first move that works is past the file that matters.
     for past in files.sorted_by(past => (past - file).abs()) {
       rename = Rename { file, past }
-      if is_possible(program, rename) and is_swapped(group.order(rename), earlier, later) {
-        return rename
-      }
+      if is_possible(program, rename) and group.puts_first(rename, later, earlier) { return rename }
     }
   }
 
@@ -64,10 +105,6 @@ fn is_always_before(program: Program, earlier: VariableId, later: VariableId) ->
   needed = Group.of(program.declarations, second.needs)
   needed.has(earlier)
     or (first.file == second.file and earlier < later and first.needs.all(need => needed.has(need)))
-}
-
-fn is_swapped(order: [VariableId], earlier: VariableId, later: VariableId) -> Bool {
-  order.first_where(variable => variable == earlier or variable == later) == later
 }
 
 // Files that use cgo come after the others, whatever their names.

@@ -5,7 +5,7 @@
 part proofs/replay
 
 import ./code { FileId, VariableId }
-import ./go_order { follows_go, is_declared_first, is_done, is_ready }
+import ./go_order { follows_go, goes_first, is_declared_first, is_done, is_ready, sort_alike }
 import ./program { Declaration }
 
 // Gives `file` a name that sorts just on the other side of `past`.
@@ -134,7 +134,30 @@ pub fn Group.files(self) -> List<FileId> {
   files
 }
 
-pub fn Group.order(self, rename: Rename?) -> List<VariableId> {
+// Whether Go would put `a` before `b` after the rename. It holds for the whole package too.
+pub fn Group.puts_first(self, rename: Rename?, a: VariableId, b: VariableId) -> Bool {
+  proved require @members.has(a) and @members.has(b)
+  claim if result { @settles(rename, a, b) } else { @settles(rename, b, a) }
+
+  order = @order(rename)
+  is_first = order.first_where(variable => variable == a or variable == b) == a
+  proof if is_first {
+    group_settles(self, rename, order, a, b)
+  } else {
+    group_settles(self, rename, order, b, a)
+  }
+
+  is_first
+}
+
+// `a` goes first after this rename, and after any other that sorts the group's files the same way.
+pub spec fn Group.settles(self, rename: Rename?, a: VariableId, b: VariableId) -> Bool {
+  every other: Rename? {
+    if sort_alike(@declarations, @members, rename, other) { goes_first(@declarations, other, a, b) }
+  }
+}
+
+fn Group.order(self, rename: Rename?) -> List<VariableId> {
   claim follows_go(@declarations, rename, @members, result)
 
   // It only stops when no variable could go next.

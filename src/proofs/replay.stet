@@ -145,3 +145,125 @@ proof fn one_is_met(needs: [VariableId], order: [VariableId], next: VariableId) 
   require not order.has(next)
   claim unmet(needs, order + [next]) == unmet(needs, order) - needs.count_of(next)
 }
+
+// A finished replay of some variables, under a rename that sorts them as Go's order does.
+spec fn are_comparable(
+  group: Group,
+  rename: Rename?,
+  replayed: [VariableId],
+  other: Rename?,
+  order: [VariableId],
+) -> Bool {
+  follows_go(group.declarations, rename, group.members, replayed)
+    and follows_go(group.declarations, other, order, order)
+    and sort_alike(group.declarations, group.members, rename, other)
+}
+
+proof fn group_settles(
+  group: Group,
+  rename: Rename?,
+  replayed: [VariableId],
+  a: VariableId,
+  b: VariableId,
+) {
+  require group.members.has(a), group.members.has(b)
+  require follows_go(group.declarations, rename, group.members, replayed)
+  require every member in group.members {
+    not is_ready(group.declarations, replayed, replayed.size, member)
+  }
+
+  require every at, variable in replayed {
+    if variable == b { a == b or is_done(replayed, at, a) }
+  }
+
+  claim group.settles(rename, a, b)
+
+  prove every other: Rename?, order: List<VariableId> {
+    if are_comparable(group, rename, replayed, other, order) {
+      every i in 0..order.size {
+        every j in 0..i { not (order[i] == a and order[j] == b) }
+      }
+    }
+  } by {
+    prove every i in 0..order.size {
+      every j in 0..i { not (order[i] == a and order[j] == b) }
+    } by {
+      all_are_replayed(group, rename, replayed, other, order, order.size)
+      if order[i] == a and order[j] == b and replayed.find(a) is some(at) {
+        never_cross(group, rename, replayed, other, order, at, j)
+      }
+    }
+  }
+}
+
+proof fn all_are_replayed(
+  group: Group,
+  rename: Rename?,
+  replayed: [VariableId],
+  other: Rename?,
+  order: [VariableId],
+  count: Int,
+) {
+  require are_comparable(group, rename, replayed, other, order), 0 <= count <= order.size
+  require every member in group.members {
+    not is_ready(group.declarations, replayed, replayed.size, member)
+  }
+
+  claim every at in 0..count {
+    if group.members.has(order[at]) { is_done(replayed, replayed.size, order[at]) }
+  }
+
+  if count > 0 {
+    all_are_replayed(group, rename, replayed, other, order, count - 1)
+  }
+}
+
+// The replay takes x ahead of y, and Go takes y ahead of x.
+spec fn do_cross(
+  group: Group,
+  replayed: [VariableId],
+  order: [VariableId],
+  i: Int,
+  j: Int,
+) -> Bool {
+  replayed.get(i) is some(x)
+    and order.get(j) is some(y)
+    and group.members.has(y)
+    and not is_done(replayed, i + 1, y)
+    and not is_done(order, j + 1, x)
+    and order.has(x)
+}
+
+// If two variables crossed, either what one of them waits for would cross sooner, or both would be
+// ready in both orders, and each would have to be declared first.
+proof fn never_cross(
+  group: Group,
+  rename: Rename?,
+  replayed: [VariableId],
+  other: Rename?,
+  order: [VariableId],
+  i: Int,
+  j: Int,
+) {
+  decreases i + j
+  require are_comparable(group, rename, replayed, other, order)
+  require 0 <= i < replayed.size, 0 <= j < order.size
+  claim not do_cross(group, replayed, order, i, j)
+
+  if do_cross(group, replayed, order, i, j) {
+    x = replayed[i]
+    y = order[j]
+    prove every sooner in 0..j { not do_cross(group, replayed, order, i, sooner) } by {
+      never_cross(group, rename, replayed, other, order, i, sooner)
+    }
+
+    prove every sooner in 0..i { not do_cross(group, replayed, order, sooner, j) } by {
+      never_cross(group, rename, replayed, other, order, sooner, j)
+    }
+
+    prove is_ready(group.declarations, replayed, i, y)
+    prove is_ready(group.declarations, order, j, x)
+    prove is_declared_first(group.declarations, rename, x, y)
+    prove is_declared_first(group.declarations, other, y, x)
+  }
+}
