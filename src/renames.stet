@@ -1,9 +1,12 @@
 // Finds the pairs of files whose names decide the order of two order-sensitive steps.
-import ./code { VariableId }
+part proofs/renames
+
+import ./code { FileId, VariableId }
 import ./conflicts { Conflict }
 import ./effects { Effects }
+import ./events { Event }
 import ./go_order { goes_first, sorts_before }
-import ./program { Program }
+import ./program { Declaration, Program }
 import ./replay { Group, Rename }
 import ./timeline { Step }
 
@@ -11,16 +14,39 @@ import ./timeline { Step }
 pub data FilePair { rename: Rename, conflict: Conflict }
 
 pub fn file_pairs(program: Program, steps: [Step], effects: [Effects]) -> List<FilePair> {
-  claim every pair in result { is_truthful(program, steps, effects, pair) }
+  claim are_right(program, steps, effects, result)
 
   var pairs = List<FilePair>()
-  for conflict in conflicts.among_peers(steps, effects) {
+  all = conflicts.among_peers(steps, effects)
+  for at, conflict in all {
+    invariant every pair in pairs { is_truthful(program, steps, effects, pair) }
+    invariant every done in all[..at] {
+      is_fixed(program, steps[done.earlier.step], steps[done.later.step])
+        or any pair in pairs { pair.conflict == done }
+    }
+
     rename = swap_by_rename(program, steps[conflict.earlier.step], steps[conflict.later.step])
       else continue
     pairs.push(FilePair { rename, conflict })
   }
 
   pairs
+}
+
+// Each pair is true, and two order-sensitive steps are left out only if no rename would swap them.
+pub spec fn are_right(
+  program: Program,
+  steps: [Step],
+  effects: [Effects],
+  pairs: [FilePair],
+) -> Bool {
+  (every pair in pairs { is_truthful(program, steps, effects, pair) })
+    and every event: Event, write: Event {
+      if conflicts.is_sensitive(steps, effects, event, write) {
+        is_fixed(program, steps[min(event.step, write.step)], steps[max(event.step, write.step)])
+          or any pair in pairs { conflicts.stands_for(effects, pair.conflict, event, write) }
+      }
+    }
 }
 
 // The steps are order-sensitive, and the rename would swap them.
@@ -43,6 +69,23 @@ spec fn swaps(program: Program, rename: Rename, earlier: Step, later: Step) -> B
     and runs_first(program, rename, later, earlier)
 }
 
+// No one rename would put the later step first.
+spec fn is_fixed(program: Program, earlier: Step, later: Step) -> Bool {
+  opaque
+  (earlier.kind == :init_function and earlier.routine.site.file == later.routine.site.file)
+    or every rename: Rename {
+      if could_be_named(program, rename) { runs_first(program, rename, earlier, later) }
+    }
+}
+
+// No name takes a file that uses cgo past one that doesn't, or the other way around.
+spec fn could_be_named(program: Program, rename: Rename) -> Bool {
+  max(rename.file, rename.past) < program.files.size
+    and every passed in min(rename.file, rename.past)..=max(rename.file, rename.past) {
+      program.files[passed].uses_cgo == program.files[rename.file].uses_cgo
+    }
+}
+
 // Go runs init functions by file. Within one file, no rename changes their order.
 spec fn runs_first(program: Program, rename: Rename?, a: Step, b: Step) -> Bool {
   if a.kind == :init_function {
@@ -58,7 +101,11 @@ spec fn runs_first(program: Program, rename: Rename?, a: Step, b: Step) -> Bool 
 // of the same kind and package.
 fn swap_by_rename(program: Program, earlier: Step, later: Step) -> Rename? {
   proved require earlier.kind == later.kind
-  claim if result is some(rename) { swaps(program, rename, earlier, later) }
+  claim if result is some(rename) {
+    swaps(program, rename, earlier, later)
+  } else {
+    is_fixed(program, earlier, later)
+  }
 
   if earlier.kind == :initializer {
     return swap_variables(program, earlier.routine.variables[0], later.routine.variables[0])
@@ -78,6 +125,12 @@ fn swap_variables(program: Program, earlier: VariableId, later: VariableId) -> R
     is_possible(program, rename)
       and goes_first(program.declarations, none, earlier, later)
       and goes_first(program.declarations, rename, later, earlier)
+  } else {
+    every rename: Rename {
+      if could_be_named(program, rename) {
+        goes_first(program.declarations, rename, earlier, later)
+      }
+    }
   }
 
   if is_always_before(program, earlier, later) { return none }
@@ -86,21 +139,35 @@ fn swap_variables(program: Program, earlier: VariableId, later: VariableId) -> R
 
   files = group.files()
   own = [program.declarations[earlier].file, program.declarations[later].file]
-  for file in files.sorted_by(file => not own.has(file)) {
+  own_first = files.sorted_by(file => not own.has(file))
+  for i, file in own_first {
+    invariant every done in own_first[..i] {
+      every past in files { was_tried(program, group, done, past, earlier, later) }
+    }
+
     // Going outward, the first move that works is past the file that matters.
-    for past in files.sorted_by(past => (past - file).abs()) {
+    outward = files.sorted_by(past => (past - file).abs())
+    for j, past in outward {
+      invariant every done in outward[..j] { was_tried(program, group, file, done, earlier, later) }
+
       rename = Rename { file, past }
       if is_possible(program, rename) and group.puts_first(rename, later, earlier) { return rename }
     }
   }
 
+  proof no_other_rename_swaps(program, group, files, earlier, later)
   none
 }
 
 // This only saves trying every rename, in the two commonest cases where none would work.
 fn is_always_before(program: Program, earlier: VariableId, later: VariableId) -> Bool {
+  claim if result {
+    every rename: Rename? { goes_first(program.declarations, rename, earlier, later) }
+  }
+
   first = program.declarations[earlier]
   second = program.declarations[later]
+  proof needs_go_first(program.declarations, earlier, later)
   if second.needs.has(earlier) { return true }
   needed = Group.of(program.declarations, second.needs)
   needed.has(earlier)

@@ -5,7 +5,7 @@ spec fn needs_of(declarations: [Declaration], variable: Int) -> [VariableId] {
   if declarations.get(variable) is some(declaration) { declaration.needs } else { [] }
 }
 
-spec fn is_closed(declarations: [Declaration], members: [VariableId]) -> Bool {
+pub spec fn is_closed(declarations: [Declaration], members: [VariableId]) -> Bool {
   every member in members {
     member < declarations.size
       and every need in needs_of(declarations, member) { members.has(need) }
