@@ -27,6 +27,22 @@ fn run(options: Options) -> u8 {
     packages.all_distinct(source => source.path) and timeline.imports_come_first(packages)
   }
 
+  // Nothing is printed, and nothing is called fine, unless Go has accepted all the code.
+  claim before io.write_stdout(_) { Golang.analyze returned _ and Golang.select never failed }
+
+  // It prints the explanation of what Go found and nothing else, and returns 0 only if that's
+  // clean.
+  claim if succeeds {
+    any Golang.analyze(_) returned program {
+      any report.explain(explained) returned explanation {
+        identical(explained, program)
+          and io.printed() == explanation.text().bytes
+          and result
+            == if explanation.early_reads.size + explanation.file_pairs.size == 0 { 0 } else { 1 }
+      }
+    }
+  }
+
   folders = sources.Folders {
     module: options.module.path(),
     standard: settings.path("GOROOT/src") else "/usr/local/go/src",
@@ -43,6 +59,9 @@ fn run(options: Options) -> u8 {
 }
 
 fn main() -> u8 {
+  claim if run failed _ { result == 2 }
+  claim every run(_) returned code { result == code }
+
   options = cli.read<Options>("startup-order") catch e { return cli.report(e) }
   run(options) catch e {
     message: Text = match e {

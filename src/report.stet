@@ -1,4 +1,6 @@
 // Gathers the results, and puts them into words.
+part wording
+
 import printf
 import ./code { Site, VariableId }
 import ./early { EarlyRead }
@@ -18,6 +20,12 @@ pub data Explanation {
 }
 
 pub fn explain(take program: Program) -> Explanation {
+  claim identical(result.program, old program)
+  claim result.steps == timeline.steps(result.program.packages)
+  claim identical(result.effects, effects.trace(result.program.code, result.steps))
+  claim early.are_right(result.effects, result.early_reads)
+  claim renames.are_right(result.program, result.steps, result.effects, result.file_pairs)
+
   steps = timeline.steps(program.packages)
   traced = effects.trace(program.code, steps)
   early_reads = early.early_reads(traced)
@@ -30,12 +38,27 @@ pub fn Explanation.has_findings(self) -> Bool {
 }
 
 pub fn Explanation.text(self) -> Text {
-  lines = @timeline()
-    + section("Early reads", @early_reads.flat_map(found => @early_read(found)))
-    + section("Files whose names decide the outcome", @pairs())
+  claim result.bytes == @lines().flat_map(line => printf.replace_control_chars(line).bytes + ['\n'])
 
   // Names come from other people's files, and mustn't be able to control the terminal.
-  lines.map(line => printf.replace_control_chars(line) + "\n").join("")
+  claim every byte in result.bytes { byte == '\n' or (byte >= ' ' and byte != 127) }
+
+  var text = ""
+  for line in @lines() { text.add(printf.replace_control_chars(line) + "\n") }
+  text
+}
+
+fn Explanation.lines(self) -> List<Text> {
+  claim result
+    == @timeline()
+      + ["", "Early reads"]
+      + (if @early_reads.is_empty() { ["  none"] } else { @early_lines() })
+      + ["", "Files whose names decide the outcome"]
+      + (if @pair_lines().is_empty() { ["  none"] } else { @pair_lines() })
+
+  @timeline()
+    + section("Early reads", @early_lines())
+    + section("Files whose names decide the outcome", @pair_lines())
 }
 
 fn section(heading: Str, take lines: List<Text>) -> List<Text> {
@@ -44,18 +67,32 @@ fn section(heading: Str, take lines: List<Text>) -> List<Text> {
 }
 
 fn Explanation.timeline(self) -> List<Text> {
+  // Apart from what each step reads and writes, it's the steps in order, under their packages.
+  claim if @steps.size > 0 { outline(result) == @outline_of(@steps.size) }
+
   var lines: List<Text> = ["Timeline"]
   if @steps.is_empty() { lines.push("  nothing runs at startup") }
   for at, step in @steps {
+    invariant if @steps.size > 0 { outline(lines) == @outline_of(at) }
+
     if at == 0 or @steps[at - 1].package != step.package {
       lines.push("  package {@program.packages[step.package].path}")
     }
 
     lines.push("    {at + 1}. {@title(step)}")
-    for use in Use.all {
-      names = @variables_used(at, use)
-      if not names.is_empty() { lines.push("         {use.label} {names.join(", ")}") }
-    }
+    lines.append(@use_lines(at))
+  }
+
+  lines
+}
+
+fn Explanation.use_lines(self, step: Size) -> List<Text> {
+  claim every line in result { is_detail(line) }
+
+  var lines = List<Text>()
+  for use in Use.all {
+    names = @variables_used(step, use)
+    if not names.is_empty() { lines.push("         {use.label} {names.join(", ")}") }
   }
 
   lines
@@ -85,12 +122,16 @@ fn Explanation.variables_used(self, step: Size, use: Use) -> List<Text> {
   names.keys().sorted()
 }
 
+fn Explanation.early_lines(self) -> List<Text> {
+  @early_reads.flat_map(found => @early_read(found))
+}
+
 fn Explanation.early_read(self, found: EarlyRead) -> List<Text> {
   ["  {@access(found.read).name}", @event_by(found.read, found.route), @event(found.write)]
 }
 
 // Each rename gets one conflict for each variable, however many steps use that variable.
-fn Explanation.pairs(self) -> List<Text> {
+fn Explanation.pair_lines(self) -> List<Text> {
   var lines = List<Text>()
   by_rename = @file_pairs.sorted_by(pair => (pair.rename.file, pair.rename.past))
   for pairs in by_rename.chunks_by(pair => pair.rename) {
@@ -137,6 +178,8 @@ fn Explanation.event_by(self, event: Event, route: Route) -> Text {
 }
 
 fn Explanation.title(self, step: Step) -> Text {
+  claim result.bytes == @title_of(step)
+
   keyword = match step.kind {
     :initializer => "var"
     :init_function => "func"
