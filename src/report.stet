@@ -54,7 +54,7 @@ fn Explanation.lines(self) -> List<Text> {
       + ["", "Early reads"]
       + (if @early_reads.is_empty() { ["  none"] } else { @early_lines() })
       + ["", "Files whose names decide the outcome"]
-      + (if @pair_lines().is_empty() { ["  none"] } else { @pair_lines() })
+      + (if @file_pairs.is_empty() { ["  none"] } else { @pair_lines() })
 
   @timeline()
     + section("Early reads", @early_lines())
@@ -123,32 +123,66 @@ fn Explanation.variables_used(self, step: Size, use: Use) -> List<Text> {
 }
 
 fn Explanation.early_lines(self) -> List<Text> {
-  @early_reads.flat_map(found => @early_read(found))
-}
+  claim @tells_early_reads(result, @early_reads.size)
 
-fn Explanation.early_read(self, found: EarlyRead) -> List<Text> {
-  ["  {@access(found.read).name}", @event_by(found.read, found.route), @event(found.write)]
+  var lines = List<Text>()
+  for at, found in @early_reads {
+    invariant @tells_early_reads(lines, at)
+
+    lines.push("  {@access(found.read).name}")
+    lines.push(@event_by(found.read, found.route))
+    lines.push(@event(found.write))
+  }
+
+  lines
 }
 
 // Each rename gets one conflict for each variable, however many steps use that variable.
-fn Explanation.pair_lines(self) -> List<Text> {
-  var lines = List<Text>()
-  by_rename = @file_pairs.sorted_by(pair => (pair.rename.file, pair.rename.past))
-  for pairs in by_rename.chunks_by(pair => pair.rename) {
-    lines.push(@rename(pairs[0].rename))
-    var shown = Set<VariableId>()
-    for pair in pairs {
-      variable = @access(pair.conflict.earlier).variable
-      if shown.has(variable) { continue }
-      shown.add(variable)
-      lines.append([@event(pair.conflict.earlier), @event(pair.conflict.later)])
+fn Explanation.shown_pairs(self) -> List<FilePair> {
+  claim every shown in result { @file_pairs.has(shown) }
+  claim every pair in @file_pairs {
+    any shown in result { @are_alike(shown, pair) }
+  }
+
+  var firsts = Map<(Rename, VariableId), FilePair>()
+  for at, pair in @file_pairs {
+    invariant every (rename, variable), first in firsts {
+      @file_pairs.has(first)
+        and first.rename == rename
+        and @access_of(first.conflict.earlier)?.variable == variable
     }
+
+    invariant every done in @file_pairs[..at] {
+      @access_of(done.conflict.earlier) is some(access)
+        and firsts.has((done.rename, access.variable))
+    }
+
+    key = (pair.rename, @access(pair.conflict.earlier).variable)
+    if not firsts.has(key) { firsts[key] = pair }
+  }
+
+  firsts.values().sorted_by(pair => (pair.rename.file, pair.rename.past))
+}
+
+fn Explanation.pair_lines(self) -> List<Text> {
+  claim @tells_pairs(result, @shown_pairs())
+  claim result.is_empty() == @file_pairs.is_empty()
+
+  var lines = List<Text>()
+  pairs = @shown_pairs()
+  for at, pair in pairs {
+    invariant @tells_pairs(lines, pairs[..at])
+
+    if at == 0 or pairs[at - 1].rename != pair.rename { lines.push(@rename(pair.rename)) }
+    lines.append([@event(pair.conflict.earlier), @event(pair.conflict.later)])
   }
 
   lines
 }
 
 fn Explanation.rename(self, rename: Rename) -> Text {
+  claim result.bytes == @heading_of(rename)
+
   file = @program.files[rename.file].name
   past = @program.files[rename.past].name
   side = if rename.file < rename.past { "after" } else { "before" }
@@ -160,10 +194,14 @@ fn Explanation.access(self, event: Event) -> read Access {
 }
 
 fn Explanation.event(self, event: Event) -> Text {
+  claim @tells(result, event)
+
   @event_by(event, @effects[event.step].first_route(event.act))
 }
 
 fn Explanation.event_by(self, event: Event, route: Route) -> Text {
+  claim @tells(result, event)
+
   access = @access(event)
   var line = "    step {event.step + 1}, {@title(@steps[event.step])}, "
   line.add("{event.act.mode.name}s {access.name} at {@position(event.act.site)}")

@@ -1,6 +1,8 @@
 // What the report's lines have to say. Only claims use this.
 part of report
 
+import ./go_order
+
 spec fn is_detail(line: Text) -> Bool {
   line.size > 4 and line[4] == ' ' and line[0] == ' ' and line[2] == ' '
 }
@@ -29,4 +31,81 @@ spec fn Explanation.position_of(self, site: Site) -> [u8] {
 
 spec fn Explanation.name_of(self, file: Int) -> [u8] {
   if @program.files.get(file) is some(found) { found.name.bytes } else { [] }
+}
+
+// The lines are the first `count` early reads, each with its name, its read and its write.
+spec fn Explanation.tells_early_reads(self, lines: [Text], count: Int) -> Bool {
+  0 <= count <= @early_reads.size
+    and lines.size == 3 * count
+    and every at, found in @early_reads[..count] {
+      @access_of(found.read) is some(access)
+        and lines[3 * at].bytes == "  ".bytes + access.name.bytes
+        and @tells(lines[3 * at + 1], found.read)
+        and @tells(lines[3 * at + 2], found.write)
+    }
+}
+
+// The lines are each pair's two events, with a heading wherever the rename changes.
+spec fn Explanation.tells_pairs(self, lines: [Text], pairs: [FilePair]) -> Bool {
+  decreases pairs.size
+
+  pair = pairs.last() else return lines.size == 0
+  before = pairs[..pairs.size - 1]
+  end = lines.size - 2
+  if end < 1
+      or not (@tells(lines[end], pair.conflict.earlier)
+        and @tells(lines[end + 1], pair.conflict.later)) {
+    return false
+  }
+
+  if before.last()?.rename == pair.rename { return @tells_pairs(lines[..end], before) }
+  lines[end - 1].bytes == @heading_of(pair.rename) and @tells_pairs(lines[..end - 1], before)
+}
+
+spec fn Explanation.are_alike(self, a: FilePair, b: FilePair) -> Bool {
+  a.rename == b.rename
+    and @access_of(a.conflict.earlier)?.variable == @access_of(b.conflict.earlier)?.variable
+}
+
+spec fn Explanation.heading_of(self, rename: Rename) -> [u8] {
+  opaque
+  file = @name_of(rename.file)
+  past = @name_of(rename.past)
+  side = if go_order.sorts_before(rename, rename.past, rename.file) { "after " } else { "before " }
+  "  ".bytes
+    + file
+    + " and ".bytes
+    + past
+    + ": if ".bytes
+    + file
+    + " sorted just ".bytes
+    + side.bytes
+    + past
+    + ", these order-sensitive steps would swap".bytes
+}
+
+// The line gives the event's step, what it does to what, and where. Only the calls may follow.
+spec fn Explanation.tells(self, line: Text, event: Event) -> Bool {
+  opaque
+  step = @steps.get(event.step) else return false
+  access = @access_of(event) else return false
+  verb = match event.act.mode {
+    :read => ", reads "
+    :write => ", writes "
+    :update => ", updates "
+  }
+
+  start = "    step ".bytes
+    + signed_decimal(event.step + 1)
+    + ", ".bytes
+    + @title_of(step)
+    + verb.bytes
+    + access.name.bytes
+    + " at ".bytes
+    + @position_of(event.act.site)
+  start.is_prefix_of(line.bytes) and (line.size == start.size or line[start.size] == ',')
+}
+
+spec fn Explanation.access_of(self, event: Event) -> Access? {
+  (try @effects.get(event.step)).accesses.get(event.act)
 }
