@@ -77,6 +77,47 @@ test "a value that a sync.Once sets up is only early for those who don't ask for
   expect early_lines(lazy + [`var x = get()`, `func init() { get(); load() }`])[0] == "  p.a"
 }
 
+test "a sync.Once of a step's own doesn't stop another step from writing again" with scenarios {
+  lines = early_lines([
+    `import "sync"; var shared sync.Once; var a int; func load() { a = 1 }`,
+    `var x = func() int { shared.Do(func() {}); return a }()`,
+    each(
+      `func init() { var own sync.Once; own.Do(load) }`,
+      `func init() { for _, once := range []*sync.Once{&shared, {}} { once.Do(load) } }`,
+    ),
+  ])
+
+  expect lines[0] == "  p.a"
+}
+
+test "a shared call that writes through a Once of its own is still an excuse" with scenarios {
+  expect early_lines([
+    `import "sync"; var a int; func add() { if a == 0 { new(sync.Once).Do(func() { a = 1 }) } }`,
+    `func init() { add() }`,
+    `func init() { add() }`,
+  ]) == ["  none"]
+}
+
+test "the first of two interface calls is the one that's named" with scenarios {
+  lines = early_lines([
+    `var x = I(T{}).get()`,
+    `var a = 1; type I interface{ get() int }; type T struct{}; type U struct{}`,
+    `func (T) get() int { return I(U{}).get() }`,
+    `func (U) get() int { return a }`,
+  ])
+
+  expect lines[1].ends_with("in p.T.get > p.U.get, behind the interface call at a.go:2")
+}
+
+test "a receiver that an interface call copies is read at that call" with scenarios {
+  outcome = explain([
+    ("a.go", "package p\ntype I interface\{ f() }; type T int; func (T) f() \{}; var a T\n"),
+    ("b.go", "package p\nfunc init() \{\nI(&a).f() }\nfunc init() \{ a = 1 }\n"),
+  ])
+
+  expect section(outcome.stdout, "Early reads")[1].contains("reads p.a at b.go:3,")
+}
+
 test "a library's copy misses what the main package sets" with scenarios {
   outcome = explain([
     ("lib/lib.go", "package lib\nvar Level int\nvar copied = Level\n"),

@@ -63,6 +63,34 @@ test "every kind of statement is looked at" {
     == "read b, read m, read m[…], write a"
 }
 
+test "bounds, keys, ranges and the heads of switches are looked at" {
+  lists =
+    `var a, b int; var s = []int{1}; var c = make(chan int); var m = map[*int]int{}; var x any`
+  expect in_init(lists, `_ = s[a:b]`) == "read a, read b, read s"
+  expect in_init(lists, `_ = [1]int(s)`) == "read *s, read s"
+  expect in_init(lists, `for _, n := range s { _ = n }`) == "read s, read s[…]"
+  expect in_init(lists, `for i := range s { _ = i }`) == "read s"
+  expect in_init(lists, `for range c {}`) == "read c, read c[…]"
+  expect in_init(lists + `; func init() { m[&a] = 1 }`, `for k := range m { *k = 1 }`)
+    == "read m, read m[…], write a"
+  expect in_init(lists, `switch _ = a; x.(type) {}`) == "read a, read x"
+  expect in_init(lists, `clear(s); close(c)`) == "read c, read s, write c[…], write s[…]"
+}
+
+test "each variable of an initializer gets its own value" {
+  expect last_step(
+    `var a, b int; func two() (x, y *int) { return &a, &b }; var q, r = two(); var _ = *r`
+  ) == "read b, read r"
+}
+
+test "sharing a field's address shares all that its struct leads to" {
+  types = `type T struct{ N int; Q *int }; var n *int; var t *T`
+  expect in_init(
+    types + `; func init() { x := &T{Q: new(int)}; n = &x.N; t = func() *T { return x }() }`,
+    `*t.Q = 1`,
+  ) == "read n.Q, read t, write *n.Q"
+}
+
 test "built-in functions read and write elements" {
   lists = `var s, t = []int{1}, make([]int, 1); var m = map[int]int{}`
   expect in_init(lists, `s = append(s, 1)`) == "update s"
@@ -132,6 +160,26 @@ test "an interface call leads to the type that's in the interface, and to no oth
   expect in_init(getters, `var g Getter = &B{&b}; g.Get()`) == "read b"
   expect in_init(getters, `Getter(Wrapped{&B{&b}}).Get()`) == "read b"
   expect in_init(getters, `other.Get()`) == "read a, read other"
+}
+
+test "a method only gets the receivers that have it" {
+  both = `; type C B; func (*C) Get() int { return 0 }`
+  expect in_init(getters + both, `for _, g := range []Getter{&B{&b}, &C{&a}} { g.Get() }`)
+    == "read b"
+
+  // These two values hold the same type, and only one of them is called by Get.
+  values = `; func (x *B) Set() int { *x.q = 1; return 0 }`
+  expect in_init(
+    getters + values,
+    `for _, f := range []func() int{(&B{&a}).Get, (&B{&b}).Set} { f() }`,
+  ) == "read a, write b"
+}
+
+test "a value that fails an assertion isn't called with the wrong arguments" {
+  other =
+    `; type C struct{}; func (C) Get(n int) int { return b }; type D struct{}; func (D) Get() {}`
+  expect in_init(getters + other, `for _, x := range []any{A{}, C{}, D{}, 1} { x.(Getter).Get() }`)
+    == "read a"
 }
 
 test "assertions and type switches keep what's in an interface" {

@@ -26,6 +26,25 @@ test "a pair of files is listed once, with two lines for each variable" with sce
   expect lines.size == 5 and lines[1].contains("writes p.a") and lines[3].contains("writes p.b")
 }
 
+test "a rename's steps stay together, whatever order they're found in" with scenarios {
+  lines = pair_lines([
+    `var a, b, c int; func init() { _ = a; _ = b; _ = c }`,
+    `func init() { a, c = 1, 1 }`,
+    `func init() { b = 1 }`,
+  ])
+
+  expect lines.map(line => "{line.trim().cut(':').0}") == [
+    "a.go and b.go",
+    "step 1, func init (a.go",
+    "step 2, func init (b.go",
+    "step 1, func init (a.go",
+    "step 2, func init (b.go",
+    "a.go and c.go",
+    "step 1, func init (a.go",
+    "step 3, func init (c.go",
+  ]
+}
+
 table Case          | first: Str                                      | second: Str                         | is_listed: Bool {
   read_write        | `var a int; func init() { _ = a }`              | `func init() { a = 1 }`             | true
   two_writes        | `var a int; func init() { a = 2 }`              | `func init() { a = 1 }`             | true
@@ -89,6 +108,7 @@ type Link =
   | by_named_type
   | by_local_type
   | as_second_value
+  | as_second_name
 
 // A variable's needs count back from it, so that there's no cycle. It has `place` in its file.
 data Sketch { file: Few, place: Few, needs: List<Few>, link: Link, has_value: Bool }
@@ -107,6 +127,7 @@ fn declaration(at: Int, sketch: Sketch) -> Text {
     :by_own_type => `var v# [SUM]int = [len(u#{})]int{}; type u# [SUM]int`
     :by_named_type => `var v# = t#{}; type t# [SUM]int`
     :by_local_type => `var v# = [1]int{f#()}; func f#() int { type t [SUM]int; return len(t{}) }`
+    :as_second_name => `var w#, v# = 0, [1]int{SUM}`
     :as_second_value => `var w#, v# = f#(); func f#() (int, [1]int) { return SUM, [1]int{} }`
   }
 

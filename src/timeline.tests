@@ -29,6 +29,16 @@ test "files that use cgo come after the others" with scenarios {
   expect outcome.stdout.contains("1. var b (b.go:2)")
 }
 
+test "a method named init isn't a step" with scenarios {
+  expect explain([("a.go", "package app\ntype T int\nfunc (T) init() \{}\n")]).stdout
+    .starts_with("Timeline\n  nothing runs at startup\n\n")
+}
+
+test "a step's position is its real one, whatever a line directive says" with scenarios {
+  expect explain([("a.go", "package app\n//line z.go:90\nvar a = 1\n")]).stdout
+    .contains("1. var a (a.go:3)")
+}
+
 fn source(path: Str, imports: [Str]) -> Source {
   Source { path, origin: :own, files: [], imports: Map.of(imports, name => ("{name}", "{name}")) }
 }

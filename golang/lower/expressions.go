@@ -236,7 +236,7 @@ func (b *builder) convert(value operand, to types.Type, pos token.Pos) operand {
 	case *types.Interface:
 		return operand{b.box(value), to}
 	case *types.Basic: // This loses track of an unsafe.Pointer.
-		if isFromSlice {
+		if isFromSlice && to != invalid { // The blank identifier has no type, and copies nothing.
 			b.read(b.elements(value), pos)
 		}
 		return operand{empty, to}
