@@ -4,7 +4,11 @@ import ./main
 
 // Each file is a path below the module "app", and its text. A path with a leading slash is outside
 // it.
-pub fn explain(files: [(Str, Str)], arguments: Str = "app") -> CommandResult {
+pub fn explain(
+  files: [(Str, Str)],
+  arguments: Str = "app",
+  cache: Str = "GOMODCACHE=cache",
+) -> CommandResult {
   var disk = Map<Text, Text>()
   disk["app/go.mod"] = "module example.com/app\n"
   for (name, text) in files {
@@ -16,7 +20,7 @@ pub fn explain(files: [(Str, Str)], arguments: Str = "app") -> CommandResult {
   scenarios.run(
     main.main,
     autostart: false,
-    settings: ["GOROOT=goroot", "GOMODCACHE=cache"],
+    settings: ["GOROOT=goroot", cache],
     files: entries.map(file => (file.key[..], file.value.bytes)),
     () => outcome = run_command(arguments),
   )

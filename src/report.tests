@@ -379,3 +379,8 @@ test "a getter that fills in its value on first use isn't early" with scenarios 
   ])
   expect outcome == printed(0, expected)
 }
+
+test "a file's name can't control the terminal" with scenarios {
+  outcome = helpers.explain([("a\u{1b}[2J.go", "package app\nvar a = 1\n")])
+  expect outcome.stdout.contains("1. var a (a\u{fffd}[2J.go:2)")
+}

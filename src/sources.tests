@@ -1,5 +1,6 @@
-import server/scenarios
+import server/scenarios { CommandResult, run_command }
 import ./helpers { explain }
+import ./main
 
 test "only the files and packages that Go would build are loaded" with scenarios {
   files = [
@@ -7,6 +8,8 @@ test "only the files and packages that Go would build are loaded" with scenarios
     ("cmd/tool/main_test.go", "package main\nvar test = 1\n"),
     ("cmd/tool/main_plan9.go", "package main\nvar plan9 = 1\n"),
     ("cmd/tool/_draft.go", "not Go"),
+    ("cmd/tool/.#main.go", "not Go"),
+    ("cmd/tool/folder.go/notes.txt", ""),
     ("cmd/tool/pro.go", "//go:build pro\n\npackage main\nvar pro = 1\n"),
     ("lib/lib.go", "package lib\nimport \"os\"\nvar b = os.Pid\n"),
     ("unused/unused.go", "not Go"),
@@ -25,6 +28,7 @@ fn variables(report: Str) -> List<Text> {
 table Broken   | code: Str                           | message: Str {
   syntax       | "var = 1"                           | "a.go:2:5: expected 'IDENT'"
   types        | "var a int = \"\""                  | "a.go:2:13: cannot use"
+  in_body      | "func f() \{ missing() }"           | "undefined: missing"
   cycle        | "var a = b; var b = a"              | "initialization cycle"
   own_import   | "import _ \"example.com/app/gone\"" | "can't find package example.com/app/gone"
   std_import   | "import _ \"gone\""                 | "can't find package gone"
@@ -42,6 +46,24 @@ test "code that can't be loaded is refused" with scenarios {
 
 test "a folder with no Go files is refused" with scenarios {
   expect explain([]).stderr == "startup-order: package example.com/app has no Go files to build\n"
+}
+
+test "a go.mod with no module line is refused" with scenarios {
+  expect explain([("go.mod", "go 1.23\n"), ("a.go", "package app\n")])
+    == CommandResult { exit_code: 2, stderr: "startup-order: go.mod has no module line\n" }
+}
+
+test "a file that can't be read is refused, and not skipped" with scenarios {
+  files = [
+    ("app/go.mod", "module m".bytes),
+    ("app/a.go", "package p".bytes),
+    ("app/b.go", "package p".bytes),
+  ]
+  scenarios.run(main.main, autostart: false, files: files, () => {
+    scenarios.main_host().edit_disk(disk => disk.denied.push("app/b.go"))
+    outcome = run_command("app")
+    expect outcome.exit_code == 2 and outcome.stdout == "" and outcome.stderr.contains("b.go")
+  })
 }
 
 const go_mod = """
@@ -78,6 +100,13 @@ test "a dependency is found where go.mod says, and stays out of the timeline" wi
   outcome =
     explain([("go.mod", go_mod), ("a.go", importing(dependency.path)), (dependency.file, library)])
   expect outcome.stderr == "" and variables(outcome.stdout) == ["a"]
+}
+
+test "the module cache is found as the go command finds it" with scenarios {
+  (setting, folder) = each(("GOPATH=work", "work/pkg/mod"), ("HOME=home", "home/go/pkg/mod"))
+  file = "/{folder}/x.example/new@v1.2.0/lib.go"
+  files = [("go.mod", go_mod), ("a.go", importing("x.example/old")), (file, library)]
+  expect variables(explain(files.map(x => (x.0[..], x.1[..])), cache: setting).stdout) == ["a"]
 }
 
 test "a replacement outside the module has to be vendored" with scenarios {
