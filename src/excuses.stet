@@ -74,7 +74,6 @@ pub fn Judge.unexcused_route(edit self, read: Act, later: Effects, write: Act) -
   may_write = frames_that_may_make(earlier, write) else return earlier.first_route(read)
   found = search(earlier, may_write, later)
   exposed = readers.first_where(frame => found.is_exposed[frame])
-  proof hidden_is_excused(earlier, read, later, write, found)
   route = exposed.map(frame => found.route(earlier, frame))
   @searches[write] = found
   route
@@ -101,17 +100,9 @@ fn search(earlier: Effects, may_write: [Bool], later: Effects) -> Search {
   )
 
   var is_exposed = List.filled(earlier.callees.node_count, false), excusers = Set<BodyId>()
-  exposed = earlier.callees.mark_reached(
-    edit is_exposed,
-    [own_frame],
-    (_, callee) => is_excuse.get(callee) != true,
-  )
+  exposed =
+    earlier.callees.mark_reached(edit is_exposed, [own_frame], (_, callee) => not is_excuse[callee])
   for at, frame in exposed {
-    invariant every body in excusers { later.bodies.has(body) }
-    invariant every done in 0..at {
-      stops_at(earlier, may_write, is_exposed, excusers, exposed[done])
-    }
-
     callees = earlier.callees.successors(frame)
     for next, callee in callees {
       invariant every body in excusers { later.bodies.has(body) }

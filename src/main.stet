@@ -59,6 +59,7 @@ fn run(options: Options) -> u8 {
 }
 
 fn main() -> u8 {
+  claim run called or cli.read<Options> failed _
   claim if run failed _ { result == 2 }
   claim every run(_) returned code { result == code }
 

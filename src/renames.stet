@@ -19,7 +19,6 @@ pub fn file_pairs(program: Program, steps: [Step], effects: [Effects]) -> List<F
   var pairs = List<FilePair>()
   all = conflicts.among_peers(steps, effects)
   for at, conflict in all {
-    invariant every pair in pairs { is_truthful(program, steps, effects, pair) }
     invariant every done in all[..at] {
       is_fixed(program, steps[done.earlier.step], steps[done.later.step])
         or any pair in pairs { pair.conflict == done }

@@ -85,25 +85,13 @@ fn link(declarations: [Declaration], members: [VariableId]) -> List<List<Size>> 
 
   var needed_by = List.filled(members.size, List<Size>())
   for at, variable in members {
-    invariant needed_by.size == members.size
     invariant every done in 0..at { members[done] < declarations.size }
     invariant every of in 0..members.size {
       every user in needed_by[of] { user < at }
     }
 
-    invariant every of in 0..members.size {
-      every user in 0..at {
-        needed_by[of].count_of(user) == needs_of(declarations, members[user]).count_of(members[of])
-      }
-    }
-
     needs = declarations[variable].needs
     for next, need in needs {
-      invariant needed_by.size == members.size
-      invariant every of in 0..members.size {
-        every user in needed_by[of] { user <= at }
-      }
-
       invariant every of in 0..members.size {
         every user in 0..at {
           needed_by[of].count_of(user)
@@ -116,7 +104,6 @@ fn link(declarations: [Declaration], members: [VariableId]) -> List<List<Size>> 
       }
 
       position = members.partition_point(member => member < need)
-      prove position < members.size and members[position] == need
       needed_by[position].push(at)
     }
   }
@@ -141,6 +128,8 @@ pub fn Group.puts_first(self, rename: Rename?, a: VariableId, b: VariableId) -> 
 
   order = @order(rename)
   is_first = order.first_where(variable => variable == a or variable == b) == a
+
+  // Either way, Go's order for the whole package agrees with the replay.
   proof if is_first {
     group_settles(self, rename, order, a, b)
   } else {
@@ -171,9 +160,8 @@ fn Group.order(self, rename: Rename?) -> List<VariableId> {
   var order = List<VariableId>()
   spec ranks = queue.ranks
   loop {
-    invariant queue.ranks == ranks and queue.is_taken.size == @members.size
+    // Each variable's wait is the number of its needs that aren't in the order yet.
     invariant keeps_count(@declarations, @members, queue.waits, queue.is_taken, order)
-    invariant follows_go(@declarations, rename, @members, order)
 
     spec waits = queue.waits
     spec is_taken = queue.is_taken
@@ -209,11 +197,7 @@ fn Queue.of(take ranks: List<Int>, take waits: List<Int>) -> Queue {
 
   var ready = Heap<(Int, Int)>()
   for at, count in waits {
-    invariant is_heap(ready.items(), (a, b) => a < b)
     invariant every (rank, node) in ready.items() { node < at and ranks.get(node) == rank }
-    invariant every node in 0..at {
-      ready.items().count_of((ranks[node], node)) == if waits[node] == 0 { 1 } else { 0 }
-    }
 
     if count == 0 { ready.push((ranks[at], at), (a, b) => a < b) }
   }
@@ -243,12 +227,10 @@ fn Queue.release(edit self, nodes: [Size]) {
   claim every at in 0..@waits.size { @waits[at] == (old @waits)[at] - nodes.count_of(at) }
 
   for next, node in nodes {
-    invariant @ranks == old @ranks and @is_taken == old @is_taken
     invariant every at in 0..@waits.size {
       @waits[at] == (old @waits)[at] - nodes[..next].count_of(at)
     }
 
-    prove nodes[..next + 1].count_of(node) <= nodes.count_of(node)
     @release_one(node)
   }
 }

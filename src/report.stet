@@ -126,9 +126,7 @@ fn Explanation.early_lines(self) -> List<Text> {
   claim @tells_early_reads(result, @early_reads.size)
 
   var lines = List<Text>()
-  for at, found in @early_reads {
-    invariant @tells_early_reads(lines, at)
-
+  for found in @early_reads {
     lines.push("  {@access(found.read).name}")
     lines.push(@event_by(found.read, found.route))
     lines.push(@event(found.write))
@@ -171,8 +169,6 @@ fn Explanation.pair_lines(self) -> List<Text> {
   var lines = List<Text>()
   pairs = @shown_pairs()
   for at, pair in pairs {
-    invariant @tells_pairs(lines, pairs[..at])
-
     if at == 0 or pairs[at - 1].rename != pair.rename { lines.push(@rename(pair.rename)) }
     lines.append([@event(pair.conflict.earlier), @event(pair.conflict.later)])
   }

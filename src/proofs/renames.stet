@@ -44,10 +44,7 @@ proof fn no_other_rename_swaps(
   } by {
     nearest = Rename { file: rename.file, past: last_passed(files, rename.file, rename.past) }
     if files.has(nearest.file) and nearest.file != nearest.past {
-      prove could_be_named(program, nearest)
       prove go_order.sort_alike(group.declarations, group.members, nearest, rename)
-    } else {
-      prove go_order.sort_alike(group.declarations, group.members, none, rename)
     }
   }
 }
@@ -84,8 +81,6 @@ proof fn needs_go_first(declarations: [Declaration], earlier: VariableId, later:
     } by {
       if order[i] == earlier and order[j] == later {
         prove replay.is_closed(declarations, order[..j])
-        prove every need in declarations[later].needs { order[..j].has(need) }
-        prove not order[..j].has(earlier)
         prove go_order.is_ready(declarations, order, j, earlier)
       }
     }

@@ -105,20 +105,6 @@ proof fn next_follows_go(
   require is_first(ranks, waits, is_taken, next), follows_go(declarations, rename, members, order)
   require every at, member in members { ranks[at] == rank(rename, declarations[member].file) }
   claim follows_go(declarations, rename, members, order + [members[next]])
-
-  ready_is_unheld(declarations, members, waits, is_taken, order)
-  prove every at, other in members {
-    if at != next and is_ready(declarations, order, order.size, other) {
-      is_declared_first(declarations, rename, members[next], other)
-    }
-  }
-
-  prove every count in 0..=order.size {
-    every member in members {
-      is_ready(declarations, order + [members[next]], count, member)
-        == is_ready(declarations, order, count, member)
-    }
-  }
 }
 
 proof fn counts_go_down(
@@ -136,14 +122,7 @@ proof fn counts_go_down(
   claim every at, member in members {
     waits[at] - needed_by[next].count_of(at)
       == unmet(needs_of(declarations, member), order + [members[next]])
-  } by {
-    one_is_met(needs_of(declarations, member), order, members[next])
   }
-}
-
-proof fn one_is_met(needs: [VariableId], order: [VariableId], next: VariableId) {
-  require not order.has(next)
-  claim unmet(needs, order + [next]) == unmet(needs, order) - needs.count_of(next)
 }
 
 // A finished replay of some variables, under a rename that sorts them as Go's order does.
@@ -263,7 +242,9 @@ proof fn never_cross(
 
     prove is_ready(group.declarations, replayed, i, y)
     prove is_ready(group.declarations, order, j, x)
+
+    // These two can't both be true.
     prove is_declared_first(group.declarations, rename, x, y)
-    prove is_declared_first(group.declarations, other, y, x)
+      and is_declared_first(group.declarations, other, y, x)
   }
 }

@@ -30,10 +30,7 @@ proof fn no_order_will_do(started: [Source], stuck: [Source], all: [Source]) {
     not (is_permutation(order, all) and imports_come_first(order))
   } by {
     if is_permutation(order, all) and imports_come_first(order) {
-      permutation_transitive(order, all, started + stuck)
-      permutation_has_same_items(order, started + stuck)
       none_is_stuck(started, stuck, order, order.size)
-      prove identical((started + stuck)[started.size], stuck[0])
     }
   }
 }
