@@ -9,12 +9,14 @@
 
 ## Rules that must always hold
 1. The timeline shows each package's variables in the type checker's order, with none left out.
-2. A package starts after those that it imports, and its `init` functions run after its variables.
+2. A package starts once, after those that it imports, and its `init` functions run after its
+   variables.
 3. Two steps are called order-sensitive only if one may write something that the other reads or
    writes.
 4. Every early read names a write that really comes later, to the thing that was read.
 5. A read isn't overlooked because it's behind an interface call, a function value or a pointer.
-6. Two files are listed only if renaming one of them really would swap two order-sensitive steps.
+6. Two files are listed only if renaming one of them really would swap two order-sensitive steps,
+   and each variable of two steps that a rename would swap is listed under such a rename.
 7. Code that can't be loaded is refused, and never reported as fine.
 8. A step that copies a value before a later step writes it is reported, whatever other getters and
    setters the two call. Running the same code excuses a read only inside a call of one function

@@ -76,22 +76,40 @@ This rule can still miss a value that's copied too early:
   pointers to one helper, which passes them on to another, and the step calls both.
 
 ## What's proved, and what's tested
-Proved, given what the Go side reports and the reads and writes that were found:
-- The timeline has each package's variables in just the type checker's order, and then its `init`
-  functions. Each package comes after those that it imports.
-- Two steps are called order-sensitive only if one writes something that the other reads or writes.
-- Every early read comes with a write to the same memory, in a later step.
+The proofs start from the packages that were read, what the Go side says of them, and the reads,
+writes and calls that were found for each step. They cover the runs that don't panic.
+
+Proved:
+- **Packages.** Each is analyzed just once, after those that it imports, and otherwise by path.
+  Ordering them fails only if no order would do.
+- **The timeline** has each package's variables in just the type checker's order, and then its
+  `init` functions. It's printed that way, with each step's number, name and position.
+- **Early reads.** Each comes with a write to the same memory in a later step. A step that reads
+  something before such a write is reported, once for each name, unless both steps only add to it,
+  a `sync.Once` settles it, or shared code excuses it. The write is in the first step that the
+  printed read misses. Working out which calls may make a write, for that excuse, is only tested.
+- **Pairs of files.** Two steps are called order-sensitive only if one writes something that the
+  other reads or writes. A listed rename swaps them, by Go's rule as src/go_order.stet states it.
+  Two such steps are left out only if no one rename would swap them, or a `sync.Once` settles it.
+- **The report** prints every early read, and for each rename, one pair of steps for each variable.
+  Each line has the right step, name and position. No name can put an ASCII control character in it.
+- **The exit code** of a report is 0 just when nothing was found. If loading or type-checking
+  fails, no report is printed and the code is 2.
 
 Only tested:
-- Loading, the Go side, finding each step's reads and writes, and the report's text.
-- That early reads and pairs of files aren't left out, and that a listed rename swaps its steps.
-  Random programs are built and run with Go, under each rename, and compared with the report.
-  Renames of initializers are also compared with the type checker.
-- Which reads are excused, and the calls that are printed for the rest. Random programs whose steps
-  share functions are compared with a slow model.
+- Loading and the Go side, which includes the order of files and what each variable waits for.
+  Renames of initializers in random packages are compared with the type checker.
+- Finding each step's reads and writes, and the `reads` and `writes` lines of the timeline. Random
+  programs of linked nodes are run on a plain heap, to see that no shared node is overlooked.
+- That an excused read stays quiet, and the calls that are printed for the rest. Random programs
+  whose steps share functions are compared with a slow model.
+- That a rename is printed only once, and that a `sync.Once` keeps two files from being listed.
+- All of it together. Random modules with several packages, fields, pointers, maps and slices are
+  built and run with Go, under each rename. The timeline, each early read and each pair of files
+  have to match what really happened.
 
-Checked at run time: before renames are tried on two initializers, their order is worked out again,
-and the program panics if that disagrees with the type checker.
+Checked at run time: the program panics if the `init` functions that it compares aren't in the
+order of their files, or if its own order for two initializers disagrees with the type checker's.
 
 Go's compiler (cmd/compile, with 740 steps) takes about 5 seconds. The list of pairs grows
 quadratically, so 300 files that all add to one registry give 44,850 of them.
@@ -103,5 +121,6 @@ quadratically, so 300 files that all add to one registry give 44,850 of them.
 | src/golang, golang/ | Check them in Go, and reduce them to the instructions of src/code |
 | src/timeline | Put the steps in order |
 | src/solver, memory, effects | Follow pointers, to find what each step reads and writes |
-| src/early, conflicts, renames, replay | Find early reads and pairs of files |
+| src/early, excuses, conflicts, renames, replay | Find early reads and pairs of files |
 | src/report | Print the results |
+| src/go_order, wording, proofs/ | State rules for the claims, and hold their lemmas |
