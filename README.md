@@ -87,11 +87,12 @@ Proved:
 - **Early reads.** Each comes with a write to the same memory in a later step. A step that reads
   something before such a write is reported, once for each name, unless both steps only add to it,
   a `sync.Once` settles it, or shared code excuses it. The write is in the first step that the
-  printed read misses. Working out which calls may make a write, for that excuse, is only tested.
+  printed read misses. For that excuse, finding the calls that do a read or may make a write is
+  only tested.
 - **Pairs of files.** Two steps are called order-sensitive only if one writes something that the
   other reads or writes. A listed rename swaps them, by Go's rule as src/go_order.stet states it.
   Two such steps are left out only if no one rename would swap them, or a `sync.Once` settles it.
-- **The report** prints every early read, and for each rename, one pair of steps for each variable.
+- **The report** prints every early read, and for each rename, a pair of steps for each variable.
   Each line has the right step, name and position. No name can put an ASCII control character in it.
 - **The exit code** of a report is 0 just when nothing was found. If loading or type-checking
   fails, no report is printed and the code is 2.
@@ -103,7 +104,8 @@ Only tested:
   programs of linked nodes are run on a plain heap, to see that no shared node is overlooked.
 - That an excused read stays quiet, and the calls that are printed for the rest. Random programs
   whose steps share functions are compared with a slow model.
-- That a rename is printed only once, and that a `sync.Once` keeps two files from being listed.
+- That a rename and its variables are printed only once, and that a `sync.Once` keeps two files
+  from being listed.
 - All of it together. Random modules with several packages, fields, pointers, maps and slices are
   built and run with Go, under each rename. The timeline, each early read and each pair of files
   have to match what really happened.

@@ -22,13 +22,18 @@ Options is cli.Cli {
 }
 
 fn run(options: Options) -> u8 {
-  // Each package is analyzed once, after those that it imports.
+  // Each package that was loaded is analyzed once, after those that it imports.
+  claim before Golang.analyze(packages) {
+    any sources.load(_, _, _) returned loaded { is_permutation(packages, loaded) }
+  }
+
   claim before Golang.analyze(packages) {
     packages.all_distinct(source => source.path) and timeline.imports_come_first(packages)
   }
 
   // Nothing is printed, and nothing is called fine, unless Go has accepted all the code.
   claim before io.write_stdout(_) { Golang.analyze returned _ and Golang.select never failed }
+  claim never uses Stdout except [io.write_stdout]
 
   // It prints the explanation of what Go found and nothing else, and returns 0 only if that's
   // clean.
