@@ -40,6 +40,25 @@ test "a read behind an interface call misses its variable's initializer" with sc
     ]
 }
 
+test "an initializer's hidden read of its own variable is early" with scenarios {
+  code = `
+    package p
+    var config = Config{Model: "X1", Title: I(T{}).title()}
+    type Config struct{ Model, Title string }; type I interface{ title() string }; type T struct{}
+    func (T) title() string { return config.Model }
+    `
+
+  outcome = explain([("a.go", code)])
+  expect section(outcome.stdout, "Early reads") == [
+    "  p.config.Model",
+    "    step 1, var config (a.go:2), reads p.config.Model at a.go:4, in p.T.title, behind the interface call at a.go:2",
+    "    step 1, var config (a.go:2), writes p.config at a.go:2",
+  ]
+
+  expect outcome.exit_code == 1
+  expect outcome.stdout.contains("reads, behind an interface call, p.config\n")
+}
+
 const register = `var m = map[int]int{}; func add(k int) { if m[k] == 0 { m[k] = 1 } }`
 
 table Case        | code: List<Text>                                   | is_early: Bool {
