@@ -10,7 +10,7 @@ import re
 import subprocess
 from collections import Counter, namedtuple
 from concurrent.futures import ThreadPoolExecutor
-from itertools import combinations, permutations
+from itertools import combinations, combinations_with_replacement, permutations
 from pathlib import Path
 
 MODULE = "example.com/case"
@@ -121,11 +121,12 @@ def draw_package(rng, package, imports, variables):
             files[file].append(f"var V{step} int")
             continue
         for index in range(rng.randrange(4)):
-            # The report can't tell that a reference is still nil inside its own initializer.
-            target = rng.choice([each for each in visible if each != own or own.kind not in REFERENCES])
+            target = rng.choice(visible)
             may_mention = target.package != package or target.index < step
             way = rng.choice(HIDDEN_WAYS + (PLAIN_WAYS if may_mention else []))
             code = draw_access(rng, target, package)
+            if target == own and own.kind in REFERENCES:  # It's still nil, so there's nothing behind it.
+                code = f"_ = V{step}; {logged('read', name_of(own), name_of(own))}"
             declaration, call = (re.sub(r"\b([ft])_", rf"\g<1>{step}x{index}", part).replace("CODE", code) for part in way)
             files[file].append(declaration)
             calls.append("{ " + call + " }")
@@ -205,7 +206,7 @@ def check_timeline(timeline, steps):
         shown = {(line.split()[0].startswith("read"), name)
                  for line in lines.splitlines() for name in re.findall(r"\w+\.V\d", line)}
         done = {(act.mode == "read", variable_in(act.name)) for act in step.acts}
-        assert shown == {use for use in done if use[1] != step.variable}, step
+        assert shown == done - {(False, step.variable)}, step
 
 
 def events_in(lines):
@@ -226,9 +227,11 @@ def check_early_reads(section, steps):
         return overlap(read, write) and write.mode != "read" and (read.mode, write.mode) != ("update", "update")
 
     first_writers = {}
-    for (i, earlier), (j, later) in combinations(enumerate(steps), 2):
+    for (i, earlier), (j, later) in combinations_with_replacement(enumerate(steps), 2):
+        # The last thing that an initializer does is to write its variable.
+        writes = later.acts if i < j else [Act("write", later.variable, (later.variable,))]
         for read in earlier.acts:
-            if read.mode != "write" and any(misses(read, write) for write in later.acts):
+            if read.mode != "write" and any(misses(read, write) for write in writes):
                 first_writers.setdefault((i, read.mode, read.name), j)
     events = events_in(section)
     reads, writes = events[::2], events[1::2]
