@@ -30,6 +30,8 @@
 - Files that use cgo come after a package's other files, as they do for the go command.
 - A goroutine or a deferred call counts as part of the step that starts it.
 - A read is early even if it got a value, so long as a later step writes another.
+- An initializer writes its variables last, so its own hidden read of one is early. Nothing else
+  within a step is put in order.
 - A step has one early read for each name, with the first write that this read misses. Variables of
   two packages with the same name count apart, though they're printed alike.
 - Steps that both only add to a value (`n++`, `append`) aren't early reads of each other, though

@@ -84,8 +84,8 @@ Proved:
   Ordering them fails only if no order would do.
 - **The timeline** has each package's variables in just the type checker's order, and then its
   `init` functions. It's printed that way, with each step's number, name and position.
-- **Early reads.** Each comes with a write to the same memory in a later step. A step that reads
-  something before such a write is reported, once for each name, unless both steps only add to it,
+- **Early reads.** Each comes with a write to the same memory in a later step, or at the end of the
+  reading initializer. A step that reads something before such a write is reported, once for each name, unless both steps only add to it,
   a `sync.Once` settles it, or shared code excuses it. The write is in the first step that the
   printed read misses. For that excuse, finding the calls that do a read or may make a write is
   only tested.

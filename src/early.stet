@@ -1,4 +1,4 @@
-// Finds values that are read before a later step writes them.
+// Finds values that are read before a later step writes them, or before their own initializer ends.
 import ./code { VariableId }
 import ./effects { Access, Effects, Route }
 import ./events { Event, happens, is_write }
@@ -92,7 +92,12 @@ fn first_miss(effects: [Effects], edit judge: Judge, read: Event, writes: [Event
     invariant every done in 0..at { not is_missed(effects, read, writes[done]) }
 
     if not misses(effects, read, write) { continue }
-    route = judge.unexcused_route(read.act, effects[write.step], write.act) else continue
+    route = if write.step == read.step {
+      effects[read.step].first_route(read.act)
+    } else {
+      judge.unexcused_route(read.act, effects[write.step], write.act) else continue
+    }
+
     return EarlyRead { read, route, write }
   }
 
@@ -100,7 +105,8 @@ fn first_miss(effects: [Effects], edit judge: Judge, read: Event, writes: [Event
 }
 
 fn misses(effects: [Effects], read: Event, write: Event) -> Bool {
-  read.step < write.step
+  (read.step < write.step
+      or (read.step == write.step and effects[read.step].final_writes.has(write.act)))
     and read.act.place.overlaps(write.act.place)
     and not effects[read.step].also_triggers(write.act)
     and not both_add(read, write)
@@ -142,15 +148,18 @@ spec fn names_first(effects: [Effects], found: EarlyRead) -> Bool {
 spec fn is_missed(effects: [Effects], read: Event, write: Event) -> Bool {
   is_before(effects, read, write)
     and not is_harmless(effects, read, write)
-    and not excuses.is_excused(effects[read.step], read.act, effects[write.step], write.act)
+    and (read.step == write.step
+      or not excuses.is_excused(effects[read.step], read.act, effects[write.step], write.act))
 }
 
-// The read is real, and so is the write, which is to the same memory and in a later step.
+// The read is real, and so is the write, which is to the same memory. It's in a later step, or it's
+// what the reading initializer ends with.
 spec fn is_before(effects: [Effects], read: Event, write: Event) -> Bool {
   happens(effects, read)
     and read.act.mode != :write
     and is_write(effects, write)
-    and read.step < write.step
+    and read.step <= write.step
+    and (read.step < write.step or effects[write.step].final_writes.has(write.act))
     and read.act.place.overlaps(write.act.place)
 }
 

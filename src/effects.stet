@@ -47,10 +47,11 @@ pub const own_frame = 0
 pub data Effects {
   accesses: Map<Act, Access>,
   frames_by_act: Map<Act, List<FrameId>>,  // whose keys have no guards
-  calls: List<Call>,                       // by FrameId
-  callees: Graph,                          // from each frame to all those that it may call
-  bodies: Set<BodyId>,                     // of the functions that the step runs
-  guards: Set<CellId> = Set(),             // each sync.Once that the step goes through
+  calls: List<Call>,  // by FrameId
+  callees: Graph,  // from each frame to all those that it may call
+  bodies: Set<BodyId>,  // of the functions that the step runs
+  guards: Set<CellId> = Set(),  // each sync.Once that the step goes through
+  final_writes: Set<Act> = Set(),  // of an initializer's variables, which follow all its other acts
 }
 
 // Returns all the frames that do an act, under its guards or under any others.
@@ -81,7 +82,7 @@ pub fn trace(code: Code, steps: [Step]) -> List<Effects> {
   var all = List<Effects>()
   for step in steps {
     (after, frames) = solver.run(code, take memory, step.routine.function, step.routine.site)
-    all.push(collect(code, after, frames))
+    all.push(collect(code, after, frames, step.routine.variables))
     memory = after
   }
 
@@ -89,9 +90,9 @@ pub fn trace(code: Code, steps: [Step]) -> List<Effects> {
 }
 
 // Leaves out the objects that no other step can reach.
-fn collect(code: Code, memory: Memory, frames: [Frame]) -> Effects {
+fn collect(code: Code, memory: Memory, frames: [Frame], initialized: [VariableId]) -> Effects {
   var accesses = Map<Act, Access>(), all_guards = Set<CellId>()
-  var frames_by_act = Map<Act, List<FrameId>>(), calls = List<Call>()
+  var frames_by_act = Map<Act, List<FrameId>>(), calls = List<Call>(), final_writes = Set<Act>()
   for id, frame in frames {
     onces = frame.guard.map(guard => memory.cells[guard].targets.keys().sorted()) else []
     all_guards.extend(onces.filter(once => memory.is_shared(once)))
@@ -120,6 +121,7 @@ fn collect(code: Code, memory: Memory, frames: [Frame]) -> Effects {
           guards: copy guards,
         }
 
+        if id == own_frame and mode == :write and initialized.has(target) { final_writes.add(act) }
         frames_by_act.get_or_insert(act.unguarded(), []).push(id)
         if accesses.has(act) { continue }
         accesses[act] = Access {
@@ -133,5 +135,5 @@ fn collect(code: Code, memory: Memory, frames: [Frame]) -> Effects {
 
   callees = Graph.of_lists(frames.map(frame => frame.callees.map(callee => Int(callee))))
   bodies = Set.of(calls.filter_map(call => call.body))
-  Effects { accesses, frames_by_act, calls, callees, bodies, guards: all_guards }
+  Effects { accesses, frames_by_act, calls, callees, bodies, guards: all_guards, final_writes }
 }

@@ -109,12 +109,14 @@ fn use_of(effects: Effects, act: Act, access: Access) -> Use {
   if effects.calls[access.frame].is_hidden { :hidden_read } else { :read }
 }
 
-// It goes without saying that an initializer writes its own variables.
+// It goes without saying that an initializer writes its own variables, and builds what they point
+// at.
 fn Explanation.variables_used(self, step: Size, use: Use) -> List<Text> {
+  own = @steps[step].routine.variables
   var names = Set<Text>()
   for act, access in @effects[step].accesses {
-    if use_of(@effects[step], act, access) == use
-        and not @steps[step].routine.variables.has(access.variable) {
+    is_obvious = own.has(access.variable) and not (act.mode == :read and own.has(act.place.object))
+    if use_of(@effects[step], act, access) == use and not is_obvious {
       names.add(@program.code.variables[access.variable])
     }
   }
