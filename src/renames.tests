@@ -62,6 +62,18 @@ test "files are listed only if their names matter" with scenarios {
   expect (pair_lines([case.first, case.second]) != ["  none"]) == case.is_listed
 }
 
+test "two files that give one sync.Once different work are listed" with scenarios {
+  expect pair_lines([
+    `import "sync"; var o sync.Once; var a int; func init() { o.Do(func() { a = 1 }) }`,
+    `func init() { o.Do(func() { a = 2 }) }`,
+  ])
+    == [
+      "  a.go and b.go: if a.go sorted just after b.go, these order-sensitive steps would swap",
+      "    step 1, func init (a.go:2), writes p.a at a.go:2, in func literal",
+      "    step 2, func init (b.go:2), writes p.a at b.go:2, in func literal",
+    ]
+}
+
 test "file names don't order two packages" with scenarios {
   outcome = explain([
     ("lib/lib.go", "package lib\nvar Level int\nfunc init() \{ Level = 2 }\n"),
