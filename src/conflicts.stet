@@ -24,14 +24,16 @@ pub spec fn is_between_peers(steps: [Step], conflict: Conflict) -> Bool {
     and a.kind == b.kind
 }
 
-// The event clashes with a write of another step, and no sync.Once settles it.
+// The event clashes with a write of another step, and no sync.Once settles it. One only does if
+// the write is made whichever of the two steps gets there first.
 pub spec fn is_sensitive(steps: [Step], effects: [Effects], event: Event, write: Event) -> Bool {
   happens(effects, event)
     and is_write(effects, write)
     and event.step != write.step
     and is_between_peers(steps, Conflict { earlier: event, later: write })
     and event.act.place.overlaps(write.act.place)
-    and not events.shares_once(effects, event, write)
+    and not (events.shares_once(effects, event, write)
+      and effects[event.step].once_writes.has(write.act.site))
 }
 
 // The conflict is between the same two steps, and has the event's variable.

@@ -51,6 +51,7 @@ pub data Effects {
   callees: Graph,  // from each frame to all those that it may call
   bodies: Set<BodyId>,  // of the functions that the step runs
   guards: Set<CellId> = Set(),  // each sync.Once that the step goes through
+  once_writes: Set<Site> = Set(),  // where it writes under one of those
   final_writes: Set<Act> = Set(),  // of an initializer's variables, which follow all its other acts
 }
 
@@ -93,6 +94,7 @@ pub fn trace(code: Code, steps: [Step]) -> List<Effects> {
 fn collect(code: Code, memory: Memory, frames: [Frame], initialized: [VariableId]) -> Effects {
   var accesses = Map<Act, Access>(), all_guards = Set<CellId>()
   var frames_by_act = Map<Act, List<FrameId>>(), calls = List<Call>(), final_writes = Set<Act>()
+  var once_writes = Set<Site>()
   for id, frame in frames {
     onces = frame.guard.map(guard => memory.cells[guard].targets.keys().sorted()) else []
     all_guards.extend(onces.filter(once => memory.is_shared(once)))
@@ -122,6 +124,7 @@ fn collect(code: Code, memory: Memory, frames: [Frame], initialized: [VariableId
         }
 
         if id == own_frame and mode == :write and initialized.has(target) { final_writes.add(act) }
+        if mode != :read and not guards.is_empty() { once_writes.add(act.site) }
         frames_by_act.get_or_insert(act.unguarded(), []).push(id)
         if accesses.has(act) { continue }
         accesses[act] = Access {
@@ -135,5 +138,14 @@ fn collect(code: Code, memory: Memory, frames: [Frame], initialized: [VariableId
 
   callees = Graph.of_lists(frames.map(frame => frame.callees.map(callee => Int(callee))))
   bodies = Set.of(calls.filter_map(call => call.body))
-  Effects { accesses, frames_by_act, calls, callees, bodies, guards: all_guards, final_writes }
+  Effects {
+    accesses,
+    frames_by_act,
+    calls,
+    callees,
+    bodies,
+    guards: all_guards,
+    once_writes,
+    final_writes,
+  }
 }
