@@ -39,8 +39,9 @@
 - Appending to a slice that was shortened, as by `s[:0]`, writes the longer one's elements.
 - A read that the later step doesn't make too is never excused as shared code, even in a callback.
 - The instances of a generic function count as one function that both steps call.
-- What a `sync.Once` writes isn't held against a step that goes through the same Once. It
-  doesn't count as a write that the calls around the Once may make.
+- A step that goes through a `sync.Once` doesn't read what that Once writes too early. Such a write
+  doesn't count as one that the calls around the Once may make. It leaves two steps order-sensitive
+  unless both would make it, on the same line.
 - Only one file is renamed at a time. Two order-sensitive steps are listed under one rename that
   would swap them, which may be of files that they only wait for.
 - Under one rename, each variable is shown once, however many steps use it.

@@ -137,7 +137,8 @@ fn are_peers(a: Step, b: Step) -> Bool { a.package == b.package and a.kind == b.
 fn clash(effects: [Effects], event: Event, write: Event) -> Bool {
   event.step != write.step
     and event.act.place.overlaps(write.act.place)
-    and not effects[event.step].also_triggers(write.act)
+    and not (effects[event.step].also_triggers(write.act)
+      and effects[event.step].once_writes.has(write.act.site))
 }
 
 spec fn are_filed(steps: [Step], effects: [Effects], conflicts: Map<Key, Conflict>) -> Bool {
