@@ -191,3 +191,13 @@ test "a rename is found just when the type checker would swap two variables" (al
     }
   }
 }
+
+test "no pair is kept for steps that one file holds in order" {
+  line = each(`var _ = add()`, `func init() { add() }`)
+  text = "package p\nvar n int; func add() int \{ n++; return 0 }\n" + "{line}\n".repeat(100)
+  file = golang.SourceFile { name: "a.go", contents: copy text.bytes }
+  source = golang.Source { path: "p", origin: :own, files: [file], imports: Map() }
+  program = golang.Golang.analyze([source])
+  steps = timeline.steps(program.packages)
+  expect conflicts.among_peers(steps, effects.trace(program.code, steps)).size == 0
+}
