@@ -2,6 +2,7 @@
 import ./code { VariableId }
 import ./effects { Effects }
 import ./events { Event, happens, is_write }
+import ./program { Declaration }
 import ./timeline { Step }
 
 // Two steps are order-sensitive, since one may write something that the other reads or writes.
@@ -52,17 +53,52 @@ spec fn variable_of(effects: [Effects], event: Event) -> VariableId? {
   (try (try effects.get(event.step)).accesses.get(event.act)).variable
 }
 
+// One file holds these peers in order, whatever its name. A file may have thousands that all add to
+// one registry, and their pairs would fill the memory.
+pub fn are_pinned(declarations: [Declaration], earlier: Step, later: Step) -> Bool {
+  if earlier.kind == :init_function { return earlier.routine.site.file == later.routine.site.file }
+  earlier.routine.variables.first() is some(a)
+    and later.routine.variables.first() is some(b)
+    and declarations.get(a) is some(first)
+    and declarations.get(b) is some(second)
+    and first.file == second.file
+    and a < b
+    and first.needs.all(need => second.needs.has(need))
+}
+
+// The steps are order-sensitive, and not pinned.
+pub spec fn is_open(
+  declarations: [Declaration],
+  steps: [Step],
+  effects: [Effects],
+  event: Event,
+  write: Event,
+) -> Bool {
+  is_sensitive(steps, effects, event, write)
+    and not are_pinned(
+      declarations,
+      steps[min(event.step, write.step)],
+      steps[max(event.step, write.step)],
+    )
+}
+
 // The earlier step, the later one and the variable.
 type Key = (Size, Size, VariableId)
 
-// Returns one conflict for each variable and pair of peers.
-pub fn among_peers(steps: [Step], effects: [Effects]) -> List<Conflict> {
+// Returns one conflict for each variable and pair of peers that aren't pinned.
+pub fn among_peers(
+  declarations: [Declaration],
+  steps: [Step],
+  effects: [Effects],
+) -> List<Conflict> {
   claim every conflict in result {
-    is_truthful(effects, conflict) and is_between_peers(steps, conflict)
+    is_truthful(effects, conflict)
+      and is_between_peers(steps, conflict)
+      and not are_pinned(declarations, steps[conflict.earlier.step], steps[conflict.later.step])
   }
 
   claim every event: Event, write: Event {
-    if is_sensitive(steps, effects, event, write) {
+    if is_open(declarations, steps, effects, event, write) {
       any conflict in result { stands_for(effects, conflict, event, write) }
     }
   }
@@ -70,21 +106,29 @@ pub fn among_peers(steps: [Step], effects: [Effects]) -> List<Conflict> {
   writes_by_object = events.writes_by_object(effects)
   var conflicts = Map<Key, Conflict>()
   for step, of_step in effects {
-    invariant are_filed(steps, effects, conflicts)
+    invariant are_filed(declarations, steps, effects, conflicts)
     invariant every event: Event {
-      if event.step < step { is_covered(steps, effects, conflicts, event) }
+      if event.step < step { is_covered(declarations, steps, effects, conflicts, event) }
     }
 
     for act, access in of_step.accesses {
-      invariant are_filed(steps, effects, conflicts)
+      invariant are_filed(declarations, steps, effects, conflicts)
       invariant every event: Event {
         if event.step < step or (event.step == step and not _rest.has(event.act)) {
-          is_covered(steps, effects, conflicts, event)
+          is_covered(declarations, steps, effects, conflicts, event)
         }
       }
 
       writes = writes_by_object.get(act.place.object) else continue
-      add_clashes(edit conflicts, steps, effects, Event { step, act }, access.variable, writes)
+      add_clashes(
+        edit conflicts,
+        declarations,
+        steps,
+        effects,
+        Event { step, act },
+        access.variable,
+        writes,
+      )
     }
   }
 
@@ -93,6 +137,7 @@ pub fn among_peers(steps: [Step], effects: [Effects]) -> List<Conflict> {
 
 fn add_clashes(
   edit conflicts: Map<Key, Conflict>,
+  declarations: [Declaration],
   steps: [Step],
   effects: [Effects],
   event: Event,
@@ -102,18 +147,19 @@ fn add_clashes(
   proved require happens(effects, event) and variable_of(effects, event) == variable
   proved require every write in writes { is_write(effects, write) }
   proved require every write: Event {
-    if is_sensitive(steps, effects, event, write) { writes.has(write) }
+    if is_open(declarations, steps, effects, event, write) { writes.has(write) }
   }
 
-  proved require are_filed(steps, effects, conflicts)
-  claim are_filed(steps, effects, conflicts) and is_covered(steps, effects, conflicts, event)
+  proved require are_filed(declarations, steps, effects, conflicts)
+  claim are_filed(declarations, steps, effects, conflicts)
+    and is_covered(declarations, steps, effects, conflicts, event)
   claim every key, _ in old conflicts { conflicts.has(key) }
 
   for at, write in writes {
-    invariant are_filed(steps, effects, conflicts)
+    invariant are_filed(declarations, steps, effects, conflicts)
     invariant every key, _ in old conflicts { conflicts.has(key) }
     invariant every done in writes[..at] {
-      if is_sensitive(steps, effects, event, done) {
+      if is_open(declarations, steps, effects, event, done) {
         conflicts.has((min(event.step, done.step), max(event.step, done.step), variable))
       }
     }
@@ -141,24 +187,31 @@ fn clash(effects: [Effects], event: Event, write: Event) -> Bool {
       and effects[event.step].once_writes.has(write.act.site))
 }
 
-spec fn are_filed(steps: [Step], effects: [Effects], conflicts: Map<Key, Conflict>) -> Bool {
+spec fn are_filed(
+  declarations: [Declaration],
+  steps: [Step],
+  effects: [Effects],
+  conflicts: Map<Key, Conflict>,
+) -> Bool {
   every key, conflict in conflicts {
     is_truthful(effects, conflict)
       and is_between_peers(steps, conflict)
       and conflict.earlier.step == key.0
       and conflict.later.step == key.1
+      and not are_pinned(declarations, steps[key.0], steps[key.1])
       and has_variable(effects, conflict, key.2)
   }
 }
 
 spec fn is_covered(
+  declarations: [Declaration],
   steps: [Step],
   effects: [Effects],
   conflicts: Map<Key, Conflict>,
   event: Event,
 ) -> Bool {
   every write: Event {
-    if is_sensitive(steps, effects, event, write) {
+    if is_open(declarations, steps, effects, event, write) {
       variable_of(effects, event) is some(variable)
         and conflicts.has((min(event.step, write.step), max(event.step, write.step), variable))
     }

@@ -17,7 +17,7 @@ pub fn file_pairs(program: Program, steps: [Step], effects: [Effects]) -> List<F
   claim are_right(program, steps, effects, result)
 
   var pairs = List<FilePair>()
-  all = conflicts.among_peers(steps, effects)
+  all = conflicts.among_peers(program.declarations, steps, effects)
   for at, conflict in all {
     invariant every done in all[..at] {
       is_fixed(program, steps[done.earlier.step], steps[done.later.step])
@@ -27,6 +27,14 @@ pub fn file_pairs(program: Program, steps: [Step], effects: [Effects]) -> List<F
     rename = swap_by_rename(program, steps[conflict.earlier.step], steps[conflict.later.step])
       else continue
     pairs.push(FilePair { rename, conflict })
+  }
+
+  prove every earlier: Step, later: Step {
+    if conflicts.are_pinned(program.declarations, earlier, later) {
+      is_fixed(program, earlier, later)
+    }
+  } by {
+    pinned_is_fixed(program, earlier, later)
   }
 
   pairs

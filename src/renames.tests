@@ -199,5 +199,6 @@ test "no pair is kept for steps that one file holds in order" {
   source = golang.Source { path: "p", origin: :own, files: [file], imports: Map() }
   program = golang.Golang.analyze([source])
   steps = timeline.steps(program.packages)
-  expect conflicts.among_peers(steps, effects.trace(program.code, steps)).size == 0
+  expect conflicts.among_peers(program.declarations, steps, effects.trace(program.code, steps)).size
+    == 0
 }
