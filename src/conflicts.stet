@@ -169,7 +169,7 @@ fn add_clashes(
     }
 
     key = (min(event.step, write.step), max(event.step, write.step), variable)
-    if conflicts.has(key) { continue }
+    if are_pinned(declarations, steps[key.0], steps[key.1]) or conflicts.has(key) { continue }
     conflicts[key] = if event.step < write.step {
       Conflict { earlier: event, later: write }
     } else {
