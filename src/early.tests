@@ -59,6 +59,14 @@ test "an initializer's hidden read of its own variable is early" with scenarios 
   expect outcome.stdout.contains("reads, behind an interface call, p.config\n")
 }
 
+test "a receive that doesn't wait misses a later send" with scenarios {
+  expect early_lines([
+    `var c = make(chan int, 1); var x int`,
+    `func init() { select { case x = <-c: default: } }`,
+    `func init() { c <- 1 }`,
+  ])[0] == "  p.c[…]"
+}
+
 const register = `var m = map[int]int{}; func add(k int) { if m[k] == 0 { m[k] = 1 } }`
 
 table Case        | code: List<Text>                                   | is_early: Bool {

@@ -74,6 +74,11 @@ test "two files that give one sync.Once different work are listed" with scenario
     ]
 }
 
+test "two files that each drain one channel are listed" with scenarios {
+  drain = `func init() { for n := range c { println(n) } }`
+  expect pair_lines(["var c = make(chan int, 1); {drain}", drain]) != ["  none"]
+}
+
 test "file names don't order two packages" with scenarios {
   outcome = explain([
     ("lib/lib.go", "package lib\nvar Level int\nfunc init() \{ Level = 2 }\n"),
