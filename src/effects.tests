@@ -77,6 +77,24 @@ test "bounds, keys, ranges and the heads of switches are looked at" {
   expect in_init(lists, `clear(s); close(c)`) == "read c, read s, write c[…], write s[…]"
 }
 
+table Receive    | code: Str                                   | is_copy: Bool {
+  assigned       | `n := <-c; _ = n`                           | true
+  with_ok        | `_, ok := <-c; _ = ok`                      | true
+  declared       | `var n = <-c; _ = n`                        | true
+  argument       | `println(<-c)`                              | true
+  selected       | `select { case n := <-c: _ = n; default: }` | true
+  ranged         | `for n := range c { _ = n }`                | true
+  dropped        | `<-c`                                       | false
+  in_parentheses | `(<-c)`                                     | false
+  select_dropped | `select { case <-c: default: }`             | false
+}
+
+test "every receive changes its channel, and reads it unless the value is dropped" {
+  receive = each(Receive.all)
+  expect in_init(`var c = make(chan int)`, receive.code)
+    == if receive.is_copy { "read c, read c[…], update c[…]" } else { "read c, update c[…]" }
+}
+
 test "each variable of an initializer gets its own value" {
   expect last_step(
     `var a, b int; func two() (x, y *int) { return &a, &b }; var q, r = two(); var _ = *r`
