@@ -36,6 +36,7 @@
   two packages with the same name count apart, though they're printed alike.
 - Steps that both only add to a value (`n++`, `append`) aren't early reads of each other, though
   they're order-sensitive. An addition that's later overwritten is one.
+- Sending and receiving count as adding to a channel. A receive reads it too, unless it stands alone.
 - Appending to a slice that was shortened, as by `s[:0]`, writes the longer one's elements.
 - A read that the later step doesn't make too is never excused as shared code, even in a callback.
 - The instances of a generic function count as one function that both steps call.

@@ -58,7 +58,7 @@ test "every kind of statement is looked at" {
   expect in_init(
     `var c = make(chan *int); var a int`,
     `select { case c <- &a: case q := <-c: *q = 1 }`,
-  ) == "read c, update c[…], write a"
+  ) == "read c, read c[…], update c[…], write a"
   expect in_init(`var a, b int; var m = map[*int]*int{&a: &b}`, `for k, v := range m { *k = *v }`)
     == "read b, read m, read m[…], write a"
 }
@@ -70,7 +70,7 @@ test "bounds, keys, ranges and the heads of switches are looked at" {
   expect in_init(lists, `_ = [1]int(s)`) == "read *s, read s"
   expect in_init(lists, `for _, n := range s { _ = n }`) == "read s, read s[…]"
   expect in_init(lists, `for i := range s { _ = i }`) == "read s"
-  expect in_init(lists, `for range c {}`) == "read c, read c[…]"
+  expect in_init(lists, `for range c {}`) == "read c, read c[…], update c[…]"
   expect in_init(lists + `; func init() { m[&a] = 1 }`, `for k := range m { *k = 1 }`)
     == "read m, read m[…], write a"
   expect in_init(lists, `switch _ = a; x.(type) {}`) == "read a, read x"

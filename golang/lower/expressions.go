@@ -71,9 +71,7 @@ func (b *builder) value(e ast.Expr) operand {
 		}
 		x := b.value(e.X)
 		if e.Op == token.ARROW {
-			queue := b.elements(x)
-			b.touch(queue.register, Update, e.Pos())
-			return b.load(queue)
+			return b.read(b.receive(x, e.Pos()), e.Pos())
 		}
 	case *ast.SliceExpr:
 		for _, bound := range []ast.Expr{e.Low, e.High, e.Max} {
@@ -84,6 +82,13 @@ func (b *builder) value(e ast.Expr) operand {
 		return b.reslice(e, t)
 	}
 	return operand{empty, t}
+}
+
+// receive takes an item from a channel, and returns its place without reading it.
+func (b *builder) receive(channel operand, pos token.Pos) operand {
+	queue := b.elements(channel)
+	b.touch(queue.register, Update, pos)
+	return queue
 }
 
 // reslice notes when a slice may stop short of elements that a longer one still has.

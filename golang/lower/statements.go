@@ -32,6 +32,12 @@ func (b *builder) statement(node ast.Node) bool {
 	switch s := node.(type) {
 	case ast.Expr:
 		b.value(s)
+	case *ast.ExprStmt:
+		dropped, isReceive := ast.Unparen(s.X).(*ast.UnaryExpr)
+		if !isReceive {
+			return true
+		}
+		b.receive(b.value(dropped.X), dropped.Pos()) // It copies nothing, as when it frees a semaphore.
 	case *ast.TypeSpec:
 	case *ast.ValueSpec:
 		values := b.values(s.Values...)
@@ -97,7 +103,7 @@ func (b *builder) rangeItems(s *ast.RangeStmt) []operand {
 	case *types.Signature:
 		return b.yielded(container, s.Pos())
 	case *types.Chan:
-		return []operand{b.read(items, s.Pos())}
+		return []operand{b.read(b.receive(container, s.Pos()), s.Pos())}
 	}
 	index := operand{empty, types.Typ[types.Int]}
 	if s.Value == nil {
