@@ -240,3 +240,8 @@ test "a generic function is followed for its type arguments" {
     `f(A{})`,
   ) == "read a"
 }
+
+test "a pointer is followed through a generic function's own function type" {
+  apply = `var a int; func apply[T any](f func(T), x T) { type F func(T); F(f)(x) }`
+  expect in_init(apply, `apply(func(q *int) { _ = *q }, &a)`) == "read a"
+}
