@@ -245,3 +245,25 @@ test "a pointer is followed through a generic function's own function type" {
   apply = `var a int; func apply[T any](f func(T), x T) { type F func(T); F(f)(x) }`
   expect in_init(apply, `apply(func(q *int) { _ = *q }, &a)`) == "read a"
 }
+
+// Each passes x through a type that's declared in the generic function, and returns it.
+table LocalType | body: Str {
+  field         | `type L struct{ v T }; return L{x}.v`
+  pointer       | `type L *T; return *L(&x)`
+  slice         | `type L []T; return append(L{}, x)[0]`
+  array         | `type L [1]T; return L{x}[0]`
+  entry         | `type L map[int]T; return L{0: x}[0]`
+  key           | `type L map[T]int; m := L{}; m[x] = 1; for k := range m { return k }; return nil`
+  literal_key   | `type L map[T]int; var k any; for k = range (L{x: 1}) {}; return k`
+  channel       | `type L chan T; c := make(L, 1); c <- x; return <-c`
+  parameter     | `type L func(T) any; return L(func(y T) any { return y })(x)`
+  variadic      | `type L func(...T) any; return L(func(y ...T) any { return y[0] })(x)`
+  returned      | `type L func() T; return L(func() T { return x })()`
+  iterator      | `type L func(func(T) bool); var k any; for k = range L(func(f func(T) bool) { f(x) }) {}; return k`
+}
+
+test "every kind of type that a generic function declares keeps its pointers" {
+  local = each(LocalType.all)
+  pass = "var a int; func pass[T comparable](x T) any \{ {local.body} }"
+  expect in_init(pass, `_ = *pass(&a).(*int)`) == "read a"
+}
