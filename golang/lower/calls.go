@@ -21,7 +21,7 @@ func (b *builder) call(e *ast.CallExpr) []operand {
 		return []operand{b.builtin(e)}
 	}
 	target, values := b.callee(e.Fun), b.values(e.Args...)
-	signature, ok := b.typeOf(e.Fun).Underlying().(*types.Signature)
+	signature, ok := b.bound.underlying(b.typeOf(e.Fun)).(*types.Signature)
 	if !ok {
 		return nil // It's a function in C.
 	}

@@ -179,7 +179,7 @@ func (p *Program) capturedPart(variable *types.Var) int {
 
 // yielded calls an iterator function, and returns the values that it passes to yield.
 func (b *builder) yielded(iterator operand, pos token.Pos) (items []operand) {
-	yield := iterator.typ.Underlying().(*types.Signature).Params().At(0).Type().Underlying().(*types.Signature)
+	yield := b.bound.underlying(iterator.typ).(*types.Signature).Params().At(0).Type().Underlying().(*types.Signature)
 	box := b.closure(b.helper(yield, func(b *builder, box Register, arguments []operand) []operand {
 		for i, argument := range arguments {
 			b.storePart(box, b.partID(i, ""), argument.register)

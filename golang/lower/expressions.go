@@ -122,7 +122,7 @@ func (b *builder) address(e ast.Expr) operand {
 	case *ast.IndexExpr:
 		container := b.container(e.X)
 		key := b.value(e.Index)
-		if table, ok := container.typ.Underlying().(*types.Map); ok {
+		if table, ok := b.bound.underlying(container.typ).(*types.Map); ok {
 			b.storePart(container.register, keyPart, b.convert(key, table.Key(), e.Pos()).register)
 		}
 		return b.elements(container)

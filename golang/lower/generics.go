@@ -94,6 +94,9 @@ func (bound bindings) apply(t types.Type) types.Type {
 	return t
 }
 
+// underlying replaces the type parameters inside a type that a generic function declares, too.
+func (bound bindings) underlying(t types.Type) types.Type { return bound.apply(t.Underlying()) }
+
 func (bound bindings) applyToTuple(tuple *types.Tuple) *types.Tuple {
 	var applied []*types.Var
 	for i := range tuple.Len() {

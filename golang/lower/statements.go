@@ -96,7 +96,7 @@ func (b *builder) assignment(s *ast.AssignStmt) {
 func (b *builder) rangeItems(s *ast.RangeStmt) []operand {
 	container := b.container(s.X)
 	items := b.elements(container)
-	switch t := container.typ.Underlying().(type) {
+	switch t := b.bound.underlying(container.typ).(type) {
 	case *types.Map:
 		key := b.load(operand{b.part(container.register, keyPart), t.Key()})
 		return []operand{key, b.read(items, s.Pos())}
