@@ -120,3 +120,8 @@ test "a replacement outside the module has to be vendored" with scenarios {
   ])
   expect variables(vendored.stdout) == ["a"]
 }
+
+test "tags may have spaces between them, as for the go command" with scenarios {
+  files = [("a.go", "package p\n"), ("pro.go", "//go:build pro\n\npackage p\nvar pro = 1\n")]
+  expect variables(explain(files, "--tags 'x pro' app").stdout) == ["pro"]
+}
