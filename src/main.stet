@@ -14,7 +14,7 @@ import ./timeline
 data Options {
   module: cli.File,
   package: Text = ".",
-  tags: Text = "",  // build tags, with commas between them
+  tags: Text = "",  // build tags, with commas or spaces between them
 }
 
 Options is cli.Cli {
@@ -56,7 +56,7 @@ fn run(options: Options) -> u8 {
       else settings.path("HOME/go/pkg/mod"),
   }
 
-  tags: List<Text> = options.tags.split(',').map(tag => "{tag}")
+  tags: List<Text> = options.tags.replace(",", " ").words().map(tag => "{tag}")
   program = Golang.analyze(timeline.package_order(sources.load(folders, options.package, tags)))
   explanation = report.explain(program)
   io.write_stdout(explanation.text())
