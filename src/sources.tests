@@ -125,3 +125,13 @@ test "tags may have spaces between them, as for the go command" with scenarios {
   files = [("a.go", "package p\n"), ("pro.go", "//go:build pro\n\npackage p\nvar pro = 1\n")]
   expect variables(explain(files, "--tags 'x pro' app").stdout) == ["pro"]
 }
+
+test "a module named database can import database/sql" with scenarios {
+  outcome = explain([
+    ("go.mod", "module database\n"),
+    ("a.go", importing("database/sql")),
+    ("/goroot/src/database/sql/lib.go", library),
+  ])
+
+  expect outcome.stderr == "" and variables(outcome.stdout) == ["a"]
+}
