@@ -135,3 +135,17 @@ test "a module named database can import database/sql" with scenarios {
 
   expect outcome.stderr == "" and variables(outcome.stdout) == ["a"]
 }
+
+test "a path that could be the module's or Go's belongs to whichever has Go files" with scenarios {
+  (module, own_folder) = each(("net", "http/cgi"), ("net/http", "cgi"))
+  is_own = each(false, true)
+  (own, standard) = if is_own { ("lib.go", "notes.txt") } else { ("notes.txt", "lib.go") }
+  outcome = explain([
+    ("go.mod", "module {module}\n"),
+    ("a.go", importing("net/http/cgi")),
+    ("{own_folder}/{own}", library),
+    ("/goroot/src/net/http/cgi/{standard}", library),
+  ])
+
+  expect variables(outcome.stdout).join(" ") == if is_own { "Value a" } else { "a" }
+}
