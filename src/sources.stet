@@ -35,7 +35,7 @@ pub fn load(folders: Folders, entry: Str, tags: [Text]) -> List<Source> {
 
     var imports = Map<Text, Text>()
     for written in selection.imports {
-      imported = locate(go_mod, is_vendored, written, location.origin)
+      imported = locate(folders, go_mod, is_vendored, written, location.origin)
       imports[written] = imported.path
       waiting.push(imported)
     }
@@ -52,7 +52,13 @@ fn entry_location(go_mod: GoMod, entry: Str) -> Location {
   Location { path, origin: :own, folder }
 }
 
-fn locate(go_mod: GoMod, is_vendored: Bool, path: Str, importer: Origin) -> Location {
+fn locate(
+  folders: Folders,
+  go_mod: GoMod,
+  is_vendored: Bool,
+  path: Str,
+  importer: Origin,
+) -> Location {
   if importer == :standard {
     // The standard library has its own copies of the modules that it uses.
     folder = if is_standard(path) { "{path}" } else { "vendor/{path}" }
@@ -63,6 +69,13 @@ fn locate(go_mod: GoMod, is_vendored: Bool, path: Str, importer: Origin) -> Loca
   provider = go_mod.provider(path)
   if gomod.folder_in(go_mod.module, path) is some(folder)
       and not (provider is some((longer, _)) and longer.module.size > go_mod.module.size) {
+    // A module named database doesn't hide database/sql.
+    if is_standard(path)
+        and not has_go_files(folders.module, folder)
+        and has_go_files(folders.standard, path) {
+      return Location { path, origin: :standard, folder: path }
+    }
+
     return Location { path, origin: :own, folder }
   }
 
@@ -123,6 +136,15 @@ fn read_go_files(folders: Folders, location: Location) -> List<SourceFile> {
   }
 
   files
+}
+
+fn has_go_files(top: Path, below: Str) -> Bool {
+  folder = if below.is_empty() { top } else { top.inside(below) else return false }
+  names = io.list_names(folder) catch io.Error { reason: :missing | :not_folder, .. } {
+    return false
+  }
+
+  names.any(name => is_go_file(name))
 }
 
 fn is_go_file(name: Str) -> Bool {
