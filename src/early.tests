@@ -67,6 +67,20 @@ test "a receive that doesn't wait misses a later send" with scenarios {
   ])[0] == "  p.c[…]"
 }
 
+test "a decoder calls a field's UnmarshalText, which reads too early" with scenarios {
+  code = `
+    package p
+    import "encoding/json"
+    var config = func() (c struct{ Level Level }) { json.Unmarshal(nil, &c); return }()
+    var levels = map[string]Level{"high": 5}
+    type Level int
+    func (l *Level) UnmarshalText(b []byte) error { *l = levels[string(b)]; return nil }
+    `
+
+  stub = ("/goroot/src/encoding/json/json.go", `package json; func Unmarshal([]byte, any) {}`)
+  expect section(explain([("a.go", code), stub]).stdout, "Early reads")[0] == "  p.levels"
+}
+
 const register = `var m = map[int]int{}; func add(k int) { if m[k] == 0 { m[k] = 1 } }`
 
 table Case        | code: List<Text>                                   | is_early: Bool {
