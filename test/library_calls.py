@@ -27,7 +27,7 @@ HOLDERS = [
     ("struct{ X Level }", "{}", '{"X": "a"}'),
     ("struct{ x Level }", "{}", '{"x": "a"}'),
     ("struct{ X *Level }", "{new(Level)}", '{"X": "a"}'),
-    ("struct{ X any }", "{&[]Level{0}}", '{"X": ["a"]}'),
+    ("struct{ X any }", "{new(Level)}", '{"X": "a"}'),
     ("[]struct{ X [1]Level }", "{{}}", '[{"X": ["a"]}]'),
 ]
 
@@ -37,6 +37,9 @@ PROBES = [statement for type_, value, text in HOLDERS for statement in [
     f"json.Marshal({type_}{value})",
     f"v := {type_}{value}; json.Unmarshal([]byte(`{text}`), &v)",
 ]] + [
+    "fmt.Sprint(struct{ X any }{[]Level{0}})",
+    "json.Marshal(struct{ X any }{&[]Level{0}})",
+    'json.Unmarshal([]byte(`{"X": ["a"]}`), &struct{ X any }{&[]Level{0}})',
     "xml.Unmarshal([]byte(`<a><X/></a>`), &struct{ X Tag }{})",
     "slices.Contains([]Level{0}, 0)",
     "reflect.TypeOf([]Level{0})",

@@ -17,7 +17,28 @@ const (
 	changes  treatment = "changes"  // It updates.
 	replaces treatment = "replaces" // It writes, and may add new objects, as a decoder does.
 	creates  treatment = "creates"  // It only adds new objects, as for a result.
+
+	// What a library does with a value of any type. These call the soughtMethods of each part too.
+	encodes treatment = "encodes" // It looks.
+	decodes treatment = "decodes" // It replaces.
 )
+
+// The methods that fmt, encoding/json and the like look for.
+var soughtMethods = map[treatment]*regexp.Regexp{
+	encodes: matching(`String|Error|Format|GoString|LogValue|GobEncode|Marshal\w+`),
+	decodes: matching(`GobDecode|Unmarshal\w+`),
+}
+
+// plain returns the treatment that does the same, but calls no methods.
+func (how treatment) plain() treatment {
+	switch how {
+	case encodes:
+		return looks
+	case decodes:
+		return replaces
+	}
+	return how
+}
 
 // A habit has the treatment of a receiver, of the first argument, and of the other arguments.
 // Unless it leaves an argument, it calls that function, or that interface's methods.

@@ -128,14 +128,17 @@ func (b *builder) useArgument(argument operand, how treatment, pool Register, po
 
 // treat applies a treatment to all that the value in a place points at.
 func (b *builder) treat(place operand, how treatment, pos token.Pos) {
-	if how == leaves || !hasPointers(place.typ) {
+	if !how.concerns(place.typ) {
 		return
 	}
+	b.callSoughtMethods(place, how, pos)
 	switch t := place.typ.Underlying().(type) {
 	case *types.Struct:
 		for i := range t.NumFields() {
-			if field := t.Field(i); field.Exported() || b.isOwn[field.Pkg()] {
+			if field := t.Field(i); field.Exported() || field.Embedded() && b.isOwn[field.Pkg()] {
 				b.treat(b.fields(place, []int{i}, pos), how, pos)
+			} else if b.isOwn[field.Pkg()] {
+				b.treat(b.fields(place, []int{i}, pos), how.plain(), pos)
 			}
 		}
 	case *types.Array:
@@ -145,19 +148,41 @@ func (b *builder) treat(place operand, how treatment, pos token.Pos) {
 			b.emit(Call{Method: how.method(), Arguments: []Register{b.load(place).register}, Site: b.optionalSite(pos)})
 		}
 	case *types.Pointer, *types.Slice, *types.Map:
-		if how == creates || how == replaces {
+		if how == creates || how.plain() == replaces {
 			b.store(place.register, b.allocate())
 		}
 		target := b.elements(b.load(place))
 		if pointer, ok := t.(*types.Pointer); ok {
 			target = operand{b.load(place).register, pointer.Elem()}
 		}
-		if mode, ok := modes[how]; ok {
+		if mode, ok := modes[how.plain()]; ok {
 			b.touch(target.register, mode, pos)
 		}
+		if table, ok := t.(*types.Map); ok {
+			b.callSoughtMethods(operand{b.part(b.load(place).register, keyPart), table.Key()}, how, pos)
+		}
 		// To sort or grow a collection leaves what its items point at alone.
-		if hasPointers(target.typ) && !(how == changes && isCollection(t)) {
+		if how.concerns(target.typ) && !(how == changes && isCollection(t)) {
 			b.emit(Call{Function: b.treaterID(target.typ, how), Arguments: []Register{target.register}, Site: b.optionalSite(pos)})
+		}
+	}
+}
+
+func (how treatment) concerns(t types.Type) bool {
+	return how != leaves && (hasPointers(t) || soughtMethods[how] != nil)
+}
+
+func (b *builder) callSoughtMethods(place operand, how treatment, pos token.Pos) {
+	sought, ok := soughtMethods[how]
+	if !ok {
+		return
+	}
+	methods := types.NewMethodSet(types.NewPointer(place.typ))
+	for i := range methods.Len() {
+		method := methods.At(i).Obj().(*types.Func)
+		if sought.MatchString(method.Name()) && b.declarations[method.Origin()].body != nil {
+			arguments := make([]operand, method.Signature().Params().Len())
+			b.invoke(b.method(place, method, pos), arguments, method.Signature().Results(), pos)
 		}
 	}
 }
@@ -185,30 +210,12 @@ func (p *Program) treaterID(t types.Type, how treatment) int {
 }
 
 // method names a box's method that applies the treatment. No method in Go has a space in its name.
-func (how treatment) method() string { return "library " + string(how) }
-
-// The methods that fmt, encoding/json and the like look for in a value of any type.
-var soughtMethods = []struct {
-	how   treatment
-	names []string
-}{
-	{looks, []string{"String", "Error", "Format", "GoString", "LogValue", "MarshalJSON", "MarshalText"}},
-	{changes, nil},
-	{replaces, []string{"UnmarshalJSON", "UnmarshalText"}},
-}
+func (how treatment) method() string { return "library " + string(how.plain()) }
 
 func (p *Program) addTreatments(table map[string]int, t types.Type) {
-	for _, sought := range soughtMethods {
-		table[sought.how.method()] = p.helper(noArguments, func(b *builder, box Register, _ []operand) []operand {
-			place := b.spill(b.load(b.contents(box, t)))
-			b.treat(place, sought.how, token.NoPos)
-			for _, name := range sought.names {
-				found, _, _ := types.LookupFieldOrMethod(t, false, nil, name)
-				if method, ok := found.(*types.Func); ok && b.isOwn[method.Pkg()] {
-					arguments := make([]operand, method.Signature().Params().Len())
-					b.invoke(b.method(place, method, token.NoPos), arguments, method.Signature().Results(), token.NoPos)
-				}
-			}
+	for _, how := range []treatment{encodes, changes, decodes} {
+		table[how.method()] = p.helper(noArguments, func(b *builder, box Register, _ []operand) []operand {
+			b.treat(b.spill(b.load(b.contents(box, t))), how, token.NoPos)
 			return nil
 		})
 	}
