@@ -81,6 +81,26 @@ test "a decoder calls a field's UnmarshalText, which reads too early" with scena
   expect section(explain([("a.go", code), stub]).stdout, "Early reads")[0] == "  p.levels"
 }
 
+const stub_slog: (Str, Str) = (
+  "/goroot/src/log/slog/slog.go",
+  `package slog; type LevelVar struct{}; func (*LevelVar) Level() int; func (*LevelVar) Set(int)`,
+)
+
+const stub_big: (Str, Str) = (
+  "/goroot/src/math/big/big.go",
+  `package big; type Int struct{}; func (*Int) Int64() int64; func (*Int) SetInt64(int64) *Int`,
+)
+
+test "a library's getter misses a later call of its setter" with scenarios {
+  code = each(
+    `import "log/slog"; var v slog.LevelVar; var copied = v.Level(); func init() { v.Set(4) }`,
+    `import "math/big"; var v big.Int; var copied = v.Int64(); func init() { v.SetInt64(4) }`,
+  )
+
+  outcome = explain([("a.go", "package p; {code}"), stub_slog, stub_big])
+  expect section(outcome.stdout, "Early reads")[0] == "  p.v"
+}
+
 const register = `var m = map[int]int{}; func add(k int) { if m[k] == 0 { m[k] = 1 } }`
 
 table Case        | code: List<Text>                                   | is_early: Bool {
