@@ -7,7 +7,9 @@ import sys
 from pathlib import Path
 
 HEADER = """package main
-import ("encoding/json"; "encoding/xml"; "fmt"; "reflect"; "slices")
+import ("bytes"; "encoding/binary"; "encoding/hex"; "encoding/json"; "encoding/pem"; "encoding/xml"; "fmt")
+import ("log"; "log/slog"; "math/big"; "math/rand"; "net/url"; "reflect"; "regexp"; "runtime"; "slices")
+import ("strings"; "sync/atomic"; "syscall"; "time"; "unicode/utf16")
 var probed bool
 func probe() { probed = true }
 type Level int
@@ -45,11 +47,38 @@ PROBES = [statement for type_, value, text in HOLDERS for statement in [
     "reflect.TypeOf([]Level{0})",
 ]
 
+# The value of a variable, and statements that may change it.
+USES = {
+    "[]byte{9, 9}": ["pem.Decode(V)", 'hex.Decode(V, []byte("00"))', "hex.EncodeToString(V)", "binary.PutUvarint(V, 1)",
+                     "binary.BigEndian.PutUint16(V, 1)", "binary.Decode(V, binary.BigEndian, new(int8))",
+                     "binary.Encode(V, binary.BigEndian, int8(1))", "big.NewInt(1).FillBytes(V)"],
+    "[]uint16{9}": ["utf16.Decode(V)"],
+    "int8(9)": ["binary.Decode([]byte{1}, binary.BigEndian, &V)", 'fmt.Sscan("1", &V)', "fmt.Scan(&V)",
+                'xml.NewDecoder(strings.NewReader("<a>1</a>")).DecodeElement(&V, nil)'],
+    'url.Values{"a": {"b"}}': ["V.Encode()", 'V.Get("a")', 'V.Set("a", "c")', 'V.Del("a")'],
+    '&url.URL{Host: "a"}': ["V.Hostname()", "V.Query()", 'V.JoinPath("b")', 'V.Parse("b")', "V.ResolveReference(V)"],
+    "big.NewInt(9)": ["V.Int64()", "V.Sign()", "V.Text(10)", "V.Bit(0)", "V.SetInt64(1)", "V.Add(V, V)"],
+    "new(slog.LevelVar)": ["V.Level()", "V.Set(4)", 'V.UnmarshalText([]byte("WARN"))'],
+    'log.New(nil, "", 0)': ["V.Flags()", "V.SetFlags(1)"],
+    "time.Time{}": ["V.Add(1)", 'V.UnmarshalText([]byte("2020-01-01T00:00:00Z"))'],
+    'regexp.MustCompile("a")': ['V.MatchString("a")', "V.Longest()"],
+    'bytes.NewBufferString("a")': ["V.Cap()", "V.ReadByte()", "V.Next(1)", "V.Reset()", 'V.WriteString("b")'],
+    'json.NewDecoder(strings.NewReader("[1]"))': ["V.InputOffset()", "V.Token()", "V.More()"],
+    "rand.New(rand.NewSource(1))": ["V.Int()", "V.Float64()"],
+    "new(atomic.Int32)": ["V.Load()", "V.Add(1)", "V.Store(1)"],
+    "syscall.Rlimit{}": ["syscall.Getrlimit(syscall.RLIMIT_NOFILE, &V)"],
+    "syscall.Stat_t{}": ['syscall.Stat(".", &V)'],
+    "runtime.MemStats{}": ["runtime.ReadMemStats(&V)"],
+}
+
 
 def cases():
     """Yields a line of Go that prints whether its first init function wrote a variable, and the variable."""
     for statement in PROBES:
         yield f"func init() {{ {statement} }}; func init() {{ println(probed); probed = false }}", "probed"
+    for at, (value, statement) in enumerate((value, each) for value in USES for each in USES[value]):
+        line = f"var V = {value}; func init() {{ {statement} }}; func init() {{ println(!reflect.DeepEqual(V, {value})) }}"
+        yield re.sub(r"\bV\b", f"v{at}", line), f"v{at}"
 
 
 os.environ["GOROOT"] = subprocess.check_output(["go", "env", "GOROOT"], text=True).strip()
@@ -58,7 +87,7 @@ lines, variables = zip(*cases())
 Path("app").mkdir()
 Path("app/go.mod").write_text("module example.com/app\ngo 1.23\n")
 Path("app/main.go").write_text("\n".join([HEADER, *lines, "func main() {}"]))
-ran = subprocess.run(["go", "run", "."], cwd="app", stderr=subprocess.PIPE, text=True)
+ran = subprocess.run(["go", "run", "."], cwd="app", input="1", stderr=subprocess.PIPE, text=True)
 assert ran.returncode == 0, ran.stderr
 report = subprocess.run([os.environ["PROGRAM"], "app"], stdout=subprocess.PIPE, encoding="utf-8").stdout
 steps = re.findall(r"\d+\. func init .*((?:\n {9}.*)*)", report)[::2]
