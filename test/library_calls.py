@@ -59,7 +59,7 @@ USES = {
     '&url.URL{Host: "a"}': ["V.Hostname()", "V.Query()", 'V.JoinPath("b")', 'V.Parse("b")', "V.ResolveReference(V)"],
     "big.NewInt(9)": ["V.Int64()", "V.Sign()", "V.Text(10)", "V.Bit(0)", "V.SetInt64(1)", "V.Add(V, V)"],
     "new(slog.LevelVar)": ["V.Level()", "V.Set(4)", 'V.UnmarshalText([]byte("WARN"))'],
-    'log.New(nil, "", 0)': ["V.Flags()", "V.SetFlags(1)"],
+    "new(log.Logger)": ["V.Flags()", "V.SetFlags(1)"],
     "time.Time{}": ["V.Add(1)", 'V.UnmarshalText([]byte("2020-01-01T00:00:00Z"))'],
     'regexp.MustCompile("a")': ['V.MatchString("a")', "V.Longest()"],
     'bytes.NewBufferString("a")': ["V.Cap()", "V.ReadByte()", "V.Next(1)", "V.Reset()", 'V.WriteString("b")'],

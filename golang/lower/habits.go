@@ -54,6 +54,11 @@ var standardHabits = []struct {
 	habit habit
 }{
 	{matching(`sync\.WaitGroup\.Go`), habit{leaves, looks, looks}},
+	{matching(`runtime\.ReadMemStats`, `fmt\.Scan\w*`, `database/sql\.Rows?\.Scan`,
+		`syscall\.(Uname|Sysinfo|Getrlimit|Getrusage|Gettimeofday|(S|Fs|Ls)tat(fs)?|Read|Pread)`), habit{changes, replaces, replaces}},
+	{matching(`(encoding/pem|unicode/utf16)\.Decode`, `net/url\.URL\.(JoinPath|Parse|ResolveReference)`,
+		`math/big\.\w+\.(Text|Bit|CmpAbs|FloatString|ProbablyPrime)`, `net/http\.Header\.Values`), habit{looks, looks, looks}},
+	{matching(`math/big\.Int\.FillBytes`), habit{looks, replaces, looks}},
 	{matching(`sync\.(Mutex|RWMutex|WaitGroup|Cond|Pool)\..*`, `reflect\.TypeOf`,
 		`net/http\.Handle(Func)?`, `(time|context)\.AfterFunc`, `runtime\..*`, `flag\.(Bool)?Func`,
 		`expvar\.Publish`, `(database/sql|encoding/gob|image|crypto)\.Register\w*`), habit{leaves, leaves, leaves}},
@@ -65,9 +70,12 @@ var standardHabits = []struct {
 	{matching(`sort\.(Slice|SliceStable|Strings|Ints|Float64s)`, `maps\.(Copy|Insert|DeleteFunc)`,
 		`slices\.(Sort|SortFunc|SortStableFunc|Reverse|Insert|Delete\w*|Compact\w*|Replace)`,
 		`sync/atomic\.(Add|Store|Swap|CompareAndSwap|And|Or)\w+`, `reflect\.ValueOf`), habit{looks, changes, looks}},
-	{matching(`.*\.Unmarshal`, `fmt\.[FS]scan\w*`, `encoding/binary\.Read`,
+	{matching(`.*\.Unmarshal(WithParams)?`, `fmt\.[FS]scan\w*`, `encoding/binary\.(Read|Decode)`,
 		`errors\.As`, `io\.Read(Full|AtLeast)`), habit{changes, looks, replaces}},
-	{matching(`.*\.(Read|ReadAt|Decode|PutUint\d+|EncodeRune)`, `encoding/(hex|base\d+\.Encoding)\.Encode`), habit{changes, replaces, looks}},
+	{matching(`.*\.(Read|ReadAt|Decode(Element)?|Put(Uint\d+|Uvarint|Varint)|EncodeRune)`,
+		`encoding/(binary|hex|base\d+\.Encoding)\.Encode`), habit{changes, replaces, looks}},
+	{matching(`(regexp|time|log|log/slog)\.\w+\.(Set\w*|Unmarshal\w+|GobDecode|Longest)`,
+		`math/rand(/v2)?\.\w+\.\w+`), habit{changes, looks, looks}},
 	{matching(`(regexp|reflect|time|log|log/slog|os|embed|encoding/base\d+)\.\w+\.\w+`), habit{looks, looks, looks}},
 }
 
@@ -75,7 +83,25 @@ var (
 	getters  = matching(`(Get|Lookup|Has|Is|Execute)([A-Z]\w*)?`, `Len|String|Bytes|Range|Err|Error|Value|Cmp|Equal|Clone|Front|Back`)
 	encoders = matching(`(Marshal|Encode|Sprint|Print|Errorf|Wrap)\w*`)
 	decoders = matching(`(Unmarshal|Decode)\w*`)
+
+	// These change their receiver, though they may look like getters.
+	actions = matching(`(Must|Try)?(Read|Next|Scan|Token|More|Pop|Shift|Dequeue|Take|Recv|Receive|Remove|Add|New|` +
+		`(In|De)c(r|rement)?|Alloc(ate)?|Acquire|Allow|Generate|Init|Load|Reload|Reset|Clear|Flush|Start|Stop|Run)([A-Z]\w*)?`)
 )
+
+// isGetter allows for Go's custom of leaving out the "Get": such a method takes nothing, and
+// returns data. One that returns a pointer may be handing out a way to change its receiver.
+func isGetter(method *types.Func) bool {
+	if getters.MatchString(method.Name()) {
+		return true
+	}
+	signature := method.Signature()
+	if signature.Params().Len() > 0 || signature.Results().Len() == 0 || actions.MatchString(method.Name()) {
+		return false
+	}
+	result := signature.Results().At(0).Type()
+	return !hasPointers(result) || isCollection(result)
+}
 
 func (p *Program) habitOf(function *types.Func) habit {
 	name, path := function.Name(), function.Pkg().Path()
@@ -93,7 +119,7 @@ func (p *Program) habitOf(function *types.Func) habit {
 	} else if decoders.MatchString(name) {
 		usual = habit{changes, replaces, replaces}
 	}
-	if getters.MatchString(name) {
+	if isGetter(function) {
 		usual.receiver = looks
 	}
 	return usual
