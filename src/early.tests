@@ -101,6 +101,18 @@ test "a library's getter misses a later call of its setter" with scenarios {
   expect section(outcome.stdout, "Early reads")[0] == "  p.v"
 }
 
+test "a hook is followed through maps.Copy and an iterator" with scenarios {
+  stub = `package maps; func Copy[M any](to, from M) {}; func Values[V any](map[int]V) (_ func(func(V) bool)) { return }`
+  use = each(
+    `m := map[int]func(){}; maps.Copy(m, hooks); m[0]()`,
+    `for f := range maps.Values(hooks) { f() }`,
+  )
+  header = `package p; import "maps"; var a int; var hooks = map[int]func(){0: func() { _ = a }}`
+  code = "{header}\n{init([use])}\n{init(["a = 1"])}"
+  outcome = explain([("a.go", code), ("/goroot/src/maps/maps.go", stub)])
+  expect section(outcome.stdout, "Early reads")[0] == "  p.a"
+}
+
 const register = `var m = map[int]int{}; func add(k int) { if m[k] == 0 { m[k] = 1 } }`
 
 table Case        | code: List<Text>                                   | is_early: Bool {
