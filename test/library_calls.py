@@ -8,10 +8,12 @@ from pathlib import Path
 
 HEADER = """package main
 import ("bytes"; "encoding/binary"; "encoding/hex"; "encoding/json"; "encoding/pem"; "encoding/xml"; "fmt")
-import ("log"; "log/slog"; "math/big"; "math/rand"; "net/url"; "reflect"; "regexp"; "runtime"; "slices")
+import ("log"; "log/slog"; "maps"; "math/big"; "math/rand"; "net/url"; "reflect"; "regexp"; "runtime"; "slices")
 import ("strings"; "sync/atomic"; "syscall"; "time"; "unicode/utf16")
 var probed bool
 func probe() { probed = true }
+type Hooks = map[int]func()
+func hooks(yield func(func()) bool) { yield(probe) }
 type Level int
 func (Level) String() string { probe(); return "" }
 func (Level) MarshalText() ([]byte, error) { probe(); return nil, nil }
@@ -45,6 +47,24 @@ PROBES = [statement for type_, value, text in HOLDERS for statement in [
     "xml.Unmarshal([]byte(`<a><X/></a>`), &struct{ X Tag }{})",
     "slices.Contains([]Level{0}, 0)",
     "reflect.TypeOf([]Level{0})",
+
+    # These get a function back from a library, and may call it.
+    "m := Hooks{}; maps.Copy(m, Hooks{0: probe}); m[0]()",
+    "m := Hooks{0: func() {}}; maps.Copy(Hooks{1: probe}, m); m[0]()",
+    "m := Hooks{}; maps.Insert(m, maps.All(Hooks{0: probe})); m[0]()",
+    "maps.Clone(Hooks{0: probe})[0]()",
+    "maps.Collect(slices.All([]func(){probe}))[0]()",
+    "for f := range maps.Values(Hooks{0: probe}) { f() }",
+    "for range maps.Values(Hooks{0: probe}) {}",
+    "for _, f := range slices.Backward([]func(){probe}) { f() }",
+    "for k := range maps.Keys(map[fmt.Stringer]int{Level(0): 0}) { _ = k.String() }",
+    "for k := range maps.Clone(map[fmt.Stringer]int{Level(0): 0}) { _ = k.String() }",
+    "slices.Collect(maps.Values(Hooks{0: probe}))[0]()",
+    "slices.Collect(hooks)[0]()",
+    "slices.Collect(hooks)",
+    "slices.Concat([]func(){probe}, nil)[0]()",
+    "slices.Insert([]func(){}, 0, probe)[0]()",
+    "for c := range slices.Chunk([]func(){probe}, 1) { c[0]() }",
 ]
 
 # The value of a variable, and statements that may change it.
