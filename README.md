@@ -57,7 +57,7 @@ Other modules and the standard library aren't read. A call of theirs is judged b
 its handler. It can therefore miss:
 - state that a library keeps to itself, such as environment variables and files
 - a pointer or an interface that comes back through `unsafe`, `reflect`, C, or a library's own
-  structure, such as a `context.Context`, a `list.Element` or an iterator
+  structure, such as a `context.Context` or a `list.Element`
 
 ## When two steps run the same code
 Running the same read and the same write excuses the read only when it happens inside a call of one

@@ -49,15 +49,47 @@ func (b *builder) libraryCall(target callee, arguments, results []operand, pos t
 		}
 	}
 	for _, result := range results {
-		place := operand{b.allocate(), result.typ}
-		b.treat(place, creates, pos)
-		b.assign(result.register, b.load(place).register)
-		b.assign(result.register, b.draw(pool, result.typ).register)
-		if isCollection(result.typ) {
-			items := b.elements(result)
-			b.store(items.register, b.draw(pool, items.typ).register)
+		b.giveOut(pool, result, pos)
+		if yieldOf(result.typ) != nil {
+			b.assign(result.register, b.iteratorOver(pool, result.typ))
 		}
 	}
+}
+
+// giveOut fills in a value that comes from a library, which is either new or from the pool.
+func (b *builder) giveOut(pool Register, value operand, pos token.Pos) {
+	place := operand{b.allocate(), value.typ}
+	b.treat(place, creates, pos)
+	b.assign(value.register, b.load(place).register)
+	b.assign(value.register, b.draw(pool, value.typ).register)
+	b.refill(pool, value)
+}
+
+// yieldOf returns the type of an iterator's yield function, or nil if t isn't an iterator.
+func yieldOf(t types.Type) *types.Signature {
+	iterator, ok := t.Underlying().(*types.Signature)
+	if !ok || iterator.Params().Len() != 1 || iterator.Results().Len() != 0 {
+		return nil
+	}
+	yield, ok := iterator.Params().At(0).Type().Underlying().(*types.Signature)
+	if !ok || yield.Results().Len() != 1 || yield.Results().At(0).Type() != types.Typ[types.Bool] {
+		return nil
+	}
+	return yield
+}
+
+func (b *builder) iteratorOver(pool Register, t types.Type) Register {
+	yield, kept := yieldOf(t), b.partID(keptPart{}, "")
+	box := b.closure(b.helper(t.Underlying().(*types.Signature), func(b *builder, box Register, arguments []operand) []operand {
+		var items []operand
+		for i := range yield.Params().Len() {
+			items = append(items, operand{b.register(), yield.Params().At(i).Type()})
+			b.giveOut(b.part(box, kept), items[i], token.NoPos)
+		}
+		return b.invoke(callee{receiver: arguments[0]}, items, yield.Results(), token.NoPos)
+	}))
+	b.copyObject(b.part(box, kept), pool)
+	return box
 }
 
 func (b *builder) callOnce(guard Register, function operand, pos token.Pos) (results []operand) {
@@ -97,9 +129,33 @@ func isCollection(t types.Type) bool {
 
 // keep puts a value in a pool by its type. Of a collection it keeps the items, so a clone is new.
 func (b *builder) keep(pool Register, value operand) {
-	if isCollection(value.typ) {
-		value = b.load(b.elements(value))
+	if !isCollection(value.typ) {
+		b.deposit(pool, value)
 	}
+	for _, place := range b.items(value) {
+		b.deposit(pool, b.load(place))
+	}
+}
+
+// refill puts the pool's values in a collection.
+func (b *builder) refill(pool Register, value operand) {
+	for _, place := range b.items(value) {
+		b.store(place.register, b.draw(pool, place.typ).register)
+	}
+}
+
+// items returns the places of a collection's keys and elements.
+func (b *builder) items(value operand) (places []operand) {
+	if table, ok := b.bound.underlying(value.typ).(*types.Map); ok {
+		places = append(places, operand{b.part(value.register, keyPart), table.Key()})
+	}
+	if isCollection(value.typ) {
+		places = append(places, b.elements(value))
+	}
+	return places
+}
+
+func (b *builder) deposit(pool Register, value operand) {
 	if value.register != empty {
 		b.store(b.contents(pool, value.typ).register, value.register)
 	}
@@ -115,7 +171,11 @@ func (b *builder) useArgument(argument operand, how treatment, pool Register, po
 		}
 		b.invoke(target, arguments, signature.Results(), pos)
 	}
-	if signature, ok := argument.typ.Underlying().(*types.Signature); ok {
+	if yieldOf(argument.typ) != nil {
+		for _, item := range b.yielded(argument, pos) {
+			b.deposit(pool, item)
+		}
+	} else if signature, ok := argument.typ.Underlying().(*types.Signature); ok {
 		callBack(callee{receiver: argument}, signature)
 	} else if methods, ok := argument.typ.Underlying().(*types.Interface); ok && methods.NumMethods() > 0 {
 		for i := range methods.NumMethods() {
@@ -123,6 +183,9 @@ func (b *builder) useArgument(argument operand, how treatment, pool Register, po
 		}
 	} else {
 		b.treat(b.spill(argument), how, pos)
+		if how == changes {
+			b.refill(pool, argument)
+		}
 	}
 }
 
