@@ -267,3 +267,8 @@ test "every kind of type that a generic function declares keeps its pointers" {
   pass = "var a int; func pass[T comparable](x T) any \{ {local.body} }"
   expect in_init(pass, `_ = *pass(&a).(*int)`) == "read a"
 }
+
+test "a field of a C struct is read and written" {
+  expect in_init(`import "C"; var s C.S`, `_ = s.a`) == "read s"
+  expect in_init(`import "C"; var s C.S`, `s.a = 4`) == "write s"
+}
