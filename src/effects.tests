@@ -272,3 +272,16 @@ test "a field of a C struct is read and written" {
   expect in_init(`import "C"; var s C.S`, `_ = s.a`) == "read s"
   expect in_init(`import "C"; var s C.S`, `s.a = 4`) == "write s"
 }
+
+test "a variable of a C type stands for all its parts" {
+  (declaration, name) = each((`var s C.S`, "s"), (`var t struct{ s, other C.S }`, "t.s"))
+  place = each(`#`, `#.a`, `(#.a).b`, `#[0]`, `#.a[0].b`).replace("#", name)
+  (statement, mode) = each(
+    (`_ = #`, "read"),
+    (`# = 1`, "write"),
+    (`#++`, "update"),
+    (`C.f(#)`, "read"),
+    (`C.f(&#)`, "update"),
+  )
+  expect in_init("import \"C\"; {declaration}", statement.replace("#", place)) == "{mode} {name}"
+}
