@@ -39,6 +39,7 @@
 - Sending and receiving count as adding to a channel. A receive reads it too, unless it stands alone.
 - A library's method that takes nothing and returns data is a getter, unless it has a name like Next
   or Pop. Other methods that aren't known by name count as adding to their receiver.
+- The parts of a C value aren't told apart. A C function counts as adding to what it's pointed at.
 - Appending to a slice that was shortened, as by `s[:0]`, writes the longer one's elements.
 - A read that the later step doesn't make too is never excused as shared code, even in a callback.
 - The instances of a generic function count as one function that both steps call.

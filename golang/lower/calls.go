@@ -22,8 +22,11 @@ func (b *builder) call(e *ast.CallExpr) []operand {
 	}
 	target, values := b.callee(e.Fun), b.values(e.Args...)
 	signature, ok := b.bound.underlying(b.typeOf(e.Fun)).(*types.Signature)
-	if !ok {
-		return nil // It's a function in C.
+	if !ok { // It's a function in C, which may change what its arguments point at.
+		for _, value := range values {
+			b.touch(value.register, Update, e.Lparen)
+		}
+		return nil
 	}
 	var arguments []operand
 	for i := range signature.Params().Len() {

@@ -118,8 +118,15 @@ func (b *builder) address(e ast.Expr) operand {
 		if selection := b.info.Selections[e]; selection != nil && selection.Kind() == types.FieldVal {
 			return b.fields(b.address(e.X), selection.Index(), e.Pos())
 		}
+		if b.info.Uses[e.Sel] == nil { // A value of a C type stands for all its parts.
+			return b.address(e.X)
+		}
 		return b.address(e.Sel)
 	case *ast.IndexExpr:
+		if b.typeOf(e.X).Underlying() == invalid {
+			b.value(e.Index)
+			return b.address(e.X)
+		}
 		container := b.container(e.X)
 		key := b.value(e.Index)
 		if table, ok := b.bound.underlying(container.typ).(*types.Map); ok {
