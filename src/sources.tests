@@ -149,3 +149,18 @@ test "a path that could be the module's or Go's belongs to whichever has Go file
 
   expect variables(outcome.stdout).join(" ") == if is_own { "Value a" } else { "a" }
 }
+
+const counts_in_c = `import "C"; var t struct{ n C.int }; func init() { t.n++ }`
+
+test "a field of a C type can be added to" with scenarios {
+  expect explain([("a.go", "package app\n{counts_in_c}")]).stderr == ""
+}
+
+test "broken code is refused beside C's types too" with scenarios {
+  broken = each(Broken.all)
+  outcome =
+    explain([("a.go", "package app\n{broken.code}\n"), ("b.go", "package app\n{counts_in_c}")])
+  expect outcome.exit_code == 2 and outcome.stderr.contains(broken.message)
+  after = explain([("a.go", "package app\n{counts_in_c}\nfunc f() \{ missing() }")])
+  expect after.exit_code == 2 and after.stderr.contains("undefined: missing")
+}
