@@ -13,6 +13,7 @@ import (
 	"path"
 	"slices"
 	"strconv"
+	"strings"
 )
 
 type File struct {
@@ -131,7 +132,17 @@ func one(fset *token.FileSet, source Source, imports importer) (pkg *Package, er
 		IgnoreFuncBodies: !source.IsOwn,
 		Sizes:            types.SizesFor("gc", build.Default.GOARCH),
 	}
-	pkg.Types, err = config.Check(source.Path, fset, pkg.Files, pkg.Info)
+	if len(withCgo) == 0 {
+		pkg.Types, err = config.Check(source.Path, fset, pkg.Files, pkg.Info)
+		return pkg, err
+	}
+	// To the type checker, each of C's types is the invalid one. Any other comes with its own error.
+	config.Error = func(problem error) {
+		if err == nil && !strings.Contains(problem.(types.Error).Msg, "invalid type") {
+			err = problem
+		}
+	}
+	pkg.Types, _ = config.Check(source.Path, fset, pkg.Files, pkg.Info)
 	return pkg, err
 }
 
