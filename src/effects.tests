@@ -285,3 +285,8 @@ test "a variable of a C type stands for all its parts" {
   )
   expect in_init("import \"C\"; {declaration}", statement.replace("#", place)) == "{mode} {name}"
 }
+
+test "cgo's own conversions only read" {
+  call = each(`C.GoString(&s[0])`, `C.GoStringN(&s[0], 1)`)
+  expect in_init(`import "C"; var s [4]C.char`, call) == "read s[…]"
+}
