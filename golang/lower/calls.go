@@ -22,9 +22,9 @@ func (b *builder) call(e *ast.CallExpr) []operand {
 	}
 	target, values := b.callee(e.Fun), b.values(e.Args...)
 	signature, ok := b.bound.underlying(b.typeOf(e.Fun)).(*types.Signature)
-	if !ok { // It's a function in C, which may change what its arguments point at.
+	if !ok { // It's a function in C.
 		for _, value := range values {
-			b.touch(value.register, Update, e.Lparen)
+			b.touch(value.register, modeInC(e.Fun), e.Lparen)
 		}
 		return nil
 	}

@@ -3,6 +3,7 @@ package lower
 // Code outside the module isn't read. What a call of it does is judged by the function's name.
 
 import (
+	"go/ast"
 	"go/types"
 	"regexp"
 	"strings"
@@ -123,4 +124,14 @@ func (p *Program) habitOf(function *types.Func) habit {
 		usual.receiver = looks
 	}
 	return usual
+}
+
+var cgoConversions = matching(`C\.(GoStringN?|GoBytes|CBytes)`)
+
+// modeInC returns what a function in C may do to the targets of its arguments.
+func modeInC(function ast.Expr) Mode {
+	if cgoConversions.MatchString(types.ExprString(function)) {
+		return Read
+	}
+	return Update
 }
