@@ -6,6 +6,19 @@
   rule for shared code asks nothing about where the later step writes, so it's quiet today.
 - **Should steps that register through different functions excuse each other?** If each function
   makes its own check for duplicates, no shared call both reads and writes, so they're reported.
+- **Should calls be told apart by more than their line?** A getter and a setter that both pass a
+  callback to `locked`, which passes it on to `do`, hide an early read. That breaks rule 8. Each
+  further level of callers multiplies the work, and only hides the miss one helper deeper.
+- **Should a `sync.Once` settle two steps that pass it different values?** `Configure(1)` and
+  `Configure(2)` in two files aren't listed, though the first wins. Listing each function that
+  passes an argument into its Once would also list lazy getters that take a context or a key.
+- **Should a library's own state be followed?** A flag that's copied before `flag.Parse`, and
+  `os.Getenv` before `os.Setenv`, go unreported, as do the pointers that README.md lists against
+  rule 5. Each library would need a model of its own. Those two look the most useful.
+- **Should every `append` count as writing the old slice's elements?** Two files that each append to
+  one `make([]int, 0, 4)` and keep their own results aren't listed, though they overwrite each
+  other. Capacity isn't known, so the alternative also reports appends to a full slice.
+- **Should variables of same-named packages be printed with their paths?** They print alike today.
 
 ## Rules that must always hold
 1. The timeline shows each package's variables in the type checker's order, with none left out.

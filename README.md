@@ -15,7 +15,9 @@ The exit code is 0 if nothing was found, 1 if something was, and 2 if the code c
 
 It finds the standard library in GOROOT, or else where Go's installer puts it. Dependencies have to
 be in vendor/, in the module cache or in a replacement inside MODULE, and go.work is ignored. GOOS,
-GOARCH, CGO_ENABLED, GOMODCACHE and GOPATH work as usual, if they're set in the environment.
+GOARCH, CGO_ENABLED, GOMODCACHE and GOPATH work as usual, if they're set in the environment, but
+GOPATH has to be one folder. C's headers aren't read and the standard library is loaded without cgo,
+so some valid code is refused: a field of a `type T C.S`, and `cgo.Incomplete`.
 
 `tmp/main example` explains a settings service with two bugs:
 
@@ -50,12 +52,19 @@ Files whose names decide the outcome
 ## What it sees
 It follows the module's own code through calls, pointers, interfaces, function values and generics.
 It takes every branch, so a finding says what *may* happen. It tells a struct's fields apart, but
-not the entries of a map or a slice.
+not the entries of a map or a slice, so an array of `sync.Once` counts as one. It doesn't know a
+slice's capacity, or which values two steps pass into the same Once.
 
 Other modules and the standard library aren't read. A call of theirs is judged by its name
 (golang/lower/habits.go), so `json.Unmarshal` writes its target and `http.HandleFunc` doesn't call
 its handler. It can therefore miss:
-- state that a library keeps to itself, such as environment variables and files
+- state that a library keeps to itself, such as environment variables, files, a `hash.Hash` and the
+  flags that `flag.Parse` fills in
+- a call that a library makes later, as of a template's functions, a logger's writer or a
+  `sync.Pool`'s New, or of a method that it looks for, such as Unwrap. Those for printing, encoding
+  and decoding are followed.
+- a getter or a setter that it takes for an addition, as it does an atomic Store
+- a pointer to one of C's types, and a method of a type that's defined as one, behind an interface
 - a pointer or an interface that comes back through `unsafe`, `reflect`, C, or a library's own
   structure, such as a `context.Context` or a `list.Element`
 
@@ -85,13 +94,14 @@ Proved:
 - **The timeline** has each package's variables in just the type checker's order, and then its
   `init` functions. It's printed that way, with each step's number, name and position.
 - **Early reads.** Each comes with a write to the same memory in a later step, or at the end of the
-  reading initializer. A step that reads something before such a write is reported, once for each name, unless both steps only add to it,
-  a `sync.Once` settles it, or shared code excuses it. The write is in the first step that the
-  printed read misses. For that excuse, finding the calls that do a read or may make a write is
-  only tested.
+  reading initializer. A step that reads something before such a write is reported, once for each
+  name, unless both steps only add to it, a `sync.Once` settles it, or shared code excuses it. The
+  write is in the first step that the printed read misses. For that excuse, finding the calls that
+  do a read or may make a write is only tested.
 - **Pairs of files.** Two steps are called order-sensitive only if one writes something that the
   other reads or writes. A listed rename swaps them, by Go's rule as src/go_order.stet states it.
-  Two such steps are left out only if no one rename would swap them, or a `sync.Once` settles it.
+  Two such steps are left out only if no one rename would swap them, or both would make the
+  write, on the same line, under one `sync.Once`.
 - **The report** prints every early read, and for each rename, a pair of steps for each variable.
   Each line has the right step, name and position. No name can put an ASCII control character in it.
 - **The exit code** of a report is 0 just when nothing was found. If loading or type-checking
@@ -102,6 +112,7 @@ Only tested:
   Renames of initializers in random packages are compared with the type checker.
 - Finding each step's reads and writes, and the `reads` and `writes` lines of the timeline. Random
   programs of linked nodes are run on a plain heap, to see that no shared node is overlooked.
+- What a library's calls do. About a hundred calls of the standard library are compared with Go.
 - That an excused read stays quiet, and the calls that are printed for the rest. Random programs
   whose steps share functions are compared with a slow model.
 - That a rename and its variables are printed only once, and that a `sync.Once` keeps two files
@@ -114,7 +125,8 @@ Checked at run time: the program panics if the `init` functions that it compares
 order of their files, or if its own order for two initializers disagrees with the type checker's.
 
 Go's compiler (cmd/compile, with 740 steps) takes about 5 seconds. The list of pairs grows
-quadratically, so 300 files that all add to one registry give 44,850 of them.
+quadratically, so 300 files that all add to one registry give 44,850 of them. A chain of 1,000
+variables that each wait for the last and add to one registry takes about 20 seconds.
 
 ## The code
 | Where | What it does |
