@@ -91,10 +91,4 @@ proof fn pinned_is_fixed(program: Program, earlier: Step, later: Step) {
   claim if conflicts.are_pinned(program.declarations, earlier, later) {
     is_fixed(program, earlier, later)
   }
-
-  if earlier.routine.variables.first() is some(a)
-      and later.routine.variables.first() is some(b)
-      and max(a, b) < program.declarations.size {
-    needs_go_first(program.declarations, a, b)
-  }
 }
