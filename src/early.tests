@@ -429,3 +429,7 @@ test "the model agrees on a fixed set of programs too" with scenarios {
   set_time_limit(120s)
   expect_right_answers(draw(u64(each(0..100))))
 }
+
+test "the printed calls take no needless turn through recursion" with scenarios {
+  expect_right_answers(draw(8589934891))
+}
