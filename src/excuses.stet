@@ -73,8 +73,8 @@ pub fn Judge.unexcused_route(edit self, read: Act, later: Effects, write: Act) -
 
   may_write = frames_that_may_make(earlier, write) else return earlier.first_route(read)
   found = search(earlier, may_write, later)
-  exposed = readers.first_where(frame => found.is_exposed[frame])
-  route = exposed.map(frame => found.route(earlier, frame))
+  is_exposed = readers.any(frame => found.is_exposed[frame])
+  route = if is_exposed { some(found.route(earlier, Set.of(readers))) } else { none }
   @searches[write] = found
   route
 }
@@ -122,9 +122,11 @@ fn search(earlier: Effects, may_write: [Bool], later: Effects) -> Search {
   Search { is_exposed, excusers }
 }
 
-fn Search.route(self, earlier: Effects, goal: FrameId) -> Route {
-  if goal == own_frame { return [] }
+// Returns the route to the nearest goal.
+fn Search.route(self, earlier: Effects, goals: Set<FrameId>) -> Route {
+  if goals.has(own_frame) { return [] }
   exposed = earlier.callees.filter_edges((_, edge) => @is_exposed[edge.target])
-  path = exposed.shortest_path(own_frame, frame => frame == goal) else panic("the search got there")
+  path =
+    exposed.shortest_path(own_frame, frame => goals.has(frame)) else panic("the search got there")
   path[1..].map(frame => FrameId(frame))
 }
