@@ -37,5 +37,9 @@ pub fn section(report: Str, heading: Str) -> List<Text> {
 // Enough of package sync to type-check.
 pub const stub_sync: (Str, Str) = (
   "/goroot/src/sync/sync.go",
-  `package sync; type Once struct{}; func (*Once) Do(func()) {}; func OnceFunc(f func()) func() { return f }`,
+  `
+    package sync
+    type Once struct{}; func (*Once) Do(func()) {}; func OnceFunc(f func()) func() { return f }
+    type Mutex struct{}; func (*Mutex) Lock() {}; func (*Mutex) Unlock() {}
+    `,
 )

@@ -384,3 +384,198 @@ test "a file's name can't control the terminal" with scenarios {
   outcome = helpers.explain([("a\u{1b}[2J.go", "package app\nvar a = 1\n")])
   expect outcome.stdout.contains("1. var a (a\u{fffd}[2J.go:2)")
 }
+
+test "a copy is early though the getter and the setter share a lock helper" with scenarios {
+  first = `
+    package main
+
+    var title string
+
+    func init() {
+      title = get("model")
+      set("brightness", "70")
+    }
+    `
+
+  second = `
+    package main
+
+    func init() {
+      if get("model") == "" {
+        set("model", "X1")
+      }
+    }
+    `
+
+  store = `
+    package main
+
+    import "sync"
+
+    var mu sync.Mutex
+    var values = map[string]string{}
+
+    func guard(f func())    { defer func() { recover() }(); f() }
+    func withLock(f func()) { mu.Lock(); defer mu.Unlock(); guard(f) }
+
+    func get(k string) (v string) { withLock(func() { v = values[k] }); return }
+    func set(k, v string)         { withLock(func() { values[k] = v }) }
+    func main()                   { println(title) }
+    `
+
+  expected = `
+    Timeline
+      package example.com/app
+        1. var values (main.go:6)
+        2. func init (a.go:5)
+             reads main.values
+             writes main.title, main.values
+        3. func init (b.go:3)
+             reads main.values
+             writes main.values
+
+    Early reads
+      main.values[…]
+        step 2, func init (a.go:5), reads main.values[…] at main.go:11, in main.get > main.withLock > main.guard > func literal
+        step 3, func init (b.go:3), writes main.values[…] at main.go:12, in main.set > main.withLock > main.guard > func literal
+
+    Files whose names decide the outcome
+      a.go and b.go: if a.go sorted just after b.go, these order-sensitive steps would swap
+        step 2, func init (a.go:5), reads main.values[…] at main.go:11, in main.get > main.withLock > main.guard > func literal
+        step 3, func init (b.go:3), writes main.values[…] at main.go:12, in main.set > main.withLock > main.guard > func literal
+    `
+
+  outcome =
+    helpers.explain([("a.go", first), ("b.go", second), ("main.go", store), helpers.stub_sync])
+  expect outcome == printed(1, expected)
+}
+
+const traced_store = `
+  package settings
+
+  var values = map[string]string{}
+
+  func run(f func())    { f() }
+  func guard(f func())  { defer func() { recover() }(); run(f) }
+  func traced(f func()) { guard(func() { println("settings"); f() }) }
+  func access(f func()) { traced(f) }
+
+  func Get(k string) (v string) { access(func() { v = values[k] }); return }
+  func Set(k, v string)         { access(func() { values[k] = v }) }
+
+  func Register(k, v string) {
+    if Get(k) != "" {
+      panic("registered twice")
+    }
+    Set(k, v)
+  }
+  `
+
+test "a copy is early though a helper wraps the getter's and the setter's callbacks"
+    with scenarios {
+  display = `
+    package display
+
+    import "example.com/app/settings"
+
+    var Title string
+
+    func init() {
+      Title = settings.Get("model")
+      settings.Set("brightness", "70")
+    }
+    `
+
+  hardware = `
+    package hardware
+
+    import "example.com/app/settings"
+
+    func init() {
+      if settings.Get("model") == "" {
+        settings.Set("model", "X1")
+      }
+    }
+    `
+
+  expected = `
+    Timeline
+      package example.com/app/settings
+        1. var values (settings/store.go:3)
+      package example.com/app/display
+        2. func init (display/display.go:7)
+             reads settings.values
+             writes display.Title, settings.values
+      package example.com/app/hardware
+        3. func init (hardware/hardware.go:5)
+             reads settings.values
+             writes settings.values
+
+    Early reads
+      settings.values[…]
+        step 2, func init (display/display.go:7), reads settings.values[…] at settings/store.go:10, in settings.Get > settings.access > settings.traced > settings.guard > settings.run > func literal > func literal
+        step 3, func init (hardware/hardware.go:5), writes settings.values[…] at settings/store.go:11, in settings.Set > settings.access > settings.traced > settings.guard > settings.run > func literal > func literal
+
+    Files whose names decide the outcome
+      none
+    `
+
+  outcome = helpers.explain([
+    ("settings/store.go", traced_store),
+    ("display/display.go", display),
+    ("hardware/hardware.go", hardware),
+    ("main.go", service),
+  ])
+  expect outcome == printed(1, expected)
+}
+
+test "registering through those helpers isn't early" with scenarios {
+  display = `
+    package display
+
+    import "example.com/app/settings"
+
+    var Title string
+
+    func init() { settings.Register("display", "LCD") }
+    `
+
+  hardware = `
+    package hardware
+
+    import "example.com/app/settings"
+
+    func init() {
+      settings.Register("model", "X1")
+      settings.Register("battery", "57 Wh")
+    }
+    `
+
+  expected = `
+    Timeline
+      package example.com/app/settings
+        1. var values (settings/store.go:3)
+      package example.com/app/display
+        2. func init (display/display.go:7)
+             reads settings.values
+             writes settings.values
+      package example.com/app/hardware
+        3. func init (hardware/hardware.go:5)
+             reads settings.values
+             writes settings.values
+
+    Early reads
+      none
+
+    Files whose names decide the outcome
+      none
+    `
+
+  outcome = helpers.explain([
+    ("settings/store.go", traced_store),
+    ("display/display.go", display),
+    ("hardware/hardware.go", hardware),
+    ("main.go", service),
+  ])
+  expect outcome == printed(0, expected)
+}
