@@ -6,9 +6,6 @@
   rule for shared code asks nothing about where the later step writes, so it's quiet today.
 - **Should steps that register through different functions excuse each other?** If each function
   makes its own check for duplicates, no shared call both reads and writes, so they're reported.
-- **Should calls be told apart by more than their line?** A getter and a setter that both pass a
-  callback to `locked`, which passes it on to `do`, hide an early read. That breaks rule 8. Each
-  further level of callers multiplies the work, and only hides the miss one helper deeper.
 - **Should a `sync.Once` settle two steps that pass it different values?** `Configure(1)` and
   `Configure(2)` in two files aren't listed, though the first wins. Listing each function that
   passes an argument into its Once would also list lazy getters that take a context or a key.
@@ -32,8 +29,11 @@
    and each variable of two steps that a rename would swap is listed under such a rename.
 7. Code that can't be loaded is refused, and never reported as fine.
 8. A step that copies a value before a later step writes it is reported, whatever other getters and
-   setters the two call. Running the same code excuses a read only inside a call of one function
-   that both steps call, where that call may itself make the write.
+   setters the two call, and whatever helpers pass their callbacks along. Running the same code
+   excuses a read only inside a call of one function that both steps call, where that call may
+   itself make the write. Pointers and recursion can still make a getter's call seem to: when
+   helpers pass on pointers, or callbacks behind pointers that aren't followed, or when the getter
+   and the setter are both handed one callback in over four wrappings. README.md has the details.
 9. Steps that only register themselves, through one function, aren't early reads of each other.
 
 ## Other rules

@@ -80,9 +80,16 @@ This rule can still miss a value that's copied too early:
   that gets or sets by a flag, and for a `withLock` whose callback does both.
 - **The later step also makes the write outside that function,** as when it calls both a getter that
   fills in a default and the setter that the getter uses.
-- **A call only seems able to make the write.** Within a step, all the calls of a function from one
-  line count as one. So a getter seems to write if it and the setter pass their callbacks or
-  pointers to one helper, which passes them on to another, and the step calls both.
+- **A call only seems able to make the write.** Within a step, the calls of a function from one
+  line count as one, unless they pass different callbacks. Those are told apart through any number
+  of helpers and wrappers. But a getter can seem to write if the step calls the setter too, and:
+  - both pass *pointers* to one helper, which passes them on to another.
+  - their callbacks get to the helper *through a pointer* that isn't followed. That's one in a
+    package variable such as a queue, in a library, in an interface with several methods, or more
+    than two pointers, slices or maps down. It's also one that's put in place through a second
+    pointer, and any after a step has passed 2,000 arguments that point at callbacks.
+  - their callbacks both wrap a third, which *recursion* or other helpers have handed to them in
+    more than four different wrappings.
 
 ## What's proved, and what's tested
 The proofs start from the packages that were read, what the Go side says of them, and the reads,
@@ -115,6 +122,7 @@ Only tested:
 - What a library's calls do. About a hundred calls of the standard library are compared with Go.
 - That an excused read stays quiet, and the calls that are printed for the rest. Random programs
   whose steps share functions are compared with a slow model.
+- Telling callbacks apart. A getter's and a setter's are passed through random chains of helpers.
 - That a rename and its variables are printed only once, and that a `sync.Once` keeps two files
   from being listed.
 - All of it together. Random modules with several packages, fields, pointers, maps and slices are
@@ -126,7 +134,9 @@ order of their files, or if its own order for two initializers disagrees with th
 
 Go's compiler (cmd/compile, with 740 steps) takes about 5 seconds. The list of pairs grows
 quadratically, so 300 files that all add to one registry give 44,850 of them. A chain of 1,000
-variables that each wait for the last and add to one registry takes about 20 seconds.
+variables that each wait for the last and add to one registry takes about 20 seconds. A helper
+is followed once for each callback that it's given, in each of its wrappings, so 400 callbacks that
+all go through 100 helpers, ten of which wrap them in two ways, take about 30 seconds.
 
 ## The code
 | Where | What it does |
@@ -134,7 +144,7 @@ variables that each wait for the last and add to one registry takes about 20 sec
 | src/sources, gomod | Find and read the packages |
 | src/golang, golang/ | Check them in Go, and reduce them to the instructions of src/code |
 | src/timeline | Put the steps in order |
-| src/solver, memory, effects | Follow pointers, to find what each step reads and writes |
+| src/solver, callbacks, memory, effects | Follow pointers, to find what each step reads and writes |
 | src/early, excuses, conflicts, renames, replay | Find early reads and pairs of files |
 | src/report | Print the results |
 | src/go_order, wording, proofs/ | State rules for the claims, and hold their lemmas |

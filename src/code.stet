@@ -40,7 +40,13 @@ pub data Call {
   arguments: List<Register>,
   results: List<Register>,
   site: Site?,
+  callbacks: List<Register> = [],  // the arguments and results that may be or include a function
+  holders: List<Register> = [],  // those that may point at one
   guard: Register? = none,  // points at a sync.Once that lets only the first such call through
+}
+
+pub fn Call.may_carry(self, register: Register) -> Bool {
+  @callbacks.has(register) or @holders.has(register)
 }
 
 // The one method of a function value.
@@ -54,6 +60,7 @@ pub data Function {
   parameters: List<Register>,
   results: List<Register>,
   instructions: List<Instruction>,
+  callbacks: List<Register> = [],  // where it makes or fetches a function, or what holds one
 }
 
 pub data Code {

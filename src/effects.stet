@@ -1,5 +1,6 @@
 // What each step of the timeline may read and write.
 import graph { Graph }
+import ./callbacks
 import ./code { BodyId, Code, FunctionId, Mode, PartId, Site, VariableId }
 import ./memory { CellId, Memory }
 import ./solver { Frame, FrameId }
@@ -79,10 +80,13 @@ pub fn Effects.also_triggers(self, act: Act) -> Bool {
 
 // Returns the effects of each step.
 pub fn trace(code: Code, steps: [Step]) -> List<Effects> {
-  var memory = solver.run(code, Memory.new(code), code.library_startup, Site { file: 0, line: 0 }).0
+  sources = callbacks.sources(code)
+  var memory =
+    solver.run(code, sources, Memory.new(code), code.library_startup, Site { file: 0, line: 0 }).0
   var all = List<Effects>()
   for step in steps {
-    (after, frames) = solver.run(code, take memory, step.routine.function, step.routine.site)
+    (after, frames) =
+      solver.run(code, sources, take memory, step.routine.function, step.routine.site)
     all.push(collect(code, after, frames, step.routine.variables))
     memory = after
   }

@@ -87,6 +87,7 @@ func fromFunction(function *lower.Function) Function {
 		Parameters:    function.Parameters,
 		Results:       function.Results,
 		Instructions:  each(function.Instructions, fromInstruction),
+		Callbacks:     function.Callbacks,
 	}
 }
 
@@ -118,6 +119,8 @@ func fromInstruction(instruction lower.Instruction) Instruction {
 			Arguments: i.Arguments,
 			Results:   i.Results,
 			Site:      (*Site)(i.Site),
+			Callbacks: i.Callbacks,
+			Holders:   i.Holders,
 			Guard:     i.Guard,
 		}}
 	}

@@ -2,16 +2,19 @@
 //
 // This is Andersen's points-to analysis. It starts from what the earlier steps left in memory, so
 // an interface call only leads to the types that can be in that interface by then.
+import ./callbacks { CallbackId, Callbacks, Sources, Value }
 import ./code { Call, Code, FunctionId, PartId, Register, Site, call_method }
 import ./memory { CellId, Memory }
 
 pub type FrameId = Size
 
-// A function has one frame for each line that calls it, so that its callers' values stay apart.
+// A function has one frame for each line that calls it, so that its callers' values stay apart, and
+// for each list of callbacks that the line passes, so that those stay apart at any depth.
 pub data Frame {
   function: FunctionId,
   site: Site,
-  caller: FrameId?,  // the first that was found
+  given: List<CallbackId?>,  // by parameter
+  caller: FrameId?,          // the first that was found
   callees: Set<FrameId> = Set(),
   is_interface_call: Bool,
   is_called_by_once: Bool = false,
@@ -36,10 +39,12 @@ type Task =
 type Solver {
   code: read Code,
   memory: Memory,
+  callbacks: Callbacks,
   panicked: CellId,  // holds whatever the step passes to panic
   frames: List<Frame> = [],
-  frame_ids: Map<(FunctionId, Site, Bool), FrameId> = Map(),
-  flows: Map<CellId, Set<CellId>> = Map(),  // where each cell is copied to, with its parts
+  frame_ids: Map<(FunctionId, Site, List<CallbackId?>, Bool), FrameId> = Map(),
+  makers: Map<CellId, (FrameId, Value)> = Map(),  // of the step's function values and interfaces
+  flows: Map<CellId, Set<CellId>> = Map(),        // where each cell is copied to, with its parts
   uses: Map<CellId, List<Use>> = Map(),
   tasks: Deque<Task> = Deque(),
 }
@@ -47,14 +52,15 @@ type Solver {
 // Returns the memory after a call of `function`, and the frames that the call may reach.
 pub fn run(
   code: Code,
+  sources: [Sources],
   take memory: Memory,
   function: FunctionId,
   site: Site,
 ) -> (Memory, List<Frame>) {
   memory.start_step()
   panicked = memory.allocate(none)
-  var solver = Solver { code, memory, panicked }
-  _ = solver.enter(function, site, none, false, false)
+  var solver = Solver { code, memory, callbacks: Callbacks(sources), panicked }
+  _ = solver.enter(function, site, [], none, false, false)
   while solver.tasks.pop_front() is some(task) { solver.perform(task) }
   solver.memory.share(code)
   (take solver.memory, take solver.frames)
@@ -64,20 +70,28 @@ fn Solver.enter(
   edit self,
   function: FunctionId,
   site: Site,
+  take given: List<CallbackId?>,
   caller: FrameId?,
   is_interface_call: Bool,
   is_guarded: Bool,
 ) -> FrameId {
-  if @frame_ids.get((function, site, is_guarded)) is some(known) { return known }
+  if @frame_ids.get((function, site, given, is_guarded)) is some(known) { return known }
   frame = @frames.size
-  @frame_ids[(function, site, is_guarded)] = frame
+  @frame_ids[(function, site, given, is_guarded)] = frame
   code = @code
   registers = List.filled_by(code.functions[function].register_count, _ => @memory.allocate(none))
 
   // The registers are still empty, so a new use has no targets to catch up on.
   for at, instruction in code.functions[function].instructions {
     match instruction {
-      :allocate(to, methods) => @tasks.push_back(:point(registers[to], @memory.allocate(methods)))
+      :allocate(to, methods) => {
+        object = @memory.allocate(methods)
+        if methods is not none {
+          @makers[object] = (frame, Value { function, instruction: at, register: to })
+        }
+
+        @tasks.push_back(:point(registers[to], object))
+      }
       :variable(to, id) => @tasks.push_back(:point(registers[to], id))
       :panicked(to) => @tasks.push_back(:point(registers[to], @panicked))
       :part(to, address, id) => @watch(registers[address], :part(registers[to], id))
@@ -93,7 +107,7 @@ fn Solver.enter(
   }
 
   guard = if is_guarded { some(@memory.allocate(none)) } else { none }
-  @frames.push(Frame { function, site, caller, is_interface_call, registers, guard })
+  @frames.push(Frame { function, site, given, caller, is_interface_call, registers, guard })
   frame
 }
 
@@ -174,7 +188,8 @@ fn Solver.call(
   is_interface_call = call.callee is :method(name) and name != call_method
   guard = call.guard.map(register => @cell(caller, register)) else @frames[caller].guard
   site = call.site else @frames[caller].site
-  callee = @enter(function, site, caller, is_interface_call, guard is not none)
+  given = @passed(caller, instruction, receiver)
+  callee = @enter(function, site, given, caller, is_interface_call, guard is not none)
   @frames[caller].callees.add(callee)
   if call.guard is not none { @frames[callee].is_called_by_once = true }
   if guard is some(from) and @frames[callee].guard is some(to) { @flow(from, to) }
@@ -190,6 +205,32 @@ fn Solver.call(
   for at, returned in code.functions[function].results {
     @flow(@cell(callee, returned), @cell(caller, call.results[at]))
   }
+}
+
+// Returns the callback in each of a call's arguments.
+fn Solver.passed(
+  edit self,
+  caller: FrameId,
+  instruction: Size,
+  receiver: CellId?,
+) -> List<CallbackId?> {
+  code = @code
+  function = @frames[caller].function
+  var passed = List<CallbackId?>()
+  call = call_at(code, function, instruction)
+  for register in call.arguments {
+    argument = Value { function, instruction, register }
+    passed.push(@callbacks.passed(call, argument, @frames[caller].given))
+  }
+
+  // A callback that's finally called only has what it captured, however it got here.
+  if receiver is some(object)
+      and passed[0] is not none
+      and @makers.get(object) is some((maker, value)) {
+    passed[0] = @callbacks.inside(value, @frames[maker].given)
+  }
+
+  passed
 }
 
 fn Solver.cell(self, frame: FrameId, register: Register) -> CellId {

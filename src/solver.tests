@@ -18,10 +18,14 @@ fn code_of(take functions: List<Function>) -> Code {
   }
 }
 
+fn run_first(code: Code, take memory: Memory) -> Memory {
+  run(code, callbacks.sources(code), memory, 0, site).0
+}
+
 // Returns what a cell points at after the first function has run. It's a variable, or a part of
 // one.
 fn targets(code: Code, variable: CellId, part: PartId? = none) -> List<Text> {
-  var memory = run(code, Memory.new(code), 0, site).0
+  var memory = run_first(code, Memory.new(code))
   cell = if part is some(id) { memory.part(variable, id).0 } else { variable }
   memory.cells[cell].targets.map(target => memory.name(code, target))
 }
@@ -75,7 +79,7 @@ test "recursion ends, and so does a value that's put inside itself" {
 
 test "a step reuses the cells that the last one didn't share" {
   code = code_of([function([:allocate(2, none), :part(3, 2, 0), :store(3, 2)])])
-  once = run(code, Memory.new(code), 0, site).0
+  once = run_first(code, Memory.new(code))
   size = once.cells.size
-  expect run(code, once, 0, site).0.cells.size == size
+  expect run_first(code, once).cells.size == size
 }

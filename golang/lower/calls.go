@@ -4,6 +4,7 @@ import (
 	"go/ast"
 	"go/token"
 	"go/types"
+	"slices"
 )
 
 // A callee is a function and its receiver. With no function, the receiver is a function value.
@@ -100,6 +101,7 @@ func (b *builder) invoke(target callee, arguments []operand, resultTypes *types.
 	for i, register := range call.Results {
 		results = append(results, operand{register, resultTypes.At(i).Type()})
 	}
+	call.noteCarriers(slices.Concat([]operand{target.receiver}, arguments, results))
 	switch {
 	case target.function == nil:
 		call.Method = callMethod
@@ -112,6 +114,7 @@ func (b *builder) invoke(target callee, arguments []operand, resultTypes *types.
 		return results
 	}
 	b.emit(call)
+	b.noteResults(call, results)
 	return results
 }
 

@@ -32,6 +32,7 @@ type (
 		Function           int // unless there is a Method
 		Method             string
 		Arguments, Results []Register
+		Callbacks, Holders []Register
 		Guard              *Register
 		Site               *Site
 	}
@@ -42,6 +43,8 @@ type (
 		RegisterCount       int
 		Parameters, Results []Register
 		Instructions        []Instruction
+		Callbacks           []Register
+		makesCallback       bool
 	}
 )
 
@@ -61,6 +64,7 @@ type builder struct {
 	info      *types.Info
 	bound     bindings
 	locals    map[*types.Var]Register // their addresses
+	isLocal   map[Register]bool       // for each of those, unless it's a package variable's
 	results   []operand               // their addresses
 	enclosing *ast.FuncLit            // the function, if it is a literal
 	captured  []*types.Var
@@ -115,6 +119,9 @@ func (b *builder) load(place operand) operand {
 	}
 	to := b.register()
 	b.emit(Load{to, place.register})
+	if !b.isLocal[place.register] {
+		b.noteCallback(operand{to, place.typ}, directly)
+	}
 	return operand{to, place.typ}
 }
 

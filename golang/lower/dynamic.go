@@ -132,7 +132,10 @@ func (p *Program) boxedMethod(t types.Type, method *types.Func) int {
 }
 
 func (b *builder) closure(function int) Register {
-	return b.newBox(b.newTable(map[string]int{callMethod: function}))
+	box := b.newBox(b.newTable(map[string]int{callMethod: function}))
+	b.function.Callbacks = append(b.function.Callbacks, box)
+	b.function.makesCallback = true
+	return box
 }
 
 // functionValue evaluates f, x.Method or T.Method, where it isn't called.

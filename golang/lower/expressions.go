@@ -153,6 +153,7 @@ func (b *builder) variable(variable *types.Var) operand {
 		} else {
 			b.locals[variable] = b.allocate()
 		}
+		b.isLocal[b.locals[variable]] = !isPackageVariable(variable)
 	}
 	return operand{b.locals[variable], t}
 }

@@ -96,6 +96,7 @@ func (b *builder) callOnce(guard Register, function operand, pos token.Pos) (res
 	signature := function.typ.Underlying().(*types.Signature)
 	call := Call{Method: callMethod, Arguments: []Register{function.register}, Guard: &guard, Site: b.optionalSite(pos)}
 	call.Results = b.registers(signature.Results().Len())
+	call.noteCarriers([]operand{function})
 	b.emit(call)
 	for i, register := range call.Results {
 		results = append(results, operand{register, signature.Results().At(i).Type()})

@@ -147,7 +147,8 @@ func (p *Program) site(pos token.Pos) Site {
 func (p *Program) newFunction(name *string, info *types.Info) (int, *builder) {
 	function := &Function{Name: name, RegisterCount: empty + 1}
 	p.Functions = append(p.Functions, function)
-	return len(p.Functions) - 1, &builder{Program: p, function: function, info: info, locals: map[*types.Var]Register{}}
+	b := &builder{Program: p, function: function, info: info, locals: map[*types.Var]Register{}, isLocal: map[Register]bool{}}
+	return len(p.Functions) - 1, b
 }
 
 func (p *Program) variableID(variable *types.Var) int {
