@@ -259,7 +259,7 @@ table Pair       | earlier: Str                            | later: Str         
   own_once       | `second.Do(mustAdd)`                    | `mustAdd()`                       | false
   same_once      | `first.Do(mustAdd); add(1)`             | `first.Do(mustAdd); add(2)`       | false
   set_after_lazy | `_ = lazy()`                            | `get(0); set(0)`                  | true
-  both_lazy      | `_ = lazy()`                            | `set(0); lazy()`                  | false  // README.md lists this miss.
+  both_lazy      | `_ = lazy()`                            | `set(0); lazy()`                  | true
 }
 
 test "an excuse takes one function that both steps call" with scenarios {

@@ -579,3 +579,113 @@ test "registering through those helpers isn't early" with scenarios {
   ])
   expect outcome == printed(0, expected)
 }
+
+const store_with_default = `
+  package settings
+
+  var model string
+
+  func SetModel(name string) { model = name }
+
+  func Model() string {
+    if model == "" {
+      SetModel("unknown")
+    }
+    return model
+  }
+  `
+
+const copies_model = `
+  package display
+
+  import "example.com/app/settings"
+
+  var Title = settings.Model()
+  `
+
+test "a default that a getter fills in is early if a later step also calls the setter"
+    with scenarios {
+  hardware = `
+    package hardware
+
+    import "example.com/app/settings"
+
+    func init() {
+      if settings.Model() == "unknown" {
+        detect()
+      }
+    }
+
+    func detect()           { apply("X1") }
+    func apply(name string) { settings.SetModel(name) }
+    `
+
+  expected = `
+    Timeline
+      package example.com/app/display
+        1. var Title (display/display.go:5)
+             reads settings.model
+             writes settings.model
+      package example.com/app/hardware
+        2. func init (hardware/hardware.go:5)
+             reads settings.model
+             writes settings.model
+
+    Early reads
+      settings.model
+        step 1, var Title (display/display.go:5), reads settings.model at settings/store.go:8, in settings.Model
+        step 2, func init (hardware/hardware.go:5), writes settings.model at settings/store.go:5, in hardware.detect > hardware.apply > settings.SetModel
+
+    Files whose names decide the outcome
+      none
+    `
+
+  outcome = helpers.explain([
+    ("settings/store.go", store_with_default),
+    ("display/display.go", copies_model),
+    ("hardware/hardware.go", hardware),
+    ("main.go", service),
+  ])
+  expect outcome == printed(1, expected)
+}
+
+test "a default isn't early if the later step only calls the getter" with scenarios {
+  hardware = `
+    package hardware
+
+    import "example.com/app/settings"
+
+    func init() {
+      println(settings.Model())
+      describe()
+    }
+
+    func describe() { println("model", settings.Model()) }
+    `
+
+  expected = `
+    Timeline
+      package example.com/app/display
+        1. var Title (display/display.go:5)
+             reads settings.model
+             writes settings.model
+      package example.com/app/hardware
+        2. func init (hardware/hardware.go:5)
+             reads settings.model
+             writes settings.model
+
+    Early reads
+      none
+
+    Files whose names decide the outcome
+      none
+    `
+
+  outcome = helpers.explain([
+    ("settings/store.go", store_with_default),
+    ("display/display.go", copies_model),
+    ("hardware/hardware.go", hardware),
+    ("main.go", service),
+  ])
+  expect outcome == printed(0, expected)
+}
