@@ -363,10 +363,11 @@ fn visits(bodies: Bodies, body: Int, calls: List<Int>, interface_call: Int? = no
   all
 }
 
-fn is_excused(bodies: Bodies, read: Visit, write: Visit, later: [Visit]) -> Bool {
-  read.calls.any(
+// Returns the calls around a read that may make the write, of functions that the later step calls.
+fn shared_calls(bodies: Bodies, read: Visit, write_line: Int, later: [Visit]) -> List<Int> {
+  read.calls.filter(
     function => later.any(visit => visit.calls.has(function))
-      and visits(bodies, function, []).any(visit => visit.line == write.line)
+      and visits(bodies, function, []).any(visit => visit.line == write_line)
   )
 }
 
@@ -378,19 +379,25 @@ fn described(step: Int, act: Str, visit: Visit) -> Text {
   line
 }
 
-// Returns each read that a step could be reported for, with the start of a line about its write.
+// Returns each read that a step could be reported for, with each line that its write may get. Where
+// any calls will do, that line stops short of them.
 fn right_answers(bodies: Bodies, step: Int, variable: Int) -> Set<(Text, Text)> {
   var answers = Set<(Text, Text)>(), first_missed = Map<Int, Int>()
   reads = visits(bodies, step, []).filter(visit => visit.statement == :read(variable))
   for writer in step + 1..bodies.size {
     later = visits(bodies, writer, [])
     writes = later.filter(visit => visit.statement == :write(variable))
-    for line, write in Map.of(writes, visit => (visit.line, visit)) {
+    for line, ways in writes.group_by(visit => visit.line) {
       start = "    step {writer - 3}, func init (a.go:{line_of(writer)}), writes p.v{variable} at a.go:{line}"
       for read in reads {
-        if is_excused(bodies, read, write, later) { continue }
-        if first_missed.get_or_insert(read.line, writer) == writer {
-          answers.add((described(step, "reads p.v{variable}", read), start))
+        shared_functions = shared_calls(bodies, read, line, later)
+        if shared_functions.any(function => ways.all(way => way.calls.has(function))) { continue }
+        if first_missed.get_or_insert(read.line, writer) != writer { continue }
+        reading = described(step, "reads p.v{variable}", read)
+        outside = ways.filter(way => not way.calls.any(function => shared_functions.has(function)))
+        if outside.is_empty() { answers.add((reading, start)) }
+        for way in outside.filter(way => outside.all(other => way.calls.size <= other.calls.size)) {
+          answers.add((reading, described(writer, "writes p.v{variable}", way)))
         }
       }
     }
@@ -402,16 +409,16 @@ fn right_answers(bodies: Bodies, step: Int, variable: Int) -> Set<(Text, Text)> 
 fn expect_right_answers(bodies: Bodies) {
   source = declarations(bodies)
   lines = early_lines(source.map(line => line[..])).filter(line => line != "  none")
-  found = List.filled_by(
-    lines.size / 3,
-    at => (lines[3 * at + 1], "{lines[3 * at + 2].cut_text(", in ").0}"),
-  )
+  found = List.filled_by(lines.size / 3, at => (lines[3 * at + 1], lines[3 * at + 2]))
   var count = 0
   for step in function_count..bodies.size {
     for variable in 0..2 {
       answers = right_answers(bodies, step, variable)
       if answers.is_empty() { continue }
-      expect found.any(finding => answers.has(finding))
+      expect found.any(
+        ((read, write)) => answers.has((read, write))
+          or answers.has((read, "{write.cut_text(", in ").0}"))
+      )
       count += 1
     }
   }
@@ -419,7 +426,7 @@ fn expect_right_answers(bodies: Bodies) {
   expect found.size == count
 }
 
-test "a read is excused just inside a shared call that may make the write" (seed: u64)
+test "a read is excused just inside a shared function that makes the write for both" (seed: u64)
     with scenarios {
   set_time_limit(120s)
   expect_right_answers(draw(seed))

@@ -37,6 +37,7 @@ pub data Call {
   caller: FrameId?,       // the first that was found
   interface_call: Site?,  // if it's through an interface
   is_hidden: Bool,        // whether it is, or its `caller` is hidden
+  guards: List<CellId>,   // those of its acts
   runs_once: Bool,        // whether a sync.Once that outlives the step makes it
 }
 
@@ -59,6 +60,12 @@ pub data Effects {
 // Returns all the frames that do an act, under its guards or under any others.
 pub fn Effects.frames_doing(self, act: Act) -> read List<FrameId>? {
   if act.guards.is_empty() { @frames_by_act.get(act) } else { @frames_by_act.get(act.unguarded()) }
+}
+
+// Leaves out the frames that do it under other guards.
+pub fn Effects.frames_doing_just(self, act: Act) -> List<FrameId> {
+  frames = @frames_doing(act) else return []
+  frames.filter(frame => @calls.get(frame)?.guards == act.guards)
 }
 
 // Returns the first route that was found to one of the step's acts.
@@ -112,6 +119,7 @@ fn collect(code: Code, memory: Memory, frames: [Frame], initialized: [VariableId
       interface_call: if frame.is_interface_call { frame.site } else { none },
       is_hidden: frame.is_interface_call
         or (frame.caller is some(caller) and calls[caller].is_hidden),
+      guards: copy guards,
       runs_once: frame.is_called_by_once and not guards.is_empty(),
     })
 

@@ -8,7 +8,7 @@ import ./effects { Act, Effects, Route, own_frame }
 import ./solver { FrameId }
 
 // The later step does the same read, and each way to it in the earlier step is through a call that
-// may make the write, of a function that the later step calls too.
+// may make the write, of a function that the later step calls too, and only makes the write inside.
 pub spec fn is_excused(earlier: Effects, read: Act, later: Effects, write: Act) -> Bool {
   opaque
   later.frames_doing(read) is not none
@@ -16,9 +16,23 @@ pub spec fn is_excused(earlier: Effects, read: Act, later: Effects, write: Act) 
     and frames_that_may_make(earlier, write) is some(may_write)
     and every way: List<FrameId> {
       if is_way(earlier, way) and readers.has(way[way.size - 1]) {
-        any at in 1..way.size { is_among(earlier, may_write, later.bodies, way[at]) }
+        any at in 1..way.size {
+          is_among(earlier, may_write, later.bodies, way[at])
+            and earlier.calls.get(way[at])?.body is some(body)
+            and encloses(later, body, write)
+        }
       }
     }
+}
+
+// Each way to the write is through a call of that function.
+spec fn encloses(effects: Effects, body: BodyId, write: Act) -> Bool {
+  opaque
+  every way: List<FrameId> {
+    if is_way(effects, way) and effects.frames_doing_just(write).has(way[way.size - 1]) {
+      any at in 1..way.size { effects.calls.get(way[at])?.body == body }
+    }
+  }
 }
 
 // A chain of calls, which begins with the step's own frame.
