@@ -1,9 +1,6 @@
 # Notes
 
 ## Open questions
-- **Should a read stay excused if the later step also makes the write outside the shared call?**
-  Say that a getter fills in its default through the setter, and the later step calls both. The
-  rule for shared code asks nothing about where the later step writes, so it's quiet today.
 - **Should steps that register through different functions excuse each other?** If each function
   makes its own check for duplicates, no shared call both reads and writes, so they're reported.
 - **Should a `sync.Once` settle two steps that pass it different values?** `Configure(1)` and
@@ -29,12 +26,14 @@
    and each variable of two steps that a rename would swap is listed under such a rename.
 7. Code that can't be loaded is refused, and never reported as fine.
 8. A step that copies a value before a later step writes it is reported, whatever other getters and
-   setters the two call, and whatever helpers pass their callbacks along. Running the same code
-   excuses a read only inside a call of one function that both steps call, where that call may
-   itself make the write. Pointers and recursion can still make a getter's call seem to: when
-   helpers pass on pointers, or callbacks behind pointers that aren't followed, or when the getter
-   and the setter are both handed one callback in over four wrappings. README.md has the details.
-9. Steps that only register themselves, through one function, aren't early reads of each other.
+   setters the two call, whatever helpers pass their callbacks along, and even if the getter fills
+   in a default. Running the same code excuses a read only inside a call of one function that both
+   steps call, where that call may itself make the write, and the later step makes it only inside
+   calls of that function. Pointers and recursion can still make a getter's call seem to write:
+   when helpers pass on pointers, or callbacks behind pointers that aren't followed, or when getter
+   and setter are both handed one callback in over four wrappings. README.md has the details.
+9. Steps that only register themselves through one function, or only call one getter that fills in
+   its value, aren't early reads of each other.
 
 ## Other rules
 - The official order is the one shown, even where Go's compiler or linker departs from it.
@@ -55,6 +54,9 @@
 - The parts of a C value aren't told apart. A C function counts as adding to what it's pointed at.
 - Appending to a slice that was shortened, as by `s[:0]`, writes the longer one's elements.
 - A read that the later step doesn't make too is never excused as shared code, even in a callback.
+- An early read's write is printed with the fewest calls that avoid each function that would have
+  excused the printed read, even if there is no such function. If every way to the write goes
+  through one of them, or there's a tie, it gets the calls that were found first.
 - The instances of a generic function count as one function that both steps call.
 - A step that goes through a `sync.Once` doesn't read what that Once writes too early. Such a write
   doesn't count as one that the calls around the Once may make. It leaves two steps order-sensitive

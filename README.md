@@ -70,16 +70,16 @@ its handler. It can therefore miss:
 
 ## When two steps run the same code
 Running the same read and the same write excuses the read only when it happens inside a call of one
-function that both steps call, and that call may itself make the write. So a Register function that
-checks for duplicates stays quiet, and so does a getter that fills in its value on first use. A read
-anywhere else in the step is judged as usual, and is printed with the calls that lead to it.
+function that both steps call, that call may itself make the write, and the later step makes that
+write only inside calls of the same function. So a Register function that checks for duplicates
+stays quiet, and so does a getter that fills in its value on first use, until a later step calls the
+setter too. Any other read is judged as usual, and is printed with the calls that lead to it. Its
+write is printed with the shortest chain of calls outside the functions that would have excused it.
 
 This rule can still miss a value that's copied too early:
 - **The shared function both copies and writes,** as when both steps call a `Setup` that keeps the
   model and sets the brightness. Every branch and callback counts, so the same goes for one function
   that gets or sets by a flag, and for a `withLock` whose callback does both.
-- **The later step also makes the write outside that function,** as when it calls both a getter that
-  fills in a default and the setter that the getter uses.
 - **A call only seems able to make the write.** Within a step, the calls of a function from one
   line count as one, unless they pass different callbacks. Those are told apart through any number
   of helpers and wrappers. But a getter can seem to write if the step calls the setter too, and:

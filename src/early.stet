@@ -1,12 +1,11 @@
 // Finds values that are read before a later step writes them, or before their own initializer ends.
 import ./code { VariableId }
-import ./effects { Access, Effects, Route }
+import ./effects { Access, Effects }
 import ./events { Event, happens, is_write }
-import ./excuses { Judge }
+import ./excuses { Judge, Routes }
 import ./memory { CellId }
 
-// `route` leads to the read, by calls that don't excuse it.
-pub data EarlyRead { read: Event, route: Route, write: Event }
+pub data EarlyRead { read: Event, write: Event, routes: Routes }
 
 // What an early read is of. A name alone won't do, since two packages can have the same one.
 type Subject = (VariableId, Text)
@@ -18,15 +17,17 @@ pub fn early_reads(effects: [Effects]) -> List<EarlyRead> {
   claim are_right(effects, result)
 
   writes_by_object = events.writes_by_object(effects)
-  var found = List<EarlyRead>()
+  var found = List<EarlyRead>(), judge = Judge(effects)
   for step in 0..effects.size {
+    invariant identical(judge.effects, effects)
     invariant every each in found { each.read.step < step }
     invariant are_sound(effects, found)
     invariant every read: Event {
       if read.step < step { is_covered(effects, found, read) }
     }
 
-    found.append(of_step(effects, writes_by_object, step))
+    judge.start_step()
+    found.append(of_step(effects, edit judge, writes_by_object, step))
   }
 
   found
@@ -34,21 +35,24 @@ pub fn early_reads(effects: [Effects]) -> List<EarlyRead> {
 
 fn of_step(
   effects: [Effects],
+  edit judge: Judge,
   writes_by_object: Map<CellId, List<Event>>,
   step: Size,
 ) -> List<EarlyRead> {
   require step < effects.size
   proved require events.indexes_writes(effects, writes_by_object)
+  proved require identical(judge.effects, effects)
+  claim identical(judge.effects, effects)
   claim every each in result { each.read.step == step }
   claim are_sound(effects, result)
   claim every read: Event {
     if read.step == step { is_covered(effects, result, read) }
   }
 
-  var found = List<EarlyRead>(), reported = Set<Subject>(), judge = Judge(effects[step])
+  var found = List<EarlyRead>(), reported = Set<Subject>()
   accesses = effects[step].accesses
   for act, access in accesses {
-    invariant identical(judge.earlier, effects[step])
+    invariant identical(judge.effects, effects)
     invariant every each in found { each.read.step == step }
     invariant are_sound(effects, found)
     invariant every name in reported {
@@ -74,13 +78,13 @@ fn of_step(
 
 fn first_miss(effects: [Effects], edit judge: Judge, read: Event, writes: [Event]) -> EarlyRead? {
   proved require happens(effects, read) and read.act.mode != :write
-  proved require identical(judge.earlier, effects[read.step])
+  proved require identical(judge.effects, effects)
   proved require events.are_writes_in_order(effects, writes)
   proved require every write: Event {
     if is_before(effects, read, write) { writes.has(write) }
   }
 
-  claim identical(judge.earlier, old judge.earlier)
+  claim identical(judge.effects, effects)
   claim if result is some(found) {
     found.read == read and is_truthful(effects, found) and names_first(effects, found)
   } else {
@@ -88,17 +92,17 @@ fn first_miss(effects: [Effects], edit judge: Judge, read: Event, writes: [Event
   }
 
   for at, write in writes {
-    invariant identical(judge.earlier, effects[read.step])
+    invariant identical(judge.effects, effects)
     invariant every done in 0..at { not is_missed(effects, read, writes[done]) }
 
     if not misses(effects, read, write) { continue }
-    route = if write.step == read.step {
-      effects[read.step].first_route(read.act)
+    routes = if write.step == read.step {
+      Routes { to_read: effects[read.step].first_route(read.act), to_write: [] }
     } else {
-      judge.unexcused_route(read.act, effects[write.step], write.act) else continue
+      judge.unexcused(read, write) else continue
     }
 
-    return EarlyRead { read, route, write }
+    return EarlyRead { read, write, routes }
   }
 
   none

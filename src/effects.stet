@@ -80,6 +80,39 @@ pub fn Effects.first_route(self, act: Act) -> Route {
   route.reversed()
 }
 
+// Returns a route to an act that names as few calls as any, and has none of the `avoided`
+// functions. The first route wins a tie, and stands in if there's no way around them.
+pub fn Effects.shortest_route(self, act: Act, avoided: Set<BodyId>) -> Route {
+  first = @first_route(act)
+  found = @nearest(Set.of(@frames_doing_just(act)), avoided) else return first
+  bodies = first.filter_map(frame => @calls[frame].body)
+  is_shorter = found.count(frame => @calls[frame].body is not none) < bodies.size
+  if is_shorter or bodies.any(body => avoided.has(body)) { found } else { first }
+}
+
+// A function that isn't in the source adds nothing to a route's length.
+fn Effects.nearest(self, goals: Set<FrameId>, avoided: Set<BodyId>) -> Route? {
+  var callers = Map<FrameId, FrameId>(), waiting = Deque<FrameId>(), frame: FrameId = own_frame
+  while not goals.has(frame) {
+    for callee in @callees.successors(frame) {
+      body = @calls[callee].body
+      if callers.has(callee) or (body is some(id) and avoided.has(id)) { continue }
+      callers[callee] = frame
+      if body is none { waiting.push_front(callee) } else { waiting.push_back(callee) }
+    }
+
+    frame = try waiting.pop_front()
+  }
+
+  var route = Route()
+  while callers.get(frame) is some(caller) {
+    route.push(frame)
+    frame = caller
+  }
+
+  route.reversed()
+}
+
 // A value that's set up on first use is ready for each step that asks, whichever comes first.
 pub fn Effects.also_triggers(self, act: Act) -> Bool {
   not act.guards.is_empty() and act.guards.all(guard => @guards.has(guard))

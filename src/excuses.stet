@@ -1,10 +1,11 @@
 // Steps that run the same reading and writing code may only be taking turns, as in a Register
 // function that refuses duplicates. That excuses a read only inside a call of a function that both
-// steps call, where that call may itself make the write.
+// steps call, where that call may itself make the write, and the later step makes it nowhere else.
 part proofs/excuses
 
 import ./code { BodyId }
 import ./effects { Act, Effects, Route, own_frame }
+import ./events { Event }
 import ./solver { FrameId }
 
 // The later step does the same read, and each way to it in the earlier step is through a call that
@@ -35,6 +36,10 @@ spec fn encloses(effects: Effects, body: BodyId, write: Act) -> Bool {
   }
 }
 
+spec fn is_enclosing(effects: [Effects], body: BodyId, write: Event) -> Bool {
+  effects.get(write.step) is some(later) and encloses(later, body, write.act)
+}
+
 // A chain of calls, which begins with the step's own frame.
 spec fn is_way(effects: Effects, way: [FrameId]) -> Bool {
   way.size > 0
@@ -55,42 +60,134 @@ spec fn is_among(effects: Effects, may_write: [Bool], bodies: Set<BodyId>, frame
 // The frames that a step gets to with no excuse, and the functions whose calls excuse the rest.
 type Search { is_exposed: List<Bool>, excusers: Set<BodyId> }
 
-// Judges the reads of one step. It keeps the latest search for each write.
-pub type Judge { pub readonly earlier: read Effects, searches: Map<Act, Search> = Map() }
-  claim every write, known in @searches {
-    frames_that_may_make(@earlier, write) is some(may_write)
-      and is_complete(@earlier, may_write, known)
+// The calls that lead to a read, without excusing it, and to the write that it misses.
+pub data Routes { to_read: Route, to_write: Route }
+
+// It keeps the latest search for each of the writes that one step's reads are judged against, and
+// which functions enclose the writes of any step.
+pub type Judge {
+  pub readonly effects: [Effects],
+  searches: Map<Event, Search> = Map(),  // by the reading step and the act that writes
+  enclosures: Map<(BodyId, Event), Bool> = Map(),
+}
+  claim every key, known in @searches {
+    @effects.get(key.step) is some(earlier)
+      and frames_that_may_make(earlier, key.act) is some(may_write)
+      and is_complete(earlier, may_write, known)
+  }
+  claim every (body, write), is_enclosed in @enclosures {
+    if is_enclosed { is_enclosing(@effects, body, write) }
   }
 
-pub fn Judge.new(earlier: Effects) -> Judge {
-  claim identical(result.earlier, earlier)
+pub fn Judge.new(effects: [Effects]) -> Judge {
+  claim identical(result.effects, effects)
 
-  Judge { earlier }
+  Judge { effects }
 }
 
-// Returns a route to a read that isn't excused from the later step's write, if there is one.
-pub fn Judge.unexcused_route(edit self, read: Act, later: Effects, write: Act) -> Route? {
-  claim result is not none or is_excused(@earlier, read, later, write)
-  claim identical(@earlier, old @earlier)
+// Frees what's only of use for the last step's reads.
+pub fn Judge.start_step(edit self) {
+  claim identical(@effects, old @effects)
 
-  earlier = @earlier
-  if later.frames_doing(read) is none { return earlier.first_route(read) }
-  readers = earlier.frames_doing(read) else panic("each act has a frame")
+  @searches = Map()
+}
+
+// Returns none if shared code excuses the read from a later step's write.
+pub fn Judge.unexcused(edit self, read: Event, write: Event) -> Routes? {
+  require read.step < @effects.size, write.step < @effects.size
+  claim result is not none
+    or is_excused(@effects[read.step], read.act, @effects[write.step], write.act)
+  claim identical(@effects, old @effects)
+
+  effects = @effects
+  earlier = effects[read.step]
+  later = effects[write.step]
+  if later.frames_doing(read.act) is none {
+    return plain_routes(earlier, read.act, later, write.act)
+  }
+
+  readers = earlier.frames_doing(read.act) else panic("each act has a frame")
 
   // Many steps may share a registry. The same calls excuse the read for each that makes them too.
-  if @searches.get(write) is some(known)
+  key = Event { step: read.step, act: write.act }
+  if @searches.get(key) is some(known)
       and later.bodies.has_all(known.excusers)
       and not readers.any(frame => known.is_exposed[frame]) {
-    proof hidden_is_excused(earlier, read, later, write, known)
+    excusers = copy known.excusers
+    proof hidden_is_excused(earlier, read.act, later, write.act, known)
+    if @first_with_way_around(excusers, write) is none { return none }
+  }
+
+  may_write = frames_that_may_make(earlier, write.act)
+    else return plain_routes(earlier, read.act, later, write.act)
+  found = @search_for_excuses(earlier, may_write, write)
+  if not readers.any(frame => found.is_exposed[frame]) {
+    proof hidden_is_excused(earlier, read.act, later, write.act, found)
+    @searches[key] = found
     return none
   }
 
-  may_write = frames_that_may_make(earlier, write) else return earlier.first_route(read)
-  found = search(earlier, may_write, later)
-  is_exposed = readers.any(frame => found.is_exposed[frame])
-  route = if is_exposed { some(found.route(earlier, Set.of(readers))) } else { none }
-  @searches[write] = found
-  route
+  to_read = found.route(earlier, Set.of(readers))
+  avoided = to_read.filter(frame => may_write[frame]).filter_map(frame => earlier.calls[frame].body)
+  Routes { to_read, to_write: later.shortest_route(write.act, Set.of(avoided)) }
+}
+
+fn plain_routes(earlier: Effects, read: Act, later: Effects, write: Act) -> Routes {
+  Routes { to_read: earlier.first_route(read), to_write: later.shortest_route(write, Set()) }
+}
+
+// A function that encloses the write is on its first route. Only those that the search stops at are
+// checked, since each check is a search of the later step.
+fn Judge.search_for_excuses(
+  edit self,
+  earlier: Effects,
+  may_write: [Bool],
+  write: Event,
+) -> Search {
+  require write.step < @effects.size
+  claim identical(@effects, old @effects)
+  claim is_complete(earlier, may_write, result)
+  claim every body in result.excusers {
+    @effects[write.step].bodies.has(body) and is_enclosing(@effects, body, write)
+  }
+
+  effects = @effects
+  later = effects[write.step]
+  on_route = Set.of(later.first_route(write.act).filter_map(frame => later.calls[frame].body))
+  var bodies = on_route.intersection(later.bodies)
+  loop {
+    found = search(earlier, may_write, bodies)
+    bypassed = @first_with_way_around(found.excusers, write) else return found
+    _ = bodies.swap_remove(bypassed)
+  }
+}
+
+// Returns one of the functions that the write's step can get to the write without calling.
+fn Judge.first_with_way_around(edit self, bodies: Set<BodyId>, write: Event) -> BodyId? {
+  require write.step < @effects.size
+  claim identical(@effects, old @effects) and identical(@searches, old @searches)
+  claim result is not none or every body in bodies { is_enclosing(@effects, body, write) }
+
+  effects = @effects
+  for body in bodies {
+    key = (body, write)
+    if not @enclosures.has(key) {
+      @enclosures[key] = only_writes_inside(effects[write.step], body, write.act)
+    }
+
+    if @enclosures.get(key) != true { return body }
+  }
+
+  none
+}
+
+fn only_writes_inside(effects: Effects, body: BodyId, write: Act) -> Bool {
+  claim if result { encloses(effects, body, write) }
+
+  everywhere = List.filled(effects.calls.size, true)
+  found = search(effects, everywhere, Set.of([body]))
+  proof hidden_is_enclosed(effects, everywhere, body, write, found)
+  not effects.frames_doing_just(write).any(frame => found.is_exposed[frame])
 }
 
 // Returns a flag for each frame, or none if the step doesn't make the write at all.
@@ -102,15 +199,14 @@ fn frames_that_may_make(effects: Effects, write: Act) -> List<Bool>? {
     .reached_along(writers, (callee, _) => not effects.calls[callee].runs_once)
 }
 
-fn search(earlier: Effects, may_write: [Bool], later: Effects) -> Search {
+// Goes everywhere, except into the calls of these functions that may make the write.
+fn search(earlier: Effects, may_write: [Bool], bodies: Set<BodyId>) -> Search {
   claim is_complete(earlier, may_write, result)
-  claim every body in result.excusers { later.bodies.has(body) }
+  claim every body in result.excusers { bodies.has(body) }
 
   is_excuse = List.filled_by(
     earlier.calls.size,
-    frame => may_write[frame]
-      and earlier.calls[frame].body is some(body)
-      and later.bodies.has(body),
+    frame => may_write[frame] and earlier.calls[frame].body is some(body) and bodies.has(body),
   )
 
   var is_exposed = List.filled(earlier.callees.node_count, false), excusers = Set<BodyId>()
@@ -119,7 +215,7 @@ fn search(earlier: Effects, may_write: [Bool], later: Effects) -> Search {
   for at, frame in exposed {
     callees = earlier.callees.successors(frame)
     for next, callee in callees {
-      invariant every body in excusers { later.bodies.has(body) }
+      invariant every body in excusers { bodies.has(body) }
       invariant every done in 0..at {
         stops_at(earlier, may_write, is_exposed, excusers, exposed[done])
       }

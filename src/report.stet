@@ -130,8 +130,8 @@ fn Explanation.early_lines(self) -> List<Text> {
   var lines = List<Text>()
   for found in @early_reads {
     lines.push("  {@access(found.read).name}")
-    lines.push(@event_by(found.read, found.route))
-    lines.push(@event(found.write))
+    lines.push(@event_by(found.read, found.routes.to_read))
+    lines.push(@event_by(found.write, found.routes.to_write))
   }
 
   lines

@@ -28,7 +28,8 @@ proof fn hidden_is_excused(earlier: Effects, read: Act, later: Effects, write: A
   require later.frames_doing(read) is not none
   require every body in found.excusers { later.bodies.has(body) }
   claim if earlier.frames_doing(read) is some(readers)
-      and every frame in readers { found.is_exposed.get(frame) != true } {
+      and (every frame in readers { found.is_exposed.get(frame) != true })
+      and every body in found.excusers { encloses(later, body, write) } {
     is_excused(earlier, read, later, write)
   }
 
@@ -36,11 +37,34 @@ proof fn hidden_is_excused(earlier: Effects, read: Act, later: Effects, write: A
     prove every way: List<FrameId> {
       if is_way(earlier, way) {
         found.is_exposed.get(way[way.size - 1]) == true
-          or any at in 1..way.size { is_among(earlier, may_write, later.bodies, way[at]) }
+          or any at in 1..way.size { is_among(earlier, may_write, found.excusers, way[at]) }
       }
     } by {
       way_is_exposed(earlier, may_write, found, way, way.size - 1)
     }
+  }
+}
+
+proof fn hidden_is_enclosed(
+  effects: Effects,
+  may_write: [Bool],
+  body: BodyId,
+  write: Act,
+  found: Search,
+) {
+  require is_complete(effects, may_write, found)
+  require every other in found.excusers { other == body }
+  claim if every frame in effects.frames_doing_just(write) { found.is_exposed.get(frame) != true } {
+    encloses(effects, body, write)
+  }
+
+  prove every way: List<FrameId> {
+    if is_way(effects, way) {
+      found.is_exposed.get(way[way.size - 1]) == true
+        or any at in 1..way.size { is_among(effects, may_write, found.excusers, way[at]) }
+    }
+  } by {
+    way_is_exposed(effects, may_write, found, way, way.size - 1)
   }
 }
 
