@@ -268,6 +268,21 @@ test "an excuse takes one function that both steps call" with scenarios {
   expect (early_lines(store + steps.map(step => step[..])) != ["  none"]) == pair.is_early
 }
 
+const with_default: List<Str> = [
+  `var model int; func locked(f func()) { f() }; func fill(n int) { model = n }`,
+  `func get() { locked(func() { if model == 0 { fill(1) } }) }`,
+  `func set() { locked(func() { fill(2) }) }`,
+]
+
+test "a lock helper is no excuse for a getter that fills in its default under the lock"
+    with scenarios {
+  expect early_lines(with_default + [`func init() { get() }`, `func init() { get(); set() }`]) == [
+    "  p.model",
+    "    step 1, func init (a.go:5), reads p.model at a.go:3, in p.get > p.locked > func literal",
+    "    step 2, func init (a.go:6), writes p.model at a.go:2, in p.set > p.locked > func literal > p.fill",
+  ]
+}
+
 data Calls { registrations: List<Registration>, others: List<Other> }
 
 fn Calls.beside(self, statement: Str) -> Text {
