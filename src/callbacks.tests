@@ -109,3 +109,49 @@ test "steps that only register stay quiet, whatever helpers pass the callbacks a
 
   expect lines == []
 }
+
+// The getter fills in its default through what the setter calls, or through the setter itself.
+table Default | code: Str {
+  shared_code | `if model == 0 { fill() }`
+  by_setter   | `if model == 0 { set(hook) }`
+  by_getter   | `lazy()`
+}
+
+// Each step calls the getter. The later one then does `more`.
+fn with_default(
+  chain: [Helper],
+  getter: Accessor,
+  setter: Accessor,
+  default: Default,
+  more: Str,
+) -> List<Text> {
+  early_model(chain, [
+    getter.declare("get", default.code) + `; func lazy() { if model == 0 { fill() } }`,
+    setter.declare("set", "fill()") + `; func fill() { model = 1 }`,
+    `func init() { get(hook) }`,
+    "func init() \{ get(hook); {more} }",
+  ])
+}
+
+test "a default is early just if the setter is called too, whatever the helpers" (
+  chain: List<Helper>,
+  getter: Accessor,
+  setter: Accessor,
+  default: Default,
+) with scenarios {
+  set_time_limit(120s)
+  expect with_default(chain.first_items(8), getter, setter, default, "get(func() \{})") == []
+  lines = with_default(chain.first_items(8), getter, setter, default, "set(hook)")
+  expect lines.size == 2
+  expect lines[0].contains("(a.go:7), reads p.model at a.go:5, in p.get > ")
+  expect lines[1].contains("(a.go:8), writes p.model at a.go:6, in p.set > ")
+}
+
+test "steps that register in callbacks of their own stay quiet, whatever the helpers" (
+  chain: List<Helper>,
+) with scenarios {
+  set_time_limit(120s)
+  step = `func init() { h0(func() { if get() == 0 { set() } }) }`
+  accessors = `func get() int { return model }; func set() { model = 1 }`
+  expect early_model(chain.first_items(8), [accessors, step, step, step]) == []
+}
