@@ -56,7 +56,8 @@
 - A read that the later step doesn't make too is never excused as shared code, even in a callback.
 - An early read's write is printed with the fewest calls that avoid each function that would have
   excused the printed read, even if there is no such function. If every way to the write goes
-  through one of them, or there's a tie, it gets the calls that were found first.
+  through one of them, or there's a tie, it gets the calls that were found first. A lock helper
+  that the later step always writes inside isn't counted among them.
 - The instances of a generic function count as one function that both steps call.
 - A step that goes through a `sync.Once` doesn't read what that Once writes too early. Such a write
   doesn't count as one that the calls around the Once may make. It leaves two steps order-sensitive

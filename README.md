@@ -75,11 +75,14 @@ write only inside calls of the same function. So a Register function that checks
 stays quiet, and so does a getter that fills in its value on first use, until a later step calls the
 setter too. Any other read is judged as usual, and is printed with the calls that lead to it. Its
 write is printed with the shortest chain of calls outside the functions that would have excused it.
+Once a getter has lost its excuse that way, a helper that only makes the write through the callbacks
+that it's given doesn't excuse the read either, though the setter goes through it too.
 
 This rule can still miss a value that's copied too early:
 - **The shared function both copies and writes,** as when both steps call a `Setup` that keeps the
   model and sets the brightness. Every branch and callback counts, so the same goes for one function
-  that gets or sets by a flag, and for a `withLock` whose callback does both.
+  that gets or sets by a flag, and for a `withLock` to which each step passes a callback of its own
+  that does both.
 - **A call only seems able to make the write.** Within a step, the calls of a function from one
   line count as one, unless they pass different callbacks. Those are told apart through any number
   of helpers and wrappers. But a getter can seem to write if the step calls the setter too, and:

@@ -16,6 +16,10 @@ pub type Sources {
   holds_new: List<Bool>,  // One of those was put in it.
 }
 
+pub fn Sources.is_given(self, register: Register) -> Bool {
+  @from_parameters.any(flags => flags[register])
+}
+
 // Returns the sources of each function.
 pub fn sources(code: Code) -> List<Sources> {
   code.functions.map(function => {

@@ -1,6 +1,6 @@
 // What each step of the timeline may read and write.
 import graph { Graph }
-import ./callbacks
+import ./callbacks { Sources }
 import ./code { BodyId, Code, FunctionId, Mode, PartId, Site, VariableId }
 import ./memory { CellId, Memory }
 import ./solver { Frame, FrameId }
@@ -39,6 +39,8 @@ pub data Call {
   is_hidden: Bool,        // whether it is, or its `caller` is hidden
   guards: List<CellId>,   // those of its acts
   runs_once: Bool,        // whether a sync.Once that outlives the step makes it
+  is_given_callback: Bool,
+  providers: List<FrameId>?,  // if it's of a callback, the frames that make or fetch that
 }
 
 // The frames that lead to an act, outermost first, and without the step's own.
@@ -127,7 +129,7 @@ pub fn trace(code: Code, steps: [Step]) -> List<Effects> {
   for step in steps {
     (after, frames) =
       solver.run(code, sources, take memory, step.routine.function, step.routine.site)
-    all.push(collect(code, after, frames, step.routine.variables))
+    all.push(collect(code, sources, after, frames, step.routine.variables))
     memory = after
   }
 
@@ -135,10 +137,17 @@ pub fn trace(code: Code, steps: [Step]) -> List<Effects> {
 }
 
 // Leaves out the objects that no other step can reach.
-fn collect(code: Code, memory: Memory, frames: [Frame], initialized: [VariableId]) -> Effects {
+fn collect(
+  code: Code,
+  sources: [Sources],
+  memory: Memory,
+  frames: [Frame],
+  initialized: [VariableId],
+) -> Effects {
   var accesses = Map<Act, Access>(), all_guards = Set<CellId>()
   var frames_by_act = Map<Act, List<FrameId>>(), calls = List<Call>(), final_writes = Set<Act>()
   var once_writes = Set<Site>()
+  providers = providers_of(code, sources, memory, frames)
   for id, frame in frames {
     onces = frame.guard.map(guard => memory.cells[guard].targets.keys().sorted()) else []
     all_guards.extend(onces.filter(once => memory.is_shared(once)))
@@ -154,6 +163,12 @@ fn collect(code: Code, memory: Memory, frames: [Frame], initialized: [VariableId
         or (frame.caller is some(caller) and calls[caller].is_hidden),
       guards: copy guards,
       runs_once: frame.is_called_by_once and not guards.is_empty(),
+      is_given_callback: frame.given.any(callback => callback is not none),
+      providers: if frame.runs.is_empty() {
+        none
+      } else {
+        some(frame.runs.keys().flat_map(callback => copy providers[callback]))
+      },
     })
 
     for instruction in code.functions[frame.function].instructions {
@@ -193,4 +208,35 @@ fn collect(code: Code, memory: Memory, frames: [Frame], initialized: [VariableId
     once_writes,
     final_writes,
   }
+}
+
+// Returns the frames that make each callback that's run, or fetch it without being given it.
+fn providers_of(
+  code: Code,
+  sources: [Sources],
+  memory: Memory,
+  frames: [Frame],
+) -> Map<CellId, List<FrameId>> {
+  var providers = Map<CellId, List<FrameId>>()
+  for frame in frames {
+    for callback in frame.runs { providers[callback] = [] }
+  }
+
+  if providers.is_empty() { return providers }
+  for id, frame in frames {
+    for instruction in code.functions[frame.function].instructions {
+      provided = match instruction {
+        :allocate(to, some(_)) => memory.cells[frame.registers[to]].targets.keys()
+        :load(to, _) if not sources[frame.function].is_given(to) =>
+          memory.functions_in(frame.registers[to])
+        else => continue
+      }
+
+      for callback in provided {
+        if edit providers.get(callback) is some(known) { known.push(id) }
+      }
+    }
+  }
+
+  providers
 }

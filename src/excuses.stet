@@ -3,6 +3,7 @@
 // steps call, where that call may itself make the write, and the later step makes it nowhere else.
 part proofs/excuses
 
+import graph
 import ./code { BodyId }
 import ./effects { Act, Effects, Route, own_frame }
 import ./events { Event }
@@ -58,7 +59,7 @@ spec fn is_among(effects: Effects, may_write: [Bool], bodies: Set<BodyId>, frame
 }
 
 // The frames that a step gets to with no excuse, and the functions whose calls excuse the rest.
-type Search { is_exposed: List<Bool>, excusers: Set<BodyId> }
+type Search { is_exposed: List<Bool>, excusers: Set<BodyId>, rests_on_helper: Bool = false }
 
 // The calls that lead to a read, without excusing it, and to the write that it misses.
 pub data Routes { to_read: Route, to_write: Route }
@@ -67,7 +68,8 @@ pub data Routes { to_read: Route, to_write: Route }
 // which functions enclose the writes of any step.
 pub type Judge {
   pub readonly effects: [Effects],
-  searches: Map<Event, Search> = Map(),  // by the reading step and the act that writes
+  searches: Map<Event, Search> = Map(),             // by the reading step and the act that writes
+  getters: Map<(Event, Act), Set<BodyId>> = Map(),  // by a read, and the act that writes
   enclosures: Map<(BodyId, Event), Bool> = Map(),
 }
   claim every key, known in @searches {
@@ -90,6 +92,7 @@ pub fn Judge.start_step(edit self) {
   claim identical(@effects, old @effects)
 
   @searches = Map()
+  @getters = Map()
 }
 
 // Returns none if shared code excuses the read from a later step's write.
@@ -113,14 +116,29 @@ pub fn Judge.unexcused(edit self, read: Event, write: Event) -> Routes? {
   if @searches.get(key) is some(known)
       and later.bodies.has_all(known.excusers)
       and not readers.any(frame => known.is_exposed[frame]) {
-    excusers = copy known.excusers
+    (excusers, rests_on_helper) = (copy known.excusers, known.rests_on_helper)
     proof hidden_is_excused(earlier, read.act, later, write.act, known)
-    if @first_with_way_around(excusers, write) is none { return none }
+    if @first_with_way_around(excusers, write) is none
+        and not (rests_on_helper and @has_lost_excuse(read, write)) {
+      return none
+    }
   }
 
   may_write = frames_that_may_make(earlier, write.act)
     else return plain_routes(earlier, read.act, later, write.act)
-  found = @search_for_excuses(earlier, may_write, write)
+  var found = @search_for_excuses(earlier, may_write, write, Set())
+
+  // The setter's callback goes through the getter's lock helper too, so that helper encloses the
+  // write. It mustn't take over the excuse that the getter has lost.
+  helpers = helpers_in(earlier, may_write, write.act)
+  if helpers.has_any(found.excusers) {
+    if @has_lost_excuse(read, write) {
+      found = @search_for_excuses(earlier, may_write, write, helpers)
+    } else {
+      found.rests_on_helper = true
+    }
+  }
+
   if not readers.any(frame => found.is_exposed[frame]) {
     proof hidden_is_excused(earlier, read.act, later, write.act, found)
     @searches[key] = found
@@ -128,8 +146,61 @@ pub fn Judge.unexcused(edit self, read: Event, write: Event) -> Routes? {
   }
 
   to_read = found.route(earlier, Set.of(readers))
-  avoided = to_read.filter(frame => may_write[frame]).filter_map(frame => earlier.calls[frame].body)
-  Routes { to_read, to_write: later.shortest_route(write.act, Set.of(avoided)) }
+  var avoided = Set<BodyId>()
+  for frame in to_read {
+    if may_write[frame]
+        and earlier.calls[frame].body is some(body)
+        and not @is_enclosed(body, write) {
+      avoided.add(body)
+    }
+  }
+
+  Routes { to_read, to_write: later.shortest_route(write.act, avoided) }
+}
+
+// Returns the functions with a call that may make the write only through a callback it's given.
+fn helpers_in(effects: Effects, may_write: [Bool], write: Act) -> Set<BodyId> {
+  writers = effects.frames_doing(write) else panic("the step may make the write")
+  callers = effects.callees.reversed()
+
+  // What a callback does is the doing of whoever provides it, and not of whoever calls it.
+  authors = graph.reachable(
+    writers,
+    frame => copy effects.calls[frame].providers
+      else callers.successors(frame).map(caller => FrameId(caller)),
+  )
+  var helpers = Set<BodyId>()
+  for frame, call in effects.calls {
+    if may_write[frame]
+        and call.is_given_callback
+        and not authors.has(frame)
+        and call.body is some(body) {
+      helpers.add(body)
+    }
+  }
+
+  helpers
+}
+
+// Whether a function that both steps call would excuse the read, but for a way around it.
+fn Judge.has_lost_excuse(edit self, read: Event, write: Event) -> Bool {
+  require read.step < @effects.size, write.step < @effects.size
+  claim identical(@effects, old @effects) and identical(@searches, old @searches)
+
+  effects = @effects
+  getters = @getters
+    .get_or_insert_by((read, write.act), () => getters_in(effects[read.step], read.act, write.act))
+    .intersection(effects[write.step].bodies)
+  @first_with_way_around(getters, write) is not none
+}
+
+// Returns the functions with a call that may do both, other than helpers.
+fn getters_in(effects: Effects, read: Act, write: Act) -> Set<BodyId> {
+  readers = effects.frames_doing(read) else panic("each act has a frame")
+  may_write = frames_that_may_make(effects, write) else panic("the step may make the write")
+  may_read = effects.callees.reversed().reachable(readers)
+  Set.of(may_read.filter(frame => may_write[frame]).filter_map(frame => effects.calls[frame].body))
+    .difference(helpers_in(effects, may_write, write))
 }
 
 fn plain_routes(earlier: Effects, read: Act, later: Effects, write: Act) -> Routes {
@@ -143,6 +214,7 @@ fn Judge.search_for_excuses(
   earlier: Effects,
   may_write: [Bool],
   write: Event,
+  barred: Set<BodyId>,
 ) -> Search {
   require write.step < @effects.size
   claim identical(@effects, old @effects)
@@ -154,7 +226,7 @@ fn Judge.search_for_excuses(
   effects = @effects
   later = effects[write.step]
   on_route = Set.of(later.first_route(write.act).filter_map(frame => later.calls[frame].body))
-  var bodies = on_route.intersection(later.bodies)
+  var bodies = on_route.intersection(later.bodies).difference(barred)
   loop {
     found = search(earlier, may_write, bodies)
     bypassed = @first_with_way_around(found.excusers, write) else return found
@@ -168,17 +240,22 @@ fn Judge.first_with_way_around(edit self, bodies: Set<BodyId>, write: Event) -> 
   claim identical(@effects, old @effects) and identical(@searches, old @searches)
   claim result is not none or every body in bodies { is_enclosing(@effects, body, write) }
 
-  effects = @effects
   for body in bodies {
-    key = (body, write)
-    if not @enclosures.has(key) {
-      @enclosures[key] = only_writes_inside(effects[write.step], body, write.act)
-    }
-
-    if @enclosures.get(key) != true { return body }
+    if not @is_enclosed(body, write) { return body }
   }
 
   none
+}
+
+fn Judge.is_enclosed(edit self, body: BodyId, write: Event) -> Bool {
+  require write.step < @effects.size
+  claim identical(@effects, old @effects) and identical(@searches, old @searches)
+  claim if result { is_enclosing(@effects, body, write) }
+
+  if @enclosures.get((body, write)) is some(known) { return known }
+  found = only_writes_inside(@effects[write.step], body, write.act)
+  @enclosures[(body, write)] = found
+  found
 }
 
 fn only_writes_inside(effects: Effects, body: BodyId, write: Act) -> Bool {

@@ -1,4 +1,5 @@
 // What may point at what. An object is a tree of cells, with one for each part that's been used.
+import graph
 import ./code { Code, PartId, TableId, VariableId }
 
 pub type CellId = Size
@@ -71,6 +72,20 @@ pub fn Memory.point(edit self, cell: CellId, target: CellId) -> Bool {
   @cells[cell].targets.add(target)
   if @is_shared(cell) { @changed.add(cell) }
   true
+}
+
+// Returns the function values and interfaces that a cell points at, and those that they capture.
+pub fn Memory.functions_in(self, cell: CellId) -> List<CellId> {
+  graph
+    .reachable(@boxes_at(cell), box => {
+      variables = @cells[box].parts.values().flat_map(part => @cells[part].targets.keys())
+      variables.flat_map(variable => @boxes_at(variable))
+    })
+    .keys()
+}
+
+fn Memory.boxes_at(self, cell: CellId) -> List<CellId> {
+  @cells[cell].targets.keys().filter(target => @cells[target].methods is not none)
 }
 
 // Gives an owner to each object that has become reachable from a package variable.

@@ -18,6 +18,7 @@ pub data Frame {
   callees: Set<FrameId> = Set(),
   is_interface_call: Bool,
   is_called_by_once: Bool = false,
+  runs: Set<CellId> = Set(),  // the callbacks that it's a call of
   registers: List<CellId>,
   guard: CellId?,  // points at each sync.Once that the frame may run under
 }
@@ -188,8 +189,16 @@ fn Solver.call(
   is_interface_call = call.callee is :method(name) and name != call_method
   guard = call.guard.map(register => @cell(caller, register)) else @frames[caller].guard
   site = call.site else @frames[caller].site
-  given = @passed(caller, instruction, receiver)
+  var given = @passed(caller, instruction)
+
+  // A callback that's finally called only has what it captured, however it got here.
+  callback = if given[0] is none { none } else { receiver }
+  if callback is some(object) and @makers.get(object) is some((maker, value)) {
+    given[0] = @callbacks.inside(value, @frames[maker].given)
+  }
+
   callee = @enter(function, site, given, caller, is_interface_call, guard is not none)
+  if callback is some(object) { @frames[callee].runs.add(object) }
   @frames[caller].callees.add(callee)
   if call.guard is not none { @frames[callee].is_called_by_once = true }
   if guard is some(from) and @frames[callee].guard is some(to) { @flow(from, to) }
@@ -208,29 +217,17 @@ fn Solver.call(
 }
 
 // Returns the callback in each of a call's arguments.
-fn Solver.passed(
-  edit self,
-  caller: FrameId,
-  instruction: Size,
-  receiver: CellId?,
-) -> List<CallbackId?> {
+fn Solver.passed(edit self, caller: FrameId, instruction: Size) -> List<CallbackId?> {
   code = @code
   function = @frames[caller].function
-  var passed = List<CallbackId?>()
   call = call_at(code, function, instruction)
-  for register in call.arguments {
-    argument = Value { function, instruction, register }
-    passed.push(@callbacks.passed(call, argument, @frames[caller].given))
-  }
-
-  // A callback that's finally called only has what it captured, however it got here.
-  if receiver is some(object)
-      and passed[0] is not none
-      and @makers.get(object) is some((maker, value)) {
-    passed[0] = @callbacks.inside(value, @frames[maker].given)
-  }
-
-  passed
+  call.arguments.map(
+    register => @callbacks.passed(
+      call,
+      Value { function, instruction, register },
+      @frames[caller].given,
+    )
+  )
 }
 
 fn Solver.cell(self, frame: FrameId, register: Register) -> CellId {
