@@ -150,6 +150,14 @@ test "a value that a sync.Once sets up is only early for those who don't ask for
   expect early_lines(lazy + [`var x = get()`, `func init() { get(); load() }`])[0] == "  p.a"
 }
 
+test "a sync.Once that's given a value still sets it up in time for each who asks" with scenarios {
+  expect early_lines([
+    `import "sync"; var once sync.Once; var a int`,
+    `func get(n int) int { once.Do(func() { a = n }); return a }`,
+    `var x, y = get(1), get(2)`,
+  ]) == ["  none"]
+}
+
 test "a sync.Once of a step's own doesn't stop another step from writing again" with scenarios {
   lines = early_lines([
     `import "sync"; var shared sync.Once; var a int; func load() { a = 1 }`,

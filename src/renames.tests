@@ -74,6 +74,88 @@ test "two files that give one sync.Once different work are listed" with scenario
     ]
 }
 
+// Each has a function f that calls Do, and says how a step calls it. Its n is a parameter or a
+// local variable, and STATE is the struct that has the Once.
+table Caller | code: Str                                     | state: Str {
+  parameter  | `func f(n int) { DO }`                        | `g`
+  local      | `func f(m int) { n := m; DO }`                | `g`
+  named      | `func f(m int) (n int) { n = m; DO; return }` | `g`
+  literal    | `var f = func(n int) { DO }`                  | `g`
+  generic    | `func f[T any](_ T) { var n int; DO }`        | `g`
+  locked     | `func f(n int) { run(func() { DO }) }`        | `g`
+  receiver   | `func f(n int) { g.m(n) }; func (s *S) m(n int) { DO }` | `s`
+  both       | `func f(n int) { g.m(n) }; func (s *S) m(n int) { run(func() { DO }) }` | `s`
+  pointer    | `func f(n int) { s := &g; DO }`               | `s`
+}
+
+table Do   | code: Str {
+  field    | `STATE.o.Do(WORK)`
+  embedded | `STATE.Do(WORK)`
+  address  | `(&STATE.o).Do(WORK)`
+  method   | `STATE.once().Do(WORK)`
+  function | `onceOf(STATE.self()).Do(WORK)`
+  deferred | `defer STATE.o.Do(WORK)`
+  named    | `work := WORK; STATE.o.Do(work)`
+  assigned | `var work func(); work = WORK; STATE.o.Do(work)`
+}
+
+table Work  | code: Str                                   | reads_n: Bool {
+  stores    | `func() { STATE.v = n }`                    | true
+  branches  | `func() { if n > 1 { STATE.v = 1 } }`       | true
+  passes    | `func() { STATE.set(n) }`                   | true
+  nested    | `func() { run(func() { STATE.v = n }) }`    | true
+  keeps     | `func() { STATE.p = &n }`                   | true
+  adds      | `func() { n++; STATE.v = 1 }`               | true
+  indexes   | `func() { STATE.all[n] = 1 }`               | true
+  constant  | `func() { const k = 1; STATE.v = k }`       | false
+  global    | `func() { STATE.v = other }`                | false
+  shadows   | `func() { n := 1; STATE.v = n }`            | false
+  own_input | `func() { func(n int) { STATE.v = n }(1) }` | false
+  sets_n    | `func() { n = 1; STATE.v = 1 }`             | false
+  method    | `STATE.load`                                | false
+  declared  | `load`                                      | false
+}
+
+const once_state = `
+  import "sync"; type S struct{ sync.Once; o sync.Once; v int; p *int; all [3]int }; var g S; var other int
+  func (s *S) once() *sync.Once { return &s.o }; func onceOf(s *S) *sync.Once { return &s.o }
+  func (s *S) self() *S { return s }; func (s *S) set(n int) { s.v = n }; func (s *S) load() { s.v = 1 }
+  func load() { g.v = 1 }; func run(f func()) { f() }
+  `
+
+// The first two files each call f.
+fn is_listed_with(declarations: Str) -> Bool {
+  pair_lines([`func init() { f(1) }`, `func init() { f(2) }`, "{once_state}\n{declarations}"])
+    != ["  none"]
+}
+
+test "a sync.Once settles two files unless its work reads a variable of Do's caller" (
+  caller: Caller,
+  do: Do,
+  work: Work,
+) with scenarios {
+  set_time_limit(120s)
+  call = "_ = n; {do.code.replace("WORK", work.code)}".replace("STATE", caller.state)
+  expect is_listed_with(caller.code.replace("DO", call)) == work.reads_n
+}
+
+table Input   | code: Str | is_listed: Bool {
+  field       | `func f(n int) { c := struct{ n int }{n}; g.o.Do(func() { g.v = c.n }) }` | true
+  sets_field  | `func f(n int) { var c struct{ n int }; g.o.Do(func() { c.n = 1; load() }) }` | false
+  target      | `func f(int) { to := &g.v; g.o.Do(func() { *to = 1 }) }` | true
+  receiver    | `type C int; func (c C) apply() { g.v = int(c) }; func f(c C) { g.o.Do(c.apply) }` | true
+  one_of_many | `var onces [3]sync.Once; func f(n int) { onces[n].Do(func() { g.v = n }) }` | true
+  other_once  | `func f(n int) { g.Do(func() { _ = n }); g.o.Do(load) }` | false
+  inner_once  | `func f(n int) { g.Do(func() { _ = n; g.o.Do(load) }) }` | false
+  kept        | `var f = lazy(1); func lazy(n int) func(int) { var o sync.Once; return func(int) { o.Do(func() { g.v = n }) } }` | false
+  passed_work | `func f(int) { do(load) }; func do(work func()) { g.o.Do(work) }` | false
+}
+
+test "only what one call of Do's caller has counts, and only for that Once" with scenarios {
+  input = each(Input.all)
+  expect is_listed_with(input.code) == input.is_listed
+}
+
 test "two files that each drain one channel are listed" with scenarios {
   drain = `func init() { for n := range c { println(n) } }`
   expect pair_lines(["var c = make(chan int, 1); {drain}", drain]) != ["  none"]
