@@ -3,9 +3,6 @@
 ## Open questions
 - **Should steps that register through different functions excuse each other?** If each function
   makes its own check for duplicates, no shared call both reads and writes, so they're reported.
-- **Should a `sync.Once` settle two steps that pass it different values?** `Configure(1)` and
-  `Configure(2)` in two files aren't listed, though the first wins. Listing each function that
-  passes an argument into its Once would also list lazy getters that take a context or a key.
 - **Should a library's own state be followed?** A flag that's copied before `flag.Parse`, and
   `os.Getenv` before `os.Setenv`, go unreported, as do the pointers that README.md lists against
   rule 5. Each library would need a model of its own. Those two look the most useful.
@@ -61,7 +58,12 @@
 - The instances of a generic function count as one function that both steps call.
 - A step that goes through a `sync.Once` doesn't read what that Once writes too early. Such a write
   doesn't count as one that the calls around the Once may make. It leaves two steps order-sensitive
-  unless both would make it, on the same line.
+  unless both would make it, on the same line, and the Once's work reads no parameter or local
+  variable of the function that calls `Do`, other than the one through which the Once is reached.
+- For that rule, each use of a variable but an assignment to it is a read, and so is being the
+  receiver in `Do(c.apply)`. The Once is reached through the s of `s.all[key].once`, `s.Once()` or
+  `onceOf(s)`. A literal that's called or passed to a call on the spot is part of the function
+  around it, and one that's returned or stored isn't.
 - Only one file is renamed at a time. Two order-sensitive steps are listed under one rename that
   would swap them, which may be of files that they only wait for.
 - Under one rename, each variable is shown once, however many steps use it.

@@ -53,7 +53,7 @@ Files whose names decide the outcome
 It follows the module's own code through calls, pointers, interfaces, function values and generics.
 It takes every branch, so a finding says what *may* happen. It tells a struct's fields apart, but
 not the entries of a map or a slice, so an array of `sync.Once` counts as one. It doesn't know a
-slice's capacity, or which values two steps pass into the same Once.
+slice's capacity, so it misses two appends that overwrite each other in the same spare room.
 
 Other modules and the standard library aren't read. A call of theirs is judged by its name
 (golang/lower/habits.go), so `json.Unmarshal` writes its target and `http.HandleFunc` doesn't call
@@ -94,6 +94,17 @@ This rule can still miss a value that's copied too early:
   - their callbacks both wrap a third, which *recursion* or other helpers have handed to them in
     more than four different wrappings.
 
+## When two files share a `sync.Once`
+Two steps that would make the same write under one Once aren't listed as a pair, unless its work
+reads a parameter or a local variable of the function that calls `Do`. The variable through which
+the Once is reached, as in `s.once.Do`, doesn't count. The values aren't compared.
+- **It misses** a value that gets to the work in another way: inside that very variable, in a
+  function that's made elsewhere, as in `once.Do(setter(n))` or a helper that only passes its
+  callback to `Do`, or when `Do` is called through an interface or a function value.
+- **It needlessly lists** two files that pass the same value, a getter whose work reads a context, a
+  logger or a key that doesn't change the result, and work that reads back a variable such as `err`
+  that it has just set.
+
 ## What's proved, and what's tested
 The proofs start from the packages that were read, what the Go side says of them, and the reads,
 writes and calls that were found for each step. They cover the runs that don't panic.
@@ -111,7 +122,8 @@ Proved:
 - **Pairs of files.** Two steps are called order-sensitive only if one writes something that the
   other reads or writes. A listed rename swaps them, by Go's rule as src/go_order.stet states it.
   Two such steps are left out only if no one rename would swap them, or both would make the
-  write, on the same line, under one `sync.Once`.
+  write, on the same line, under one `sync.Once` whose work wasn't found to read a variable of its
+  caller. Finding those variables is only tested.
 - **The report** prints every early read, and for each rename, a pair of steps for each variable.
   Each line has the right step, name and position. No name can put an ASCII control character in it.
 - **The exit code** of a report is 0 just when nothing was found. If loading or type-checking

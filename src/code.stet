@@ -43,6 +43,8 @@ pub data Call {
   callbacks: List<Register> = [],  // the arguments and results that may be or include a function
   holders: List<Register> = [],  // those that may point at one
   guard: Register? = none,  // points at a sync.Once that lets only the first such call through
+  // whether that Once's work reads a variable of the function that calls it
+  has_input: Bool = false,
 }
 
 pub fn Call.may_carry(self, register: Register) -> Bool {

@@ -26,7 +26,7 @@ pub spec fn is_between_peers(steps: [Step], conflict: Conflict) -> Bool {
 }
 
 // The event clashes with a write of another step, and no sync.Once settles it. One only does if
-// the write is made whichever of the two steps gets there first.
+// the write is made whichever of the two steps gets there first, and its work takes no input.
 pub spec fn is_sensitive(steps: [Step], effects: [Effects], event: Event, write: Event) -> Bool {
   happens(effects, event)
     and is_write(effects, write)
@@ -34,7 +34,8 @@ pub spec fn is_sensitive(steps: [Step], effects: [Effects], event: Event, write:
     and is_between_peers(steps, Conflict { earlier: event, later: write })
     and event.act.place.overlaps(write.act.place)
     and not (events.shares_once(effects, event, write)
-      and effects[event.step].once_writes.has(write.act.site))
+      and effects[event.step].once_writes.has(write.act.site)
+      and every once in write.act.guards { not effects[write.step].onces_with_input.has(once) })
 }
 
 // The conflict is between the same two steps, and has the event's variable.
@@ -184,7 +185,8 @@ fn clash(effects: [Effects], event: Event, write: Event) -> Bool {
   event.step != write.step
     and event.act.place.overlaps(write.act.place)
     and not (effects[event.step].also_triggers(write.act)
-      and effects[event.step].once_writes.has(write.act.site))
+      and effects[event.step].once_writes.has(write.act.site)
+      and not write.act.guards.any(once => effects[write.step].onces_with_input.has(once)))
 }
 
 spec fn are_filed(

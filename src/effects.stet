@@ -56,6 +56,7 @@ pub data Effects {
   bodies: Set<BodyId>,  // of the functions that the step runs
   guards: Set<CellId> = Set(),  // each sync.Once that the step goes through
   once_writes: Set<Site> = Set(),  // where it writes under one of those
+  onces_with_input: Set<CellId> = Set(),  // those whose work depends on who calls them
   final_writes: Set<Act> = Set(),  // of an initializer's variables, which follow all its other acts
 }
 
@@ -146,7 +147,7 @@ fn collect(
 ) -> Effects {
   var accesses = Map<Act, Access>(), all_guards = Set<CellId>()
   var frames_by_act = Map<Act, List<FrameId>>(), calls = List<Call>(), final_writes = Set<Act>()
-  var once_writes = Set<Site>()
+  var once_writes = Set<Site>(), onces_with_input = Set<CellId>()
   providers = providers_of(code, sources, memory, frames)
   for id, frame in frames {
     onces = frame.guard.map(guard => memory.cells[guard].targets.keys().sorted()) else []
@@ -172,6 +173,10 @@ fn collect(
     })
 
     for instruction in code.functions[frame.function].instructions {
+      if instruction is :call(call) and call.has_input and call.guard is some(once) {
+        onces_with_input.add_all(memory.cells[frame.registers[once]].targets)
+      }
+
       :touch(address, mode, site) = instruction else continue
       for target in memory.cells[frame.registers[address]].targets {
         if not memory.is_shared(target) { continue }
@@ -206,6 +211,7 @@ fn collect(
     bodies,
     guards: all_guards,
     once_writes,
+    onces_with_input,
     final_writes,
   }
 }

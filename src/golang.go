@@ -122,6 +122,7 @@ func fromInstruction(instruction lower.Instruction) Instruction {
 			Callbacks: i.Callbacks,
 			Holders:   i.Holders,
 			Guard:     i.Guard,
+			HasInput:  i.HasInput,
 		}}
 	}
 	panic("unknown instruction")

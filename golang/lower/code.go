@@ -34,6 +34,7 @@ type (
 		Arguments, Results []Register
 		Callbacks, Holders []Register
 		Guard              *Register
+		HasInput           bool
 		Site               *Site
 	}
 

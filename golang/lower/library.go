@@ -12,7 +12,7 @@ type keptPart struct{}
 
 func (b *builder) libraryCall(target callee, arguments, results []operand, pos token.Pos) {
 	switch target.function.Origin().FullName() {
-	case "(*sync.Once).Do":
+	case onceDo:
 		b.callOnce(target.receiver.register, arguments[0], pos)
 		return
 	case "sync.OnceFunc", "sync.OnceValue", "sync.OnceValues":
@@ -96,6 +96,7 @@ func (b *builder) callOnce(guard Register, function operand, pos token.Pos) (res
 	signature := function.typ.Underlying().(*types.Signature)
 	call := Call{Method: callMethod, Arguments: []Register{function.register}, Guard: &guard, Site: b.optionalSite(pos)}
 	call.Results = b.registers(signature.Results().Len())
+	call.HasInput = b.hasOnceInput[pos]
 	call.noteCarriers([]operand{function})
 	b.emit(call)
 	for i, register := range call.Results {

@@ -47,6 +47,7 @@ type Program struct {
 	tableIDs     map[types.Type]int
 	types        map[string][]types.Type
 	treaterIDs   map[treater]int
+	hasOnceInput map[token.Pos]bool // by the position of a call of Do
 	isOwn        map[*types.Package]bool
 	isStandard   map[string]bool
 }
@@ -75,6 +76,7 @@ func Packages(fset *token.FileSet, packages []*check.Package, isStandard map[str
 		tableIDs:     map[types.Type]int{},
 		types:        map[string][]types.Type{},
 		treaterIDs:   map[treater]int{},
+		hasOnceInput: map[token.Pos]bool{},
 		isOwn:        map[*types.Package]bool{},
 		isStandard:   isStandard,
 	}
@@ -99,6 +101,7 @@ func (p *Program) declare(pkg *check.Package) {
 		file := p.fset.File(tree.Pos())
 		p.fileIDs[file] = len(p.Files)
 		p.Files = append(p.Files, File{file.Name(), check.UsesCgo(tree)})
+		p.noteOnceInputs(tree, pkg.Info)
 		for _, node := range tree.Decls {
 			if f, ok := node.(*ast.FuncDecl); ok && f.Body != nil {
 				p.declarations[pkg.Info.Defs[f.Name].(*types.Func)] = declaration{f.Body, pkg.Info}
