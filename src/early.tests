@@ -225,8 +225,8 @@ test "variables of two packages with the same name are each reported" with scena
   ])
 
   expect section(outcome.stdout, "Early reads").filter(line => line.contains("writes")) == [
-    "    step 2, func init (main.go:4), writes config.Level at main.go:4",
-    "    step 3, func init (main.go:5), writes config.Level at main.go:5",
+    "    step 2, func init (main.go:4), writes example.com/app/a/config.Level at main.go:4",
+    "    step 3, func init (main.go:5), writes example.com/app/b/config.Level at main.go:5",
   ]
 }
 
