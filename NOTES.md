@@ -9,7 +9,6 @@
 - **Should every `append` count as writing the old slice's elements?** Two files that each append to
   one `make([]int, 0, 4)` and keep their own results aren't listed, though they overwrite each
   other. Capacity isn't known, so the alternative also reports appends to a full slice.
-- **Should variables of same-named packages be printed with their paths?** They print alike today.
 
 ## Rules that must always hold
 1. The timeline shows each package's variables in the type checker's order, with none left out.
@@ -31,6 +30,7 @@
    and setter are both handed one callback in over four wrappings. README.md has the details.
 9. Steps that only register themselves through one function, or only call one getter that fills in
    its value, aren't early reads of each other.
+10. Two different variables never print alike in one report.
 
 ## Other rules
 - The official order is the one shown, even where Go's compiler or linker departs from it.
@@ -41,8 +41,7 @@
 - A read is early even if it got a value, so long as a later step writes another.
 - An initializer writes its variables last, so its own hidden read of one is early. Nothing else
   within a step is put in order.
-- A step has one early read for each name, with the first write that this read misses. Variables of
-  two packages with the same name count apart, though they're printed alike.
+- A step has one early read for each name, with the first write that this read misses.
 - Steps that both only add to a value (`n++`, `append`) aren't early reads of each other, though
   they're order-sensitive. An addition that's later overwritten is one.
 - Sending and receiving count as adding to a channel. A receive reads it too, unless it stands alone.
@@ -64,6 +63,8 @@
   receiver in `Do(c.apply)`. The Once is reached through the s of `s.all[key].once`, `s.Once()` or
   `onceOf(s)`. A literal that's called or passed to a call on the spot is part of the function
   around it, and one that's returned or stored isn't.
+- A step's title doesn't count as naming its variable, when it comes to which ones print alike. If
+  a path then looks like another package's name, that package's variable gets its path too.
 - Only one file is renamed at a time. Two order-sensitive steps are listed under one rename that
   would swap them, which may be of files that they only wait for.
 - Under one rename, each variable is shown once, however many steps use it.

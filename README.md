@@ -49,6 +49,9 @@ Files whose names decide the outcome
     step 5, func init (defaults.go:7), writes main.defaults.Brightness at defaults.go:7
 ```
 
+A variable is printed with its package's name. Where the report would name two variables alike, each
+gets its package's import path instead, as in `example.com/app/disk/config.Limit`.
+
 ## What it sees
 It follows the module's own code through calls, pointers, interfaces, function values and generics.
 It takes every branch, so a finding says what *may* happen. It tells a struct's fields apart, but
@@ -126,6 +129,9 @@ Proved:
   caller. Finding those variables is only tested.
 - **The report** prints every early read, and for each rename, a pair of steps for each variable.
   Each line has the right step, name and position. No name can put an ASCII control character in it.
+- **Variables** that were found to be named in the report get different labels, if their import paths
+  or names differ, and the findings print those labels. Finding which are named, and that the others
+  keep their short names, is only tested.
 - **The exit code** of a report is 0 just when nothing was found. If loading or type-checking
   fails, no report is printed and the code is 2.
 
@@ -161,5 +167,5 @@ all go through 100 helpers, ten of which wrap them in two ways, take about 30 se
 | src/timeline | Put the steps in order |
 | src/solver, callbacks, memory, effects | Follow pointers, to find what each step reads and writes |
 | src/early, excuses, conflicts, renames, replay | Find early reads and pairs of files |
-| src/report | Print the results |
+| src/report, labels | Print the results |
 | src/go_order, wording, proofs/ | State rules for the claims, and hold their lemmas |

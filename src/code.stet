@@ -65,10 +65,13 @@ pub data Function {
   callbacks: List<Register> = [],  // where it makes or fetches a function, or what holds one
 }
 
+// Such as "config.Defaults" and "example.com/app/config.Defaults".
+pub data Variable { name: Text, full_name: Text }
+
 pub data Code {
   functions: List<Function>,
-  variables: List<Text>,  // such as "config.Defaults"
-  parts: List<Text>,      // how each is shown after a name, such as ".Theme", or else ""
+  variables: List<Variable>,
+  parts: List<Text>,  // how each is shown after a name, such as ".Theme", or else ""
   tables: List<Map<Text, FunctionId>>,
   library_startup: FunctionId,  // gives other modules' variables something to point at
 }

@@ -3,12 +3,12 @@ import ./code { VariableId }
 import ./effects { Access, Effects }
 import ./events { Event, happens, is_write }
 import ./excuses { Judge, Routes }
-import ./memory { CellId }
+import ./memory { CellId, Name }
 
 pub data EarlyRead { read: Event, write: Event, routes: Routes }
 
-// What an early read is of. A name alone won't do, since two packages can have the same one.
-type Subject = (VariableId, Text)
+// What an early read is of.
+type Subject = (VariableId, Name)
 
 fn subject(access: Access) -> Subject { (access.variable, access.name) }
 

@@ -2,7 +2,7 @@
 import graph { Graph }
 import ./callbacks { Sources }
 import ./code { BodyId, Code, FunctionId, Mode, PartId, Site, VariableId }
-import ./memory { CellId, Memory }
+import ./memory { CellId, Memory, Name }
 import ./solver { Frame, FrameId }
 import ./timeline { Step }
 
@@ -25,7 +25,7 @@ pub data Act { place: Place, mode: Mode, site: Site, guards: List<CellId> = [] }
 fn Act.unguarded(self) -> Act { Act { place: @place, mode: @mode, site: @site } }
 
 pub data Access {
-  name: Text,            // of the place
+  name: Name,            // of the place
   variable: VariableId,  // the one that leads to the place
   frame: FrameId,        // the first one that does the act
 }

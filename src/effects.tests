@@ -5,8 +5,10 @@ fn last_step(declarations: Str) -> Text {
   file = SourceFile { name: "p.go", contents: copy "package p\n{declarations}".bytes }
   program = Golang.analyze([Source { path: "p", origin: :own, files: [file], imports: Map() }])
   all = trace(program.code, timeline.steps(program.packages))
-  acts =
-    all[all.size - 1].accesses.map((act, access) => "{act.mode} {access.name.replace("p.", "")}")
+  names = program.code.variables.map(variable => variable.name.replace("p.", ""))
+  acts = all[all.size - 1].accesses.map(
+    (act, access) => "{act.mode} {access.name.around(names[access.variable])}"
+  )
   Set.of(acts).keys().sorted().join(", ")
 }
 

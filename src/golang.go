@@ -31,7 +31,7 @@ func Analyze(sources []Source) (Program, error) {
 		Declarations: each(program.Declarations, fromDeclaration),
 		Code: Code{
 			Functions:      each(program.Functions, fromFunction),
-			Variables:      program.Variables,
+			Variables:      each(program.Variables, fromVariable),
 			Parts:          program.Parts,
 			Tables:         program.Tables,
 			LibraryStartup: program.LibraryStartup,
@@ -59,6 +59,8 @@ func toSource(source Source) check.Source {
 }
 
 func fromFile(file lower.File) File { return File(file) }
+
+func fromVariable(names lower.VariableNames) Variable { return Variable(names) }
 
 func fromDeclaration(declaration lower.Declaration) Declaration { return Declaration(declaration) }
 

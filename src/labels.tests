@@ -13,7 +13,7 @@ table Package | path: Str         | title: Str {
   alone       | "app/other"       | "other"
 }
 
-type Variable = limit | quota
+type Which = limit | quota
 
 // Each reads the variable, or what it leads to, and then writes that.
 table Access | before: Str | after: Str {
@@ -22,7 +22,7 @@ table Access | before: Str | after: Str {
   entry      | ""          | ".M[…]"
 }
 
-data Used { package: Package, variable: Variable }
+data Used { package: Package, variable: Which }
 
 fn Used.short(self) -> Text { "{@package.title}.V{@variable.name}" }
 

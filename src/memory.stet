@@ -9,7 +9,13 @@ pub type CellId = Size
 const max_depth = 16
 
 // How a package variable leads to an object.
-pub data Owner { variable: VariableId, name: Text }
+pub data Owner { variable: VariableId, parts: Text }
+
+// What goes around a variable's name to name a cell, as in "config.Defaults.Theme" or
+// "*config.Current".
+pub data Name { before: Text, after: Text }
+
+pub fn Name.around(self, variable: Str) -> Text { "{@before}{variable}{@after}" }
 
 pub type Cell {
   pub readonly object: CellId,
@@ -30,9 +36,9 @@ pub type Memory {
 
 pub fn Memory.new(code: Code) -> Memory {
   var memory = Memory {}
-  for variable, name in code.variables {
+  for variable in 0..code.variables.size {
     object = memory.allocate(none)
-    memory.owners[object] = Owner { variable, name }
+    memory.owners[object] = Owner { variable, parts: "" }
   }
 
   memory
@@ -97,7 +103,7 @@ pub fn Memory.share(edit self, code: Code) {
       object = @cells[target].object
       if @owners.has(object) { continue }
       variable = @owner(holder).variable
-      @owners[object] = Owner { variable, name: @route(code, holder) }
+      @owners[object] = Owner { variable, parts: @route(code, holder) }
       @add_tree(object, edit holders)
     }
   }
@@ -113,12 +119,15 @@ pub fn Memory.owner(self, cell: CellId) -> read Owner {
 }
 
 fn Memory.route(self, code: Code, cell: CellId) -> Text {
-  @owner(cell).name + @cells[cell].path.map(part => code.parts[part]).join("")
+  @owner(cell).parts + @cells[cell].path.map(part => code.parts[part]).join("")
 }
 
-// Names a shared cell as Go would, such as "config.Defaults.Theme" or "*config.Current".
-pub fn Memory.name(self, code: Code, cell: CellId) -> Text {
+// Names a shared cell as Go would.
+pub fn Memory.name(self, code: Code, cell: CellId) -> Name {
   route = @route(code, cell)
   is_variable = @cells[cell].object < code.variables.size
-  if route == @owner(cell).name and not is_variable { "*{route}" } else { route }
+  Name {
+    before: if route == @owner(cell).parts and not is_variable { "*" } else { "" },
+    after: route,
+  }
 }

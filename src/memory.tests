@@ -101,7 +101,7 @@ fn places(code: Code, traced: [Effects], use: Use) -> List<Place> {
   acts
     .filter(act => act.site.line == use.line and act.mode == use.mode)
     .map(act => act.place)
-    .filter(place => not (code.variables.get(place.object) is some("p.p0" | "p.p1")))
+    .filter(place => not (code.variables.get(place.object)?.name is some("p.p0" | "p.p1")))
     .filter(place => place.path.all(part => code.parts[part] == ".V"))
 }
 

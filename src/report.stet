@@ -6,6 +6,7 @@ import ./code { Site, VariableId }
 import ./early { EarlyRead }
 import ./effects { Access, Act, Effects, Route }
 import ./events { Event }
+import ./labels
 import ./program { Program }
 import ./renames { FilePair }
 import ./replay { Rename }
@@ -17,6 +18,7 @@ pub data Explanation {
   effects: List<Effects>,
   early_reads: List<EarlyRead>,
   file_pairs: List<FilePair>,
+  labels: List<Text>,  // how each variable is printed
 }
 
 pub fn explain(take program: Program) -> Explanation {
@@ -25,12 +27,37 @@ pub fn explain(take program: Program) -> Explanation {
   claim identical(result.effects, effects.trace(result.program.code, result.steps))
   claim early.are_right(result.effects, result.early_reads)
   claim renames.are_right(result.program, result.steps, result.effects, result.file_pairs)
+  claim labels.tell_apart(
+    result.labels,
+    result.program.code.variables,
+    named_variables(result.steps, result.effects, result.early_reads, result.file_pairs),
+  )
 
   steps = timeline.steps(program.packages)
   traced = effects.trace(program.code, steps)
   early_reads = early.early_reads(traced)
   file_pairs = renames.file_pairs(program, steps, traced)
-  Explanation { program, steps, effects: traced, early_reads, file_pairs }
+  chosen =
+    labels.choose(program.code.variables, named_variables(steps, traced, early_reads, file_pairs))
+  Explanation { program, steps, effects: traced, early_reads, file_pairs, labels: chosen }
+}
+
+// Returns the variables that the report names, other than in the titles of steps.
+fn named_variables(
+  steps: [Step],
+  traced: [Effects],
+  early_reads: [EarlyRead],
+  file_pairs: [FilePair],
+) -> Set<VariableId> {
+  var named = Set<VariableId>()
+  for at, step in steps {
+    for use in Use.all { named.add_all(variables_used(step, traced[at], use)) }
+  }
+
+  // The two events of a finding are about one object, and so about one variable.
+  for found in early_reads { named.add(access_in(traced, found.read).variable) }
+  for pair in file_pairs { named.add(access_in(traced, pair.conflict.earlier).variable) }
+  named
 }
 
 pub fn Explanation.has_findings(self) -> Bool {
@@ -91,7 +118,7 @@ fn Explanation.use_lines(self, step: Size) -> List<Text> {
 
   var lines = List<Text>()
   for use in Use.all {
-    names = @variables_used(step, use)
+    names = variables_used(@steps[step], @effects[step], use).map(id => @labels[id]).sorted()
     if not names.is_empty() { lines.push("         {use.label} {names.join(", ")}") }
   }
 
@@ -111,17 +138,15 @@ fn use_of(effects: Effects, act: Act, access: Access) -> Use {
 
 // It goes without saying that an initializer writes its own variables, and builds what they point
 // at.
-fn Explanation.variables_used(self, step: Size, use: Use) -> List<Text> {
-  own = @steps[step].routine.variables
-  var names = Set<Text>()
-  for act, access in @effects[step].accesses {
+fn variables_used(step: Step, of_step: Effects, use: Use) -> Set<VariableId> {
+  own = step.routine.variables
+  var used = Set<VariableId>()
+  for act, access in of_step.accesses {
     is_obvious = own.has(access.variable) and not (act.mode == :read and own.has(act.place.object))
-    if use_of(@effects[step], act, access) == use and not is_obvious {
-      names.add(@program.code.variables[access.variable])
-    }
+    if use_of(of_step, act, access) == use and not is_obvious { used.add(access.variable) }
   }
 
-  names.keys().sorted()
+  used
 }
 
 fn Explanation.early_lines(self) -> List<Text> {
@@ -129,7 +154,7 @@ fn Explanation.early_lines(self) -> List<Text> {
 
   var lines = List<Text>()
   for found in @early_reads {
-    lines.push("  {@access(found.read).name}")
+    lines.push("  {@name(@access(found.read))}")
     lines.push(@event_by(found.read, found.routes.to_read))
     lines.push(@event_by(found.write, found.routes.to_write))
   }
@@ -187,8 +212,16 @@ fn Explanation.rename(self, rename: Rename) -> Text {
   "  {file} and {past}: if {file} sorted just {side} {past}, these order-sensitive steps would swap"
 }
 
-fn Explanation.access(self, event: Event) -> read Access {
-  @effects[event.step].accesses.get(event.act) else panic("a finding's events all happen")
+fn access_in(traced: [Effects], event: Event) -> read Access {
+  traced[event.step].accesses.get(event.act) else panic("a finding's events all happen")
+}
+
+fn Explanation.access(self, event: Event) -> read Access { access_in(@effects, event) }
+
+fn Explanation.name(self, access: Access) -> Text {
+  claim result.bytes == @place_of(access)
+
+  access.name.around(@labels[access.variable])
 }
 
 fn Explanation.event(self, event: Event) -> Text {
@@ -202,7 +235,7 @@ fn Explanation.event_by(self, event: Event, route: Route) -> Text {
 
   access = @access(event)
   var line = "    step {event.step + 1}, {@title(@steps[event.step])}, "
-  line.add("{event.act.mode.name}s {access.name} at {@position(event.act.site)}")
+  line.add("{event.act.mode.name}s {@name(access)} at {@position(event.act.site)}")
   calls = route.map(frame => @effects[event.step].calls[frame])
   names = calls.filter_map(call => @program.code.functions[call.function].name)
   if not names.is_empty() { line.add(", in {names.join(" > ")}") }

@@ -1,5 +1,5 @@
 import random
-import ./code { Function, Instruction }
+import ./code { Function, Instruction, Variable }
 
 const site = Site { file: 0, line: 1 }
 
@@ -11,7 +11,7 @@ fn function(take instructions: List<Instruction>) -> Function {
 fn code_of(take functions: List<Function>) -> Code {
   Code {
     functions,
-    variables: ["a", "b", "c"],
+    variables: ["a", "b", "c"].map(name => Variable { name, full_name: name }),
     parts: [".X", ".Y"],
     tables: [Map.of_pairs([("Get", 1)]), Map.of_pairs([("Get", 2)])],
     library_startup: 0,
@@ -27,7 +27,9 @@ fn run_first(code: Code, take memory: Memory) -> Memory {
 fn targets(code: Code, variable: CellId, part: PartId? = none) -> List<Text> {
   var memory = run_first(code, Memory.new(code))
   cell = if part is some(id) { memory.part(variable, id).0 } else { variable }
-  memory.cells[cell].targets.map(target => memory.name(code, target))
+  memory.cells[cell].targets.map(
+    target => memory.name(code, target).around(code.variables[memory.owner(target).variable].name)
+  )
 }
 
 test "a struct is copied part by part, whatever the order of the instructions" (seed: u64) {

@@ -33,13 +33,19 @@ spec fn Explanation.name_of(self, file: Int) -> [u8] {
   if @program.files.get(file) is some(found) { found.name.bytes } else { [] }
 }
 
+// Every part of a variable is named by that variable's one label.
+spec fn Explanation.place_of(self, access: Access) -> [u8] {
+  label = @labels.get(access.variable) else ""
+  access.name.before.bytes + label.bytes + access.name.after.bytes
+}
+
 // The lines are the first `count` early reads, each with its name, its read and its write.
 spec fn Explanation.tells_early_reads(self, lines: [Text], count: Int) -> Bool {
   0 <= count <= @early_reads.size
     and lines.size == 3 * count
     and every at, found in @early_reads[..count] {
       @access_of(found.read) is some(access)
-        and lines[3 * at].bytes == "  ".bytes + access.name.bytes
+        and lines[3 * at].bytes == "  ".bytes + @place_of(access)
         and @tells(lines[3 * at + 1], found.read)
         and @tells(lines[3 * at + 2], found.write)
     }
@@ -100,7 +106,7 @@ spec fn Explanation.tells(self, line: Text, event: Event) -> Bool {
     + ", ".bytes
     + @title_of(step)
     + verb.bytes
-    + access.name.bytes
+    + @place_of(access)
     + " at ".bytes
     + @position_of(event.act.site)
   start.is_prefix_of(line.bytes) and (line.size == start.size or line[start.size] == ',')

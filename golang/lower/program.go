@@ -15,6 +15,8 @@ type File struct {
 	UsesCgo bool
 }
 
+type VariableNames struct{ Name, FullName string }
+
 type Routine struct {
 	Name      string
 	Site      Site
@@ -32,7 +34,7 @@ type Program struct {
 	Packages       []Package
 	Declarations   []Declaration
 	Functions      []*Function
-	Variables      []string
+	Variables      []VariableNames
 	Parts          []string
 	LibraryStartup int
 	Tables         []map[string]int
@@ -156,7 +158,8 @@ func (p *Program) newFunction(name *string, info *types.Info) (int, *builder) {
 
 func (p *Program) variableID(variable *types.Var) int {
 	_, isKnown := p.variableIDs[variable]
-	id := intern(p.variableIDs, variable, &p.Variables, variable.Pkg().Name()+"."+variable.Name())
+	names := VariableNames{variable.Pkg().Name() + "." + variable.Name(), variable.Pkg().Path() + "." + variable.Name()}
+	id := intern(p.variableIDs, variable, &p.Variables, names)
 	if !isKnown && !p.isOwn[variable.Pkg()] {
 		p.libraries.treat(p.libraries.variable(variable), creates, token.NoPos)
 	}
