@@ -164,3 +164,9 @@ test "broken code is refused beside C's types too" with scenarios {
   after = explain([("a.go", "package app\n{counts_in_c}\nfunc f() \{ missing() }")])
   expect after.exit_code == 2 and after.stderr.contains("undefined: missing")
 }
+
+test "an error that only has the words of C's errors is refused" with scenarios {
+  outcome = explain([("a.go", "package app\nimport \"C\"\nvar n int = \"invalid type\"\n")])
+  expect outcome.exit_code == 2 and outcome.stdout == ""
+  expect outcome.stderr.contains("a.go:3:13: cannot use")
+}
