@@ -170,3 +170,67 @@ test "an error that only has the words of C's errors is refused" with scenarios 
   expect outcome.exit_code == 2 and outcome.stdout == ""
   expect outcome.stderr.contains("a.go:3:13: cannot use")
 }
+
+// Go accepts each of these statements, though the type checker doesn't know C's types.
+table UseOfC | code: Str {
+  nothing    | ""
+  call       | `C.f(t.n)`
+  adds       | `t.n++`
+  sum        | `t.n += t.n * 2`
+  element    | `list[0]--`
+  text       | `_ = string(list)`
+  entry      | `if n, ok := counts[1]; ok { counts[2] = n; counts[3]++ }`
+  selected   | `select { case n := <-queue: t.n = n; case (<-queue): case queue <- t.n: }; t.n++`
+  ranged     | `for i, n := range list { list[i] = n }; t.n++`
+  nested     | `_ = [][]C.int{{1}, {t.n}}; t.n++`
+  address    | `p := &t.n; *p++`
+  returned   | `defer get(); get(); t.n = get() + 1; t.n++`
+  panics     | `_ = func() int { t.n++; panic(t.n) }`
+}
+
+const with_c = `
+  package app; import "C"
+  var t struct{ n C.int }; var list []C.uchar; var counts map[int]C.int; var queue chan C.int
+  func get() C.int { return t.n }
+  `
+
+// None of these involves C. The error quotes WORDS, or the names FIRST and SECOND that make it up.
+table Mistake | code: Str {
+  literal     | `var n int = "WORDS"; _ = n`
+  constant    | `const k = "FIRST " + "SECOND"; var n int = k; _ = n`
+  operands    | `_ = 1 + "WORDS"`
+  argument    | `func(int) {}("WORDS")`
+  unused      | `"WORDS"`
+  tag         | `var n int = struct{ a int "WORDS" }{}; _ = n`
+  names       | `type SECONDs int; var n int = struct{ FIRST SECONDs }{}; _ = n`
+  beside_c    | `var n int; t.n, n = t.n, "WORDS"; _ = n`
+}
+
+fn beside_c(statements: [Str]) -> CommandResult {
+  explain([
+    ("a.go", "{with_c}\nfunc init() \{\n{statements.map(code => "\{ {code} }").join("\n")}\n}"),
+  ])
+}
+
+test "valid uses of C are accepted" with scenarios {
+  expect beside_c([`t.n++`, each(UseOfC.all).code]).stderr == ""
+}
+
+test "an error that doesn't involve C is refused, whatever its words and wherever it is" (
+  before: UseOfC,
+  mistake: Mistake,
+  after: UseOfC,
+) with scenarios {
+  set_time_limit(120s)
+  (first, second) = each(("invalid", "type"), ("invalid", "operand"), ("other", "word"))
+  code =
+    mistake.code.replace("WORDS", "FIRST SECOND").replace("FIRST", first).replace("SECOND", second)
+  outcome = beside_c([before.code, code, after.code])
+  expect outcome.exit_code == 2 and outcome.stdout == "" and outcome.stderr.contains("a.go:6:")
+}
+
+test "a generic function that never stops instantiating itself is refused beside C" with scenarios {
+  endless = "package app\nfunc f[T any]() \{ f[*T]() }"
+  outcome = explain([("a.go", "package app\n{counts_in_c}"), ("b.go", endless)])
+  expect outcome.exit_code == 2 and outcome.stderr.contains("instantiation cycle")
+}
