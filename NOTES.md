@@ -20,7 +20,8 @@
 5. A read isn't overlooked because it's behind an interface call, a function value or a pointer.
 6. Two files are listed only if renaming one of them really would swap two order-sensitive steps,
    and each variable of two steps that a rename would swap is listed under such a rename.
-7. Code that can't be loaded is refused, and never reported as fine.
+7. Code that can't be loaded is refused, and never reported as fine. That includes each type error
+   that doesn't involve C, whatever its words.
 8. A step that copies a value before a later step writes it is reported, whatever other getters and
    setters the two call, whatever helpers pass their callbacks along, and even if the getter fills
    in a default. Running the same code excuses a read only inside a call of one function that both

@@ -203,6 +203,7 @@ table Mistake | code: Str {
   unused      | `"WORDS"`
   tag         | `var n int = struct{ a int "WORDS" }{}; _ = n`
   names       | `type SECONDs int; var n int = struct{ FIRST SECONDs }{}; _ = n`
+  with_c      | `func(C.int, int) {}(t.n, "WORDS")`
   beside_c    | `var n int; t.n, n = t.n, "WORDS"; _ = n`
 }
 

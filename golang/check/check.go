@@ -13,7 +13,6 @@ import (
 	"path"
 	"slices"
 	"strconv"
-	"strings"
 )
 
 type File struct {
@@ -116,7 +115,7 @@ func one(fset *token.FileSet, source Source, imports importer) (pkg *Package, er
 	// The go command passes the files that use cgo to the compiler after all the others.
 	withCgo := slices.DeleteFunc(slices.Clone(pkg.Files), func(f *ast.File) bool { return !UsesCgo(f) })
 	pkg.Files = append(slices.DeleteFunc(pkg.Files, UsesCgo), withCgo...)
-	if source.IsOwn {
+	if source.IsOwn || len(withCgo) > 0 {
 		pkg.Info = &types.Info{
 			Types:      map[ast.Expr]types.TypeAndValue{},
 			Defs:       map[*ast.Ident]types.Object{},
@@ -132,17 +131,10 @@ func one(fset *token.FileSet, source Source, imports importer) (pkg *Package, er
 		IgnoreFuncBodies: !source.IsOwn,
 		Sizes:            types.SizesFor("gc", build.Default.GOARCH),
 	}
-	if len(withCgo) == 0 {
-		pkg.Types, err = config.Check(source.Path, fset, pkg.Files, pkg.Info)
-		return pkg, err
+	if len(withCgo) > 0 {
+		return pkg, checkWithCgo(config, source.Path, fset, pkg)
 	}
-	// To the type checker, each of C's types is the invalid one. Any other comes with its own error.
-	config.Error = func(problem error) {
-		if err == nil && !strings.Contains(problem.(types.Error).Msg, "invalid type") {
-			err = problem
-		}
-	}
-	pkg.Types, _ = config.Check(source.Path, fset, pkg.Files, pkg.Info)
+	pkg.Types, err = config.Check(source.Path, fset, pkg.Files, pkg.Info)
 	return pkg, err
 }
 
