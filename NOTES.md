@@ -1,14 +1,7 @@
 # Notes
 
 ## Open questions
-- **Should steps that register through different functions excuse each other?** If each function
-  makes its own check for duplicates, no shared call both reads and writes, so they're reported.
-- **Should a library's own state be followed?** A flag that's copied before `flag.Parse`, and
-  `os.Getenv` before `os.Setenv`, go unreported, as do the pointers that README.md lists against
-  rule 5. Each library would need a model of its own. Those two look the most useful.
-- **Should every `append` count as writing the old slice's elements?** Two files that each append to
-  one `make([]int, 0, 4)` and keep their own results aren't listed, though they overwrite each
-  other. Capacity isn't known, so the alternative also reports appends to a full slice.
+None.
 
 ## Rules that must always hold
 1. The timeline shows each package's variables in the type checker's order, with none left out.
@@ -17,7 +10,8 @@
 3. Two steps are called order-sensitive only if one may write something that the other reads or
    writes.
 4. Every early read names a write that really comes later, to the thing that was read.
-5. A read isn't overlooked because it's behind an interface call, a function value or a pointer.
+5. A read in the module's own code isn't overlooked because it's behind an interface call, a
+   function value or a pointer. A library's own state isn't followed.
 6. Two files are listed only if renaming one of them really would swap two order-sensitive steps,
    and each variable of two steps that a rename would swap is listed under such a rename.
 7. Code that can't be loaded is refused, and never reported as fine. That includes each type error
@@ -55,6 +49,8 @@
   excused the printed read, even if there is no such function. If every way to the write goes
   through one of them, or there's a tie, it gets the calls that were found first. A lock helper
   that the later step always writes inside isn't counted among them.
+- Steps that register through different functions don't excuse each other, unless a function that
+  both call, such as a lock helper, is around the check and the write.
 - The instances of a generic function count as one function that both steps call.
 - A step that goes through a `sync.Once` doesn't read what that Once writes too early. Such a write
   doesn't count as one that the calls around the Once may make. It leaves two steps order-sensitive

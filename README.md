@@ -18,7 +18,7 @@ be in vendor/, in the module cache or in a replacement inside MODULE, and go.wor
 GOARCH, CGO_ENABLED, GOMODCACHE and GOPATH work as usual, if they're set in the environment, but
 GOPATH has to be one folder. C's headers aren't read and the standard library is loaded without cgo,
 so some valid code is refused: a field of a `type T C.S`, and `cgo.Incomplete`. For the same
-reason, a type error that involves C can pass, as one in an operation or a call that has a C value in
+reason, a type error that involves C can pass, as in an operation or a call that has a C value in
 it. Any other type error is refused.
 
 `tmp/main example` explains a settings service with two bugs:
