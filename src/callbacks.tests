@@ -38,6 +38,7 @@ table Accessor | code: Str {
   wrapped      | `func NAME(h func()) { h0(NAME1) }; var NAME1 = wrap(func() { ACT })`
   field        | `func NAME(h func()) { h0(NAME1.f) }; var NAME1 = job{func() { ACT }}`
   returned     | `func NAME(h func()) { h0(NAME1()) }; func NAME1() func() { return func() { ACT } }`
+  as_action    | `func NAME(h func()) { perform(NAME1(0)) }; type NAME1 int; func (NAME1) run() { ACT }`
   as_job       | `func NAME(h func()) { submit(NAME1()) }; func NAME1() *job { return &job{func() { ACT }} }`
 }
 
@@ -45,7 +46,7 @@ const prelude = `
   package p; import "sync"; var _ sync.Once; var model, calls int; func run(f func()) { f() }
   func wrap(f func()) func() { return func() { f() } }; func same[T any](x T) T { return x }
   type job struct{ f func() }; func (j *job) run() { j.f() }; func (j *job) add(f func()) { j.f = f }
-  type runner interface{ run() }; func submit(j *job) { h0(j.f) }; func hook() {}
+  type runner interface{ run() }; func submit(j *job) { h0(j.f) }; func hook() {}; func perform(r runner) { h0(r.run) }
   `
 
 fn Accessor.declare(self, name: Str, act: Str) -> Text {
