@@ -41,6 +41,16 @@ func (b *builder) noteCallback(value operand, depth int) {
 	}
 }
 
+// noteAction takes a value that's put in an interface with one method, other than an error, for a
+// callback too. It returns that interface.
+func (b *builder) noteAction(value, boxed operand) operand {
+	methods := boxed.typ.Underlying().(*types.Interface)
+	if boxed.register != value.register && methods.NumMethods() == 1 && methods.Method(0).Name() != "Error" {
+		b.function.Callbacks = append(b.function.Callbacks, boxed.register)
+	}
+	return boxed
+}
+
 // noteResults allows for a callee that returns a callback of its own inside something else.
 func (b *builder) noteResults(call Call, results []operand) {
 	depth := directly

@@ -247,7 +247,7 @@ func (b *builder) convert(value operand, to types.Type, pos token.Pos) operand {
 	_, isFromSlice := value.typ.Underlying().(*types.Slice)
 	switch to.Underlying().(type) {
 	case *types.Interface:
-		return operand{b.box(value), to}
+		return b.noteAction(value, operand{b.box(value), to})
 	case *types.Basic: // This loses track of an unsafe.Pointer.
 		if isFromSlice && to != invalid { // The blank identifier has no type, and copies nothing.
 			b.read(b.elements(value), pos)
