@@ -53,6 +53,7 @@ pub data Effects {
   frames_by_act: Map<Act, List<FrameId>>,  // whose keys have no guards
   calls: List<Call>,  // by FrameId
   callees: Graph,  // from each frame to all those that it may call
+  hops: List<Hop?>,  // by FrameId, with nothing avoided
   bodies: Set<BodyId>,  // of the functions that the step runs
   guards: Set<CellId> = Set(),  // each sync.Once that the step goes through
   once_writes: Set<Site> = Set(),  // where it writes under one of those
@@ -87,30 +88,51 @@ pub fn Effects.first_route(self, act: Act) -> Route {
 // functions. The first route wins a tie, and stands in if there's no way around them.
 pub fn Effects.shortest_route(self, act: Act, avoided: Set<BodyId>) -> Route {
   first = @first_route(act)
-  found = @nearest(Set.of(@frames_doing_just(act)), avoided) else return first
+  goals = @frames_doing_just(act)
+  nearest = if avoided.is_empty() {
+    route_by(@hops, goals)
+  } else {
+    route_by(hops_around(@calls, @callees, avoided), goals)
+  }
+
+  found = nearest else return first
   bodies = first.filter_map(frame => @calls[frame].body)
   is_shorter = found.count(frame => @calls[frame].body is not none) < bodies.size
   if is_shorter or bodies.any(body => avoided.has(body)) { found } else { first }
 }
 
-// A function that isn't in the source adds nothing to a route's length.
-fn Effects.nearest(self, goals: Set<FrameId>, avoided: Set<BodyId>) -> Route? {
-  var callers = Map<FrameId, FrameId>(), waiting = Deque<FrameId>(), frame: FrameId = own_frame
-  while not goals.has(frame) {
-    for callee in @callees.successors(frame) {
-      body = @calls[callee].body
-      if callers.has(callee) or (body is some(id) and avoided.has(id)) { continue }
-      callers[callee] = frame
-      if body is none { waiting.push_front(callee) } else { waiting.push_back(callee) }
-    }
+// The end of a shortest route to a frame. Only the functions in the source add to its length.
+pub data Hop { caller: FrameId, length: Int }
 
-    frame = try waiting.pop_front()
+// Returns a hop for each frame that the step gets to without calling the `avoided` functions.
+fn hops_around(calls: [Call], callees: Graph, avoided: Set<BodyId>) -> List<Hop?> {
+  var hops: List<Hop?> = List.filled(calls.size, none), waiting = Deque<(FrameId, Int)>()
+  hops[own_frame] = Hop { caller: own_frame, length: 0 }
+  waiting.push_back((own_frame, 0))
+  while waiting.pop_front() is some((caller, before)) {
+    for callee in callees.successors(caller) {
+      body = calls[callee].body
+      if hops[callee] is not none or (body is some(id) and avoided.has(id)) { continue }
+      length = if body is none { before } else { before + 1 }
+      hops[callee] = Hop { caller, length }
+      if body is none {
+        waiting.push_front((callee, length))
+      } else {
+        waiting.push_back((callee, length))
+      }
+    }
   }
 
-  var route = Route()
-  while callers.get(frame) is some(caller) {
+  hops
+}
+
+// Returns the route to the nearest goal that the hops lead to.
+fn route_by(hops: [Hop?], goals: [FrameId]) -> Route? {
+  reached = goals.filter_map(goal => ((try hops[goal]).length, goal))
+  var route = Route(), frame = (try reached.min()).1
+  while frame != own_frame and hops[frame] is some(hop) {
     route.push(frame)
-    frame = caller
+    frame = hop.caller
   }
 
   route.reversed()
@@ -202,12 +224,14 @@ fn collect(
   }
 
   callees = Graph.of_lists(frames.map(frame => frame.callees.map(callee => Int(callee))))
+  hops = hops_around(calls, callees, Set())
   bodies = Set.of(calls.filter_map(call => call.body))
   Effects {
     accesses,
     frames_by_act,
     calls,
     callees,
+    hops,
     bodies,
     guards: all_guards,
     once_writes,
