@@ -89,8 +89,9 @@ This rule can still miss a value that's copied too early:
   that gets or sets by a flag, and for a `withLock` to which each step passes a callback of its own
   that does both.
 - **A call only seems able to make the write.** Within a step, the calls of a function from one
-  line count as one, unless they pass different callbacks. Those are told apart through any number
-  of helpers and wrappers. But a getter can seem to write if the step calls the setter too, and:
+  line count as one, unless they pass different callbacks: functions, or values in an interface
+  with one method. Those are told apart through any number of helpers and wrappers. But a getter can
+  seem to write if the step calls the setter too, and:
   - both pass *pointers* to one helper, which passes them on to another.
   - their callbacks get to the helper *through a pointer* that isn't followed. That's one in a
     package variable such as a queue, in a library, in an interface with several methods, or more
@@ -122,8 +123,9 @@ Proved:
 - **Early reads.** Each comes with a write to the same memory in a later step, or at the end of the
   reading initializer. A step that reads something before such a write is reported, once for each
   name, unless both steps only add to it, a `sync.Once` settles it, or shared code excuses it. The
-  write is in the first step that the printed read misses. For that excuse, finding the calls that
-  do a read or may make a write is only tested.
+  write is in the first step that the printed read misses. That excuse needs a function that each of
+  the later step's ways to the write goes through. Finding the calls that do a read or a write, or
+  may make one, is only tested.
 - **Pairs of files.** Two steps are called order-sensitive only if one writes something that the
   other reads or writes. A listed rename swaps them, by Go's rule as src/go_order.stet states it.
   Two such steps are left out only if no one rename would swap them, or both would make the
@@ -145,7 +147,9 @@ Only tested:
 - What a library's calls do. About a hundred calls of the standard library are compared with Go.
 - That an excused read stays quiet, and the calls that are printed for the rest. Random programs
   whose steps share functions are compared with a slow model.
-- Telling callbacks apart. A getter's and a setter's are passed through random chains of helpers.
+- Telling callbacks apart, and that a helper doesn't take over a getter's excuse. A getter's and a
+  setter's callbacks are passed through random chains of helpers.
+- That a type error which doesn't involve C is refused in a package that uses cgo.
 - That a rename and its variables are printed only once, and that a `sync.Once` keeps two files
   from being listed.
 - All of it together. Random modules with several packages, fields, pointers, maps and slices are
