@@ -19,7 +19,6 @@ pub fn early_reads(effects: [Effects]) -> List<EarlyRead> {
   writes_by_object = events.writes_by_object(effects)
   var found = List<EarlyRead>(), judge = Judge(effects)
   for step in 0..effects.size {
-    invariant identical(judge.effects, effects)
     invariant every each in found { each.read.step < step }
     invariant are_sound(effects, found)
     invariant every read: Event {

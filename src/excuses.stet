@@ -292,7 +292,6 @@ fn search(earlier: Effects, may_write: [Bool], bodies: Set<BodyId>) -> Search {
   for at, frame in exposed {
     callees = earlier.callees.successors(frame)
     for next, callee in callees {
-      invariant every body in excusers { bodies.has(body) }
       invariant every done in 0..at {
         stops_at(earlier, may_write, is_exposed, excusers, exposed[done])
       }

@@ -68,6 +68,7 @@ proof fn hidden_is_enclosed(
   }
 }
 
+// Both proofs rest on this: a way stays on exposed frames until it meets an excuser.
 proof fn way_is_exposed(
   effects: Effects,
   may_write: [Bool],
