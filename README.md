@@ -133,9 +133,9 @@ Proved:
   caller. Finding those variables is only tested.
 - **The report** prints every early read, and for each rename, a pair of steps for each variable.
   Each line has the right step, name and position. No name can put an ASCII control character in it.
-- **Variables** that were found to be named in the report get different labels, if their import paths
-  or names differ, and the findings print those labels. Finding which are named, and that the others
-  keep their short names, is only tested.
+- **Variables** that were found to be named in the report get different labels, if their import
+  paths or names differ, and the findings print those labels. Finding which are named, and that the
+  others keep their short names, is only tested.
 - **The exit code** of a report is 0 just when nothing was found. If loading or type-checking
   fails, no report is printed and the code is 2.
 
