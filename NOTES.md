@@ -1,7 +1,9 @@
 # Notes
 
 ## Open questions
-None.
+- Is `%23` right for a `#` that begins a step? The ticket doesn't escape it, but `#a.go:init` would
+  start a comment, and so break rule 12. For the same reason, a VARIABLE is escaped like a file's
+  name, except that it keeps its `%`. That matters if PACKAGE is a folder such as `my tool`.
 
 ## Rules that must always hold
 1. The timeline shows each package's variables in the type checker's order, with none left out.
@@ -13,7 +15,8 @@ None.
 5. A read in the module's own code isn't overlooked because it's behind an interface call, a
    function value or a pointer. A library's own state isn't followed.
 6. Two files are listed only if renaming one of them really would swap two order-sensitive steps,
-   and each variable of two steps that a rename would swap is listed under such a rename.
+   and each variable of two steps that a rename would swap is listed under such a rename, unless
+   it's accepted for them.
 7. Code that can't be loaded is refused, and never reported as fine. That includes each type error
    that doesn't involve C, whatever its words.
 8. A step that copies a value before a later step writes it is reported, whatever other getters and
@@ -26,6 +29,11 @@ None.
 9. Steps that only register themselves through one function, or only call one getter that fills in
    its value, aren't early reads of each other.
 10. Two different variables never print alike in one report.
+11. An entry of the `--accept` list hides only what it names. Any other finding still gives exit
+    code 1, be it a new reader, a later write or two accepted steps that have swapped. Nothing else
+    makes an exception to rules 5, 6 and 8.
+12. Adding what `--suggest` prints to the list always gives exit code 0.
+13. An edit that only changes line numbers or step numbers leaves accepted findings accepted.
 
 ## Other rules
 - The official order is the one shown, even where Go's compiler or linker departs from it.
@@ -36,7 +44,8 @@ None.
 - A read is early even if it got a value, so long as a later step writes another.
 - An initializer writes its variables last, so its own hidden read of one is early. Nothing else
   within a step is put in order.
-- A step has one early read for each name, with the first write that this read misses.
+- A step has one early read for each name, with the first write that this read misses and that
+  isn't accepted.
 - Steps that both only add to a value (`n++`, `append`) aren't early reads of each other, though
   they're order-sensitive. An addition that's later overwritten is one.
 - Sending and receiving count as adding to a channel. A receive reads it too, unless it stands alone.
@@ -64,4 +73,12 @@ None.
   a path then looks like another package's name, that package's variable gets its path too.
 - Only one file is renamed at a time. Two order-sensitive steps are listed under one rename that
   would swap them, which may be of files that they only wait for.
-- Under one rename, each variable is shown once, however many steps use it.
+- Under one rename, each variable is shown once, with one pair of steps that isn't accepted.
+- A list has to be UTF-8. Its lines end with LF or CR LF, and a byte-order mark is skipped. It's read
+  before the module, so if both are wrong, the message is about the list.
+- White space is Unicode's, both between words and in a file's name. Whatever else the timeline
+  replaces with U+FFFD is escaped as a control character: a direction mark, or a byte that isn't UTF-8.
+- A name in an entry has one spelling. With a needless escape or small hex digits, it's unknown.
+- An entry accepts something if it names a finding, even one that the report wouldn't have shown yet.
+  Two steps that no rename would swap aren't a finding, and nor is an excused read.
+- An initializer's own variables aren't under its `writes`, so `any-order` doesn't cover it for those.
