@@ -1,0 +1,54 @@
+// The text of a list of accepted findings.
+import unicode
+
+// Each part is one word, as it's written in the list.
+pub type Entry =
+  | early(variable: Text, first: Text, second: Text)
+  | order(variable: Text, first: Text, second: Text)
+  | any_order(variable: Text)
+
+pub fn Entry.text(self) -> Text {
+  match self {
+    :early(variable, first, second) => "early {variable} {first} {second}"
+    :order(variable, first, second) => "order {variable} {first} {second}"
+    :any_order(variable) => "any-order {variable}"
+  }
+}
+
+pub data Line { number: Int, entry: Entry }
+
+pub table Mistake | message: Str {
+  unknown_kind    | "an entry has to begin with early, order or any-order"
+  not_two_steps   | "this entry takes a variable and two steps"
+  not_one_word    | "this entry takes just a variable"
+  no_colon        | "a step needs a colon, as in a.go:init"
+}
+
+pub data BadLine { number: Int, mistake: Mistake }
+
+// Returns the lines that have an entry, or fails with the first that's wrong.
+pub fn parse(list: Str) -> List<Line> {
+  var lines = List<Line>()
+  for at, line in list.lines() {
+    words = unicode.words(line)
+    end = words.find_where(word => word.starts_with("#")) else words.size
+    if end == 0 { continue }
+    entry = entry_of(words[..end]) catch mistake { fail BadLine { number: at + 1, mistake } }
+    lines.push(Line { number: at + 1, entry })
+  }
+
+  lines
+}
+
+fn entry_of(words: [Str]) -> Entry {
+  match words {
+    ["early" | "order", _, first, second] if not (first.has(':') and second.has(':')) =>
+      fail Mistake.no_colon
+    ["early", variable, first, second] => :early(variable, first, second)
+    ["order", variable, first, second] => :order(variable, first, second)
+    ["any-order", variable] => :any_order(variable)
+    ["early" | "order", ..] => fail Mistake.not_two_steps
+    ["any-order", ..] => fail Mistake.not_one_word
+    else => fail Mistake.unknown_kind
+  }
+}

@@ -1,0 +1,57 @@
+test "comments and lines with no entry are skipped, but counted" {
+  list = "\u{feff}# Checked.\r\n\r\n  early\tp.v  a.go:init b.go:x,y # why\r\n \nany-order p.a#b #c"
+  expect parse(list) == [
+    Line { number: 3, entry: :early("p.v", "a.go:init", "b.go:x,y") },
+    Line { number: 5, entry: :any_order("p.a#b") },
+  ]
+}
+
+table Wrong      | line: Str                        | mistake: Mistake {
+  unknown        | "late p.v a.go:init b.go:init"   | :unknown_kind
+  capital        | "Early p.v a.go:init b.go:init"  | :unknown_kind
+  underscore     | "any_order p.v"                  | :unknown_kind
+  alone          | "early"                          | :not_two_steps
+  one_step       | "order p.v a.go:init"            | :not_two_steps
+  three_steps    | "early p.v a.go:x b.go:y c.go:z" | :not_two_steps
+  commented_step | "order p.v a.go:init #b.go:init" | :not_two_steps
+  no_variable    | "any-order # p.v"                | :not_one_word
+  with_steps     | "any-order p.v a.go:init b.go:x" | :not_one_word
+  first_bare     | "early p.v a.go b.go:init"       | :no_colon
+  second_bare    | "order p.v a.go:init init"       | :no_colon
+}
+
+test "the first line that's wrong is refused" {
+  wrong = each(Wrong.all)
+  expect parse("any-order p.v\n\n{wrong.line}\nwrong too\n") fails BadLine {
+    number: 3,
+    mistake: wrong.mistake,
+  }
+}
+
+table Gap  | code: Str {
+  space    | " "
+  several  | " \t "
+  vertical | "\u{b}"
+  no_break | "\u{a0}"
+  wide     | "\u{3000}"
+}
+
+table Sample | code: Str {
+  blank      | ""
+  early      | "early example.com/app.v a%20b.go:init c/d.go:low,high"
+  order      | "order é.v a:b.go:_ c#.go:init"
+  any_order  | "any-order app.v"
+}
+
+data Written { sample: Sample, gap: Gap, has_comment: Bool }
+
+test "an entry reads the same, however it's spaced and commented" (all: List<Written>) {
+  var list = "", expected = List<(Int, Text)>()
+  for at, written in all {
+    comment = if written.has_comment { "#early # p.v" } else { "" }
+    list.add(" {written.sample.code} {comment}\n".replace(" ", written.gap.code))
+    if written.sample != :blank { expected.push((at + 1, "{written.sample.code}")) }
+  }
+
+  expect parse(list).map(line => (line.number, line.entry.text())) == expected
+}
