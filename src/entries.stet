@@ -1,4 +1,5 @@
 // The text of a list of accepted findings.
+import system
 import unicode
 
 // Each part is one word, as it's written in the list.
@@ -51,4 +52,23 @@ fn entry_of(words: [Str]) -> Entry {
     ["any-order", ..] => fail Mistake.not_one_word
     else => fail Mistake.unknown_kind
   }
+}
+
+// `name` is the timeline's, such as "init" or "low, high".
+pub fn step_word(file: Str, name: Str) -> Text {
+  "{as_word(file.replace("%", "%25"))}:{name.replace(", ", ",")}"
+}
+
+// Escapes whatever would split a word, start a comment or control the terminal.
+pub fn as_word(name: Str) -> Text {
+  var word = ""
+  for char in name.chars {
+    if char.is_space() or char.is_unsafe_to_print() or (char == '#' and word.is_empty()) {
+      word.add(system.raw_name_bytes("{char}").percent_encode())
+    } else {
+      word.push_char(char)
+    }
+  }
+
+  word
 }

@@ -1,3 +1,5 @@
+import system
+
 test "comments and lines with no entry are skipped, but counted" {
   list = "\u{feff}# Checked.\r\n\r\n  early\tp.v  a.go:init b.go:x,y # why\r\n \nany-order p.a#b #c"
   expect parse(list) == [
@@ -54,4 +56,19 @@ test "an entry reads the same, however it's spaced and commented" (all: List<Wri
   }
 
   expect parse(list).map(line => (line.number, line.entry.text())) == expected
+}
+
+expect step_word("config/load.go", "init") == "config/load.go:init"
+expect step_word("a, b.go", "low, high") == "a,%20b.go:low,high"
+expect step_word("a%20\t\u{1b}\u{7f}.go", "_") == "a%2520%09%1B%7F.go:_"
+expect step_word("é\u{a0}\u{85}\u{202e}.go", "é") == "é%C2%A0%C2%85%E2%80%AE.go:é"
+expect step_word("#a#/#b.go", "init") == "%23a#/#b.go:init"
+expect step_word(system.decode_file_name([0xff, '.', 'g', 'o']), "init") == "%FF.go:init"
+
+test "any file's name makes one word, which gives back its bytes" (text: Text, raw: List<u8>) {
+  bytes = concat([each("", "#"), text, raw, ".go"])
+  step = step_word(system.decode_file_name(bytes), "a, b")
+  entry = Entry.order(as_word("{text}.v"), step, step)
+  expect parse(entry.text()) == [Line { number: 1, entry }]
+  expect step.bytes.percent_decode() == concat([bytes, ":a,b"])
 }
