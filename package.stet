@@ -4,4 +4,4 @@ foreign src/golang sandboxed with GOOS, GOARCH, CGO_ENABLED
 
 // All that this program may access. If its code needs more, stet check says what to add.
 limits src/main.stet
-  may read $1, $GOROOT/src, /usr/local/go/src, $GOMODCACHE, $GOPATH/pkg/mod, $HOME/go/pkg/mod
+  may read $1, $--accept, $GOROOT/src, /usr/local/go/src, $GOMODCACHE, $GOPATH/pkg/mod, $HOME/go/pkg/mod

@@ -1,9 +1,10 @@
-// startup-order [--tags TAGS] MODULE [PACKAGE]
+// startup-order [--tags TAGS] [--accept LIST] MODULE [PACKAGE]
 import cli
 import glue
 import io
 import settings
 import system
+import ./entries { Line }
 import ./golang { Golang }
 import ./report
 import ./sources
@@ -14,11 +15,20 @@ import ./timeline
 data Options {
   module: cli.File,
   package: Text = ".",
-  tags: Text = "",  // build tags, with commas or spaces between them
+  tags: Text = "",    // build tags, with commas or spaces between them
+  accept: cli.File?,  // leave out the findings that this file lists
 }
 
 Options is cli.Cli {
-  module as "MODULE", package as "PACKAGE", tags as "--tags TAGS"
+  module as "MODULE", package as "PACKAGE", tags as "--tags TAGS", accept as "--accept LIST"
+}
+
+data BadList { message: Text }
+
+fn read_list(file: cli.File) -> List<Line> {
+  entries.parse(io.read_text(file.path())) catch entries.BadLine(bad) {
+    fail BadList { message: "{file.text()}:{bad.number}: {bad.mistake.message}" }
+  }
 }
 
 fn run(options: Options) -> u8 {
@@ -39,7 +49,7 @@ fn run(options: Options) -> u8 {
   // clean.
   claim if succeeds {
     any Golang.analyze(_) returned program {
-      any report.explain(explained) returned explanation {
+      any report.explain(explained, _) returned explanation {
         identical(explained, program)
           and io.printed() == explanation.text().bytes
           and result
@@ -48,6 +58,7 @@ fn run(options: Options) -> u8 {
     }
   }
 
+  list: List<Line>? = if options.accept is some(file) { read_list(file) } else { none }
   folders = sources.Folders {
     module: options.module.path(),
     standard: settings.path("GOROOT/src") else "/usr/local/go/src",
@@ -58,7 +69,7 @@ fn run(options: Options) -> u8 {
 
   tags: List<Text> = options.tags.replace(",", " ").words().map(tag => "{tag}")
   program = Golang.analyze(timeline.package_order(sources.load(folders, options.package, tags)))
-  explanation = report.explain(program)
+  explanation = report.explain(program, list)
   io.write_stdout(explanation.text())
   if explanation.has_findings() { 1 } else { 0 }
 }
@@ -71,6 +82,7 @@ fn main() -> u8 {
   options = cli.read<Options>("startup-order") catch e { return cli.report(e) }
   run(options) catch e {
     message: Text = match e {
+      BadList(failure) => failure.message
       sources.Unloadable(failure) => failure.message
       timeline.ImportCycle(cycle) => "an import cycle keeps {cycle.path} from starting"
       glue.LibraryError(failure) => failure.message

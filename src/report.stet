@@ -2,9 +2,11 @@
 part wording
 
 import printf
+import ./checklist { Checklist, Finding }
 import ./code { Site, VariableId }
 import ./early { EarlyRead }
 import ./effects { Access, Act, Effects, Route }
+import ./entries { Line }
 import ./events { Event }
 import ./labels
 import ./program { Program }
@@ -17,11 +19,12 @@ pub data Explanation {
   steps: List<Step>,
   effects: List<Effects>,
   early_reads: List<EarlyRead>,
-  file_pairs: List<FilePair>,
+  file_pairs: List<FilePair>,  // including those that are accepted
+  checklist: Checklist,
   labels: List<Text>,  // how each variable is printed
 }
 
-pub fn explain(take program: Program) -> Explanation {
+pub fn explain(take program: Program, take list: List<Line>?) -> Explanation {
   claim identical(result.program, old program)
   claim result.steps == timeline.steps(result.program.packages)
   claim identical(result.effects, effects.trace(result.program.code, result.steps))
@@ -35,11 +38,20 @@ pub fn explain(take program: Program) -> Explanation {
 
   steps = timeline.steps(program.packages)
   traced = effects.trace(program.code, steps)
+  checklist = Checklist(list else [], program, steps)
   early_reads = early.early_reads(traced)
   file_pairs = renames.file_pairs(program, steps, traced)
   chosen =
     labels.choose(program.code.variables, named_variables(steps, traced, early_reads, file_pairs))
-  Explanation { program, steps, effects: traced, early_reads, file_pairs, labels: chosen }
+  Explanation {
+    program,
+    steps,
+    effects: traced,
+    early_reads,
+    file_pairs,
+    checklist,
+    labels: chosen,
+  }
 }
 
 // Returns the variables that the report names, other than in the titles of steps.
@@ -61,7 +73,17 @@ fn named_variables(
 }
 
 pub fn Explanation.has_findings(self) -> Bool {
-  not (@early_reads.is_empty() and @file_pairs.is_empty())
+  not (@early_reads.is_empty() and @file_pairs.all(pair => @checklist.accepts(@finding(pair))))
+}
+
+// An entry says nothing of the rename, which may change when files are added.
+fn Explanation.finding(self, pair: FilePair) -> Finding {
+  Finding {
+    kind: :order,
+    variable: @access(pair.conflict.earlier).variable,
+    first: pair.conflict.earlier.step,
+    second: pair.conflict.later.step,
+  }
 }
 
 pub fn Explanation.text(self) -> Text {
@@ -162,7 +184,7 @@ fn Explanation.early_lines(self) -> List<Text> {
   lines
 }
 
-// Each rename gets one conflict for each variable, however many steps use that variable.
+// Each rename gets one conflict for each variable, out of all those that aren't accepted.
 fn Explanation.shown_pairs(self) -> List<FilePair> {
   claim every shown in result { @file_pairs.has(shown) }
   claim every pair in @file_pairs {
@@ -183,7 +205,7 @@ fn Explanation.shown_pairs(self) -> List<FilePair> {
     }
 
     key = (pair.rename, @access(pair.conflict.earlier).variable)
-    if not firsts.has(key) { firsts[key] = pair }
+    if not (firsts.has(key) or @checklist.accepts(@finding(pair))) { firsts[key] = pair }
   }
 
   firsts.values().sorted_by(pair => (pair.rename.file, pair.rename.past))

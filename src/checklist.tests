@@ -1,0 +1,71 @@
+// Runs the command with a list of accepted findings.
+import server/scenarios { CommandResult }
+import ./helpers { explain, section }
+
+const early_reads = "Early reads"
+const pairs = "Files whose names decide the outcome"
+
+// The files are a.go, b.go and so on, in the module m. Each has its declarations on line 2.
+fn run(files: [Str], list: Str, options: Str = "--accept list") -> CommandResult {
+  texts = files.map(code => "package p\n{code}\n")
+  names = ["a.go", "b.go", "c.go", "d.go"]
+  var module: List<(Str, Str)> = [("go.mod", "module m"), ("/list", list)]
+  for at, text in texts { module.push((names[at], text)) }
+  explain(module, "{options} app")
+}
+
+const two_writers: List<Str> = [
+  `var v struct{ X, Y int }; var w int; func init() { v.X, v.Y = 1, 1 }`,
+  `func init() { v.X, v.Y = 2, 2 }`,
+]
+
+test "an order entry accepts every part of its variable, and leaves the timeline" with scenarios {
+  outcome = run(two_writers, "order m.v a.go:init b.go:init")
+  expect outcome.exit_code == 0 and section(outcome.stdout, pairs) == ["  none"]
+  expect section(outcome.stdout, "Timeline") == section(run(two_writers, "", "").stdout, "Timeline")
+}
+
+test "an entry that names something else doesn't accept a pair" with scenarios {
+  entry = each(
+    "order m.v b.go:init a.go:init",
+    "order m.w a.go:init b.go:init",
+    "order p.v a.go:init b.go:init",
+    "order m.v.X a.go:init b.go:init",
+    "order m.v a.go:init c.go:init",
+    "order m.v %61.go:init b.go:init",
+    "early m.v a.go:init b.go:init",
+  )
+
+  outcome = run(two_writers, entry)
+  expect outcome.exit_code == 1 and section(outcome.stdout, pairs).size == 3
+}
+
+test "a rename is shown with a pair of steps that isn't accepted" with scenarios {
+  files = [
+    `var n int; func add() int { n++; return n }; var x = add(); var y = add()`,
+    `var z = func() int { n++; return 0 }()`,
+  ]
+
+  lines = section(run(files, "order m.n a.go:x b.go:z").stdout, pairs)
+  expect lines.size == 3 and lines[1].starts_with("    step 2, var y")
+  expect section(run(files, "order m.n a.go:x b.go:z\norder m.n a.go:y b.go:z").stdout, pairs)
+    == ["  none"]
+}
+
+test "an entry covers all the steps that share a name" with scenarios {
+  files = [`var v int; func init() { v = 1 }; func init() { v = 2 }`, `func init() { v = 3 }`]
+  expect run(files, "order m.v a.go:init b.go:init").exit_code == 0
+}
+
+test "a list that's wrong is refused with its first wrong line, and no report" with scenarios {
+  expect run(two_writers, "# Checked.\norder m.v a.go b.go\nlate\n") == CommandResult {
+    exit_code: 2,
+    stderr: "startup-order: list:2: a step needs a colon, as in a.go:init\n",
+  }
+}
+
+test "a list that can't be read is refused" with scenarios {
+  name = each("missing", "app")
+  outcome = run(two_writers, "", "--accept {name}")
+  expect outcome.exit_code == 2 and outcome.stdout == "" and outcome.stderr.contains(name)
+}
