@@ -5,7 +5,7 @@ import printf
 import ./checklist { Checklist, Finding }
 import ./code { Site, VariableId }
 import ./early { EarlyRead }
-import ./effects { Access, Act, Effects, Route }
+import ./effects { Access, Effects, Route }
 import ./entries { Line }
 import ./events { Event }
 import ./labels
@@ -13,6 +13,7 @@ import ./program { Program }
 import ./renames { FilePair }
 import ./replay { Rename }
 import ./timeline { Step }
+import ./uses { Use, variables_used }
 
 pub data Explanation {
   program: Program,
@@ -145,30 +146,6 @@ fn Explanation.use_lines(self, step: Size) -> List<Text> {
   }
 
   lines
-}
-
-table Use     | label: Str {
-  read        | "reads"
-  hidden_read | "reads, behind an interface call,"
-  write       | "writes"
-}
-
-fn use_of(effects: Effects, act: Act, access: Access) -> Use {
-  if act.mode != :read { return :write }
-  if effects.calls[access.frame].is_hidden { :hidden_read } else { :read }
-}
-
-// It goes without saying that an initializer writes its own variables, and builds what they point
-// at.
-fn variables_used(step: Step, of_step: Effects, use: Use) -> Set<VariableId> {
-  own = step.routine.variables
-  var used = Set<VariableId>()
-  for act, access in of_step.accesses {
-    is_obvious = own.has(access.variable) and not (act.mode == :read and own.has(act.place.object))
-    if use_of(of_step, act, access) == use and not is_obvious { used.add(access.variable) }
-  }
-
-  used
 }
 
 fn Explanation.early_lines(self) -> List<Text> {
