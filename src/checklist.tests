@@ -57,6 +57,22 @@ test "an entry covers all the steps that share a name" with scenarios {
   expect run(files, "order m.v a.go:init b.go:init").exit_code == 0
 }
 
+table Pair     | first: Str                            | second: Str                               | is_accepted: Bool {
+  both_write   | `var v int; func init() { v = 1 }`    | `func init() { v = 2 }`                   | true
+  both_add     | `var v int; func init() { v++ }`      | `func init() { v++ }`                     | true
+  other_part   | `var v struct{ X, Y int }; func init() { v.X = 1 }` | `func init() { v.Y = v.X }` | true
+  first_reads  | `var v int; func init() { _ = v }`    | `func init() { v = 2 }`                   | false
+  second_reads | `var v int; func init() { v = 1 }`    | `func init() { _ = v }`                   | false
+  writes_other | `var v, w int; func init() { v = 1 }` | `func init() { w = v }`                   | false
+  own_variable | `var v = 1`                           | `type I interface{ f() int }; type T int; func (T) f() int { v = 2; return 0 }; var x = I(T(0)).f()` | false
+}
+
+test "any-order only accepts steps that both have the variable under writes" with scenarios {
+  pair = each(Pair.all)
+  lines = section(run([pair.first, pair.second], "any-order m.v").stdout, pairs)
+  expect (lines == ["  none"]) == pair.is_accepted
+}
+
 test "a list that's wrong is refused with its first wrong line, and no report" with scenarios {
   expect run(two_writers, "# Checked.\norder m.v a.go b.go\nlate\n") == CommandResult {
     exit_code: 2,

@@ -39,7 +39,7 @@ pub fn explain(take program: Program, take list: List<Line>?) -> Explanation {
 
   steps = timeline.steps(program.packages)
   traced = effects.trace(program.code, steps)
-  checklist = Checklist(list else [], program, steps)
+  checklist = Checklist(list else [], program, steps, traced)
   early_reads = early.early_reads(traced)
   file_pairs = renames.file_pairs(program, steps, traced)
   chosen =
