@@ -73,6 +73,46 @@ test "any-order only accepts steps that both have the variable under writes" wit
   expect (lines == ["  none"]) == pair.is_accepted
 }
 
+const copied: List<Str> = [
+  `var v struct{ X, Y int }; var low, high = func() (int, int) { return v.X, v.Y }()`,
+  `func init() { v.X, v.Y = 1, 1 }`,
+]
+
+test "an early entry accepts the reads of every part of its variable" with scenarios {
+  outcome = run(copied, "early m.v a.go:low,high b.go:init")
+  expect outcome.exit_code == 0 and section(outcome.stdout, early_reads) == ["  none"]
+}
+
+test "an entry that names something else doesn't accept an early read" with scenarios {
+  entry = each(
+    "early m.v b.go:init a.go:low,high",
+    "early m.v a.go:low b.go:init",
+    "early m.v a.go:high,low b.go:init",
+    "early m.low a.go:low,high b.go:init",
+    "order m.v a.go:low,high b.go:init",
+    "any-order m.v",
+  )
+
+  expect section(run(copied, entry).stdout, early_reads).size == 6
+}
+
+test "a later write or a new reader isn't accepted with the first" with scenarios {
+  (added, step) =
+    each((`func init() { v.Y = 2 }`, "step 3, func init"), (`var z = v.Y`, "step 2, var z"))
+  outcome = run(copied + [added], "early m.v a.go:low,high b.go:init\nany-order m.v")
+  lines = section(outcome.stdout, early_reads)
+  expect outcome.exit_code == 1 and lines.size == 3 and lines[0] == "  p.v.Y"
+  expect lines.any(line => line.contains("{step} (c.go:2)"))
+}
+
+test "an initializer's early read of its own variable is accepted by naming it twice"
+    with scenarios {
+  code =
+    `var v = I(T(0)).f(); type I interface{ f() int }; type T int; func (T) f() int { return v }`
+  expect run([code], "").exit_code == 1
+  expect run([code], "early m.v a.go:v a.go:v").exit_code == 0
+}
+
 test "a list that's wrong is refused with its first wrong line, and no report" with scenarios {
   expect run(two_writers, "# Checked.\norder m.v a.go b.go\nlate\n") == CommandResult {
     exit_code: 2,

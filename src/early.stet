@@ -1,4 +1,5 @@
 // Finds values that are read before a later step writes them, or before their own initializer ends.
+import ./checklist { Checklist, Finding }
 import ./code { VariableId }
 import ./effects { Access, Effects }
 import ./events { Event, happens, is_write }
@@ -12,8 +13,9 @@ type Subject = (VariableId, Name)
 
 fn subject(access: Access) -> Subject { (access.variable, access.name) }
 
-// Each step has at most one for each name that it reads, with the first write that the read misses.
-pub fn early_reads(effects: [Effects]) -> List<EarlyRead> {
+// Each step has at most one for each name that it reads, with the first write that the read misses
+// and the checklist doesn't accept.
+pub fn early_reads(effects: [Effects], checklist: Checklist) -> List<EarlyRead> {
   claim are_right(effects, result)
 
   writes_by_object = events.writes_by_object(effects)
@@ -26,7 +28,7 @@ pub fn early_reads(effects: [Effects]) -> List<EarlyRead> {
     }
 
     judge.start_step()
-    found.append(of_step(effects, edit judge, writes_by_object, step))
+    found.append(of_step(effects, checklist, edit judge, writes_by_object, step))
   }
 
   found
@@ -34,6 +36,7 @@ pub fn early_reads(effects: [Effects]) -> List<EarlyRead> {
 
 fn of_step(
   effects: [Effects],
+  checklist: Checklist,
   edit judge: Judge,
   writes_by_object: Map<CellId, List<Event>>,
   step: Size,
@@ -68,14 +71,24 @@ fn of_step(
 
     if act.mode == :write or reported.has(subject(access)) { continue }
     writes = writes_by_object.get(act.place.object) else continue
-    found.push(first_miss(effects, edit judge, Event { step, act }, writes) else continue)
+    read = Event { step, act }
+    found.push(
+      first_miss(effects, checklist, edit judge, read, access.variable, writes) else continue
+    )
     reported.add(subject(access))
   }
 
   found
 }
 
-fn first_miss(effects: [Effects], edit judge: Judge, read: Event, writes: [Event]) -> EarlyRead? {
+fn first_miss(
+  effects: [Effects],
+  checklist: Checklist,
+  edit judge: Judge,
+  read: Event,
+  variable: VariableId,
+  writes: [Event],
+) -> EarlyRead? {
   proved require happens(effects, read) and read.act.mode != :write
   proved require identical(judge.effects, effects)
   proved require events.are_writes_in_order(effects, writes)
@@ -94,7 +107,8 @@ fn first_miss(effects: [Effects], edit judge: Judge, read: Event, writes: [Event
     invariant identical(judge.effects, effects)
     invariant every done in 0..at { not is_missed(effects, read, writes[done]) }
 
-    if not misses(effects, read, write) { continue }
+    finding = Finding { kind: :early, variable, first: read.step, second: write.step }
+    if not misses(effects, read, write) or checklist.accepts(finding) { continue }
     routes = if write.step == read.step {
       Routes { to_read: effects[read.step].first_route(read.act), to_write: [] }
     } else {

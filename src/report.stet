@@ -40,7 +40,7 @@ pub fn explain(take program: Program, take list: List<Line>?) -> Explanation {
   steps = timeline.steps(program.packages)
   traced = effects.trace(program.code, steps)
   checklist = Checklist(list else [], program, steps, traced)
-  early_reads = early.early_reads(traced)
+  early_reads = early.early_reads(traced, checklist)
   file_pairs = renames.file_pairs(program, steps, traced)
   chosen =
     labels.choose(program.code.variables, named_variables(steps, traced, early_reads, file_pairs))
