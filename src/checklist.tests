@@ -4,6 +4,7 @@ import ./helpers { explain, section }
 
 const early_reads = "Early reads"
 const pairs = "Files whose names decide the outcome"
+const unused = "Entries that accept nothing"
 
 // The files are a.go, b.go and so on, in the module m. Each has its declarations on line 2.
 fn run(files: [Str], list: Str, options: Str = "--accept list") -> CommandResult {
@@ -111,6 +112,46 @@ test "an initializer's early read of its own variable is accepted by naming it t
     `var v = I(T(0)).f(); type I interface{ f() int }; type T int; func (T) f() int { return v }`
   expect run([code], "").exit_code == 1
   expect run([code], "early m.v a.go:v a.go:v").exit_code == 0
+}
+
+test "entries that accept nothing are listed in order, and don't change the exit code"
+    with scenarios {
+  list = """
+    order m.v b.go:init a.go:init
+    order m.v a.go:init b.go:init
+
+    \tany-order   m.gone  # Another program has it.
+    any-order m.v
+    order m.v a.go:init b.go:init
+    order m.v b.go:init a.go:init
+    early m.\u{1b} a.go:init z.go:init
+    """
+
+  outcome = run(two_writers, list)
+  expect outcome.exit_code == 0
+    and section(outcome.stdout, unused) == [
+      "  line 1: order m.v b.go:init a.go:init",
+      "  line 4: any-order m.gone",
+      "  line 7: order m.v b.go:init a.go:init",
+      "  line 8: early m.\u{fffd} a.go:init z.go:init",
+    ]
+}
+
+test "even an empty list gets the fourth section, and nothing else changes" with scenarios {
+  expect run(copied, "").stdout == "{run(copied, "", "").stdout}\n{unused}\n  none\n"
+}
+
+test "an entry for a write behind one that's reported accepts something" with scenarios {
+  outcome = run(copied + [`func init() { v.Y = 2 }`], "early m.v a.go:low,high c.go:init")
+  expect outcome.exit_code == 1 and section(outcome.stdout, unused) == ["  none"]
+}
+
+test "an excused read, or two steps that no rename would swap, is nothing to accept"
+    with scenarios {
+  code =
+    `var v int; func add() { if v == 0 { v = 1 } }; func init() { add() }; func init() { add() }`
+  entry = each("early m.v a.go:init a.go:init", "order m.v a.go:init a.go:init", "any-order m.v")
+  expect section(run([code], entry).stdout, unused) == ["  line 1: {entry}"]
 }
 
 test "a list that's wrong is refused with its first wrong line, and no report" with scenarios {

@@ -2,6 +2,7 @@
 import ./checklist { Checklist, Finding }
 import ./code { VariableId }
 import ./effects { Access, Effects }
+import ./entries { Entry }
 import ./events { Event, happens, is_write }
 import ./excuses { Judge, Routes }
 import ./memory { CellId, Name }
@@ -119,6 +120,39 @@ fn first_miss(
   }
 
   none
+}
+
+// Returns an entry for each early read that's accepted, or else for each that isn't. Here a read
+// counts with every write that it misses, and not just the first.
+pub fn all_entries(effects: [Effects], checklist: Checklist, are_accepted: Bool) -> Set<Entry> {
+  writes_by_object = events.writes_by_object(effects)
+  var found = Set<Entry>(), judge = Judge(effects)
+  for step, of_step in effects {
+    judge.start_step()
+    for act, access in of_step.accesses {
+      if act.mode == :write { continue }
+      read = Event { step, act }
+      writes = writes_by_object.get(act.place.object) else continue
+      for write in writes {
+        if not misses(effects, read, write) { continue }
+        finding = Finding {
+          kind: :early,
+          variable: access.variable,
+          first: step,
+          second: write.step,
+        }
+
+        if checklist.accepts(finding) != are_accepted { continue }
+        entry = checklist.entry_for(finding)
+        if not found.has(entry)
+            and (write.step == step or judge.unexcused(read, write) is not none) {
+          found.add(entry)
+        }
+      }
+    }
+  }
+
+  found
 }
 
 fn misses(effects: [Effects], read: Event, write: Event) -> Bool {

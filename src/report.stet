@@ -21,6 +21,7 @@ pub data Explanation {
   effects: List<Effects>,
   early_reads: List<EarlyRead>,
   file_pairs: List<FilePair>,  // including those that are accepted
+  list: List<Line>?,           // if --accept gave one
   checklist: Checklist,
   labels: List<Text>,  // how each variable is printed
 }
@@ -50,6 +51,7 @@ pub fn explain(take program: Program, take list: List<Line>?) -> Explanation {
     effects: traced,
     early_reads,
     file_pairs,
+    list,
     checklist,
     labels: chosen,
   }
@@ -109,6 +111,11 @@ fn Explanation.lines(self) -> List<Text> {
   @timeline()
     + section("Early reads", @early_lines())
     + section("Files whose names decide the outcome", @pair_lines())
+    + (if @list is some(list) {
+      section("Entries that accept nothing", @unused_lines(list))
+    } else {
+      []
+    })
 }
 
 fn section(heading: Str, take lines: List<Text>) -> List<Text> {
@@ -209,6 +216,19 @@ fn Explanation.rename(self, rename: Rename) -> Text {
   past = @program.files[rename.past].name
   side = if rename.file < rename.past { "after" } else { "before" }
   "  {file} and {past}: if {file} sorted just {side} {past}, these order-sensitive steps would swap"
+}
+
+fn Explanation.unused_lines(self, list: [Line]) -> List<Text> {
+  var used = early.all_entries(@effects, @checklist, are_accepted: true)
+  for pair in @file_pairs {
+    used.extend(
+      @checklist.entries_for(@finding(pair)).filter(entry => @checklist.entries.has(entry))
+    )
+  }
+
+  list
+    .filter(line => not used.has(line.entry))
+    .map(line => "  line {line.number}: {line.entry.text()}")
 }
 
 fn access_in(traced: [Effects], event: Event) -> read Access {
