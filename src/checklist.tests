@@ -166,3 +166,34 @@ test "a list that can't be read is refused" with scenarios {
   outcome = run(two_writers, "", "--accept {name}")
   expect outcome.exit_code == 2 and outcome.stdout == "" and outcome.stderr.contains(name)
 }
+
+test "--suggest prints each finding once, even those that the report doesn't show yet"
+    with scenarios {
+  files = copied + [`func init() { v.Y = 2 }; func init() { v.Y = 3 }`]
+  expected = """
+    early m.v a.go:low,high b.go:init
+    early m.v a.go:low,high c.go:init
+    order m.v b.go:init c.go:init
+
+    """
+
+  expect run(files, "", "--suggest") == CommandResult { exit_code: 1, stdout: expected }
+  expect run(files, expected, "--accept list --suggest") == CommandResult { exit_code: 0 }
+  expect run(files, "any-order m.v\nearly m.v a.go:low,high b.go:init", "--suggest --accept list")
+    == CommandResult { exit_code: 1, stdout: "early m.v a.go:low,high c.go:init\n" }
+}
+
+test "what's suggested is accepted, whatever the files and the folder are called" with scenarios {
+  folder = each(".", "#cmd", "my tool", "50%")
+  name = each("#a", "a b", "a%20b", "a\nb", "a\u{a0}", "a\u{1b}", "a\u{202e}", "a:b", "a #b")
+  (first, second) = ("{folder}/{name}.go".trim_prefix("./"), "{folder}/z.go".trim_prefix("./"))
+  files: List<(Str, Str)> = [
+    (first, `package p; var v int; func init() { _ = v }`),
+    (second, `package p; func init() { v = 1 }`),
+  ]
+
+  list = explain(files, "--suggest app '{folder}'").stdout
+  expect list.lines().size == 2
+  outcome = explain(files + [("/list", list[..])], "--accept list app '{folder}'")
+  expect outcome.exit_code == 0 and section(outcome.stdout, unused) == ["  none"]
+}

@@ -1,4 +1,4 @@
-// startup-order [--tags TAGS] [--accept LIST] MODULE [PACKAGE]
+// startup-order [--tags TAGS] [--accept LIST] [--suggest] MODULE [PACKAGE]
 import cli
 import glue
 import io
@@ -17,10 +17,15 @@ data Options {
   package: Text = ".",
   tags: Text = "",    // build tags, with commas or spaces between them
   accept: cli.File?,  // leave out the findings that this file lists
+  suggest: Bool,      // print an entry for each finding that isn't accepted, in place of the report
 }
 
 Options is cli.Cli {
-  module as "MODULE", package as "PACKAGE", tags as "--tags TAGS", accept as "--accept LIST"
+  module as "MODULE",
+  package as "PACKAGE",
+  tags as "--tags TAGS",
+  accept as "--accept LIST",
+  suggest as "--suggest"
 }
 
 data BadList { message: Text }
@@ -70,7 +75,7 @@ fn run(options: Options) -> u8 {
   tags: List<Text> = options.tags.replace(",", " ").words().map(tag => "{tag}")
   program = Golang.analyze(timeline.package_order(sources.load(folders, options.package, tags)))
   explanation = report.explain(program, list)
-  io.write_stdout(explanation.text())
+  io.write_stdout(if options.suggest { explanation.suggestions() } else { explanation.text() })
   if explanation.has_findings() { 1 } else { 0 }
 }
 

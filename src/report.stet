@@ -89,6 +89,17 @@ fn Explanation.finding(self, pair: FilePair) -> Finding {
   }
 }
 
+// Returns an entry for each finding that isn't accepted, whether or not the report would show it.
+pub fn Explanation.suggestions(self) -> Text {
+  var missing = early.all_entries(@effects, @checklist, are_accepted: false)
+  for pair in @file_pairs {
+    finding = @finding(pair)
+    if not @checklist.accepts(finding) { missing.add(@checklist.entry_for(finding)) }
+  }
+
+  missing.map(entry => "{entry.text()}\n").sorted().join("")
+}
+
 pub fn Explanation.text(self) -> Text {
   claim result.bytes == @lines().flat_map(line => printf.replace_control_chars(line).bytes + ['\n'])
 
