@@ -221,18 +221,25 @@ def act_of(steps, event):
     return act
 
 
-def check_early_reads(section, steps):
-    """Returns how many there are."""
-    def misses(read, write):
-        return overlap(read, write) and write.mode != "read" and (read.mode, write.mode) != ("update", "update")
+def misses(read, write):
+    return overlap(read, write) and write.mode != "read" and (read.mode, write.mode) != ("update", "update")
 
-    first_writers = {}
+
+def missed_writes(steps):
+    """Yields each early read's step, the read itself and the step of each write that it misses, in order."""
     for (i, earlier), (j, later) in combinations_with_replacement(enumerate(steps), 2):
         # The last thing that an initializer does is to write its variable.
         writes = later.acts if i < j else [Act("write", later.variable, (later.variable,))]
         for read in earlier.acts:
             if read.mode != "write" and any(misses(read, write) for write in writes):
-                first_writers.setdefault((i, read.mode, read.name), j)
+                yield i, read, j
+
+
+def check_early_reads(section, steps):
+    """Returns how many there are."""
+    first_writers = {}
+    for i, read, j in missed_writes(steps):
+        first_writers.setdefault((i, read.mode, read.name), j)
     events = events_in(section)
     reads, writes = events[::2], events[1::2]
     assert sorted((at, name) for at, _, name in reads) == sorted({(at, name) for at, _, name in first_writers})
@@ -241,15 +248,17 @@ def check_early_reads(section, steps):
     return len(reads)
 
 
+def clash(a, b):
+    return overlap(a, b) and (a.mode, b.mode) != ("read", "read")
+
+
+def swaps(orders, rename, earlier, later):
+    in_package = all(os.path.dirname(step.position) == os.path.dirname(rename[0]) for step in (earlier, later))
+    return in_package and orders[rename][earlier.position] > orders[rename][later.position]
+
+
 def check_pairs(section, steps, orders):
     """Returns how many are listed."""
-    def clash(a, b):
-        return overlap(a, b) and (a.mode, b.mode) != ("read", "read")
-
-    def swaps(rename, i, j):
-        in_package = all(os.path.dirname(steps[at].position) == os.path.dirname(rename[0]) for at in (i, j))
-        return in_package and orders[rename][steps[i].position] > orders[rename][steps[j].position]
-
     shown = {}
     for file, side, past, lines in re.findall(r"if (\S+) sorted just (\w+) (\S+),.*((?:\n +step.*)+)", section):
         assert (file, past) not in shown and side == ("after" if file < past else "before"), (file, past)
@@ -257,12 +266,12 @@ def check_pairs(section, steps, orders):
         shown[file, past] = [variable_in(name) for _, _, name in events[::2]]
         assert len(set(shown[file, past])) == len(shown[file, past]), (file, past)
         for a, b in zip(events[::2], events[1::2]):
-            assert a[0] < b[0] and swaps((file, past), a[0], b[0]), (file, past, a, b)
+            assert a[0] < b[0] and swaps(orders, (file, past), steps[a[0]], steps[b[0]]), (file, past, a, b)
             assert clash(act_of(steps, a), act_of(steps, b)), (a, b)
 
     # Every two steps that a rename would swap have each variable that they share under such a rename.
     for (i, earlier), (j, later) in combinations(enumerate(steps), 2):
-        renames = [rename for rename in orders if swaps(rename, i, j)]
+        renames = [rename for rename in orders if swaps(orders, rename, earlier, later)]
         if renames and earlier.variable == "init":
             renames = [(earlier.position.split(":")[0], later.position.split(":")[0])]
         for variable in {variable_in(a.name) for a in earlier.acts for b in later.acts if renames and clash(a, b)}:
@@ -270,17 +279,41 @@ def check_pairs(section, steps, orders):
     return len(shown)
 
 
+def check_suggestions(folder, packages, steps, orders):
+    """They have to be all that really happened, and to make a list that accepts it all."""
+    def entry(kind, act, *pair):
+        title, name = variable_in(act.name).split(".")
+        [package] = [package for package in packages if package.split("/")[-1] == title]
+        words = [step.position.split(":")[0] + ":" + step.variable.split(".")[-1] for step in pair]
+        return f"{kind} {MODULE}{'' if package == 'main' else '/' + package}.{name} {' '.join(words)}\n"
+
+    entries = {entry("early", read, steps[i], steps[j]) for i, read, j in missed_writes(steps)}
+    for earlier, later in combinations(steps, 2):
+        if any(swaps(orders, rename, earlier, later) for rename in orders):
+            entries |= {entry("order", a, earlier, later) for a in earlier.acts for b in later.acts if clash(a, b)}
+    done = explain("--suggest", folder)
+    assert (done.stdout, done.returncode) == ("".join(sorted(entries)), 1 if entries else 0)
+    (folder / "list").write_text(done.stdout, encoding="utf-8")
+    done = explain("--accept", folder / "list", folder)
+    assert done.returncode == 0 and done.stdout.endswith("\nEntries that accept nothing\n  none\n")
+
+
+def explain(*arguments):
+    return subprocess.run([os.environ["PROGRAM"], *arguments], stdout=subprocess.PIPE, encoding="utf-8")
+
+
 def check(seed):
     folder = Path(f"case{seed}")
     try:
         packages = write_module(random.Random(seed), folder)
         steps = really_run(folder)
-        done = subprocess.run([os.environ["PROGRAM"], folder], stdout=subprocess.PIPE, encoding="utf-8")
+        orders = renamed_orders(folder, packages)
+        done = explain(folder)
         timeline, early, pairs = done.stdout.split("\n\n")
         check_timeline(timeline, steps)
-        found = Counter(early_reads=check_early_reads(early, steps),
-                        pairs=check_pairs(pairs, steps, renamed_orders(folder, packages)))
+        found = Counter(early_reads=check_early_reads(early, steps), pairs=check_pairs(pairs, steps, orders))
         assert done.returncode == (1 if any(found.values()) else 0)
+        check_suggestions(folder, packages, steps, orders)
         return found
     except Exception as failure:
         raise AssertionError(f"the program in {folder} isn't explained as it ran") from failure

@@ -29,3 +29,11 @@ code=0
 test "$code" = 1
 grep -qF '30302. func init' out
 test "$(grep -c 'would swap' out)" = $((300 * 299 / 2))
+
+# One line accepts all those pairs, and so does a line for each.
+echo 'any-order example.com/app.plugins' > short
+"$PROGRAM" --accept short app > out
+"$PROGRAM" --suggest app > long || test $? = 1
+test "$(grep -c '^order ' long)" = $((300 * 299 / 2))
+"$PROGRAM" --accept long app > again
+diff out again

@@ -34,3 +34,8 @@ code=0
 "$PROGRAM" app > out || code=$?
 test "$code" = 1
 sed -n '/^Early reads/,/^$/p' out | diff expected -
+
+# That one read misses the write of each of the others.
+"$PROGRAM" --suggest app > list || test $? = 1
+test "$(grep -c '^early example.com/app/registry.plugins p0/p.go:init ' list)" = 1999
+"$PROGRAM" --accept list app > out

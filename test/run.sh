@@ -23,6 +23,21 @@ code=0
 test "$code" = 2
 grep -F 'no such file or folder' err
 
+# A list has to be text.
+printf '# \377\n' > list
+code=0
+"$PROGRAM" --accept list app > out 2> err || code=$?
+test "$code" = 2
+test ! -s out
+grep -F "isn't UTF-8" err
+
+# A file's name needn't be.
+echo 'package main; var level int; func init() { level = 1 }' > app/a.go
+echo 'package main; func init() { level = 2 }' > "app/$(printf '\377').go"
+"$PROGRAM" --suggest app > list || test $? = 1
+echo 'order example.com/app.level a.go:init %FF.go:init' | diff - list
+"$PROGRAM" --accept list app > out
+
 # The README shows the example's whole report.
 project=$(dirname "$0")/..
 code=0
