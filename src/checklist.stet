@@ -25,6 +25,8 @@ pub fn Checklist.new(
   steps: [Step],
   traced: [Effects],
 ) -> Checklist {
+  claim result.is_made_of(list, program, steps, traced)
+
   Checklist {
     entries: Set.of(list.map(line => line.entry)),
     variables: program.code.variables.map(variable => entries.as_word(variable.full_name)),
@@ -36,11 +38,15 @@ pub fn Checklist.new(
 }
 
 pub fn Checklist.accepts(self, finding: Finding) -> Bool {
+  claim result == @covers(finding)
+
   not @entries.is_empty() and @entries_for(finding).any(entry => @entries.has(entry))
 }
 
 // Returns all the entries that would accept the finding.
 pub fn Checklist.entries_for(self, finding: Finding) -> List<Entry> {
+  claim every entry: Entry { result.has(entry) == @names(entry, finding) }
+
   var all: List<Entry> = [@entry_for(finding)]
   if finding.kind == :order
       and @writes[finding.first].has(finding.variable)
@@ -53,9 +59,72 @@ pub fn Checklist.entries_for(self, finding: Finding) -> List<Entry> {
 
 // Returns the `early` or `order` entry that would accept the finding.
 pub fn Checklist.entry_for(self, finding: Finding) -> Entry {
+  claim @is_just_for(result, finding)
+
   variable = @variables[finding.variable]
   match finding.kind {
     :early => :early(variable, @steps[finding.first], @steps[finding.second])
     :order => :order(variable, @steps[finding.first], @steps[finding.second])
   }
+}
+
+pub spec fn Checklist.covers(self, finding: Finding) -> Bool {
+  any entry in @entries { @names(entry, finding) }
+}
+
+// An entry accepts a finding of its own kind, with its variable, and with its steps in its order.
+pub spec fn Checklist.names(self, entry: Entry, finding: Finding) -> Bool {
+  match entry {
+    :early(variable, first, second) =>
+      finding.kind == :early and @spells(finding, variable, first, second)
+    :order(variable, first, second) =>
+      finding.kind == :order and @spells(finding, variable, first, second)
+    :any_order(variable) => finding.kind == :order
+      and @variables.get(finding.variable) == variable
+      and @lists_write(finding.first, finding.variable)
+      and @lists_write(finding.second, finding.variable)
+  }
+}
+
+pub spec fn Checklist.is_just_for(self, entry: Entry, finding: Finding) -> Bool {
+  @names(entry, finding) and entry is not :any_order(_)
+}
+
+spec fn Checklist.spells(
+  self,
+  finding: Finding,
+  variable: Text,
+  first: Text,
+  second: Text,
+) -> Bool {
+  @variables.get(finding.variable) == variable
+    and @steps.get(finding.first) == first
+    and @steps.get(finding.second) == second
+}
+
+spec fn Checklist.lists_write(self, step: Int, variable: VariableId) -> Bool {
+  @writes.get(step) is some(written) and written.has(variable)
+}
+
+// It has just the list's entries, and names each step by its file and its variables alone.
+pub spec fn Checklist.is_made_of(
+  self,
+  list: [Line],
+  program: Program,
+  steps: [Step],
+  traced: [Effects],
+) -> Bool {
+  (every line in list { @entries.has(line.entry) })
+    and (every entry in @entries {
+      any line in list { line.entry == entry }
+    })
+    and (every id, variable in program.code.variables {
+      @variables.get(id) == entries.as_word(variable.full_name)
+    })
+    and every at, step in steps {
+      program.files.get(step.routine.site.file) is some(file)
+        and @steps.get(at) == entries.step_word(file.name, step.routine.name)
+        and traced.get(at) is some(of_step)
+        and @writes.get(at) == uses.variables_used(step, of_step, :write)
+    }
 }

@@ -17,15 +17,15 @@ fn subject(access: Access) -> Subject { (access.variable, access.name) }
 // Each step has at most one for each name that it reads, with the first write that the read misses
 // and the checklist doesn't accept.
 pub fn early_reads(effects: [Effects], checklist: Checklist) -> List<EarlyRead> {
-  claim are_right(effects, result)
+  claim are_right(effects, checklist, result)
 
   writes_by_object = events.writes_by_object(effects)
   var found = List<EarlyRead>(), judge = Judge(effects)
   for step in 0..effects.size {
     invariant every each in found { each.read.step < step }
-    invariant are_sound(effects, found)
+    invariant are_sound(effects, checklist, found)
     invariant every read: Event {
-      if read.step < step { is_covered(effects, found, read) }
+      if read.step < step { is_covered(effects, checklist, found, read) }
     }
 
     judge.start_step()
@@ -47,9 +47,9 @@ fn of_step(
   proved require identical(judge.effects, effects)
   claim identical(judge.effects, effects)
   claim every each in result { each.read.step == step }
-  claim are_sound(effects, result)
+  claim are_sound(effects, checklist, result)
   claim every read: Event {
-    if read.step == step { is_covered(effects, result, read) }
+    if read.step == step { is_covered(effects, checklist, result, read) }
   }
 
   var found = List<EarlyRead>(), reported = Set<Subject>()
@@ -57,7 +57,7 @@ fn of_step(
   for act, access in accesses {
     invariant identical(judge.effects, effects)
     invariant every each in found { each.read.step == step }
-    invariant are_sound(effects, found)
+    invariant are_sound(effects, checklist, found)
     invariant every name in reported {
       any each in found { subject_of(effects, each.read) == name }
     }
@@ -67,7 +67,9 @@ fn of_step(
     }
 
     invariant every read: Event {
-      if read.step == step and not _rest.has(read.act) { is_covered(effects, found, read) }
+      if read.step == step and not _rest.has(read.act) {
+        is_covered(effects, checklist, found, read)
+      }
     }
 
     if act.mode == :write or reported.has(subject(access)) { continue }
@@ -91,6 +93,7 @@ fn first_miss(
   writes: [Event],
 ) -> EarlyRead? {
   proved require happens(effects, read) and read.act.mode != :write
+  proved require subject_of(effects, read)?.0 == variable
   proved require identical(judge.effects, effects)
   proved require events.are_writes_in_order(effects, writes)
   proved require every write: Event {
@@ -99,14 +102,16 @@ fn first_miss(
 
   claim identical(judge.effects, effects)
   claim if result is some(found) {
-    found.read == read and is_truthful(effects, found) and names_first(effects, found)
+    found.read == read
+      and is_truthful(effects, checklist, found)
+      and names_first(effects, checklist, found)
   } else {
-    every write: Event { not is_missed(effects, read, write) }
+    every write: Event { not is_open(effects, checklist, read, write) }
   }
 
   for at, write in writes {
     invariant identical(judge.effects, effects)
-    invariant every done in 0..at { not is_missed(effects, read, writes[done]) }
+    invariant every done in 0..at { not is_open(effects, checklist, read, writes[done]) }
 
     finding = Finding { kind: :early, variable, first: read.step, second: write.step }
     if not misses(effects, read, write) or checklist.accepts(finding) { continue }
@@ -168,32 +173,49 @@ fn both_add(read: Event, write: Event) -> Bool {
   read.act.mode == :update and write.act.mode == :update
 }
 
-pub spec fn are_right(effects: [Effects], found: [EarlyRead]) -> Bool {
-  are_sound(effects, found) and every read: Event { is_covered(effects, found, read) }
+pub spec fn are_right(effects: [Effects], checklist: Checklist, found: [EarlyRead]) -> Bool {
+  are_sound(effects, checklist, found)
+    and every read: Event { is_covered(effects, checklist, found, read) }
 }
 
-spec fn are_sound(effects: [Effects], found: [EarlyRead]) -> Bool {
+spec fn are_sound(effects: [Effects], checklist: Checklist, found: [EarlyRead]) -> Bool {
   every at, each in found {
-    is_truthful(effects, each)
-      and names_first(effects, each)
+    is_truthful(effects, checklist, each)
+      and names_first(effects, checklist, each)
       and every before in 0..at { not are_alike(effects, found[before].read, each.read) }
   }
 }
 
-// If the read misses a write, its step is reported for that name.
-spec fn is_covered(effects: [Effects], found: [EarlyRead], read: Event) -> Bool {
-  (every write: Event { not is_missed(effects, read, write) })
+// If the read misses a write and that isn't accepted, its step is reported for that name.
+spec fn is_covered(
+  effects: [Effects],
+  checklist: Checklist,
+  found: [EarlyRead],
+  read: Event,
+) -> Bool {
+  (every write: Event { not is_open(effects, checklist, read, write) })
     or any each in found { are_alike(effects, each.read, read) }
 }
 
-spec fn is_truthful(effects: [Effects], found: EarlyRead) -> Bool {
-  is_before(effects, found.read, found.write) and not is_harmless(effects, found.read, found.write)
+spec fn is_truthful(effects: [Effects], checklist: Checklist, found: EarlyRead) -> Bool {
+  is_before(effects, found.read, found.write)
+    and not is_harmless(effects, found.read, found.write)
+    and not checklist.covers(finding_of(effects, found.read, found.write))
 }
 
-spec fn names_first(effects: [Effects], found: EarlyRead) -> Bool {
+spec fn names_first(effects: [Effects], checklist: Checklist, found: EarlyRead) -> Bool {
   every write: Event {
-    if is_missed(effects, found.read, write) { found.write.step <= write.step }
+    if is_open(effects, checklist, found.read, write) { found.write.step <= write.step }
   }
+}
+
+spec fn is_open(effects: [Effects], checklist: Checklist, read: Event, write: Event) -> Bool {
+  is_missed(effects, read, write) and not checklist.covers(finding_of(effects, read, write))
+}
+
+spec fn finding_of(effects: [Effects], read: Event, write: Event) -> Finding {
+  variable = subject_of(effects, read)?.0 else 0
+  Finding { kind: :early, variable, first: read.step, second: write.step }
 }
 
 spec fn is_missed(effects: [Effects], read: Event, write: Event) -> Bool {

@@ -50,16 +50,28 @@ fn run(options: Options) -> u8 {
   claim before io.write_stdout(_) { Golang.analyze returned _ and Golang.select never failed }
   claim never uses Stdout except [io.write_stdout]
 
-  // It prints the explanation of what Go found and nothing else, and returns 0 only if that's
-  // clean.
+  // Nor is anything printed if the list was refused.
+  claim before io.write_stdout(_) { read_list never failed }
+
+  // It prints the explanation of what Go found, or its suggestions, and nothing else. Either way,
+  // it returns 0 only if that's clean.
   claim if succeeds {
     any Golang.analyze(_) returned program {
       any report.explain(explained, _) returned explanation {
         identical(explained, program)
-          and io.printed() == explanation.text().bytes
-          and result
-            == if explanation.early_reads.size + explanation.file_pairs.size == 0 { 0 } else { 1 }
+          and io.printed()
+            == (if options.suggest { explanation.suggestions() } else { explanation.text() }).bytes
+          and result == if explanation.is_clean() { 0 } else { 1 }
       }
+    }
+  }
+
+  // Only the list that was asked for accepts anything.
+  claim before report.explain(_, given) {
+    if options.accept is none {
+      given is none
+    } else {
+      any read_list(_) returned lines { given == lines }
     }
   }
 

@@ -30,7 +30,9 @@ pub fn explain(take program: Program, take list: List<Line>?) -> Explanation {
   claim identical(result.program, old program)
   claim result.steps == timeline.steps(result.program.packages)
   claim identical(result.effects, effects.trace(result.program.code, result.steps))
-  claim early.are_right(result.effects, result.early_reads)
+  claim result.list == old list
+  claim result.checklist.is_made_of(old list else [], result.program, result.steps, result.effects)
+  claim early.are_right(result.effects, result.checklist, result.early_reads)
   claim renames.are_right(result.program, result.steps, result.effects, result.file_pairs)
   claim labels.tell_apart(
     result.labels,
@@ -76,11 +78,15 @@ fn named_variables(
 }
 
 pub fn Explanation.has_findings(self) -> Bool {
+  claim result == not @is_clean()
+
   not (@early_reads.is_empty() and @file_pairs.all(pair => @checklist.accepts(@finding(pair))))
 }
 
 // An entry says nothing of the rename, which may change when files are added.
 fn Explanation.finding(self, pair: FilePair) -> Finding {
+  claim result == @finding_of(pair)
+
   Finding {
     kind: :order,
     variable: @access(pair.conflict.earlier).variable,
@@ -117,7 +123,13 @@ fn Explanation.lines(self) -> List<Text> {
       + ["", "Early reads"]
       + (if @early_reads.is_empty() { ["  none"] } else { @early_lines() })
       + ["", "Files whose names decide the outcome"]
-      + (if @file_pairs.is_empty() { ["  none"] } else { @pair_lines() })
+      + (if @accepts_all_pairs() { ["  none"] } else { @pair_lines() })
+      + (if @list is some(list) {
+        ["", "Entries that accept nothing"]
+          + (if @unused_lines(list).is_empty() { ["  none"] } else { @unused_lines(list) })
+      } else {
+        []
+      })
 
   @timeline()
     + section("Early reads", @early_lines())
@@ -181,22 +193,23 @@ fn Explanation.early_lines(self) -> List<Text> {
 
 // Each rename gets one conflict for each variable, out of all those that aren't accepted.
 fn Explanation.shown_pairs(self) -> List<FilePair> {
-  claim every shown in result { @file_pairs.has(shown) }
+  claim every shown in result { @file_pairs.has(shown) and not @is_accepted(shown) }
   claim every pair in @file_pairs {
-    any shown in result { @are_alike(shown, pair) }
+    @is_accepted(pair) or any shown in result { @are_alike(shown, pair) }
   }
 
   var firsts = Map<(Rename, VariableId), FilePair>()
   for at, pair in @file_pairs {
     invariant every (rename, variable), first in firsts {
       @file_pairs.has(first)
+        and not @is_accepted(first)
         and first.rename == rename
         and @access_of(first.conflict.earlier)?.variable == variable
     }
 
     invariant every done in @file_pairs[..at] {
       @access_of(done.conflict.earlier) is some(access)
-        and firsts.has((done.rename, access.variable))
+        and (@is_accepted(done) or firsts.has((done.rename, access.variable)))
     }
 
     key = (pair.rename, @access(pair.conflict.earlier).variable)
@@ -208,7 +221,7 @@ fn Explanation.shown_pairs(self) -> List<FilePair> {
 
 fn Explanation.pair_lines(self) -> List<Text> {
   claim @tells_pairs(result, @shown_pairs())
-  claim result.is_empty() == @file_pairs.is_empty()
+  claim result.is_empty() == @accepts_all_pairs()
 
   var lines = List<Text>()
   pairs = @shown_pairs()

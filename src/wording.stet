@@ -115,3 +115,20 @@ spec fn Explanation.tells(self, line: Text, event: Event) -> Bool {
 spec fn Explanation.access_of(self, event: Event) -> Access? {
   (try @effects.get(event.step)).accesses.get(event.act)
 }
+
+// No early read is left, and every pair is accepted.
+pub spec fn Explanation.is_clean(self) -> Bool { @early_reads.size == 0 and @accepts_all_pairs() }
+
+spec fn Explanation.accepts_all_pairs(self) -> Bool {
+  every pair in @file_pairs { @is_accepted(pair) }
+}
+
+spec fn Explanation.is_accepted(self, pair: FilePair) -> Bool {
+  @checklist.covers(@finding_of(pair))
+}
+
+spec fn Explanation.finding_of(self, pair: FilePair) -> Finding {
+  (earlier, later) = (pair.conflict.earlier, pair.conflict.later)
+  variable = @access_of(earlier)?.variable else 0
+  Finding { kind: :order, variable, first: earlier.step, second: later.step }
+}
