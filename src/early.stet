@@ -130,34 +130,87 @@ fn first_miss(
 // Returns an entry for each early read that's accepted, or else for each that isn't. Here a read
 // counts with every write that it misses, and not just the first.
 pub fn all_entries(effects: [Effects], checklist: Checklist, are_accepted: Bool) -> Set<Entry> {
+  claim are_real(effects, checklist, are_accepted, result)
+  claim every read: Event { is_entered(effects, checklist, are_accepted, result, read) }
+
   writes_by_object = events.writes_by_object(effects)
   var found = Set<Entry>(), judge = Judge(effects)
   for step, of_step in effects {
+    invariant identical(judge.effects, effects)
+      and are_real(effects, checklist, are_accepted, found)
+    invariant every read: Event {
+      if read.step < step { is_entered(effects, checklist, are_accepted, found, read) }
+    }
+
     judge.start_step()
     for act, access in of_step.accesses {
-      if act.mode == :write { continue }
-      read = Event { step, act }
-      writes = writes_by_object.get(act.place.object) else continue
-      for write in writes {
-        if not misses(effects, read, write) { continue }
-        finding = Finding {
-          kind: :early,
-          variable: access.variable,
-          first: step,
-          second: write.step,
-        }
-
-        if checklist.accepts(finding) != are_accepted { continue }
-        entry = checklist.entry_for(finding)
-        if not found.has(entry)
-            and (write.step == step or judge.unexcused(read, write) is not none) {
-          found.add(entry)
+      invariant identical(judge.effects, effects)
+        and are_real(effects, checklist, are_accepted, found)
+      invariant every read: Event {
+        if read.step < step or (read.step == step and not _rest.has(read.act)) {
+          is_entered(effects, checklist, are_accepted, found, read)
         }
       }
+
+      if act.mode == :write { continue }
+      writes = writes_by_object.get(act.place.object) else continue
+      read = Event { step, act }
+      add_entries(
+        edit found,
+        effects,
+        checklist,
+        are_accepted,
+        edit judge,
+        read,
+        access.variable,
+        writes,
+      )
     }
   }
 
   found
+}
+
+fn add_entries(
+  edit found: Set<Entry>,
+  effects: [Effects],
+  checklist: Checklist,
+  are_accepted: Bool,
+  edit judge: Judge,
+  read: Event,
+  variable: VariableId,
+  writes: [Event],
+) {
+  proved require happens(effects, read) and read.act.mode != :write
+  proved require subject_of(effects, read)?.0 == variable
+  proved require identical(judge.effects, effects)
+  proved require every write in writes { is_write(effects, write) }
+  proved require every write: Event {
+    if is_before(effects, read, write) { writes.has(write) }
+  }
+
+  proved require are_real(effects, checklist, are_accepted, found)
+  claim identical(judge.effects, effects) and are_real(effects, checklist, are_accepted, found)
+  claim is_entered(effects, checklist, are_accepted, found, read)
+  claim every entry in old found { found.has(entry) }
+
+  for at, write in writes {
+    invariant identical(judge.effects, effects)
+    invariant are_real(effects, checklist, are_accepted, found)
+    invariant every entry in old found { found.has(entry) }
+    invariant every done in writes[..at] {
+      has_entry(effects, checklist, are_accepted, found, read, done)
+    }
+
+    finding = Finding { kind: :early, variable, first: read.step, second: write.step }
+    if not misses(effects, read, write) or checklist.accepts(finding) != are_accepted { continue }
+    entry = checklist.entry_for(finding)
+    prove is_before(effects, read, write) and finding == finding_of(effects, read, write)
+    if not found.has(entry)
+        and (write.step == read.step or judge.unexcused(read, write) is not none) {
+      found.add(entry)
+    }
+  }
 }
 
 fn misses(effects: [Effects], read: Event, write: Event) -> Bool {
@@ -206,6 +259,52 @@ spec fn is_truthful(effects: [Effects], checklist: Checklist, found: EarlyRead) 
 spec fn names_first(effects: [Effects], checklist: Checklist, found: EarlyRead) -> Bool {
   every write: Event {
     if is_open(effects, checklist, found.read, write) { found.write.step <= write.step }
+  }
+}
+
+// Each entry is for a read that comes before a write.
+pub spec fn are_real(
+  effects: [Effects],
+  checklist: Checklist,
+  are_accepted: Bool,
+  found: Set<Entry>,
+) -> Bool {
+  every entry in found {
+    any read: Event, write: Event {
+      is_before(effects, read, write)
+        and not is_harmless(effects, read, write)
+        and checklist.is_just_for(entry, finding_of(effects, read, write))
+        and checklist.entries.has(entry) == are_accepted
+    }
+  }
+}
+
+// There's an entry for each write that the read misses.
+pub spec fn is_entered(
+  effects: [Effects],
+  checklist: Checklist,
+  are_accepted: Bool,
+  found: Set<Entry>,
+  read: Event,
+) -> Bool {
+  every write: Event {
+    has_entry(effects, checklist, are_accepted, found, read, write)
+  }
+}
+
+spec fn has_entry(
+  effects: [Effects],
+  checklist: Checklist,
+  are_accepted: Bool,
+  found: Set<Entry>,
+  read: Event,
+  write: Event,
+) -> Bool {
+  finding = finding_of(effects, read, write)
+  if is_missed(effects, read, write) and checklist.covers(finding) == are_accepted {
+    any entry in found { checklist.is_just_for(entry, finding) }
+  } else {
+    true
   }
 }
 

@@ -6,7 +6,7 @@ import ./checklist { Checklist, Finding }
 import ./code { Site, VariableId }
 import ./early { EarlyRead }
 import ./effects { Access, Effects, Route }
-import ./entries { Line }
+import ./entries { Entry, Line }
 import ./events { Event }
 import ./labels
 import ./program { Program }
@@ -95,15 +95,25 @@ fn Explanation.finding(self, pair: FilePair) -> Finding {
   }
 }
 
-// Returns an entry for each finding that isn't accepted, whether or not the report would show it.
 pub fn Explanation.suggestions(self) -> Text {
+  @missing_entries().map(entry => "{entry.text()}\n").sorted().join("")
+}
+
+// Returns an entry for each finding that isn't accepted, whether or not the report would show it.
+fn Explanation.missing_entries(self) -> Set<Entry> {
+  claim every entry in result { not @checklist.entries.has(entry) }
+  claim every read: Event { early.is_entered(@effects, @checklist, false, result, read) }
+  claim every pair in @file_pairs {
+    @is_accepted(pair) or any entry in result { @checklist.is_just_for(entry, @finding_of(pair)) }
+  }
+
   var missing = early.all_entries(@effects, @checklist, are_accepted: false)
   for pair in @file_pairs {
     finding = @finding(pair)
     if not @checklist.accepts(finding) { missing.add(@checklist.entry_for(finding)) }
   }
 
-  missing.map(entry => "{entry.text()}\n").sorted().join("")
+  missing
 }
 
 pub fn Explanation.text(self) -> Text {
@@ -243,6 +253,21 @@ fn Explanation.rename(self, rename: Rename) -> Text {
 }
 
 fn Explanation.unused_lines(self, list: [Line]) -> List<Text> {
+  used = @used_entries()
+  list
+    .filter(line => not used.has(line.entry))
+    .map(line => "  line {line.number}: {line.entry.text()}")
+}
+
+// An entry that's left out is one that the user will delete, so no finding may depend on it.
+fn Explanation.used_entries(self) -> Set<Entry> {
+  claim every read: Event { early.is_entered(@effects, @checklist, true, result, read) }
+  claim every pair in @file_pairs {
+    every entry in @checklist.entries {
+      if @checklist.names(entry, @finding_of(pair)) { result.has(entry) }
+    }
+  }
+
   var used = early.all_entries(@effects, @checklist, are_accepted: true)
   for pair in @file_pairs {
     used.extend(
@@ -250,9 +275,7 @@ fn Explanation.unused_lines(self, list: [Line]) -> List<Text> {
     )
   }
 
-  list
-    .filter(line => not used.has(line.entry))
-    .map(line => "  line {line.number}: {line.entry.text()}")
+  used
 }
 
 fn access_in(traced: [Effects], event: Event) -> read Access {
