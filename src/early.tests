@@ -463,3 +463,54 @@ test "the model agrees on a fixed set of programs too" with scenarios {
 test "the printed calls take no needless turn through recursion" with scenarios {
   expect_right_answers(draw(8589934891))
 }
+
+// Each init function gets its own file, so that entries tell them apart.
+fn expect_right_entries(bodies: Bodies) {
+  source = declarations(bodies)
+  names = ["a.go", "b.go", "c.go"]
+  texts = List.filled_by(3, at => {
+    start = if at == 0 { 0 } else { line_of(function_count + at) - 2 }
+    "package p\n{source[start..line_of(function_count + at + 1) - 2].join("\n")}"
+  })
+
+  var expected = List<Text>()
+  for variable in 0..2 {
+    for (first, second) in [(0, 1), (0, 2), (1, 2)] {
+      just_two =
+        bodies[..function_count] + [first, second].map(at => copy bodies[function_count + at])
+      if not right_answers(just_two, function_count, variable).is_empty() {
+        expected.push("early example.com/app.v{variable} {names[first]}:init {names[second]}:init")
+      }
+    }
+  }
+
+  files = List.filled_by(3, at => (names[at], texts[at][..]))
+  list = explain(files, "--suggest app").stdout
+  expect list.lines().filter(line => line.starts_with("early ")).join("\n") == expected.join("\n")
+  outcome = explain(files + [("/list", list[..])], "--accept list app")
+  expect outcome.exit_code == 0
+  expect section(outcome.stdout, "Entries that accept nothing") == ["  none"]
+}
+
+test "--suggest has each write that a read misses, and none that's excused" (seed: u64)
+    with scenarios {
+  set_time_limit(120s)
+  expect_right_entries(draw(seed))
+}
+
+test "a read that a lock helper mustn't excuse is suggested and accepted too" with scenarios {
+  code = "package p\n{with_default.join("\n")}\nfunc init() \{ get() }"
+  files: List<(Str, Str)> = [
+    ("a.go", code),
+    ("b.go", `package p; func init() { get() }`),
+    ("c.go", `package p; func init() { get(); set() }`),
+  ]
+
+  list = explain(files, "--suggest app").stdout
+  expect list.lines().filter(line => line.starts_with("early ")) == [
+    "early example.com/app.model a.go:init c.go:init",
+    "early example.com/app.model b.go:init c.go:init",
+  ]
+
+  expect explain(files + [("/list", list[..])], "--accept list app").exit_code == 0
+}
