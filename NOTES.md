@@ -74,11 +74,13 @@
 - Only one file is renamed at a time. Two order-sensitive steps are listed under one rename that
   would swap them, which may be of files that they only wait for.
 - Under one rename, each variable is shown once, with one pair of steps that isn't accepted.
-- A list has to be UTF-8. Its lines end with LF or CR LF, and a byte-order mark is skipped. It's read
-  before the module, so if both are wrong, the message is about the list.
-- White space is Unicode's, both between words and in a file's name. Whatever else the timeline
-  replaces with U+FFFD is escaped as a control character: a direction mark, or a byte that isn't UTF-8.
+- If `--accept` is given twice, only the last list is read.
+- A list has to be UTF-8. Its lines end with LF or CR LF, and a byte-order mark is skipped. It's
+  read before the module, so if both are wrong, the message is about the list.
+- White space is Unicode's, both between words and in a file's name. A direction mark, or a byte
+  that isn't UTF-8, is escaped in a file's name as a control character is.
 - A name in an entry has one spelling. With a needless escape or small hex digits, it's unknown.
-- An entry accepts something if it names a finding, even one that the report wouldn't have shown yet.
-  Two steps that no rename would swap aren't a finding, and nor is an excused read.
-- An initializer's own variables aren't under its `writes`, so `any-order` doesn't cover it for those.
+- An entry accepts something if it names a finding, even one that the report wouldn't have shown
+  yet. Two steps that no rename would swap aren't a finding, and nor is an excused read.
+- An initializer's own variables aren't under its `writes`, so `any-order` doesn't accept it for
+  those.

@@ -8,10 +8,11 @@ the code with Go's own parser and type checker, and never runs it.
 `stet build` writes tmp/main, which needs tmp/main.foreign beside it. Building takes Go 1.23 or
 later and a C compiler, and the result understands Go up to the version that built it.
 
-    tmp/main [--tags TAGS] MODULE [PACKAGE]
+    tmp/main [--tags TAGS] [--accept LIST] [--suggest] MODULE [PACKAGE]
 
 MODULE is the folder with go.mod, and PACKAGE is the program's folder below it, such as cmd/server.
-The exit code is 0 if nothing was found, 1 if something was, and 2 if the code can't be loaded.
+The exit code is 0 if nothing was found or it's all accepted, 1 if anything else was found, and 2 if
+the code or the list can't be loaded.
 
 It finds the standard library in GOROOT, or else where Go's installer puts it. Dependencies have to
 be in vendor/, in the module cache or in a replacement inside MODULE, and go.work is ignored. GOOS,
@@ -53,6 +54,49 @@ Files whose names decide the outcome
 
 A variable is printed with its package's name. Where the report would name two variables alike, each
 gets its package's import path instead, as in `example.com/app/disk/config.Limit`.
+
+## Accepting findings
+A healthy program has harmless findings, such as commands that register themselves. To start a list
+of them, have `--suggest` print an entry for each finding, in place of the report:
+
+    tmp/main --suggest . cmd/server > accepted.txt
+
+Check each against the report, delete the entries that are bugs, and commit the file. Then run this
+in every build. It leaves out what's accepted, and exits with 1 if there's anything else:
+
+    tmp/main --accept accepted.txt . cmd/server
+
+When you've checked a new finding, add its entry. With both options, it prints just those that the
+list lacks, including any that the report would only show once others were accepted. `--suggest`
+has the report's exit code, so it's 1 whenever it prints something. If you append its output with
+`>>`, the list has to end with a newline.
+
+A list has an entry on each line, and a word that begins with `#` starts a comment:
+
+    early example.com/app/config.Current config/load.go:low,high main.go:init  # the old level
+    order example.com/app.names a.go:disk b.go:wifi
+    any-order example.com/app.plugins
+
+| Entry | What it accepts |
+|-|-|
+| `early VARIABLE FIRST SECOND` | FIRST reads the variable before SECOND writes it. They may be the same initializer. |
+| `order VARIABLE FIRST SECOND` | The two are order-sensitive over it, so long as FIRST runs before SECOND, under any rename. |
+| `any-order VARIABLE` | So are any two steps, in either order, that both have it under `writes` in the timeline. |
+
+Only `early` accepts an early read, and it accepts no pair. VARIABLE is the import path, a dot and
+the name, and covers every part that the report names through that variable. A step is its file, a
+colon, and either `init` or its variables joined by commas. In a file's name, each byte of white
+space, a control character or `%` is written as `%` and two capital hex digits, as in
+`a%20copy.go:init`, and so is a `#` that would begin the word. A VARIABLE is written the same way,
+but keeps its `%`.
+
+**An entry covers all the steps that share a name:** every `init` function in one file, and every
+`var _` in one file. So it also accepts a new one there, or two of them that have swapped. In the
+same way, a package's variables that are called `_` count as one VARIABLE.
+
+With `--accept`, the report ends with `Entries that accept nothing`, which gives their lines. Those
+don't change the exit code, since one list may serve several programs and sets of tags. A line that
+isn't an entry is refused, and the message gives it as `LIST:NUMBER`.
 
 ## What it sees
 It follows the module's own code through calls, pointers, interfaces, function values and generics.
@@ -122,22 +166,30 @@ Proved:
   `init` functions. It's printed that way, with each step's number, name and position.
 - **Early reads.** Each comes with a write to the same memory in a later step, or at the end of the
   reading initializer. A step that reads something before such a write is reported, once for each
-  name, unless both steps only add to it, a `sync.Once` settles it, or shared code excuses it. The
-  write is in the first step that the printed read misses. That excuse needs a function that each of
-  the later step's ways to the write goes through. Finding the calls that do a read or a write, or
-  may make one, is only tested.
+  name, unless both steps only add to it, a `sync.Once` settles it, shared code excuses it or the
+  list accepts it. The write is in the first step that the printed read misses, of those that aren't
+  accepted. That excuse needs a function that each of the later step's ways to the write goes
+  through. Finding the calls that do a read or a write, or may make one, is only tested.
 - **Pairs of files.** Two steps are called order-sensitive only if one writes something that the
   other reads or writes. A listed rename swaps them, by Go's rule as src/go_order.stet states it.
   Two such steps are left out only if no one rename would swap them, or both would make the
   write, on the same line, under one `sync.Once` whose work wasn't found to read a variable of its
   caller. Finding those variables is only tested.
-- **The report** prints every early read, and for each rename, a pair of steps for each variable.
-  Each line has the right step, name and position. No name can put an ASCII control character in it.
+- **The report** prints every early read, and for each rename, a pair of steps for each variable,
+  out of those that aren't accepted. Each of their lines has the right step, name and position. No
+  name or entry can put an ASCII control character in it.
+- **A finding is accepted** just when an entry of its kind has its variable and its two steps, in
+  their order, or it's a pair whose steps both write a variable that has `any-order`. The words
+  for those come from the names of files and variables, and not from any number. Reading the list,
+  spelling the words, and that both steps of a finding name one variable, are only tested.
+- **Suggestions** have an entry for each pair that isn't accepted, and for each write that a read
+  has to be reported for, as above. None is in the list already. An entry that accepts one of those
+  findings counts as used. Printing the suggestions and the unused entries is only tested.
 - **Variables** that were found to be named in the report get different labels, if their import
   paths or names differ, and the findings print those labels. Finding which are named, and that the
   others keep their short names, is only tested.
-- **The exit code** of a report is 0 just when nothing was found. If loading or type-checking
-  fails, no report is printed and the code is 2.
+- **The exit code** is 0 just when the report has no findings left, with or without `--suggest`. If
+  the list is refused, or loading or type-checking fails, nothing is printed and the code is 2.
 
 Only tested:
 - Loading and the Go side, which includes the order of files and what each variable waits for.
@@ -152,9 +204,12 @@ Only tested:
 - That a type error which doesn't involve C is refused in a package that uses cgo.
 - That a rename and its variables are printed only once, and that a `sync.Once` keeps two files
   from being listed.
+- That adding the suggestions gives exit code 0, even after lines and steps get other numbers, that
+  they have nothing needless, and that each entry which accepts nothing is listed. Random lists and
+  programs are compared with a slow model.
 - All of it together. Random modules with several packages, fields, pointers, maps and slices are
-  built and run with Go, under each rename. The timeline, each early read and each pair of files
-  have to match what really happened.
+  built and run with Go, under each rename. The timeline, each early read, each pair of files
+  and the suggestions have to match what really happened.
 
 Checked at run time: the program panics if the `init` functions that it compares aren't in the
 order of their files, or if its own order for two initializers disagrees with the type checker's.
@@ -163,7 +218,9 @@ Go's compiler (cmd/compile, with 740 steps) takes about 5 seconds. The list of p
 quadratically, so 300 files that all add to one registry give 44,850 of them. A chain of 1,000
 variables that each wait for the last and add to one registry takes about 20 seconds. A helper
 is followed once for each callback that it's given, in each of its wrappings, so 400 callbacks that
-all go through 100 helpers, ten of which wrap them in two ways, take about 30 seconds.
+all go through 100 helpers, ten of which wrap them in two ways, take about 30 seconds. Suggestions
+grow quadratically too: 2,000 steps that each read and set one variable give two million, and a run
+with that list takes 3 seconds and 1 GB.
 
 ## The code
 | Where | What it does |
@@ -173,5 +230,6 @@ all go through 100 helpers, ten of which wrap them in two ways, take about 30 se
 | src/timeline | Put the steps in order |
 | src/solver, callbacks, memory, effects | Follow pointers, to find what each step reads and writes |
 | src/early, excuses, conflicts, renames, replay | Find early reads and pairs of files |
-| src/report, labels | Print the results |
+| src/entries, checklist | Read the list, and decide what it accepts |
+| src/report, labels, uses | Print the results |
 | src/go_order, wording, proofs/ | State rules for the claims, and hold their lemmas |
