@@ -4,6 +4,8 @@
 - Is `%23` right for a `#` that begins a step? The ticket doesn't escape it, but `#a.go:init` would
   start a comment, and so break rule 12. For the same reason, a VARIABLE is escaped like a file's
   name, except that it keeps its `%`. That matters if PACKAGE is a folder such as `my tool`.
+- Does rule 13 cover splitting or joining lines? I took it not to. That can change which variable the
+  plain report names (README.md has an example), and the ticket keeps that report as it is.
 
 ## Rules that must always hold
 1. The timeline shows each package's variables in the type checker's order, with none left out.

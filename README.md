@@ -94,6 +94,10 @@ but keeps its `%`.
 `var _` in one file. So it also accepts a new one there, or two of them that have swapped. In the
 same way, a package's variables that are called `_` count as one VARIABLE.
 
+Entries have no numbers, so they still hold when code moves up or down. But splitting or joining
+lines can change the findings themselves, since the calls of a function from one line count as one.
+After `a = build(); b = build()`, what `b` points at is named through `a`, until that line is split.
+
 With `--accept`, the report ends with `Entries that accept nothing`, which gives their lines. Those
 don't change the exit code, since one list may serve several programs and sets of tags. A line that
 isn't an entry is refused, and the message gives it as `LIST:NUMBER`.
