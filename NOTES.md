@@ -1,11 +1,10 @@
 # Notes
 
 ## Open questions
-- Is `%23` right for a `#` that begins a step? The ticket doesn't escape it, but `#a.go:init` would
-  start a comment, and so break rule 12. For the same reason, a VARIABLE is escaped like a file's
-  name, except that it keeps its `%`. That matters if PACKAGE is a folder such as `my tool`.
-- Does rule 13 cover splitting or joining lines? I took it not to. That can change which variable the
-  plain report names (README.md has an example), and the ticket keeps that report as it is.
+- What should a short name accept when two variables have it, as `disk/config.Limit` and
+  `net/config.Limit` do? The ticket doesn't say. Taking both would hide a finding that nobody has
+  checked, against rule 11. So if the report names both, `config.Limit` accepts nothing, and they
+  need their import paths. A namesake that the report doesn't name is no obstacle.
 
 ## Rules that must always hold
 1. The timeline shows each package's variables in the type checker's order, with none left out.
@@ -33,9 +32,13 @@
 10. Two different variables never print alike in one report.
 11. An entry of the `--accept` list hides only what it names. Any other finding still gives exit
     code 1, be it a new reader, a later write or two accepted steps that have swapped. Nothing else
-    makes an exception to rules 5, 6 and 8.
+    makes an exception to rules 5, 6 and 8. A short name never stands for two variables at once.
 12. Adding what `--suggest` prints to the list always gives exit code 0.
-13. An edit that only changes line numbers or step numbers leaves accepted findings accepted.
+13. An edit that only changes line numbers or step numbers leaves accepted findings accepted. Splitting
+    or joining lines is more than that, and may call for a new entry.
+14. `--suggest` never prints an entry for a finding that's already accepted, by a short name or a
+    long one.
+15. An entry that accepts a finding is never listed as accepting nothing, whichever name it uses.
 
 ## Other rules
 - The official order is the one shown, even where Go's compiler or linker departs from it.
@@ -81,7 +84,11 @@
   read before the module, so if both are wrong, the message is about the list.
 - White space is Unicode's, both between words and in a file's name. A direction mark, or a byte
   that isn't UTF-8, is escaped in a file's name as a control character is.
-- A name in an entry has one spelling. With a needless escape or small hex digits, it's unknown.
+- A name in an entry is escaped in just one way. With a needless escape or small hex digits, it's
+  unknown.
+- A word that's one variable's long name and another's short name, such as `flag.Usage`, means the
+  first.
+- Which variable a short name means doesn't depend on what the list accepts.
 - An entry accepts something if it names a finding, even one that the report wouldn't have shown
   yet. Two steps that no rename would swap aren't a finding, and nor is an excused read.
 - An initializer's own variables aren't under its `writes`, so `any-order` doesn't accept it for
