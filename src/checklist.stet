@@ -1,8 +1,9 @@
 // Decides which findings a list accepts.
-import ./code { VariableId }
+import ./code { Variable, VariableId }
 import ./effects { Effects }
 import ./entries { Entry, Line }
 import ./program { Program }
+import ./short_names
 import ./timeline { Step }
 import ./uses
 
@@ -13,8 +14,9 @@ pub data Finding { kind: Kind, variable: VariableId, first: Size, second: Size }
 
 // A list's entries, and the words that they'd use for one program. No word depends on a number.
 pub data Checklist {
-  entries: Set<Entry>,
-  variables: List<Text>,  // by VariableId
+  entries: Set<Entry>,          // with full names in place of short ones
+  full_names: Map<Text, Text>,  // by short name
+  variables: List<Text>,        // by VariableId
   steps: List<Text>,
   writes: List<Set<VariableId>>,  // what the timeline lists under `writes` for each step
 }
@@ -27,14 +29,21 @@ pub fn Checklist.new(
 ) -> Checklist {
   claim result.is_made_of(list, program, steps, traced)
 
+  words = program.code.variables.map(in_words)
+  full_names = short_names.meanings(words, uses.variables_named(steps, traced))
   Checklist {
-    entries: Set.of(list.map(line => line.entry)),
-    variables: program.code.variables.map(variable => entries.as_word(variable.full_name)),
+    entries: Set.of(list.map(line => line.entry.in_full(full_names))),
+    full_names,
+    variables: words.map(variable => variable.full_name),
     steps: steps.map(
       step => entries.step_word(program.files[step.routine.site.file].name, step.routine.name)
     ),
     writes: List.filled_by(steps.size, at => uses.variables_used(steps[at], traced[at], :write)),
   }
+}
+
+fn in_words(variable: Variable) -> Variable {
+  Variable { name: entries.as_word(variable.name), full_name: entries.as_word(variable.full_name) }
 }
 
 pub fn Checklist.accepts(self, finding: Finding) -> Bool {
@@ -114,9 +123,9 @@ pub spec fn Checklist.is_made_of(
   steps: [Step],
   traced: [Effects],
 ) -> Bool {
-  (every line in list { @entries.has(line.entry) })
+  (every line in list { @entries.has(line.entry.in_full(@full_names)) })
     and (every entry in @entries {
-      any line in list { line.entry == entry }
+      any line in list { line.entry.in_full(@full_names) == entry }
     })
     and (every id, variable in program.code.variables {
       @variables.get(id) == entries.as_word(variable.full_name)

@@ -30,7 +30,10 @@ test "an entry that names something else doesn't accept a pair" with scenarios {
   entry = each(
     "order m.v b.go:init a.go:init",
     "order m.w a.go:init b.go:init",
-    "order p.v a.go:init b.go:init",
+    "order p.w a.go:init b.go:init",
+    "order v a.go:init b.go:init",
+    "order p.v.X a.go:init b.go:init",
+    "order p.v b.go:init a.go:init",
     "order m.v.X a.go:init b.go:init",
     "order m.v a.go:init c.go:init",
     "order m.v %61.go:init b.go:init",

@@ -16,6 +16,15 @@ pub fn Entry.text(self) -> Text {
   }
 }
 
+// `full_names` has the variable that each short name stands for.
+pub fn Entry.in_full(self, full_names: Map<Text, Text>) -> Entry {
+  match self {
+    :early(variable, first, second) => :early(full_names.get(variable) else variable, first, second)
+    :order(variable, first, second) => :order(full_names.get(variable) else variable, first, second)
+    :any_order(variable) => :any_order(full_names.get(variable) else variable)
+  }
+}
+
 pub data Line { number: Int, entry: Entry }
 
 pub table Mistake | message: Str {

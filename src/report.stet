@@ -255,7 +255,7 @@ fn Explanation.rename(self, rename: Rename) -> Text {
 fn Explanation.unused_lines(self, list: [Line]) -> List<Text> {
   used = @used_entries()
   list
-    .filter(line => not used.has(line.entry))
+    .filter(line => not used.has(line.entry.in_full(@checklist.full_names)))
     .map(line => "  line {line.number}: {line.entry.text()}")
 }
 
