@@ -372,3 +372,279 @@ test "an entry with too few words is refused" with scenarios {
   expect outcome.exit_code == 2 and outcome.stdout == ""
   expect outcome.stderr.contains("accepted.txt:2")
 }
+
+const two_plugins: List<(Str, Str)> = [
+  (
+    "internal/registry/registry.go",
+    `
+      package registry
+
+      var plugins []string
+
+      func Add(name string) { plugins = append(plugins, name) }
+      `,
+  ),
+  (
+    "disk.go",
+    `
+      package main
+
+      import "example.com/app/internal/registry"
+
+      func init() { registry.Add("disk") }
+      `,
+  ),
+  (
+    "wifi.go",
+    `
+      package main
+
+      import "example.com/app/internal/registry"
+
+      func init() { registry.Add("wifi") }
+      `,
+  ),
+  ("main.go", "package main\n\nfunc main() \{}\n"),
+]
+
+const two_levels: List<(Str, Str)> = [
+  ("a.go", screen_reader),
+  ("b.go", "package main\n\nfunc init() \{ screen.level = 70 }\n"),
+  ("c.go", "package main\n\nfunc init() \{ screen.level = 40 }\n"),
+]
+
+test "any-order takes the name that the timeline prints" with scenarios {
+  list = "any-order registry.plugins\n"
+  expected = `
+    Timeline
+      package example.com/app
+        1. func init (disk.go:5)
+             writes registry.plugins
+        2. func init (wifi.go:5)
+             writes registry.plugins
+
+    Early reads
+      none
+
+    Files whose names decide the outcome
+      none
+
+    Entries that accept nothing
+      none
+    `
+
+  expect run(two_plugins, list) == printed(0, expected)
+}
+
+test "a list may have one entry under both names" with scenarios {
+  list = `
+    early main.screen a.go:init b.go:init
+    early example.com/app.screen a.go:init b.go:init
+    order main.screen a.go:init b.go:init
+    `
+
+  expected = `
+    Timeline
+      package example.com/app
+        1. func init (a.go:6)
+             reads main.screen
+             writes main.before
+        2. func init (b.go:3)
+             writes main.screen
+
+    Early reads
+      none
+
+    Files whose names decide the outcome
+      none
+
+    Entries that accept nothing
+      none
+    `
+
+  expect run(two_levels[..2], list) == printed(0, expected)
+}
+
+test "an entry that accepts nothing keeps the name that it was written with" with scenarios {
+  list = `
+    early main.screen a.go:init b.go:init
+    order example.com/app.screen a.go:init b.go:init
+    any-order main.screen
+    order  main.screen c.go:init a.go:init  # the wrong way round
+    early main.screen.level a.go:init c.go:init
+    `
+
+  expected = `
+    Timeline
+      package example.com/app
+        1. func init (a.go:6)
+             reads main.screen
+             writes main.before
+        2. func init (b.go:3)
+             writes main.screen
+        3. func init (c.go:3)
+             writes main.screen
+
+    Early reads
+      main.screen.level
+        step 1, func init (a.go:6), reads main.screen.level at a.go:6
+        step 3, func init (c.go:3), writes main.screen.level at c.go:3
+
+    Files whose names decide the outcome
+      a.go and c.go: if a.go sorted just after c.go, these order-sensitive steps would swap
+        step 1, func init (a.go:6), reads main.screen.level at a.go:6
+        step 3, func init (c.go:3), writes main.screen.level at c.go:3
+
+    Entries that accept nothing
+      line 4: order main.screen c.go:init a.go:init
+      line 5: early main.screen.level a.go:init c.go:init
+    `
+
+  expect run(two_levels, list) == printed(1, expected)
+}
+
+test "--suggest prints import paths, for what short names don't accept" with scenarios {
+  list = `
+    early main.screen a.go:init b.go:init
+    order main.screen a.go:init b.go:init
+    any-order main.screen
+    `
+
+  expected = `
+    early example.com/app.screen a.go:init c.go:init
+    order example.com/app.screen a.go:init c.go:init
+    `
+
+  expect run(two_levels, list, "--suggest") == printed(1, expected)
+}
+
+test "a short name has the package's name, and not its folder's" with scenarios {
+  files: List<(Str, Str)> = [
+    ("internal/settings/settings.go", "package conf\n\nvar Level int\n"),
+    (
+      "main.go",
+      `
+        package main
+
+        import "example.com/app/internal/settings"
+
+        var first = conf.Level
+
+        func init() { conf.Level = 3 }
+
+        func main() { println(first) }
+        `,
+    ),
+  ]
+
+  list = `
+    early settings.Level main.go:first main.go:init
+    early conf.Level main.go:first main.go:init
+    `
+
+  expected = `
+    Timeline
+      package example.com/app
+        1. var first (main.go:5)
+             reads conf.Level
+        2. func init (main.go:7)
+             writes conf.Level
+
+    Early reads
+      none
+
+    Files whose names decide the outcome
+      none
+
+    Entries that accept nothing
+      line 1: early settings.Level main.go:first main.go:init
+    `
+
+  expect run(files, list) == printed(0, expected)
+}
+
+test "a variable has no other names" with scenarios {
+  list = `
+    any-order plugins
+    any-order internal/registry.plugins
+    any-order main.plugins
+    `
+
+  expected = `
+    Timeline
+      package example.com/app
+        1. func init (disk.go:5)
+             writes registry.plugins
+        2. func init (wifi.go:5)
+             writes registry.plugins
+
+    Early reads
+      none
+
+    Files whose names decide the outcome
+      disk.go and wifi.go: if disk.go sorted just after wifi.go, these order-sensitive steps would swap
+        step 1, func init (disk.go:5), updates registry.plugins at internal/registry/registry.go:5, in registry.Add
+        step 2, func init (wifi.go:5), updates registry.plugins at internal/registry/registry.go:5, in registry.Add
+
+    Entries that accept nothing
+      line 1: any-order plugins
+      line 2: any-order internal/registry.plugins
+      line 3: any-order main.plugins
+    `
+
+  expect run(two_plugins, list) == printed(1, expected)
+}
+
+test "a library's variable has a short name" with scenarios {
+  files: List<(Str, Str)> = [
+    (
+      "a.go",
+      `
+        package main
+
+        import "net/http"
+
+        func init() { http.DefaultClient.Timeout = 5e9 }
+
+        func main() {}
+        `,
+    ),
+    (
+      "b.go",
+      `
+        package main
+
+        import "net/http"
+
+        func init() { http.DefaultClient.Timeout = 9e9 }
+        `,
+    ),
+    (
+      "/goroot/src/net/http/client.go",
+      `package http; type Client struct{ Timeout int64 }; var DefaultClient = &Client{}`,
+    ),
+  ]
+
+  list = "order http.DefaultClient a.go:init b.go:init\n"
+  expected = `
+    Timeline
+      package example.com/app
+        1. func init (a.go:5)
+             reads http.DefaultClient
+             writes http.DefaultClient
+        2. func init (b.go:5)
+             reads http.DefaultClient
+             writes http.DefaultClient
+
+    Early reads
+      none
+
+    Files whose names decide the outcome
+      none
+
+    Entries that accept nothing
+      none
+    `
+
+  expect run(files, list) == printed(0, expected)
+}
