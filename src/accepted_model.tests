@@ -10,10 +10,21 @@ table Touch | code: Str                     | copies: Bool | writes: Bool {
   fill_in   | `if PLACE == 0 { PLACE = 1 }` | true         | true
 }
 
-table Place | variable: Str | code: Str {
-  v_x       | "V"           | "lib.V.X"
-  v_y       | "V"           | "lib.V.Y"
-  w         | "W"           | "lib.W"
+// The package m/twin is named lib too.
+table Place | variable: Str | short: Str | part: Str | code: Str {
+  v_x       | "m/lib.V"     | "lib.V"    | ".X"      | "lib.V.X"
+  v_y       | "m/lib.V"     | "lib.V"    | ".Y"      | "lib.V.Y"
+  w         | "m/lib.W"     | "lib.W"    | ""        | "lib.W"
+  twin_w    | "m/twin.W"    | "lib.W"    | ""        | "twin.W"
+}
+
+// Its short name is no use if the steps touch another variable that has it.
+fn Place.names(self, steps: [Step]) -> List<Text> {
+  is_shared = steps.any(
+    step => step.touches.any((other, _) => other.short == @short and other.variable != @variable)
+  )
+
+  if is_shared { [@variable] } else { [@variable, @short] }
 }
 
 const file_names: List<Str> = ["a.go", "b.go", "c.go"]
@@ -30,9 +41,13 @@ fn Step.writes(self, variable: Str) -> Bool {
 
 // Returns the steps in the order that they run. None waits for another.
 fn draw_steps(edit rng: random.Rng) -> List<Step> {
+  places = Place.all[..3 + rng.below(2)]
   steps = List.filled_by(2 + rng.below(6), at => {
     var touches = Map<Place, Touch>()
-    for _ in 0..=rng.below(3) { touches[Place.all[rng.below(3)]] = Touch.all[rng.below(4)] }
+    for _ in 0..=rng.below(3) {
+      touches[places[rng.below(places.size)]] = Touch.all[rng.below(4)]
+    }
+
     Step { file: rng.below(3), name: if rng.below(2) == 0 { "init" } else { "s{at}" }, touches }
   })
 
@@ -41,7 +56,8 @@ fn draw_steps(edit rng: random.Rng) -> List<Step> {
 
 // `padding` goes before each step.
 fn run(steps: [Step], options: Str, list: Str = "", padding: Str = "") -> CommandResult {
-  var texts: List<Text> = List.filled(3, "package p; import \"m/lib\"; type _ lib.T\n")
+  header = `package p; import ("m/lib"; twin "m/twin"); type _ lib.T; type _ twin.T`
+  var texts: List<Text> = List.filled(3, "{header}\n")
   for step in steps {
     body = step.touches.map((place, touch) => touch.code.replace("PLACE", place.code)).join("; ")
     texts[step.file].add(padding)
@@ -57,6 +73,7 @@ fn run(steps: [Step], options: Str, list: Str = "", padding: Str = "") -> Comman
   var files: List<(Str, Str)> = [
     ("go.mod", "module m"),
     ("lib/lib.go", `package lib; type T struct{ X, Y int }; var V T; var W int`),
+    ("twin/lib.go", `package lib; type T int; var W int`),
     ("/list", list),
   ]
 
@@ -87,31 +104,37 @@ fn findings_in(steps: [Step]) -> List<Finding> {
   all
 }
 
-fn Finding.entry(self, steps: [Step]) -> Text {
+fn Finding.entry(self, name: Str, steps: [Step]) -> Text {
   kind = if @is_early { "early" } else { "order" }
-  "{kind} m/lib.{@place.variable} {steps[@first].word()} {steps[@second].word()}"
+  "{kind} {name} {steps[@first].word()} {steps[@second].word()}"
 }
 
 fn Finding.is_accepted_by(self, entry: Str, steps: [Step]) -> Bool {
   variable = @place.variable
-  entry == @entry(steps)
-    or (not @is_early
-      and entry == "any-order m/lib.{variable}"
-      and steps[@first].writes(variable)
-      and steps[@second].writes(variable))
+  @place.names(steps).any(
+    name => entry == @entry(name, steps)
+      or (not @is_early
+        and entry == "any-order {name}"
+        and steps[@first].writes(variable)
+        and steps[@second].writes(variable))
+  )
+}
+
+fn draw_name(edit rng: random.Rng, place: Place) -> Text {
+  if rng.below(2) == 0 { place.short } else { place.variable }
 }
 
 // The list has some of the findings, and some entries that are drawn blindly.
 fn draw_list(edit rng: random.Rng, steps: [Step]) -> List<Text> {
   share = rng.below(5)
-  var list = findings_in(steps).filter(_ => rng.below(4) < share).map(found => found.entry(steps))
+  chosen = findings_in(steps).filter(_ => rng.below(4) < share)
+  var list = chosen.map(found => found.entry(draw_name(edit rng, found.place), steps))
   for _ in 0..rng.below(8) {
-    place = Place.all[rng.below(3)]
+    place = Place.all[rng.below(4)]
+    name = draw_name(edit rng, place)
     (first, second) = (rng.below(steps.size), rng.below(steps.size))
     guess = Finding { is_early: rng.below(2) == 0, place, first, second }
-    list.push(
-      if rng.below(4) == 0 { "any-order m/lib.{place.variable}" } else { guess.entry(steps) }
-    )
+    list.push(if rng.below(4) == 0 { "any-order {name}" } else { guess.entry(name, steps) })
   }
 
   rng.shuffle(edit list)
@@ -119,13 +142,14 @@ fn draw_list(edit rng: random.Rng, steps: [Step]) -> List<Text> {
 }
 
 // Returns what a section of the report shows.
-fn shown_in(report: Str, heading: Str) -> List<Finding> {
+fn shown_in(report: Str, heading: Str, steps: [Step]) -> List<Finding> {
   events = section(report, heading).filter(line => line.starts_with("    step "))
   numbers = events.filter_map(line => line.trim_prefix("    step ").cut(',').0.to_int())
   List.filled_by(events.size / 2, at => Finding {
     is_early: heading == "Early reads",
-    place: Place.all.first_where(place => events[2 * at].contains("{place.code} at"))
-      else panic("each event names a place"),
+    place: Place.all.first_where(
+      place => place.names(steps).any(name => events[2 * at].contains(" {name}{place.part} at"))
+    ) else panic("each event names a place"),
     first: numbers[2 * at] - 1,
     second: numbers[2 * at + 1] - 1,
   })
@@ -154,10 +178,10 @@ fn expect_as_model(seed: u64) {
       other => other.second < found.second and Finding { ..other, second: found.second } == found
     )
   )
-  shown = shown_in(outcome.stdout, "Early reads")
+  shown = shown_in(outcome.stdout, "Early reads", steps)
   expect shown.size == firsts.size and Set.of(shown) == Set.of(firsts)
 
-  pairs = shown_in(outcome.stdout, "Files whose names decide the outcome")
+  pairs = shown_in(outcome.stdout, "Files whose names decide the outcome", steps)
   groups = Set.of(left.filter(found => not found.is_early).map(found => found.group(steps)))
   expect pairs.all(pair => left.has(pair))
   expect pairs.map(pair => pair.group(steps)).sorted() == groups.keys().sorted()
@@ -172,7 +196,8 @@ fn expect_as_model(seed: u64) {
   if unused.is_empty() { unused.push("  none") }
   expect section(outcome.stdout, "Entries that accept nothing") == unused
 
-  missing = Set.of(left.map(found => "{found.entry(steps)}\n")).keys().sorted().join("")
+  lines = left.map(found => "{found.entry(found.place.variable, steps)}\n")
+  missing = Set.of(lines).keys().sorted().join("")
   expect run(steps, "--accept list --suggest", list.join("\n"))
     == CommandResult { exit_code, stdout: missing }
 

@@ -37,3 +37,10 @@ echo 'any-order example.com/app.plugins' > short
 test "$(grep -c '^order ' long)" = $((300 * 299 / 2))
 "$PROGRAM" --accept long app > again
 diff out again
+
+# They do the same with the variable's short name.
+for list in short long; do
+  sed 's| example.com/app.plugins| app.plugins|' $list > by_name
+  "$PROGRAM" --accept by_name app > again
+  diff out again
+done
