@@ -16,7 +16,7 @@ pub data Finding { kind: Kind, variable: VariableId, first: Size, second: Size }
 pub data Checklist {
   entries: Set<Entry>,          // with full names in place of short ones
   full_names: Map<Text, Text>,  // by short name
-  variables: List<Text>,        // by VariableId
+  variables: List<Variable>,    // by VariableId
   steps: List<Text>,
   writes: List<Set<VariableId>>,  // what the timeline lists under `writes` for each step
 }
@@ -29,21 +29,21 @@ pub fn Checklist.new(
 ) -> Checklist {
   claim result.is_made_of(list, program, steps, traced)
 
-  words = program.code.variables.map(in_words)
-  full_names = short_names.meanings(words, uses.variables_named(steps, traced))
+  variables = program.code.variables.map(variable => Variable {
+    name: entries.as_word(variable.name),
+    full_name: entries.as_word(variable.full_name),
+  })
+
+  full_names = short_names.meanings(variables, uses.variables_named(steps, traced))
   Checklist {
     entries: Set.of(list.map(line => line.entry.in_full(full_names))),
     full_names,
-    variables: words.map(variable => variable.full_name),
+    variables,
     steps: steps.map(
       step => entries.step_word(program.files[step.routine.site.file].name, step.routine.name)
     ),
     writes: List.filled_by(steps.size, at => uses.variables_used(steps[at], traced[at], :write)),
   }
-}
-
-fn in_words(variable: Variable) -> Variable {
-  Variable { name: entries.as_word(variable.name), full_name: entries.as_word(variable.full_name) }
 }
 
 pub fn Checklist.accepts(self, finding: Finding) -> Bool {
@@ -60,7 +60,7 @@ pub fn Checklist.entries_for(self, finding: Finding) -> List<Entry> {
   if finding.kind == :order
       and @writes[finding.first].has(finding.variable)
       and @writes[finding.second].has(finding.variable) {
-    all.push(:any_order(@variables[finding.variable]))
+    all.push(:any_order(@variables[finding.variable].full_name))
   }
 
   all
@@ -70,7 +70,7 @@ pub fn Checklist.entries_for(self, finding: Finding) -> List<Entry> {
 pub fn Checklist.entry_for(self, finding: Finding) -> Entry {
   claim @is_just_for(result, finding)
 
-  variable = @variables[finding.variable]
+  variable = @variables[finding.variable].full_name
   match finding.kind {
     :early => :early(variable, @steps[finding.first], @steps[finding.second])
     :order => :order(variable, @steps[finding.first], @steps[finding.second])
@@ -89,7 +89,7 @@ pub spec fn Checklist.names(self, entry: Entry, finding: Finding) -> Bool {
     :order(variable, first, second) =>
       finding.kind == :order and @spells(finding, variable, first, second)
     :any_order(variable) => finding.kind == :order
-      and @variables.get(finding.variable) == variable
+      and @variables.get(finding.variable)?.full_name == variable
       and @lists_write(finding.first, finding.variable)
       and @lists_write(finding.second, finding.variable)
   }
@@ -106,7 +106,7 @@ spec fn Checklist.spells(
   first: Text,
   second: Text,
 ) -> Bool {
-  @variables.get(finding.variable) == variable
+  @variables.get(finding.variable)?.full_name == variable
     and @steps.get(finding.first) == first
     and @steps.get(finding.second) == second
 }
@@ -115,7 +115,7 @@ spec fn Checklist.lists_write(self, step: Int, variable: VariableId) -> Bool {
   @writes.get(step) is some(written) and written.has(variable)
 }
 
-// It has just the list's entries, and names each step by its file and its variables alone.
+// It has just the list's entries, in full, and names each step by its file and its variables alone.
 pub spec fn Checklist.is_made_of(
   self,
   list: [Line],
@@ -127,8 +127,11 @@ pub spec fn Checklist.is_made_of(
     and (every entry in @entries {
       any line in list { line.entry.in_full(@full_names) == entry }
     })
+    and short_names.are_right(@variables, uses.variables_named(steps, traced), @full_names)
+    and @variables.size == program.code.variables.size
     and (every id, variable in program.code.variables {
-      @variables.get(id) == entries.as_word(variable.full_name)
+      @variables[id].name == entries.as_word(variable.name)
+        and @variables[id].full_name == entries.as_word(variable.full_name)
     })
     and every at, step in steps {
       program.files.get(step.routine.site.file) is some(file)

@@ -279,6 +279,15 @@ pub spec fn are_real(
   }
 }
 
+// The entry is for a read and a later write that no entry accepts.
+pub spec fn is_for_open_read(effects: [Effects], checklist: Checklist, entry: Entry) -> Bool {
+  any read: Event, write: Event {
+    is_before(effects, read, write)
+      and checklist.is_just_for(entry, finding_of(effects, read, write))
+      and not checklist.covers(finding_of(effects, read, write))
+  }
+}
+
 // There's an entry for each write that the read misses.
 pub spec fn is_entered(
   effects: [Effects],
@@ -289,6 +298,13 @@ pub spec fn is_entered(
 ) -> Bool {
   every write: Event {
     has_entry(effects, checklist, are_accepted, found, read, write)
+  }
+}
+
+// The entry names a read and a write that it misses.
+pub spec fn is_named(effects: [Effects], checklist: Checklist, entry: Entry) -> Bool {
+  any read: Event, write: Event {
+    is_missed(effects, read, write) and checklist.names(entry, finding_of(effects, read, write))
   }
 }
 

@@ -18,11 +18,22 @@ pub fn Entry.text(self) -> Text {
 
 // `full_names` has the variable that each short name stands for.
 pub fn Entry.in_full(self, full_names: Map<Text, Text>) -> Entry {
+  claim match (self, result) {
+    (:early(written, a, b), :early(meant, c, d)) | (:order(written, a, b), :order(meant, c, d)) =>
+      means(full_names, written, meant) and a == c and b == d
+    (:any_order(written), :any_order(meant)) => means(full_names, written, meant)
+    else => false
+  }
+
   match self {
     :early(variable, first, second) => :early(full_names.get(variable) else variable, first, second)
     :order(variable, first, second) => :order(full_names.get(variable) else variable, first, second)
     :any_order(variable) => :any_order(full_names.get(variable) else variable)
   }
+}
+
+spec fn means(full_names: Map<Text, Text>, written: Text, meant: Text) -> Bool {
+  if full_names.has(written) { full_names.get(written) == meant } else { meant == written }
 }
 
 pub data Line { number: Int, entry: Entry }

@@ -102,6 +102,12 @@ pub fn Explanation.suggestions(self) -> Text {
 // Returns an entry for each finding that isn't accepted, whether or not the report would show it.
 fn Explanation.missing_entries(self) -> Set<Entry> {
   claim every entry in result { not @checklist.entries.has(entry) }
+  claim every entry in result {
+    early.is_for_open_read(@effects, @checklist, entry) or any pair in @file_pairs {
+      @checklist.is_just_for(entry, @finding_of(pair)) and not @is_accepted(pair)
+    }
+  }
+
   claim every read: Event { early.is_entered(@effects, @checklist, false, result, read) }
   claim every pair in @file_pairs {
     @is_accepted(pair) or any entry in result { @checklist.is_just_for(entry, @finding_of(pair)) }
@@ -253,10 +259,14 @@ fn Explanation.rename(self, rename: Rename) -> Text {
 }
 
 fn Explanation.unused_lines(self, list: [Line]) -> List<Text> {
+  @unused(list).map(line => "  line {line.number}: {line.entry.text()}")
+}
+
+fn Explanation.unused(self, list: [Line]) -> List<Line> {
+  claim every line in result { list.has(line) and not @accepts_something(line.entry) }
+
   used = @used_entries()
-  list
-    .filter(line => not used.has(line.entry.in_full(@checklist.full_names)))
-    .map(line => "  line {line.number}: {line.entry.text()}")
+  list.filter(line => not used.has(line.entry.in_full(@checklist.full_names)))
 }
 
 // An entry that's left out is one that the user will delete, so no finding may depend on it.

@@ -127,6 +127,14 @@ spec fn Explanation.is_accepted(self, pair: FilePair) -> Bool {
   @checklist.covers(@finding_of(pair))
 }
 
+// The entry is as it was written in the list, with either name.
+spec fn Explanation.accepts_something(self, written: Entry) -> Bool {
+  entry = written.in_full(@checklist.full_names)
+  @checklist.entries.has(entry)
+    and (early.is_named(@effects, @checklist, entry)
+      or any pair in @file_pairs { @checklist.names(entry, @finding_of(pair)) })
+}
+
 spec fn Explanation.finding_of(self, pair: FilePair) -> Finding {
   (earlier, later) = (pair.conflict.earlier, pair.conflict.later)
   variable = @access_of(earlier)?.variable else 0
