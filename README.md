@@ -75,7 +75,7 @@ A list has an entry on each line, and a word that begins with `#` starts a comme
 
     early example.com/app/config.Current config/load.go:low,high main.go:init  # the old level
     order example.com/app.names a.go:disk b.go:wifi
-    any-order example.com/app.plugins
+    any-order registry.plugins
 
 | Entry | What it accepts |
 |-|-|
@@ -83,12 +83,18 @@ A list has an entry on each line, and a word that begins with `#` starts a comme
 | `order VARIABLE FIRST SECOND` | The two are order-sensitive over it, so long as FIRST runs before SECOND, under any rename. |
 | `any-order VARIABLE` | So are any two steps, in either order, that both have it under `writes` in the timeline. |
 
-Only `early` accepts an early read, and it accepts no pair. VARIABLE is the import path, a dot and
-the name, and covers every part that the report names through that variable. A step is its file, a
-colon, and either `init` or its variables joined by commas. In a file's name, each byte of white
-space, a control character or `%` is written as `%` and two capital hex digits, as in
-`a%20copy.go:init`, and so is a `#` that would begin the word. A VARIABLE is written the same way,
-but keeps its `%`.
+Only `early` accepts an early read, and it accepts no pair.
+
+VARIABLE is the import path, a dot and the name, which is what `--suggest` prints. Or it's the short
+name, which has the name that the package's files declare in place of the path, as in
+`registry.plugins` or `http.DefaultClient`. Either covers every part that the report names through
+that variable, and one list may mix them. **A short name that two variables in the report share
+accepts nothing,** so use their import paths, as the report does then.
+
+A step is its file, a colon, and either `init` or its variables joined by commas. In a file's name,
+each byte of white space, a control character or `%` is written as `%` and two capital hex digits,
+as in `a%20copy.go:init`, and so is a `#` that would begin the word. A VARIABLE is written the same
+way, but keeps its `%`.
 
 **An entry covers all the steps that share a name:** every `init` function in one file, and every
 `var _` in one file. So it also accepts a new one there, or two of them that have swapped. In the
@@ -99,7 +105,8 @@ lines can change the findings themselves, since the calls of a function from one
 After `a = build(); b = build()`, what `b` points at is named through `a`, until that line is split.
 
 With `--accept`, the report ends with `Entries that accept nothing`, which gives their lines. Those
-don't change the exit code, since one list may serve several programs and sets of tags. A line that
+don't change the exit code, since one list may serve several programs and sets of tags. A short name
+is looked up in each program, so `main.screen` covers the `screen` of every one of them. A line that
 isn't an entry is refused, and the message gives it as `LIST:NUMBER`.
 
 ## What it sees
@@ -186,9 +193,12 @@ Proved:
   their order, or it's a pair whose steps both write a variable that has `any-order`. The words
   for those come from the names of files and variables, and not from any number. Reading the list,
   spelling the words, and that both steps of a finding name one variable, are only tested.
+- **A short name** stands for a variable that was found to be named in the report just when no other
+  of those has it, and it's no variable's long name. Finding which are named is only tested.
 - **Suggestions** have an entry for each pair that isn't accepted, and for each write that a read
-  has to be reported for, as above. None is in the list already. An entry that accepts one of those
-  findings counts as used. Printing the suggestions and the unused entries is only tested.
+  has to be reported for, as above. Each is for something that no entry accepts, by either name. An
+  entry that accepts such a pair or write isn't among those that accept nothing, whichever name it
+  uses. Printing the suggestions and the unused entries is only tested.
 - **Variables** that were found to be named in the report get different labels, if their import
   paths or names differ, and the findings print those labels. Finding which are named, and that the
   others keep their short names, is only tested.
@@ -210,7 +220,7 @@ Only tested:
   from being listed.
 - That adding the suggestions gives exit code 0, even after lines and steps get other numbers, that
   they have nothing needless, and that each entry which accepts nothing is listed. Random lists and
-  programs are compared with a slow model.
+  programs, with both kinds of name and two packages that share one, are compared with a slow model.
 - All of it together. Random modules with several packages, fields, pointers, maps and slices are
   built and run with Go, under each rename. The timeline, each early read, each pair of files
   and the suggestions have to match what really happened.
@@ -234,6 +244,6 @@ with that list takes 3 seconds and 1 GB.
 | src/timeline | Put the steps in order |
 | src/solver, callbacks, memory, effects | Follow pointers, to find what each step reads and writes |
 | src/early, excuses, conflicts, renames, replay | Find early reads and pairs of files |
-| src/entries, checklist | Read the list, and decide what it accepts |
+| src/entries, short_names, checklist | Read the list, and decide what it accepts |
 | src/report, labels, uses | Print the results |
 | src/go_order, wording, proofs/ | State rules for the claims, and hold their lemmas |
