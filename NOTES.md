@@ -86,8 +86,6 @@
   that isn't UTF-8, is escaped in a file's name as a control character is.
 - A name in an entry is escaped in just one way. With a needless escape or small hex digits, it's
   unknown.
-- A word that's one variable's long name and another's short name, such as `flag.Usage`, means the
-  first.
 - Which variable a short name means doesn't depend on what the list accepts.
 - An entry accepts something if it names a finding, even one that the report wouldn't have shown
   yet. Two steps that no rename would swap aren't a finding, and nor is an excused read.

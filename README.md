@@ -89,7 +89,8 @@ VARIABLE is the import path, a dot and the name, which is what `--suggest` print
 name, which has the name that the package's files declare in place of the path, as in
 `registry.plugins` or `http.DefaultClient`. Either covers every part that the report names through
 that variable, and one list may mix them. **A short name that two variables in the report share
-accepts nothing,** so use their import paths, as the report does then.
+accepts nothing,** so use their import paths, as the report does then. But a word that's also a long
+name, as the standard library's `flag.Usage` is, means that variable alone.
 
 A step is its file, a colon, and either `init` or its variables joined by commas. In a file's name,
 each byte of white space, a control character or `%` is written as `%` and two capital hex digits,
