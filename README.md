@@ -169,42 +169,48 @@ the Once is reached, as in `s.once.Do`, doesn't count. The values aren't compare
 
 ## What's proved, and what's tested
 The proofs start from the packages that were read, what the Go side says of them, and the reads,
-writes and calls that were found for each step. They cover the runs that don't panic.
+writes and calls that were found for each step. Finding those is only tested, so exit code 0 doesn't
+prove that a program has no early read. The proofs cover the runs that don't panic.
 
 Proved:
 - **Packages.** Each is analyzed just once, after those that it imports, and otherwise by path.
-  Ordering them fails only if no order would do.
+  Ordering them fails only if no order would do. That's the order in Go's specification, and a built
+  program can depart from it.
 - **The timeline** has each package's variables in just the type checker's order, and then its
   `init` functions. It's printed that way, with each step's number, name and position.
-- **Early reads.** Each comes with a write to the same memory in a later step, or at the end of the
-  reading initializer. A step that reads something before such a write is reported, once for each
-  name, unless both steps only add to it, a `sync.Once` settles it, shared code excuses it or the
-  list accepts it. The write is in the first step that the printed read misses, of those that aren't
-  accepted. That excuse needs a function that each of the later step's ways to the write goes
-  through. Finding the calls that do a read or a write, or may make one, is only tested.
+- **Each early read** comes with a write to the same memory, in a later step or at the end of the
+  reading initializer. That write is in the first step that the printed read misses, of those that
+  aren't accepted.
+- **No early read is left out.** A step that reads something before such a write is reported, once
+  for each name, unless both steps only add to it, a `sync.Once` settles it, the list accepts it or
+  shared code excuses it. That excuse needs the later step to make the write only inside a function
+  that both steps call. Finding which calls do a read or a write, or may make one, is only tested.
 - **Pairs of files.** Two steps are called order-sensitive only if one writes something that the
-  other reads or writes. A listed rename swaps them, by Go's rule as src/go_order.stet states it.
-  Two such steps are left out only if no one rename would swap them, or both would make the
-  write, on the same line, under one `sync.Once` whose work wasn't found to read a variable of its
-  caller. Finding those variables is only tested.
-- **The report** prints every early read, and for each rename, a pair of steps for each variable,
-  out of those that aren't accepted. Each of their lines has the right step, name and position. No
-  name or entry can put an ASCII control character in it.
+  other reads or writes. The listed rename swaps them, by Go's rule as src/go_order.stet states it.
+- **No pair of steps is left out,** if they're order-sensitive, in one package, and renaming one
+  file would swap them. The exceptions are a pair that's accepted, and a write that both would make
+  on the same line, under one `sync.Once` whose work wasn't found to read a variable of its caller.
+  Finding those variables is only tested. A pair gets just one of the renames that would swap it, so
+  a file that isn't listed may still be unsafe to rename.
+- **The report** prints every early read, and under each listed rename, one pair of steps for each
+  variable. It leaves out what's accepted. Each of those lines has the right step, name and
+  position. No name or entry can put an ASCII control character in the report.
 - **A finding is accepted** just when an entry of its kind has its variable and its two steps, in
-  their order, or it's a pair whose steps both write a variable that has `any-order`. The words
-  for those come from the names of files and variables, and not from any number. Reading the list,
-  spelling the words, and that both steps of a finding name one variable, are only tested.
-- **A short name** stands for a variable that was found to be named in the report just when no other
-  of those has it, and it's no variable's long name. Finding which are named is only tested.
-- **Suggestions** have an entry for each pair that isn't accepted, and for each write that a read
-  has to be reported for, as above. Each is for something that no entry accepts, by either name. An
-  entry that accepts such a pair or write isn't among those that accept nothing, whichever name it
-  uses. Printing the suggestions and the unused entries is only tested.
-- **Variables** that were found to be named in the report get different labels, if their import
-  paths or names differ, and the findings print those labels. Finding which are named, and that the
-  others keep their short names, is only tested.
+  their order, or it's a pair whose variable has `any-order` and is under both steps' `writes`. An
+  entry's words come from the names of files and variables, and not from any number. Reading the
+  list, spelling the words, what's under `writes`, and that both steps of a finding name one
+  variable, are only tested.
+- **Names.** A short name stands for a variable in the report just when no other variable there has
+  it, and it's no variable's long name. Two variables in the report's findings never print alike,
+  unless they have the same import path and name. For both rules, finding which variables the report
+  names is only tested. So is printing the short name where there's no clash.
+- **Suggestions** have an entry for each early read and each pair that isn't accepted. An early read
+  counts with every write that it would be reported for, and not just the first. No suggestion is
+  for a finding that's already accepted, by either name.
+- **An entry that accepts a finding** isn't among those that accept nothing, whichever name it uses.
+  Printing those entries, and printing the suggestions, are only tested.
 - **The exit code** is 0 just when the report has no findings left, with or without `--suggest`. If
-  the list is refused, or loading or type-checking fails, nothing is printed and the code is 2.
+  the list is refused, or loading or type-checking fails, there's no report and the code is 2.
 
 Only tested:
 - Loading and the Go side, which includes the order of files and what each variable waits for.
