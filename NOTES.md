@@ -56,6 +56,8 @@
 - Sending and receiving count as adding to a channel. A receive reads it too, unless it stands alone.
 - A library's method that takes nothing and returns data is a getter, unless it has a name like Next
   or Pop. Other methods that aren't known by name count as adding to their receiver.
+- What a library itself reads or writes is never "behind an interface call", even if it was given
+  as `any`. What happens in a method that a library calls, such as String, is.
 - The parts of a C value aren't told apart. A C function counts as adding to what it's pointed at.
 - Appending to a slice that was shortened, as by `s[:0]`, writes the longer one's elements.
 - A read that the later step doesn't make too is never excused as shared code, even in a callback.

@@ -40,6 +40,7 @@ pub data Call {
   arguments: List<Register>,
   results: List<Register>,
   site: Site?,
+  is_interface_call: Bool = false,  // whether Go makes it through an interface
   callbacks: List<Register> = [],  // the arguments and results that may be or include a function
   holders: List<Register> = [],  // those that may point at one
   guard: Register? = none,  // points at a sync.Once that lets only the first such call through
@@ -50,9 +51,6 @@ pub data Call {
 pub fn Call.may_carry(self, register: Register) -> Bool {
   @callbacks.has(register) or @holders.has(register)
 }
-
-// The one method of a function value.
-pub const call_method = "()"
 
 // A function that isn't in the source has no name, body or sites, and counts as part of its caller.
 pub data Function {

@@ -117,14 +117,15 @@ func fromInstruction(instruction lower.Instruction) Instruction {
 			callee = CalleeMethod{i.Method}
 		}
 		return InstructionCall{Call{
-			Callee:    callee,
-			Arguments: i.Arguments,
-			Results:   i.Results,
-			Site:      (*Site)(i.Site),
-			Callbacks: i.Callbacks,
-			Holders:   i.Holders,
-			Guard:     i.Guard,
-			HasInput:  i.HasInput,
+			Callee:          callee,
+			Arguments:       i.Arguments,
+			Results:         i.Results,
+			Site:            (*Site)(i.Site),
+			IsInterfaceCall: i.IsInterfaceCall,
+			Callbacks:       i.Callbacks,
+			Holders:         i.Holders,
+			Guard:           i.Guard,
+			HasInput:        i.HasInput,
 		}}
 	}
 	panic("unknown instruction")

@@ -3,7 +3,7 @@
 // This is Andersen's points-to analysis. It starts from what the earlier steps left in memory, so
 // an interface call only leads to the types that can be in that interface by then.
 import ./callbacks { CallbackId, Callbacks, Sources, Value }
-import ./code { Call, Code, FunctionId, PartId, Register, Site, call_method }
+import ./code { Call, Code, FunctionId, PartId, Register, Site }
 import ./memory { CellId, Memory }
 
 pub type FrameId = Size
@@ -186,7 +186,6 @@ fn Solver.call(
 ) {
   code = @code
   call = call_at(code, @frames[caller].function, instruction)
-  is_interface_call = call.callee is :method(name) and name != call_method
   guard = call.guard.map(register => @cell(caller, register)) else @frames[caller].guard
   site = call.site else @frames[caller].site
   var given = @passed(caller, instruction)
@@ -197,7 +196,7 @@ fn Solver.call(
     given[0] = @callbacks.inside(value, @frames[maker].given)
   }
 
-  callee = @enter(function, site, given, caller, is_interface_call, guard is not none)
+  callee = @enter(function, site, given, caller, call.is_interface_call, guard is not none)
   if callback is some(object) { @frames[callee].runs.add(object) }
   @frames[caller].callees.add(callee)
   if call.guard is not none { @frames[callee].is_called_by_once = true }

@@ -72,7 +72,8 @@ Timeline
     3. func init (main.go:37)
          writes main.name
     4. func init (main.go:38)
-         reads, behind an interface call, main.config, main.name
+         reads main.config
+         reads, behind an interface call, main.name
     5. func init (main.go:39)
          writes main.names, main.pattern
     6. func init (main.go:40)

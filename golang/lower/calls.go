@@ -12,6 +12,7 @@ type callee struct {
 	function      *types.Func
 	receiver      operand
 	typeArguments []types.Type
+	isSought      bool // A library finds the method through an interface, as fmt does String.
 }
 
 func (b *builder) call(e *ast.CallExpr) []operand {
@@ -68,7 +69,7 @@ func nameIn(e ast.Expr) *ast.Ident {
 func (b *builder) callee(e ast.Expr) callee {
 	function, isNamed := b.info.Uses[nameIn(e)].(*types.Func)
 	if isNamed && function.Signature().Recv() == nil {
-		return callee{function, operand{empty, invalid}, b.bound.applyToAll(b.info.Instances[nameIn(e)].TypeArgs)}
+		return callee{function: function, receiver: operand{empty, invalid}, typeArguments: b.bound.applyToAll(b.info.Instances[nameIn(e)].TypeArgs)}
 	}
 	if selector, ok := ast.Unparen(e).(*ast.SelectorExpr); ok && isNamed && !b.isMethodExpression(e) {
 		return b.method(b.address(selector.X), function, selector.Pos())
@@ -106,9 +107,9 @@ func (b *builder) invoke(target callee, arguments []operand, resultTypes *types.
 	case target.function == nil:
 		call.Method = callMethod
 	case types.IsInterface(target.receiver.typ):
-		call.Method = target.function.Id()
+		call.Method, call.IsInterfaceCall = target.function.Id(), true
 	case b.declarations[target.function.Origin()].body != nil:
-		call.Function = b.functionID(target)
+		call.Function, call.IsInterfaceCall = b.functionID(target), target.isSought
 	default:
 		b.libraryCall(target, arguments, results, pos)
 		return results

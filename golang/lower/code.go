@@ -35,6 +35,7 @@ type (
 		Callbacks, Holders []Register
 		Guard              *Register
 		HasInput           bool
+		IsInterfaceCall    bool
 		Site               *Site
 	}
 

@@ -9,7 +9,7 @@ import (
 	"go/types"
 )
 
-// callMethod is the one method of a function value. It has to match src/code.stet's.
+// callMethod is the one method of a function value.
 const callMethod = "()"
 
 // A box keeps its value in a part that's named for the type, so asserting another type finds nothing.

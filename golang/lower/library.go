@@ -247,7 +247,9 @@ func (b *builder) callSoughtMethods(place operand, how treatment, pos token.Pos)
 		method := methods.At(i).Obj().(*types.Func)
 		if sought.MatchString(method.Name()) && b.declarations[method.Origin()].body != nil {
 			arguments := make([]operand, method.Signature().Params().Len())
-			b.invoke(b.method(place, method, pos), arguments, method.Signature().Results(), pos)
+			target := b.method(place, method, pos)
+			target.isSought = true
+			b.invoke(target, arguments, method.Signature().Results(), pos)
 		}
 	}
 }
