@@ -77,3 +77,122 @@ test "only a method that a library calls is behind an interface call" with scena
 
   expect explain(files) == printed(1, expected)
 }
+
+const with_lib: (Str, Str) = (
+  "go.mod",
+  "module example.com/app\nrequire example.com/lib v0.0.0\nreplace example.com/lib => ./lib\n",
+)
+
+const decoders = `package lib; func Unmarshal([]byte, any) error; func Decode(from, into any) error`
+
+const stub_sha256: (Str, Str) = (
+  "/goroot/src/crypto/sha256/sha256.go",
+  `package sha256; import "hash"; func Sum256([]byte) [32]byte; func New() hash.Hash`,
+)
+
+const stub_hash: (Str, Str) = (
+  "/goroot/src/hash/hash.go",
+  `package hash; type Hash interface{ Write([]byte) (int, error); Sum([]byte) []byte }`,
+)
+
+test "defaults that are decoded before they're filled in are read early" with scenarios {
+  main = `
+    package main
+
+    import "example.com/lib"
+
+    type Config struct{ Level int }
+
+    var defaults = map[string]int{}
+    var config = load()
+
+    func load() (c Config) {
+      lib.Decode(defaults, &c)
+      return c
+    }
+
+    func main() { println(config.Level) }
+    `
+
+  b = `
+    package main
+
+    func init() { defaults["Level"] = 80 }
+    `
+
+  files = [with_lib, ("main.go", main), ("b.go", b), ("lib/lib.go", decoders)]
+  expected = `
+    early example.com/app.defaults main.go:config b.go:init
+    `
+
+  expect explain(files, "--suggest app") == printed(1, expected)
+}
+
+test "files that only decode the same bytes aren't a pair" with scenarios {
+  main = `
+    package main
+
+    var raw = []byte("{\"Level\": 80}")
+    var screen, sound struct{ Level int }
+    var sum [32]byte
+
+    func main() { println(sum[0], screen.Level, sound.Level) }
+    `
+
+  a = `
+    package main
+
+    import "crypto/sha256"
+
+    func init() { sum = sha256.Sum256(raw) }
+    `
+
+  b = `
+    package main
+
+    import "example.com/lib"
+
+    func init() { lib.Unmarshal(raw, &screen) }
+    `
+
+  c = `
+    package main
+
+    import "example.com/lib"
+
+    func init() { lib.Unmarshal(raw, &sound) }
+    `
+
+  files = [
+    with_lib,
+    ("main.go", main),
+    ("a.go", a),
+    ("b.go", b),
+    ("c.go", c),
+    ("lib/lib.go", decoders),
+    stub_sha256,
+    stub_hash,
+  ]
+  expected = `
+    Timeline
+      package example.com/app
+        1. var raw (main.go:3)
+        2. func init (a.go:5)
+             reads main.raw
+             writes main.sum
+        3. func init (b.go:5)
+             reads main.raw
+             writes main.screen
+        4. func init (c.go:5)
+             reads main.raw
+             writes main.sound
+
+    Early reads
+      none
+
+    Files whose names decide the outcome
+      none
+    `
+
+  expect explain(files) == printed(0, expected)
+}
