@@ -52,3 +52,43 @@ test "an act is behind an interface call just when it's in a method that a libra
   expect acts(library, declarations, "lib.Fill(&struct\{ X any }\{&v})") == ["update v"]
   expect acts(library, declarations, "lib.Run(&v)") == ["hidden update model"]
 }
+
+// Each is a variable's value, and the acts if all that it holds is read, or else decoded into.
+table Held | value: Str             | if_read: Str                | if_target: Str {
+  bytes    | `[]byte{0}`            | "read v, read v[…]"         | "read v, write v[…]"
+  entries  | `map[int]int{}`        | "read v, read v[…]"         | "read v, write v[…]"
+  pointers | `[]*int{&n}`           | "read n, read v, read v[…]" | "read v, write *v[…], write n, write v[…]"
+  record   | `struct{ P *int }{&n}` | "read n, read v"            | "read v, write n"
+  pointer  | `&n`                   | "read v, write n"           | "read v, write n"
+  named    | `Pointer(&n)`          | "read v, write n"           | "read v, write n"
+}
+
+test "a decoder only reads its first argument unless that's a pointer, and writes the others" {
+  held = each(Held.all)
+  name = each("Decode", "Unmarshal", "UnmarshalStrict")
+  declarations = "type Pointer *int; var n int; var v = {held.value}"
+  (signature, call) = each(
+    (`(from, into any)`, `F(v, nil)`),
+    (`(from, into any)`, `var from any = v; F(from, nil)`),
+    (`(from any)`, `F(v)`),
+    (`(all ...any)`, `F(v)`),
+    (`[T any](from T, into any)`, `F(v, nil)`),
+  )
+
+  expect acts("func {name}{signature} \{}", declarations, call.replace("F", "lib.{name}"))
+      .join(", ")
+    == held.if_read
+  expect acts("func {name}(from, into any)", declarations, "lib.{name}(nil, v)").join(", ")
+    == held.if_target
+}
+
+test "a decoder changes its receiver, unless it's given both the bytes and their target" {
+  library = `
+    type T struct{}; func (*T) Decode(any); func (*T) UnmarshalText([]byte)
+    func (*T) Unmarshal([]byte, any)
+    `
+
+  expect acts(library, `var v lib.T`, `v.Decode(nil)`) == ["update v"]
+  expect acts(library, `var v lib.T`, `v.UnmarshalText(nil)`) == ["update v"]
+  expect acts(library, `var v lib.T`, `v.Unmarshal(nil, nil)`) == ["read v"]
+}

@@ -7,7 +7,7 @@ import sys
 from pathlib import Path
 
 HEADER = """package main
-import ("bytes"; "encoding/binary"; "encoding/hex"; "encoding/json"; "encoding/pem"; "encoding/xml"; "fmt")
+import ("bytes"; "encoding/base64"; "encoding/binary"; "encoding/hex"; "encoding/json"; "encoding/pem"; "encoding/xml"; "fmt")
 import ("log"; "log/slog"; "maps"; "math/big"; "math/rand"; "net/url"; "reflect"; "regexp"; "runtime"; "slices")
 import ("strings"; "sync/atomic"; "syscall"; "time"; "unicode/utf16")
 var probed bool
@@ -72,6 +72,7 @@ USES = {
     "[]byte{9, 9}": ["pem.Decode(V)", 'hex.Decode(V, []byte("00"))', "hex.EncodeToString(V)", "binary.PutUvarint(V, 1)",
                      "binary.BigEndian.PutUint16(V, 1)", "binary.Decode(V, binary.BigEndian, new(int8))",
                      "binary.Encode(V, binary.BigEndian, int8(1))", "big.NewInt(1).FillBytes(V)"],
+    "base64.StdEncoding.Strict()": ['V.Decode(make([]byte, 3), []byte("AAAA"))'],
     "[]uint16{9}": ["utf16.Decode(V)"],
     "int8(9)": ["binary.Decode([]byte{1}, binary.BigEndian, &V)", 'fmt.Sscan("1", &V)', "fmt.Scan(&V)",
                 'xml.NewDecoder(strings.NewReader("<a>1</a>")).DecodeElement(&V, nil)'],
