@@ -18,6 +18,7 @@ const (
 	changes  treatment = "changes"  // It updates.
 	replaces treatment = "replaces" // It writes, and may add new objects, as a decoder does.
 	creates  treatment = "creates"  // It only adds new objects, as for a result.
+	consults treatment = "consults" // It replaces through a pointer, and looks at anything else.
 
 	// What a library does with a value of any type. These call the soughtMethods of each part too.
 	encodes treatment = "encodes" // It looks.
@@ -41,6 +42,17 @@ func (how treatment) plain() treatment {
 	return how
 }
 
+// forType settles what `consults` means. For an interface, that depends on what's in it.
+func (how treatment) forType(t types.Type) treatment {
+	switch {
+	case how != consults || types.IsInterface(t):
+		return how
+	case isPointer(t):
+		return replaces
+	}
+	return looks
+}
+
 // A habit has the treatment of a receiver, of the first argument, and of the other arguments.
 // Unless it leaves an argument, it calls that function, or that interface's methods.
 type habit struct{ receiver, first, rest treatment }
@@ -59,7 +71,7 @@ var standardHabits = []struct {
 		`syscall\.(Uname|Sysinfo|Getrlimit|Getrusage|Gettimeofday|(S|Fs|Ls)tat(fs)?|Read|Pread)`), habit{changes, replaces, replaces}},
 	{matching(`(encoding/pem|unicode/utf16)\.Decode`, `net/url\.URL\.(JoinPath|Parse|ResolveReference)`,
 		`math/big\.\w+\.(Text|Bit|CmpAbs|FloatString|ProbablyPrime)`, `net/http\.Header\.Values`), habit{looks, looks, looks}},
-	{matching(`math/big\.Int\.FillBytes`), habit{looks, replaces, looks}},
+	{matching(`math/big\.Int\.FillBytes`, `encoding/base\d+\.Encoding\.Decode`), habit{looks, replaces, looks}},
 	{matching(`sync\.(Mutex|RWMutex|WaitGroup|Cond|Pool)\..*`, `reflect\.TypeOf`,
 		`net/http\.Handle(Func)?`, `(time|context)\.AfterFunc`, `runtime\..*`, `flag\.(Bool)?Func`,
 		`expvar\.Publish`, `(database/sql|encoding/gob|image|crypto)\.Register\w*`), habit{leaves, leaves, leaves}},
@@ -104,6 +116,14 @@ func isGetter(method *types.Func) bool {
 	return !hasPointers(result) || isCollection(result)
 }
 
+// isCodec is true of a decoder that's given both the bytes and their target, so that neither is in
+// its receiver.
+func isCodec(decoder *types.Signature) bool {
+	parameters := decoder.Params()
+	return parameters.Len() > 1 && types.IsInterface(parameters.At(1).Type()) &&
+		types.Identical(parameters.At(0).Type(), types.NewSlice(types.Typ[types.Byte]))
+}
+
 func (p *Program) habitOf(function *types.Func) habit {
 	name, path := function.Name(), function.Pkg().Path()
 	if p.isStandard[path] {
@@ -118,9 +138,9 @@ func (p *Program) habitOf(function *types.Func) habit {
 	if p.isStandard[path] || encoders.MatchString(name) {
 		usual = habit{changes, looks, looks}
 	} else if decoders.MatchString(name) {
-		usual = habit{changes, replaces, replaces}
+		usual = habit{changes, consults, replaces}
 	}
-	if isGetter(function) {
+	if isGetter(function) || usual.first == consults && isCodec(function.Signature()) {
 		usual.receiver = looks
 	}
 	return usual

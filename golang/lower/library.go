@@ -26,7 +26,7 @@ func (b *builder) libraryCall(target callee, arguments, results []operand, pos t
 	for _, argument := range arguments {
 		b.keep(pool, argument)
 	}
-	if _, isPointer := target.receiver.typ.Underlying().(*types.Pointer); isPointer {
+	if isPointer(target.receiver.typ) {
 		kept := b.part(target.receiver.register, b.partID(keptPart{}, ""))
 		if habit.receiver == changes {
 			b.copyObject(kept, pool)
@@ -43,6 +43,9 @@ func (b *builder) libraryCall(target callee, arguments, results []operand, pos t
 		}
 		if how == changes && isCollection(argument.typ) && !b.isStandard[target.function.Pkg().Path()] {
 			how = looks // A stranger's function seldom changes a slice or a map.
+		}
+		if how == consults && len(arguments) == 1 && target.function.Signature().Variadic() {
+			argument = b.read(b.elements(argument), pos) // The first argument is in this list.
 		}
 		if how != leaves {
 			b.useArgument(argument, how, pool, pos)
@@ -121,6 +124,11 @@ func (b *builder) copyObject(to, from Register) {
 	b.store(to, value)
 }
 
+func isPointer(t types.Type) bool {
+	_, ok := t.Underlying().(*types.Pointer)
+	return ok
+}
+
 func isCollection(t types.Type) bool {
 	switch t.Underlying().(type) {
 	case *types.Slice, *types.Map:
@@ -193,6 +201,7 @@ func (b *builder) useArgument(argument operand, how treatment, pool Register, po
 
 // treat applies a treatment to all that the value in a place points at.
 func (b *builder) treat(place operand, how treatment, pos token.Pos) {
+	how = how.forType(place.typ)
 	if !how.concerns(place.typ) {
 		return
 	}
@@ -286,4 +295,5 @@ func (p *Program) addTreatments(table map[string]int, t types.Type) {
 			return nil
 		})
 	}
+	table[consults.method()] = table[consults.forType(t).method()]
 }
