@@ -196,3 +196,111 @@ test "files that only decode the same bytes aren't a pair" with scenarios {
 
   expect explain(files) == printed(0, expected)
 }
+
+const stub_http: (Str, Str) = (
+  "/goroot/src/net/http/http.go",
+  `
+    package http
+    type RoundTripper interface{ RoundTrip() }; var DefaultTransport RoundTripper
+    type Transport struct{ MaxIdleConns int }; func (*Transport) RoundTrip()
+    `,
+)
+
+test "a decoded setting is read early, and so is a field behind an assertion" with scenarios {
+  main = `
+    package main
+
+    import (
+      "encoding/json"
+      "fmt"
+    )
+
+    var settings = load("{\"screen\": {\"level\": 0}}")
+    var keys = load("{\"rows\": [[0]]}")
+    var level, key any
+    var idle int
+
+    func load(text string) (m map[string]any) {
+      json.Unmarshal([]byte(text), &m)
+      return m
+    }
+
+    func main() { fmt.Println(level, key, idle) }
+    `
+
+  a = `
+    package main
+
+    import "net/http"
+
+    func init() {
+      level = settings["screen"].(map[string]any)["level"]
+      key = keys["rows"].([]any)[0].([]any)[0]
+      idle = http.DefaultTransport.(*http.Transport).MaxIdleConns
+    }
+    `
+
+  b = `
+    package main
+
+    import "net/http"
+
+    func init() {
+      settings["screen"].(map[string]any)["level"] = 80
+      keys["rows"].([]any)[0].([]any)[0] = 27
+      http.DefaultTransport.(*http.Transport).MaxIdleConns = 7
+    }
+    `
+
+  files = [("main.go", main), ("a.go", a), ("b.go", b), stub_fmt, stub_json, stub_http]
+  expected = `
+    early example.com/app.keys a.go:init b.go:init
+    early example.com/app.settings a.go:init b.go:init
+    early net/http.DefaultTransport a.go:init b.go:init
+    order example.com/app.keys a.go:init b.go:init
+    order example.com/app.settings a.go:init b.go:init
+    order net/http.DefaultTransport a.go:init b.go:init
+    `
+
+  expect explain(files, "--suggest app") == printed(1, expected)
+}
+
+test "settings that separate steps decode stay apart" with scenarios {
+  main = `
+    package main
+
+    import (
+      "encoding/json"
+      "fmt"
+    )
+
+    var settings = load("{\"screen\": {\"level\": 40}}")
+    var spare = load("{\"screen\": {\"level\": 0}}")
+    var low, high any
+
+    func load(text string) (m map[string]any) {
+      json.Unmarshal([]byte(text), &m)
+      return m
+    }
+
+    func main() { fmt.Println(low, high) }
+    `
+
+  a = `
+    package main
+
+    func init() { low = settings["screen"].(map[string]any)["level"] }
+    `
+
+  b = `
+    package main
+
+    func init() {
+      high = settings["screen"].(map[string]any)["level"]
+      spare["screen"].(map[string]any)["level"] = 80
+    }
+    `
+
+  files = [("main.go", main), ("a.go", a), ("b.go", b), stub_fmt, stub_json]
+  expect explain(files, "--suggest app") == CommandResult {}
+}
