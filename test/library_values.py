@@ -1,0 +1,123 @@
+#!/usr/bin/env python3
+"""Checks that $PROGRAM reports an early read around a library just where Go shows one.
+
+In each case a.go reads a value, and b.go runs a statement. Go then reads the value again. If it has
+changed, there has to be an early read and a pair for the case's variable, and otherwise nothing.
+"""
+import json
+import os
+import subprocess
+import sys
+from collections import namedtuple
+from itertools import product
+from pathlib import Path
+
+# A # stands for the case's number. Its variable is v#, or V# if `library` declares that.
+Case = namedtuple("Case", "declarations read statement library", defaults=[""])
+
+IMPORTS = """package main
+import ("bytes"; "encoding/gob"; "encoding/json"; "fmt"; "maps"; "slices"; "sync"; "example.com/lib")
+var _, _, _, _, _ = bytes.Clone, gob.Register, json.Marshal, fmt.Sprint, lib.Unmarshal
+var _, _, _ = maps.Clone[map[int]int], slices.Clone[[]int], sync.OnceFunc
+"""
+
+LIBRARY = """package lib
+import "encoding/json"
+func Unmarshal(text []byte, into any) error { return json.Unmarshal(text, into) }
+func Parse(text []byte) (v any) { json.Unmarshal(text, &v); return }
+func ParseAs[T any](text []byte) (v T) { json.Unmarshal(text, &v); return }
+func Visit(text []byte, visit func(any)) { visit(Parse(text)) }
+func First[T any](all []T) T { return all[0] }
+type Shape interface{ Area() int }
+type Box struct{ N int; Inner *Box; Shape Shape }
+func (*Box) Area() int { return 0 }
+func NewShape() Shape { return &Box{Inner: &Box{}, Shape: &Box{}} }
+"""
+
+# Each way to decode TEXT, and return it as an `any`.
+DECODERS = [
+    "var v any; json.Unmarshal(TEXT, &v); return v",
+    "var v struct{ X any }; json.Unmarshal(append(append([]byte(`{\"X\":`), TEXT...), '}'), &v); return v.X",
+    "var v any; lib.Unmarshal(TEXT, &v); return v",
+    "return lib.Parse(TEXT)",
+    "return lib.ParseAs[any](TEXT)",
+    "var v any; lib.Visit(TEXT, func(x any) { v = x }); return v",
+]
+
+
+def decoded():
+    """Settings at each depth of maps and lists."""
+    for decoder, depth in product(DECODERS, range(1, 4)):
+        for levels in product(['.(map[string]any)["k"]', ".([]any)[0]"], repeat=depth):
+            value = 0
+            for level in reversed(levels):
+                value = {"k": value} if "map" in level else [value]
+            load = decoder.replace("TEXT", f"[]byte(`{json.dumps(value)}`)")
+            declarations = f"func load#() any {{ {load} }}; var v#, spare# = load#(), load#()"
+            path = "".join(levels)
+            for statement in [f"v#{path} = 1", f"spare#{path} = 1", f"_ = v#{path}", "json.Marshal(v#)"]:
+                yield Case(declarations, f"v#{path}", statement)
+            yield Case(declarations, "v#", f"v#{path} = 1")
+    yield Case("type T# struct{ N int }; var v# = load#(&T#{}); func load#(from any) (to any) { gob.Register(from); "
+               "var b bytes.Buffer; gob.NewEncoder(&b).Encode(&from); gob.NewDecoder(&b).Decode(&to); return }",
+               "v#.(*T#).N", "v#.(*T#).N = 1")
+
+
+def asserted():
+    """Fields of what a library has put in an interface."""
+    paths = [".(*lib.Box).N", ".(*lib.Box).Inner.N", ".(*lib.Box).Shape.(*lib.Box).N"]
+    for type_, path in product(["Shape", "any"], paths):
+        for start, other in [("lib.V#", "lib.Spare#"), ("v#", "spare#")]:
+            is_own = start == "v#"
+            declarations = f"var v#, spare# {type_.replace('S', 'lib.S')} = lib.NewShape(), lib.NewShape()" * is_own
+            library = f"var V#, Spare# {type_} = NewShape(), NewShape()" * (not is_own)
+            for statement in [f"{start}{path} = 1", f"{other}{path} = 1", f"_ = {start}{path}"]:
+                yield Case(declarations, start + path, statement, library)
+    yield Case("var v# = lib.NewShape()", "v#.(*lib.Box).N", "switch x := v#.(type) { case *lib.Box: x.N = 1 }")
+
+
+def handed_back():
+    """A library adds nothing to what only passes through it, so no other variable is named."""
+    for value in ["slices.Clone([]any{v#})[0]", "maps.Clone(map[int]any{0: v#})[0]", "lib.First([]any{v#})",
+                  "func() any { var m sync.Map; m.Store(0, v#); x, _ := m.Load(0); return x }()"]:
+        place = 'back#.(map[string]any)["k"]'
+        yield Case(f'var v# = map[string]any{{"k": 0}}; var back# = {value}', place, f"{place} = 1")
+
+
+def write_module(cases):
+    def each(line):
+        return "".join(line.format(case).replace("#", str(at)) + "\n" for at, case in enumerate(cases))
+
+    Path("app/lib").mkdir(parents=True)
+    for name, text in {
+        "go.mod": "module example.com/app\ngo 1.23\nrequire example.com/lib v0.0.0\nreplace example.com/lib => ./lib\n",
+        "main.go": IMPORTS + each("var seen# string; {0.declarations}")
+            + "func main() {\n" + each("fmt.Println(seen# != fmt.Sprint({0.read}))") + "}\n",
+        "a.go": IMPORTS + each("func init() {{ seen# = fmt.Sprint({0.read}) }}"),
+        "b.go": IMPORTS + each("func init() {{ {0.statement} }}"),
+        "lib/go.mod": "module example.com/lib\ngo 1.23\n",
+        "lib/lib.go": LIBRARY + each("{0.library}"),
+    }.items():
+        Path("app", name).write_text(text)
+
+
+os.environ["GOROOT"] = subprocess.check_output(["go", "env", "GOROOT"], text=True).strip()
+os.environ["GOCACHE"] = os.path.abspath("cache")
+cases = [*decoded(), *asserted(), *handed_back()]
+write_module(cases)
+changes = subprocess.check_output(["go", "run", "."], cwd="app", text=True).split()
+assert len(changes) == len(cases) and set(changes) == {"true", "false"}
+suggested = subprocess.run([os.environ["PROGRAM"], "--suggest", "app"], stdout=subprocess.PIPE, text=True)
+unexplained = {line for line in suggested.stdout.splitlines() if line.endswith(" a.go:init b.go:init")}
+wrong = 0
+for at, (case, has_changed) in enumerate(zip(cases, changes)):
+    variable = f"lib.V{at}" if "V#" in case.library else f"app.v{at}"
+    entries = {f"{kind} example.com/{variable} a.go:init b.go:init" for kind in ["early", "order"]}
+    if entries & unexplained != (entries if has_changed == "true" else set()):
+        print(f"Go says {has_changed}: {at} {case}")
+        wrong += 1
+    unexplained -= entries
+print(*sorted(unexplained), sep="\n")
+if wrong or unexplained:
+    sys.exit(f"{wrong} of {len(cases)} cases are misjudged, and {len(unexplained)} other findings are false")
+assert suggested.returncode == 1
