@@ -39,7 +39,9 @@
 14. `--suggest` never prints an entry for a finding that's already accepted, by a short name or a
     long one.
 15. An entry that accepts a finding is never listed as accepting nothing, whichever name it uses.
-16. Files that only decode the same bytes into separate variables aren't order-sensitive.
+16. An early read in the module's own code is reported, even if the value came from a decoder.
+    Settings that separate steps decode stay apart.
+17. Files that only decode the same bytes into separate variables aren't order-sensitive.
 
 ## Other rules
 - The official order is the one shown, even where Go's compiler or linker departs from it.
@@ -61,6 +63,9 @@
   as `any`. What happens in a method that a library calls, such as String, is.
 - A decoder's method changes its receiver, unless its first two parameters are `[]byte` and an
   interface. If its only parameter is variadic, each argument is judged as a first one.
+- An interface that a library fills may hold any type that the module asserts. From a decoder that's
+  any map or list, or any type at all if the program has encoding/gob. Otherwise it's any type that
+  isn't the module's own. Containers and generic helpers add nothing to what they're given.
 - The parts of a C value aren't told apart. A C function counts as adding to what it's pointed at.
 - Appending to a slice that was shortened, as by `s[:0]`, writes the longer one's elements.
 - A read that the later step doesn't make too is never excused as shared code, even in a callback.

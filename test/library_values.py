@@ -79,6 +79,7 @@ def asserted():
 def handed_back():
     """A library adds nothing to what only passes through it, so no other variable is named."""
     for value in ["slices.Clone([]any{v#})[0]", "maps.Clone(map[int]any{0: v#})[0]", "lib.First([]any{v#})",
+                  "slices.Collect(maps.Values(map[int]any{0: v#}))[0]",
                   "func() any { var m sync.Map; m.Store(0, v#); x, _ := m.Load(0); return x }()"]:
         place = 'back#.(map[string]any)["k"]'
         yield Case(f'var v# = map[string]any{{"k": 0}}; var back# = {value}', place, f"{place} = 1")

@@ -85,6 +85,7 @@ func (b *builder) assert(value operand, t types.Type) operand {
 	if types.IsInterface(t) {
 		return operand{value.register, t}
 	}
+	b.noteAssertion(t)
 	return b.load(b.contents(value.register, t))
 }
 

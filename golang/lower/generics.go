@@ -5,6 +5,7 @@ package lower
 
 import (
 	"go/types"
+	"slices"
 )
 
 type bindings map[*types.TypeParam]types.Type
@@ -103,4 +104,35 @@ func (bound bindings) applyToTuple(tuple *types.Tuple) *types.Tuple {
 		applied = append(applied, types.NewParam(0, nil, "", bound.apply(tuple.At(i).Type())))
 	}
 	return types.NewTuple(applied...)
+}
+
+func isGeneric(t types.Type) bool {
+	return mentions(t, func(t types.Type) bool {
+		_, ok := t.(*types.TypeParam)
+		return ok
+	})
+}
+
+// mentions says whether a type is sought, or is written with one that is.
+func mentions(t types.Type, isSought func(types.Type) bool) bool {
+	var parts []types.Type
+	switch t := types.Unalias(t).(type) {
+	case *types.Named:
+		parts = typesIn(t.TypeArgs())
+	case *types.Map:
+		parts = []types.Type{t.Key(), t.Elem()}
+	case interface{ Elem() types.Type }:
+		parts = []types.Type{t.Elem()}
+	case *types.Signature:
+		parts = []types.Type{t.Params(), t.Results()}
+	case *types.Tuple:
+		for i := range t.Len() {
+			parts = append(parts, t.At(i).Type())
+		}
+	case *types.Struct:
+		for i := range t.NumFields() {
+			parts = append(parts, t.Field(i).Type())
+		}
+	}
+	return isSought(t) || slices.ContainsFunc(parts, func(part types.Type) bool { return mentions(part, isSought) })
 }

@@ -18,6 +18,7 @@ const (
 	changes  treatment = "changes"  // It updates.
 	replaces treatment = "replaces" // It writes, and may add new objects, as a decoder does.
 	creates  treatment = "creates"  // It only adds new objects, as for a result.
+	repacks  treatment = "repacks"  // It creates, but leaves interfaces to hold what it was given.
 	consults treatment = "consults" // It replaces through a pointer, and looks at anything else.
 
 	// What a library does with a value of any type. These call the soughtMethods of each part too.
@@ -144,6 +145,20 @@ func (p *Program) habitOf(function *types.Func) habit {
 		usual.receiver = looks
 	}
 	return usual
+}
+
+// These packages have nothing of their own to put in an `any`.
+var containers = matching(`sync(/atomic)?`, `container/\w+`, `context`)
+
+// supplyOf returns how a function comes by a value that it hands out, given that value's type in
+// the function's declaration. Generic code that takes values of its type parameters passes them on.
+func (p *Program) supplyOf(function *types.Func, declared types.Type) treatment {
+	signature := function.Origin().Signature()
+	isGiven := isGeneric(declared) && (signature.Recv() != nil || isGeneric(signature.Params()))
+	if containers.MatchString(function.Pkg().Path()) || isGiven && !decoders.MatchString(function.Name()) {
+		return repacks
+	}
+	return creates
 }
 
 var cgoConversions = matching(`C\.(GoStringN?|GoBytes|CBytes)`)

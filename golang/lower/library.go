@@ -19,7 +19,7 @@ func (b *builder) libraryCall(target callee, arguments, results []operand, pos t
 		b.assign(results[0].register, b.onceWrapper(arguments[0]))
 		return
 	}
-	habit := b.habitOf(target.function)
+	habit, declared := b.habitOf(target.function), target.function.Origin().Signature()
 
 	// What goes in may come out again, and from a later call too if it changes its receiver.
 	pool := b.allocate()
@@ -44,25 +44,26 @@ func (b *builder) libraryCall(target callee, arguments, results []operand, pos t
 		if how == changes && isCollection(argument.typ) && !b.isStandard[target.function.Pkg().Path()] {
 			how = looks // A stranger's function seldom changes a slice or a map.
 		}
-		if how == consults && len(arguments) == 1 && target.function.Signature().Variadic() {
+		if how == consults && len(arguments) == 1 && declared.Variadic() {
 			argument = b.read(b.elements(argument), pos) // The first argument is in this list.
 		}
 		if how != leaves {
-			b.useArgument(argument, how, pool, pos)
+			b.useArgument(argument, how, pool, b.supplyOf(target.function, declared.Params().At(i).Type()), pos)
 		}
 	}
-	for _, result := range results {
-		b.giveOut(pool, result, pos)
+	for i, result := range results {
+		supply := b.supplyOf(target.function, declared.Results().At(i).Type())
+		b.giveOut(pool, result, supply, pos)
 		if yieldOf(result.typ) != nil {
-			b.assign(result.register, b.iteratorOver(pool, result.typ))
+			b.assign(result.register, b.iteratorOver(pool, result.typ, supply))
 		}
 	}
 }
 
 // giveOut fills in a value that comes from a library, which is either new or from the pool.
-func (b *builder) giveOut(pool Register, value operand, pos token.Pos) {
+func (b *builder) giveOut(pool Register, value operand, supply treatment, pos token.Pos) {
 	place := operand{b.allocate(), value.typ}
-	b.treat(place, creates, pos)
+	b.treat(place, supply, pos)
 	b.assign(value.register, b.load(place).register)
 	b.assign(value.register, b.draw(pool, value.typ).register)
 	b.refill(pool, value)
@@ -81,13 +82,13 @@ func yieldOf(t types.Type) *types.Signature {
 	return yield
 }
 
-func (b *builder) iteratorOver(pool Register, t types.Type) Register {
+func (b *builder) iteratorOver(pool Register, t types.Type, supply treatment) Register {
 	yield, kept := yieldOf(t), b.partID(keptPart{}, "")
 	box := b.closure(b.helper(t.Underlying().(*types.Signature), func(b *builder, box Register, arguments []operand) []operand {
 		var items []operand
 		for i := range yield.Params().Len() {
 			items = append(items, operand{b.register(), yield.Params().At(i).Type()})
-			b.giveOut(b.part(box, kept), items[i], token.NoPos)
+			b.giveOut(b.part(box, kept), items[i], supply, token.NoPos)
 		}
 		return b.invoke(callee{receiver: arguments[0]}, items, yield.Results(), token.NoPos)
 	}))
@@ -173,11 +174,15 @@ func (b *builder) deposit(pool Register, value operand) {
 
 func (b *builder) draw(pool Register, t types.Type) operand { return b.load(b.contents(pool, t)) }
 
-func (b *builder) useArgument(argument operand, how treatment, pool Register, pos token.Pos) {
+func (b *builder) useArgument(argument operand, how treatment, pool Register, supply treatment, pos token.Pos) {
 	callBack := func(target callee, signature *types.Signature) {
 		var arguments []operand
 		for i := range signature.Params().Len() {
-			arguments = append(arguments, b.draw(pool, signature.Params().At(i).Type()))
+			given := b.draw(pool, signature.Params().At(i).Type())
+			if supply == creates && given.register != empty {
+				b.giveOut(pool, given, supply, pos)
+			}
+			arguments = append(arguments, given)
 		}
 		b.invoke(target, arguments, signature.Results(), pos)
 	}
@@ -218,11 +223,14 @@ func (b *builder) treat(place operand, how treatment, pos token.Pos) {
 	case *types.Array:
 		b.treat(b.elements(place), how, pos)
 	case *types.Interface:
-		if how != creates {
+		if how == creates && !b.isOwnType(place.typ) || how.plain() == replaces {
+			b.store(place.register, b.foreignBox(place.typ, how))
+		}
+		if how != repacks {
 			b.emit(Call{Method: how.method(), Arguments: []Register{b.load(place).register}, Site: b.optionalSite(pos)})
 		}
 	case *types.Pointer, *types.Slice, *types.Map:
-		if how == creates || how.plain() == replaces {
+		if how == creates || how == repacks || how.plain() == replaces {
 			b.store(place.register, b.allocate())
 		}
 		target := b.elements(b.load(place))

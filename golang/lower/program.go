@@ -52,6 +52,9 @@ type Program struct {
 	hasOnceInput map[token.Pos]bool // by the position of a call of Do
 	isOwn        map[*types.Package]bool
 	isStandard   map[string]bool
+
+	foreignTables []*foreignTable
+	assertions    []types.Type
 }
 
 type declaration struct {
@@ -161,7 +164,9 @@ func (p *Program) variableID(variable *types.Var) int {
 	names := VariableNames{variable.Pkg().Name() + "." + variable.Name(), variable.Pkg().Path() + "." + variable.Name()}
 	id := intern(p.variableIDs, variable, &p.Variables, names)
 	if !isKnown && !p.isOwn[variable.Pkg()] {
-		p.libraries.treat(p.libraries.variable(variable), creates, token.NoPos)
+		// A site of its own keeps the variable's objects apart from the others'.
+		address := p.libraries.variable(variable).register
+		p.libraries.emit(Call{Function: p.treaterID(variable.Type(), creates), Arguments: []Register{address}, Site: &Site{Line: id}})
 	}
 	return id
 }
