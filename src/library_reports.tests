@@ -304,3 +304,110 @@ test "settings that separate steps decode stay apart" with scenarios {
   files = [("main.go", main), ("a.go", a), ("b.go", b), stub_fmt, stub_json]
   expect explain(files, "--suggest app") == CommandResult {}
 }
+
+const stub_rand: (Str, Str) = (
+  "/goroot/src/crypto/rand/rand.go",
+  `package rand; var Reader interface{ Read([]byte) (int, error) }`,
+)
+
+test "a call through a library's interface or variable reads and writes" with scenarios {
+  main = `
+    package main
+
+    import "example.com/lib"
+
+    var key, salt [16]byte
+    var screen, sound struct{ Level int }
+    var table = lib.Source().Load()
+    var isBlank bool
+    var digest []byte
+    var levels [3]int
+
+    func main() { println(isBlank, digest[0], levels[0], levels[1], levels[2]) }
+    `
+
+  a = `
+    package main
+
+    import (
+      "crypto/sha256"
+      "example.com/lib"
+    )
+
+    func init() {
+      lib.Log.Note("a")
+      isBlank = key == [16]byte{}
+      hash := sha256.New()
+      hash.Write(salt[:])
+      digest = hash.Sum(nil)
+      levels = [3]int{screen.Level, sound.Level, table["level"]}
+    }
+    `
+
+  b = `
+    package main
+
+    import (
+      "crypto/rand"
+      "example.com/lib"
+    )
+
+    func init() {
+      lib.Log.Note("b")
+      rand.Reader.Read(key[:])
+      salt[0] = 9
+      lib.Std.Unmarshal([]byte("{\"Level\": 80}"), &screen)
+      lib.Unmarshal([]byte("{\"Level\": 50}"), &sound)
+      table["level"] = 20
+    }
+    `
+
+  lib = `
+    package lib
+
+    import "encoding/json"
+
+    type API interface {
+      Unmarshal(text []byte, into any) error
+      Load() map[string]int
+      Note(text string)
+    }
+
+    type api struct{}
+
+    func (api) Unmarshal(text []byte, into any) error { return json.Unmarshal(text, into) }
+    func (api) Load() map[string]int { return map[string]int{} }
+    func (api) Note(text string) {}
+
+    var Std, Log API = api{}, api{}
+    var Unmarshal = json.Unmarshal
+
+    func Source() API { return api{} }
+    `
+
+  files = [
+    with_lib,
+    ("main.go", main),
+    ("a.go", a),
+    ("b.go", b),
+    ("lib/lib.go", lib),
+    stub_json,
+    stub_sha256,
+    stub_hash,
+    stub_rand,
+  ]
+  expected = `
+    early example.com/app.key a.go:init b.go:init
+    early example.com/app.salt a.go:init b.go:init
+    early example.com/app.screen a.go:init b.go:init
+    early example.com/app.sound a.go:init b.go:init
+    early example.com/app.table a.go:init b.go:init
+    order example.com/app.key a.go:init b.go:init
+    order example.com/app.salt a.go:init b.go:init
+    order example.com/app.screen a.go:init b.go:init
+    order example.com/app.sound a.go:init b.go:init
+    order example.com/app.table a.go:init b.go:init
+    `
+
+  expect explain(files, "--suggest app") == printed(1, expected)
+}
