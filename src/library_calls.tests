@@ -92,3 +92,93 @@ test "a decoder changes its receiver, unless it's given both the bytes and their
   expect acts(library, `var v lib.T`, `v.UnmarshalText(nil)`) == ["update v"]
   expect acts(library, `var v lib.T`, `v.Unmarshal(nil, nil)`) == ["read v"]
 }
+
+// Each is a library's function, and a statement that calls it as F.
+table Job  | name: Str   | signature: Str     | statement: Str {
+  decode   | "Unmarshal" | `(from, into any)` | `F(bytes, &n)`
+  encode   | "Marshal"   | `(from any)`       | `F(&n)`
+  change   | "Fill"      | `(*int, []byte)`   | `F(&n, bytes)`
+  variadic | "Note"      | `(...any)`         | `F(&n, bytes)`
+  callback | "Each"      | `(func())`         | `F(func() { n = 1 })`
+  new      | "Load"      | `() map[int]int`   | `entries = F(); entries[0] = 1`
+  same     | "Marshal"   | `(*int) *int`      | `*F(&n) = 1`
+}
+
+// Each leaves the library's NAME in f, or says how to call it.
+table Way     | setup: Str                    | function: Str {
+  variable    | ""                            | `lib.Std.NAME`
+  returned    | ""                            | `lib.Source().NAME`
+  in_field    | ""                            | `lib.Open().API.NAME`
+  promoted    | ""                            | `lib.Open().NAME`
+  in_list     | ""                            | `lib.All()[0].NAME`
+  chained     | ""                            | `lib.Std.Next().NAME`
+  asserted    | ""                            | `lib.Any.(lib.API).NAME`
+  own_type    | `var x interface{ NAME SIGNATURE } = lib.Std` | `x.NAME`
+  embedded    | `var x lib.API = struct{ lib.API }{lib.Source()}` | `x.NAME`
+  as_value    | `f := lib.Std.NAME`           | `f`
+  generic     | `x := lib.Must(lib.Source())` | `x.NAME`
+  given       | `var x lib.API; lib.With(func(y lib.API) { x = y })` | `x.NAME`
+  by_variable | ""                            | `lib.NAME`
+  copied      | `f := lib.NAME`               | `f`
+  by_field    | ""                            | `lib.Hooks.NAME`
+}
+
+const job_declarations = `var n int; var bytes = []byte{0}; var entries map[int]int`
+
+fn Job.fill_in(self, text: Str) -> Text {
+  text.replace("NAME", @name).replace("SIGNATURE", @signature)
+}
+
+// A function of the library does this when it's called by that name.
+fn Job.direct_acts(self, name: Str) -> List<Text> {
+  acts("func {name}{@signature}", job_declarations, @statement.replace("F", "lib.{name}"))
+}
+
+test "a library's call does the same through an interface or a variable as directly" {
+  job = each(Job.all)
+  way = each(Way.all)
+  library = job.fill_in(`
+    type API interface{ NAME SIGNATURE; Next() API }; type api API; type Client struct{ api; API API }
+    var Std API; var Any any; var NAME func SIGNATURE; var Hooks struct{ NAME func SIGNATURE }
+    func Source() API; func Open() *Client; func All() []API; func With(func(API))
+    func Must[T any](x T) T { return x }
+    `)
+
+  body = job.fill_in("{way.setup}; {job.statement.replace("F", way.function)}")
+  through = acts(library, job_declarations, body)
+
+  // The module's own struct really is called through an interface.
+  expect through
+      .map(act => if way is :embedded { act.replace("hidden ", "") } else { act })
+      .sorted()
+    == job.direct_acts(job.name)
+  expect not through.is_empty()
+}
+
+test "a function that a library returns has no name to be judged by" {
+  job = each(Job.all)
+  body = "Unmarshal := lib.Decoder(); {job.statement.replace("F", "Unmarshal")}"
+  expect acts("func Decoder() func{job.signature}", job_declarations, body)
+    == job.direct_acts("Unknown")
+}
+
+test "the module's own value isn't judged as a library's, whatever it has passed through" {
+  library = `
+    type API interface{ Fill(*int) }; var Std API; func First[T any](all []T) T { return all[0] }
+    `
+
+  declarations = `var n int; type T struct{}; func (T) Fill(*int) {}`
+  call = each(
+    `lib.API(T{}).Fill(&n)`,
+    `lib.First([]lib.API{T{}}).Fill(&n)`,
+    `lib.First([]func(*int){T{}.Fill})(&n)`,
+  )
+  expect acts(library, declarations, "_ = lib.Std; {call}").is_empty()
+}
+
+test "what's behind a library's interface is its own state" {
+  library =
+    `type Logger interface{ Note(any); With(string) Logger }; func New() Logger; func Use(any)`
+  body = each(`log.Note("")`, `log.With("").Note(new(int))`, `lib.Use(log)`)
+  expect acts(library, `var log = lib.New()`, body) == ["read log"]
+}

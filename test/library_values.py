@@ -16,7 +16,9 @@ from pathlib import Path
 Case = namedtuple("Case", "declarations read statement library", defaults=[""])
 
 IMPORTS = """package main
-import ("bytes"; "encoding/gob"; "encoding/json"; "fmt"; "maps"; "slices"; "sync"; "example.com/lib")
+import ("bytes"; "crypto/rand"; "crypto/sha256"; "encoding/gob"; "encoding/json"; "fmt"; "io"; "maps"; "os")
+import ("slices"; "sync"; "example.com/lib")
+var _, _, _, _ = rand.Read, sha256.New, io.Copy, os.Open
 var _, _, _, _, _ = bytes.Clone, gob.Register, json.Marshal, fmt.Sprint, lib.Unmarshal
 var _, _, _ = maps.Clone[map[int]int], slices.Clone[[]int], sync.OnceFunc
 """
@@ -85,6 +87,22 @@ def handed_back():
         yield Case(f'var v# = map[string]any{{"k": 0}}; var back# = {value}', place, f"{place} = 1")
 
 
+def behind_interfaces():
+    """Calls of the real standard library, through its interfaces and the module's."""
+    for statement in [
+        "rand.Reader.Read(v#[:])",
+        "var r interface{ Read([]byte) (int, error) } = rand.Reader; r.Read(v#[:])",
+        "read := rand.Reader.Read; read(v#[:])",
+        'f, _ := os.DirFS(".").Open("go.mod"); f.Read(v#[:])',
+        'f, _ := os.DirFS(".").Open("go.mod"); f.(io.ReaderAt).ReadAt(v#[:], 0)',
+        "io.LimitReader(rand.Reader, 16).Read(v#[:])",
+        "io.Discard.Write(v#[:])",
+        "sha256.New().Write(v#[:])",
+    ]:
+        yield Case("var v# [16]byte", "v#", statement)
+    yield Case("var v# [16]byte", "func() []byte { h := sha256.New(); h.Write(v#[:]); return h.Sum(nil) }()", "v#[0] = 1")
+
+
 def write_module(cases):
     def each(line):
         return "".join(line.format(case).replace("#", str(at)) + "\n" for at, case in enumerate(cases))
@@ -104,7 +122,7 @@ def write_module(cases):
 
 os.environ["GOROOT"] = subprocess.check_output(["go", "env", "GOROOT"], text=True).strip()
 os.environ["GOCACHE"] = os.path.abspath("cache")
-cases = [*decoded(), *asserted(), *handed_back()]
+cases = [*decoded(), *asserted(), *handed_back(), *behind_interfaces()]
 write_module(cases)
 changes = subprocess.check_output(["go", "run", "."], cwd="app", text=True).split()
 assert len(changes) == len(cases) and set(changes) == {"true", "false"}
