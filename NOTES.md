@@ -41,7 +41,9 @@
 15. An entry that accepts a finding is never listed as accepting nothing, whichever name it uses.
 16. An early read in the module's own code is reported, even if the value came from a decoder.
     Settings that separate steps decode stay apart.
-17. Files that only decode the same bytes into separate variables aren't order-sensitive.
+17. A library's call treats its arguments alike, whether it's direct or through an interface. What's
+    behind that interface is the library's own state.
+18. Files that only decode the same bytes into separate variables aren't order-sensitive.
 
 ## Other rules
 - The official order is the one shown, even where Go's compiler or linker departs from it.
@@ -66,6 +68,9 @@
 - An interface that a library fills may hold any type that the module asserts. From a decoder that's
   any map or list, or any type at all if the program has encoding/gob. Otherwise it's any type that
   isn't the module's own. Containers and generic helpers add nothing to what they're given.
+- A library's function in a struct's field is judged by the field's name. One that a library returns
+  has no name, whatever variable the module puts it in. An unknown function is judged as one of a
+  dependency's whose name says nothing.
 - The parts of a C value aren't told apart. A C function counts as adding to what it's pointed at.
 - Appending to a slice that was shortened, as by `s[:0]`, writes the longer one's elements.
 - A read that the later step doesn't make too is never excused as shared code, even in a callback.

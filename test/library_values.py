@@ -30,6 +30,7 @@ func Parse(text []byte) (v any) { json.Unmarshal(text, &v); return }
 func ParseAs[T any](text []byte) (v T) { json.Unmarshal(text, &v); return }
 func Visit(text []byte, visit func(any)) { visit(Parse(text)) }
 func First[T any](all []T) T { return all[0] }
+func Setter[T any](x T) func(*T) { return func(to *T) { *to = x } }
 type Shape interface{ Area() int }
 type Box struct{ N int; Inner *Box; Shape Shape }
 func (*Box) Area() int { return 0 }
@@ -100,6 +101,7 @@ def behind_interfaces():
         "sha256.New().Write(v#[:])",
     ]:
         yield Case("var v# [16]byte", "v#", statement)
+    yield Case("var v# int", "v#", "lib.Setter(1)(&v#)")
     yield Case("var v# [16]byte", "func() []byte { h := sha256.New(); h.Write(v#[:]); return h.Sum(nil) }()", "v#[0] = 1")
 
 

@@ -12,7 +12,7 @@ type callee struct {
 	function      *types.Func
 	receiver      operand
 	typeArguments []types.Type
-	isSought      bool // A library finds the method through an interface, as fmt does String.
+	isCalledBack  bool // A library makes the call, which for a method is through an interface.
 }
 
 func (b *builder) call(e *ast.CallExpr) []operand {
@@ -108,8 +108,11 @@ func (b *builder) invoke(target callee, arguments []operand, resultTypes *types.
 		call.Method = callMethod
 	case types.IsInterface(target.receiver.typ):
 		call.Method, call.IsInterfaceCall = target.function.Id(), true
+		if !target.isCalledBack {
+			b.callForeign(call, target.function)
+		}
 	case b.declarations[target.function.Origin()].body != nil:
-		call.Function, call.IsInterfaceCall = b.functionID(target), target.isSought
+		call.Function, call.IsInterfaceCall = b.functionID(target), target.isCalledBack
 	default:
 		b.libraryCall(target, arguments, results, pos)
 		return results
@@ -135,7 +138,7 @@ func (p *Program) functionID(target callee) int {
 // functionName returns a name such as "config.Load" or "config.Store.Get".
 func functionName(function *types.Func) string {
 	name := function.Name()
-	if receiver := function.Signature().Recv(); receiver != nil {
+	if receiver := function.Signature().Recv(); receiver != nil && namedIn(receiver.Type()) != nil {
 		name = namedIn(receiver.Type()).Obj().Name() + "." + name
 	}
 	return function.Pkg().Name() + "." + name

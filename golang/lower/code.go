@@ -94,6 +94,14 @@ func (b *builder) registers(count int) (registers []Register) {
 	return registers
 }
 
+// operands returns a new register for each of a tuple's types.
+func (b *builder) operands(tuple *types.Tuple) (values []operand) {
+	for i := range tuple.Len() {
+		values = append(values, operand{b.register(), tuple.At(i).Type()})
+	}
+	return values
+}
+
 func (b *builder) allocate() Register {
 	to := b.register()
 	b.emit(Allocate{To: to})
@@ -179,6 +187,13 @@ func hasPointers(t types.Type) bool {
 	case *types.Struct:
 		for i := range t.NumFields() {
 			if hasPointers(t.Field(i).Type()) {
+				return true
+			}
+		}
+		return false
+	case *types.Tuple:
+		for i := range t.Len() {
+			if hasPointers(t.At(i).Type()) {
 				return true
 			}
 		}

@@ -1,9 +1,10 @@
 package lower
 
-// What a library puts in an interface. Its type isn't known, so one box stands for them all, and
-// has a value of each type that the module asks for.
+// What a library puts in an interface or a function value. Its type isn't known, so one box stands
+// for them all, and has each type's value and each method that the module asks for.
 
 import (
+	"fmt"
 	"go/token"
 	"go/types"
 	"slices"
@@ -47,6 +48,9 @@ func (p *Program) foreignTableOf(from origin) *foreignTable {
 	for _, t := range p.assertions {
 		p.addContents(table, t)
 	}
+	for _, call := range p.foreignCalls {
+		p.addMethod(table, call)
+	}
 	return table
 }
 
@@ -83,6 +87,84 @@ func (p *Program) addContents(table *foreignTable, t types.Type) {
 			add(how, how)
 		}
 	}
+}
+
+// A foreignCall is a function that a library's value stands for, and its signature where it's called.
+type foreignCall struct {
+	function  *types.Func
+	signature types.Type
+}
+
+// callForeign repeats a call of an interface's method, for the values that a library put there. It
+// has a name of its own, so that the call is judged as a direct one, and only the module makes it.
+func (b *builder) callForeign(call Call, method *types.Func) {
+	signature := b.bound.apply(method.Signature()).(*types.Signature)
+	if !hasPointers(signature.Params()) && !hasPointers(signature.Results()) {
+		return
+	}
+	foreign := foreignCall{method, b.canonical(signature)}
+	if !slices.Contains(b.foreignCalls, foreign) {
+		b.foreignCalls = append(b.foreignCalls, foreign)
+		for _, table := range b.foreignTables {
+			b.addMethod(table, foreign)
+		}
+	}
+	call.Method, call.IsInterfaceCall = b.methodName(foreign), false
+	b.emit(call)
+}
+
+func (p *Program) methodName(call foreignCall) string {
+	return fmt.Sprint("foreign ", slices.Index(p.foreignCalls, call))
+}
+
+func (p *Program) addMethod(table *foreignTable, call foreignCall) {
+	judged, isOwn := call, p.isOwn[call.function.Pkg()]
+	found, _, _ := types.LookupFieldOrMethod(table.typ, false, call.function.Pkg(), call.function.Name())
+	switch declared, ok := found.(*types.Func); {
+	case table.isDecoded, ok && !types.Identical(declared.Type(), call.signature):
+		return
+	case !ok && isOwn && (!call.function.Exported() || p.mentionsOwn(call.signature)):
+		return // No library has such a method.
+	case ok && isOwn:
+		judged.function = declared
+	}
+	p.Tables[table.id][p.methodName(call)] = p.standInID(judged)
+}
+
+// foreignFunction returns a function value that's judged by the name of its variable, if it has one.
+func (b *builder) foreignFunction(t types.Type, variable *types.Var) Register {
+	signature := b.canonical(t.Underlying()).(*types.Signature)
+	key := functionOrigin{variable, signature}
+	if _, ok := b.functionTables[key]; !ok {
+		function := types.NewFunc(token.NoPos, unknownPackage, "", signature)
+		if variable != nil {
+			function = types.NewFunc(token.NoPos, variable.Pkg(), variable.Name(), signature)
+		}
+		methods := map[string]int{}
+		b.functionTables[key] = b.newTable(methods)
+		methods[callMethod] = b.standInID(foreignCall{function, signature})
+	}
+	return b.newBox(b.functionTables[key])
+}
+
+type functionOrigin struct {
+	variable  *types.Var
+	signature *types.Signature
+}
+
+var unknownPackage = types.NewPackage("", "")
+
+func (p *Program) standInID(call foreignCall) int {
+	if _, ok := p.standInIDs[call]; !ok {
+		p.standInIDs[call] = len(p.Functions)
+		signature := call.signature.(*types.Signature)
+		p.helper(signature, func(b *builder, box Register, arguments []operand) []operand {
+			results := b.operands(signature.Results())
+			b.libraryCall(callee{function: call.function, receiver: operand{box, invalid}}, arguments, results, token.NoPos)
+			return results
+		})
+	}
+	return p.standInIDs[call]
 }
 
 // mentionsOwn is true of a type that a library can't name.

@@ -38,12 +38,13 @@ func typesIn(list *types.TypeList) (all []types.Type) {
 	return all
 }
 
-// namedIn returns the T of a receiver's type, which is T or *T.
+// namedIn returns the T of a receiver's type, which is T or *T, or nil for an unnamed interface.
 func namedIn(t types.Type) *types.Named {
 	if pointer, ok := types.Unalias(t).(*types.Pointer); ok {
 		t = pointer.Elem()
 	}
-	return types.Unalias(t).(*types.Named)
+	named, _ := types.Unalias(t).(*types.Named)
+	return named
 }
 
 func (bound bindings) applyToAll(list *types.TypeList) (all []types.Type) {

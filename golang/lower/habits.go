@@ -161,6 +161,12 @@ func (p *Program) supplyOf(function *types.Func, declared types.Type) treatment 
 	return creates
 }
 
+// isWrapper is true of a `func() T` or a `Store[T]`, which is the library's own though T isn't.
+func isWrapper(declared types.Type) bool {
+	_, isParameter := declared.(*types.TypeParam)
+	return !isParameter && isGeneric(declared) && (isFunction(declared) || types.IsInterface(declared))
+}
+
 var cgoConversions = matching(`C\.(GoStringN?|GoBytes|CBytes)`)
 
 // modeInC returns what a function in C may do to the targets of its arguments.

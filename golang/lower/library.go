@@ -52,11 +52,15 @@ func (b *builder) libraryCall(target callee, arguments, results []operand, pos t
 		}
 	}
 	for i, result := range results {
-		supply := b.supplyOf(target.function, declared.Results().At(i).Type())
-		b.giveOut(pool, result, supply, pos)
+		t := declared.Results().At(i).Type()
+		supply := b.supplyOf(target.function, t)
 		if yieldOf(result.typ) != nil {
 			b.assign(result.register, b.iteratorOver(pool, result.typ, supply))
+			supply = repacks
+		} else if isWrapper(t) {
+			supply = creates
 		}
+		b.giveOut(pool, result, supply, pos)
 	}
 }
 
@@ -130,6 +134,11 @@ func isPointer(t types.Type) bool {
 	return ok
 }
 
+func isFunction(t types.Type) bool {
+	_, ok := t.Underlying().(*types.Signature)
+	return ok
+}
+
 func isCollection(t types.Type) bool {
 	switch t.Underlying().(type) {
 	case *types.Slice, *types.Map:
@@ -184,6 +193,7 @@ func (b *builder) useArgument(argument operand, how treatment, pool Register, su
 			}
 			arguments = append(arguments, given)
 		}
+		target.isCalledBack = true
 		b.invoke(target, arguments, signature.Results(), pos)
 	}
 	if yieldOf(argument.typ) != nil {
@@ -214,11 +224,11 @@ func (b *builder) treat(place operand, how treatment, pos token.Pos) {
 	switch t := place.typ.Underlying().(type) {
 	case *types.Struct:
 		for i := range t.NumFields() {
-			if field := t.Field(i); field.Exported() || field.Embedded() && b.isOwn[field.Pkg()] {
-				b.treat(b.fields(place, []int{i}, pos), how, pos)
-			} else if b.isOwn[field.Pkg()] {
-				b.treat(b.fields(place, []int{i}, pos), how.plain(), pos)
-			}
+			b.treatField(place, i, t.Field(i), how, pos)
+		}
+	case *types.Signature:
+		if how == creates && !b.isOwnType(place.typ) {
+			b.store(place.register, b.foreignFunction(place.typ, nil))
 		}
 	case *types.Array:
 		b.treat(b.elements(place), how, pos)
@@ -250,6 +260,23 @@ func (b *builder) treat(place operand, how treatment, pos token.Pos) {
 	}
 }
 
+func (b *builder) treatField(whole operand, index int, field *types.Var, how treatment, pos token.Pos) {
+	// The module can call the methods of an embedded interface, even if it can't name it.
+	isOwn, isPromoted := b.isOwn[field.Pkg()], field.Embedded() && types.IsInterface(field.Type()) && how == creates
+	if !field.Exported() && !isOwn && !isPromoted {
+		return
+	}
+	place := b.fields(whole, []int{index}, pos)
+	switch {
+	case how == creates && !isOwn && isFunction(place.typ):
+		b.store(place.register, b.foreignFunction(place.typ, field))
+	case field.Exported() || field.Embedded():
+		b.treat(place, how, pos)
+	default:
+		b.treat(place, how.plain(), pos)
+	}
+}
+
 func (how treatment) concerns(t types.Type) bool {
 	return how != leaves && (hasPointers(t) || soughtMethods[how] != nil)
 }
@@ -265,7 +292,7 @@ func (b *builder) callSoughtMethods(place operand, how treatment, pos token.Pos)
 		if sought.MatchString(method.Name()) && b.declarations[method.Origin()].body != nil {
 			arguments := make([]operand, method.Signature().Params().Len())
 			target := b.method(place, method, pos)
-			target.isSought = true
+			target.isCalledBack = true
 			b.invoke(target, arguments, method.Signature().Results(), pos)
 		}
 	}

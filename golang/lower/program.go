@@ -53,8 +53,11 @@ type Program struct {
 	isOwn        map[*types.Package]bool
 	isStandard   map[string]bool
 
-	foreignTables []*foreignTable
-	assertions    []types.Type
+	foreignTables  []*foreignTable
+	assertions     []types.Type
+	foreignCalls   []foreignCall
+	standInIDs     map[foreignCall]int
+	functionTables map[functionOrigin]int
 }
 
 type declaration struct {
@@ -84,6 +87,9 @@ func Packages(fset *token.FileSet, packages []*check.Package, isStandard map[str
 		hasOnceInput: map[token.Pos]bool{},
 		isOwn:        map[*types.Package]bool{},
 		isStandard:   isStandard,
+
+		standInIDs:     map[foreignCall]int{},
+		functionTables: map[functionOrigin]int{},
 	}
 	p.LibraryStartup, p.libraries = p.newFunction(nil, nil)
 	for _, pkg := range packages {
@@ -164,11 +170,19 @@ func (p *Program) variableID(variable *types.Var) int {
 	names := VariableNames{variable.Pkg().Name() + "." + variable.Name(), variable.Pkg().Path() + "." + variable.Name()}
 	id := intern(p.variableIDs, variable, &p.Variables, names)
 	if !isKnown && !p.isOwn[variable.Pkg()] {
-		// A site of its own keeps the variable's objects apart from the others'.
-		address := p.libraries.variable(variable).register
-		p.libraries.emit(Call{Function: p.treaterID(variable.Type(), creates), Arguments: []Register{address}, Site: &Site{Line: id}})
+		p.libraries.fillVariable(variable, id)
 	}
 	return id
+}
+
+func (b *builder) fillVariable(variable *types.Var, id int) {
+	place := b.variable(variable)
+	if isFunction(place.typ) {
+		b.store(place.register, b.foreignFunction(place.typ, variable))
+		return
+	}
+	// A site of its own keeps the variable's objects apart from the others'.
+	b.emit(Call{Function: b.treaterID(place.typ, creates), Arguments: []Register{place.register}, Site: &Site{Line: id}})
 }
 
 // fieldPart goes by name, so that it's the same after a conversion between struct types.
