@@ -411,3 +411,83 @@ test "a call through a library's interface or variable reads and writes" with sc
 
   expect explain(files, "--suggest app") == printed(1, expected)
 }
+
+const stub_heap: (Str, Str) = (
+  "/goroot/src/container/heap/heap.go",
+  `package heap; func Pop(interface{ Len() int; Swap(i, j int); Push(any); Pop() any }) any`,
+)
+
+test "what a callback or a method returns comes back from a library" with scenarios {
+  main = `
+    package main
+
+    import "example.com/lib"
+
+    type Device interface{ Name() string }
+    type laptop struct{}
+
+    func (laptop) Name() string { return model }
+
+    type Job struct{ Level int }
+    type Queue []*Job
+
+    func (q Queue) Len() int { return len(q) }
+    func (q Queue) Less(i, j int) bool { return q[i].Level < q[j].Level }
+    func (q Queue) Swap(i, j int) { q[i], q[j] = q[j], q[i] }
+    func (q *Queue) Push(job any) { *q = append(*q, job.(*Job)) }
+    func (q *Queue) Pop() any {
+      last := (*q)[len(*q)-1]
+      *q = (*q)[:len(*q)-1]
+      return last
+    }
+
+    var devices = lib.Map([]int{1}, func(int) Device { return laptop{} })
+    var job = &Job{}
+    var queue = &Queue{job}
+    var model, title string
+    var level int
+
+    func main() { println(title, level) }
+    `
+
+  a = `
+    package main
+
+    func init() {
+      title = devices[0].Name()
+      level = job.Level
+    }
+    `
+
+  b = `
+    package main
+
+    import "container/heap"
+
+    func init() {
+      model = "X1"
+      heap.Pop(queue).(*Job).Level = 80
+    }
+    `
+
+  lib = `
+    package lib
+
+    func Map[A, B any](items []A, f func(A) B) (results []B) {
+      for _, item := range items {
+        results = append(results, f(item))
+      }
+      return results
+    }
+    `
+
+  files = [with_lib, ("main.go", main), ("a.go", a), ("b.go", b), ("lib/lib.go", lib), stub_heap]
+  expected = `
+    early example.com/app.job a.go:init b.go:init
+    early example.com/app.model a.go:init b.go:init
+    order example.com/app.job a.go:init b.go:init
+    order example.com/app.model a.go:init b.go:init
+    `
+
+  expect explain(files, "--suggest app") == printed(1, expected)
+}
