@@ -17,8 +17,8 @@ Case = namedtuple("Case", "declarations read statement library", defaults=[""])
 
 IMPORTS = """package main
 import ("bytes"; "crypto/rand"; "crypto/sha256"; "encoding/gob"; "encoding/json"; "fmt"; "io"; "maps"; "os")
-import ("slices"; "sync"; "example.com/lib")
-var _, _, _, _ = rand.Read, sha256.New, io.Copy, os.Open
+import ("container/heap"; "slices"; "sync"; "example.com/lib")
+var _, _, _, _, _ = heap.Pop, rand.Read, sha256.New, io.Copy, os.Open
 var _, _, _, _, _ = bytes.Clone, gob.Register, json.Marshal, fmt.Sprint, lib.Unmarshal
 var _, _, _ = maps.Clone[map[int]int], slices.Clone[[]int], sync.OnceFunc
 """
@@ -35,6 +35,30 @@ type Shape interface{ Area() int }
 type Box struct{ N int; Inner *Box; Shape Shape }
 func (*Box) Area() int { return 0 }
 func NewShape() Shape { return &Box{Inner: &Box{}, Shape: &Box{}} }
+type Link[T any] struct{ Value T; Next *Link[T] }
+type Getter[T any] interface{ Get() T }
+type Lazy[T any] struct{ get func() T }
+func (lazy Lazy[T]) Get() T { return lazy.get() }
+func Flatten[T any](f func() []T) []T { return append([]T{}, f()...) }
+func Table[T any](f func() Link[T]) map[int]T { return map[int]T{0: f().Value} }
+func As[T any](f func() any) T { return f().(T) }
+func Pipe[T any](from func() T, to func(T)) { to(from()) }
+func From[T any](getter Getter[T]) T { return getter.Get() }
+type runner struct{}
+func (runner) Run(f func() any) any { return f() }
+var Runner interface{ Run(func() any) any } = runner{}
+"""
+
+TYPES = """type Job struct{ N int }
+type Setter interface{ Set() }
+func (job *Job) Set() { job.N = 1 }
+type Queue []*Job
+func (q Queue) Get() *Job { return q[0] }
+func (q Queue) Len() int { return len(q) }
+func (Queue) Less(i, j int) bool { return false }
+func (Queue) Swap(i, j int) {}
+func (Queue) Push(any) {}
+func (q Queue) Pop() any { return q[0] }
 """
 
 # Each way to decode TEXT, and return it as an `any`.
@@ -105,6 +129,58 @@ def behind_interfaces():
     yield Case("var v# [16]byte", "func() []byte { h := sha256.New(); h.Write(v#[:]); return h.Sum(nil) }()", "v#[0] = 1")
 
 
+# Each way for a library to hand back the T that f returns: its result's type, how it makes that,
+# and how the module gets the T out of the result R.
+PACKAGINGS = [
+    ("T", "f()", "R"),
+    ("any", "f()", "R.(T)"),
+    ("[]T", "[]T{f()}", "R[0]"),
+    ("[1]T", "[1]T{f()}", "R[0]"),
+    ("[][]T", "[][]T{{f()}}", "R[0][0]"),
+    ("map[int][]any", "map[int][]any{0: {f()}}", "R[0][0].(T)"),
+    ("*T", "&[]T{f()}[0]", "(*R)"),
+    ("Link[T]", "Link[T]{Value: f()}", "R.Value"),
+    ("*Link[T]", "&Link[T]{Next: &Link[T]{Next: &Link[T]{Value: f()}}}", "R.Next.Next.Value"),
+    ("chan T", "func() chan T { c := make(chan T, 1); c <- f(); return c }()", "(<-R)"),
+    ("func() T", "f", "R()"),
+    ("func(func(T) bool)", "func(yield func(T) bool) { yield(f()) }", "slices.Collect(R)[0]"),
+    ("Lazy[T]", "Lazy[T]{f}", "R.Get()"),
+    ("*Lazy[T]", "&Lazy[T]{f}", "R.Get()"),
+    ("Getter[T]", "Lazy[T]{f}", "R.Get()"),
+]
+
+# Each kind of value that leads to v#: its type, the value, v#'s own value, and how to change v#
+# through it, as X.
+RETURNED = [
+    ("*Job", "&v#", "Job{}", "X.N = 1"),
+    ("Setter", "&v#", "Job{}", "X.Set()"),
+    ("func()", "v#.Set", "Job{}", "X()"),
+    ("struct{ P *Job }", "struct{ P *Job }{&v#}", "Job{}", "X.P.N = 1"),
+    ("map[int]int", "v#", "map[int]int{}", "X[0] = 1"),
+]
+
+
+def returned():
+    """What the module's callbacks and methods return to a library."""
+    for (result, body, unpack), (type_, value, start, change) in product(PACKAGINGS, RETURNED):
+        library = f"func Call#[T any](f func() T) {result} {{ return {body} }}"
+        back = unpack.replace("T", type_).replace("R", f"lib.Call#(func() {type_} {{ return {value} }})")
+        for statement in [change.replace("X", back), f"_ = {back}"]:
+            yield Case(f"var v# = {start}", "v#", statement, library)
+    for statement in [
+        "lib.Flatten(func() []*Job { return []*Job{&v#} })[0].N = 1",
+        "lib.Table(func() lib.Link[*Job] { return lib.Link[*Job]{Value: &v#} })[0].N = 1",
+        "lib.As[*Job](func() any { return &v# }).N = 1",
+        "lib.Pipe(func() *Job { return &v# }, func(job *Job) { job.N = 1 })",
+        "lib.From[*Job](Queue{&v#}).N = 1",
+        "lib.Runner.Run(func() any { return &v# }).(*Job).N = 1",
+        "heap.Pop(&Queue{&v#}).(*Job).N = 1",
+        "heap.Remove(&Queue{&v#}, 0).(Setter).Set()",
+        "lib.Runner.Run(func() any { return &v# })\nlib.Runner.Run(func() any { return new(Job) }).(*Job).N = 1",
+    ]:
+        yield Case("var v# Job", "v#", statement)
+
+
 def write_module(cases):
     def each(line):
         return "".join(line.format(case).replace("#", str(at)) + "\n" for at, case in enumerate(cases))
@@ -112,7 +188,7 @@ def write_module(cases):
     Path("app/lib").mkdir(parents=True)
     for name, text in {
         "go.mod": "module example.com/app\ngo 1.23\nrequire example.com/lib v0.0.0\nreplace example.com/lib => ./lib\n",
-        "main.go": IMPORTS + each("var seen# string; {0.declarations}")
+        "main.go": IMPORTS + TYPES + each("var seen# string; {0.declarations}")
             + "func main() {\n" + each("fmt.Println(seen# != fmt.Sprint({0.read}))") + "}\n",
         "a.go": IMPORTS + each("func init() {{ seen# = fmt.Sprint({0.read}) }}"),
         "b.go": IMPORTS + each("func init() {{ {0.statement} }}"),
@@ -124,7 +200,7 @@ def write_module(cases):
 
 os.environ["GOROOT"] = subprocess.check_output(["go", "env", "GOROOT"], text=True).strip()
 os.environ["GOCACHE"] = os.path.abspath("cache")
-cases = [*decoded(), *asserted(), *handed_back(), *behind_interfaces()]
+cases = [*decoded(), *asserted(), *handed_back(), *behind_interfaces(), *returned()]
 write_module(cases)
 changes = subprocess.check_output(["go", "run", "."], cwd="app", text=True).split()
 assert len(changes) == len(cases) and set(changes) == {"true", "false"}
