@@ -39,8 +39,8 @@
 14. `--suggest` never prints an entry for a finding that's already accepted, by a short name or a
     long one.
 15. An entry that accepts a finding is never listed as accepting nothing, whichever name it uses.
-16. An early read in the module's own code is reported, even if the value came from a decoder.
-    Settings that separate steps decode stay apart.
+16. An early read in the module's own code is reported, even if the value came from a decoder, or
+    came back from the module's callback in a library's result. Settings that separate steps decode stay apart.
 17. A library's call treats its arguments alike, whether it's direct or through an interface. What's
     behind that interface is the library's own state.
 18. Files that only decode the same bytes into separate variables aren't order-sensitive.
@@ -71,6 +71,8 @@
 - A library's function in a struct's field is judged by the field's name. One that a library returns
   has no name, whatever variable the module puts it in. An unknown function is judged as one of a
   dependency's whose name says nothing.
+- What a callback or a method returns to a library may be anywhere in that call's results where its
+  type fits. The results' own methods may hand it out too, and so may that call to its callbacks.
 - The parts of a C value aren't told apart. A C function counts as adding to what it's pointed at.
 - Appending to a slice that was shortened, as by `s[:0]`, writes the longer one's elements.
 - A read that the later step doesn't make too is never excused as shared code, even in a callback.

@@ -10,6 +10,8 @@ import (
 // The hidden part in which a library's object keeps what it's given.
 type keptPart struct{}
 
+func (b *builder) kept(object Register) Register { return b.part(object, b.partID(keptPart{}, "")) }
+
 func (b *builder) libraryCall(target callee, arguments, results []operand, pos token.Pos) {
 	switch target.function.Origin().FullName() {
 	case onceDo:
@@ -26,16 +28,19 @@ func (b *builder) libraryCall(target callee, arguments, results []operand, pos t
 	for _, argument := range arguments {
 		b.keep(pool, argument)
 	}
-	if isPointer(target.receiver.typ) {
-		kept := b.part(target.receiver.register, b.partID(keptPart{}, ""))
+	receiver, object := b.spill(target.receiver), target.receiver.register
+	if isPointer(receiver.typ) {
 		if habit.receiver == changes {
-			b.copyObject(kept, pool)
+			b.copyObject(b.kept(object), pool)
 		}
-		b.copyObject(pool, kept)
 		b.keep(pool, target.receiver)
+	} else if _, isStruct := receiver.typ.Underlying().(*types.Struct); isStruct {
+		object = receiver.register
 	}
+	b.copyObject(pool, b.kept(object))
 
-	b.treat(b.spill(target.receiver), habit.receiver, pos)
+	b.treat(receiver, habit.receiver, pos)
+	returned := returns{pool: b.allocate()}
 	for i, argument := range arguments {
 		how := habit.rest
 		if i == 0 {
@@ -48,19 +53,20 @@ func (b *builder) libraryCall(target callee, arguments, results []operand, pos t
 			argument = b.read(b.elements(argument), pos) // The first argument is in this list.
 		}
 		if how != leaves {
-			b.useArgument(argument, how, pool, b.supplyOf(target.function, declared.Params().At(i).Type()), pos)
+			b.useArgument(argument, how, pool, &returned, b.supplyOf(target.function, declared.Params().At(i).Type()), pos)
 		}
 	}
 	for i, result := range results {
 		t := declared.Results().At(i).Type()
-		supply := b.supplyOf(target.function, t)
+		value, supply := operand{b.register(), result.typ}, b.supplyOf(target.function, t)
 		if yieldOf(result.typ) != nil {
-			b.assign(result.register, b.iteratorOver(pool, result.typ, supply))
+			b.assign(value.register, b.iteratorOver(pool, result.typ, supply))
 			supply = repacks
 		} else if isWrapper(t) {
 			supply = creates
 		}
-		b.giveOut(pool, result, supply, pos)
+		b.giveOut(pool, value, supply, pos)
+		b.assign(result.register, b.withReturns(value, returned).register)
 	}
 }
 
@@ -87,16 +93,16 @@ func yieldOf(t types.Type) *types.Signature {
 }
 
 func (b *builder) iteratorOver(pool Register, t types.Type, supply treatment) Register {
-	yield, kept := yieldOf(t), b.partID(keptPart{}, "")
+	yield := yieldOf(t)
 	box := b.closure(b.helper(t.Underlying().(*types.Signature), func(b *builder, box Register, arguments []operand) []operand {
 		var items []operand
 		for i := range yield.Params().Len() {
 			items = append(items, operand{b.register(), yield.Params().At(i).Type()})
-			b.giveOut(b.part(box, kept), items[i], supply, token.NoPos)
+			b.giveOut(b.kept(box), items[i], supply, token.NoPos)
 		}
 		return b.invoke(callee{receiver: arguments[0]}, items, yield.Results(), token.NoPos)
 	}))
-	b.copyObject(b.part(box, kept), pool)
+	b.copyObject(b.kept(box), pool)
 	return box
 }
 
@@ -124,9 +130,11 @@ func (b *builder) onceWrapper(function operand) Register {
 }
 
 func (b *builder) copyObject(to, from Register) {
-	value := b.register()
-	b.emit(Load{value, from})
-	b.store(to, value)
+	if from != empty {
+		value := b.register()
+		b.emit(Load{value, from})
+		b.store(to, value)
+	}
 }
 
 func isPointer(t types.Type) bool {
@@ -183,7 +191,7 @@ func (b *builder) deposit(pool Register, value operand) {
 
 func (b *builder) draw(pool Register, t types.Type) operand { return b.load(b.contents(pool, t)) }
 
-func (b *builder) useArgument(argument operand, how treatment, pool Register, supply treatment, pos token.Pos) {
+func (b *builder) useArgument(argument operand, how treatment, pool Register, returned *returns, supply treatment, pos token.Pos) {
 	callBack := func(target callee, signature *types.Signature) {
 		var arguments []operand
 		for i := range signature.Params().Len() {
@@ -191,10 +199,13 @@ func (b *builder) useArgument(argument operand, how treatment, pool Register, su
 			if supply == creates && given.register != empty {
 				b.giveOut(pool, given, supply, pos)
 			}
+			b.assign(given.register, b.draw(returned.pool, given.typ).register)
 			arguments = append(arguments, given)
 		}
 		target.isCalledBack = true
-		b.invoke(target, arguments, signature.Results(), pos)
+		for _, result := range b.invoke(target, arguments, signature.Results(), pos) {
+			b.noteReturn(returned, result)
+		}
 	}
 	if yieldOf(argument.typ) != nil {
 		for _, item := range b.yielded(argument, pos) {
