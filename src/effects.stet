@@ -1,5 +1,6 @@
 // What each step of the timeline may read and write.
 import graph { Graph }
+import ./bundles { CrowdSize, usual_crowd }
 import ./callbacks { Sources }
 import ./code { BodyId, Code, FunctionId, Mode, PartId, Site, VariableId }
 import ./memory { CellId, Memory, Name }
@@ -144,19 +145,37 @@ pub fn Effects.also_triggers(self, act: Act) -> Bool {
 }
 
 // Returns the effects of each step.
-pub fn trace(code: Code, steps: [Step]) -> List<Effects> {
+pub fn trace(code: Code, steps: [Step], crowd: CrowdSize = usual_crowd) -> List<Effects> {
   sources = callbacks.sources(code)
   var memory =
     solver.run(code, sources, Memory.new(code), code.library_startup, Site { file: 0, line: 0 }).0
   var all = List<Effects>()
   for step in steps {
     (after, frames) =
-      solver.run(code, sources, take memory, step.routine.function, step.routine.site)
+      solver.run(code, sources, take memory, step.routine.function, step.routine.site, crowd)
     all.push(collect(code, sources, after, frames, step.routine.variables))
     memory = after
   }
 
   all
+}
+
+// All the frames that touch a bundle in one way count as calling one nameless proxy that does it
+// for them. Otherwise each of its members would need a list of them all.
+data Touch { bundle: CellId, mode: Mode, site: Site, guards: List<CellId> }
+
+fn Touch.proxy(self, code: Code) -> Call {
+  Call {
+    function: code.library_startup,  // which has no name
+    body: none,
+    caller: none,
+    interface_call: none,
+    is_hidden: false,
+    guards: @guards,
+    runs_once: false,
+    is_given_callback: false,
+    providers: none,
+  }
 }
 
 // Leaves out the objects that no other step can reach.
@@ -170,9 +189,11 @@ fn collect(
   var accesses = Map<Act, Access>(), all_guards = Set<CellId>()
   var frames_by_act = Map<Act, List<FrameId>>(), calls = List<Call>(), final_writes = Set<Act>()
   var once_writes = Set<Site>(), onces_with_input = Set<CellId>()
+  var edges = frames.map(frame => frame.callees.map(callee => Int(callee)))
+  var proxies = Map<Touch, FrameId>()
   providers = providers_of(code, sources, memory, frames)
   for id, frame in frames {
-    onces = frame.guard.map(guard => memory.cells[guard].targets.keys().sorted()) else []
+    onces = frame.guard.map(guard => memory.pointees(guard).sorted()) else []
     all_guards.extend(onces.filter(once => memory.is_shared(once)))
 
     // A Once that's the step's own doesn't keep the act from happening again in another.
@@ -196,34 +217,51 @@ fn collect(
 
     for instruction in code.functions[frame.function].instructions {
       if instruction is :call(call) and call.has_input and call.guard is some(once) {
-        onces_with_input.add_all(memory.cells[frame.registers[once]].targets)
+        onces_with_input.extend(memory.pointees(frame.registers[once]))
       }
 
       :touch(address, mode, site) = instruction else continue
       for target in memory.cells[frame.registers[address]].targets {
-        if not memory.is_shared(target) { continue }
-        cell = memory.cells[target]
-        act = Act {
-          place: Place { object: cell.object, path: cell.path },
-          mode,
-          site: site else frame.site,
-          guards: copy guards,
+        var doer = id
+        if memory.cells[target].is_bundle {
+          touch = Touch { bundle: target, mode, site: site else frame.site, guards: copy guards }
+          count = proxies.size
+          doer = proxies.get_or_insert(touch, frames.size + count)
+          edges[id].push(doer)
+          if proxies.size == count { continue }
+        } else if not memory.is_shared(target) {
+          continue
         }
 
-        if id == own_frame and mode == :write and initialized.has(target) { final_writes.add(act) }
-        if mode != :read and not guards.is_empty() { once_writes.add(act.site) }
-        frames_by_act.get_or_insert(act.unguarded(), []).push(id)
-        if accesses.has(act) { continue }
-        accesses[act] = Access {
-          name: memory.name(code, target),
-          variable: memory.owner(target).variable,
-          frame: id,
+        for member in memory.members(target).filter(member => memory.is_shared(member)) {
+          cell = memory.cells[member]
+          act = Act {
+            place: Place { object: cell.object, path: cell.path },
+            mode,
+            site: site else frame.site,
+            guards: copy guards,
+          }
+
+          if id == own_frame and mode == :write and initialized.has(member) {
+            final_writes.add(act)
+          }
+
+          if mode != :read and not guards.is_empty() { once_writes.add(act.site) }
+          frames_by_act.get_or_insert(act.unguarded(), []).push(doer)
+          if accesses.has(act) { continue }
+          accesses[act] = Access {
+            name: memory.name(code, member),
+            variable: memory.owner(member).variable,
+            frame: id,
+          }
         }
       }
     }
   }
 
-  callees = Graph.of_lists(frames.map(frame => frame.callees.map(callee => Int(callee))))
+  calls.append(proxies.keys().map(touch => touch.proxy(code)))
+  edges.grow_to(calls.size, [])
+  callees = Graph.of_lists(edges)
   hops = hops_around(calls, callees, Set())
   bodies = Set.of(calls.filter_map(call => call.body))
   Effects {

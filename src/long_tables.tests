@@ -1,5 +1,11 @@
 // Tables that one init function builds, with a call on each line.
+import random
+import ./bundles { CrowdSize }
 import ./callbacks
+import ./code { Mode }
+import ./effects
+import ./events { Event }
+import ./excuses { Judge }
 import ./golang { Golang, Source, SourceFile }
 import ./memory { Memory }
 import ./program { Program }
@@ -45,4 +51,85 @@ fn pointer_count(shape: Shape, size: Size) -> Int {
 test "a table that's twice as long takes about twice the memory" {
   shape = each(Shape.all)
   expect pointer_count(shape, 600) < pointer_count(shape, 300) * 5 / 2
+}
+
+// Each A and B stands for one of the `pointers`.
+const statements: List<Str> = [
+  `all[0] = A`,
+  `list = append(list, A)`,
+  `last = A`,
+  `A.next = B`,
+  `A.kids = append(A.kids, B)`,
+  `*A = *B`,
+  `A.N = B.N`,
+  `A.N++`,
+  `_ = A.N`,
+  `for q := A; q != nil; q = q.next { q.N = 0 }`,
+  `named[0] = A`,
+  `named[0] = struct{ *E }{A}`,
+  `named[0].Name()`,
+  `A.run = func() { B.N = 1 }`,
+  `A.run()`,
+]
+
+const pointers: List<Str> = [
+  "e", "e", "e", "new(E)", "all[0]", "list[0]", "last", "e.next", "e.kids[0]", "same(e)",
+]
+
+// Draws three functions, and three steps that call them with new entries and old ones.
+fn draw(seed: u64) -> Text {
+  var rng = random.new(seed), lines: List<Text> = [prelude]
+  for at in 0..3 {
+    lines.push("func f{at}(e *E) \{")
+    for _ in 0..3 {
+      lines.push(
+        statements[rng.below(statements.size)]
+          .replace("A", pointers[rng.below(pointers.size)])
+          .replace("B", pointers[rng.below(pointers.size)])
+      )
+    }
+
+    lines.push("}")
+  }
+
+  for _ in 0..3 {
+    lines.push("func init() \{ e := new(E); all[0] = e")
+    for _ in 0..4 { lines.push("f{rng.below(3)}({pointers[rng.below(7)]})") }
+    lines.push("}")
+  }
+
+  lines.join("\n")
+}
+
+// An act's step, line and mode.
+type Doing = (Size, Int, Mode)
+
+// Returns each act with each later step's write to its memory, and whether shared code excuses it.
+fn clashes(program: Program, crowd: CrowdSize) -> Set<(Doing, Doing, Bool)> {
+  traced = effects.trace(program.code, timeline.steps(program.packages), crowd)
+  writes = events.writes_by_object(traced)
+  var found = Set<(Doing, Doing, Bool)>(), judge = Judge(traced)
+  for step, of_step in traced {
+    judge.start_step()
+    for act, _ in of_step.accesses {
+      for write in writes.get(act.place.object) else continue {
+        if write.step <= step or not act.place.overlaps(write.act.place) { continue }
+        found.add(
+          (
+            (step, act.site.line, act.mode),
+            (write.step, write.act.site.line, write.act.mode),
+            judge.unexcused(Event { step, act }, write) is none,
+          )
+        )
+      }
+    }
+  }
+
+  found
+}
+
+test "bundles change no finding, even if a few targets make a crowd" (seed: u64) {
+  program = analyze(draw(seed))
+  without_bundles = clashes(program, 1_000_000)
+  for crowd in 1..=3 { expect clashes(program, crowd) == without_bundles }
 }

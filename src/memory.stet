@@ -23,6 +23,9 @@ pub type Cell {
   pub readonly methods: TableId? = none,
   pub readonly parts: Map<PartId, CellId> = Map(),
   pub readonly targets: Set<CellId> = Set(),
+
+  // To point at a bundle is to point at each of its targets. Those are fixed, and aren't bundles.
+  pub readonly is_bundle: Bool = false,
 }
 
 // The first cells are the package variables, so a VariableId is also a CellId.
@@ -52,6 +55,25 @@ pub fn Memory.allocate(edit self, methods: TableId?) -> CellId {
   object
 }
 
+pub fn Memory.bundle(edit self, members: [CellId], methods: TableId?) -> CellId {
+  bundle = @allocate(methods)
+  @cells[bundle].is_bundle = true
+  @cells[bundle].targets = Set.of(members)
+  bundle
+}
+
+// Returns the cells that a target stands for.
+pub fn Memory.members(self, target: CellId) -> List<CellId> {
+  if @cells[target].is_bundle { @cells[target].targets.keys() } else { [target] }
+}
+
+// Returns all that a cell may point at, with any bundles taken apart.
+pub fn Memory.pointees(self, cell: CellId) -> List<CellId> {
+  targets = @cells[cell].targets.keys()
+  if not targets.any(target => @cells[target].is_bundle) { return targets }
+  Set.of(targets.flat_map(target => @members(target))).keys()
+}
+
 // Reuses the cells that no package variable leads to, which are most of those that a step makes.
 pub fn Memory.start_step(edit self) {
   for cell in replace(edit @recent, []) {
@@ -68,6 +90,7 @@ pub fn Memory.part(edit self, whole: CellId, id: PartId) -> (CellId, Bool) {
   part = @allocate(none)
   @cells[part].object = @cells[whole].object
   @cells[part].path = @cells[whole].path + [id]
+  @cells[part].is_bundle = @cells[whole].is_bundle
   @cells[whole].parts[id] = part
   (part, true)
 }
@@ -84,14 +107,14 @@ pub fn Memory.point(edit self, cell: CellId, target: CellId) -> Bool {
 pub fn Memory.functions_in(self, cell: CellId) -> List<CellId> {
   graph
     .reachable(@boxes_at(cell), box => {
-      variables = @cells[box].parts.values().flat_map(part => @cells[part].targets.keys())
+      variables = @cells[box].parts.values().flat_map(part => @pointees(part))
       variables.flat_map(variable => @boxes_at(variable))
     })
     .keys()
 }
 
 fn Memory.boxes_at(self, cell: CellId) -> List<CellId> {
-  @cells[cell].targets.keys().filter(target => @cells[target].methods is not none)
+  @pointees(cell).filter(target => @cells[target].methods is not none)
 }
 
 // Gives an owner to each object that has become reachable from a package variable.
@@ -104,7 +127,11 @@ pub fn Memory.share(edit self, code: Code) {
       if @owners.has(object) { continue }
       variable = @owner(holder).variable
       @owners[object] = Owner { variable, parts: @route(code, holder) }
-      @add_tree(object, edit holders)
+      if @cells[object].is_bundle {
+        holders.push_front(object)  // Its members are as near as the holder's other targets.
+      } else {
+        @add_tree(object, edit holders)
+      }
     }
   }
 }

@@ -2,6 +2,7 @@
 //
 // This is Andersen's points-to analysis. It starts from what the earlier steps left in memory, so
 // an interface call only leads to the types that can be in that interface by then.
+import ./bundles { Bundles, CrowdSize, usual_crowd }
 import ./callbacks { CallbackId, Callbacks, Sources, Value }
 import ./code { Call, Code, FunctionId, PartId, Register, Site }
 import ./memory { CellId, Memory }
@@ -41,12 +42,15 @@ type Solver {
   code: read Code,
   memory: Memory,
   callbacks: Callbacks,
+  bundles: Bundles,
   panicked: CellId,  // holds whatever the step passes to panic
   frames: List<Frame> = [],
   frame_ids: Map<(FunctionId, Site, List<CallbackId?>, Bool), FrameId> = Map(),
   makers: Map<CellId, (FrameId, Value)> = Map(),  // of the step's function values and interfaces
   flows: Map<CellId, Set<CellId>> = Map(),        // where each cell is copied to, with its parts
   uses: Map<CellId, List<Use>> = Map(),
+  loaded: Map<CellId, CellId> = Map(),  // for a bundle, the cell that all its members flow to
+  stored: Map<CellId, CellId> = Map(),  // and the one that flows to them all
   tasks: Deque<Task> = Deque(),
 }
 
@@ -57,12 +61,20 @@ pub fn run(
   take memory: Memory,
   function: FunctionId,
   site: Site,
+  crowd: CrowdSize = usual_crowd,
 ) -> (Memory, List<Frame>) {
   memory.start_step()
   panicked = memory.allocate(none)
-  var solver = Solver { code, memory, callbacks: Callbacks(sources), panicked }
+  var solver = Solver {
+    code,
+    memory,
+    callbacks: Callbacks(sources),
+    bundles: Bundles(crowd),
+    panicked,
+  }
+
   _ = solver.enter(function, site, [], none, false, false)
-  while solver.tasks.pop_front() is some(task) { solver.perform(task) }
+  solver.finish()
   solver.memory.share(code)
   (take solver.memory, take solver.frames)
 }
@@ -116,20 +128,43 @@ fn Solver.watch(edit self, register: CellId, use: Use) {
   @uses.get_or_insert(register, []).push(use)
 }
 
+fn Solver.finish(edit self) {
+  loop {
+    while @tasks.pop_front() is some(task) { @perform(task) }
+    released = @bundles.release(edit @memory)
+    if released.is_empty() { return }
+    for (cell, target) in released { @add_target(cell, target) }
+  }
+}
+
 fn Solver.perform(edit self, task: Task) {
   match task {
     :point(cell, target) => @point(cell, target)
     :flow(from, to) => @flow(from, to)
     :flow_to_part(from, whole, id) => @flow(from, @part(whole, id))
     :apply(:part(to, id), target) => @point(to, @part(target, id))
-    :apply(:load(to), target) => @flow(target, to)
-    :apply(:store(from), target) => @flow(from, target)
-    :apply(:dispatch(frame, instruction), target) => @dispatch(frame, instruction, target)
+    :apply(:load(to), target) => @flow(@source(target), to)
+    :apply(:store(from), target) => @flow(from, @sink(target))
+    :apply(:dispatch(frame, instruction), target) => if @memory.cells[target].is_bundle {
+      @dispatch_bundle(frame, instruction, target)
+    } else {
+      @dispatch(frame, instruction, target)
+    }
     :call(frame, instruction, function) => @call(frame, instruction, function, none)
   }
 }
 
 fn Solver.point(edit self, cell: CellId, target: CellId) {
+  if @memory.cells[target].is_bundle {
+    for needed in @bundles.offer(@memory, cell, target) {
+      if needed == target { @add_target(cell, target) } else { @point(cell, needed) }
+    }
+  } else if not @bundles.holds_back(@memory, cell, target) {
+    @add_target(cell, target)
+  }
+}
+
+fn Solver.add_target(edit self, cell: CellId, target: CellId) {
   if not @memory.point(cell, target) { return }
   if @flows.get(cell) is some(copies) {
     for to in copies { @tasks.push_back(:point(to, target)) }
@@ -150,11 +185,35 @@ fn Solver.flow(edit self, from: CellId, to: CellId) {
 
 fn Solver.part(edit self, whole: CellId, id: PartId) -> CellId {
   (part, is_new) = @memory.part(whole, id)
+  if is_new and @memory.cells[whole].is_bundle {
+    for member in @memory.members(whole) { _ = @memory.point(part, @part(member, id)) }
+  }
+
   if is_new and @flows.get(whole) is some(copies) {
     for to in copies { @tasks.push_back(:flow_to_part(part, to, id)) }
   }
 
   part
+}
+
+// Returns the cell that a load from a target copies.
+fn Solver.source(edit self, target: CellId) -> CellId {
+  if not @memory.cells[target].is_bundle { return target }
+  if @loaded.get(target) is some(known) { return known }
+  source = @memory.allocate(none)
+  @loaded[target] = source
+  for member in @memory.members(target) { @flow(member, source) }
+  source
+}
+
+// Returns the cell that a store to a target fills.
+fn Solver.sink(edit self, target: CellId) -> CellId {
+  if not @memory.cells[target].is_bundle { return target }
+  if @stored.get(target) is some(known) { return known }
+  sink = @memory.allocate(none)
+  @stored[target] = sink
+  for member in @memory.members(target) { @flow(sink, member) }
+  sink
 }
 
 fn call_at(code: Code, function: FunctionId, instruction: Size) -> read Call {
@@ -174,6 +233,17 @@ fn Solver.dispatch(edit self, frame: FrameId, instruction: Size, receiver: CellI
   if callee.parameters.size == call.arguments.size and callee.results.size == call.results.size {
     @call(frame, instruction, function, receiver)
   }
+}
+
+// Callbacks are told apart one by one. Other receivers with the same methods share a frame anyway.
+fn Solver.dispatch_bundle(edit self, frame: FrameId, instruction: Size, bundle: CellId) {
+  receivers = if @passed(frame, instruction)[0] is none {
+    @bundles.receivers(edit @memory, bundle)
+  } else {
+    @memory.members(bundle)
+  }
+
+  for receiver in receivers { @dispatch(frame, instruction, receiver) }
 }
 
 // A method gets only the `receiver` that it was chosen for, and not all that the caller may have.
