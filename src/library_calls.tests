@@ -110,6 +110,7 @@ table Way     | setup: Str                    | function: Str {
   returned    | ""                            | `lib.Source().NAME`
   in_field    | ""                            | `lib.Open().API.NAME`
   promoted    | ""                            | `lib.Open().NAME`
+  in_generic  | ""                            | `lib.Wrap(0).API.NAME`
   in_list     | ""                            | `lib.All()[0].NAME`
   chained     | ""                            | `lib.Std.Next().NAME`
   asserted    | ""                            | `lib.Any.(lib.API).NAME`
@@ -142,6 +143,7 @@ test "a library's call does the same through an interface or a variable as direc
     var Std API; var Any any; var NAME func SIGNATURE; var Hooks struct{ NAME func SIGNATURE }
     func Source() API; func Open() *Client; func All() []API; func With(func(API))
     func Must[T any](x T) T { return x }
+    type Wrapped[T any] struct{ Value T; API API }; func Wrap[T any](T) *Wrapped[T] { return nil }
     `)
 
   body = job.fill_in("{way.setup}; {job.statement.replace("F", way.function)}")

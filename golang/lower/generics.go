@@ -38,7 +38,7 @@ func typesIn(list *types.TypeList) (all []types.Type) {
 	return all
 }
 
-// namedIn returns the T of a receiver's type, which is T or *T, or nil for an unnamed interface.
+// namedIn returns the T of a receiver's type, which is T or *T, or else nil.
 func namedIn(t types.Type) *types.Named {
 	if pointer, ok := types.Unalias(t).(*types.Pointer); ok {
 		t = pointer.Elem()
@@ -105,6 +105,11 @@ func (bound bindings) applyToTuple(tuple *types.Tuple) *types.Tuple {
 		applied = append(applied, types.NewParam(0, nil, "", bound.apply(tuple.At(i).Type())))
 	}
 	return types.NewTuple(applied...)
+}
+
+func hasTypeArguments(t types.Type) bool {
+	named := namedIn(t)
+	return named != nil && named.TypeArgs().Len() > 0
 }
 
 func isGeneric(t types.Type) bool {

@@ -277,6 +277,9 @@ func (b *builder) treatField(whole operand, index int, field *types.Var, how tre
 	if !field.Exported() && !isOwn && !isPromoted {
 		return
 	}
+	if how == repacks && !isOwn && hasTypeArguments(whole.typ) && !isGeneric(field.Origin().Type()) {
+		how = creates // Only the generic fields hold what the library was given.
+	}
 	place := b.fields(whole, []int{index}, pos)
 	switch {
 	case how == creates && !isOwn && isFunction(place.typ):
