@@ -184,3 +184,16 @@ test "what's behind a library's interface is its own state" {
   body = each(`log.Note("")`, `log.With("").Note(new(int))`, `lib.Use(log)`)
   expect acts(library, `var log = lib.New()`, body) == ["read log"]
 }
+
+test "each field that's decoded has its own maps and lists, and so do the first levels" {
+  library = `func Unmarshal([]byte, any); func Open() *struct{ A, B any; C, D map[string]any }`
+  declarations = each(
+    `var v struct{ A, B any; C, D map[string]any }; func init() { lib.Unmarshal(nil, &v) }`,
+    `var v = *lib.Open()`,
+  )
+
+  (place, name) = each(("v.A", "v.A"), ("v.B", "v.B"), (`v.C[""]`, "v.C[…]"), (`v.D[""]`, "v.D[…]"))
+  depth = each(1..=4)
+  found = acts(library, declarations, place + `.(map[string]any)[""]`.repeat(depth) + " = 1")
+  expect found.filter(act => act.starts_with("write")) == ["write {name}{"[…]".repeat(depth)}"]
+}

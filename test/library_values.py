@@ -85,6 +85,8 @@ def decoded():
             for statement in [f"v#{path} = 1", f"spare#{path} = 1", f"_ = v#{path}", "json.Marshal(v#)"]:
                 yield Case(declarations, f"v#{path}", statement)
             yield Case(declarations, "v#", f"v#{path} = 1")
+    path = '.(map[string]any)["k"].([]any)[0]' * 10
+    yield Case("var v# = lib.Parse([]byte(`" + '{"k": [' * 10 + "0" + "]}" * 10 + "`))", f"v#{path}", f"v#{path} = 1")
     yield Case("type T# struct{ N int }; var v# = load#(&T#{}); func load#(from any) (to any) { gob.Register(from); "
                "var b bytes.Buffer; gob.NewEncoder(&b).Encode(&from); gob.NewDecoder(&b).Decode(&to); return }",
                "v#.(*T#).N", "v#.(*T#).N = 1")

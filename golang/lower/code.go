@@ -70,6 +70,7 @@ type builder struct {
 	results   []operand               // their addresses
 	enclosing *ast.FuncLit            // the function, if it is a literal
 	captured  []*types.Var
+	nesting   nesting // of the places that it's treating
 }
 
 // An operand is a value, or the address of one, along with the value's type.

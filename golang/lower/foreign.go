@@ -10,10 +10,45 @@ import (
 	"slices"
 )
 
-// An origin is an interface type, and whether it's a decoder that fills it.
+// An origin is an interface type, whether it's a decoder that fills it, and where it is.
 type origin struct {
 	typ       types.Type
 	isDecoded bool
+	nesting   nesting
+}
+
+// A nesting is the last field on the way to an `any`, and how many others lie in between. What a
+// call puts in an `any` is told apart by that.
+type nesting struct {
+	field *types.Var
+	depth int
+}
+
+// Data may be nested without end, so the values at this depth stand for all that's below them.
+const maxNesting = 3
+
+func (b *builder) nestedIn(outer nesting) *builder {
+	inner := *b
+	inner.nesting = outer
+	return &inner
+}
+
+// nestingFor leaves the nesting out where it wouldn't matter, so that treaters can be shared.
+func (b *builder) nestingFor(t types.Type, how treatment) nesting {
+	for range maxNesting {
+		if container, ok := t.Underlying().(interface{ Elem() types.Type }); ok {
+			t = container.Elem()
+		}
+	}
+	if isAny(t) && (how == creates || how.plain() == replaces) {
+		return b.nesting
+	}
+	return nesting{}
+}
+
+func isAny(t types.Type) bool {
+	methods, ok := t.Underlying().(*types.Interface)
+	return ok && methods.Empty()
 }
 
 // A foreignTable has the methods of one origin's boxes. They grow as more of the module is lowered.
@@ -25,7 +60,7 @@ type foreignTable struct {
 
 // foreignBox returns an empty box, which the treatment's method then fills.
 func (b *builder) foreignBox(t types.Type, how treatment) Register {
-	from := origin{b.canonical(t), how != creates}
+	from := origin{b.canonical(t), how != creates, b.nestingFor(t, how)}
 	return b.newBox(b.foreignTableOf(from).id)
 }
 
@@ -39,7 +74,7 @@ func (p *Program) foreignTableOf(from origin) *foreignTable {
 	table := &foreignTable{from, p.newTable(methods), map[treatment]*builder{}}
 	for _, how := range []treatment{creates, looks, changes, replaces} {
 		methods[how.method()] = p.helper(noArguments, func(b *builder, _ Register, _ []operand) []operand {
-			table.treatments[how] = b
+			table.treatments[how] = b.nestedIn(nesting{from.nesting.field, min(from.nesting.depth+1, maxNesting)})
 			return nil
 		})
 	}
@@ -82,7 +117,7 @@ func (p *Program) addContents(table *foreignTable, t types.Type) {
 		add(replaces, repacks) // Other decoders only make maps and lists.
 	}
 	// Maps and lists in an `any` are data. Anything else is the library's own state.
-	if isCollection(t) && table.typ.Underlying().(*types.Interface).Empty() {
+	if isCollection(t) && isAny(table.typ) {
 		for _, how := range []treatment{looks, changes, replaces} {
 			add(how, how)
 		}

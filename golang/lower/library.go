@@ -280,6 +280,7 @@ func (b *builder) treatField(whole operand, index int, field *types.Var, how tre
 	if how == repacks && !isOwn && hasTypeArguments(whole.typ) && !isGeneric(field.Origin().Type()) {
 		how = creates // Only the generic fields hold what the library was given.
 	}
+	b = b.nestedIn(nesting{field: field})
 	place := b.fields(whole, []int{index}, pos)
 	switch {
 	case how == creates && !isOwn && isFunction(place.typ):
@@ -316,22 +317,23 @@ var modes = map[treatment]Mode{looks: Read, changes: Update, replaces: Write}
 
 // A treater is a function that treats the value at an address, so that a type may contain itself.
 type treater struct {
-	typ types.Type
-	how treatment
+	typ     types.Type
+	how     treatment
+	nesting nesting
 }
 
 var noArguments = types.NewSignatureType(nil, nil, nil, nil, nil, false)
 
-func (p *Program) treaterID(t types.Type, how treatment) int {
-	key := treater{p.canonical(t), how}
-	if _, ok := p.treaterIDs[key]; !ok {
-		p.treaterIDs[key] = len(p.Functions)
-		p.helper(noArguments, func(b *builder, address Register, _ []operand) []operand {
-			b.treat(operand{address, t}, how, token.NoPos)
+func (b *builder) treaterID(t types.Type, how treatment) int {
+	key := treater{b.canonical(t), how, b.nestingFor(t, how)}
+	if _, ok := b.treaterIDs[key]; !ok {
+		b.treaterIDs[key] = len(b.Functions)
+		b.helper(noArguments, func(b *builder, address Register, _ []operand) []operand {
+			b.nestedIn(key.nesting).treat(operand{address, t}, how, token.NoPos)
 			return nil
 		})
 	}
-	return p.treaterIDs[key]
+	return b.treaterIDs[key]
 }
 
 // method names a box's method that applies the treatment. No method in Go has a space in its name.
