@@ -217,6 +217,8 @@ func (b *builder) useArgument(argument operand, how treatment, pool Register, re
 		for i := range methods.NumMethods() {
 			callBack(callee{function: methods.Method(i), receiver: argument}, methods.Method(i).Signature())
 		}
+	} else if isAny(argument.typ) {
+		b.treatBoxed(argument, how, pos)
 	} else {
 		b.treat(b.spill(argument), how, pos)
 		if how == changes {
@@ -248,7 +250,7 @@ func (b *builder) treat(place operand, how treatment, pos token.Pos) {
 			b.store(place.register, b.foreignBox(place.typ, how))
 		}
 		if how != repacks {
-			b.emit(Call{Method: how.method(), Arguments: []Register{b.load(place).register}, Site: b.optionalSite(pos)})
+			b.treatBoxed(b.load(place), how, pos)
 		}
 	case *types.Pointer, *types.Slice, *types.Map:
 		if how == creates || how == repacks || how.plain() == replaces {
@@ -269,6 +271,11 @@ func (b *builder) treat(place operand, how treatment, pos token.Pos) {
 			b.emit(Call{Function: b.treaterID(target.typ, how), Arguments: []Register{target.register}, Site: b.optionalSite(pos)})
 		}
 	}
+}
+
+// treatBoxed applies a treatment to whatever is in an interface.
+func (b *builder) treatBoxed(value operand, how treatment, pos token.Pos) {
+	b.emit(Call{Method: how.method(), Arguments: []Register{value.register}, Site: b.optionalSite(pos)})
 }
 
 func (b *builder) treatField(whole operand, index int, field *types.Var, how treatment, pos token.Pos) {
