@@ -1,12 +1,13 @@
 # Notes
 
 ## Open questions
-- What should a short name accept when two variables have it, as `disk/config.Limit` and
-  `net/config.Limit` do? The ticket doesn't say. Taking both would hide a finding that nobody has
-  checked, against rule 11. So if the report names both, `config.Limit` accepts nothing, and they
-  need their import paths. A namesake that the report doesn't name is no obstacle.
+- Is the write in `rand.Reader.Read(key[:])` "behind an interface call"? A method really is called
+  through an interface, but the call is to be judged as a direct one. It's printed as a plain write,
+  since the argument is in plain sight and it's the library itself that writes it.
 
 ## Rules that must always hold
+The limits that README.md gives are the only exceptions.
+
 1. The timeline shows each package's variables in the type checker's order, with none left out.
 2. A package starts once, after those that it imports, and its `init` functions run after its
    variables.
@@ -19,7 +20,7 @@
    and each variable of two steps that a rename would swap is listed under such a rename, unless
    it's accepted for them.
 7. Code that can't be loaded is refused, and never reported as fine. That includes each type error
-   that doesn't involve C, whatever its words.
+   that doesn't involve C, whatever its words, except that go.mod's version of Go isn't checked.
 8. A step that copies a value before a later step writes it is reported, whatever other getters and
    setters the two call, whatever helpers pass their callbacks along, and even if the getter fills
    in a default. Running the same code excuses a read only inside a call of one function that both
@@ -31,8 +32,8 @@
    its value, aren't early reads of each other.
 10. Two different variables never print alike in one report.
 11. An entry of the `--accept` list hides only what it names. Any other finding still gives exit
-    code 1, be it a new reader, a later write or two accepted steps that have swapped. Nothing else
-    makes an exception to rules 5, 6 and 8. A short name never stands for two variables at once.
+    code 1, be it a new reader, a later write or two accepted steps that have swapped. An entry
+    names a whole variable. A short name never stands for two variables at once.
 12. Adding what `--suggest` prints to the list always gives exit code 0.
 13. An edit that only changes line numbers or step numbers leaves accepted findings accepted. Splitting
     or joining lines is more than that, and may call for a new entry.
@@ -40,10 +41,12 @@
     long one.
 15. An entry that accepts a finding is never listed as accepting nothing, whichever name it uses.
 16. An early read in the module's own code is reported, even if the value came from a decoder, or
-    came back from the module's callback in a library's result. Settings that separate steps decode stay apart.
+    came back from the module's callback in a library's result. Settings that separate steps decode
+    stay apart.
 17. A library's call treats its arguments alike, whether it's direct or through an interface. What's
     behind that interface is the library's own state.
 18. Files that only decode the same bytes into separate variables aren't order-sensitive.
+19. No finding is lost because a table is long.
 
 ## Other rules
 - The official order is the one shown, even where Go's compiler or linker departs from it.
@@ -103,6 +106,7 @@
   that isn't UTF-8, is escaped in a file's name as a control character is.
 - A name in an entry is escaped in just one way. With a needless escape or small hex digits, it's
   unknown.
+- A namesake that the report doesn't name is no obstacle to a short name, unless that's its long one.
 - Which variable a short name means doesn't depend on what the list accepts.
 - An entry accepts something if it names a finding, even one that the report wouldn't have shown
   yet. Two steps that no rename would swap aren't a finding, and nor is an excused read.

@@ -20,7 +20,11 @@ GOARCH, CGO_ENABLED, GOMODCACHE and GOPATH work as usual, if they're set in the 
 GOPATH has to be one folder. C's headers aren't read and the standard library is loaded without cgo,
 so some valid code is refused: a field of a `type T C.S`, and `cgo.Incomplete`. For the same
 reason, a type error that involves C can pass, as in an operation or a call that has a C value in
-it. Any other type error is refused.
+it. So does code that's too new for go.mod's version of Go. Any other type error is refused.
+
+Three more kinds of valid module are refused: one that needs a dependency which its go.mod doesn't
+list, as before Go 1.17, one with a source file that links to another folder, and one with a
+replacement whose folder has a space or a `(` in its name.
 
 `tmp/main example` explains a settings service with two bugs:
 
@@ -90,7 +94,13 @@ name, which has the name that the package's files declare in place of the path, 
 `registry.plugins` or `http.DefaultClient`. Either covers every part that the report names through
 that variable, and one list may mix them. **A short name that two variables in the report share
 accepts nothing,** so use their import paths, as the report does then. But a word that's also a long
-name, as the standard library's `flag.Usage` is, means that variable alone.
+name, as the standard library's `flag.Usage` is, means that variable alone, even if the report
+doesn't name it. So a library that's only mentioned can block a short name, and in `module app`, an
+`app.Mode` that's copied from the report may accept the main package's `Mode` instead.
+
+**An entry covers a whole variable,** though you may have checked just one field. `any-order` on a
+registry also accepts two files that overwrite one of its settings, even one that was fetched from
+it.
 
 A step is its file, a colon, and either `init` or its variables joined by commas. In a file's name,
 each byte of white space, a control character or `%` is written as `%` and two capital hex digits,
@@ -113,21 +123,55 @@ isn't an entry is refused, and the message gives it as `LIST:NUMBER`.
 ## What it sees
 It follows the module's own code through calls, pointers, interfaces, function values and generics.
 It takes every branch, so a finding says what *may* happen. It tells a struct's fields apart, but
-not the entries of a map or a slice, so an array of `sync.Once` counts as one. It doesn't know a
-slice's capacity, so it misses two appends that overwrite each other in the same spare room.
+not the entries of a map or a slice, so an array of `sync.Once` counts as one. So do two objects
+that one step gets from a constructor whose helper makes them. In the module's own code, it misses:
+- two appends that overwrite each other in the same spare room, since it doesn't know capacities
+- reads and writes of a `//go:embed` variable's bytes
+- a read in the index of an append between two struct keys, as in `m[K{1}] = append(m[K{n}], x)`
+- an early read by `/=` or the like before a `+=`, since both count as additions
+- a call through an interface type that a generic function spells out with its type parameters
 
+The order is that of Go's specification and type checker. A built program can start its packages in
+another order, as around one that has only constants, which can hide an early read. It can also wait
+for a variable that a generic type's method reads, which makes a false alarm. Two packages that set
+one variable are never listed as a pair, though their folders' names decide which wins.
+
+## Calls of libraries
 Other modules and the standard library aren't read. A call of theirs is judged by its name
 (golang/lower/habits.go), so `json.Unmarshal` writes its target and `http.HandleFunc` doesn't call
-its handler. It can therefore miss:
+its handler.
+- **A call through a library's interface or function variable** is judged as a direct one, by the
+  method's or the variable's name. What's behind the interface is the library's own state, so two
+  files that only log through it aren't a pair.
+- **A dependency's decoder,** whose name begins with Decode or Unmarshal, only reads its first
+  argument, unless that's a pointer, and writes the others. So it misses the read in
+  `Decode(&defaults, &config)`, and reports a write there. It misses the write if the first argument
+  is a target that isn't a pointer, as in `decoder.Decode(myMap)` or `Decode(dst, src)` with slices.
+- **What a library puts in an interface** is followed through type assertions, so a decoded
+  `map[string]any` is seen at any depth. What separate steps decode stays apart, and so do a
+  struct's fields. From the fourth `any` down, the levels count as one.
+- **What your callback or method returns** to a library may come back in that call's results.
+
+It can miss:
 - state that a library keeps to itself, such as environment variables, files, a `hash.Hash` and the
   flags that `flag.Parse` fills in
+- a write that the name doesn't suggest: by a dependency to the map or slice that it's given,
+  through a `bufio.Writer` or a piece from `slices.Chunk`, by `strconv.AppendInt` or
+  `subtle.XORBytes`, or to the remainder of `big.Int.QuoRem`
+- new maps, lists and interfaces that a dependency puts behind a pointer, unless it's a decoder
+- a library's read or write through a type that a generic function declares
+- a callback that a dependency calls at once, if it's variadic, passed as `any` or in a struct, and
+  the function behind `http.HandlerFunc`'s ServeHTTP
 - a call that a library makes later, as of a template's functions, a logger's writer or a
   `sync.Pool`'s New, or of a method that it looks for, such as Unwrap. Those for printing, encoding
   and decoding are followed.
-- a getter or a setter that it takes for an addition, as it does an atomic Store
+- a getter or a setter that it takes for an addition, as it does an atomic Store or Swap, and a
+  getter with a key, such as `settings.Int("level")`
 - a pointer to one of C's types, and a method of a type that's defined as one, behind an interface
 - a pointer or an interface that comes back through `unsafe`, `reflect`, C, or a library's own
-  structure, such as a `context.Context` or a `list.Element`
+  structure, such as a `context.Context`, a `list.Element`, a channel or a `sync.Pool`, or from
+  `errors.As` or `iter.Pull`. That includes the methods of your own types that gob decodes into an
+  interface.
 
 ## When two steps run the same code
 Running the same read and the same write excuses the read only when it happens inside a call of one
@@ -162,7 +206,8 @@ reads a parameter or a local variable of the function that calls `Do`. The varia
 the Once is reached, as in `s.once.Do`, doesn't count. The values aren't compared.
 - **It misses** a value that gets to the work in another way: inside that very variable, in a
   function that's made elsewhere, as in `once.Do(setter(n))` or a helper that only passes its
-  callback to `Do`, or when `Do` is called through an interface or a function value.
+  callback to `Do`, or when `Do` is called through an interface or a function value. It also misses
+  a `once.Do(func() {})` that keeps another file's getter from filling in its value.
 - **It needlessly lists** two files that pass the same value, a getter whose work reads a context, a
   logger or a key that doesn't change the result, and work that reads back a variable such as `err`
   that it has just set.
@@ -217,7 +262,11 @@ Only tested:
   Renames of initializers in random packages are compared with the type checker.
 - Finding each step's reads and writes, and the `reads` and `writes` lines of the timeline. Random
   programs of linked nodes are run on a plain heap, to see that no shared node is overlooked.
-- What a library's calls do. About a hundred calls of the standard library are compared with Go.
+- What a library's calls do. About a hundred calls of the standard library are compared with Go, and
+  so are 600 early reads and near misses around decoders, interfaces and callbacks' results. Calls
+  through interfaces and variables are compared with direct ones.
+- That a long table's memory grows in step with it, and that it loses no finding. Random programs
+  are analyzed with and without the shortcut for it, and have to give the same clashes and excuses.
 - That an excused read stays quiet, and the calls that are printed for the rest. Random programs
   whose steps share functions are compared with a slow model.
 - Telling callbacks apart, and that a helper doesn't take over a getter's excuse. A getter's and a
@@ -243,13 +292,19 @@ all go through 100 helpers, ten of which wrap them in two ways, take about 30 se
 grow quadratically too: 2,000 steps that each read and set one variable give two million, and a run
 with that list takes 3 seconds and 1 GB.
 
+A table that one step builds, with a call on each line, takes about a second and 80 MB for a tree of
+1,000 nodes, or 200 MB for 8,000 flat entries. There's no size at which fewer objects are told apart.
+But initializers that share a registry are slow. 400 files that each register, and read a list of
+all their variables, take three minutes. 8,000 variables in 40 files that each put a new pointer in
+one map take two minutes and 14 GB.
+
 ## The code
 | Where | What it does |
 |-|-|
 | src/sources, gomod | Find and read the packages |
 | src/golang, golang/ | Check them in Go, and reduce them to the instructions of src/code |
 | src/timeline | Put the steps in order |
-| src/solver, callbacks, memory, effects | Follow pointers, to find what each step reads and writes |
+| src/solver, callbacks, bundles, memory, effects | Follow pointers, to find what each step reads and writes |
 | src/early, excuses, conflicts, renames, replay | Find early reads and pairs of files |
 | src/entries, short_names, checklist | Read the list, and decide what it accepts |
 | src/report, labels, uses | Print the results |
