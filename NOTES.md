@@ -106,7 +106,7 @@ The limits that README.md gives are the only exceptions.
   that isn't UTF-8, is escaped in a file's name as a control character is.
 - A name in an entry is escaped in just one way. With a needless escape or small hex digits, it's
   unknown.
-- A namesake that the report doesn't name is no obstacle to a short name, unless that's its long one.
+- A namesake that the report doesn't name only blocks a short name if that's its own long name.
 - Which variable a short name means doesn't depend on what the list accepts.
 - An entry accepts something if it names a finding, even one that the report wouldn't have shown
   yet. Two steps that no rename would swap aren't a finding, and nor is an excused read.

@@ -293,10 +293,10 @@ grow quadratically too: 2,000 steps that each read and set one variable give two
 with that list takes 3 seconds and 1 GB.
 
 A table that one step builds, with a call on each line, takes about a second and 80 MB for a tree of
-1,000 nodes, or 200 MB for 8,000 flat entries. There's no size at which fewer objects are told apart.
-But initializers that share a registry are slow. 400 files that each register, and read a list of
-all their variables, take three minutes. 8,000 variables in 40 files that each put a new pointer in
-one map take two minutes and 14 GB.
+1,000 nodes, or 200 MB for 8,000 flat entries. There's no size at which fewer objects are told
+apart. But initializers that share a registry are slow. 400 files that each register, and read a
+list of all their variables, take three minutes. 8,000 variables in 40 files that each put a new
+pointer in one map take two minutes and 14 GB.
 
 ## The code
 | Where | What it does |
