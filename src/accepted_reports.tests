@@ -1,13 +1,10 @@
 // Whole reports, with --accept and --suggest.
 import server/scenarios { CommandResult }
-import ./helpers
+import ./helpers { explain, printed }
+import ./stubs
 
 fn run(files: [(Str, Str)], list: Str, options: Str = "") -> CommandResult {
-  helpers.explain(files + [("/accepted.txt", list)], "--accept accepted.txt {options} app")
-}
-
-fn printed(exit_code: u8, output: Str) -> CommandResult {
-  CommandResult { exit_code, stdout: "{output}\n" }
+  explain(files + [("/accepted.txt", list)], "--accept accepted.txt {options} app")
 }
 
 const screen_reader = `
@@ -619,10 +616,7 @@ test "a library's variable has a short name" with scenarios {
         func init() { http.DefaultClient.Timeout = 9e9 }
         `,
     ),
-    (
-      "/goroot/src/net/http/client.go",
-      `package http; type Client struct{ Timeout int64 }; var DefaultClient = &Client{}`,
-    ),
+    stubs.http,
   ]
 
   list = "order http.DefaultClient a.go:init b.go:init\n"

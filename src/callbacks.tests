@@ -1,6 +1,7 @@
 // Passes a getter's and a setter's callbacks through drawn chains of helpers.
 import server/scenarios
-import ./helpers { explain, section, stub_sync }
+import ./helpers { explain, section }
+import ./stubs
 
 // Each is the body of a function that takes the callback f, and gets it to the function NEXT.
 table Helper    | body: Str {
@@ -63,7 +64,7 @@ fn early_model(chain: [Helper], declarations: [Text]) -> List<Text> {
   }
 
   lines.push("func h{chain.size}(f func()) \{ f() }")
-  outcome = explain([("a.go", lines.join("\n")), stub_sync])
+  outcome = explain([("a.go", lines.join("\n")), stubs.sync])
   section(outcome.stdout, "Early reads").filter(line => line.contains("s p.model at"))
 }
 

@@ -1,11 +1,12 @@
 import random
 import server/scenarios
-import ./helpers { explain, section, stub_sync }
+import ./helpers { explain, section }
+import ./stubs
 
 // Each declaration is on its own line, starting at line 2.
 fn early_lines(declarations: [Str]) -> List<Text> {
   section(
-    explain([("a.go", "package p\n" + declarations.join("\n")), stub_sync]).stdout,
+    explain([("a.go", "package p\n" + declarations.join("\n")), stubs.sync]).stdout,
     "Early reads",
   )
 }
@@ -77,19 +78,8 @@ test "a decoder calls a field's UnmarshalText, which reads too early" with scena
     func (l *Level) UnmarshalText(b []byte) error { *l = levels[string(b)]; return nil }
     `
 
-  stub = ("/goroot/src/encoding/json/json.go", `package json; func Unmarshal([]byte, any) {}`)
-  expect section(explain([("a.go", code), stub]).stdout, "Early reads")[0] == "  p.levels"
+  expect section(explain([("a.go", code), stubs.json]).stdout, "Early reads")[0] == "  p.levels"
 }
-
-const stub_slog: (Str, Str) = (
-  "/goroot/src/log/slog/slog.go",
-  `package slog; type LevelVar struct{}; func (*LevelVar) Level() int; func (*LevelVar) Set(int)`,
-)
-
-const stub_big: (Str, Str) = (
-  "/goroot/src/math/big/big.go",
-  `package big; type Int struct{}; func (*Int) Int64() int64; func (*Int) SetInt64(int64) *Int`,
-)
 
 test "a library's getter misses a later call of its setter" with scenarios {
   code = each(
@@ -97,19 +87,18 @@ test "a library's getter misses a later call of its setter" with scenarios {
     `import "math/big"; var v big.Int; var copied = v.Int64(); func init() { v.SetInt64(4) }`,
   )
 
-  outcome = explain([("a.go", "package p; {code}"), stub_slog, stub_big])
+  outcome = explain([("a.go", "package p; {code}"), stubs.slog, stubs.big])
   expect section(outcome.stdout, "Early reads")[0] == "  p.v"
 }
 
 test "a hook is followed through maps.Copy and an iterator" with scenarios {
-  stub = `package maps; func Copy[M any](to, from M) {}; func Values[V any](map[int]V) (_ func(func(V) bool)) { return }`
   use = each(
     `m := map[int]func(){}; maps.Copy(m, hooks); m[0]()`,
     `for f := range maps.Values(hooks) { f() }`,
   )
   header = `package p; import "maps"; var a int; var hooks = map[int]func(){0: func() { _ = a }}`
   code = "{header}\n{init([use])}\n{init(["a = 1"])}"
-  outcome = explain([("a.go", code), ("/goroot/src/maps/maps.go", stub)])
+  outcome = explain([("a.go", code), stubs.maps])
   expect section(outcome.stdout, "Early reads")[0] == "  p.a"
 }
 

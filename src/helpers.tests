@@ -28,18 +28,13 @@ pub fn explain(
   outcome
 }
 
+// What a run that prints this, and no message, should give.
+pub fn printed(exit_code: u8, output: Str) -> CommandResult {
+  CommandResult { exit_code, stdout: "{output}\n" }
+}
+
 // Returns the lines below a heading of a report.
 pub fn section(report: Str, heading: Str) -> List<Text> {
   rest = report.cut_text("{heading}\n").1 else panic("the report has no {heading}")
   rest.cut_text("\n\n").0.lines().map(line => "{line}")
 }
-
-// Enough of package sync to type-check.
-pub const stub_sync: (Str, Str) = (
-  "/goroot/src/sync/sync.go",
-  `
-    package sync
-    type Once struct{}; func (*Once) Do(func()) {}; func OnceFunc(f func()) func() { return f }
-    type Mutex struct{}; func (*Mutex) Lock() {}; func (*Mutex) Unlock() {}
-    `,
-)

@@ -1,19 +1,7 @@
 // Whole reports, for programs that hand values to libraries and get values from them.
 import server/scenarios { CommandResult }
-import ./helpers { explain }
-
-fn printed(exit_code: u8, report: Str) -> CommandResult {
-  CommandResult { exit_code, stdout: "{report}\n" }
-}
-
-// A library's code isn't read, so these only have to type-check.
-const stub_fmt: (Str, Str) =
-  ("/goroot/src/fmt/fmt.go", `package fmt; func Sprint(...any) string; func Println(...any)`)
-
-const stub_json: (Str, Str) = (
-  "/goroot/src/encoding/json/json.go",
-  `package json; func Unmarshal([]byte, any) error; func Marshal(any) ([]byte, error)`,
-)
+import ./helpers { explain, printed }
+import ./stubs
 
 test "only a method that a library calls is behind an interface call" with scenarios {
   main = `
@@ -48,7 +36,7 @@ test "only a method that a library calls is behind an interface call" with scena
     }
     `
 
-  files = [("main.go", main), ("a.go", a), ("b.go", b), stub_fmt, stub_json]
+  files = [("main.go", main), ("a.go", a), ("b.go", b), stubs.fmt, stubs.json]
   expected = `
     Timeline
       package example.com/app
@@ -84,16 +72,6 @@ const with_lib: (Str, Str) = (
 )
 
 const decoders = `package lib; func Unmarshal([]byte, any) error; func Decode(from, into any) error`
-
-const stub_sha256: (Str, Str) = (
-  "/goroot/src/crypto/sha256/sha256.go",
-  `package sha256; import "hash"; func Sum256([]byte) [32]byte; func New() hash.Hash`,
-)
-
-const stub_hash: (Str, Str) = (
-  "/goroot/src/hash/hash.go",
-  `package hash; type Hash interface{ Write([]byte) (int, error); Sum([]byte) []byte }`,
-)
 
 test "defaults that are decoded before they're filled in are read early" with scenarios {
   main = `
@@ -170,8 +148,8 @@ test "files that only decode the same bytes aren't a pair" with scenarios {
     ("b.go", b),
     ("c.go", c),
     ("lib/lib.go", decoders),
-    stub_sha256,
-    stub_hash,
+    stubs.sha256,
+    stubs.hash,
   ]
   expected = `
     Timeline
@@ -196,15 +174,6 @@ test "files that only decode the same bytes aren't a pair" with scenarios {
 
   expect explain(files) == printed(0, expected)
 }
-
-const stub_http: (Str, Str) = (
-  "/goroot/src/net/http/http.go",
-  `
-    package http
-    type RoundTripper interface{ RoundTrip() }; var DefaultTransport RoundTripper
-    type Transport struct{ MaxIdleConns int }; func (*Transport) RoundTrip()
-    `,
-)
 
 test "a decoded setting is read early, and so is a field behind an assertion" with scenarios {
   main = `
@@ -252,7 +221,7 @@ test "a decoded setting is read early, and so is a field behind an assertion" wi
     }
     `
 
-  files = [("main.go", main), ("a.go", a), ("b.go", b), stub_fmt, stub_json, stub_http]
+  files = [("main.go", main), ("a.go", a), ("b.go", b), stubs.fmt, stubs.json, stubs.http]
   expected = `
     early example.com/app.keys a.go:init b.go:init
     early example.com/app.settings a.go:init b.go:init
@@ -301,14 +270,9 @@ test "settings that separate steps decode stay apart" with scenarios {
     }
     `
 
-  files = [("main.go", main), ("a.go", a), ("b.go", b), stub_fmt, stub_json]
+  files = [("main.go", main), ("a.go", a), ("b.go", b), stubs.fmt, stubs.json]
   expect explain(files, "--suggest app") == CommandResult {}
 }
-
-const stub_rand: (Str, Str) = (
-  "/goroot/src/crypto/rand/rand.go",
-  `package rand; var Reader interface{ Read([]byte) (int, error) }`,
-)
 
 test "a call through a library's interface or variable reads and writes" with scenarios {
   main = `
@@ -391,10 +355,10 @@ test "a call through a library's interface or variable reads and writes" with sc
     ("a.go", a),
     ("b.go", b),
     ("lib/lib.go", lib),
-    stub_json,
-    stub_sha256,
-    stub_hash,
-    stub_rand,
+    stubs.json,
+    stubs.sha256,
+    stubs.hash,
+    stubs.rand,
   ]
   expected = `
     early example.com/app.key a.go:init b.go:init
@@ -411,11 +375,6 @@ test "a call through a library's interface or variable reads and writes" with sc
 
   expect explain(files, "--suggest app") == printed(1, expected)
 }
-
-const stub_heap: (Str, Str) = (
-  "/goroot/src/container/heap/heap.go",
-  `package heap; func Pop(interface{ Len() int; Swap(i, j int); Push(any); Pop() any }) any`,
-)
 
 test "what a callback or a method returns comes back from a library" with scenarios {
   main = `
@@ -481,7 +440,7 @@ test "what a callback or a method returns comes back from a library" with scenar
     }
     `
 
-  files = [with_lib, ("main.go", main), ("a.go", a), ("b.go", b), ("lib/lib.go", lib), stub_heap]
+  files = [with_lib, ("main.go", main), ("a.go", a), ("b.go", b), ("lib/lib.go", lib), stubs.heap]
   expected = `
     early example.com/app.job a.go:init b.go:init
     early example.com/app.model a.go:init b.go:init

@@ -1,12 +1,13 @@
 import server/scenarios
 import ./golang
-import ./helpers { explain, section, stub_sync }
+import ./helpers { explain, section }
+import ./stubs
 
 // The files are a.go, b.go and so on. Each has its declarations on line 2.
 fn pair_lines(files: [Str]) -> List<Text> {
   names = ["a.go", "b.go", "c.go"]
   texts = files.map(code => "package p\n{code}\n")
-  var module: List<(Str, Str)> = [stub_sync]
+  var module: List<(Str, Str)> = [stubs.sync]
   for at, text in texts { module.push((names[at], text)) }
   section(explain(module).stdout, "Files whose names decide the outcome")
 }

@@ -1,10 +1,7 @@
 // Whole reports, for steps that call the same getters and setters.
-import server/scenarios { CommandResult }
-import ./helpers
-
-fn printed(exit_code: u8, report: Str) -> CommandResult {
-  CommandResult { exit_code, stdout: "{report}\n" }
-}
+import server/scenarios
+import ./helpers { printed }
+import ./stubs
 
 const service = `
   package main
@@ -445,8 +442,7 @@ test "a copy is early though the getter and the setter share a lock helper" with
         step 3, func init (b.go:3), writes main.values[…] at main.go:12, in main.set > main.withLock > main.guard > func literal
     `
 
-  outcome =
-    helpers.explain([("a.go", first), ("b.go", second), ("main.go", store), helpers.stub_sync])
+  outcome = helpers.explain([("a.go", first), ("b.go", second), ("main.go", store), stubs.sync])
   expect outcome == printed(1, expected)
 }
 
@@ -732,8 +728,7 @@ test "the first value that's given to a sync.Once wins" with scenarios {
         step 2, func init (b.go:3), writes main.level at main.go:8, in main.configure > func literal
     `
 
-  outcome =
-    helpers.explain([("a.go", first), ("b.go", second), ("main.go", configure), helpers.stub_sync])
+  outcome = helpers.explain([("a.go", first), ("b.go", second), ("main.go", configure), stubs.sync])
   expect outcome == printed(1, expected)
 }
 
@@ -787,8 +782,7 @@ test "a sync.Once settles a getter whose work doesn't use the key" with scenario
       none
     `
 
-  outcome =
-    helpers.explain([("a.go", first), ("b.go", second), ("main.go", store), helpers.stub_sync])
+  outcome = helpers.explain([("a.go", first), ("b.go", second), ("main.go", store), stubs.sync])
   expect outcome == printed(0, expected)
 }
 

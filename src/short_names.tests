@@ -1,6 +1,7 @@
 // Runs the command with entries that use short names, some of which two variables have.
 import server/scenarios { CommandResult }
 import ./helpers { explain, section }
+import ./stubs
 
 const unused = "Entries that accept nothing"
 
@@ -87,7 +88,7 @@ test "a full name keeps its meaning, though it's another variable's short name" 
   header = `package main; import (std "flag"; own "m/flag")`
   files: List<(Str, Str)> = [
     ("go.mod", "module m"),
-    ("/goroot/src/flag/flag.go", "package flag; var Usage int"),
+    stubs.flag,
     ("flag/flag.go", "package flag; var Usage int"),
     ("a.go", "{header}; func init() \{ std.Usage, own.Usage = 1, 1 }"),
     ("b.go", "{header}; func init() \{ std.Usage, own.Usage = 2, 2 }"),
