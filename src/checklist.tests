@@ -1,18 +1,14 @@
 // Runs the command with a list of accepted findings.
 import server/scenarios { CommandResult }
-import ./helpers { explain, section }
+import ./helpers { explain, explain_lettered, section }
 
 const early_reads = "Early reads"
 const pairs = "Files whose names decide the outcome"
 const unused = "Entries that accept nothing"
 
-// The files are a.go, b.go and so on, in the module m. Each has its declarations on line 2.
+// The files are a.go, b.go and so on, in the module m.
 fn run(files: [Str], list: Str, options: Str = "--accept list") -> CommandResult {
-  texts = files.map(code => "package p\n{code}\n")
-  names = ["a.go", "b.go", "c.go", "d.go"]
-  var module: List<(Str, Str)> = [("go.mod", "module m"), ("/list", list)]
-  for at, text in texts { module.push((names[at], text)) }
-  explain(module, "{options} app")
+  explain_lettered(files, [("go.mod", "module m"), ("/list", list)], "{options} app")
 }
 
 const two_writers: List<Str> = [

@@ -1,14 +1,11 @@
 import random
 import server/scenarios
-import ./helpers { explain, section }
+import ./helpers { explain, explain_lettered, section }
 import ./stubs
 
 // Each declaration is on its own line, starting at line 2.
 fn early_lines(declarations: [Str]) -> List<Text> {
-  section(
-    explain([("a.go", "package p\n" + declarations.join("\n")), stubs.sync]).stdout,
-    "Early reads",
-  )
+  section(explain_lettered([declarations.join("\n")], [stubs.sync]).stdout, "Early reads")
 }
 
 test "a copy names the write that it misses" with scenarios {

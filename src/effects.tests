@@ -1,16 +1,6 @@
-import ./golang { Golang, Source, SourceFile }
+import ./helpers { last_acts }
 
-// Returns what the last step of a package does, in alphabetical order and without "p.".
-fn last_step(declarations: Str) -> Text {
-  file = SourceFile { name: "p.go", contents: copy "package p\n{declarations}".bytes }
-  program = Golang.analyze([Source { path: "p", origin: :own, files: [file], imports: Map() }])
-  all = trace(program.code, timeline.steps(program.packages))
-  names = program.code.variables.map(variable => variable.name.replace("p.", ""))
-  acts = all[all.size - 1].accesses.map(
-    (act, access) => "{act.mode} {access.name.around(names[access.variable])}"
-  )
-  Set.of(acts).keys().sorted().join(", ")
-}
+fn last_step(declarations: Str) -> Text { last_acts(declarations).join(", ") }
 
 test "an initializer reads just the parts that it names" {
   expect last_step(`var a struct{ X, Y int }; var b = -a.X + 1`) == "read a.X, write b"
@@ -137,7 +127,7 @@ test "a value that's passed to panic comes out of recover" {
   types = `var a int; type E struct{}; func (E) Get() int { return a }; func fail() { panic(E{}) }`
   expect in_init(types, `defer func() { _ = *recover().(*int) }(); panic(&a)`) == "read a"
   expect in_init(types, `defer func() { recover().(interface{ Get() int }).Get() }(); fail()`)
-    == "read a"
+    == "hidden read a"
 
   // One step's panic isn't another's.
   expect in_init(types + `; func init() { panic(&a) }`, `_ = *recover().(*int)`) == ""
@@ -175,17 +165,17 @@ const getters = """
   """
 
 test "an interface call leads to the type that's in the interface, and to no other" {
-  expect in_init(getters, `Getter(A{}).Get()`) == "read a"
-  expect in_init(getters, `Getter(&A{}).Get()`) == "read a"
-  expect in_init(getters, `var g Getter = &B{&b}; g.Get()`) == "read b"
-  expect in_init(getters, `Getter(Wrapped{&B{&b}}).Get()`) == "read b"
-  expect in_init(getters, `other.Get()`) == "read a, read other"
+  expect in_init(getters, `Getter(A{}).Get()`) == "hidden read a"
+  expect in_init(getters, `Getter(&A{}).Get()`) == "hidden read a"
+  expect in_init(getters, `var g Getter = &B{&b}; g.Get()`) == "hidden read b"
+  expect in_init(getters, `Getter(Wrapped{&B{&b}}).Get()`) == "hidden read b"
+  expect in_init(getters, `other.Get()`) == "hidden read a, read other"
 }
 
 test "a method only gets the receivers that have it" {
   both = `; type C B; func (*C) Get() int { return 0 }`
   expect in_init(getters + both, `for _, g := range []Getter{&B{&b}, &C{&a}} { g.Get() }`)
-    == "read b"
+    == "hidden read b"
 
   // These two values hold the same type, and only one of them is called by Get.
   values = `; func (x *B) Set() int { *x.q = 1; return 0 }`
@@ -199,11 +189,11 @@ test "a value that fails an assertion isn't called with the wrong arguments" {
   other =
     `; type C struct{}; func (C) Get(n int) int { return b }; type D struct{}; func (D) Get() {}`
   expect in_init(getters + other, `for _, x := range []any{A{}, C{}, D{}, 1} { x.(Getter).Get() }`)
-    == "read a"
+    == "hidden read a"
 }
 
 test "assertions and type switches keep what's in an interface" {
-  expect in_init(getters, `any(A{}).(Getter).Get()`) == "read a"
+  expect in_init(getters, `any(A{}).(Getter).Get()`) == "hidden read a"
   expect in_init(getters, `if x, ok := any(&B{&b}).(*B); ok { *x.q = 1 }`) == "write b"
   expect in_init(getters, `switch x := any(&b).(type) { case *int: *x = 1; case *string: _ = *x }`)
     == "write b"
@@ -212,8 +202,8 @@ test "assertions and type switches keep what's in an interface" {
 test "a function value is followed where it's called, and not where it's made" {
   expect in_init(getters, `_ = func() { a = 1 }; _ = A.Get`) == ""
   expect in_init(getters, `f := (&B{&b}).Get; f()`) == "read b"
-  expect in_init(getters, `f := Getter(A{}).Get; f()`) == "read a"
-  expect in_init(getters, `(*B).Get(&B{&b}); Getter.Get(A{})`) == "read a, read b"
+  expect in_init(getters, `f := Getter(A{}).Get; f()`) == "hidden read a"
+  expect in_init(getters, `(*B).Get(&B{&b}); Getter.Get(A{})`) == "hidden read a, read b"
   expect in_init(`var a int; func set() { a = 1 }; var fs = []func(){set}`, `fs[0]()`)
     == "read fs, read fs[…], write a"
   expect in_init(getters, `for q := range func(yield func(*int) bool) { yield(&a) } { *q = 1 }`)
@@ -230,8 +220,8 @@ test "a generic function is followed for its type arguments" {
     + `; func get[G Getter](g G) int { return g.Get() }; func box[T any](x T) any { return x }`
   expect in_init(get, `get(A{})`) == "read a"
   expect in_init(get, `f := get[*B]; f(&B{&b})`) == "read b"
-  expect in_init(get, `var f func(Getter) int = get; f(A{})`) == "read a"
-  expect in_init(get, `box(&B{&b}).(Getter).Get()`) == "read b"
+  expect in_init(get, `var f func(Getter) int = get; f(A{})`) == "hidden read a"
+  expect in_init(get, `box(&B{&b}).(Getter).Get()`) == "hidden read b"
 
   cell = `var a int; type Cell[T any] struct{ V T }; func (c *Cell[U]) Set(v U) { c.V = v }; var c Cell[*int]`
   expect in_init(cell, `c.Set(&a); *c.V = 1`) == "read c.V, write a, write c.V"

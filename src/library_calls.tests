@@ -1,29 +1,9 @@
 // What a step does when it calls a dependency, for each kind of call and of argument.
-import ./effects
-import ./golang { Golang, Source, SourceFile }
-import ./timeline
+import ./helpers { last_acts }
 
-fn source(path: Str, origin: golang.Origin, text: Str) -> Source {
-  file = SourceFile { name: "{path}.go", contents: copy "package {path}; {text}".bytes }
-  Source { path, origin, files: [file], imports: Map.of_pairs([("lib", "lib")]) }
-}
-
-// Returns what an init function does to the module's variables, in alphabetical order.
-fn acts(library: Str, declarations: Str, body: Str) -> List<Text> {
-  program = Golang.analyze([
-    source("lib", :dependency, library),
-    source("p", :own, "import \"lib\"; {declarations}; func init() \{ {body} }"),
-  ])
-
-  last = effects.trace(program.code, timeline.steps(program.packages)).last() else panic("no step")
-  var found = Set<Text>()
-  for act, access in last.accesses {
-    variable = program.code.variables[access.variable].name.strip_prefix("p.") else continue
-    is_hidden = last.calls[access.frame].is_hidden
-    found.add("{if is_hidden { "hidden " } else { "" }}{act.mode} {access.name.around(variable)}")
-  }
-
-  found.keys().sorted()
+// Returns what an init function with this body does, in a package that imports the library.
+fn in_init(library: Str, declarations: Str, body: Str) -> List<Text> {
+  last_acts("import \"lib\"; {declarations}; func init() \{ {body} }", library)
 }
 
 // Each is a way to put the pointer P in an `any`.
@@ -46,11 +26,11 @@ test "an act is behind an interface call just when it's in a method that a libra
     `
 
   held = each(holders).replace("P", "&v")
-  expect acts(library, declarations, "lib.Print({held})") == ["hidden read model", "read v"]
-  expect acts(library, declarations, "lib.Decode(\"\", {held})")
+  expect in_init(library, declarations, "lib.Print({held})") == ["hidden read model", "read v"]
+  expect in_init(library, declarations, "lib.Decode(\"\", {held})")
     == ["hidden write model", "write v"]
-  expect acts(library, declarations, "lib.Fill(&struct\{ X any }\{&v})") == ["update v"]
-  expect acts(library, declarations, "lib.Run(&v)") == ["hidden update model"]
+  expect in_init(library, declarations, "lib.Fill(&struct\{ X any }\{&v})") == ["update v"]
+  expect in_init(library, declarations, "lib.Run(&v)") == ["hidden update model"]
 }
 
 // Each is a variable's value, and the acts if all that it holds is read, or else decoded into.
@@ -75,10 +55,10 @@ test "a decoder only reads its first argument unless that's a pointer, and write
     (`[T any](from T, into any)`, `F(v, nil)`),
   )
 
-  expect acts("func {name}{signature} \{}", declarations, call.replace("F", "lib.{name}"))
+  expect in_init("func {name}{signature} \{}", declarations, call.replace("F", "lib.{name}"))
       .join(", ")
     == held.if_read
-  expect acts("func {name}(from, into any)", declarations, "lib.{name}(nil, v)").join(", ")
+  expect in_init("func {name}(from, into any)", declarations, "lib.{name}(nil, v)").join(", ")
     == held.if_target
 }
 
@@ -88,9 +68,9 @@ test "a decoder changes its receiver, unless it's given both the bytes and their
     func (*T) Unmarshal([]byte, any)
     `
 
-  expect acts(library, `var v lib.T`, `v.Decode(nil)`) == ["update v"]
-  expect acts(library, `var v lib.T`, `v.UnmarshalText(nil)`) == ["update v"]
-  expect acts(library, `var v lib.T`, `v.Unmarshal(nil, nil)`) == ["read v"]
+  expect in_init(library, `var v lib.T`, `v.Decode(nil)`) == ["update v"]
+  expect in_init(library, `var v lib.T`, `v.UnmarshalText(nil)`) == ["update v"]
+  expect in_init(library, `var v lib.T`, `v.Unmarshal(nil, nil)`) == ["read v"]
 }
 
 // Each is a library's function, and a statement that calls it as F.
@@ -132,7 +112,7 @@ fn Job.fill_in(self, text: Str) -> Text {
 
 // A function of the library does this when it's called by that name.
 fn Job.direct_acts(self, name: Str) -> List<Text> {
-  acts("func {name}{@signature}", job_declarations, @statement.replace("F", "lib.{name}"))
+  in_init("func {name}{@signature}", job_declarations, @statement.replace("F", "lib.{name}"))
 }
 
 test "a library's call does the same through an interface or a variable as directly" {
@@ -147,7 +127,7 @@ test "a library's call does the same through an interface or a variable as direc
     `)
 
   body = job.fill_in("{way.setup}; {job.statement.replace("F", way.function)}")
-  through = acts(library, job_declarations, body)
+  through = in_init(library, job_declarations, body)
 
   // The module's own struct really is called through an interface.
   expect through
@@ -160,7 +140,7 @@ test "a library's call does the same through an interface or a variable as direc
 test "a function that a library returns has no name to be judged by" {
   job = each(Job.all)
   body = "Unmarshal := lib.Decoder(); {job.statement.replace("F", "Unmarshal")}"
-  expect acts("func Decoder() func{job.signature}", job_declarations, body)
+  expect in_init("func Decoder() func{job.signature}", job_declarations, body)
     == job.direct_acts("Unknown")
 }
 
@@ -175,14 +155,14 @@ test "the module's own value isn't judged as a library's, whatever it has passed
     `lib.First([]lib.API{T{}}).Fill(&n)`,
     `lib.First([]func(*int){T{}.Fill})(&n)`,
   )
-  expect acts(library, declarations, "_ = lib.Std; {call}").is_empty()
+  expect in_init(library, declarations, "_ = lib.Std; {call}").is_empty()
 }
 
 test "what's behind a library's interface is its own state" {
   library =
     `type Logger interface{ Note(any); With(string) Logger }; func New() Logger; func Use(any)`
   body = each(`log.Note("")`, `log.With("").Note(new(int))`, `lib.Use(log)`)
-  expect acts(library, `var log = lib.New()`, body) == ["read log"]
+  expect in_init(library, `var log = lib.New()`, body) == ["read log"]
 }
 
 test "each field that's decoded has its own maps and lists, and so do the first levels" {
@@ -194,6 +174,6 @@ test "each field that's decoded has its own maps and lists, and so do the first 
 
   (place, name) = each(("v.A", "v.A"), ("v.B", "v.B"), (`v.C[""]`, "v.C[…]"), (`v.D[""]`, "v.D[…]"))
   depth = each(1..=4)
-  found = acts(library, declarations, place + `.(map[string]any)[""]`.repeat(depth) + " = 1")
+  found = in_init(library, declarations, place + `.(map[string]any)[""]`.repeat(depth) + " = 1")
   expect found.filter(act => act.starts_with("write")) == ["write {name}{"[…]".repeat(depth)}"]
 }

@@ -6,16 +6,11 @@ import ./code { Mode }
 import ./effects
 import ./events { Event }
 import ./excuses { Judge }
-import ./golang { Golang, Source, SourceFile }
+import ./helpers { analyze }
 import ./memory { Memory }
 import ./program { Program }
 import ./solver
 import ./timeline
-
-fn analyze(text: Str) -> Program {
-  file = SourceFile { name: "p.go", contents: copy "package p; {text}".bytes }
-  Golang.analyze([Source { path: "p", origin: :own, files: [file], imports: Map() }])
-}
 
 const prelude = `
   type E struct{ N int; up, next *E; kids []*E; run func() }; func (e *E) Name() int { return e.N }
@@ -38,7 +33,7 @@ table Shape | body: Str {
 // Returns how many pointers the solver records for the table.
 fn pointer_count(shape: Shape, size: Size) -> Int {
   calls = "add(&E\{})\n".repeat(size)
-  program = analyze("{prelude}; func add(e *E) \{ {shape.body} }; func init() \{\n{calls}}")
+  program = analyze(["{prelude}; func add(e *E) \{ {shape.body} }; func init() \{\n{calls}}"])
   sources = callbacks.sources(program.code)
   var memory = Memory.new(program.code)
   for step in timeline.steps(program.packages) {
@@ -129,7 +124,7 @@ fn clashes(program: Program, crowd: CrowdSize) -> Set<(Doing, Doing, Bool)> {
 }
 
 test "bundles change no finding, even if a few targets make a crowd" (seed: u64) {
-  program = analyze(draw(seed))
+  program = analyze([draw(seed)])
   without_bundles = clashes(program, 1_000_000)
   for crowd in 1..=3 { expect clashes(program, crowd) == without_bundles }
 }

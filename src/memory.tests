@@ -2,10 +2,11 @@
 import random { Rng }
 import ./code { Mode }
 import ./effects { Effects, Place }
-import ./golang { Golang, Source, SourceFile }
+import ./helpers { analyze }
 import ./timeline
 
-const prelude = `package p; type N struct{ F0, F1 *N; V int }; var g N; var p0, p1 *N; func link(a, b *N) { a.F0 = b }`
+const prelude =
+  `type N struct{ F0, F1 *N; V int }; var g N; var p0, p1 *N; func link(a, b *N) { a.F0 = b }`
 
 // A node is its position in `Run.nodes`. The first is g.
 data Pointer { source: Text, node: Int? }
@@ -50,7 +51,7 @@ fn Run.add_statement(edit self, step: Int, edit rng: Rng) {
   a = @draw_pointer(edit rng)
   b = @draw_pointer(edit rng)
   (some(to), some(from)) = (a.node, b.node) else return
-  line = @lines.size + 1
+  line = @lines.size + 2  // The package clause comes first.
   match rng.below(7) {
     0 | 1 => {
       at = rng.below(4)
@@ -107,8 +108,7 @@ fn places(code: Code, traced: [Effects], use: Use) -> List<Place> {
 
 // Returns how many pairs of lines used one node from different steps.
 fn expect_all_sharing_seen(run: Run) -> Int {
-  file = SourceFile { name: "p.go", contents: copy run.lines.join("\n").bytes }
-  program = Golang.analyze([Source { path: "p", origin: :own, files: [file], imports: Map() }])
+  program = analyze([run.lines.join("\n")])
   traced = effects.trace(program.code, timeline.steps(program.packages))
   var count = 0
   for earlier in run.uses {

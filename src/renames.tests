@@ -1,15 +1,9 @@
 import server/scenarios
-import ./golang
-import ./helpers { explain, section }
+import ./helpers { analyze, explain, explain_lettered, section }
 import ./stubs
 
-// The files are a.go, b.go and so on. Each has its declarations on line 2.
 fn pair_lines(files: [Str]) -> List<Text> {
-  names = ["a.go", "b.go", "c.go"]
-  texts = files.map(code => "package p\n{code}\n")
-  var module: List<(Str, Str)> = [stubs.sync]
-  for at, text in texts { module.push((names[at], text)) }
-  section(explain(module).stdout, "Files whose names decide the outcome")
+  section(explain_lettered(files, [stubs.sync]).stdout, "Files whose names decide the outcome")
 }
 
 test "init functions in two files are order-sensitive if one writes what the other reads"
@@ -238,12 +232,11 @@ fn declaration(at: Int, sketch: Sketch) -> Text {
 fn checked(sketches: [Sketch], file_order: [Int]) -> Program {
   by_place = List.filled_by(sketches.size, at => at).sorted_by(at => sketches[at].place)
   files = file_order.map(file => {
-    lines =
-      by_place.filter(at => sketches[at].file == file).map(at => declaration(at, sketches[at]))
-    golang.SourceFile { name: "{file}.go", contents: copy "package p\n{lines.join("\n")}".bytes }
+    in_file = by_place.filter(at => sketches[at].file == file)
+    in_file.map(at => declaration(at, sketches[at])).join("\n")
   })
 
-  golang.Golang.analyze([golang.Source { path: "p", origin: :own, files, imports: Map() }])
+  analyze(files.map(file => file[..]))
 }
 
 fn order_after(sketches: [Sketch], rename: Rename) -> List<Text> {
@@ -282,10 +275,7 @@ test "a rename is found just when the type checker would swap two variables" (al
 
 test "no pair is kept for steps that one file holds in order" {
   line = each(`var _ = add()`, `func init() { add() }`)
-  text = "package p\nvar n int; func add() int \{ n++; return 0 }\n" + "{line}\n".repeat(100)
-  file = golang.SourceFile { name: "a.go", contents: copy text.bytes }
-  source = golang.Source { path: "p", origin: :own, files: [file], imports: Map() }
-  program = golang.Golang.analyze([source])
+  program = analyze(["var n int; func add() int \{ n++; return 0 }\n" + "{line}\n".repeat(100)])
   steps = timeline.steps(program.packages)
   expect conflicts.among_peers(program.declarations, steps, effects.trace(program.code, steps)).size
     == 0
