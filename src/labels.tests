@@ -1,6 +1,6 @@
-// Draws packages whose names and paths look alike, and sees how their variables are printed.
+// How variables are printed, when their packages' names and paths look alike.
 import server/scenarios
-import ./helpers { explain, section }
+import ./helpers { explain, printed, section }
 
 // The module is named app, and its own package is named config. So that package's path is another
 // one's name.
@@ -85,4 +85,72 @@ test "variables get their paths just when the report would print two alike" (
       expect lines.count(line => line.contains("writes {place} at")) == 1
     }
   }
+}
+
+test "two variables that would print alike get their packages' paths" with scenarios {
+  disk = `
+    package config
+
+    var Limit, Quota int
+    `
+
+  net = `
+    package config
+
+    var Limit int
+    `
+
+  first = `
+    package main
+
+    import disk "example.com/app/disk/config"
+    import net "example.com/app/net/config"
+
+    var total = disk.Limit + net.Limit + disk.Quota
+
+    func init() { disk.Limit = 10 }
+    func main() { println(total) }
+    `
+
+  second = `
+    package main
+
+    import disk "example.com/app/disk/config"
+    import net "example.com/app/net/config"
+
+    func init() { net.Limit = disk.Limit }
+    `
+
+  expected = `
+    Timeline
+      package example.com/app
+        1. var total (a.go:6)
+             reads config.Quota, example.com/app/disk/config.Limit, example.com/app/net/config.Limit
+        2. func init (a.go:8)
+             writes example.com/app/disk/config.Limit
+        3. func init (b.go:6)
+             reads example.com/app/disk/config.Limit
+             writes example.com/app/net/config.Limit
+
+    Early reads
+      example.com/app/disk/config.Limit
+        step 1, var total (a.go:6), reads example.com/app/disk/config.Limit at a.go:6
+        step 2, func init (a.go:8), writes example.com/app/disk/config.Limit at a.go:8
+      example.com/app/net/config.Limit
+        step 1, var total (a.go:6), reads example.com/app/net/config.Limit at a.go:6
+        step 3, func init (b.go:6), writes example.com/app/net/config.Limit at b.go:6
+
+    Files whose names decide the outcome
+      a.go and b.go: if a.go sorted just after b.go, these order-sensitive steps would swap
+        step 2, func init (a.go:8), writes example.com/app/disk/config.Limit at a.go:8
+        step 3, func init (b.go:6), reads example.com/app/disk/config.Limit at b.go:6
+    `
+
+  outcome = explain([
+    ("disk/config/config.go", disk),
+    ("net/config/config.go", net),
+    ("a.go", first),
+    ("b.go", second),
+  ])
+  expect outcome == printed(1, expected)
 }
