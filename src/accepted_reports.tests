@@ -642,3 +642,78 @@ test "a library's variable has a short name" with scenarios {
 
   expect run(files, list) == printed(0, expected)
 }
+
+test "a namesake whose only finding is accepted blocks a short name, but isn't printed"
+    with scenarios {
+  list = `
+    early example.com/app/disk/config.Limit disk/config/config.go:Limit disk/config/config.go:Limit
+    any-order config.Limit
+    `
+
+  disk = `
+    package config
+
+    type Counter interface{ Count() int }
+    type disk struct{}
+
+    func (disk) Count() int { Limit++; return 5 }
+
+    var Limit int = Counter(disk{}).Count()
+    `
+
+  net = "package config\n\nvar Limit int\n"
+  a = `
+    package main
+
+    import "example.com/app/net/config"
+
+    func init() { config.Limit = 1 }
+    `
+
+  b = `
+    package main
+
+    import "example.com/app/net/config"
+
+    func init() { config.Limit = 2 }
+    `
+
+  main_file = `
+    package main
+
+    import _ "example.com/app/disk/config"
+
+    func main() {}
+    `
+
+  files: List<(Str, Str)> = [
+    ("disk/config/config.go", disk),
+    ("net/config/config.go", net),
+    ("a.go", a),
+    ("b.go", b),
+    ("main.go", main_file),
+  ]
+  expected = `
+    Timeline
+      package example.com/app/disk/config
+        1. var Limit (disk/config/config.go:8)
+      package example.com/app
+        2. func init (a.go:5)
+             writes config.Limit
+        3. func init (b.go:5)
+             writes config.Limit
+
+    Early reads
+      none
+
+    Files whose names decide the outcome
+      a.go and b.go: if a.go sorted just after b.go, these order-sensitive steps would swap
+        step 2, func init (a.go:5), writes config.Limit at a.go:5
+        step 3, func init (b.go:5), writes config.Limit at b.go:5
+
+    Entries that accept nothing
+      line 2: any-order config.Limit
+    `
+
+  expect run(files, list) == printed(1, expected)
+}

@@ -376,6 +376,50 @@ test "a call through a library's interface or variable reads and writes" with sc
   expect explain(files, "--suggest app") == printed(1, expected)
 }
 
+test "a write through a library's interface is printed as a plain one" with scenarios {
+  main = `
+    package main
+
+    var key [16]byte
+    var isBlank bool
+
+    func main() { println(isBlank) }
+    `
+
+  a = "package main\n\nfunc init() \{ isBlank = key == [16]byte\{} }\n"
+  b = `
+    package main
+
+    import "crypto/rand"
+
+    func init() { rand.Reader.Read(key[:]) }
+    `
+
+  files: List<(Str, Str)> = [("main.go", main), ("a.go", a), ("b.go", b), stubs.rand]
+  expected = `
+    Timeline
+      package example.com/app
+        1. func init (a.go:3)
+             reads main.key
+             writes main.isBlank
+        2. func init (b.go:5)
+             reads rand.Reader
+             writes main.key
+
+    Early reads
+      main.key
+        step 1, func init (a.go:3), reads main.key at a.go:3
+        step 2, func init (b.go:5), writes main.key[…] at b.go:5
+
+    Files whose names decide the outcome
+      a.go and b.go: if a.go sorted just after b.go, these order-sensitive steps would swap
+        step 1, func init (a.go:3), reads main.key at a.go:3
+        step 2, func init (b.go:5), writes main.key[…] at b.go:5
+    `
+
+  expect explain(files) == printed(1, expected)
+}
+
 test "what a callback or a method returns comes back from a library" with scenarios {
   main = `
     package main

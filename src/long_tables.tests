@@ -1,12 +1,13 @@
 // Tables that one init function builds, with a call on each line.
 import random
+import server/scenarios
 import ./bundles { CrowdSize }
 import ./callbacks
 import ./code { Mode }
 import ./effects
 import ./events { Event }
 import ./excuses { Judge }
-import ./helpers { analyze }
+import ./helpers { analyze, explain, printed }
 import ./memory { Memory }
 import ./program { Program }
 import ./solver
@@ -46,6 +47,66 @@ fn pointer_count(shape: Shape, size: Size) -> Int {
 test "a table that's twice as long takes about twice the memory" {
   shape = each(Shape.all)
   expect pointer_count(shape, 600) < pointer_count(shape, 300) * 5 / 2
+}
+
+test "a read through the last entry of a crowded table is printed with its calls" with scenarios {
+  calls = List.filled_by(39, at => "  add({at + 1}, &Entry\{})\n").join("")
+  fill = """
+    package main
+
+    var filled = fill()
+
+    func fill() bool \{
+    {calls}  add(40, &Entry\{&level})
+      return true
+    }
+    """
+
+  entries = `
+    package main
+
+    type Entry struct{ Value *int }
+
+    var table = map[int]*Entry{}
+    var level, total int
+
+    func add(id int, e *Entry) { table[id] = e }
+    func get(id int) int       { return *table[id].Value }
+    func set(id, n int)        { *table[id].Value = n }
+
+    func main() { println(total) }
+    `
+
+  a = "package main\n\nfunc init() \{ total = get(40) }\n"
+  b = "package main\n\nfunc init() \{ set(40, 80) }\n"
+
+  files: List<(Str, Str)> = [("main.go", entries), ("table.go", fill), ("a.go", a), ("b.go", b)]
+  expected = `
+    Timeline
+      package example.com/app
+        1. var table (main.go:5)
+        2. var filled (table.go:3)
+             reads main.table
+             writes main.table
+        3. func init (a.go:3)
+             reads main.level, main.table
+             writes main.total
+        4. func init (b.go:3)
+             reads main.table
+             writes main.level
+
+    Early reads
+      main.level
+        step 3, func init (a.go:3), reads main.level at main.go:9, in main.get
+        step 4, func init (b.go:3), writes main.level at main.go:10, in main.set
+
+    Files whose names decide the outcome
+      a.go and b.go: if a.go sorted just after b.go, these order-sensitive steps would swap
+        step 3, func init (a.go:3), reads main.level at main.go:9, in main.get
+        step 4, func init (b.go:3), writes main.level at main.go:10, in main.set
+    `
+
+  expect explain(files) == printed(1, expected)
 }
 
 // Each A and B stands for one of the `pointers`.

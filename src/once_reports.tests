@@ -102,3 +102,31 @@ test "a sync.Once settles a getter whose work doesn't use the key" with scenario
   outcome = explain([("a.go", first), ("b.go", second), ("main.go", store), stubs.sync])
   expect outcome == printed(0, expected)
 }
+
+test "a read that skips a sync.OnceValue misses the write of each step that calls it"
+    with scenarios {
+  load = `
+    package main
+
+    import "sync"
+
+    var level, peeked, first, second int
+    var load = sync.OnceValue(func() int { level = 80; return level })
+
+    func main() { println(peeked, first, second) }
+    `
+
+  a = "package main\n\nfunc init() \{ peeked = level }\n"
+  b = "package main\n\nfunc init() \{ first = load() }\n"
+  c = "package main\n\nfunc init() \{ second = load() }\n"
+
+  files: List<(Str, Str)> = [("main.go", load), ("a.go", a), ("b.go", b), ("c.go", c), stubs.sync]
+  expected = `
+    early example.com/app.level a.go:init b.go:init
+    early example.com/app.level a.go:init c.go:init
+    order example.com/app.level a.go:init b.go:init
+    order example.com/app.level a.go:init c.go:init
+    `
+
+  expect explain(files, "--suggest app") == printed(1, expected)
+}

@@ -1,5 +1,5 @@
 import server/scenarios
-import ./helpers { analyze, explain, explain_lettered, section }
+import ./helpers { analyze, explain, explain_lettered, printed, section }
 import ./stubs
 
 fn pair_lines(files: [Str]) -> List<Text> {
@@ -177,6 +177,49 @@ test "another file's name can decide the order of two variables in one file" wit
   lines = pair_lines(["var a = base; var x = I(T\{}).get(); {hidden}", `var base int`])
   expect lines[0]
     == "  a.go and b.go: if a.go sorted just after b.go, these order-sensitive steps would swap"
+}
+
+test "two steps may be listed under a rename of files that they aren't in" with scenarios {
+  a = "package main\n\nvar base = 1\n"
+  b = `
+    package main
+
+    var first = next(base)
+    var second = next(0)
+    `
+
+  counter = `
+    package main
+
+    var count int
+
+    func next(int) int { count++; return count }
+
+    func main() { println(first, second) }
+    `
+
+  files: List<(Str, Str)> = [("a.go", a), ("b.go", b), ("main.go", counter)]
+  expected = `
+    Timeline
+      package example.com/app
+        1. var base (a.go:3)
+        2. var first (b.go:3)
+             reads main.base, main.count
+             writes main.count
+        3. var second (b.go:4)
+             reads main.count
+             writes main.count
+
+    Early reads
+      none
+
+    Files whose names decide the outcome
+      a.go and main.go: if a.go sorted just after main.go, these order-sensitive steps would swap
+        step 2, var first (b.go:3), updates main.count at main.go:5, in main.next
+        step 3, var second (b.go:4), updates main.count at main.go:5, in main.next
+    `
+
+  expect explain(files) == printed(1, expected)
 }
 
 test "a variable doesn't wait for what a function's signature mentions" with scenarios {

@@ -1,5 +1,5 @@
 import server/scenarios { CommandResult, run_command }
-import ./helpers { explain }
+import ./helpers { explain, printed }
 import ./main
 
 test "only the files and packages that Go would build are loaded" with scenarios {
@@ -25,6 +25,77 @@ fn variables(report: Str) -> List<Text> {
   report.lines().filter_map(line => "{(try line.cut_text(". var ").1).cut(' ').0}")
 }
 
+test "a report is of one program, with its tags and without its tests" with scenarios {
+  config = "package config\n\nvar Level = 10\n"
+  server = `
+    package main
+
+    import "example.com/app/config"
+
+    var level = config.Level
+
+    func main() { println(level) }
+    `
+
+  laptop = `
+    //go:build laptop
+
+    package main
+
+    import "example.com/app/config"
+
+    func init() { config.Level = 80 }
+    `
+
+  desktop = `
+    //go:build !laptop
+
+    package main
+
+    import "example.com/app/config"
+
+    func init() { config.Level = 50 }
+    `
+
+  server_test = "package main\n\nfunc init() \{ level = 1 }\n"
+  tool = `
+    package main
+
+    var unused = 1
+
+    func main() {}
+    `
+
+  files: List<(Str, Str)> = [
+    ("config/config.go", config),
+    ("cmd/server/main.go", server),
+    ("cmd/server/laptop.go", laptop),
+    ("cmd/server/desktop.go", desktop),
+    ("cmd/server/main_test.go", server_test),
+    ("cmd/tool/main.go", tool),
+  ]
+  expected = `
+    Timeline
+      package example.com/app/config
+        1. var Level (config/config.go:3)
+      package example.com/app/cmd/server
+        2. var level (cmd/server/main.go:5)
+             reads config.Level
+        3. func init (cmd/server/laptop.go:7)
+             writes config.Level
+
+    Early reads
+      config.Level
+        step 2, var level (cmd/server/main.go:5), reads config.Level at cmd/server/main.go:5
+        step 3, func init (cmd/server/laptop.go:7), writes config.Level at cmd/server/laptop.go:7
+
+    Files whose names decide the outcome
+      none
+    `
+
+  expect explain(files, "--tags laptop app cmd/server") == printed(1, expected)
+}
+
 table Broken   | code: Str                           | message: Str {
   syntax       | "var = 1"                           | "a.go:2:5: expected 'IDENT'"
   types        | "var a int = \"\""                  | "a.go:2:13: cannot use"
@@ -42,6 +113,19 @@ test "code that can't be loaded is refused" with scenarios {
   outcome = explain([("a.go", "package app\n{broken.code}\n")])
   expect outcome.exit_code == 2 and outcome.stdout == ""
   expect outcome.stderr.contains(broken.message)
+}
+
+test "a type error is refused with its file and line" with scenarios {
+  code = `
+    package main
+
+    var level int = "high"
+
+    func main() { println(level) }
+    `
+
+  outcome = explain([("main.go", code)])
+  expect outcome.exit_code == 2 and outcome.stdout == "" and outcome.stderr.contains("main.go:3")
 }
 
 test "a folder with no Go files is refused" with scenarios {

@@ -66,6 +66,7 @@ pub const sync: (Str, Str) = (
   `
     package sync
     type Once struct{}; func (*Once) Do(func()) {}; func OnceFunc(f func()) func() { return f }
+    func OnceValue[T any](f func() T) func() T { return f }
     type Mutex struct{}; func (*Mutex) Lock() {}; func (*Mutex) Unlock() {}
     `,
 )
