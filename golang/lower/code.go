@@ -178,27 +178,3 @@ func (b *builder) optionalSite(pos token.Pos) *Site {
 	site := b.site(pos)
 	return &site
 }
-
-func hasPointers(t types.Type) bool {
-	switch t := t.Underlying().(type) {
-	case *types.Basic:
-		return false
-	case *types.Array:
-		return hasPointers(t.Elem())
-	case *types.Struct:
-		for i := range t.NumFields() {
-			if hasPointers(t.Field(i).Type()) {
-				return true
-			}
-		}
-		return false
-	case *types.Tuple:
-		for i := range t.Len() {
-			if hasPointers(t.At(i).Type()) {
-				return true
-			}
-		}
-		return false
-	}
-	return true
-}

@@ -46,11 +46,6 @@ func (b *builder) nestingFor(t types.Type, how treatment) nesting {
 	return nesting{}
 }
 
-func isAny(t types.Type) bool {
-	methods, ok := t.Underlying().(*types.Interface)
-	return ok && methods.Empty()
-}
-
 // A foreignTable has the methods of one origin's boxes. They grow as more of the module is lowered.
 type foreignTable struct {
 	origin
@@ -200,12 +195,4 @@ func (p *Program) standInID(call foreignCall) int {
 		})
 	}
 	return p.standInIDs[call]
-}
-
-// mentionsOwn is true of a type that a library can't name.
-func (p *Program) mentionsOwn(t types.Type) bool { return mentions(t, p.isOwnType) }
-
-func (p *Program) isOwnType(t types.Type) bool {
-	named, ok := types.Unalias(t).(*types.Named)
-	return ok && p.isOwn[named.Obj().Pkg()]
 }

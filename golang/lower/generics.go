@@ -3,10 +3,7 @@ package lower
 // A generic function is lowered once for each list of type arguments, so that its calls of a type
 // parameter's methods are ordinary calls.
 
-import (
-	"go/types"
-	"slices"
-)
+import "go/types"
 
 type bindings map[*types.TypeParam]types.Type
 
@@ -29,22 +26,6 @@ func (p *Program) instanceOf(target callee) (instance, bindings) {
 		tuple = append(tuple, types.NewParam(0, nil, "", argument))
 	}
 	return instance{origin, p.canonical(types.NewTuple(tuple...))}, bound
-}
-
-func typesIn(list *types.TypeList) (all []types.Type) {
-	for i := range list.Len() {
-		all = append(all, list.At(i))
-	}
-	return all
-}
-
-// namedIn returns the T of a receiver's type, which is T or *T, or else nil.
-func namedIn(t types.Type) *types.Named {
-	if pointer, ok := types.Unalias(t).(*types.Pointer); ok {
-		t = pointer.Elem()
-	}
-	named, _ := types.Unalias(t).(*types.Named)
-	return named
 }
 
 func (bound bindings) applyToAll(list *types.TypeList) (all []types.Type) {
@@ -105,40 +86,4 @@ func (bound bindings) applyToTuple(tuple *types.Tuple) *types.Tuple {
 		applied = append(applied, types.NewParam(0, nil, "", bound.apply(tuple.At(i).Type())))
 	}
 	return types.NewTuple(applied...)
-}
-
-func hasTypeArguments(t types.Type) bool {
-	named := namedIn(t)
-	return named != nil && named.TypeArgs().Len() > 0
-}
-
-func isGeneric(t types.Type) bool {
-	return mentions(t, func(t types.Type) bool {
-		_, ok := t.(*types.TypeParam)
-		return ok
-	})
-}
-
-// mentions says whether a type is sought, or is written with one that is.
-func mentions(t types.Type, isSought func(types.Type) bool) bool {
-	var parts []types.Type
-	switch t := types.Unalias(t).(type) {
-	case *types.Named:
-		parts = typesIn(t.TypeArgs())
-	case *types.Map:
-		parts = []types.Type{t.Key(), t.Elem()}
-	case interface{ Elem() types.Type }:
-		parts = []types.Type{t.Elem()}
-	case *types.Signature:
-		parts = []types.Type{t.Params(), t.Results()}
-	case *types.Tuple:
-		for i := range t.Len() {
-			parts = append(parts, t.At(i).Type())
-		}
-	case *types.Struct:
-		for i := range t.NumFields() {
-			parts = append(parts, t.Field(i).Type())
-		}
-	}
-	return isSought(t) || slices.ContainsFunc(parts, func(part types.Type) bool { return mentions(part, isSought) })
 }

@@ -79,19 +79,6 @@ func (b *builder) giveOut(pool Register, value operand, supply treatment, pos to
 	b.refill(pool, value)
 }
 
-// yieldOf returns the type of an iterator's yield function, or nil if t isn't an iterator.
-func yieldOf(t types.Type) *types.Signature {
-	iterator, ok := t.Underlying().(*types.Signature)
-	if !ok || iterator.Params().Len() != 1 || iterator.Results().Len() != 0 {
-		return nil
-	}
-	yield, ok := iterator.Params().At(0).Type().Underlying().(*types.Signature)
-	if !ok || yield.Results().Len() != 1 || yield.Results().At(0).Type() != types.Typ[types.Bool] {
-		return nil
-	}
-	return yield
-}
-
 func (b *builder) iteratorOver(pool Register, t types.Type, supply treatment) Register {
 	yield := yieldOf(t)
 	box := b.closure(b.helper(t.Underlying().(*types.Signature), func(b *builder, box Register, arguments []operand) []operand {
@@ -106,53 +93,12 @@ func (b *builder) iteratorOver(pool Register, t types.Type, supply treatment) Re
 	return box
 }
 
-func (b *builder) callOnce(guard Register, function operand, pos token.Pos) (results []operand) {
-	signature := function.typ.Underlying().(*types.Signature)
-	call := Call{Method: callMethod, Arguments: []Register{function.register}, Guard: &guard, Site: b.optionalSite(pos)}
-	call.Results = b.registers(signature.Results().Len())
-	call.HasInput = b.hasOnceInput[pos]
-	call.noteCarriers([]operand{function})
-	b.emit(call)
-	for i, register := range call.Results {
-		results = append(results, operand{register, signature.Results().At(i).Type()})
-	}
-	return results
-}
-
-// onceWrapper returns a function value that is its own guard.
-func (b *builder) onceWrapper(function operand) Register {
-	signature := function.typ.Underlying().(*types.Signature)
-	box := b.closure(b.helper(signature, func(b *builder, box Register, _ []operand) []operand {
-		return b.callOnce(box, b.draw(box, signature), token.NoPos)
-	}))
-	b.store(b.contents(box, signature).register, function.register)
-	return box
-}
-
 func (b *builder) copyObject(to, from Register) {
 	if from != empty {
 		value := b.register()
 		b.emit(Load{value, from})
 		b.store(to, value)
 	}
-}
-
-func isPointer(t types.Type) bool {
-	_, ok := t.Underlying().(*types.Pointer)
-	return ok
-}
-
-func isFunction(t types.Type) bool {
-	_, ok := t.Underlying().(*types.Signature)
-	return ok
-}
-
-func isCollection(t types.Type) bool {
-	switch t.Underlying().(type) {
-	case *types.Slice, *types.Map:
-		return true
-	}
-	return false
 }
 
 // keep puts a value in a pool by its type. Of a collection it keeps the items, so a clone is new.

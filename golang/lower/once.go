@@ -1,8 +1,7 @@
 package lower
 
-// Finds the calls of a sync.Once whose work has an input, so that it matters who gets there first.
-// An input is a parameter or a local variable of the function that calls Do, other than the one
-// through which the Once is reached.
+// The calls of a sync.Once. Each has the Once as its guard, and says whether its work has an input,
+// so that it matters who gets there first.
 
 import (
 	"go/ast"
@@ -13,6 +12,31 @@ import (
 
 const onceDo = "(*sync.Once).Do"
 
+func (b *builder) callOnce(guard Register, function operand, pos token.Pos) (results []operand) {
+	signature := function.typ.Underlying().(*types.Signature)
+	call := Call{Method: callMethod, Arguments: []Register{function.register}, Guard: &guard, Site: b.optionalSite(pos)}
+	call.Results = b.registers(signature.Results().Len())
+	call.HasInput = b.hasOnceInput[pos]
+	call.noteCarriers([]operand{function})
+	b.emit(call)
+	for i, register := range call.Results {
+		results = append(results, operand{register, signature.Results().At(i).Type()})
+	}
+	return results
+}
+
+// onceWrapper returns a function value that is its own guard.
+func (b *builder) onceWrapper(function operand) Register {
+	signature := function.typ.Underlying().(*types.Signature)
+	box := b.closure(b.helper(signature, func(b *builder, box Register, _ []operand) []operand {
+		return b.callOnce(box, b.draw(box, signature), token.NoPos)
+	}))
+	b.store(b.contents(box, signature).register, function.register)
+	return box
+}
+
+// noteOnceInputs finds the calls of Do whose work has an input. That's a parameter or a local
+// variable of the function that calls Do, other than the one through which the Once is reached.
 func (p *Program) noteOnceInputs(tree *ast.File, info *types.Info) {
 	var path []ast.Node
 	ast.Inspect(tree, func(node ast.Node) bool {
