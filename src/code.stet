@@ -71,5 +71,5 @@ pub data Code {
   variables: List<Variable>,
   parts: List<Text>,  // how each is shown after a name, such as ".Theme", or else ""
   tables: List<Map<Text, FunctionId>>,
-  library_startup: FunctionId,  // gives other modules' variables something to point at
+  library_startup: FunctionId,  // gives libraries' variables something to point at
 }

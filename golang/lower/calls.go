@@ -109,7 +109,7 @@ func (b *builder) invoke(target callee, arguments []operand, resultTypes *types.
 	case types.IsInterface(target.receiver.typ):
 		call.Method, call.IsInterfaceCall = target.function.Id(), true
 		if !target.isCalledBack {
-			b.callForeign(call, target.function)
+			b.callOpaque(call, target.function)
 		}
 	case b.declarations[target.function.Origin()].body != nil:
 		call.Function, call.IsInterfaceCall = b.functionID(target), target.isCalledBack

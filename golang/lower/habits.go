@@ -1,6 +1,6 @@
 package lower
 
-// Code outside the module isn't read. What a call of it does is judged by the function's name.
+// A library's code isn't read. What a call of it does is judged by the function's name.
 
 import (
 	"go/ast"

@@ -1,6 +1,6 @@
 package lower
 
-// Stand-ins for calls of code outside the module, which follow the habits in habits.go.
+// Stand-ins for calls of libraries, which follow the habits in habits.go.
 
 import (
 	"go/token"
@@ -47,7 +47,7 @@ func (b *builder) libraryCall(target callee, arguments, results []operand, pos t
 			how = habit.first
 		}
 		if how == changes && isCollection(argument.typ) && !b.isStandard[target.function.Pkg().Path()] {
-			how = looks // A stranger's function seldom changes a slice or a map.
+			how = looks // A dependency seldom changes a slice or a map.
 		}
 		if how == consults && len(arguments) == 1 && declared.Variadic() {
 			argument = b.read(b.elements(argument), pos) // The first argument is in this list.
@@ -187,13 +187,13 @@ func (b *builder) treat(place operand, how treatment, pos token.Pos) {
 		}
 	case *types.Signature:
 		if how == creates && !b.isOwnType(place.typ) {
-			b.store(place.register, b.foreignFunction(place.typ, nil))
+			b.store(place.register, b.opaqueFunction(place.typ, nil))
 		}
 	case *types.Array:
 		b.treat(b.elements(place), how, pos)
 	case *types.Interface:
 		if how == creates && !b.isOwnType(place.typ) || how.plain() == replaces {
-			b.store(place.register, b.foreignBox(place.typ, how))
+			b.store(place.register, b.opaqueBox(place.typ, how))
 		}
 		if how != repacks {
 			b.treatBoxed(b.load(place), how, pos)
@@ -237,7 +237,7 @@ func (b *builder) treatField(whole operand, index int, field *types.Var, how tre
 	place := b.fields(whole, []int{index}, pos)
 	switch {
 	case how == creates && !isOwn && isFunction(place.typ):
-		b.store(place.register, b.foreignFunction(place.typ, field))
+		b.store(place.register, b.opaqueFunction(place.typ, field))
 	case field.Exported() || field.Embedded():
 		b.treat(place, how, pos)
 	default:

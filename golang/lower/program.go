@@ -1,4 +1,7 @@
 // Package lower turns checked packages into the plain data that src/program.stet describes.
+//
+// Only the module's own code is read. A library is any package outside the module, and is either
+// in the standard library or a dependency.
 package lower
 
 import (
@@ -53,10 +56,10 @@ type Program struct {
 	isOwn        map[*types.Package]bool
 	isStandard   map[string]bool
 
-	foreignTables  []*foreignTable
+	opaqueTables   []*opaqueTable
 	assertions     []types.Type
-	foreignCalls   []foreignCall
-	standInIDs     map[foreignCall]int
+	opaqueCalls    []opaqueCall
+	standInIDs     map[opaqueCall]int
 	functionTables map[functionOrigin]int
 }
 
@@ -88,7 +91,7 @@ func Packages(fset *token.FileSet, packages []*check.Package, isStandard map[str
 		isOwn:        map[*types.Package]bool{},
 		isStandard:   isStandard,
 
-		standInIDs:     map[foreignCall]int{},
+		standInIDs:     map[opaqueCall]int{},
 		functionTables: map[functionOrigin]int{},
 	}
 	p.LibraryStartup, p.libraries = p.newFunction(nil, nil)
@@ -178,7 +181,7 @@ func (p *Program) variableID(variable *types.Var) int {
 func (b *builder) fillVariable(variable *types.Var, id int) {
 	place := b.variable(variable)
 	if isFunction(place.typ) {
-		b.store(place.register, b.foreignFunction(place.typ, variable))
+		b.store(place.register, b.opaqueFunction(place.typ, variable))
 		return
 	}
 	// A site of its own keeps the variable's objects apart from the others'.

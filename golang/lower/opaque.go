@@ -1,7 +1,8 @@
 package lower
 
-// What a library puts in an interface or a function value. Its type isn't known, so one box stands
-// for them all, and has each type's value and each method that the module asks for.
+// An opaque value is one that a library puts in an interface or a function value. Its type isn't
+// known, so one box stands for them all, and has each type's value and each method that the module
+// asks for.
 
 import (
 	"fmt"
@@ -46,27 +47,27 @@ func (b *builder) nestingFor(t types.Type, how treatment) nesting {
 	return nesting{}
 }
 
-// A foreignTable has the methods of one origin's boxes. They grow as more of the module is lowered.
-type foreignTable struct {
+// An opaqueTable has the methods of one origin's boxes. They grow as more of the module is lowered.
+type opaqueTable struct {
 	origin
 	id         int
 	treatments map[treatment]*builder
 }
 
-// foreignBox returns an empty box, which the treatment's method then fills.
-func (b *builder) foreignBox(t types.Type, how treatment) Register {
+// opaqueBox returns an empty box, which the treatment's method then fills.
+func (b *builder) opaqueBox(t types.Type, how treatment) Register {
 	from := origin{b.canonical(t), how != creates, b.nestingFor(t, how)}
-	return b.newBox(b.foreignTableOf(from).id)
+	return b.newBox(b.opaqueTableOf(from).id)
 }
 
-func (p *Program) foreignTableOf(from origin) *foreignTable {
-	for _, table := range p.foreignTables {
+func (p *Program) opaqueTableOf(from origin) *opaqueTable {
+	for _, table := range p.opaqueTables {
 		if table.origin == from {
 			return table
 		}
 	}
 	methods := map[string]int{}
-	table := &foreignTable{from, p.newTable(methods), map[treatment]*builder{}}
+	table := &opaqueTable{from, p.newTable(methods), map[treatment]*builder{}}
 	for _, how := range []treatment{creates, looks, changes, replaces} {
 		methods[how.method()] = p.helper(noArguments, func(b *builder, _ Register, _ []operand) []operand {
 			table.treatments[how] = b.nestedIn(nesting{from.nesting.field, min(from.nesting.depth+1, maxNesting)})
@@ -74,11 +75,11 @@ func (p *Program) foreignTableOf(from origin) *foreignTable {
 		})
 	}
 	methods[consults.method()] = methods[looks.method()]
-	p.foreignTables = append(p.foreignTables, table)
+	p.opaqueTables = append(p.opaqueTables, table)
 	for _, t := range p.assertions {
 		p.addContents(table, t)
 	}
-	for _, call := range p.foreignCalls {
+	for _, call := range p.opaqueCalls {
 		p.addMethod(table, call)
 	}
 	return table
@@ -91,12 +92,12 @@ func (p *Program) noteAssertion(t types.Type) {
 		return
 	}
 	p.assertions = append(p.assertions, t)
-	for _, table := range p.foreignTables {
+	for _, table := range p.opaqueTables {
 		p.addContents(table, t)
 	}
 }
 
-func (p *Program) addContents(table *foreignTable, t types.Type) {
+func (p *Program) addContents(table *opaqueTable, t types.Type) {
 	if !types.AssignableTo(t, table.typ) {
 		return
 	}
@@ -119,35 +120,35 @@ func (p *Program) addContents(table *foreignTable, t types.Type) {
 	}
 }
 
-// A foreignCall is a function that a library's value stands for, and its signature where it's called.
-type foreignCall struct {
+// An opaqueCall is a function that an opaque value stands for, and its signature where it's called.
+type opaqueCall struct {
 	function  *types.Func
 	signature types.Type
 }
 
-// callForeign repeats a call of an interface's method, for the values that a library put there. It
+// callOpaque repeats a call of an interface's method, for the values that a library put there. It
 // has a name of its own, so that the call is judged as a direct one, and only the module makes it.
-func (b *builder) callForeign(call Call, method *types.Func) {
+func (b *builder) callOpaque(call Call, method *types.Func) {
 	signature := b.bound.apply(method.Signature()).(*types.Signature)
 	if !hasPointers(signature.Params()) && !hasPointers(signature.Results()) {
 		return
 	}
-	foreign := foreignCall{method, b.canonical(signature)}
-	if !slices.Contains(b.foreignCalls, foreign) {
-		b.foreignCalls = append(b.foreignCalls, foreign)
-		for _, table := range b.foreignTables {
-			b.addMethod(table, foreign)
+	opaque := opaqueCall{method, b.canonical(signature)}
+	if !slices.Contains(b.opaqueCalls, opaque) {
+		b.opaqueCalls = append(b.opaqueCalls, opaque)
+		for _, table := range b.opaqueTables {
+			b.addMethod(table, opaque)
 		}
 	}
-	call.Method, call.IsInterfaceCall = b.methodName(foreign), false
+	call.Method, call.IsInterfaceCall = b.methodName(opaque), false
 	b.emit(call)
 }
 
-func (p *Program) methodName(call foreignCall) string {
-	return fmt.Sprint("foreign ", slices.Index(p.foreignCalls, call))
+func (p *Program) methodName(call opaqueCall) string {
+	return fmt.Sprint("opaque ", slices.Index(p.opaqueCalls, call))
 }
 
-func (p *Program) addMethod(table *foreignTable, call foreignCall) {
+func (p *Program) addMethod(table *opaqueTable, call opaqueCall) {
 	judged, isOwn := call, p.isOwn[call.function.Pkg()]
 	found, _, _ := types.LookupFieldOrMethod(table.typ, false, call.function.Pkg(), call.function.Name())
 	switch declared, ok := found.(*types.Func); {
@@ -161,8 +162,8 @@ func (p *Program) addMethod(table *foreignTable, call foreignCall) {
 	p.Tables[table.id][p.methodName(call)] = p.standInID(judged)
 }
 
-// foreignFunction returns a function value that's judged by the name of its variable, if it has one.
-func (b *builder) foreignFunction(t types.Type, variable *types.Var) Register {
+// opaqueFunction returns a function value that's judged by the name of its variable, if it has one.
+func (b *builder) opaqueFunction(t types.Type, variable *types.Var) Register {
 	signature := b.canonical(t.Underlying()).(*types.Signature)
 	key := functionOrigin{variable, signature}
 	if _, ok := b.functionTables[key]; !ok {
@@ -172,7 +173,7 @@ func (b *builder) foreignFunction(t types.Type, variable *types.Var) Register {
 		}
 		methods := map[string]int{}
 		b.functionTables[key] = b.newTable(methods)
-		methods[callMethod] = b.standInID(foreignCall{function, signature})
+		methods[callMethod] = b.standInID(opaqueCall{function, signature})
 	}
 	return b.newBox(b.functionTables[key])
 }
@@ -184,7 +185,7 @@ type functionOrigin struct {
 
 var unknownPackage = types.NewPackage("", "")
 
-func (p *Program) standInID(call foreignCall) int {
+func (p *Program) standInID(call opaqueCall) int {
 	if _, ok := p.standInIDs[call]; !ok {
 		p.standInIDs[call] = len(p.Functions)
 		signature := call.signature.(*types.Signature)
