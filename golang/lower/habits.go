@@ -19,7 +19,6 @@ const (
 	replaces treatment = "replaces" // It writes, and may add new objects, as a decoder does.
 	creates  treatment = "creates"  // It only adds new objects, as for a result.
 	repacks  treatment = "repacks"  // It creates, but leaves interfaces to hold what it was given.
-	consults treatment = "consults" // It replaces through a pointer, and looks at anything else.
 
 	// What a library does with a value of any type. These call the soughtMethods of each part too.
 	encodes treatment = "encodes" // It looks.
@@ -43,19 +42,80 @@ func (how treatment) plain() treatment {
 	return how
 }
 
-// forType settles what `consults` means. For an interface, that depends on what's in it.
-func (how treatment) forType(t types.Type) treatment {
-	switch {
-	case how != consults || types.IsInterface(t):
-		return how
-	case isPointer(t):
+// A judgment says what one call of a library does.
+type judgment struct {
+	once      onceRole // A call that has one does nothing else.
+	receiver  treatment
+	arguments []use
+	results   []treatment
+}
+
+// A use is what a library does with one argument. Unless it leaves a function or an interface with
+// methods, it calls that.
+type use struct {
+	how         treatment
+	mayBeTarget bool      // It's a decoder's first argument, so firstOfDecoder overrules `how`.
+	isList      bool      // It's a variadic list, and the use is of each item.
+	passes      treatment // for what the library passes when it calls the argument
+}
+
+type onceRole int
+
+const (
+	noOnce    onceRole = iota
+	runsOnce           // It calls its argument, under the sync.Once that's its receiver.
+	wrapsOnce          // It returns a function that calls its argument, under a new Once.
+)
+
+func onceRoleOf(function *types.Func) onceRole {
+	switch function.Origin().FullName() {
+	case "(*sync.Once).Do":
+		return runsOnce
+	case "sync.OnceFunc", "sync.OnceValue", "sync.OnceValues":
+		return wrapsOnce
+	}
+	return noOnce
+}
+
+// judge only looks at the types of the arguments and results.
+func (p *Program) judge(function *types.Func, arguments, results []operand) judgment {
+	if role := onceRoleOf(function); role != noOnce {
+		return judgment{once: role}
+	}
+	habit, declared := p.habitOf(function), function.Origin().Signature()
+	judged := judgment{receiver: habit.receiver}
+	for i, argument := range arguments {
+		use := use{how: habit.rest, passes: p.supplyOf(function, declared.Params().At(i).Type())}
+		if i == 0 {
+			use.how = habit.first
+			use.mayBeTarget = p.isDependencyDecoder(function)
+			use.isList = use.mayBeTarget && len(arguments) == 1 && declared.Variadic()
+		}
+		if use.how == changes && isCollection(argument.typ) && !p.isStandard[function.Pkg().Path()] {
+			use.how = looks // A dependency seldom changes a slice or a map.
+		}
+		judged.arguments = append(judged.arguments, use)
+	}
+	for i, result := range results {
+		t := declared.Results().At(i).Type()
+		how := p.supplyOf(function, t)
+		if isWrapper(t) && yieldOf(result.typ) == nil {
+			how = creates
+		}
+		judged.results = append(judged.results, how)
+	}
+	return judged
+}
+
+// firstOfDecoder returns what a dependency's decoder does with a first argument of this type.
+func firstOfDecoder(t types.Type) treatment {
+	if isPointer(t) {
 		return replaces
 	}
 	return looks
 }
 
 // A habit has the treatment of a receiver, of the first argument, and of the other arguments.
-// Unless it leaves an argument, it calls that function, or that interface's methods.
 type habit struct{ receiver, first, rest treatment }
 
 func matching(patterns ...string) *regexp.Regexp {
@@ -135,16 +195,21 @@ func (p *Program) habitOf(function *types.Func) habit {
 			}
 		}
 	}
-	usual := habit{changes, changes, changes}
+	usual, isDecoder := habit{changes, changes, changes}, p.isDependencyDecoder(function)
 	if p.isStandard[path] || encoders.MatchString(name) {
 		usual = habit{changes, looks, looks}
-	} else if decoders.MatchString(name) {
-		usual = habit{changes, consults, replaces}
+	} else if isDecoder {
+		usual = habit{changes, looks, replaces}
 	}
-	if isGetter(function) || usual.first == consults && isCodec(function.Signature()) {
+	if isGetter(function) || isDecoder && isCodec(function.Signature()) {
 		usual.receiver = looks
 	}
 	return usual
+}
+
+// The standard library's decoders are in standardHabits, which knows where each has its target.
+func (p *Program) isDependencyDecoder(function *types.Func) bool {
+	return !p.isStandard[function.Pkg().Path()] && decoders.MatchString(function.Name())
 }
 
 // These packages have nothing of their own to put in an `any`.

@@ -1,6 +1,6 @@
 package lower
 
-// Stand-ins for calls of libraries, which follow the habits in habits.go.
+// Stand-ins for calls of libraries, which do what habits.go judges them to.
 
 import (
 	"go/token"
@@ -13,60 +13,48 @@ type keptPart struct{}
 func (b *builder) kept(object Register) Register { return b.part(object, b.partID(keptPart{}, "")) }
 
 func (b *builder) libraryCall(target callee, arguments, results []operand, pos token.Pos) {
-	switch target.function.Origin().FullName() {
-	case onceDo:
+	switch judged := b.judge(target.function, arguments, results); judged.once {
+	case runsOnce:
 		b.callOnce(target.receiver.register, arguments[0], pos)
-		return
-	case "sync.OnceFunc", "sync.OnceValue", "sync.OnceValues":
+	case wrapsOnce:
 		b.assign(results[0].register, b.onceWrapper(arguments[0]))
-		return
+	case noOnce:
+		b.carryOut(judged, target.receiver, arguments, results, pos)
 	}
-	habit, declared := b.habitOf(target.function), target.function.Origin().Signature()
+}
 
+func (b *builder) carryOut(judged judgment, self operand, arguments, results []operand, pos token.Pos) {
 	// What goes in may come out again, and from a later call too if it changes its receiver.
 	pool := b.allocate()
 	for _, argument := range arguments {
 		b.keep(pool, argument)
 	}
-	receiver, object := b.spill(target.receiver), target.receiver.register
+	receiver, object := b.spill(self), self.register
 	if isPointer(receiver.typ) {
-		if habit.receiver == changes {
+		if judged.receiver == changes {
 			b.copyObject(b.kept(object), pool)
 		}
-		b.keep(pool, target.receiver)
+		b.keep(pool, self)
 	} else if _, isStruct := receiver.typ.Underlying().(*types.Struct); isStruct {
 		object = receiver.register
 	}
 	b.copyObject(pool, b.kept(object))
 
-	b.treat(receiver, habit.receiver, pos)
+	b.treat(receiver, judged.receiver, pos)
 	returned := returns{pool: b.allocate()}
-	for i, argument := range arguments {
-		how := habit.rest
-		if i == 0 {
-			how = habit.first
-		}
-		if how == changes && isCollection(argument.typ) && !b.isStandard[target.function.Pkg().Path()] {
-			how = looks // A dependency seldom changes a slice or a map.
-		}
-		if how == consults && len(arguments) == 1 && declared.Variadic() {
-			argument = b.read(b.elements(argument), pos) // The first argument is in this list.
-		}
-		if how != leaves {
-			b.useArgument(argument, how, pool, &returned, b.supplyOf(target.function, declared.Params().At(i).Type()), pos)
+	for i, use := range judged.arguments {
+		if use.how != leaves {
+			b.useArgument(arguments[i], use, pool, &returned, pos)
 		}
 	}
-	for i, result := range results {
-		t := declared.Results().At(i).Type()
-		value, supply := operand{b.register(), result.typ}, b.supplyOf(target.function, t)
-		if yieldOf(result.typ) != nil {
-			b.assign(value.register, b.iteratorOver(pool, result.typ, supply))
-			supply = repacks
-		} else if isWrapper(t) {
-			supply = creates
+	for i, how := range judged.results {
+		value := operand{b.register(), results[i].typ}
+		if yieldOf(value.typ) != nil { // An iterator's treatment is for what it yields.
+			b.assign(value.register, b.iteratorOver(pool, value.typ, how))
+			how = repacks
 		}
-		b.giveOut(pool, value, supply, pos)
-		b.assign(result.register, b.withReturns(value, returned).register)
+		b.giveOut(pool, value, how, pos)
+		b.assign(results[i].register, b.withReturns(value, returned).register)
 	}
 }
 
@@ -137,13 +125,19 @@ func (b *builder) deposit(pool Register, value operand) {
 
 func (b *builder) draw(pool Register, t types.Type) operand { return b.load(b.contents(pool, t)) }
 
-func (b *builder) useArgument(argument operand, how treatment, pool Register, returned *returns, supply treatment, pos token.Pos) {
+func (b *builder) useArgument(argument operand, use use, pool Register, returned *returns, pos token.Pos) {
+	if use.isList {
+		argument = b.read(b.elements(argument), pos)
+	}
+	if use.mayBeTarget {
+		use.how = firstOfDecoder(argument.typ)
+	}
 	callBack := func(target callee, signature *types.Signature) {
 		var arguments []operand
 		for i := range signature.Params().Len() {
 			given := b.draw(pool, signature.Params().At(i).Type())
-			if supply == creates && given.register != empty {
-				b.giveOut(pool, given, supply, pos)
+			if use.passes == creates && given.register != empty {
+				b.giveOut(pool, given, use.passes, pos)
 			}
 			b.assign(given.register, b.draw(returned.pool, given.typ).register)
 			arguments = append(arguments, given)
@@ -163,11 +157,13 @@ func (b *builder) useArgument(argument operand, how treatment, pool Register, re
 		for i := range methods.NumMethods() {
 			callBack(callee{function: methods.Method(i), receiver: argument}, methods.Method(i).Signature())
 		}
+	} else if ok && use.mayBeTarget {
+		b.callOnBox(argument, firstOfDecoderMethod, pos)
 	} else if isAny(argument.typ) {
-		b.treatBoxed(argument, how, pos)
+		b.callOnBox(argument, use.how.method(), pos)
 	} else {
-		b.treat(b.spill(argument), how, pos)
-		if how == changes {
+		b.treat(b.spill(argument), use.how, pos)
+		if use.how == changes {
 			b.refill(pool, argument)
 		}
 	}
@@ -175,7 +171,6 @@ func (b *builder) useArgument(argument operand, how treatment, pool Register, re
 
 // treat applies a treatment to all that the value in a place points at.
 func (b *builder) treat(place operand, how treatment, pos token.Pos) {
-	how = how.forType(place.typ)
 	if !how.concerns(place.typ) {
 		return
 	}
@@ -196,7 +191,7 @@ func (b *builder) treat(place operand, how treatment, pos token.Pos) {
 			b.store(place.register, b.opaqueBox(place.typ, how))
 		}
 		if how != repacks {
-			b.treatBoxed(b.load(place), how, pos)
+			b.callOnBox(b.load(place), how.method(), pos)
 		}
 	case *types.Pointer, *types.Slice, *types.Map:
 		if how == creates || how == repacks || how.plain() == replaces {
@@ -219,9 +214,9 @@ func (b *builder) treat(place operand, how treatment, pos token.Pos) {
 	}
 }
 
-// treatBoxed applies a treatment to whatever is in an interface.
-func (b *builder) treatBoxed(value operand, how treatment, pos token.Pos) {
-	b.emit(Call{Method: how.method(), Arguments: []Register{value.register}, Site: b.optionalSite(pos)})
+// callOnBox has whatever is in an interface treated, by one of the methods that addTreatments adds.
+func (b *builder) callOnBox(value operand, method string, pos token.Pos) {
+	b.emit(Call{Method: method, Arguments: []Register{value.register}, Site: b.optionalSite(pos)})
 }
 
 func (b *builder) treatField(whole operand, index int, field *types.Var, how treatment, pos token.Pos) {
@@ -292,6 +287,9 @@ func (b *builder) treaterID(t types.Type, how treatment) int {
 // method names a box's method that applies the treatment. No method in Go has a space in its name.
 func (how treatment) method() string { return "library " + string(how.plain()) }
 
+// Only a box knows whether it holds a pointer, so it has a method that applies firstOfDecoder.
+const firstOfDecoderMethod = "library decoder"
+
 func (p *Program) addTreatments(table map[string]int, t types.Type) {
 	for _, how := range []treatment{encodes, changes, decodes} {
 		table[how.method()] = p.helper(noArguments, func(b *builder, box Register, _ []operand) []operand {
@@ -299,5 +297,5 @@ func (p *Program) addTreatments(table map[string]int, t types.Type) {
 			return nil
 		})
 	}
-	table[consults.method()] = table[consults.forType(t).method()]
+	table[firstOfDecoderMethod] = table[firstOfDecoder(t).method()]
 }

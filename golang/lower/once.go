@@ -10,8 +10,6 @@ import (
 	"slices"
 )
 
-const onceDo = "(*sync.Once).Do"
-
 func (b *builder) callOnce(guard Register, function operand, pos token.Pos) (results []operand) {
 	signature := function.typ.Underlying().(*types.Signature)
 	call := Call{Method: callMethod, Arguments: []Register{function.register}, Guard: &guard, Site: b.optionalSite(pos)}
@@ -46,7 +44,7 @@ func (p *Program) noteOnceInputs(tree *ast.File, info *types.Info) {
 		}
 		path = append(path, node)
 		if call, ok := node.(*ast.CallExpr); ok {
-			if once, method := methodIn(call.Fun, info); method != nil && method.FullName() == onceDo {
+			if once, method := methodIn(call.Fun, info); method != nil && onceRoleOf(method) == runsOnce {
 				search := inputSearch{info, callerIn(path), rootOf(once, info), map[types.Object]bool{}}
 				p.hasOnceInput[call.Lparen] = search.caller != nil && search.inWork(call.Args[0])
 			}

@@ -74,7 +74,7 @@ func (p *Program) opaqueTableOf(from origin) *opaqueTable {
 			return nil
 		})
 	}
-	methods[consults.method()] = methods[looks.method()]
+	methods[firstOfDecoderMethod] = methods[looks.method()]
 	p.opaqueTables = append(p.opaqueTables, table)
 	for _, t := range p.assertions {
 		p.addContents(table, t)
