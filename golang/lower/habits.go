@@ -9,54 +9,21 @@ import (
 	"strings"
 )
 
-// A treatment is what a library does to all that a value points at.
-type treatment string
-
-const (
-	leaves   treatment = "leaves"   // It may keep the value, but doesn't look inside.
-	looks    treatment = "looks"    // It reads.
-	changes  treatment = "changes"  // It updates.
-	replaces treatment = "replaces" // It writes, and may add new objects, as a decoder does.
-	creates  treatment = "creates"  // It only adds new objects, as for a result.
-	repacks  treatment = "repacks"  // It creates, but leaves interfaces to hold what it was given.
-
-	// What a library does with a value of any type. These call the soughtMethods of each part too.
-	encodes treatment = "encodes" // It looks.
-	decodes treatment = "decodes" // It replaces.
-)
-
-// The methods that fmt, encoding/json and the like look for.
-var soughtMethods = map[treatment]*regexp.Regexp{
-	encodes: matching(`String|Error|Format|GoString|LogValue|GobEncode|Marshal\w+`),
-	decodes: matching(`GobDecode|Unmarshal\w+`),
-}
-
-// plain returns the treatment that does the same, but calls no methods.
-func (how treatment) plain() treatment {
-	switch how {
-	case encodes:
-		return looks
-	case decodes:
-		return replaces
-	}
-	return how
-}
-
 // A judgment says what one call of a library does.
 type judgment struct {
 	once      onceRole // A call that has one does nothing else.
 	receiver  treatment
 	arguments []use
-	results   []treatment
+	results   []supply
 }
 
 // A use is what a library does with one argument. Unless it leaves a function or an interface with
 // methods, it calls that.
 type use struct {
 	how         treatment
-	mayBeTarget bool      // It's a decoder's first argument, so firstOfDecoder overrules `how`.
-	isList      bool      // It's a variadic list, and the use is of each item.
-	passes      treatment // for what the library passes when it calls the argument
+	mayBeTarget bool   // It's a decoder's first argument, so firstOfDecoder overrules `how`.
+	isList      bool   // It's a variadic list, and the use is of each item.
+	passes      supply // of what the library passes when it calls the argument
 }
 
 type onceRole int
@@ -98,11 +65,11 @@ func (p *Program) judge(function *types.Func, arguments, results []operand) judg
 	}
 	for i, result := range results {
 		t := declared.Results().At(i).Type()
-		how := p.supplyOf(function, t)
+		from := p.supplyOf(function, t)
 		if isWrapper(t) && yieldOf(result.typ) == nil {
-			how = creates
+			from = made
 		}
-		judged.results = append(judged.results, how)
+		judged.results = append(judged.results, from)
 	}
 	return judged
 }
@@ -217,13 +184,13 @@ var containers = matching(`sync(/atomic)?`, `container/\w+`, `context`)
 
 // supplyOf returns how a function comes by a value that it hands out, given that value's type in
 // the function's declaration. Generic code that takes values of its type parameters passes them on.
-func (p *Program) supplyOf(function *types.Func, declared types.Type) treatment {
+func (p *Program) supplyOf(function *types.Func, declared types.Type) supply {
 	signature := function.Origin().Signature()
 	isGiven := isGeneric(declared) && (signature.Recv() != nil || isGeneric(signature.Params()))
 	if containers.MatchString(function.Pkg().Path()) || isGiven && !decoders.MatchString(function.Name()) {
-		return repacks
+		return passedOn
 	}
-	return creates
+	return made
 }
 
 // isWrapper is true of a `func() T` or a `Store[T]`, which is the library's own though T isn't.

@@ -47,33 +47,33 @@ func (b *builder) carryOut(judged judgment, self operand, arguments, results []o
 			b.useArgument(arguments[i], use, pool, &returned, pos)
 		}
 	}
-	for i, how := range judged.results {
+	for i, from := range judged.results {
 		value := operand{b.register(), results[i].typ}
-		if yieldOf(value.typ) != nil { // An iterator's treatment is for what it yields.
-			b.assign(value.register, b.iteratorOver(pool, value.typ, how))
-			how = repacks
+		if yieldOf(value.typ) != nil { // An iterator's supply is of what it yields.
+			b.assign(value.register, b.iteratorOver(pool, value.typ, from))
+			from = passedOn
 		}
-		b.giveOut(pool, value, how, pos)
+		b.giveOut(pool, value, from, pos)
 		b.assign(results[i].register, b.withReturns(value, returned).register)
 	}
 }
 
 // giveOut fills in a value that comes from a library, which is either new or from the pool.
-func (b *builder) giveOut(pool Register, value operand, supply treatment, pos token.Pos) {
+func (b *builder) giveOut(pool Register, value operand, from supply, pos token.Pos) {
 	place := operand{b.allocate(), value.typ}
-	b.treat(place, supply, pos)
+	b.treat(place, treatment{supply: from}, pos)
 	b.assign(value.register, b.load(place).register)
 	b.assign(value.register, b.draw(pool, value.typ).register)
 	b.refill(pool, value)
 }
 
-func (b *builder) iteratorOver(pool Register, t types.Type, supply treatment) Register {
+func (b *builder) iteratorOver(pool Register, t types.Type, from supply) Register {
 	yield := yieldOf(t)
 	box := b.closure(b.helper(t.Underlying().(*types.Signature), func(b *builder, box Register, arguments []operand) []operand {
 		var items []operand
 		for i := range yield.Params().Len() {
 			items = append(items, operand{b.register(), yield.Params().At(i).Type()})
-			b.giveOut(b.kept(box), items[i], supply, token.NoPos)
+			b.giveOut(b.kept(box), items[i], from, token.NoPos)
 		}
 		return b.invoke(callee{receiver: arguments[0]}, items, yield.Results(), token.NoPos)
 	}))
@@ -136,7 +136,7 @@ func (b *builder) useArgument(argument operand, use use, pool Register, returned
 		var arguments []operand
 		for i := range signature.Params().Len() {
 			given := b.draw(pool, signature.Params().At(i).Type())
-			if use.passes == creates && given.register != empty {
+			if use.passes == made && given.register != empty {
 				b.giveOut(pool, given, use.passes, pos)
 			}
 			b.assign(given.register, b.draw(returned.pool, given.typ).register)
@@ -167,135 +167,4 @@ func (b *builder) useArgument(argument operand, use use, pool Register, returned
 			b.refill(pool, argument)
 		}
 	}
-}
-
-// treat applies a treatment to all that the value in a place points at.
-func (b *builder) treat(place operand, how treatment, pos token.Pos) {
-	if !how.concerns(place.typ) {
-		return
-	}
-	b.callSoughtMethods(place, how, pos)
-	switch t := place.typ.Underlying().(type) {
-	case *types.Struct:
-		for i := range t.NumFields() {
-			b.treatField(place, i, t.Field(i), how, pos)
-		}
-	case *types.Signature:
-		if how == creates && !b.isOwnType(place.typ) {
-			b.store(place.register, b.opaqueFunction(place.typ, nil))
-		}
-	case *types.Array:
-		b.treat(b.elements(place), how, pos)
-	case *types.Interface:
-		if how == creates && !b.isOwnType(place.typ) || how.plain() == replaces {
-			b.store(place.register, b.opaqueBox(place.typ, how))
-		}
-		if how != repacks {
-			b.callOnBox(b.load(place), how.method(), pos)
-		}
-	case *types.Pointer, *types.Slice, *types.Map:
-		if how == creates || how == repacks || how.plain() == replaces {
-			b.store(place.register, b.allocate())
-		}
-		target := b.elements(b.load(place))
-		if pointer, ok := t.(*types.Pointer); ok {
-			target = operand{b.load(place).register, pointer.Elem()}
-		}
-		if mode, ok := modes[how.plain()]; ok {
-			b.touch(target.register, mode, pos)
-		}
-		if table, ok := t.(*types.Map); ok {
-			b.callSoughtMethods(operand{b.part(b.load(place).register, keyPart), table.Key()}, how, pos)
-		}
-		// To sort or grow a collection leaves what its items point at alone.
-		if how.concerns(target.typ) && !(how == changes && isCollection(t)) {
-			b.emit(Call{Function: b.treaterID(target.typ, how), Arguments: []Register{target.register}, Site: b.optionalSite(pos)})
-		}
-	}
-}
-
-// callOnBox has whatever is in an interface treated, by one of the methods that addTreatments adds.
-func (b *builder) callOnBox(value operand, method string, pos token.Pos) {
-	b.emit(Call{Method: method, Arguments: []Register{value.register}, Site: b.optionalSite(pos)})
-}
-
-func (b *builder) treatField(whole operand, index int, field *types.Var, how treatment, pos token.Pos) {
-	// The module can call the methods of an embedded interface, even if it can't name it.
-	isOwn, isPromoted := b.isOwn[field.Pkg()], field.Embedded() && types.IsInterface(field.Type()) && how == creates
-	if !field.Exported() && !isOwn && !isPromoted {
-		return
-	}
-	if how == repacks && !isOwn && hasTypeArguments(whole.typ) && !isGeneric(field.Origin().Type()) {
-		how = creates // Only the generic fields hold what the library was given.
-	}
-	b = b.nestedIn(nesting{field: field})
-	place := b.fields(whole, []int{index}, pos)
-	switch {
-	case how == creates && !isOwn && isFunction(place.typ):
-		b.store(place.register, b.opaqueFunction(place.typ, field))
-	case field.Exported() || field.Embedded():
-		b.treat(place, how, pos)
-	default:
-		b.treat(place, how.plain(), pos)
-	}
-}
-
-func (how treatment) concerns(t types.Type) bool {
-	return how != leaves && (hasPointers(t) || soughtMethods[how] != nil)
-}
-
-func (b *builder) callSoughtMethods(place operand, how treatment, pos token.Pos) {
-	sought, ok := soughtMethods[how]
-	if !ok {
-		return
-	}
-	methods := types.NewMethodSet(types.NewPointer(place.typ))
-	for i := range methods.Len() {
-		method := methods.At(i).Obj().(*types.Func)
-		if sought.MatchString(method.Name()) && b.declarations[method.Origin()].body != nil {
-			arguments := make([]operand, method.Signature().Params().Len())
-			target := b.method(place, method, pos)
-			target.isCalledBack = true
-			b.invoke(target, arguments, method.Signature().Results(), pos)
-		}
-	}
-}
-
-var modes = map[treatment]Mode{looks: Read, changes: Update, replaces: Write}
-
-// A treater is a function that treats the value at an address, so that a type may contain itself.
-type treater struct {
-	typ     types.Type
-	how     treatment
-	nesting nesting
-}
-
-var noArguments = types.NewSignatureType(nil, nil, nil, nil, nil, false)
-
-func (b *builder) treaterID(t types.Type, how treatment) int {
-	key := treater{b.canonical(t), how, b.nestingFor(t, how)}
-	if _, ok := b.treaterIDs[key]; !ok {
-		b.treaterIDs[key] = len(b.Functions)
-		b.helper(noArguments, func(b *builder, address Register, _ []operand) []operand {
-			b.nestedIn(key.nesting).treat(operand{address, t}, how, token.NoPos)
-			return nil
-		})
-	}
-	return b.treaterIDs[key]
-}
-
-// method names a box's method that applies the treatment. No method in Go has a space in its name.
-func (how treatment) method() string { return "library " + string(how.plain()) }
-
-// Only a box knows whether it holds a pointer, so it has a method that applies firstOfDecoder.
-const firstOfDecoderMethod = "library decoder"
-
-func (p *Program) addTreatments(table map[string]int, t types.Type) {
-	for _, how := range []treatment{encodes, changes, decodes} {
-		table[how.method()] = p.helper(noArguments, func(b *builder, box Register, _ []operand) []operand {
-			b.treat(b.spill(b.load(b.contents(box, t))), how, token.NoPos)
-			return nil
-		})
-	}
-	table[firstOfDecoderMethod] = table[firstOfDecoder(t).method()]
 }

@@ -35,13 +35,13 @@ func (b *builder) nestedIn(outer nesting) *builder {
 }
 
 // nestingFor leaves the nesting out where it wouldn't matter, so that treaters can be shared.
-func (b *builder) nestingFor(t types.Type, how treatment) nesting {
+func (b *builder) nestingFor(t types.Type, from supply) nesting {
 	for range maxNesting {
 		if container, ok := t.Underlying().(interface{ Elem() types.Type }); ok {
 			t = container.Elem()
 		}
 	}
-	if isAny(t) && (how == creates || how.plain() == replaces) {
+	if isAny(t) && from.fillsInterfaces() {
 		return b.nesting
 	}
 	return nesting{}
@@ -55,9 +55,8 @@ type opaqueTable struct {
 }
 
 // opaqueBox returns an empty box, which the treatment's method then fills.
-func (b *builder) opaqueBox(t types.Type, how treatment) Register {
-	from := origin{b.canonical(t), how != creates, b.nestingFor(t, how)}
-	return b.newBox(b.opaqueTableOf(from).id)
+func (b *builder) opaqueBox(t types.Type, from supply) Register {
+	return b.newBox(b.opaqueTableOf(origin{b.canonical(t), from == decoded, b.nestingFor(t, from)}).id)
 }
 
 func (p *Program) opaqueTableOf(from origin) *opaqueTable {
@@ -110,7 +109,7 @@ func (p *Program) addContents(table *opaqueTable, t types.Type) {
 	case !table.isDecoded && !p.mentionsOwn(t):
 		add(creates, creates)
 	case table.isDecoded && !isCollection(t) && p.isStandard["encoding/gob"]:
-		add(replaces, repacks) // Other decoders only make maps and lists.
+		add(replaces, treatment{supply: passedOn}) // Other decoders only make maps and lists.
 	}
 	// Maps and lists in an `any` are data. Anything else is the library's own state.
 	if isCollection(t) && isAny(table.typ) {
