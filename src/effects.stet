@@ -2,9 +2,11 @@
 import graph { Graph }
 import ./bundles { CrowdSize, usual_crowd }
 import ./callbacks { Sources }
-import ./code { BodyId, Code, FunctionId, Mode, PartId, Site, VariableId }
+import ./code { BodyId, Code, Mode, PartId, Site, VariableId }
 import ./memory { CellId, Memory, Name }
+import ./onces
 import ./solver { Frame, FrameId }
+import ./summaries { FrameSummary }
 import ./timeline { Step }
 
 // A package variable or an object that one leads to, or else a part of either.
@@ -31,19 +33,6 @@ pub data Access {
   frame: FrameId,        // the first one that does the act
 }
 
-// What's kept of a frame.
-pub data Call {
-  function: FunctionId,
-  body: BodyId?,
-  caller: FrameId?,       // the first that was found
-  interface_call: Site?,  // if it's through an interface
-  is_hidden: Bool,        // whether it is, or its `caller` is hidden
-  guards: List<CellId>,   // those of its acts
-  runs_once: Bool,        // whether a sync.Once that outlives the step makes it
-  is_given_callback: Bool,
-  providers: List<FrameId>?,  // if it's of a callback, the frames that make or fetch that
-}
-
 // The frames that lead to an act, outermost first, and without the step's own.
 pub type Route = List<FrameId>
 
@@ -52,7 +41,7 @@ pub const own_frame = 0
 pub data Effects {
   accesses: Map<Act, Access>,
   frames_by_act: Map<Act, List<FrameId>>,  // whose keys have no guards
-  calls: List<Call>,  // by FrameId
+  frames: List<FrameSummary>,  // by FrameId
   callees: Graph,  // from each frame to all those that it may call
   hops: List<Hop?>,  // by FrameId, with nothing avoided
   bodies: Set<BodyId>,  // of the functions that the step runs
@@ -70,14 +59,14 @@ pub fn Effects.frames_doing(self, act: Act) -> read List<FrameId>? {
 // Leaves out the frames that do it under other guards.
 pub fn Effects.frames_doing_just(self, act: Act) -> List<FrameId> {
   frames = @frames_doing(act) else return []
-  frames.filter(frame => @calls.get(frame)?.guards == act.guards)
+  frames.filter(frame => @frames.get(frame)?.guards == act.guards)
 }
 
 // Returns the first route that was found to one of the step's acts.
 pub fn Effects.first_route(self, act: Act) -> Route {
   access = @accesses.get(act) else panic("only the step's own acts are asked about")
   var route = Route(), frame = access.frame
-  while @calls[frame].caller is some(caller) {
+  while @frames[frame].caller is some(caller) {
     route.push(frame)
     frame = caller
   }
@@ -93,12 +82,12 @@ pub fn Effects.shortest_route(self, act: Act, avoided: Set<BodyId>) -> Route {
   nearest = if avoided.is_empty() {
     route_by(@hops, goals)
   } else {
-    route_by(hops_around(@calls, @callees, avoided), goals)
+    route_by(hops_around(@frames, @callees, avoided), goals)
   }
 
   found = nearest else return first
-  bodies = first.filter_map(frame => @calls[frame].body)
-  is_shorter = found.count(frame => @calls[frame].body is not none) < bodies.size
+  bodies = first.filter_map(frame => @frames[frame].body)
+  is_shorter = found.count(frame => @frames[frame].body is not none) < bodies.size
   if is_shorter or bodies.any(body => avoided.has(body)) { found } else { first }
 }
 
@@ -106,7 +95,7 @@ pub fn Effects.shortest_route(self, act: Act, avoided: Set<BodyId>) -> Route {
 pub data Hop { caller: FrameId, length: Int }
 
 // Returns a hop for each frame that the step gets to without calling the `avoided` functions.
-fn hops_around(calls: [Call], callees: Graph, avoided: Set<BodyId>) -> List<Hop?> {
+fn hops_around(calls: [FrameSummary], callees: Graph, avoided: Set<BodyId>) -> List<Hop?> {
   var hops: List<Hop?> = List.filled(calls.size, none), waiting = Deque<(FrameId, Int)>()
   hops[own_frame] = Hop { caller: own_frame, length: 0 }
   waiting.push_back((own_frame, 0))
@@ -160,25 +149,6 @@ pub fn trace(code: Code, steps: [Step], crowd: CrowdSize = usual_crowd) -> List<
   all
 }
 
-// All the frames that touch a bundle in one way count as calling one nameless proxy that does it
-// for them. Otherwise each of its members would need a list of them all.
-data Touch { bundle: CellId, mode: Mode, site: Site, guards: List<CellId> }
-
-fn Touch.proxy(self, code: Code) -> Call {
-  Call {
-    function: code.library_startup,  // which has no name
-    body: none,
-    caller: none,
-    interface_call: none,
-    is_hidden: false,
-    guards: @guards,
-    runs_once: false,
-    is_given_callback: false,
-    providers: none,
-  }
-}
-
-// Leaves out the objects that no other step can reach.
 fn collect(
   code: Code,
   sources: [Sources],
@@ -186,125 +156,109 @@ fn collect(
   frames: [Frame],
   initialized: [VariableId],
 ) -> Effects {
-  var accesses = Map<Act, Access>(), all_guards = Set<CellId>()
-  var frames_by_act = Map<Act, List<FrameId>>(), calls = List<Call>(), final_writes = Set<Act>()
-  var once_writes = Set<Site>(), onces_with_input = Set<CellId>()
-  var edges = frames.map(frame => frame.callees.map(callee => Int(callee)))
-  var proxies = Map<Touch, FrameId>()
-  providers = providers_of(code, sources, memory, frames)
-  for id, frame in frames {
-    onces = frame.guard.map(guard => memory.pointees(guard).sorted()) else []
-    all_guards.extend(onces.filter(once => memory.is_shared(once)))
-
-    // A Once that's the step's own doesn't keep the act from happening again in another.
-    guards = if onces.all(once => memory.is_shared(once)) { onces } else { [] }
-    calls.push(Call {
-      function: frame.function,
-      body: code.functions[frame.function].body,
-      caller: frame.caller,
-      interface_call: if frame.is_interface_call { frame.site } else { none },
-      is_hidden: frame.is_interface_call
-        or (frame.caller is some(caller) and calls[caller].is_hidden),
-      guards: copy guards,
-      runs_once: frame.is_called_by_once and not guards.is_empty(),
-      is_given_callback: frame.given.any(callback => callback is not none),
-      providers: if frame.runs.is_empty() {
-        none
-      } else {
-        some(frame.runs.keys().flat_map(callback => copy providers[callback]))
-      },
-    })
-
-    for instruction in code.functions[frame.function].instructions {
-      if instruction is :call(call) and call.has_input and call.guard is some(once) {
-        onces_with_input.extend(memory.pointees(frame.registers[once]))
-      }
-
-      :touch(address, mode, site) = instruction else continue
-      for target in memory.cells[frame.registers[address]].targets {
-        var doer = id
-        if memory.cells[target].is_bundle {
-          touch = Touch { bundle: target, mode, site: site else frame.site, guards: copy guards }
-          count = proxies.size
-          doer = proxies.get_or_insert(touch, frames.size + count)
-          edges[id].push(doer)
-          if proxies.size == count { continue }
-        } else if not memory.is_shared(target) {
-          continue
-        }
-
-        for member in memory.members(target).filter(member => memory.is_shared(member)) {
-          cell = memory.cells[member]
-          act = Act {
-            place: Place { object: cell.object, path: cell.path },
-            mode,
-            site: site else frame.site,
-            guards: copy guards,
-          }
-
-          if id == own_frame and mode == :write and initialized.has(member) {
-            final_writes.add(act)
-          }
-
-          if mode != :read and not guards.is_empty() { once_writes.add(act.site) }
-          frames_by_act.get_or_insert(act.unguarded(), []).push(doer)
-          if accesses.has(act) { continue }
-          accesses[act] = Access {
-            name: memory.name(code, member),
-            variable: memory.owner(member).variable,
-            frame: id,
-          }
-        }
-      }
-    }
+  var ledger = Ledger {
+    code,
+    memory,
+    frames: summaries.of_frames(code, sources, memory, frames),
+    callees: frames.map(frame => frame.callees.map(callee => Int(callee))),
   }
 
-  calls.append(proxies.keys().map(touch => touch.proxy(code)))
-  edges.grow_to(calls.size, [])
-  callees = Graph.of_lists(edges)
-  hops = hops_around(calls, callees, Set())
-  bodies = Set.of(calls.filter_map(call => call.body))
+  for id, frame in frames { ledger.add_touches(id, frame) }
+  callees = Graph.of_lists(ledger.callees)
   Effects {
-    accesses,
-    frames_by_act,
-    calls,
+    hops: hops_around(ledger.frames, callees, Set()),
+    bodies: Set.of(ledger.frames.filter_map(frame => frame.body)),
+    guards: onces.gone_through(memory, frames),
+    once_writes: once_writes(ledger.accesses),
+    onces_with_input: onces.with_input(code, memory, frames),
+    final_writes: final_writes(ledger.accesses, initialized),
+    accesses: take ledger.accesses,
+    frames_by_act: take ledger.frames_by_act,
+    frames: take ledger.frames,
     callees,
-    hops,
-    bodies,
-    guards: all_guards,
-    once_writes,
-    onces_with_input,
-    final_writes,
   }
 }
 
-// Returns the frames that make each callback that's run, or fetch it without being given it.
-fn providers_of(
-  code: Code,
-  sources: [Sources],
-  memory: Memory,
-  frames: [Frame],
-) -> Map<CellId, List<FrameId>> {
-  var providers = Map<CellId, List<FrameId>>()
-  for frame in frames {
-    for callback in frame.runs { providers[callback] = [] }
+fn once_writes(accesses: Map<Act, Access>) -> Set<Site> {
+  var sites = Set<Site>()
+  for act, _ in accesses {
+    if act.mode != :read and not act.guards.is_empty() { sites.add(act.site) }
   }
 
-  if providers.is_empty() { return providers }
-  for id, frame in frames {
-    for instruction in code.functions[frame.function].instructions {
-      provided = match instruction {
-        :allocate(to, some(_)) => memory.cells[frame.registers[to]].targets.keys()
-        :load(to, _) if not sources[frame.function].is_given(to) =>
-          memory.functions_in(frame.registers[to])
-        else => continue
-      }
+  sites
+}
 
-      for callback in provided {
-        if edit providers.get(callback) is some(known) { known.push(id) }
-      }
+// The step's own frame is entered first, so it's the `frame` of every act that it does.
+fn final_writes(accesses: Map<Act, Access>, initialized: [VariableId]) -> Set<Act> {
+  var writes = Set<Act>()
+  for act, access in accesses {
+    is_of_variable = initialized.has(act.place.object) and act.place.path.is_empty()
+    if access.frame == own_frame and act.mode == :write and is_of_variable { writes.add(act) }
+  }
+
+  writes
+}
+
+// What an instruction does to one of its targets, which may be a bundle.
+data Touch { target: CellId, mode: Mode, site: Site, guards: List<CellId> }
+
+// A step's acts, and the frames that do them. It leaves out objects that no other step can reach.
+type Ledger {
+  code: read Code,
+  memory: read Memory,
+  frames: List<FrameSummary>,  // the solver's, and then the proxies
+  callees: List<List<Int>>,    // by FrameId
+  proxies: Map<Touch, FrameId> = Map(),
+  accesses: Map<Act, Access> = Map(),
+  frames_by_act: Map<Act, List<FrameId>> = Map(),
+}
+
+fn Ledger.add_touches(edit self, id: FrameId, frame: Frame) {
+  (code, memory) = (@code, @memory)
+  for instruction in code.functions[frame.function].instructions {
+    :touch(address, mode, site) = instruction else continue
+    for target in memory.cells[frame.registers[address]].targets {
+      is_bundle = memory.cells[target].is_bundle
+      if not (is_bundle or memory.is_shared(target)) { continue }
+      touch = Touch { target, mode, site: site else frame.site, guards: @frames[id].guards }
+      if is_bundle { @add_by_proxy(touch, id) } else { @add_act(touch, target, id, doer: id) }
     }
   }
+}
 
-  providers
+// All the frames that touch a bundle in one way count as calling one proxy, which does it for them.
+// Otherwise each of its members would need a list of them all.
+fn Ledger.add_by_proxy(edit self, touch: Touch, frame: FrameId) {
+  proxy = @proxies.get(touch) else @add_proxy(touch, frame)
+  @callees[frame].push(proxy)
+}
+
+fn Ledger.add_proxy(edit self, touch: Touch, first_caller: FrameId) -> FrameId {
+  proxy = @frames.size
+  @frames.push(FrameSummary { guards: touch.guards })
+  @callees.push([])
+  @proxies[touch] = proxy
+  for member in @memory.members(touch.target) {
+    if @memory.is_shared(member) { @add_act(touch, member, first_caller, doer: proxy) }
+  }
+
+  proxy
+}
+
+// The `doer` is the frame itself, or its proxy.
+fn Ledger.add_act(edit self, touch: Touch, cell: CellId, frame: FrameId, doer: FrameId) {
+  act = Act {
+    place: Place { object: @memory.cells[cell].object, path: @memory.cells[cell].path },
+    mode: touch.mode,
+    site: touch.site,
+    guards: touch.guards,
+  }
+
+  @frames_by_act.get_or_insert(act.unguarded(), []).push(doer)
+  if @accesses.has(act) { return }
+  @accesses[act] = Access {
+    name: @memory.name(@code, cell),
+    variable: @memory.owner(cell).variable,
+    frame,
+  }
 }

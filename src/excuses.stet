@@ -20,7 +20,7 @@ pub spec fn is_excused(earlier: Effects, read: Act, later: Effects, write: Act) 
       if is_way(earlier, way) and readers.has(way[way.size - 1]) {
         any at in 1..way.size {
           is_among(earlier, may_write, later.bodies, way[at])
-            and earlier.calls.get(way[at])?.body is some(body)
+            and earlier.frames.get(way[at])?.body is some(body)
             and encloses(later, body, write)
         }
       }
@@ -32,7 +32,7 @@ spec fn encloses(effects: Effects, body: BodyId, write: Act) -> Bool {
   opaque
   every way: List<FrameId> {
     if is_way(effects, way) and effects.frames_doing_just(write).has(way[way.size - 1]) {
-      any at in 1..way.size { effects.calls.get(way[at])?.body == body }
+      any at in 1..way.size { effects.frames.get(way[at])?.body == body }
     }
   }
 }
@@ -55,7 +55,9 @@ spec fn does_call(effects: Effects, caller: Int, callee: Int) -> Bool {
 
 // The frame may make the write, and is a call of one of these functions.
 spec fn is_among(effects: Effects, may_write: [Bool], bodies: Set<BodyId>, frame: Int) -> Bool {
-  may_write.get(frame) == true and effects.calls.get(frame)?.body is some(body) and bodies.has(body)
+  may_write.get(frame) == true
+    and effects.frames.get(frame)?.body is some(body)
+    and bodies.has(body)
 }
 
 // The frames that a step gets to with no excuse, and the functions whose calls excuse the rest.
@@ -149,7 +151,7 @@ pub fn Judge.unexcused(edit self, read: Event, write: Event) -> Routes? {
   var avoided = Set<BodyId>()
   for frame in to_read {
     if may_write[frame]
-        and earlier.calls[frame].body is some(body)
+        and earlier.frames[frame].body is some(body)
         and not @is_enclosed(body, write) {
       avoided.add(body)
     }
@@ -166,11 +168,11 @@ fn helpers_in(effects: Effects, may_write: [Bool], write: Act) -> Set<BodyId> {
   // What a callback does is the doing of whoever provides it, and not of whoever calls it.
   authors = graph.reachable(
     writers,
-    frame => copy effects.calls[frame].providers
+    frame => copy effects.frames[frame].providers
       else callers.successors(frame).map(caller => FrameId(caller)),
   )
   var helpers = Set<BodyId>()
-  for frame, call in effects.calls {
+  for frame, call in effects.frames {
     if may_write[frame]
         and call.is_given_callback
         and not authors.has(frame)
@@ -199,7 +201,7 @@ fn getters_in(effects: Effects, read: Act, write: Act) -> Set<BodyId> {
   readers = effects.frames_doing(read) else panic("each act has a frame")
   may_write = frames_that_may_make(effects, write) else panic("the step may make the write")
   may_read = effects.callees.reversed().reachable(readers)
-  Set.of(may_read.filter(frame => may_write[frame]).filter_map(frame => effects.calls[frame].body))
+  Set.of(may_read.filter(frame => may_write[frame]).filter_map(frame => effects.frames[frame].body))
     .difference(helpers_in(effects, may_write, write))
 }
 
@@ -225,7 +227,7 @@ fn Judge.search_for_excuses(
 
   effects = @effects
   later = effects[write.step]
-  on_route = Set.of(later.first_route(write.act).filter_map(frame => later.calls[frame].body))
+  on_route = Set.of(later.first_route(write.act).filter_map(frame => later.frames[frame].body))
   var bodies = on_route.intersection(later.bodies).difference(barred)
   loop {
     found = search(earlier, may_write, bodies)
@@ -261,7 +263,7 @@ fn Judge.is_enclosed(edit self, body: BodyId, write: Event) -> Bool {
 fn only_writes_inside(effects: Effects, body: BodyId, write: Act) -> Bool {
   claim if result { encloses(effects, body, write) }
 
-  everywhere = List.filled(effects.calls.size, true)
+  everywhere = List.filled(effects.frames.size, true)
   found = search(effects, everywhere, Set.of([body]))
   proof hidden_is_enclosed(effects, everywhere, body, write, found)
   not effects.frames_doing_just(write).any(frame => found.is_exposed[frame])
@@ -273,7 +275,7 @@ fn frames_that_may_make(effects: Effects, write: Act) -> List<Bool>? {
 
   // What a sync.Once runs has its own rule, and is no excuse for the calls around it.
   effects.callees.reversed()
-    .reached_along(writers, (callee, _) => not effects.calls[callee].runs_once)
+    .reached_along(writers, (callee, _) => not effects.frames[callee].runs_once)
 }
 
 // Goes everywhere, except into the calls of these functions that may make the write.
@@ -282,8 +284,8 @@ fn search(earlier: Effects, may_write: [Bool], bodies: Set<BodyId>) -> Search {
   claim every body in result.excusers { bodies.has(body) }
 
   is_excuse = List.filled_by(
-    earlier.calls.size,
-    frame => may_write[frame] and earlier.calls[frame].body is some(body) and bodies.has(body),
+    earlier.frames.size,
+    frame => may_write[frame] and earlier.frames[frame].body is some(body) and bodies.has(body),
   )
 
   var is_exposed = List.filled(earlier.callees.node_count, false), excusers = Set<BodyId>()
@@ -301,7 +303,7 @@ fn search(earlier: Effects, may_write: [Bool], bodies: Set<BodyId>) -> Search {
           or is_among(earlier, may_write, excusers, callees[done])
       }
 
-      if is_excuse[callee] and earlier.calls[callee].body is some(body) { excusers.add(body) }
+      if is_excuse[callee] and earlier.frames[callee].body is some(body) { excusers.add(body) }
     }
   }
 

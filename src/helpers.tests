@@ -84,7 +84,7 @@ pub fn last_acts(declarations: Str, library: Str = "") -> List<Text> {
   var found = Set<Text>()
   for act, access in last.accesses {
     variable = program.code.variables[access.variable].name.strip_prefix("p.") else continue
-    is_hidden = last.calls[access.frame].is_hidden
+    is_hidden = last.frames[access.frame].is_hidden
     found.add("{if is_hidden { "hidden " } else { "" }}{act.mode} {access.name.around(variable)}")
   }
 

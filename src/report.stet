@@ -312,8 +312,8 @@ fn Explanation.event_by(self, event: Event, route: Route) -> Text {
   access = @access(event)
   var line = "    step {event.step + 1}, {@title(@steps[event.step])}, "
   line.add("{event.act.mode.name}s {@name(access)} at {@position(event.act.site)}")
-  calls = route.map(frame => @effects[event.step].calls[frame])
-  names = calls.filter_map(call => @program.code.functions[call.function].name)
+  calls = route.map(frame => @effects[event.step].frames[frame])
+  names = calls.filter_map(call => @program.code.functions[try call.function].name)
   if not names.is_empty() { line.add(", in {names.join(" > ")}") }
   if calls.filter_map(call => call.interface_call).first() is some(site) {
     line.add(", behind the interface call at {@position(site)}")

@@ -11,7 +11,7 @@ pub table Use | label: Str {
 
 fn use_of(effects: Effects, act: Act, access: Access) -> Use {
   if act.mode != :read { return :write }
-  if effects.calls[access.frame].is_hidden { :hidden_read } else { :read }
+  if effects.frames[access.frame].is_hidden { :hidden_read } else { :read }
 }
 
 // It goes without saying that an initializer writes its own variables, and builds what they point
