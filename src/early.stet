@@ -1,11 +1,14 @@
 // Finds values that are read before a later step writes them, or before their own initializer ends.
 import ./checklist { Checklist, Finding }
-import ./code { VariableId }
-import ./effects { Access, Effects }
+import ./code { BodyId, VariableId }
+import ./effects { Access, Effects, Route }
 import ./entries { Entry }
 import ./events { Event, happens, is_write }
-import ./excuses { Judge, Routes }
+import ./excuses { Exposure, Judge }
 import ./memory { CellId, Name }
+
+// The calls that lead to a read, without excusing it, and to the write that it misses.
+pub data Routes { to_read: Route, to_write: Route }
 
 pub data EarlyRead { read: Event, write: Event, routes: Routes }
 
@@ -28,7 +31,6 @@ pub fn early_reads(effects: [Effects], checklist: Checklist) -> List<EarlyRead> 
       if read.step < step { is_covered(effects, checklist, found, read) }
     }
 
-    judge.start_step()
     found.append(of_step(effects, checklist, edit judge, writes_by_object, step))
   }
 
@@ -118,13 +120,38 @@ fn first_miss(
     routes = if write.step == read.step {
       Routes { to_read: effects[read.step].first_route(read.act), to_write: [] }
     } else {
-      judge.unexcused(read, write) else continue
+      match judge.verdict(read, write) {
+        :excused => continue
+        :unshared => Routes {
+          to_read: effects[read.step].first_route(read.act),
+          to_write: effects[write.step].shortest_route(write.act, Set()),
+        }
+        :exposed(exposure) => routes_around(edit judge, read, write, exposure)
+      }
     }
 
     return EarlyRead { read, write, routes }
   }
 
   none
+}
+
+// The write's route avoids the functions that would have excused the read, but for a way around.
+fn routes_around(edit judge: Judge, read: Event, write: Event, exposure: Exposure) -> Routes {
+  claim identical(judge.effects, old judge.effects)
+
+  effects = judge.effects
+  to_read = effects[read.step].route_within(read.act, exposure.is_exposed)
+  var avoided = Set<BodyId>()
+  for frame in to_read {
+    if exposure.may_write[frame]
+        and effects[read.step].frames[frame].body is some(body)
+        and not judge.is_enclosed(body, write) {
+      avoided.add(body)
+    }
+  }
+
+  Routes { to_read, to_write: effects[write.step].shortest_route(write.act, avoided) }
 }
 
 // Returns an entry for each early read that's accepted, or else for each that isn't. Here a read
@@ -142,7 +169,6 @@ pub fn all_entries(effects: [Effects], checklist: Checklist, are_accepted: Bool)
       if read.step < step { is_entered(effects, checklist, are_accepted, found, read) }
     }
 
-    judge.start_step()
     for act, access in of_step.accesses {
       invariant identical(judge.effects, effects)
         and are_real(effects, checklist, are_accepted, found)
@@ -207,7 +233,7 @@ fn add_entries(
     entry = checklist.entry_for(finding)
     prove is_before(effects, read, write) and finding == finding_of(effects, read, write)
     if not found.has(entry)
-        and (write.step == read.step or judge.unexcused(read, write) is not none) {
+        and (write.step == read.step or judge.verdict(read, write) is not :excused) {
       found.add(entry)
     }
   }

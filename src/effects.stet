@@ -91,6 +91,16 @@ pub fn Effects.shortest_route(self, act: Act, avoided: Set<BodyId>) -> Route {
   if is_shorter or bodies.any(body => avoided.has(body)) { found } else { first }
 }
 
+// Returns the nearest route to an act, of those that stay on the frames that are flagged.
+pub fn Effects.route_within(self, act: Act, is_allowed: [Bool]) -> Route {
+  goals = Set.of(@frames_doing(act) else panic("only the step's own acts are asked about"))
+  if goals.has(own_frame) { return [] }
+  allowed = @callees.filter_edges((_, edge) => is_allowed[edge.target])
+  path = allowed.shortest_path(own_frame, frame => goals.has(frame))
+    else panic("the flagged frames lead to the act")
+  path[1..].map(frame => FrameId(frame))
+}
+
 // The end of a shortest route to a frame. Only the functions in the source add to its length.
 pub data Hop { caller: FrameId, length: Int }
 

@@ -5,7 +5,7 @@ part proofs/excuses
 
 import graph
 import ./code { BodyId }
-import ./effects { Act, Effects, Route, own_frame }
+import ./effects { Act, Effects, own_frame }
 import ./events { Event }
 import ./solver { FrameId }
 
@@ -60,23 +60,32 @@ spec fn is_among(effects: Effects, may_write: [Bool], bodies: Set<BodyId>, frame
     and bodies.has(body)
 }
 
+pub type Verdict =
+  | excused
+  | unshared           // The steps don't both run the read and the write.
+  | exposed(Exposure)  // They do, but there's a way to the read that has no excuse.
+
+// Each list has a flag for each frame of the reading step.
+pub data Exposure { is_exposed: List<Bool>, may_write: List<Bool> }
+
 // The frames that a step gets to with no excuse, and the functions whose calls excuse the rest.
 type Search { is_exposed: List<Bool>, excusers: Set<BodyId>, rests_on_helper: Bool = false }
 
-// The calls that lead to a read, without excusing it, and to the write that it misses.
-pub data Routes { to_read: Route, to_write: Route }
+// Why a search's excusers won't do.
+type Objection = way_around(BodyId) | lost_excuse
 
-// It keeps the latest search for each of the writes that one step's reads are judged against, and
-// which functions enclose the writes of any step.
+// Its maps are only caches. The first two are for one step's reads, so it's fastest if those are
+// judged together.
 pub type Judge {
   pub readonly effects: [Effects],
-  searches: Map<Event, Search> = Map(),             // by the reading step and the act that writes
-  getters: Map<(Event, Act), Set<BodyId>> = Map(),  // by a read, and the act that writes
+  reader: Size = 0,                               // that step
+  searches: Map<Act, Search> = Map(),             // by write, the latest that excused a read
+  getters: Map<(Act, Act), Set<BodyId>> = Map(),  // by read and write
   enclosures: Map<(BodyId, Event), Bool> = Map(),
 }
-  claim every key, known in @searches {
-    @effects.get(key.step) is some(earlier)
-      and frames_that_may_make(earlier, key.act) is some(may_write)
+  claim every write, known in @searches {
+    @effects.get(@reader) is some(earlier)
+      and frames_that_may_make(earlier, write) is some(may_write)
       and is_complete(earlier, may_write, known)
   }
   claim every (body, write), is_enclosed in @enclosures {
@@ -89,75 +98,113 @@ pub fn Judge.new(effects: [Effects]) -> Judge {
   Judge { effects }
 }
 
-// Frees what's only of use for the last step's reads.
-pub fn Judge.start_step(edit self) {
-  claim identical(@effects, old @effects)
-
-  @searches = Map()
-  @getters = Map()
-}
-
-// Returns none if shared code excuses the read from a later step's write.
-pub fn Judge.unexcused(edit self, read: Event, write: Event) -> Routes? {
+// Decides whether shared code excuses the read from a later step's write.
+pub fn Judge.verdict(edit self, read: Event, write: Event) -> Verdict {
   require read.step < @effects.size, write.step < @effects.size
-  claim result is not none
-    or is_excused(@effects[read.step], read.act, @effects[write.step], write.act)
+  claim if result is :excused {
+    is_excused(@effects[read.step], read.act, @effects[write.step], write.act)
+  }
+
   claim identical(@effects, old @effects)
 
   effects = @effects
   earlier = effects[read.step]
   later = effects[write.step]
-  if later.frames_doing(read.act) is none {
-    return plain_routes(earlier, read.act, later, write.act)
+  if later.frames_doing(read.act) is none { return :unshared }
+  @turn_to(read.step)
+  if @has_known_excuse(read, write) { return :excused }
+  may_write = frames_that_may_make(earlier, write.act) else return :unshared
+  found = @search_for_excuse(read, write, may_write)
+  if found.exposes(earlier, read.act) {
+    return :exposed(Exposure { is_exposed: take found.is_exposed, may_write })
   }
 
-  readers = earlier.frames_doing(read.act) else panic("each act has a frame")
+  proof hidden_is_excused(earlier, read.act, later, write.act, found)
+  @searches[write.act] = found
+  :excused
+}
 
-  // Many steps may share a registry. The same calls excuse the read for each that makes them too.
-  key = Event { step: read.step, act: write.act }
-  if @searches.get(key) is some(known)
-      and later.bodies.has_all(known.excusers)
-      and not readers.any(frame => known.is_exposed[frame]) {
-    (excusers, rests_on_helper) = (copy known.excusers, known.rests_on_helper)
-    proof hidden_is_excused(earlier, read.act, later, write.act, known)
-    if @first_with_way_around(excusers, write) is none
-        and not (rests_on_helper and @has_lost_excuse(read, write)) {
-      return none
-    }
-  }
+// The rule for which functions may excuse a read, of those that both steps call.
+fn Judge.objection(
+  edit self,
+  excusers: Set<BodyId>,
+  rests_on_helper: Bool,
+  read: Event,
+  write: Event,
+) -> Objection? {
+  require read.step < @effects.size, write.step < @effects.size
+  claim identical(@effects, old @effects) and @reader == old @reader
+  claim result is not none or every body in excusers { is_enclosing(@effects, body, write) }
 
-  may_write = frames_that_may_make(earlier, write.act)
-    else return plain_routes(earlier, read.act, later, write.act)
-  var found = @search_for_excuses(earlier, may_write, write, Set())
+  if @first_with_way_around(excusers, write) is some(body) { return :way_around(body) }
 
   // The setter's callback goes through the getter's lock helper too, so that helper encloses the
   // write. It mustn't take over the excuse that the getter has lost.
+  if rests_on_helper and @has_lost_excuse(read, write) { :lost_excuse } else { none }
+}
+
+// Searches again without the functions that are objected to, until none is. Only those that a
+// search stops at are checked, since each check is a search of the later step.
+fn Judge.search_for_excuse(edit self, read: Event, write: Event, may_write: [Bool]) -> Search {
+  require read.step < @effects.size, write.step < @effects.size
+  claim identical(@effects, old @effects) and @reader == old @reader
+  claim is_complete(@effects[read.step], may_write, result)
+  claim every body in result.excusers {
+    @effects[write.step].bodies.has(body) and is_enclosing(@effects, body, write)
+  }
+
+  effects = @effects
+  earlier = effects[read.step]
+  later = effects[write.step]
   helpers = helpers_in(earlier, may_write, write.act)
-  if helpers.has_any(found.excusers) {
-    if @has_lost_excuse(read, write) {
-      found = @search_for_excuses(earlier, may_write, write, helpers)
-    } else {
-      found.rests_on_helper = true
+
+  // A function that encloses the write is on its first route.
+  on_route = Set.of(later.first_route(write.act).filter_map(frame => later.frames[frame].body))
+  var bodies = on_route.intersection(later.bodies)
+  loop {
+    var found = search(earlier, may_write, bodies)
+    found.rests_on_helper = helpers.has_any(found.excusers)
+    match @objection(found.excusers, found.rests_on_helper, read, write) {
+      none => return found
+      some(:way_around(body)) => _ = bodies.swap_remove(body)
+      some(:lost_excuse) => bodies = bodies.difference(helpers)
     }
   }
+}
 
-  if not readers.any(frame => found.is_exposed[frame]) {
-    proof hidden_is_excused(earlier, read.act, later, write.act, found)
-    @searches[key] = found
-    return none
+// Many steps may share a registry. The same calls excuse the read for each that makes them too.
+fn Judge.has_known_excuse(edit self, read: Event, write: Event) -> Bool {
+  require read.step < @effects.size, write.step < @effects.size
+  proved require read.step == @reader
+  proved require @effects[write.step].frames_doing(read.act) is not none
+  claim identical(@effects, old @effects) and @reader == old @reader
+  claim if result {
+    is_excused(@effects[read.step], read.act, @effects[write.step], write.act)
   }
 
-  to_read = found.route(earlier, Set.of(readers))
-  var avoided = Set<BodyId>()
-  for frame in to_read {
-    if may_write[frame]
-        and earlier.frames[frame].body is some(body)
-        and not @is_enclosed(body, write) {
-      avoided.add(body)
-    }
-  }
+  effects = @effects
+  earlier = effects[read.step]
+  later = effects[write.step]
+  known = @searches.get(write.act) else return false
+  if not later.bodies.has_all(known.excusers) or known.exposes(earlier, read.act) { return false }
+  (excusers, rests_on_helper) = (copy known.excusers, known.rests_on_helper)
+  proof hidden_is_excused(earlier, read.act, later, write.act, known)
+  @objection(excusers, rests_on_helper, read, write) is none
+}
 
-  Routes { to_read, to_write: later.shortest_route(write.act, avoided) }
+// Frees what was only of use for another step's reads.
+fn Judge.turn_to(edit self, reader: Size) {
+  claim identical(@effects, old @effects) and @reader == reader
+
+  if reader == @reader { return }
+  @reader = reader
+  @searches = Map()
+  @getters = Map()
+}
+
+fn Search.exposes(self, effects: Effects, read: Act) -> Bool {
+  readers = effects.frames_doing(read) else panic("each act has a frame")
+  readers.any(frame => @is_exposed[frame])
 }
 
 // Returns the functions with a call that may make the write only through a callback it's given.
@@ -187,11 +234,14 @@ fn helpers_in(effects: Effects, may_write: [Bool], write: Act) -> Set<BodyId> {
 // Whether a function that both steps call would excuse the read, but for a way around it.
 fn Judge.has_lost_excuse(edit self, read: Event, write: Event) -> Bool {
   require read.step < @effects.size, write.step < @effects.size
-  claim identical(@effects, old @effects) and identical(@searches, old @searches)
+  claim identical(@effects, old @effects) and @reader == old @reader
 
   effects = @effects
   getters = @getters
-    .get_or_insert_by((read, write.act), () => getters_in(effects[read.step], read.act, write.act))
+    .get_or_insert_by(
+      (read.act, write.act),
+      () => getters_in(effects[read.step], read.act, write.act),
+    )
     .intersection(effects[write.step].bodies)
   @first_with_way_around(getters, write) is not none
 }
@@ -205,41 +255,10 @@ fn getters_in(effects: Effects, read: Act, write: Act) -> Set<BodyId> {
     .difference(helpers_in(effects, may_write, write))
 }
 
-fn plain_routes(earlier: Effects, read: Act, later: Effects, write: Act) -> Routes {
-  Routes { to_read: earlier.first_route(read), to_write: later.shortest_route(write, Set()) }
-}
-
-// A function that encloses the write is on its first route. Only those that the search stops at are
-// checked, since each check is a search of the later step.
-fn Judge.search_for_excuses(
-  edit self,
-  earlier: Effects,
-  may_write: [Bool],
-  write: Event,
-  barred: Set<BodyId>,
-) -> Search {
-  require write.step < @effects.size
-  claim identical(@effects, old @effects)
-  claim is_complete(earlier, may_write, result)
-  claim every body in result.excusers {
-    @effects[write.step].bodies.has(body) and is_enclosing(@effects, body, write)
-  }
-
-  effects = @effects
-  later = effects[write.step]
-  on_route = Set.of(later.first_route(write.act).filter_map(frame => later.frames[frame].body))
-  var bodies = on_route.intersection(later.bodies).difference(barred)
-  loop {
-    found = search(earlier, may_write, bodies)
-    bypassed = @first_with_way_around(found.excusers, write) else return found
-    _ = bodies.swap_remove(bypassed)
-  }
-}
-
 // Returns one of the functions that the write's step can get to the write without calling.
 fn Judge.first_with_way_around(edit self, bodies: Set<BodyId>, write: Event) -> BodyId? {
   require write.step < @effects.size
-  claim identical(@effects, old @effects) and identical(@searches, old @searches)
+  claim identical(@effects, old @effects) and @reader == old @reader
   claim result is not none or every body in bodies { is_enclosing(@effects, body, write) }
 
   for body in bodies {
@@ -249,9 +268,10 @@ fn Judge.first_with_way_around(edit self, bodies: Set<BodyId>, write: Event) -> 
   none
 }
 
-fn Judge.is_enclosed(edit self, body: BodyId, write: Event) -> Bool {
+// Whether the write's step only gets to it inside calls of that function.
+pub fn Judge.is_enclosed(edit self, body: BodyId, write: Event) -> Bool {
   require write.step < @effects.size
-  claim identical(@effects, old @effects) and identical(@searches, old @searches)
+  claim identical(@effects, old @effects) and @reader == old @reader
   claim if result { is_enclosing(@effects, body, write) }
 
   if @enclosures.get((body, write)) is some(known) { return known }
@@ -308,13 +328,4 @@ fn search(earlier: Effects, may_write: [Bool], bodies: Set<BodyId>) -> Search {
   }
 
   Search { is_exposed, excusers }
-}
-
-// Returns the route to the nearest goal.
-fn Search.route(self, earlier: Effects, goals: Set<FrameId>) -> Route {
-  if goals.has(own_frame) { return [] }
-  exposed = earlier.callees.filter_edges((_, edge) => @is_exposed[edge.target])
-  path =
-    exposed.shortest_path(own_frame, frame => goals.has(frame)) else panic("the search got there")
-  path[1..].map(frame => FrameId(frame))
 }

@@ -166,7 +166,6 @@ fn clashes(program: Program, crowd: CrowdSize) -> Set<(Doing, Doing, Bool)> {
   writes = events.writes_by_object(traced)
   var found = Set<(Doing, Doing, Bool)>(), judge = Judge(traced)
   for step, of_step in traced {
-    judge.start_step()
     for act, _ in of_step.accesses {
       for write in writes.get(act.place.object) else continue {
         if write.step <= step or not act.place.overlaps(write.act.place) { continue }
@@ -174,7 +173,7 @@ fn clashes(program: Program, crowd: CrowdSize) -> Set<(Doing, Doing, Bool)> {
           (
             (step, act.site.line, act.mode),
             (write.step, write.act.site.line, write.act.mode),
-            judge.unexcused(Event { step, act }, write) is none,
+            judge.verdict(Event { step, act }, write) is :excused,
           )
         )
       }
