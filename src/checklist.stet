@@ -12,6 +12,9 @@ pub type Kind = early | order
 // What an entry can tell of a finding. The steps are positions in the timeline, in its order.
 pub data Finding { kind: Kind, variable: VariableId, first: Size, second: Size }
 
+// Whether a list accepts a finding.
+pub type Status = open | accepted
+
 // A list's entries, and the words that they'd use for one program. No word depends on a number.
 pub data Checklist {
   entries: Set<Entry>,          // with full names in place of short ones
@@ -52,6 +55,12 @@ pub fn Checklist.accepts(self, finding: Finding) -> Bool {
   not @entries.is_empty() and @entries_for(finding).any(entry => @entries.has(entry))
 }
 
+pub fn Checklist.status(self, finding: Finding) -> Status {
+  claim result == @status_of(finding)
+
+  if @accepts(finding) { :accepted } else { :open }
+}
+
 // Returns all the entries that would accept the finding.
 pub fn Checklist.entries_for(self, finding: Finding) -> List<Entry> {
   claim every entry: Entry { result.has(entry) == @names(entry, finding) }
@@ -81,6 +90,10 @@ pub spec fn Checklist.covers(self, finding: Finding) -> Bool {
   any entry in @entries { @names(entry, finding) }
 }
 
+pub spec fn Checklist.status_of(self, finding: Finding) -> Status {
+  if @covers(finding) { :accepted } else { :open }
+}
+
 // An entry accepts a finding of its own kind, with its variable, and with its steps in its order.
 pub spec fn Checklist.names(self, entry: Entry, finding: Finding) -> Bool {
   match entry {
@@ -97,6 +110,10 @@ pub spec fn Checklist.names(self, entry: Entry, finding: Finding) -> Bool {
 
 pub spec fn Checklist.is_just_for(self, entry: Entry, finding: Finding) -> Bool {
   @names(entry, finding) and entry is not :any_order(_)
+}
+
+pub spec fn Checklist.has_entry_in(self, found: Set<Entry>, finding: Finding) -> Bool {
+  any entry in found { @is_just_for(entry, finding) }
 }
 
 spec fn Checklist.spells(

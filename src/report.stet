@@ -108,12 +108,12 @@ fn Explanation.missing_entries(self) -> Set<Entry> {
     }
   }
 
-  claim every read: Event { early.is_entered(@effects, @checklist, false, result, read) }
+  claim every read: Event { early.is_entered(@effects, @checklist, :open, result, read) }
   claim every pair in @file_pairs {
     @is_accepted(pair) or any entry in result { @checklist.is_just_for(entry, @finding_of(pair)) }
   }
 
-  var missing = early.all_entries(@effects, @checklist, are_accepted: false)
+  var missing = early.entries_with(:open, @effects, @checklist)
   for pair in @file_pairs {
     finding = @finding(pair)
     if not @checklist.accepts(finding) { missing.add(@checklist.entry_for(finding)) }
@@ -271,14 +271,17 @@ fn Explanation.unused(self, list: [Line]) -> List<Line> {
 
 // An entry that's left out is one that the user will delete, so no finding may depend on it.
 fn Explanation.used_entries(self) -> Set<Entry> {
-  claim every read: Event { early.is_entered(@effects, @checklist, true, result, read) }
+  claim every read: Event {
+    early.is_entered(@effects, @checklist, :accepted, result, read)
+  }
+
   claim every pair in @file_pairs {
     every entry in @checklist.entries {
       if @checklist.names(entry, @finding_of(pair)) { result.has(entry) }
     }
   }
 
-  var used = early.all_entries(@effects, @checklist, are_accepted: true)
+  var used = early.entries_with(:accepted, @effects, @checklist)
   for pair in @file_pairs {
     used.extend(
       @checklist.entries_for(@finding(pair)).filter(entry => @checklist.entries.has(entry))
