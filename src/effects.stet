@@ -33,9 +33,6 @@ pub data Access {
   frame: FrameId,        // the first one that does the act
 }
 
-// The frames that lead to an act, outermost first, and without the step's own.
-pub type Route = List<FrameId>
-
 pub const own_frame = 0
 
 pub data Effects {
@@ -43,7 +40,6 @@ pub data Effects {
   frames_by_act: Map<Act, List<FrameId>>,  // whose keys have no guards
   frames: List<FrameSummary>,  // by FrameId
   callees: Graph,  // from each frame to all those that it may call
-  hops: List<Hop?>,  // by FrameId, with nothing avoided
   bodies: Set<BodyId>,  // of the functions that the step runs
   guards: Set<CellId> = Set(),  // each sync.Once that the step goes through
   once_writes: Set<Site> = Set(),  // where it writes under one of those
@@ -60,82 +56,6 @@ pub fn Effects.frames_doing(self, act: Act) -> read List<FrameId>? {
 pub fn Effects.frames_doing_just(self, act: Act) -> List<FrameId> {
   frames = @frames_doing(act) else return []
   frames.filter(frame => @frames.get(frame)?.guards == act.guards)
-}
-
-// Returns the first route that was found to one of the step's acts.
-pub fn Effects.first_route(self, act: Act) -> Route {
-  access = @accesses.get(act) else panic("only the step's own acts are asked about")
-  var route = Route(), frame = access.frame
-  while @frames[frame].caller is some(caller) {
-    route.push(frame)
-    frame = caller
-  }
-
-  route.reversed()
-}
-
-// Returns a route to an act that names as few calls as any, and has none of the `avoided`
-// functions. The first route wins a tie, and stands in if there's no way around them.
-pub fn Effects.shortest_route(self, act: Act, avoided: Set<BodyId>) -> Route {
-  first = @first_route(act)
-  goals = @frames_doing_just(act)
-  nearest = if avoided.is_empty() {
-    route_by(@hops, goals)
-  } else {
-    route_by(hops_around(@frames, @callees, avoided), goals)
-  }
-
-  found = nearest else return first
-  bodies = first.filter_map(frame => @frames[frame].body)
-  is_shorter = found.count(frame => @frames[frame].body is not none) < bodies.size
-  if is_shorter or bodies.any(body => avoided.has(body)) { found } else { first }
-}
-
-// Returns the nearest route to an act, of those that stay on the frames that are flagged.
-pub fn Effects.route_within(self, act: Act, is_allowed: [Bool]) -> Route {
-  goals = Set.of(@frames_doing(act) else panic("only the step's own acts are asked about"))
-  if goals.has(own_frame) { return [] }
-  allowed = @callees.filter_edges((_, edge) => is_allowed[edge.target])
-  path = allowed.shortest_path(own_frame, frame => goals.has(frame))
-    else panic("the flagged frames lead to the act")
-  path[1..].map(frame => FrameId(frame))
-}
-
-// The end of a shortest route to a frame. Only the functions in the source add to its length.
-pub data Hop { caller: FrameId, length: Int }
-
-// Returns a hop for each frame that the step gets to without calling the `avoided` functions.
-fn hops_around(calls: [FrameSummary], callees: Graph, avoided: Set<BodyId>) -> List<Hop?> {
-  var hops: List<Hop?> = List.filled(calls.size, none), waiting = Deque<(FrameId, Int)>()
-  hops[own_frame] = Hop { caller: own_frame, length: 0 }
-  waiting.push_back((own_frame, 0))
-  while waiting.pop_front() is some((caller, before)) {
-    for callee in callees.successors(caller) {
-      body = calls[callee].body
-      if hops[callee] is not none or (body is some(id) and avoided.has(id)) { continue }
-      length = if body is none { before } else { before + 1 }
-      hops[callee] = Hop { caller, length }
-      if body is none {
-        waiting.push_front((callee, length))
-      } else {
-        waiting.push_back((callee, length))
-      }
-    }
-  }
-
-  hops
-}
-
-// Returns the route to the nearest goal that the hops lead to.
-fn route_by(hops: [Hop?], goals: [FrameId]) -> Route? {
-  reached = goals.filter_map(goal => ((try hops[goal]).length, goal))
-  var route = Route(), frame = (try reached.min()).1
-  while frame != own_frame and hops[frame] is some(hop) {
-    route.push(frame)
-    frame = hop.caller
-  }
-
-  route.reversed()
 }
 
 // A value that's set up on first use is ready for each step that asks, whichever comes first.
@@ -174,9 +94,7 @@ fn collect(
   }
 
   for id, frame in frames { ledger.add_touches(id, frame) }
-  callees = Graph.of_lists(ledger.callees)
   Effects {
-    hops: hops_around(ledger.frames, callees, Set()),
     bodies: Set.of(ledger.frames.filter_map(frame => frame.body)),
     guards: onces.gone_through(memory, frames),
     once_writes: once_writes(ledger.accesses),
@@ -185,7 +103,7 @@ fn collect(
     accesses: take ledger.accesses,
     frames_by_act: take ledger.frames_by_act,
     frames: take ledger.frames,
-    callees,
+    callees: Graph.of_lists(ledger.callees),
   }
 }
 

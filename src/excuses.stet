@@ -7,6 +7,7 @@ import graph
 import ./code { BodyId }
 import ./effects { Act, Effects, own_frame }
 import ./events { Event }
+import ./routes
 import ./solver { FrameId }
 
 // The later step does the same read, and each way to it in the earlier step is through a call that
@@ -159,7 +160,7 @@ fn Judge.search_for_excuse(edit self, read: Event, write: Event, may_write: [Boo
   helpers = helpers_in(earlier, may_write, write.act)
 
   // A function that encloses the write is on its first route.
-  on_route = Set.of(later.first_route(write.act).filter_map(frame => later.frames[frame].body))
+  on_route = Set.of(routes.first(later, write.act).filter_map(frame => later.frames[frame].body))
   var bodies = on_route.intersection(later.bodies)
   loop {
     var found = search(earlier, may_write, bodies)

@@ -2,11 +2,12 @@
 // ends the reading initializer, unless that's harmless or shared code excuses it.
 import ./checklist { Checklist, Finding, Status }
 import ./code { BodyId, VariableId }
-import ./effects { Access, Effects, Route }
+import ./effects { Access, Effects }
 import ./entries { Entry }
 import ./events { Event, happens, is_write }
 import ./excuses { Exposure, Judge }
 import ./memory { CellId, Name }
+import ./routes { Route, Router }
 
 // What an early read is of.
 pub type Subject = (VariableId, Name)
@@ -60,6 +61,7 @@ pub type Finder {
   pub readonly checklist: read Checklist,
   writes_by_object: Map<CellId, List<Event>>,
   judge: Judge,
+  router: Router,
 }
   claim events.indexes_writes(@effects, @writes_by_object) and identical(@judge.effects, @effects)
 
@@ -71,6 +73,7 @@ pub fn Finder.new(effects: [Effects], checklist: Checklist) -> Finder {
     checklist,
     writes_by_object: events.writes_by_object(effects),
     judge: Judge(effects),
+    router: Router(effects),
   }
 }
 
@@ -148,18 +151,17 @@ pub fn Finder.routes(edit self, read: Event, miss: Miss) -> Routes {
 
   effects = @effects
   earlier = effects[read.step]
-  later = effects[miss.write.step]
   if miss.write.step == read.step {
-    return Routes { to_read: earlier.first_route(read.act), to_write: [] }
+    return Routes { to_read: routes.first(earlier, read.act), to_write: [] }
   }
 
   some(exposure) = miss.exposure else return Routes {
-    to_read: earlier.first_route(read.act),
-    to_write: later.shortest_route(miss.write.act, Set()),
+    to_read: routes.first(earlier, read.act),
+    to_write: @router.shortest(miss.write, Set()),
   }
 
   // The write's route avoids the functions that would have excused the read, but for a way around.
-  to_read = earlier.route_within(read.act, exposure.is_exposed)
+  to_read = routes.among(earlier, read.act, exposure.is_exposed)
   var avoided = Set<BodyId>()
   for frame in to_read {
     if exposure.may_write[frame]
@@ -169,7 +171,7 @@ pub fn Finder.routes(edit self, read: Event, miss: Miss) -> Routes {
     }
   }
 
-  Routes { to_read, to_write: later.shortest_route(miss.write.act, avoided) }
+  Routes { to_read, to_write: @router.shortest(miss.write, avoided) }
 }
 
 pub spec fn is_read(effects: [Effects], read: Read) -> Bool {

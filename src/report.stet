@@ -5,13 +5,14 @@ import printf
 import ./checklist { Checklist, Finding }
 import ./code { Site, VariableId }
 import ./early { EarlyRead }
-import ./effects { Access, Effects, Route }
+import ./effects { Access, Effects }
 import ./entries { Entry, Line }
 import ./events { Event }
 import ./labels
 import ./program { Program }
 import ./renames { FilePair }
 import ./replay { Rename }
+import ./routes { Route }
 import ./timeline { Step }
 import ./uses { Use, variables_used }
 
@@ -306,7 +307,7 @@ fn Explanation.name(self, access: Access) -> Text {
 fn Explanation.event(self, event: Event) -> Text {
   claim @tells(result, event)
 
-  @event_by(event, @effects[event.step].first_route(event.act))
+  @event_by(event, routes.first(@effects[event.step], event.act))
 }
 
 fn Explanation.event_by(self, event: Event, route: Route) -> Text {
