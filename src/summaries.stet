@@ -25,6 +25,7 @@ pub fn of_frames(
 ) -> List<FrameSummary> {
   providers = providers_of(code, sources, memory, frames)
   var summaries = List<FrameSummary>()
+  summaries.reserve(frames.size)  // Every step keeps its list, so spare room would add up.
   for frame in frames {
     guards = onces.guards_of(memory, frame)
     summaries.push(FrameSummary {
