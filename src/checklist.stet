@@ -37,7 +37,7 @@ pub fn Checklist.new(
     full_name: entries.as_word(variable.full_name),
   })
 
-  full_names = short_names.meanings(variables, uses.variables_named(steps, traced))
+  full_names = short_names.meanings(variables, uses.reportable_variables(steps, traced))
   Checklist {
     entries: Set.of(list.map(line => line.entry.in_full(full_names))),
     full_names,
@@ -144,7 +144,7 @@ pub spec fn Checklist.is_made_of(
     and (every entry in @entries {
       any line in list { line.entry.in_full(@full_names) == entry }
     })
-    and short_names.are_right(@variables, uses.variables_named(steps, traced), @full_names)
+    and short_names.are_right(@variables, uses.reportable_variables(steps, traced), @full_names)
     and @variables.size == program.code.variables.size
     and (every id, variable in program.code.variables {
       @variables[id].name == entries.as_word(variable.name)

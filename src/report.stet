@@ -38,7 +38,7 @@ pub fn explain(take program: Program, take list: List<Line>?) -> Explanation {
   claim labels.tell_apart(
     result.labels,
     result.program.code.variables,
-    named_variables(result.steps, result.effects, result.early_reads, result.file_pairs),
+    printed_variables(result.steps, result.effects, result.early_reads, result.file_pairs),
   )
 
   steps = timeline.steps(program.packages)
@@ -47,7 +47,7 @@ pub fn explain(take program: Program, take list: List<Line>?) -> Explanation {
   early_reads = early.early_reads(traced, checklist)
   file_pairs = renames.file_pairs(program, steps, traced)
   chosen =
-    labels.choose(program.code.variables, named_variables(steps, traced, early_reads, file_pairs))
+    labels.choose(program.code.variables, printed_variables(steps, traced, early_reads, file_pairs))
   Explanation {
     program,
     steps,
@@ -60,22 +60,24 @@ pub fn explain(take program: Program, take list: List<Line>?) -> Explanation {
   }
 }
 
-// Returns the variables that the report names, other than in the titles of steps.
-fn named_variables(
+// Returns the variables that this report prints, other than in the titles of steps. Labels go by
+// these, so a namesake that isn't printed gives no variable its path. Unlike
+// `uses.reportable_variables`, they leave out one that only an accepted early read would name.
+fn printed_variables(
   steps: [Step],
   traced: [Effects],
   early_reads: [EarlyRead],
   file_pairs: [FilePair],
 ) -> Set<VariableId> {
-  var named = Set<VariableId>()
-  for at, step in steps {
-    for use in Use.all { named.add_all(variables_used(step, traced[at], use)) }
-  }
+  var printed = uses.in_timeline(steps, traced)
 
   // The two events of a finding are about one object, and so about one variable.
-  for found in early_reads { named.add(access_in(traced, found.read).variable) }
-  for pair in file_pairs { named.add(access_in(traced, pair.conflict.earlier).variable) }
-  named
+  for found in early_reads { printed.add(access_in(traced, found.read).variable) }
+  for pair in file_pairs {
+    printed.add(access_in(traced, pair.conflict.earlier).variable)
+  }
+
+  printed
 }
 
 pub fn Explanation.has_findings(self) -> Bool {

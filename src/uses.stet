@@ -1,4 +1,4 @@
-// The variables that the timeline lists below a step.
+// The variables that the timeline lists below its steps, and those that a report may name.
 import ./code { VariableId }
 import ./effects { Access, Act, Effects }
 import ./timeline { Step }
@@ -32,16 +32,33 @@ pub fn variables_used(step: Step, of_step: Effects, use: Use) -> Set<VariableId>
   used
 }
 
-// Returns the variables that the report names if nothing is accepted. Besides the timeline's, an
-// early read names one that its own initializer adds to and then overwrites.
-pub fn variables_named(steps: [Step], traced: [Effects]) -> Set<VariableId> {
-  var named = Set<VariableId>()
+// Returns the variables that the timeline lists below any step.
+pub fn in_timeline(steps: [Step], traced: [Effects]) -> Set<VariableId> {
+  var listed = Set<VariableId>()
   for at, step in steps {
     for act, access in traced[at].accesses {
-      adds_to_own = act.mode == :update and step.routine.variables.has(act.place.object)
-      if adds_to_own or not is_obvious(step, act, access) { named.add(access.variable) }
+      if not is_obvious(step, act, access) { listed.add(access.variable) }
     }
   }
 
-  named
+  listed
+}
+
+// Returns the variables that the report would name if nothing were accepted. Short names go by
+// these, and not by `printed_variables` in report.stet, so that adding one entry to a list can't
+// change what another means.
+//
+// Only one kind of finding names a variable that the timeline doesn't. It's the early read by an
+// initializer that adds to its own variable, and then overwrites it.
+pub fn reportable_variables(steps: [Step], traced: [Effects]) -> Set<VariableId> {
+  var reportable = in_timeline(steps, traced)
+  for at, step in steps {
+    for act, access in traced[at].accesses {
+      if act.mode == :update and step.routine.variables.has(act.place.object) {
+        reportable.add(access.variable)
+      }
+    }
+  }
+
+  reportable
 }
