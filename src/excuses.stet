@@ -134,6 +134,7 @@ fn Judge.objection(
   write: Event,
 ) -> Objection? {
   require read.step < @effects.size, write.step < @effects.size
+  proved require read.step == @reader
   claim identical(@effects, old @effects) and @reader == old @reader
   claim result is not none or every body in excusers { is_enclosing(@effects, body, write) }
 
@@ -148,6 +149,7 @@ fn Judge.objection(
 // search stops at are checked, since each check is a search of the later step.
 fn Judge.search_for_excuse(edit self, read: Event, write: Event, may_write: [Bool]) -> Search {
   require read.step < @effects.size, write.step < @effects.size
+  proved require read.step == @reader
   claim identical(@effects, old @effects) and @reader == old @reader
   claim is_complete(@effects[read.step], may_write, result)
   claim every body in result.excusers {
@@ -235,6 +237,7 @@ fn helpers_in(effects: Effects, may_write: [Bool], write: Act) -> Set<BodyId> {
 // Whether a function that both steps call would excuse the read, but for a way around it.
 fn Judge.has_lost_excuse(edit self, read: Event, write: Event) -> Bool {
   require read.step < @effects.size, write.step < @effects.size
+  proved require read.step == @reader
   claim identical(@effects, old @effects) and @reader == old @reader
 
   effects = @effects
