@@ -45,10 +45,6 @@ pub fn writes_by_object(effects: [Effects]) -> Map<CellId, List<Event>> {
   for step, of_step in effects {
     invariant every _, writes in by_object { are_writes_in_order(effects, writes) }
 
-    invariant every write: Event {
-      if is_write(effects, write) and write.step < step { is_indexed(by_object, write) }
-    }
-
     for act, _ in of_step.accesses {
       invariant every _, writes in by_object {
         every write in writes { write.step <= step }

@@ -33,14 +33,8 @@ pub fn reads_in(effects: [Effects]) -> List<Read> {
   var reads = List<Read>()
   for step, of_step in effects {
     invariant every read in reads { is_read(effects, read) }
-    invariant every event: Event {
-      if happens(effects, event) and event.act.mode != :write and event.step < step {
-        any read in reads { read.event == event }
-      }
-    }
 
     for act, access in of_step.accesses {
-      invariant every read in reads { is_read(effects, read) }
       invariant every event: Event {
         if happens(effects, event)
             and event.act.mode != :write

@@ -40,6 +40,7 @@ proof fn hidden_is_excused(earlier: Effects, read: Act, later: Effects, write: A
           or any at in 1..way.size { is_among(earlier, may_write, found.excusers, way[at]) }
       }
     } by {
+      // This goes by induction along the way.
       way_is_exposed(earlier, may_write, found, way, way.size - 1)
     }
   }
@@ -64,6 +65,7 @@ proof fn hidden_is_enclosed(
         or any at in 1..way.size { is_among(effects, may_write, found.excusers, way[at]) }
     }
   } by {
+    // This goes by induction along the way.
     way_is_exposed(effects, may_write, found, way, way.size - 1)
   }
 }
