@@ -35,17 +35,15 @@ The limits that README.md gives are the only exceptions.
 
 ## Other rules
 Steps:
-- Only the module's own packages are in the timeline. A variable with no initializer isn't a step.
-- Test files are left out, and so is all that `main` does.
 - Files that use cgo come after a package's other files, as they do for the go command.
 - A goroutine or a deferred call counts as part of the step that starts it.
 - An initializer writes its variables last. Nothing else within a step is put in order.
 
 Reads and writes:
-- A read is early even if it got a value, so long as a later step writes another.
 - Steps that both only add to a value (`n++`, `append`) are still order-sensitive, and an addition
   that's later overwritten is an early read.
-- Sending and receiving count as adding to a channel. A receive reads it too, unless it stands alone.
+- Sending and receiving count as adding to a channel. A receive reads it too, unless it stands
+  alone.
 - Appending to a slice that was shortened, as by `s[:0]`, writes the longer one's elements.
 - The parts of a C value aren't told apart. A C function counts as adding to what it's pointed at.
 
@@ -85,7 +83,6 @@ The report and the list:
   wait for.
 - A step's title doesn't count as naming its variable, when it comes to which ones print alike. If
   a path then looks like another package's name, that package's variable gets its path too.
-- Which variable a short name means doesn't depend on what the list accepts.
 - If `--accept` is given twice, only the last list is read.
 - A list has to be UTF-8. Its lines end with LF or CR LF, and a byte-order mark is skipped. It's
   read before the module, so if both are wrong, the message is about the list.

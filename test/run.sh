@@ -44,3 +44,7 @@ code=0
 "$PROGRAM" "$project/example" > out || code=$?
 test "$code" = 1
 awk '/^```/ { inside = !inside; next } inside' "$project/README.md" | diff - out
+
+# It gates the example with a list too.
+"$PROGRAM" --suggest "$project/example" > list || test $? = 1
+"$PROGRAM" --accept list "$project/example" > out
