@@ -98,7 +98,7 @@ the runs that don't panic. They show that:
 - A step that reads something too early is reported, unless both steps only add to it, a `sync.Once`
   settles it, shared code excuses it or the list accepts it.
 - An order-sensitive pair in one package is found if renaming one file would swap it, unless a
-  `sync.Once` settles it. The report shows one pair for each rename and variable, of those that
+  `sync.Once` settles it. The report shows a pair for each rename and variable, of those that
   aren't accepted.
 - An entry accepts only the findings that it names, and the exit code of a report is 0 just when no
   finding is left. Reading the list is only tested.
